@@ -1,0 +1,48 @@
+// The crate of bottles, and how they're rationed over a storm whose length nobody knows.
+import json { Json }
+
+pub type BottleCount = Int where 3 <= it <= 48, "Enter from 3 to 48 bottles."
+pub type BottleSize = Int where 50 <= it <= 10_000, "Enter from 50 to 10,000 mL."
+pub type WaitMinutes = Int where 1 <= it <= 120, "Enter from 1 to 120 minutes."
+
+pub data Crate { count: BottleCount = 12, size: BottleSize = 1000, first_wait: WaitMinutes = 10 }
+pub Crate is Json
+
+// Given the crate's count divided by the bottles left, says how many times longer the wait is.
+table stretch_factor(scarcity: Int) -> Int {
+  0..=1   => 1
+  2..=3   => 2
+  4..=7   => 4
+  8..=15  => 8
+  16..=31 => 16
+  else    => 32
+}
+
+// The seconds between one bottle and the next, when `left` are still empty. That doubles when half
+// of the crate is left, again at a quarter, and so on, so that a short storm is sampled closely and
+// a long one still has bottles for its tail.
+pub fn Crate.wait(self, left: Int) -> Int {
+  require 1 <= left <= @count
+  claim @shortest_wait() <= result <= 32 * @shortest_wait()
+  claim (result == @shortest_wait()) == (2 * left > @count)
+
+  @shortest_wait() * stretch_factor(@count / left)
+}
+
+pub fn Crate.shortest_wait(self) -> Int { @first_wait * 60 }
+
+pub proof fn waits_never_shorten(crate: Crate, fewer: Int, more: Int) {
+  require 1 <= fewer <= more <= crate.count
+  claim crate.wait(fewer) >= crate.wait(more)
+}
+
+// When each of the last `left` bottles will be called, if the first is at `start` and none is late.
+pub fn Crate.timetable(self, start: Int, left: Int) -> List<Int> {
+  var times = List<Int>(), time = start
+  for still_empty in reverse 0..left {
+    times.push(time)
+    if still_empty > 0 { time += @wait(still_empty) }
+  }
+
+  times
+}
