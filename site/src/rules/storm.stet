@@ -1,0 +1,113 @@
+// The log of one storm: every depth that was read, and every bottle that was filled.
+import json { Json }
+import ./crate { Crate }
+import ./measures { Depth, Milliliters, Time }
+
+// `wait` is how many seconds after the previous bottle this one was called for.
+pub data Bottle { holds: Milliliters, wait: Int, is_left_out: Bool = false }
+pub Bottle is Json
+
+pub data Reading { time: Time, depth: Depth, bottle: Bottle? = none }
+pub Reading is Json
+
+pub type Refusal =
+  | has_ended
+  | out_of_order
+  | no_bottle_left
+  | overfilled
+  | crate_too_small
+  | would_renumber
+  | no_such_reading
+
+// A bottle's number is its place among the readings that have one.
+pub type Storm {
+  pub readonly crate: Crate,
+  pub readonly readings: List<Reading> = [],
+  pub readonly postponed_until: Int = 0,
+  pub readonly has_ended: Bool = false,
+}
+  // allow(slow-guard): Each reading is typed by hand, so there are few.
+  claim every later in 0..@readings.size {
+    every earlier in 0..later { @readings[earlier].time < @readings[later].time }
+  }
+  claim @readings.count(reading => reading.bottle is not none) <= @crate.count
+  claim every reading in @readings { reading.held() <= @crate.size }
+
+pub Storm is Json
+
+pub fn Storm.new(crate: Crate) -> Storm { Storm { crate } }
+
+pub fn Reading.held(self) -> Milliliters { @bottle?.holds else 0 }
+
+pub fn Storm.bottles_used(self) -> Int { @readings.count(reading => reading.bottle is not none) }
+pub fn Storm.bottles_left(self) -> Int { @crate.count - @bottles_used() }
+
+// Logs a depth, and with it the next bottle if `holds` says how full that is.
+pub fn Storm.log(edit self, time: Time, depth: Depth, holds: Milliliters?) {
+  claim if fails { identical(self, old self) }
+
+  if @has_ended { fail Refusal.has_ended }
+  if @readings.last() is some(last) and time <= last.time { fail Refusal.out_of_order }
+  var reading = Reading { time, depth }
+  if holds is some(amount) {
+    if @bottles_left() == 0 { fail Refusal.no_bottle_left }
+    if amount > @crate.size { fail Refusal.overfilled }
+    reading.bottle = Bottle { holds: amount, wait: @crate.wait(@bottles_left()) }
+    @postponed_until = 0
+  }
+
+  @readings.push(reading)
+}
+
+// Keeps the bottle that's due, to be called again after the shortest wait.
+pub fn Storm.postpone(edit self, now: Time) { @postponed_until = now + @crate.shortest_wait() }
+
+// The storm ends at its last reading, since nothing is known of the flow after that.
+pub fn Storm.end(edit self) { @has_ended = not @readings.is_empty() }
+pub fn Storm.resume(edit self) { @has_ended = false }
+
+fn Storm.position_of(self, time: Time) -> Size {
+  @readings.find_where(reading => reading.time == time) else fail Refusal.no_such_reading
+}
+
+// Bottles are labeled in the field, so no change to the log may give one a different number.
+fn Storm.has_bottle_after(self, time: Time) -> Bool {
+  @readings.any(reading => reading.time > time and reading.bottle is not none)
+}
+
+pub fn Storm.correct(edit self, time: Time, reading: Reading) {
+  claim if fails { identical(self, old self) }
+
+  at = @position_of(time)
+  if at > 0 and reading.time <= @readings[at - 1].time { fail Refusal.out_of_order }
+  if @readings.get(at + 1) is some(next) and reading.time >= next.time { fail Refusal.out_of_order }
+  if (reading.bottle is none) != (@readings[at].bottle is none) { fail Refusal.would_renumber }
+  if reading.held() > @crate.size { fail Refusal.overfilled }
+  @readings[at] = reading
+}
+
+pub fn Storm.can_remove(self, reading: Reading) -> Bool {
+  reading.bottle is none or not @has_bottle_after(reading.time)
+}
+
+pub fn Storm.remove(edit self, time: Time) {
+  at = @position_of(time)
+  if not @can_remove(@readings[at]) { fail Refusal.would_renumber }
+  if @readings.remove(at).bottle is not none { @postponed_until = 0 }
+  if @readings.is_empty() { @has_ended = false }
+}
+
+pub fn Storm.change_bottle(edit self, number: Int, change: fn(edit Bottle)) {
+  filled = @readings.filter(it => it.bottle is not none)
+  var reading = copy filled.get(number - 1) else fail Refusal.no_such_reading
+  if edit reading.bottle is some(bottle) { change(edit bottle) }
+  @correct(reading.time, reading)
+}
+
+pub fn Storm.change_crate(edit self, crate: Crate) {
+  if crate.count < @bottles_used() or @readings.any(reading => reading.held() > crate.size) {
+    fail Refusal.crate_too_small
+  }
+
+  @crate = crate
+}

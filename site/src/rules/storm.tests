@@ -1,0 +1,50 @@
+import ./fixtures { storm_of }
+
+test "a depth on its own uses no bottle" {
+  storm = storm_of([(0, 5, 1000), (5, 6, none), (10, 7, 400)])
+  expect storm.bottles_used() == 2 and storm.bottles_left() == 10
+}
+
+test "the log refuses what can't have happened" {
+  var storm = storm_of([(0, 5, 1000), (10, 5, 1000)], crate: Crate { count: 3 })
+  expect storm.log(600, 5, 1000) fails Refusal.out_of_order
+  expect storm.log(601, 5, 1001) fails Refusal.overfilled
+  storm.log(601, 5, 1000)
+  expect storm.log(602, 5, 1000) fails Refusal.no_bottle_left
+  storm.end()
+  expect storm.log(602, 5, none) fails Refusal.has_ended
+  storm.resume()
+  storm.log(602, 5, none)
+  expect storm.readings.size == 4
+}
+
+test "a corrected reading stays between its neighbors" {
+  var storm = storm_of([(0, 5, 1000), (5, 6, none), (10, 7, 1000)])
+  expect storm.correct(300, Reading { time: 0, depth: 6 }) fails Refusal.out_of_order
+  expect storm.correct(300, Reading { time: 600, depth: 6 }) fails Refusal.out_of_order
+  expect storm.correct(0, Reading { time: 0, depth: 6 }) fails Refusal.would_renumber
+  storm.correct(300, Reading { time: 420, depth: 9 })
+  expect storm == storm_of([(0, 5, 1000), (7, 9, none), (10, 7, 1000)])
+}
+
+test "only the latest bottle can be removed, so that the others keep their numbers" {
+  var storm = storm_of([(0, 5, 1000), (5, 6, none), (10, 7, 1000), (15, 7, none)])
+  expect storm.remove(0) fails Refusal.would_renumber
+  storm.remove(300)
+  storm.remove(600)
+  expect storm == storm_of([(0, 5, 1000), (15, 7, none)])
+}
+
+test "a bottle is found by its number" {
+  var storm = storm_of([(0, 5, 1000), (5, 6, none), (10, 7, 1000)])
+  storm.change_bottle(2, bottle => bottle.holds = 250)
+  expect storm.readings.map(reading => reading.held()) == [1000, 0, 250]
+}
+
+test "the crate can change, so long as the log fits it" {
+  var storm = storm_of([(0, 5, 500), (1, 5, 500), (2, 5, 500), (3, 5, 500)])
+  expect storm.change_crate(Crate { count: 3 }) fails Refusal.crate_too_small
+  expect storm.change_crate(Crate { size: 499 }) fails Refusal.crate_too_small
+  storm.change_crate(Crate { count: 4, size: 500 })
+  expect storm.bottles_left() == 0
+}
