@@ -4,7 +4,7 @@ import ./crate { Crate }
 import ./measures { Depth, Milliliters, Time }
 
 // `wait` is how many seconds after the previous bottle this one was called for.
-pub data Bottle { holds: Milliliters, wait: Int, is_left_out: Bool = false }
+pub data Bottle { holds: Milliliters, wait: Int, is_left_out: Bool = false } where wait > 0
 pub Bottle is Json
 
 pub data Reading { time: Time, depth: Depth, bottle: Bottle? = none }
