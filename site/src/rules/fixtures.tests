@@ -1,5 +1,6 @@
 import ./crate { Crate }
 import ./measures { Depth, Milliliters }
+import ./rating { Point, Rating }
 import ./storm { Storm }
 
 // Each reading is its minute, its depth, and what its bottle holds if it has one.
@@ -7,4 +8,12 @@ pub fn storm_of(readings: [(Int, Depth, Milliliters?)], crate: Crate = Crate {})
   var storm = Storm(crate)
   for (minute, depth, holds) in readings { storm.log(minute * 60, depth, holds) }
   storm
+}
+
+// The flow is twice the depth, which is easy to follow by hand.
+pub fn doubling_rating() -> Rating {
+  var rating = Rating()
+  rating.put(Point { depth: 0, flow: 0 })
+  rating.put(Point { depth: 300, flow: 600 })
+  rating
 }

@@ -1,0 +1,92 @@
+// Turns a storm's log into the plan for its mixture.
+import ./measures { Milliliters, Runoff }
+import ./periods { Period, Stretch, covers, divide, flowed, runoff_during, runoff_is_conserved }
+import ./rating { Rating }
+import ./recipe { Recipe, Source }
+import ./samples { Sample, is_logged, samples_of }
+import ./storm { Storm }
+
+// `samples` are the usable bottles. Each has the period, source and pour at the same position.
+pub data Plan {
+  whole: Period,
+  stretches: List<Stretch>,
+  samples: List<Sample>,
+  periods: List<Period>,
+  recipe: Recipe,
+}
+
+// One bottle's part in a plan.
+pub data Share { key number: Int, period: Period, runoff: Runoff, pour: Milliliters }
+
+fn span(storm: Storm) -> Period {
+  Period { from: storm.readings.first()?.time else 0, to: storm.readings.last()?.time else 0 }
+}
+
+// Each depth gives the flow for the time that's nearest to it, which is the mid-interval method.
+fn hydrograph(storm: Storm, rating: Rating) -> List<Stretch> {
+  parts = divide(span(storm), storm.readings.map(reading => reading.time))
+  List.filled_by(parts.size, i => Stretch {
+    period: parts[i],
+    flow: rating.flow_at(storm.readings[i].depth),
+  })
+}
+
+// A bottle that's lost or left out still counts as a depth, and its neighbors share its period.
+pub fn Plan.new(storm: Storm, rating: Rating, wanted: Milliliters) -> Plan {
+  spec count = result.samples.size
+  claim result.periods.size == count and result.recipe.sources.size == count
+  claim result.samples == samples_of(storm).filter(sample => sample.is_usable())
+
+  // The periods cover the storm and never overlap.
+  claim count == 0 or covers(result.periods, result.whole)
+  claim every reading in storm.readings { result.whole.from <= reading.time <= result.whole.to }
+  claim every later in 0..count {
+    every earlier in 0..later { result.periods[earlier].to <= result.periods[later].from }
+  }
+
+  // Each bottle stands for the flow in a period around its own time, and has enough for its pour.
+  claim every i in 0..count {
+    sample = result.samples[i]
+    is_logged(storm, sample)
+      and result.periods[i].from <= sample.time <= result.periods[i].to
+      and result.recipe.sources[i].vessel == :bottle(sample.number)
+      and result.recipe.sources[i].runoff == flowed(result.stretches, result.periods[i])
+      and result.recipe.pours[i] <= sample.bottle.holds
+  }
+
+  // Between them, the bottles stand for all of the storm's water, once.
+  claim count == 0
+    or result.periods.sum(period => flowed(result.stretches, period))
+      == flowed(result.stretches, result.whole)
+
+  whole = span(storm)
+  stretches = hydrograph(storm, rating)
+  samples = samples_of(storm).filter(sample => sample.is_usable())
+  periods = divide(whole, samples.map(sample => sample.time))
+  sources = List.filled_by(samples.size, i => Source {
+    vessel: :bottle(samples[i].number),
+    runoff: runoff_during(stretches, periods[i]),
+    holds: samples[i].bottle.holds,
+  })
+
+  if not samples.is_empty() {
+    proof runoff_is_conserved(stretches, periods, whole)
+  }
+
+  Plan { whole, stretches, samples, periods, recipe: Recipe(sources, wanted) }
+}
+
+pub fn Plan.runoff(self) -> Runoff { runoff_during(@stretches, @whole) }
+
+pub fn Plan.shares(self) -> List<Share> {
+  List.filled_by(@samples.size, i => Share {
+    number: @samples[i].number,
+    period: @periods[i],
+    runoff: @recipe.sources[i].runoff,
+    pour: @recipe.pours[i],
+  })
+}
+
+pub fn Plan.share_of(self, number: Int) -> Share? {
+  @shares().first_where(share => share.number == number)
+}

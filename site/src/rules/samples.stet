@@ -1,0 +1,34 @@
+// The filled bottles of a storm, each with the number that's written on it.
+import ./measures { Time }
+import ./storm { Bottle, Storm }
+
+pub data Sample { key number: Int, time: Time, bottle: Bottle }
+
+pub fn Sample.is_usable(self) -> Bool { @bottle.holds > 0 and not @bottle.is_left_out }
+
+pub spec fn is_logged(storm: Storm, sample: Sample) -> Bool {
+  any at in 0..storm.readings.size {
+    storm.readings[at].time == sample.time
+      and storm.readings[at].bottle == sample.bottle
+      and sample.number == 1 + storm.readings[..at].count(reading => reading.bottle is not none)
+  }
+}
+
+pub spec fn are_in_order(samples: [Sample]) -> Bool {
+  every later in 0..samples.size {
+    every earlier in 0..later { samples[earlier].time < samples[later].time }
+  }
+}
+
+pub fn samples_of(storm: Storm) -> List<Sample> {
+  claim result.size == storm.bottles_used() and are_in_order(result)
+  claim every sample in result { is_logged(storm, sample) }
+
+  var samples = List<Sample>()
+  for reading in storm.readings {
+    bottle = reading.bottle else continue
+    samples.push(Sample { number: samples.size + 1, time: reading.time, bottle })
+  }
+
+  samples
+}
