@@ -1,0 +1,47 @@
+import ./measures { Runoff }
+
+fn round_of(runoffs: [Runoff], wanted: Milliliters) -> Round {
+  sources = List.filled_by(runoffs.size, i => Source {
+    vessel: :bottle(i + 1),
+    runoff: runoffs[i],
+    holds: 1000,
+  })
+
+  Round(Recipe(sources, wanted))
+}
+
+fn changes(steps: [Step]) -> List<Int> { steps.map(step => step.change()) }
+
+test "the steps go forward and back, passing over a bottle with no share" {
+  var round = round_of([1, 0, 3], 400)
+  expect not round.go_back()
+  round.advance()
+  expect round.in_jug() == 100 and round.next_step()?.source.vessel == :bottle(3)
+  round.advance()
+  expect round.in_jug() == 400 and round.next_step() is none
+  expect round.go_back() and round.in_jug() == 100
+  expect round.go_back() and round.in_jug() == 0
+}
+
+test "a bottle that's found short has the jug poured down to match" {
+  var round = round_of([1, 3, 4, 2], 1000)
+  round.advance()
+  round.advance()
+  round = round.with_shortage(300)
+  expect round.recipe.total == 750 and round.in_jug() == 400
+  expect changes(round.steps()) == [100, 300, -100, 300, 150]
+
+  round.advance()
+  round.advance()
+  round = round.with_shortage(100)
+  expect round.recipe.total == 500
+  expect changes(round.steps()) == [100, 300, -100, 300, -200, 100]
+}
+
+test "a bottle that's spilled leaves the other pours as they were" {
+  var round = round_of([1, 3, 4, 2], 1000)
+  round.advance()
+  round = round.with_shortage(0)
+  expect round.recipe.total == 700 and changes(round.steps()) == [100, 0, 0, 400, 200]
+  expect round.next_step()?.source.vessel == :bottle(3)
+}
