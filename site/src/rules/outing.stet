@@ -1,0 +1,80 @@
+// All that's known about one visit to an outlet, from the flow table to the last pour.
+import json { Json }
+import ./crate { Crate }
+import ./measures { Milliliters, Units }
+import ./plan { Plan }
+import ./rating { Rating }
+import ./round { Round, Step }
+import ./storm { Storm }
+
+pub type MixtureSize = Int where 50 <= it <= 100_000, "Enter from 50 to 100,000 mL."
+
+pub data Notes {
+  units: Units = :metric,
+  rating: Rating = Rating(),
+  wanted: MixtureSize = 3000,
+  storm: Storm = Storm(Crate {}),
+}
+
+pub Notes is Json
+
+pub fn Notes.plan(self) -> Plan { Plan(@storm, @rating, @wanted) }
+
+pub data IsPouring {}
+
+// `rounds` is empty until pouring begins. The last is the one in use, and the others are kept so
+// that a shortage that was entered by mistake can be taken back.
+pub type Outing { pub site: Text = "", pub readonly notes: Notes, rounds: List<Round> = [] }
+pub Outing is Json
+
+pub fn Outing.new(notes: Notes = Notes {}, site: Str = "") -> Outing { Outing { site, notes } }
+
+pub fn Outing.round(self) -> Round? { @rounds.last() }
+
+// The notes can't change during the pouring, or the jug would hold parts of two different mixtures.
+pub fn Outing.revise<E>(edit self, change: fn(edit Notes) fails E) fails E | IsPouring {
+  if not @rounds.is_empty() { fail IsPouring {} }
+  change(edit @notes)
+}
+
+pub fn Outing.begin_pouring(edit self) {
+  if not @notes.storm.has_ended or not @rounds.is_empty() { return }
+  recipe = @notes.plan().recipe
+  if recipe.total > 0 { @rounds.push(Round(recipe)) }
+}
+
+// `step` is the one that the technician saw, in case another tab has moved on since.
+pub fn Outing.finish_step(edit self, step: Step) {
+  if @round()?.next_step() == step { @rounds[@rounds.size - 1].advance() }
+}
+
+pub fn Outing.go_back(edit self) {
+  if not @rounds.is_empty() and not @rounds[@rounds.size - 1].go_back() { _ = @rounds.pop() }
+}
+
+// While the jug is empty, nothing is lost by going back to the plan, where there's more choice.
+pub fn Outing.report_shortage(edit self, step: Step, holds: Milliliters) {
+  round = @round() else return
+  if round.next_step() != step or holds >= step.amount { return }
+  @rounds.push(round.with_shortage(holds))
+  if round.in_jug() == 0 { @discard_jug() }
+}
+
+// Goes back to the plan, with just what's left in each bottle.
+pub fn Outing.discard_jug(edit self) {
+  round = @round() else return
+  taken = round.steps_taken().size
+  for at, step in round.steps() {
+    :bottle(number) = step.source.vessel else continue
+    left = step.source.holds - (if at < taken { step.amount } else { 0 })
+    @notes.storm.change_bottle(number, bottle => bottle.holds = left)
+  }
+
+  @rounds.clear()
+}
+
+// Keeps the site, its table and the crate for the next storm.
+pub fn Outing.clear_storm(edit self) {
+  @notes.storm = Storm(@notes.storm.crate)
+  @rounds.clear()
+}
