@@ -1,0 +1,29 @@
+import test_tabs { open_tab, role }
+import ../steps { add_row, column }
+
+with test_tabs
+
+test "rows are kept in order, replaced, removed and saved" {
+  tab = open_tab("/")
+  expect tab.is_visible("No rows yet. Add at least two.")
+  add_row(tab, "20", "50")
+  add_row(tab, "5.5", "3")
+  add_row(tab, "10", "12")
+  add_row(tab, "20", "48.25")
+  tab.click("Remove 10 cm")
+  tab.reload()
+  expect column(tab, ".rating", 1) == ["5.5 cm", "20 cm"]
+  expect column(tab, ".rating", 2) == ["3 L/s", "48.25 L/s"]
+  tab.type("The table's units", "in and gpm")
+  expect column(tab, ".rating", 2) == ["3 gpm", "48.25 gpm"]
+}
+
+test "a row that's half filled, negative or contradictory isn't added" {
+  tab = open_tab("/")
+  add_row(tab, "10", "12")
+  add_row(tab, "20", "")
+  add_row(tab, "-1", "0")
+  add_row(tab, "20", "5")
+  expect tab.has_text(role(:alert), "the table has 12 L/s at 10 cm")
+  expect column(tab, ".rating", 1) == ["10 cm"]
+}
