@@ -6,11 +6,13 @@ import ../notebook
 import ../rules/measures { Depth, Flow, Units }
 import ../rules/rating { Contradicts, Point }
 import ../words
+import ./paste_dialog { PasteDialog }
 
 data Row { depth: Depth, flow: Flow }
 pub Row is fields.Fields
 
 pub view RatingCard() {
+  var is_pasting = false
   live units = notebook.notes.units
 
   <section class="card stack rating">
@@ -28,6 +30,11 @@ pub view RatingCard() {
     </label>
     <PointTable points={notebook.notes.rating.points} units={@units}/>
     <NewPoint units={@units}/>
+    <button class="ghost" on.click={@is_pasting = true}>
+      <Icon name={icons.clipboard_paste}/>
+      "Paste a whole table"
+    </button>
+    if @is_pasting { <PasteDialog on.close={@is_pasting = false}/> }
   </section>
 }
 

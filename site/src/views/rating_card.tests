@@ -1,5 +1,5 @@
 import test_tabs { open_tab, role }
-import ../steps { add_row, column }
+import ../steps { add_row, column, paste_table }
 
 with test_tabs
 
@@ -26,4 +26,15 @@ test "a row that's half filled, negative or contradictory isn't added" {
   add_row(tab, "20", "5")
   expect tab.has_text(role(:alert), "the table has 12 L/s at 10 cm")
   expect column(tab, ".rating", 1) == ["10 cm"]
+}
+
+test "a pasted table replaces the old one, unless it has a mistake" {
+  tab = open_tab("/")
+  add_row(tab, "1", "1")
+  paste_table(tab, "5 2\n10 ?")
+  expect tab.has_text(role(:alert), "Line 2 should be")
+  tab.click("Cancel")
+  expect column(tab, ".rating", 1) == ["1 cm"]
+  paste_table(tab, "5 2\n10 9")
+  expect column(tab, ".rating", 1) == ["5 cm", "10 cm"]
 }
