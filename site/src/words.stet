@@ -1,5 +1,6 @@
 // How the page writes its quantities.
 import ./rules/measures { Depth, Flow }
+import ./rules/storm { Refusal }
 
 pub fn depth(value: Depth) -> Text { value.text().without_trailing_zeros().with_commas() }
 pub fn flow(value: Flow) -> Text { value.text().without_trailing_zeros().with_commas() }
@@ -8,6 +9,16 @@ pub fn length(seconds: Int) -> Text {
   (hours, minutes) = (seconds / 3600, seconds / 60 % 60)
   if hours == 0 { return "{minutes} min" }
   if minutes == 0 { "{hours} h" } else { "{hours} h {minutes} min" }
+}
+
+pub table refusal(reason: Refusal) -> Str {
+  :has_ended       => "The storm has already been ended."
+  :out_of_order    => "Each reading's time has to be later than the one before it."
+  :no_bottle_left  => "There are no empty bottles left."
+  :overfilled      => "That's more than a bottle holds."
+  :crate_too_small => "The log has more bottles than that, or fuller ones. Correct the log first."
+  :would_renumber  => "That would change the numbers of the later bottles."
+  :no_such_reading => "That reading is no longer in the log."
 }
 
 expect depth(100) == "100" and flow(1200.5) == "1,200.5"

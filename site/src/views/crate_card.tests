@@ -1,0 +1,24 @@
+import test_tabs { css, open_tab }
+
+with test_tabs
+
+test "the timetable follows the crate" {
+  tab = open_tab("/")
+  expect tab.has_text(css("figcaption"), "These bottles last 4 h 30 min.")
+  tab.type("Bottles", "4")
+  tab.type("First wait (min)", "20")
+  tab.press("enter")
+
+  // The waits are 20, 40 and 80 minutes.
+  expect tab.has_text(css("figcaption"), "These bottles last 2 h 20 min.")
+  expect tab.has_text(css("figcaption"), "up to 1 h 20 min.")
+  expect tab.count(css("figure .mark")) == 4
+}
+
+test "an impossible crate isn't saved" {
+  tab = open_tab("/")
+  tab.type("Bottles", each("0", "", "49", "2.5"))
+  tab.press("enter")
+  tab.reload()
+  expect tab.value("Bottles") == "12"
+}
