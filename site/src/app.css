@@ -14,3 +14,31 @@ main { padding-block: 1rem 4rem }
 
 h1 { display: flex; gap: 0.5rem; align-items: center; color: inherit; font-size: 1.125rem }
 h1 :global(svg) { width: 1.5rem; height: 1.5rem; color: var(--signal) }
+
+.masthead :global([role=tablist]) {
+  flex: 0 1 21rem;
+  gap: 0;
+  margin: 0;
+  padding: 0.25rem;
+  border: 0;
+  border-radius: 2rem;
+  background: #ffffff1a;
+  box-shadow: none;
+}
+
+.masthead :global([role=tab]) {
+  flex: 1;
+  justify-content: center;
+  margin: 0;
+  border: 0;
+  border-radius: 2rem;
+  color: var(--on-storm-muted);
+  box-shadow: none;
+}
+
+.masthead :global([role=tab][aria-selected=true]) { background: var(--on-storm); color: var(--storm) }
+main :global([role=tabpanel]) { margin: 0; padding: 0 }
+
+@media (max-width: 44rem) {
+  .masthead :global([role=tablist]) { flex-basis: 100% }
+}

@@ -1,9 +1,28 @@
 import icons { Icon }
+import widgets/tabs
+import ./navigation { Screen }
+import ./views/sampling { Sampling }
 import ./views/setup { Setup }
 
 view Page() {
-  <header class="masthead">
+  <header class="masthead" id="top">
     <h1><Icon name={icons.cloud_rain}/>"Storm Sample Bottle Guide"</h1>
+    <tabs.Tabs
+      id="stages"
+      aria-label="Stages"
+      items={Screen.all}
+      selected={navigation.screen}
+      on.select={navigation.go_to(value)}
+    >
+      view label(screen) { {screen.label} }
+    </tabs.Tabs>
   </header>
-  <main><Setup/></main>
+  <main>
+    <tabs.Panel id="stages">
+      match navigation.screen {
+        :setup => <Setup/>
+        :sample => <Sampling/>
+      }
+    </tabs.Panel>
+  </main>
 }

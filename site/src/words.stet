@@ -1,14 +1,31 @@
 // How the page writes its quantities.
+import locale
+import ./rules/calls { Errand }
 import ./rules/measures { Depth, Flow }
 import ./rules/storm { Refusal }
 
 pub fn depth(value: Depth) -> Text { value.text().without_trailing_zeros().with_commas() }
 pub fn flow(value: Flow) -> Text { value.text().without_trailing_zeros().with_commas() }
 
+pub fn ml(amount: Int) -> Text { "{amount.with_commas()} mL" }
+pub fn time(seconds: Int) -> Text { locale.moment_time(Moment.from_seconds(seconds)) }
+
+pub fn countdown(seconds: Int) -> Text {
+  (hours, minutes, rest) = (seconds / 3600, seconds / 60 % 60, (seconds % 60).zero_pad(2))
+  if hours == 0 { "{minutes}:{rest}" } else { "{hours}:{minutes.zero_pad(2)}:{rest}" }
+}
+
 pub fn length(seconds: Int) -> Text {
   (hours, minutes) = (seconds / 3600, seconds / 60 % 60)
   if hours == 0 { return "{minutes} min" }
   if minutes == 0 { "{hours} h" } else { "{hours} h {minutes} min" }
+}
+
+pub fn call(errand: Errand, is_due: Bool) -> Text {
+  match errand {
+    :bottle(number) => if is_due { "Fill bottle {number}" } else { "Bottle {number} is next" }
+    :depth => if is_due { "Read the depth" } else { "A depth is next" }
+  }
 }
 
 pub table refusal(reason: Refusal) -> Str {
@@ -21,5 +38,6 @@ pub table refusal(reason: Refusal) -> Str {
   :no_such_reading => "That reading is no longer in the log."
 }
 
+expect countdown(65) == "1:05" and countdown(3725) == "1:02:05"
 expect depth(100) == "100" and flow(1200.5) == "1,200.5"
 expect [length(600), length(7200), length(16_200)] == ["10 min", "2 h", "4 h 30 min"]

@@ -17,8 +17,11 @@ test "the timetable follows the crate" {
 
 test "an impossible crate isn't saved" {
   tab = open_tab("/")
-  tab.type("Bottles", each("0", "", "49", "2.5"))
-  tab.press("enter")
+  for entry in ["0", "", "49", "2.5"] {
+    tab.type("Bottles", entry)
+    tab.press("enter")
+  }
+
   tab.reload()
   expect tab.value("Bottles") == "12"
 }

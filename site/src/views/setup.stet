@@ -1,4 +1,5 @@
 // The first screen, for what can be settled before the rain.
+import ../navigation
 import ../notebook
 import ./crate_card { CrateCard }
 import ./rating_card { RatingCard }
@@ -7,7 +8,35 @@ pub view Setup() {
   <div class="screen">
     <fieldset class="pair" disabled={notebook.is_pouring}>
       <RatingCard/>
-      <div class="screen"><CrateCard/></div>
+      <div class="screen">
+        <CrateCard/>
+        <StartCard/>
+      </div>
     </fieldset>
   </div>
+}
+
+view StartCard() {
+  is_ready = notebook.notes.rating.is_usable()
+
+  <section class="card stack">
+    <label>
+      "Outlet's name, for the record"
+      <input
+        placeholder="Such as Outfall 14, Alder Street"
+        value={notebook.current.site}
+        on.input={notebook.change(it => it.site = copy value)}
+      />
+    </label>
+    <button class="primary large" disabled={not is_ready} on.click={navigation.go_to(:sample)}>
+      "Go to sampling"
+    </button>
+    <small class="muted">
+      if is_ready {
+        "Nothing is timed until you log the first reading."
+      } else {
+        "The flow table needs at least two rows first, with some flow."
+      }
+    </small>
+  </section>
 }

@@ -1,0 +1,59 @@
+// Says what to do next, and counts down to it.
+import ../clock
+import ../notebook
+import ../rules/calls { Call, calls_missed_by, next_bottle_due, next_call }
+import ../rules/storm { Storm }
+import ../words
+import ./reading_form { ReadingForm }
+
+pub view CallCard(storm: Storm) {
+  live call = next_call(storm, clock.now)
+  live is_due = @call.due <= clock.now
+
+  <section class="card call-card">
+    <header class="call" class.due={@is_due}>
+      <h2 aria-live="assertive">{words.call(@call.errand, @is_due)}</h2>
+      if not @is_due {
+        <p role="timer">{words.countdown(@call.due - clock.now)}</p>
+      }
+      <p class="advice">{advice(storm, @call, clock.now)}</p>
+    </header>
+    <div class="stack answer">
+      <ReadingForm storm={storm} is_bottle_due={@is_due and @call.errand is :bottle(_)}/>
+      <div class="spread">
+        if @is_due and @call.errand is :bottle(number) and number > 1 {
+          <button class="ghost" on.click={skip()}>"Skip this call"</button>
+        }
+      </div>
+    </div>
+  </section>
+}
+
+fn skip() {
+  now = clock.read()
+  notebook.revise(it => it.storm.postpone(now))
+}
+
+fn advice(storm: Storm, call: Call, now: Int) -> Text {
+  bottle_due = next_bottle_due(storm, now)
+    else return "The crate is used up. Keep reading depths, so that the last bottle gets its share."
+  if storm.bottles_used() == 0 { return "Start when the water runs. That starts the clock." }
+  if call.errand is :depth { return "No bottle is needed until {words.time(bottle_due)}." }
+  if now >= call.due { return advice_when_due(storm, call, now) }
+  wait = storm.crate.wait(storm.bottles_left())
+  due_at = "It's due at {words.time(call.due)}."
+  if call.due == storm.postponed_until { return "{due_at} The skipped call used no bottle." }
+  if wait == storm.crate.shortest_wait() { return due_at }
+  "{due_at} With {storm.bottles_left()} left, the wait is now {words.length(wait)}."
+}
+
+fn advice_when_due(storm: Storm, call: Call, now: Int) -> Text {
+  missed = calls_missed_by(storm, now)
+  if missed > 0 {
+    "{missed.with_noun("call was", "calls were")} missed. Fill just one bottle: the shares allow for the gap."
+  } else if now - call.due >= 60 {
+    "It was due {words.length(now - call.due)} ago. A late bottle still counts."
+  } else {
+    "Fill it, cap it, and type the depth."
+  }
+}

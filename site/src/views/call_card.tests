@@ -1,0 +1,67 @@
+import test_tabs { open_tab, role, wait }
+import ../steps { answer, at_the_outlet, pocket, read }
+
+with test_tabs
+
+test "sampling waits for a flow table" {
+  tab = open_tab("/")
+  expect tab.is_disabled("Go to sampling")
+  tab.click("Sample")
+  expect tab.is_visible("The flow table comes first")
+}
+
+test "each bottle is counted down and called, further apart as they run low" {
+  tab = at_the_outlet(bottles: "3")
+  expect read(tab, ".call h2") == ["Fill bottle 1"]
+  answer(tab, "5")
+  expect read(tab, ".call > *") == ["Bottle 2 is next", "10:00", "It's due at 9:10 AM."]
+  pocket(tab, 9m)
+  wait(55s)
+  expect read(tab, "[role=timer]") == ["0:05"]
+  wait(5s)
+  expect read(tab, ".call > *") == ["Fill bottle 2", "Fill it, cap it, and type the depth."]
+  answer(tab, "5")
+  expect read(tab, ".advice") == ["It's due at 9:30 AM. With 1 left, the wait is now 20 min."]
+  pocket(tab, 23m)
+  expect read(tab, ".advice") == ["It was due 3 min ago. A late bottle still counts."]
+  answer(tab, "5")
+  expect read(tab, ".call > *")[..2] == ["A depth is next", "20:00"]
+  expect read(tab, ".call-card form button") == ["Log the depth"]
+}
+
+test "calls that pass while the page is closed, or are skipped, use no bottles" {
+  first = at_the_outlet()
+  answer(first, "5")
+  first.close()
+  wait(35m)
+  tab = open_tab("/")
+  expect read(tab, ".call h2") == ["Fill bottle 2"]
+  expect read(tab, ".advice")[0].starts_with("2 calls were missed.")
+  tab.click("Skip this call")
+  expect read(tab, ".call > *")
+    == ["Bottle 2 is next", "10:00", "It's due at 9:45 AM. The skipped call used no bottle."]
+}
+
+test "a call that comes while a depth is being typed doesn't log a bottle" {
+  tab = at_the_outlet()
+  answer(tab, "5")
+  tab.type("Water depth (cm)", "7")
+  pocket(tab, 10m)
+  tab.press("enter")
+  expect read(tab, ".call h2") == ["Fill bottle 2"] and tab.is_visible("Log bottle 2")
+}
+
+test "a blank depth or an overfull bottle is refused, and a double click logs one bottle" {
+  tab = at_the_outlet()
+  tab.click("Log bottle 1")
+  tab.type("Water depth (cm)", "120")
+  expect tab.is_visible("Above the table, so taken as 100 L/s.")
+  tab.type("Water depth (cm)", "12")
+  expect tab.is_visible("That's 24 L/s.")
+  tab.type("In the bottle (mL)", "1001")
+  tab.click("Log bottle 1")
+  expect tab.has_text(role(:alert), "That's more than a bottle holds.")
+  tab.type("In the bottle (mL)", "")
+  tab.double_click("Log bottle 1")
+  expect read(tab, ".call h2") == ["Bottle 2 is next"]
+}
