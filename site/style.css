@@ -38,6 +38,10 @@ button.large.large { min-height: 3.5rem; padding-inline: 1.5rem; font-size: 1.12
 .fields input { width: 100%; min-width: 0 }
 .spread { display: flex; flex-wrap: wrap; gap: 0.5rem 1rem; align-items: center; justify-content: space-between }
 
+.figures { display: grid; grid-template-columns: repeat(auto-fit, minmax(7.5rem, 1fr)); gap: 0.75rem; margin: 0 }
+.figures dt { color: var(--muted-foreground); font-size: 0.875rem; font-weight: 400 }
+.figures dd { margin: 0; font-size: 1.375rem; font-weight: 650; font-variant-numeric: tabular-nums }
+
 svg text { fill: var(--muted-foreground); font-size: 12px; font-variant-numeric: tabular-nums }
 .grid-line { stroke: var(--border) }
 

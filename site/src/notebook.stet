@@ -11,6 +11,7 @@ live saved = storage.slot("storm-sample", Saved {}, area: :unsent)
 
 pub live current: Outing = @saved.value.field
 pub live notes: Notes = @current.notes
+pub live plan = @notes.plan()
 pub live is_pouring = @current.round() is not none
 
 pub fn change<E>(make_change: pure fn(edit Outing) fails E) fails E {

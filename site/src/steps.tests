@@ -44,3 +44,24 @@ pub fn pocket(tab: BrowserTab, time: Duration) {
   wait(time)
   tab.show()
 }
+
+// Logs 10 L/s at 9:00, 40 at 9:10, 20 with no bottle at 9:20, and 45 at 9:40, after missed calls.
+// Those flows last for 5, 10, 15 and 10 minutes. The bottles' periods change at 9:05 and 9:25, so
+// they stand for 3,000 L, 24,000 + 12,000 L, and 6,000 + 27,000 L, which is 72,000 L in all.
+pub fn after_a_short_storm() -> BrowserTab {
+  tab = at_the_outlet()
+  answer(tab, "5")
+  pocket(tab, 10m)
+  tab.type("In the bottle (mL)", "750")
+  answer(tab, "20")
+  pocket(tab, 10m)
+  tab.click("Depth only")
+  answer(tab, "10")
+  pocket(tab, 20m)
+  answer(tab, "22.5")
+  tab
+}
+
+pub fn attributes(tab: BrowserTab, selector: Str, names: Str) -> Text {
+  names.words().list().map(name => tab.attribute(css(selector), name) else "missing").join(" ")
+}

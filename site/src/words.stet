@@ -1,14 +1,19 @@
 // How the page writes its quantities.
 import locale
 import ./rules/calls { Errand }
-import ./rules/measures { Depth, Flow }
+import ./rules/measures { Depth, Runoff, Thousandths, Units }
 import ./rules/storm { Refusal }
 
 pub fn depth(value: Depth) -> Text { value.text().without_trailing_zeros().with_commas() }
-pub fn flow(value: Flow) -> Text { value.text().without_trailing_zeros().with_commas() }
+pub fn flow(value: Thousandths) -> Text { value.text().without_trailing_zeros().with_commas() }
 
 pub fn ml(amount: Int) -> Text { "{amount.with_commas()} mL" }
 pub fn time(seconds: Int) -> Text { locale.moment_time(Moment.from_seconds(seconds)) }
+
+pub fn volume(runoff: Runoff, units: Units) -> Text {
+  amount = F64(runoff) / F64(units.runoff_per_volume)
+  "{amount.to_fixed(if amount < 100.0 { 1 } else { 0 }).with_commas()} {units.volume}"
+}
 
 pub fn countdown(seconds: Int) -> Text {
   (hours, minutes, rest) = (seconds / 3600, seconds / 60 % 60, (seconds % 60).zero_pad(2))
@@ -39,5 +44,6 @@ pub table refusal(reason: Refusal) -> Str {
 }
 
 expect countdown(65) == "1:05" and countdown(3725) == "1:02:05"
+expect volume(90_000, :inches_gpm) == "1.5 gal" and volume(1_234_600, :feet_cfs) == "1,235 ft³"
 expect depth(100) == "100" and flow(1200.5) == "1,200.5"
 expect [length(600), length(7200), length(16_200)] == ["10 min", "2 h", "4 h 30 min"]
