@@ -20,7 +20,7 @@
 .tone-4 { --water: #b592e6 }
 .tone-0 { --water: #d8b25c }
 
-body { background: var(--ground) }
+html, body { background: var(--ground) }
 
 /* Controls are large enough for a wet glove. */
 button:not(.small, .link, .plain, th *), select, input:not([type=radio], [type=checkbox]) {
@@ -35,6 +35,7 @@ button.large.large { min-height: 3.5rem; padding-inline: 1.5rem; font-size: 1.12
 .pair { display: grid; grid-template-columns: minmax(0, 1fr); gap: 1rem }
 .fields { display: flex; gap: 0.75rem; align-items: end }
 .fields > label { flex: 1; min-width: 0 }
+.fields > button { align-self: end }
 .fields input { width: 100%; min-width: 0 }
 .spread { display: flex; flex-wrap: wrap; gap: 0.5rem 1rem; align-items: center; justify-content: space-between }
 

@@ -12,7 +12,7 @@ main { padding-block: 1rem 4rem }
   color: var(--on-storm);
 }
 
-h1 { display: flex; gap: 0.5rem; align-items: center; color: inherit; font-size: 1.125rem }
+h1 { margin: 0; display: flex; gap: 0.5rem; align-items: center; color: inherit; font-size: 1.125rem }
 h1 :global(svg) { width: 1.5rem; height: 1.5rem; color: var(--signal) }
 
 .masthead :global([role=tablist]) {

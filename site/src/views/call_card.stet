@@ -10,16 +10,19 @@ pub view CallCard(storm: Storm) {
   live call = next_call(storm, clock.now)
   live is_due = @call.due <= clock.now
 
+  // Someone who's watching the countdown will often fill the bottle a little early.
+  live is_bottle_near = @call.errand is :bottle(_) and @call.due - clock.now <= 30
+
   <section class="card call-card">
-    <header class="call" class.due={@is_due}>
+    <div class="call" class.due={@is_due}>
       <h2 aria-live="assertive">{words.call(@call.errand, @is_due)}</h2>
       if not @is_due {
         <p role="timer">{words.countdown(@call.due - clock.now)}</p>
       }
       <p class="advice">{advice(storm, @call, clock.now)}</p>
-    </header>
+    </div>
     <div class="stack answer">
-      <ReadingForm storm={storm} is_bottle_due={@is_due and @call.errand is :bottle(_)}/>
+      <ReadingForm storm={storm} is_bottle_due={@is_bottle_near}/>
       <div class="spread">
         if @is_due and @call.errand is :bottle(number) and number > 1 {
           <button class="ghost" on.click={skip()}>"Skip this call"</button>

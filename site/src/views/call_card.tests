@@ -11,13 +11,14 @@ test "sampling waits for a flow table" {
 }
 
 test "each bottle is counted down and called, further apart as they run low" {
+  set_time_limit(120s)
   tab = at_the_outlet(bottles: "3")
   expect read(tab, ".call h2") == ["Fill bottle 1"]
   answer(tab, "5")
   expect read(tab, ".call > *") == ["Bottle 2 is next", "10:00", "It's due at 9:10 AM."]
   pocket(tab, 9m)
   wait(55s)
-  expect read(tab, "[role=timer]") == ["0:05"]
+  expect read(tab, "[role=timer]") == ["0:05"] and tab.is_visible("Log bottle 2")
   wait(5s)
   expect read(tab, ".call > *") == ["Fill bottle 2", "Fill it, cap it, and type the depth."]
   answer(tab, "5")

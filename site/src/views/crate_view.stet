@@ -34,7 +34,11 @@ view BottleDrawing(level: Level, size: Int) {
   height = full_height * F64(level.holds) / F64(size)
   pour_height = full_height * F64(level.pour) / F64(size)
 
-  <svg viewBox="0 0 36 70" role="img" aria-label="Bottle {level.number} holds {words.ml(level.holds)}">
+  <svg
+    viewBox="0 0 36 70"
+    role="img"
+    aria-label="Bottle {level.number} holds {words.ml(level.holds)}"
+  >
     <path class="glass" d="M12 8v3c0 3-9 3-9 9v44q0 4 4 4h22q4 0 4-4V20c0-6-9-6-9-9V8z"/>
     <rect class="spare" x="5" width="26" rx="2.5" y={floor - height} height={height}/>
     <rect class="water" x="5" width="26" rx="2.5" y={floor - height} height={pour_height}/>

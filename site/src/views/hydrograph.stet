@@ -59,7 +59,9 @@ view Axes(scale: Scale, units: Units) {
   <text x="-8" y="-14" text-anchor="end">{units.flow}</text>
   <g class="time-labels">
     <text x="0" y="100%" dy="42">{words.time(scale.from)}</text>
-    <text x="50%" y="100%" dy="42" text-anchor="middle">{words.time((scale.from + scale.to) / 2)}</text>
+    <text x="50%" y="100%" dy="42" text-anchor="middle">
+      {words.time((scale.from + scale.to) / 2)}
+    </text>
     <text x="100%" y="100%" dy="42" text-anchor="end">{words.time(scale.to)}</text>
   </g>
 }
@@ -75,17 +77,34 @@ view Band(scale: Scale, number: Int, period: Period, stretches: [Stretch]) {
         to: min(period.to, stretch.period.to),
       }
       top = scale.y(stretch.flow.units)
-      <rect class="block" x="{scale.x(part.from)}%" width="{scale.width(part)}%" y="{top}%" height="{100.0 - top}%"/>
+      <rect
+        class="block"
+        x="{scale.x(part.from)}%"
+        width="{scale.width(part)}%"
+        y="{top}%"
+        height="{100.0 - top}%"
+      />
     }
     <rect class="period" x="{left}%" width="{width}%" y="100%" height="20" rx="4"/>
     if width >= 1.5 {
-      <text class.tight={width < 3.0} x="{left + width / 2.0}%" y="100%" dy="19" text-anchor="middle">"{number}"</text>
+      <text
+        class.tight={width < 3.0}
+        x="{left + width / 2.0}%"
+        y="100%"
+        dy="19"
+        text-anchor="middle"
+      >
+        "{number}"
+      </text>
     }
   </g>
 }
 
 view Trace(scale: Scale, readings: [Reading], stretches: [Stretch]) {
-  points = List.filled_by(readings.size, i => (scale.x(readings[i].time), scale.y(stretches[i].flow.units)))
+  points = List.filled_by(
+    readings.size,
+    i => (scale.x(readings[i].time), scale.y(stretches[i].flow.units)),
+  )
 
   <g class="trace">
     for i in 1..points.size {
@@ -93,7 +112,12 @@ view Trace(scale: Scale, readings: [Reading], stretches: [Stretch]) {
       <line x1="{before.0}%" y1="{before.1}%" x2="{after.0}%" y2="{after.1}%"/>
     }
     for i, point in points key i {
-      <circle class.depth-only={readings[i].bottle is none} cx="{point.0}%" cy="{point.1}%" r="3.5"/>
+      <circle
+        class.depth-only={readings[i].bottle is none}
+        cx="{point.0}%"
+        cy="{point.1}%"
+        r="3.5"
+      />
     }
   </g>
 }

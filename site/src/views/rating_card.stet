@@ -75,6 +75,7 @@ view NewPoint(units: Units) {
   var depth: Depth? = none
   var flow: Flow? = none
   var problem = ""
+  var rows_added = 0
 
   fn add() {
     point = Point { depth: @depth else return, flow: @flow else return }
@@ -85,10 +86,12 @@ view NewPoint(units: Units) {
     }
 
     (@depth, @flow, @problem) = (none, none, "")
+    @rows_added += 1
     Window.focus("new-depth")
   }
 
-  <form class="fields" on.submit={add()}>
+  // A fresh form for each row isn't marked as incomplete.
+  <form key={@rows_added} class="fields" on.submit={add()}>
     <label>
       "Depth ({units.depth})"
       <input id="new-depth" inputmode="decimal" autocomplete="off" required value={edit @depth}/>

@@ -10,6 +10,7 @@ test "rows are kept in order, replaced, removed and saved" {
   add_row(tab, "5.5", "3")
   add_row(tab, "10", "12")
   add_row(tab, "20", "48.25")
+  expect tab.is_focused("Depth (cm)")
   tab.click("Remove 10 cm")
   tab.reload()
   expect column(tab, ".rating", 1) == ["5.5 cm", "20 cm"]

@@ -36,7 +36,8 @@ pub view ReadingForm(storm: Storm, is_bottle_due: Bool) {
     (@depth, @holds, @chose_bottle, @problem) = (none, none, none, "")
   }
 
-  <form on.submit={log()}>
+  // A fresh form for each reading puts a phone's keyboard away, and isn't marked as incomplete.
+  <form key={storm.readings.size} on.submit={log()}>
     if storm.bottles_left() > 0 {
       <div class="segmented" role="group" aria-label="What to log">
         <button type="button" aria-pressed={@has_bottle} on.click={@chose_bottle = true}>
