@@ -1,4 +1,5 @@
 import icons { Icon }
+import widgets/dialog
 import widgets/tabs
 import ./navigation { Screen }
 import ./views/sampling { Sampling }
@@ -25,4 +26,5 @@ view Page() {
       }
     </tabs.Panel>
   </main>
+  <dialog.ConfirmDialog/>
 }

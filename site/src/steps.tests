@@ -9,7 +9,7 @@ pub fn add_row(tab: BrowserTab, depth: Str, flow: Str) {
 
 // Reads down one column, counted from 1, of the table in a section.
 pub fn column(tab: BrowserTab, section: Str, number: Int) -> List<Text> {
-  tab.texts(css("{section} tbody tr > :nth-child({number})")).filter(text => not text.is_empty())
+  read(tab, "{section} tbody tr > :nth-child({number})").filter(text => not text.is_empty())
 }
 
 pub fn paste_table(tab: BrowserTab, text: Str) {

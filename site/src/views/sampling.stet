@@ -8,6 +8,8 @@ import ../words
 import ./call_card { CallCard }
 import ./crate_view { CrateView, logged_levels }
 import ./hydrograph { Hydrograph }
+import ./log_table { LogTable }
+import ./table_warning { TableWarning }
 
 const forecast_size = 3
 
@@ -26,6 +28,8 @@ pub view Sampling() {
       <CallCard storm={notebook.notes.storm}/>
       <StormSoFar storm={notebook.notes.storm}/>
     </div>
+    <TableWarning/>
+    <LogTable/>
   </div>
 }
 

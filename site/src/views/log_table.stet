@@ -1,0 +1,99 @@
+// Lists every reading, newest first, each with a button to correct it.
+import fields
+import icons { Icon }
+import extra/data_table
+import ../notebook
+import ../rules/calls { calls_missed }
+import ../rules/outing { Notes }
+import ../rules/samples { Sample, samples_of }
+import ../rules/storm { Reading }
+import ../words
+import ./correction_dialog { CorrectionDialog }
+import ./crate_view { BottleName }
+
+data Row { time: Int, number: Int?, depth: Text, flow: Text, holds: Text, remarks: Text }
+pub Row is fields.Fields
+
+pub fn remarks(notes: Notes, samples: [Sample], reading: Reading) -> Text {
+  var found = List<Text>()
+  if notes.rating.is_exceeded_by(reading.depth) { found.push("Above the table.") }
+  at = samples.find_where(sample => sample.time == reading.time) else return found.join(" ")
+  bottle = samples[at].bottle
+  missed = if at == 0 {
+    0
+  } else {
+    calls_missed(reading.time - samples[at - 1].time, bottle.wait)
+  }
+
+  if missed > 0 {
+    found.push("After {missed.with_noun("missed call", "missed calls")}.")
+  }
+
+  if bottle.holds == 0 {
+    found.push("Lost.")
+  } else if bottle.is_left_out {
+    found.push("Left out.")
+  }
+
+  found.join(" ")
+}
+
+fn rows_of(notes: Notes) -> List<Row> {
+  samples = samples_of(notes.storm)
+  notes.storm.readings.reversed().map(reading => Row {
+    time: reading.time,
+    number: samples.first_where(sample => sample.time == reading.time)?.number,
+    depth: "{words.depth(reading.depth)} {notes.units.depth}",
+    flow: "{words.flow(notes.rating.flow_at(reading.depth))} {notes.units.flow}",
+    holds: if reading.bottle is none { "" } else { words.ml(reading.held()) },
+    remarks: remarks(notes, samples, reading),
+  })
+}
+
+pub view LogTable() {
+  var correcting: Int? = none
+  live rows = rows_of(notebook.notes)
+  live columns = [
+    data_table.column("time", "Time", has_data: false),
+    data_table.column("number", "Sample", has_data: false),
+    data_table.column("depth", "Depth", sortable: false, numeric: true),
+    data_table.column("flow", "Flow", sortable: false, numeric: true),
+    data_table.column("holds", "Holds", sortable: false, numeric: true),
+    data_table.column("remarks", "Remarks", sortable: false, cell_class: "wrap"),
+    data_table.actions_column("Correct"),
+  ]
+  live table = data_table.table(@rows, row => "{row.time}", @columns, is_paged: false)
+
+  <section class="card stack log">
+    <h2>"Field log"</h2>
+    <data_table.Table table={@table} label="Field log" empty="Nothing is logged yet.">
+      view cell(row, field) {
+        match field {
+          "time" => "{words.time(row.time)}"
+          "number" => if row.number is some(number) {
+            <BottleName number={number}/>
+          } else {
+            "Depth only"
+          }
+          "actions" => <button
+            class="ghost icon small"
+            aria-label="Correct {name(row)}"
+            disabled={notebook.is_pouring}
+            on.click={@correcting = row.time}
+          >
+            <Icon name={icons.pencil}/>
+          </button>
+          else => "{@table.cell_text(row, field)}"
+        }
+      }
+    </data_table.Table>
+  </section>
+  if @rows.first_where(row => row.time == @correcting) is some(row)
+      and notebook.notes.storm.readings.first_where(it => it.time == row.time) is some(reading) {
+    <CorrectionDialog name={name(row)} reading={reading} on.close={@correcting = none}/>
+  }
+}
+
+fn name(row: Row) -> Text {
+  if row.number is some(number) { "bottle {number}" } else { "the depth at {words.time(row.time)}" }
+}

@@ -1,0 +1,45 @@
+import test_tabs { css, role }
+import ../steps { after_a_short_storm, column, read }
+
+with test_tabs
+
+test "the log lists every reading, newest first" {
+  tab = after_a_short_storm()
+  expect column(tab, ".log", 1) == ["9:40 AM", "9:20 AM", "9:10 AM", "9:00 AM"]
+  expect column(tab, ".log", 2) == ["Bottle 3", "Depth only", "Bottle 2", "Bottle 1"]
+  expect column(tab, ".log", 3) == ["22.5 cm", "10 cm", "20 cm", "5 cm"]
+  expect column(tab, ".log", 4) == ["45 L/s", "20 L/s", "40 L/s", "10 L/s"]
+  expect column(tab, ".log", 5) == ["1,000 mL", "750 mL", "1,000 mL"]
+  expect column(tab, ".log", 6) == ["After 2 missed calls."]
+}
+
+test "a corrected time moves the next call, and has to be possible" {
+  tab = after_a_short_storm()
+  tab.click("Correct bottle 3")
+  tab.type("Read at", "2027-03-01T09:50")
+  tab.click("Save")
+  expect tab.has_text(role(:alert), "can't be in the future")
+  tab.type("Read at", "2027-03-01T09:15")
+  tab.click("Save")
+  expect tab.has_text(role(:alert), "has to be later than the one before")
+  tab.type("Read at", "2027-03-01T09:35")
+  tab.type("Depth (cm)", "60")
+  tab.type("It holds (mL)", "0")
+  tab.click("Save")
+  expect column(tab, ".log", 6) == ["Above the table. After 1 missed call. Lost."]
+  expect tab.has_text(css(".alert.warning"), "The water reached 60 cm")
+  expect read(tab, ".advice") == ["It's due at 9:45 AM."]
+}
+
+test "only the latest bottle can be removed, and it's then called again" {
+  tab = after_a_short_storm()
+  tab.click("Correct bottle 2")
+  expect not tab.is_visible("Remove")
+  tab.type("It holds (mL)", "1")
+  tab.click("Cancel")
+  tab.click("Correct bottle 3")
+  tab.click("Remove")
+  tab.click("Remove it")
+  expect column(tab, ".log", 5) == ["750 mL", "1,000 mL"]
+  expect read(tab, ".call h2") == ["Fill bottle 3"]
+}
