@@ -39,6 +39,10 @@ button.large.large { min-height: 3.5rem; padding-inline: 1.5rem; font-size: 1.12
 .fields input { width: 100%; min-width: 0 }
 .spread { display: flex; flex-wrap: wrap; gap: 0.5rem 1rem; align-items: center; justify-content: space-between }
 
+.headline { display: grid; gap: 0.125rem }
+.headline p { color: var(--muted-foreground) }
+.headline .amount { color: var(--foreground); font-size: 3.25rem; font-weight: 750; line-height: 1.1; letter-spacing: -0.02em }
+
 .figures { display: grid; grid-template-columns: repeat(auto-fit, minmax(7.5rem, 1fr)); gap: 0.75rem; margin: 0 }
 .figures dt { color: var(--muted-foreground); font-size: 0.875rem; font-weight: 400 }
 .figures dd { margin: 0; font-size: 1.375rem; font-weight: 650; font-variant-numeric: tabular-nums }

@@ -2,8 +2,10 @@ import icons { Icon }
 import widgets/dialog
 import widgets/tabs
 import ./navigation { Screen }
+import ./notebook
+import ./views/mixing { Mixing }
 import ./views/sampling { Sampling }
-import ./views/setup { Setup }
+import ./views/setup { Setup, TableNeeded }
 
 view Page() {
   <header class="masthead" id="top">
@@ -22,7 +24,9 @@ view Page() {
     <tabs.Panel id="stages">
       match navigation.screen {
         :setup => <Setup/>
+        _ if not notebook.notes.rating.is_usable() => <TableNeeded/>
         :sample => <Sampling/>
+        :mix => <Mixing/>
       }
     </tabs.Panel>
   </main>

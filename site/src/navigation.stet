@@ -3,12 +3,14 @@ import ./notebook
 pub table Screen | label: Str {
   setup          | "Set up"
   sample         | "Sample"
+  mix            | "Mix"
 }
 
 pub var screen = where_work_stopped()
 
 fn where_work_stopped() -> Screen {
-  if notebook.notes.storm.readings.is_empty() { :setup } else { :sample }
+  storm = notebook.notes.storm
+  if storm.has_ended { :mix } else if storm.readings.is_empty() { :setup } else { :sample }
 }
 
 pub fn go_to(next: Screen) {

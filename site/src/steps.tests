@@ -65,3 +65,12 @@ pub fn after_a_short_storm() -> BrowserTab {
 pub fn attributes(tab: BrowserTab, selector: Str, names: Str) -> Text {
   names.words().list().map(name => tab.attribute(css(selector), name) else "missing").join(" ")
 }
+
+// Ends that storm at 9:40. The second bottle has half of the flow and holds 750 mL, so the mixture
+// is 1,500 mL, and the exact shares are 62.5, 750 and 687.5 mL.
+pub fn at_the_bench() -> BrowserTab {
+  tab = after_a_short_storm()
+  tab.click("End the storm")
+  tab.click("End at the last reading")
+  tab
+}

@@ -2,6 +2,7 @@
 import locale
 import ./rules/calls { Errand }
 import ./rules/measures { Depth, Runoff, Thousandths, Units }
+import ./rules/periods { Period }
 import ./rules/storm { Refusal }
 
 pub fn depth(value: Depth) -> Text { value.text().without_trailing_zeros().with_commas() }
@@ -9,6 +10,12 @@ pub fn flow(value: Thousandths) -> Text { value.text().without_trailing_zeros().
 
 pub fn ml(amount: Int) -> Text { "{amount.with_commas()} mL" }
 pub fn time(seconds: Int) -> Text { locale.moment_time(Moment.from_seconds(seconds)) }
+
+pub fn period(span: Period) -> Text { "{time(span.from)} – {time(span.to)}" }
+
+pub fn percent(part: Int, whole: Int) -> Text {
+  if whole == 0 { "0.0%" } else { "{(100.0 * F64(part) / F64(whole)).to_fixed(1)}%" }
+}
 
 pub fn volume(runoff: Runoff, units: Units) -> Text {
   amount = F64(runoff) / F64(units.runoff_per_volume)

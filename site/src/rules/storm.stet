@@ -66,6 +66,10 @@ pub fn Storm.postpone(edit self, now: Time) { @postponed_until = now + @crate.sh
 pub fn Storm.end(edit self) { @has_ended = not @readings.is_empty() }
 pub fn Storm.resume(edit self) { @has_ended = false }
 
+pub fn Storm.reading_at(self, time: Int) -> Reading? {
+  @readings.first_where(reading => reading.time == time)
+}
+
 fn Storm.position_of(self, time: Time) -> Size {
   @readings.find_where(reading => reading.time == time) else fail Refusal.no_such_reading
 }

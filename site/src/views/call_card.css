@@ -17,3 +17,4 @@
 [role=timer] { font-size: 4rem; font-weight: 700; line-height: 1.05; font-variant-numeric: tabular-nums }
 .advice { opacity: 0.88; text-wrap: balance }
 .answer { --gap: 0.5rem; padding: 1.25rem 1.25rem 0.75rem }
+.answer > button { width: 100% }

@@ -1,12 +1,15 @@
 // Says what to do next, and counts down to it.
 import ../clock
+import ../navigation
 import ../notebook
 import ../rules/calls { Call, calls_missed_by, next_bottle_due, next_call }
 import ../rules/storm { Storm }
 import ../words
+import ./end_dialog { EndDialog }
 import ./reading_form { ReadingForm }
 
 pub view CallCard(storm: Storm) {
+  var is_ending = false
   live call = next_call(storm, clock.now)
   live is_due = @call.due <= clock.now
 
@@ -27,7 +30,30 @@ pub view CallCard(storm: Storm) {
         if @is_due and @call.errand is :bottle(number) and number > 1 {
           <button class="ghost" on.click={skip()}>"Skip this call"</button>
         }
+        if not storm.readings.is_empty() {
+          <button class="ghost end" on.click={@is_ending = true}>"End the storm"</button>
+        }
       </div>
+    </div>
+  </section>
+  if @is_ending and storm.readings.last() is some(last) {
+    <EndDialog last_read={last.time} on.close={@is_ending = false}/>
+  }
+}
+
+pub view EndedCard() {
+  <section class="card call-card">
+    <div class="call">
+      <h2>"The storm has ended"</h2>
+      <p class="advice">{words.period(notebook.plan.whole)}</p>
+    </div>
+    <div class="stack answer">
+      <button class="primary large" on.click={navigation.go_to(:mix)}>"Go to mixing"</button>
+      if notebook.is_pouring {
+        <p class="muted">"The log is locked, since pouring has begun."</p>
+      } else {
+        <button on.click={notebook.revise(it => it.storm.resume())}>"Resume sampling"</button>
+      }
     </div>
   </section>
 }

@@ -39,7 +39,11 @@ pub view CorrectionDialog(name: Str, reading: Reading, on.close) {
 
   fn remove() {
     logged_at = reading.time
-    if await dialog.confirm("Remove {name} from the log?", accept: "Remove it", is_destructive: true) {
+    if await dialog.confirm(
+      "Remove {name} from the log?",
+      accept: "Remove it",
+      is_destructive: true,
+    ) {
       apply(storm => storm.remove(logged_at))
     }
   }
@@ -53,7 +57,9 @@ pub view CorrectionDialog(name: Str, reading: Reading, on.close) {
           <input aria-label="It holds (mL)" inputmode="numeric" required value={edit @holds}/>
           <small>"Enter 0 if it was spilled or broken. Its neighbors then share its period."</small>
         </label>
-        <label><input type="checkbox" checked={edit @is_left_out}/>"Leave it out of the mixture"</label>
+        <label>
+          <input type="checkbox" checked={edit @is_left_out}/>"Leave it out of the mixture"
+        </label>
       }
       <DepthField label="Depth" depth={edit @depth}/>
       <label>"Read at"<input type="datetime-local" step="1" required value={edit @moment}/></label>

@@ -89,7 +89,7 @@ pub view LogTable() {
     </data_table.Table>
   </section>
   if @rows.first_where(row => row.time == @correcting) is some(row)
-      and notebook.notes.storm.readings.first_where(it => it.time == row.time) is some(reading) {
+      and notebook.notes.storm.reading_at(row.time) is some(reading) {
     <CorrectionDialog name={name(row)} reading={reading} on.close={@correcting = none}/>
   }
 }

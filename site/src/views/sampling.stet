@@ -1,11 +1,10 @@
 // The screen that's open during the storm.
 import ../clock
-import ../navigation
 import ../notebook
 import ../rules/calls { forecast }
 import ../rules/storm { Storm }
 import ../words
-import ./call_card { CallCard }
+import ./call_card { CallCard, EndedCard }
 import ./crate_view { CrateView, logged_levels }
 import ./hydrograph { Hydrograph }
 import ./log_table { LogTable }
@@ -14,18 +13,13 @@ import ./table_warning { TableWarning }
 const forecast_size = 3
 
 pub view Sampling() {
-  if not notebook.notes.rating.is_usable() {
-    <section class="card empty">
-      <h2>"The flow table comes first"</h2>
-      <p>"Each depth is turned into a flow, and that takes a table of at least two rows."</p>
-      <button class="primary" on.click={navigation.go_to(:setup)}>"Enter the table"</button>
-    </section>
-    return
-  }
-
   <div class="screen">
     <div class="pair lopsided">
-      <CallCard storm={notebook.notes.storm}/>
+      if notebook.notes.storm.has_ended {
+        <EndedCard/>
+      } else {
+        <CallCard storm={notebook.notes.storm}/>
+      }
       <StormSoFar storm={notebook.notes.storm}/>
     </div>
     <TableWarning/>

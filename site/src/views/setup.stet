@@ -40,3 +40,11 @@ view StartCard() {
     </small>
   </section>
 }
+
+pub view TableNeeded() {
+  <section class="card empty">
+    <h2>"The flow table comes first"</h2>
+    <p>"Each depth is turned into a flow, and that takes a table of at least two rows."</p>
+    <button class="primary" on.click={navigation.go_to(:setup)}>"Enter the table"</button>
+  </section>
+}

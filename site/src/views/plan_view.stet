@@ -1,0 +1,99 @@
+// Shows the mixture before anything is poured, while levels can still be corrected for free.
+import ../notebook
+import ../rules/outing { Notes }
+import ../rules/plan { Plan }
+import ../rules/samples { samples_of }
+import ../words
+import ./hydrograph { Hydrograph }
+import ./share_table { ShareTable }
+import ./table_warning { TableWarning }
+
+pub view PlanView(notes: Notes, plan: Plan) {
+  total = plan.recipe.total
+  bottles = plan.recipe.pours.count(pour => pour > 0).with_noun("bottle", "bottles")
+
+  <div class="screen">
+    <TableWarning/>
+    <div class="pair lopsided">
+      <section class="card stack">
+        <div class="headline">
+          <h2>"The mixture"</h2>
+          <p class="amount">{words.ml(total)}</p>
+          <p>"from {bottles}, for {words.volume(plan.runoff(), notes.units)} of runoff"</p>
+        </div>
+        <label>
+          "The lab wants (mL)"
+          <input
+            inputmode="numeric"
+            value={notes.wanted}
+            on.change={notebook.revise(it => it.wanted = value)}
+          />
+        </label>
+        if total == 0 {
+          <p class="alert warning">
+            "There's nothing to mix. That takes a bottle with water in it, and two readings with "
+            "some flow between them."
+          </p>
+        } else if total < notes.wanted {
+          <Shortage notes={notes} plan={plan}/>
+        }
+        <LeftOut notes={notes}/>
+      </section>
+      <section class="card stack">
+        <hgroup>
+          <h2>"The whole storm"</h2>
+          <p>"The area in each bottle's color is the water that it stands for."</p>
+        </hgroup>
+        <Hydrograph plan={plan} readings={notes.storm.readings} units={notes.units}/>
+      </section>
+    </div>
+    <ShareTable notes={notes} plan={plan}/>
+  </div>
+}
+
+fn without_bottle(take notes: Notes, number: Int) -> Notes {
+  notes.storm.change_bottle(number, bottle => bottle.is_left_out = true) catch _ {
+    panic("a plan names only logged bottles")
+  }
+
+  notes
+}
+
+fn set_left_out(number: Int, is_left_out: Bool) {
+  notebook.revise(it => it.storm.change_bottle(number, bottle => bottle.is_left_out = is_left_out))
+}
+
+view Shortage(notes: Notes, plan: Plan) {
+  scarcest = plan.recipe.scarcest() else return
+  :bottle(number) = scarcest.vessel else return
+  total_without = without_bottle(notes, number).plan().recipe.total
+
+  <div class="alert warning shortage">
+    <p>
+      "Bottle {number} stands for {words.percent(scarcest.runoff, plan.runoff())} of the flow and "
+      "holds only {words.ml(scarcest.holds)}, so every pour shrinks to keep the shares true."
+    </p>
+
+    // A full bottle that runs short is the storm's peak, which it would be a mistake to leave out.
+    if scarcest.holds < notes.storm.crate.size and total_without > plan.recipe.total {
+      <p>
+        "With its neighbors standing in, you could mix {words.ml(total_without)}. "
+        <button class="link" on.click={set_left_out(number, true)}>
+          "Leave out bottle {number}"
+        </button>
+      </p>
+    }
+  </div>
+}
+
+view LeftOut(notes: Notes) {
+  for sample in samples_of(notes.storm) {
+    if not sample.bottle.is_left_out { continue }
+    <p class="muted">
+      "Bottle {sample.number} is left out. "
+      <button class="link" on.click={set_left_out(sample.number, false)}>
+        "Put back bottle {sample.number}"
+      </button>
+    </p>
+  }
+}

@@ -1,0 +1,63 @@
+import test_tabs { css }
+import ../steps { after_a_short_storm, answer, at_the_bench, at_the_outlet, column, pocket, read }
+
+with test_tabs
+
+test "the plan shows each period and pour, and why the mixture shrank" {
+  tab = at_the_bench()
+  expect read(tab, ".headline p") == ["1,500 mL", "from 3 bottles, for 72,000 L of runoff"]
+  expect column(tab, ".shares", 2)
+    == ["9:00 AM – 9:05 AM", "9:05 AM – 9:25 AM", "9:25 AM – 9:40 AM"]
+  expect column(tab, ".shares", 3) == ["3,000 L", "36,000 L", "33,000 L"]
+  expect column(tab, ".shares", 4) == ["4.2%", "50.0%", "45.8%"]
+  expect column(tab, ".shares", 5) == ["1,000 mL", "750 mL", "1,000 mL"]
+  expect column(tab, ".shares", 6) == ["63 mL", "750 mL", "687 mL"]
+  expect tab.has_text(
+    css(".shortage"),
+    "Bottle 2 stands for 50.0% of the flow and holds only 750 mL",
+  )
+
+  tab.type("The lab wants (mL)", "1200")
+  tab.press("enter")
+  expect column(tab, ".shares", 6) == ["50 mL", "600 mL", "550 mL"]
+  expect tab.count(css(".shortage")) == 0
+}
+
+test "a nearly empty bottle can be left out, and put back" {
+  tab = at_the_bench()
+  tab.click("Correct bottle 2")
+  tab.type("It holds (mL)", "60")
+  tab.click("Save")
+  expect read(tab, ".amount") == ["120 mL"]
+
+  // The others then meet at 9:20, with 33,000 and 39,000 L, and 1,000 mL is 39/72 of 1,846.
+  expect tab.has_text(css(".shortage"), "you could mix 1,846 mL")
+  tab.click("Leave out bottle 2")
+  expect column(tab, ".shares", 2) == ["9:00 AM – 9:20 AM", "Left out", "9:20 AM – 9:40 AM"]
+  expect column(tab, ".shares", 6) == ["846 mL", "0 mL", "1,000 mL"]
+  tab.click("Put back bottle 2")
+  expect read(tab, ".amount") == ["120 mL"]
+}
+
+test "a last depth lengthens the last period, and the storm can be resumed" {
+  tab = after_a_short_storm()
+  tab.click("Mix")
+  expect tab.is_visible("Mixing comes after the storm")
+  tab.click("Go to sampling")
+  pocket(tab, 10m)
+  tab.click("End the storm")
+  tab.type("Last depth (cm)", "2.5")
+  tab.click("Log it and end")
+  expect column(tab, ".shares", 3) == ["3,000 L", "36,000 L", "48,000 L"]
+  tab.click("Sample")
+  tab.click("Resume sampling")
+  expect read(tab, ".call h2") == ["Fill bottle 4"]
+}
+
+test "a storm of one reading has nothing to mix" {
+  tab = at_the_outlet()
+  answer(tab, "5")
+  tab.click("End the storm")
+  tab.click("End at the last reading")
+  expect tab.has_text(css(".alert"), "There's nothing to mix.")
+}
