@@ -47,6 +47,21 @@ button.large.large { min-height: 3.5rem; padding-inline: 1.5rem; font-size: 1.12
 .figures dt { color: var(--muted-foreground); font-size: 0.875rem; font-weight: 400 }
 .figures dd { margin: 0; font-size: 1.375rem; font-weight: 650; font-variant-numeric: tabular-nums }
 
+/* The bench has what to do on one side, and the jug on the other. */
+.bench { display: grid; grid-template-columns: minmax(0, 1fr) 7rem; gap: 1rem; align-items: center }
+.bench .actions { display: flex; flex-wrap: wrap; grid-column: 1 / -1; gap: 0.5rem }
+.bench .actions > * { flex: auto }
+.bench .actions > .large { flex-basis: 100% }
+.bench .amount { font-size: clamp(2.5rem, 11vw, 5.5rem) }
+
+@media (min-width: 44rem) {
+  .bench { grid-template-columns: minmax(0, 30rem) 16rem; justify-content: space-evenly; gap: 1.5rem 2rem }
+  .bench h2 { font-size: 1.5rem }
+  .bench .headline { align-self: end }
+  .bench .jug { grid-row: span 2 }
+  .bench .actions { grid-column: 1; align-self: start }
+}
+
 svg text { fill: var(--muted-foreground); font-size: 12px; font-variant-numeric: tabular-nums }
 .grid-line { stroke: var(--border) }
 

@@ -74,3 +74,11 @@ pub fn at_the_bench() -> BrowserTab {
   tab.click("End at the last reading")
   tab
 }
+
+// Takes the step that's showing, and returns its instruction.
+pub fn pour(tab: BrowserTab) -> Text {
+  instruction = read(tab, ".bench h2, .bench .amount").join(" ")
+  wait(1s)
+  tab.click("Poured")
+  instruction
+}

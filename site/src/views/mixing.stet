@@ -2,9 +2,17 @@
 import ../navigation
 import ../notebook
 import ./plan_view { PlanView }
+import ./pouring { Pouring }
+import ./record { Record }
 
 pub view Mixing() {
-  if notebook.notes.storm.has_ended {
+  if notebook.current.round() is some(round) {
+    if round.next_step() is some(step) {
+      <Pouring storm={notebook.notes.storm} round={round} step={step}/>
+    } else {
+      <Record round={round}/>
+    }
+  } else if notebook.notes.storm.has_ended {
     <PlanView notes={notebook.notes} plan={notebook.plan}/>
   } else {
     <section class="card empty">

@@ -1,4 +1,5 @@
 // Shows the mixture before anything is poured, while levels can still be corrected for free.
+import ../navigation
 import ../notebook
 import ../rules/outing { Notes }
 import ../rules/plan { Plan }
@@ -38,6 +39,9 @@ pub view PlanView(notes: Notes, plan: Plan) {
           <Shortage notes={notes} plan={plan}/>
         }
         <LeftOut notes={notes}/>
+        <button class="primary large" disabled={total == 0} on.click={begin_pouring()}>
+          "Start pouring"
+        </button>
       </section>
       <section class="card stack">
         <hgroup>
@@ -49,6 +53,11 @@ pub view PlanView(notes: Notes, plan: Plan) {
     </div>
     <ShareTable notes={notes} plan={plan}/>
   </div>
+}
+
+fn begin_pouring() {
+  notebook.change(it => it.begin_pouring())
+  navigation.go_to(:mix)
 }
 
 fn without_bottle(take notes: Notes, number: Int) -> Notes {

@@ -59,5 +59,5 @@ test "a storm of one reading has nothing to mix" {
   answer(tab, "5")
   tab.click("End the storm")
   tab.click("End at the last reading")
-  expect tab.has_text(css(".alert"), "There's nothing to mix.")
+  expect tab.has_text(css(".alert"), "There's nothing to mix.") and tab.is_disabled("Start pouring")
 }

@@ -1,1 +1,1 @@
-fieldset { min-width: 0; margin: 0; padding: 0; border: 0; align-items: start }
+fieldset { min-width: 0; margin: 0; padding: 0; border: 0 }

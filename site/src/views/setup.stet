@@ -6,13 +6,16 @@ import ./rating_card { RatingCard }
 
 pub view Setup() {
   <div class="screen">
-    <fieldset class="pair" disabled={notebook.is_pouring}>
-      <RatingCard/>
+    if notebook.is_pouring {
+      <p class="alert">"The table and the crate are locked, since pouring has begun."</p>
+    }
+    <div class="pair">
+      <fieldset disabled={notebook.is_pouring}><RatingCard/></fieldset>
       <div class="screen">
-        <CrateCard/>
+        <fieldset disabled={notebook.is_pouring}><CrateCard/></fieldset>
         <StartCard/>
       </div>
-    </fieldset>
+    </div>
   </div>
 }
 

@@ -1,0 +1,46 @@
+import test_tabs { open_tab, wait }
+import ../steps { at_the_bench, attributes, pour, read }
+
+with test_tabs
+
+test "the pours come one at a time, outlast a reload, and fill the jug exactly" {
+  tab = at_the_bench()
+  tab.click("Start pouring")
+  expect read(tab, ".headline p")[1].ends_with("About 937 mL will be left.")
+  expect pour(tab) == "From bottle 1, measure 63 mL"
+  tab.reload()
+  expect read(tab, ".crate span") == ["✓", "750", "687"]
+  expect read(tab, ".headline p")[1].ends_with("This takes all of it.")
+  expect pour(tab) == "From bottle 2, measure 750 mL"
+  expect read(tab, ".jug figcaption") == ["813 mL of 1,500 mL"]
+  expect attributes(tab, ".layer.tone-2 rect", "y height") == "148.44 90"
+  expect attributes(tab, ".crate .tone-2 .spare", "height") == "0"
+  expect pour(tab) == "From bottle 3, measure 687 mL"
+  expect tab.is_visible("The sample is mixed")
+  expect read(tab, ".jug figcaption") == ["1,500 mL of 1,500 mL"]
+}
+
+test "a double tap takes one step, and Back leads to the plan" {
+  tab = at_the_bench()
+  tab.click("Start pouring")
+  wait(1s)
+  tab.double_click("Poured")
+  expect read(tab, ".crate span") == ["✓", "750", "687"]
+  tab.click("Back")
+  expect read(tab, ".crate span") == ["63", "750", "687"]
+  tab.click("Back")
+  expect tab.is_visible("Start pouring")
+}
+
+test "a second tab follows the pouring, and can't change what it's based on" {
+  tab = at_the_bench()
+  other = open_tab("/")
+  tab.click("Start pouring")
+  _ = pour(tab)
+  expect pour(other) == "From bottle 2, measure 750 mL"
+  expect read(tab, ".crate span") == ["✓", "✓", "687"]
+  other.click("Sample")
+  expect other.is_disabled("Correct bottle 3")
+  other.click("Set up")
+  expect other.is_disabled("Add row") and other.is_disabled("Bottles")
+}
