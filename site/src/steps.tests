@@ -82,3 +82,8 @@ pub fn pour(tab: BrowserTab) -> Text {
   tab.click("Poured")
   instruction
 }
+
+pub fn find_short(tab: BrowserTab, holds: Str) {
+  tab.click("This bottle is short")
+  tab.type("It really holds (mL)", holds)
+}

@@ -30,6 +30,11 @@ pub view PlanView(notes: Notes, plan: Plan) {
             on.change={notebook.revise(it => it.wanted = value)}
           />
         </label>
+        <button class="primary large" disabled={total == 0} on.click={begin_pouring()}>
+          "Start pouring"
+        </button>
+
+        // These come and go as the field is left, so above the button they'd move it mid-click.
         if total == 0 {
           <p class="alert warning">
             "There's nothing to mix. That takes a bottle with water in it, and two readings with "
@@ -39,9 +44,6 @@ pub view PlanView(notes: Notes, plan: Plan) {
           <Shortage notes={notes} plan={plan}/>
         }
         <LeftOut notes={notes}/>
-        <button class="primary large" disabled={total == 0} on.click={begin_pouring()}>
-          "Start pouring"
-        </button>
       </section>
       <section class="card stack">
         <hgroup>

@@ -5,6 +5,7 @@ import ../rules/storm { Storm }
 import ../words
 import ./crate_view { CrateView, Level, logged_levels }
 import ./jug { Jug }
+import ./mishaps { ShortageDialog, offer_clean_jug }
 
 fn levels(storm: Storm, round: Round) -> List<Level> {
   var found =
@@ -27,6 +28,7 @@ fn levels(storm: Storm, round: Round) -> List<Level> {
 
 pub view Pouring(storm: Storm, round: Round, step: Step) {
   var seen: Step? = none
+  var found_short: Step? = none
 
   // Nobody pours this fast, so an earlier press is a double tap, which would pass over a bottle.
   task let_it_be_seen {
@@ -48,6 +50,12 @@ pub view Pouring(storm: Storm, round: Round, step: Step) {
       <div class="actions">
         <button class="primary large" autofocus on.click={finish()}>"Poured"</button>
         <button on.click={notebook.change(it => it.go_back())}>"Back"</button>
+        if step.source.vessel is :bottle(_) {
+          <button on.click={@found_short = step}>"This bottle is short"</button>
+        }
+        if round.in_jug() > 0 {
+          <button on.click={await offer_clean_jug()}>"The jug spilled"</button>
+        }
       </div>
     </div>
     <CrateView
@@ -56,6 +64,9 @@ pub view Pouring(storm: Storm, round: Round, step: Step) {
       current={step.source.vessel.number()}
     />
   </section>
+  if @found_short == step and step.source.vessel is :bottle(number) {
+    <ShortageDialog round={round} step={step} number={number} on.close={@found_short = none}/>
+  }
 }
 
 view Instruction(step: Step) {

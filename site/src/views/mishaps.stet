@@ -1,0 +1,68 @@
+// What to do when something goes wrong partway through the pouring.
+import widgets/dialog
+import ../notebook
+import ../rules/measures { Milliliters }
+import ../rules/round { Round, Step }
+import ../words
+
+fn outcome(round: Round, step: Step, holds: Milliliters) -> Text {
+  if holds >= step.amount {
+    return "That's enough for its pour, so nothing needs to change."
+  }
+
+  if round.in_jug() == 0 { return "Nothing is poured yet, so you'll get a fresh plan." }
+  shrinks = "The mixture shrinks to {words.ml(round.with_shortage(holds).recipe.total)}"
+  if holds == 0 {
+    "{shrinks}, and goes without this bottle's period. The record will say so."
+  } else {
+    "{shrinks}, and the jug is poured down to match."
+  }
+}
+
+pub view ShortageDialog(round: Round, step: Step, number: Int, on.close) {
+  var holds: Milliliters? = none
+
+  fn report() {
+    found = @holds else return
+    seen = step
+    on.close()
+    notebook.change(it => it.report_shortage(seen, found))
+  }
+
+  <dialog.Dialog aria-label="A short bottle" on.close={on.close()}>
+    <form on.submit={report()}>
+      <h2>"Bottle {number} doesn't have {words.ml(step.amount)}?"</h2>
+      <p>"Measure what there is, but don't add it to the jug yet."</p>
+      <label>"It really holds (mL)"<input inputmode="numeric" required value={edit @holds}/></label>
+      <p class="muted outcome" role="status">
+        if @holds is some(found) {
+          {outcome(round, step, found)}
+        } else {
+          "Enter 0 if it was spilled."
+        }
+      </p>
+      <footer>
+        <button type="button" on.click={on.close()}>"Cancel"</button>
+        <button class="primary" disabled={(@holds else 0) >= step.amount}>
+          "Adjust the mixture"
+        </button>
+      </footer>
+    </form>
+  </dialog.Dialog>
+}
+
+pub fn offer_clean_jug() {
+  var after = copy notebook.current
+  after.discard_jug()
+  detail =
+    "What's in the jug is thrown away, and neighbors stand in for any bottle that's now empty. "
+      + "What's left would make {words.ml(after.notes.plan().recipe.total)}."
+  if await dialog.confirm(
+    "Start again with a clean jug?",
+    detail: detail,
+    accept: "Start again",
+    is_destructive: true,
+  ) {
+    notebook.change(it => it.discard_jug())
+  }
+}

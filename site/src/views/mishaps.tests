@@ -1,0 +1,43 @@
+import test_tabs
+import ../steps { at_the_bench, attributes, column, find_short, pour, read }
+
+with test_tabs
+
+test "a bottle that's found short midway shrinks the jug and the later pours" {
+  tab = at_the_bench()
+  tab.type("The lab wants (mL)", "1200")
+  tab.click("Start pouring")
+  expect pour(tab) == "From bottle 1, measure 50 mL"
+  find_short(tab, "600")
+  expect tab.is_disabled("Adjust the mixture")
+  tab.type("It really holds (mL)", "360")
+  expect read(tab, ".outcome")[0].starts_with("The mixture shrinks to 720 mL")
+  tab.click("Adjust the mixture")
+  expect read(tab, ".headline p")[1].ends_with("Keep 30 mL.")
+  expect pour(tab) == "From the jug, pour off 20 mL"
+  expect attributes(tab, ".layer rect", "height") == "7.5"
+  expect pour(tab) == "From bottle 2, measure 360 mL"
+  expect pour(tab) == "From bottle 3, measure 330 mL"
+  expect read(tab, ".jug figcaption") == ["720 mL of 720 mL"]
+}
+
+test "a first bottle that's spilled leads to a fresh plan" {
+  tab = at_the_bench()
+  tab.click("Start pouring")
+  find_short(tab, "0")
+  tab.click("Adjust the mixture")
+  expect column(tab, ".shares", 2) == ["Lost", "9:00 AM – 9:25 AM", "9:25 AM – 9:40 AM"]
+}
+
+test "after the jug spills, the plan uses only what's left" {
+  tab = at_the_bench()
+  tab.type("The lab wants (mL)", "1200")
+  tab.click("Start pouring")
+  _ = pour(tab)
+  _ = pour(tab)
+  tab.click("The jug spilled")
+  expect tab.screen().contains("What's left would make 300 mL.")
+  tab.click("Start again")
+  expect column(tab, ".shares", 5) == ["950 mL", "150 mL", "1,000 mL"]
+  expect read(tab, ".amount") == ["300 mL"]
+}
