@@ -73,3 +73,11 @@ svg text { fill: var(--muted-foreground); font-size: 12px; font-variant-numeric:
 @media (max-width: 30rem) {
   .card { padding: 1rem }
 }
+
+@media print {
+  html, body { background: none }
+  .bench .actions, [role=tablist] { display: none }
+  .bench { grid-template-columns: minmax(0, 1fr) 8rem }
+  .bench .amount { font-size: 2.5rem }
+  .card { padding: 0; border: 0; box-shadow: none; break-inside: auto }
+}

@@ -42,3 +42,7 @@ main :global([role=tabpanel]) { margin: 0; padding: 0 }
 @media (max-width: 44rem) {
   .masthead :global([role=tablist]) { flex-basis: 100% }
 }
+
+@media print {
+  .masthead { background: none; color: inherit }
+}

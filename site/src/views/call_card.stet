@@ -6,6 +6,7 @@ import ../rules/calls { Call, calls_missed_by, next_bottle_due, next_call }
 import ../rules/storm { Storm }
 import ../words
 import ./end_dialog { EndDialog }
+import ./new_storm { NewStormButton }
 import ./reading_form { ReadingForm }
 
 pub view CallCard(storm: Storm) {
@@ -54,6 +55,7 @@ pub view EndedCard() {
       } else {
         <button on.click={notebook.revise(it => it.storm.resume())}>"Resume sampling"</button>
       }
+      <NewStormButton/>
     </div>
   </section>
 }

@@ -3,40 +3,15 @@ import fields
 import icons { Icon }
 import extra/data_table
 import ../notebook
-import ../rules/calls { calls_missed }
+import ../report { remarks }
 import ../rules/outing { Notes }
-import ../rules/samples { Sample, samples_of }
-import ../rules/storm { Reading }
+import ../rules/samples { samples_of }
 import ../words
 import ./correction_dialog { CorrectionDialog }
 import ./crate_view { BottleName }
 
 data Row { time: Int, number: Int?, depth: Text, flow: Text, holds: Text, remarks: Text }
 pub Row is fields.Fields
-
-pub fn remarks(notes: Notes, samples: [Sample], reading: Reading) -> Text {
-  var found = List<Text>()
-  if notes.rating.is_exceeded_by(reading.depth) { found.push("Above the table.") }
-  at = samples.find_where(sample => sample.time == reading.time) else return found.join(" ")
-  bottle = samples[at].bottle
-  missed = if at == 0 {
-    0
-  } else {
-    calls_missed(reading.time - samples[at - 1].time, bottle.wait)
-  }
-
-  if missed > 0 {
-    found.push("After {missed.with_noun("missed call", "missed calls")}.")
-  }
-
-  if bottle.holds == 0 {
-    found.push("Lost.")
-  } else if bottle.is_left_out {
-    found.push("Left out.")
-  }
-
-  found.join(" ")
-}
 
 fn rows_of(notes: Notes) -> List<Row> {
   samples = samples_of(notes.storm)

@@ -1,0 +1,119 @@
+// The record of a finished mixture, for the screen and as a file for the lab.
+import csv
+import fields
+import locale
+import ./rules/calls { calls_missed }
+import ./rules/outing { Notes }
+import ./rules/plan { Plan }
+import ./rules/round { Round }
+import ./rules/samples { Sample, samples_of }
+import ./rules/storm { Reading }
+import ./words
+
+// `number` is none for a step that poured some off from the jug.
+pub data Pour { step: Int, number: Int?, period: Text, share: Text, amount: Int, in_jug: Int }
+pub Pour is fields.Fields
+
+pub fn pours(plan: Plan, round: Round) -> List<Pour> {
+  var found = List<Pour>(), in_jug = 0
+  for at, step in round.steps() {
+    number = step.source.vessel.number()
+    if number is none and step.change() == 0 { continue }
+    share = plan.shares().first_where(it => it.number == number)
+    in_jug += step.change()
+    found.push(Pour {
+      step: at,
+      number,
+      period: share.map(it => words.period(it.period)) else "",
+      share: share.map(it => words.percent(it.runoff, plan.runoff())) else "",
+      amount: step.change(),
+      in_jug,
+    })
+  }
+
+  found
+}
+
+pub fn coverage(notes: Notes, round: Round) -> Text {
+  whole = notes.plan().runoff()
+  covered = round.recipe.sources.sum(source => source.runoff)
+  portion: Text = if covered == whole { "all" } else { "only {words.percent(covered, whole)}" }
+  "It stands for {portion} of the storm's {words.volume(whole, notes.units)} of runoff."
+}
+
+pub fn remarks(notes: Notes, samples: [Sample], reading: Reading) -> Text {
+  var found = List<Text>()
+  if notes.rating.is_exceeded_by(reading.depth) { found.push("Above the table.") }
+  at = samples.find_where(sample => sample.time == reading.time) else return found.join(" ")
+  bottle = samples[at].bottle
+  missed = if at == 0 {
+    0
+  } else {
+    calls_missed(reading.time - samples[at - 1].time, bottle.wait)
+  }
+
+  if missed > 0 {
+    found.push("After {missed.with_noun("missed call", "missed calls")}.")
+  }
+
+  if bottle.holds == 0 {
+    found.push("Lost.")
+  } else if bottle.is_left_out {
+    found.push("Left out.")
+  }
+
+  found.join(" ")
+}
+
+pub fn file_name(notes: Notes) -> Text {
+  day = locale.local_date(Moment.from_seconds(notes.plan().whole.from))
+    else panic("every logged time has a date")
+  "storm-sample-{day}.csv"
+}
+
+pub fn as_csv(site: Str, notes: Notes, round: Round) -> Text {
+  var file = csv.Writer.for_people(',')
+  file.write_row(["Outlet", site])
+  file.write_row(["Mixture (mL)", "{round.recipe.total}", coverage(notes, round)])
+  write_pours(edit file, pours(notes.plan(), round))
+  write_log(edit file, notes)
+  write_rating(edit file, notes)
+
+  // Excel needs this mark to read the file as UTF-8.
+  "\u{feff}{file.take_text()}"
+}
+
+fn begin_section(edit file: csv.Writer, headings: [Text]) {
+  file.write_row(["", ""])
+  file.write_row(headings)
+}
+
+fn write_pours(edit file: csv.Writer, steps: [Pour]) {
+  begin_section(edit file, ["Pour", "Stands for", "Share of flow", "Poured (mL)", "In the jug (mL)"])
+  for pour in steps {
+    name = pour.number.map(number => "Bottle {number}") else "Poured off"
+    file.write_row([name, pour.period, pour.share, "{pour.amount}", "{pour.in_jug}"])
+  }
+}
+
+fn write_log(edit file: csv.Writer, notes: Notes) {
+  (depth, flow) = ("Depth ({notes.units.depth})", "Flow ({notes.units.flow})")
+  begin_section(edit file, ["Read at", "Bottle", depth, flow, "Logged (mL)", "Remarks"])
+  samples = samples_of(notes.storm)
+  for reading in notes.storm.readings {
+    sample = samples.first_where(it => it.time == reading.time)
+    file.write_row([
+      locale.date_time(Moment.from_seconds(reading.time), time_style: :medium),
+      sample.map(it => "{it.number}") else "",
+      "{reading.depth}",
+      "{notes.rating.flow_at(reading.depth)}",
+      sample.map(it => "{it.bottle.holds}") else "",
+      remarks(notes, samples, reading),
+    ])
+  }
+}
+
+fn write_rating(edit file: csv.Writer, notes: Notes) {
+  begin_section(edit file, ["Table depth ({notes.units.depth})", "Table flow ({notes.units.flow})"])
+  for point in notes.rating.points { file.write_row(["{point.depth}", "{point.flow}"]) }
+}

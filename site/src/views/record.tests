@@ -1,0 +1,64 @@
+import test_tabs { BrowserTab }
+import ../steps { at_the_bench, column, find_short, pour, read }
+
+with test_tabs
+
+// Plans pours of 50, 600 and 550 mL, and finds that the second bottle holds less.
+fn mixed_with_second_bottle_at(holds: Str) -> BrowserTab {
+  tab = at_the_bench()
+  tab.type("The lab wants (mL)", "1200")
+  tab.click("Start pouring")
+  _ = pour(tab)
+  find_short(tab, holds)
+  tab.click("Adjust the mixture")
+  while not tab.is_visible("The sample is mixed") { _ = pour(tab) }
+  tab
+}
+
+test "the record has every step, on the screen and in the file" {
+  set_time_limit(120s)
+  tab = mixed_with_second_bottle_at("360")
+  tab.click("Set up")
+  tab.type("Outlet's name, for the record", "Alder St, east")
+  tab.click("Mix")
+  expect read(tab, ".record hgroup > *") == ["Alder St, east", "Mar 1, 2027, 9:00 AM – 9:40 AM"]
+  expect column(tab, ".record", 1) == ["Bottle 1", "Poured off", "Bottle 2", "Bottle 3"]
+  expect column(tab, ".record", 4) == ["50 mL", "-20 mL", "360 mL", "330 mL"]
+  expect column(tab, ".record", 5) == ["50 mL", "30 mL", "390 mL", "720 mL"]
+
+  tab.click("Download the record")
+  file = tab.downloads()[0]
+  expect file.name == "storm-sample-2027-03-01.csv"
+  expect file.text().replace("\u{202f}", " ").replace("\u{feff}", "").lines() == [
+    `Outlet,"Alder St, east"`,
+    `Mixture (mL),720,"It stands for all of the storm's 72,000 L of runoff."`,
+    ",",
+    "Pour,Stands for,Share of flow,Poured (mL),In the jug (mL)",
+    "Bottle 1,9:00 AM – 9:05 AM,4.2%,50,50",
+    `"Poured off","","","-20","30"`,
+    "Bottle 2,9:05 AM – 9:25 AM,50.0%,360,390",
+    "Bottle 3,9:25 AM – 9:40 AM,45.8%,330,720",
+    ",",
+    "Read at,Bottle,Depth (cm),Flow (L/s),Logged (mL),Remarks",
+    `"Mar 1, 2027, 9:00:00 AM",1,5.00,10.000,1000,`,
+    `"Mar 1, 2027, 9:10:00 AM",2,20.00,40.000,750,`,
+    `"Mar 1, 2027, 9:20:00 AM",,10.00,20.000,,`,
+    `"Mar 1, 2027, 9:40:00 AM",3,22.50,45.000,1000,After 2 missed calls.`,
+    ",",
+    "Table depth (cm),Table flow (L/s)",
+    "0.00,0.000",
+    "50.00,100.000",
+  ]
+}
+
+test "the record owns up to a spilled bottle, and a new storm keeps the table" {
+  set_time_limit(120s)
+  tab = mixed_with_second_bottle_at("0")
+  expect read(tab, ".amount") == ["600 mL"]
+  expect read(tab, ".headline p")[1].starts_with("It stands for only 50.0% of the storm's 72,000 L")
+  tab.click("Start a new storm")
+  tab.click("Clear it")
+  expect column(tab, ".rating", 1) == ["0 cm", "50 cm"]
+  tab.click("Go to sampling")
+  expect read(tab, ".call h2") == ["Fill bottle 1"] and tab.is_visible("Nothing is logged yet.")
+}
