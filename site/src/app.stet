@@ -4,6 +4,7 @@ import widgets/tabs
 import ./navigation { Screen }
 import ./notebook
 import ./views/mixing { Mixing }
+import ./views/practice_bar { PracticeBar }
 import ./views/sampling { Sampling }
 import ./views/setup { Setup, TableNeeded }
 
@@ -21,6 +22,7 @@ view Page() {
     </tabs.Tabs>
   </header>
   <main>
+    if notebook.practice is some(practice) { <PracticeBar practice={practice}/> }
     <tabs.Panel id="stages">
       match navigation.screen {
         :setup => <Setup/>

@@ -1,16 +1,23 @@
 // The time, to the second. It's read from the device and not counted, since a phone that sleeps
 // stops its timers.
+import ./notebook
 import ./rules/measures { Time }
 
 pub var is_visible = Window.is_visible()
 var ticked = Clock.now().seconds()
 
 // Views show this, while anything that's logged uses `read`.
-pub live now: Time = @ticked
+pub live now: Time = @ticked + (notebook.practice?.lead else 0)
 
 pub fn read() -> Time {
-  @ticked = Clock.now().seconds()
+  _ = read_real()
   @now
+}
+
+// Leaves out any time that a practice has skipped.
+pub fn read_real() -> Time {
+  @ticked = Clock.now().seconds()
+  @ticked
 }
 
 // A hidden page has no countdown to show, and only has to notice that a call is due.

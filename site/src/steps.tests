@@ -87,3 +87,10 @@ pub fn find_short(tab: BrowserTab, holds: Str) {
   tab.click("This bottle is short")
   tab.type("It really holds (mL)", holds)
 }
+
+pub fn play_a_practice(tab: BrowserTab) {
+  tab.click("Try a practice storm")
+  tab.click("Play the rest")
+  wait(10s)
+  tab.click("Go to mixing")
+}

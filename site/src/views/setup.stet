@@ -3,9 +3,11 @@ import ../navigation
 import ../notebook
 import ./crate_card { CrateCard }
 import ./rating_card { RatingCard }
+import ./welcome { Welcome }
 
 pub view Setup() {
   <div class="screen">
+    if notebook.practice is none and notebook.notes.storm.readings.is_empty() { <Welcome/> }
     if notebook.is_pouring {
       <p class="alert">"The table and the crate are locked, since pouring has begun."</p>
     }

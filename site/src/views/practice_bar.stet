@@ -1,0 +1,57 @@
+// Stands in for the weather during a practice.
+import icons { Icon }
+import ../clock
+import ../navigation
+import ../notebook
+import ../rules/practice { Practice }
+import ../words
+
+fn jump_to_call() {
+  real_time = clock.read_real()
+  notebook.change_practice(it => _ = it.jump_to_call(real_time))
+}
+
+action play_the_rest() {
+  skip if running
+
+  while notebook.practice is not none and not notebook.notes.storm.has_ended {
+    real_time = clock.read_real()
+    notebook.change_practice(it => it.play_call(real_time))
+    await sleep(400ms)
+  }
+}
+
+fn leave() {
+  play_the_rest.stop()
+  notebook.leave_practice()
+  navigation.go_to(:setup)
+}
+
+pub view PracticeBar(practice: Practice) {
+  notes = practice.outing.notes
+
+  <aside class="practice spread" aria-label="Practice">
+    if notes.storm.has_ended {
+      <p><strong>"Practice storm."</strong>" Nothing here touches your own table."</p>
+    } else {
+      <p>
+        "The practice gauge reads "
+        <strong class="gauge">
+          "{words.depth(practice.gauge(clock.now))} {notes.units.depth}"
+        </strong>
+      </p>
+    }
+    <div class="row">
+      if not notes.storm.has_ended {
+        <button class="small" on.click={jump_to_call()}>
+          <Icon name={icons.skip_forward}/>"Next call"
+        </button>
+        <button class="small" disabled={play_the_rest.running} on.click={play_the_rest()}>
+          <Icon name={icons.play}/>
+          "Play the rest"
+        </button>
+      }
+      <button class="small ghost" on.click={leave()}>"Leave practice"</button>
+    </div>
+  </aside>
+}
