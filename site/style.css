@@ -40,6 +40,7 @@ button.large.large { min-height: 3.5rem; padding-inline: 1.5rem; font-size: 1.12
 .spread { display: flex; flex-wrap: wrap; gap: 0.5rem 1rem; align-items: center; justify-content: space-between }
 
 .headline { display: grid; gap: 0.125rem }
+.headline > * { margin: 0 }
 .headline p { color: var(--muted-foreground) }
 .headline .amount { color: var(--foreground); font-size: 3.25rem; font-weight: 750; line-height: 1.1; letter-spacing: -0.02em }
 
@@ -52,6 +53,7 @@ button.large.large { min-height: 3.5rem; padding-inline: 1.5rem; font-size: 1.12
 .bench .actions { display: flex; flex-wrap: wrap; grid-column: 1 / -1; gap: 0.5rem }
 .bench .actions > * { flex: auto }
 .bench .actions > .large { flex-basis: 100% }
+.bench h2 { text-wrap: wrap }
 .bench .amount { font-size: clamp(2.5rem, 11vw, 5.5rem) }
 
 @media (min-width: 44rem) {

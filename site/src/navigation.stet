@@ -10,7 +10,13 @@ pub var screen = where_work_stopped()
 
 fn where_work_stopped() -> Screen {
   storm = notebook.notes.storm
-  if storm.has_ended { :mix } else if storm.readings.is_empty() and notebook.practice is none { :setup } else { :sample }
+  if storm.has_ended {
+    :mix
+  } else if storm.readings.is_empty() and notebook.practice is none {
+    :setup
+  } else {
+    :sample
+  }
 }
 
 pub fn go_to(next: Screen) {

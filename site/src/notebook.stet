@@ -19,7 +19,11 @@ pub live is_pouring = @current.round() is not none
 
 pub fn change<E>(make_change: pure fn(edit Outing) fails E) fails E {
   @saved.change(it => {
-    if edit it.practice is some(running) { make_change(edit running.outing) } else { make_change(edit it.field) }
+    if edit it.practice is some(running) {
+      make_change(edit running.outing)
+    } else {
+      make_change(edit it.field)
+    }
   })
 }
 

@@ -89,7 +89,9 @@ fn begin_section(edit file: csv.Writer, headings: [Text]) {
 }
 
 fn write_pours(edit file: csv.Writer, steps: [Pour]) {
-  begin_section(edit file, ["Pour", "Stands for", "Share of flow", "Poured (mL)", "In the jug (mL)"])
+  begin_section(edit file, [
+    "Pour", "Stands for", "Share of flow", "Poured (mL)", "In the jug (mL)",
+  ])
   for pour in steps {
     name = pour.number.map(number => "Bottle {number}") else "Poured off"
     file.write_row([name, pour.period, pour.share, "{pour.amount}", "{pour.in_jug}"])

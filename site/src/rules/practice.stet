@@ -1,4 +1,5 @@
-// A made-up storm, for learning the routine on a dry day. It runs under the same rules as a real one.
+// A made-up storm, for learning the routine on a dry day. It runs under the same rules as a real
+// one.
 import json { Json }
 import ./calls { next_call }
 import ./measures { Depth, Hundredths, Milliliters, Time }

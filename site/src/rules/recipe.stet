@@ -6,7 +6,9 @@ import ./measures { Milliliters, Runoff }
 pub type Vessel = bottle(number: Int) | jug
 pub Vessel is Json
 
-pub fn Vessel.number(self) -> Int? { if self is :bottle(number) { number } else { none } }
+pub fn Vessel.number(self) -> Int? {
+  if self is :bottle(number) { number } else { none }
+}
 
 // `runoff` is the storm water that the vessel stands for.
 pub data Source { vessel: Vessel, runoff: Runoff, holds: Milliliters }

@@ -4,13 +4,14 @@
   display: grid;
   align-content: center;
   gap: 0.25rem;
-  min-height: 12rem;
+  min-height: 11.5rem;
   padding: 1rem 1.25rem;
   background: linear-gradient(160deg, #1b4660, var(--storm));
   color: var(--on-storm);
   text-align: center;
 }
 
+.call > * { margin: 0 }
 .call h2 { color: inherit }
 .call.due { background: var(--signal); color: #241a00 }
 .call.due h2 { font-size: 2.25rem; font-weight: 750; line-height: 1.15 }

@@ -1,6 +1,6 @@
 .crate {
   display: grid;
-  grid-template-columns: repeat(auto-fit, minmax(2.6rem, 1fr));
+  grid-template-columns: repeat(6, minmax(0, 1fr));
   gap: 0.25rem 0.125rem;
   margin: 0;
   padding: 0.5rem;
@@ -8,6 +8,10 @@
   border-radius: var(--radius);
   background: var(--ground);
   list-style: none;
+}
+
+@media (min-width: 40rem) {
+  .crate { grid-template-columns: repeat(12, minmax(0, 1fr)) }
 }
 
 li { display: grid; justify-items: center; align-content: start; margin: 0; padding: 0.25rem; border-radius: 8px }
@@ -19,7 +23,7 @@ li svg { width: 100%; max-width: 2.6rem }
 .spare { fill: var(--water); opacity: 0.25 }
 .water, .spare { transition: y 0.6s, height 0.6s }
 .tag { fill: var(--card) }
-li text { fill: var(--foreground); font-weight: 700 }
+li text { fill: var(--foreground); font-size: 11px; font-weight: 700 }
 [aria-current=true] .cap { fill: var(--signal); stroke: var(--foreground) }
 [aria-current=true] .glass { stroke: var(--foreground); stroke-width: 2.25 }
 

@@ -43,8 +43,8 @@ view BottleDrawing(level: Level, size: Int) {
     <rect class="spare" x="5" width="26" rx="2.5" y={floor - height} height={height}/>
     <rect class="water" x="5" width="26" rx="2.5" y={floor - height} height={pour_height}/>
     <rect class="cap" x="10" y="1" width="16" height="7" rx="2"/>
-    <rect class="tag" x="8" y="45" width="20" height="16" rx="3"/>
-    <text x="18" y="57.5" text-anchor="middle">"{level.number}"</text>
+    <circle class="tag" cx="18" cy="38" r="9"/>
+    <text x="18" y="42" text-anchor="middle">"{level.number}"</text>
   </svg>
 }
 

@@ -1,5 +1,5 @@
-.hydrograph { padding: 1.75rem 0.25rem 2.75rem 2.5rem }
-svg { display: block; width: 100%; height: 12.5rem; overflow: visible }
+.hydrograph { display: grid; flex: 1; padding: 1.75rem 0.25rem 2.75rem 2.5rem }
+svg { display: block; width: 100%; height: 100%; min-height: 12rem; overflow: visible }
 .block { fill: var(--water); opacity: 0.8; shape-rendering: crispEdges }
 .period { fill: var(--water); stroke: var(--card); transform: translateY(5px) }
 .band text { fill: #0a1b26; font-size: 11px; font-weight: 700 }

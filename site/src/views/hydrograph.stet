@@ -30,9 +30,10 @@ fn round_step(least: Int) -> Int {
   if power >= least { power } else if 2 * power >= least { 2 * power } else { 5 * power }
 }
 
-// `upcoming` has the times of the next few bottles.
+// `upcoming` has the times of the next few bottles, which are drawn as dashed lines.
 pub view Hydrograph(plan: Plan, readings: [Reading], units: Units, upcoming: [Int] = []) {
   scale = Scale(plan, upcoming)
+  next_number = readings.count(reading => reading.bottle is not none) + 1
 
   <div class="hydrograph">
     <svg role="img" aria-label="Flow over time, divided into each bottle's period">
@@ -43,6 +44,7 @@ pub view Hydrograph(plan: Plan, readings: [Reading], units: Units, upcoming: [In
       <Trace scale={scale} readings={readings} stretches={plan.stretches}/>
       for i, time in upcoming key i {
         <line class="upcoming" x1="{scale.x(time)}%" x2="{scale.x(time)}%" y1="0" y2="100%"/>
+        <text x="{scale.x(time)}%" y="-6" text-anchor="middle">"{next_number + i}"</text>
       }
     </svg>
   </div>

@@ -50,7 +50,13 @@ pub view Jug(round: Round) {
       }
       for tenth in 1..=10 {
         y = floor - full_height * F64(tenth) / 10.0
-        <line class="graduation" x1={if tenth % 5 == 0 { 144 } else { 154 }} x2="166" y1={y} y2={y}/>
+        <line
+          class="graduation"
+          x1={if tenth % 5 == 0 { 144 } else { 154 }}
+          x2="166"
+          y1={y}
+          y2={y}
+        />
       }
     </svg>
     <figcaption><strong>{words.ml(level)}</strong>" of {words.ml(total)}"</figcaption>

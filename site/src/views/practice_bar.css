@@ -8,5 +8,10 @@
 
 p { margin: 0 }
 .row { --gap: 0.25rem }
+
+@media (max-width: 30rem) {
+  button :global(svg) { display: none }
+}
+
 .gauge { font-size: 1.25rem }
 button:not(.ghost) { border: 1px solid var(--border); background: var(--card) }

@@ -32,7 +32,7 @@ pub view PracticeBar(practice: Practice) {
 
   <aside class="practice spread" aria-label="Practice">
     if notes.storm.has_ended {
-      <p><strong>"Practice storm."</strong>" Nothing here touches your own table."</p>
+      <p>"This is only a practice."</p>
     } else {
       <p>
         "The practice gauge reads "

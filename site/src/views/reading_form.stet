@@ -60,7 +60,7 @@ pub view ReadingForm(storm: Storm, is_bottle_due: Bool) {
             placeholder="Full"
             value={edit @holds}
           />
-          <small>"Blank means {words.ml(storm.crate.size)}."</small>
+          <small>"Full is {words.ml(storm.crate.size)}."</small>
         </label>
       }
     </div>

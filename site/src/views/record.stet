@@ -59,7 +59,7 @@ pub view Record(round: Round) {
 view PourTable(pours: List<Pour>) {
   live columns = [
     data_table.column("number", "Step", has_data: false),
-    data_table.column("period", "Stands for", sortable: false),
+    data_table.column("period", "Stands for", sortable: false, width: 210),
     data_table.column("share", "Share of flow", sortable: false, numeric: true),
     data_table.column("amount", "Poured", sortable: false, cell_class: "card-top"),
     data_table.column("in_jug", "In the jug", sortable: false),

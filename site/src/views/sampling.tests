@@ -25,5 +25,6 @@ test "the chart gives each bottle the flow in its period" {
     == "37.5% 12.5% 25% 75%"
   expect attributes(tab, ".trace circle:last-child", "cx cy") == "50% 25%"
   expect attributes(tab, ".depth-only", "cx") == "25%"
+  expect read(tab, ".upcoming + text") == ["4", "5", "6"]
   expect tab.count(css(".upcoming[x1='75%']")) == 1
 }

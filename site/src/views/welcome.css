@@ -12,7 +12,7 @@ p { margin: 0; color: #c9dde8; font-size: 1.0625rem }
 button { background: var(--signal); color: #241a00; font-weight: 650 }
 button:hover { filter: brightness(1.06) }
 
-.scene { width: 100%; height: 9rem }
+.scene { width: 100%; height: auto }
 .bank { fill: #1d4f4a }
 .wall { fill: #61798a }
 .coping { fill: #8aa0ae }
