@@ -4,7 +4,7 @@ main { padding-block: 1rem 4rem }
 .masthead {
   display: flex;
   flex-wrap: wrap;
-  gap: 0.5rem 2rem;
+  gap: 0.25rem 0.5rem;
   align-items: center;
   justify-content: space-between;
   padding-block: 0.625rem;
@@ -12,7 +12,7 @@ main { padding-block: 1rem 4rem }
   color: var(--on-storm);
 }
 
-h1 { margin: 0; display: flex; gap: 0.5rem; align-items: center; color: inherit; font-size: 1.125rem }
+h1 { margin: 0; display: flex; gap: 0.5rem; align-items: center; color: inherit; font-size: clamp(1rem, 4.5vw, 1.125rem) }
 h1 :global(svg) { width: 1.5rem; height: 1.5rem; color: var(--signal) }
 
 .masthead :global([role=tablist]) {
@@ -38,6 +38,28 @@ h1 :global(svg) { width: 1.5rem; height: 1.5rem; color: var(--signal) }
 
 .masthead :global([role=tab][aria-selected=true]) { background: var(--on-storm); color: var(--storm) }
 main :global([role=tabpanel]) { margin: 0; padding: 0 }
+
+.chime { margin-inline-start: auto; background: none; color: var(--on-storm) }
+
+.calling::after {
+  content: "";
+  display: inline-block;
+  width: 0.6em;
+  height: 0.6em;
+  margin-inline-start: 0.4em;
+  border-radius: 50%;
+  background: var(--signal);
+}
+
+.wake {
+  position: fixed;
+  inset: auto 0 1rem;
+  width: max-content;
+  margin-inline: auto;
+  background: var(--signal);
+  color: #241a00;
+  box-shadow: 0 4px 16px #0005;
+}
 
 @media (max-width: 44rem) {
   .masthead :global([role=tablist]) { flex-basis: 100% }

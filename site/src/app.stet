@@ -1,6 +1,7 @@
 import icons { Icon }
 import widgets/dialog
 import widgets/tabs
+import ./alarm
 import ./navigation { Screen }
 import ./notebook
 import ./views/mixing { Mixing }
@@ -11,6 +12,9 @@ import ./views/setup { Setup, TableNeeded }
 view Page() {
   <header class="masthead" id="top">
     <h1><Icon name={icons.cloud_rain}/>"Storm Sample Bottle Guide"</h1>
+    <button class="ghost icon chime" aria-label="Chime" title="Chime" aria-pressed={alarm.is_on} on.click={alarm.toggle()}>
+      <Icon name={if alarm.is_on { icons.bell_ring } else { icons.bell_off }}/>
+    </button>
     <tabs.Tabs
       id="stages"
       aria-label="Stages"
@@ -18,7 +22,9 @@ view Page() {
       selected={navigation.screen}
       on.select={navigation.go_to(value)}
     >
-      view label(screen) { {screen.label} }
+      view label(screen) {
+        <span class.calling={screen == :sample and alarm.due is not none}>{screen.label}</span>
+      }
     </tabs.Tabs>
   </header>
   <main>
@@ -32,5 +38,8 @@ view Page() {
       }
     </tabs.Panel>
   </main>
+
+  // Any tap on the page will do, so this needs no handler of its own.
+  if alarm.needs_a_tap { <button class="wake">"Tap to let the chime ring"</button> }
   <dialog.ConfirmDialog/>
 }
