@@ -12,7 +12,13 @@ import ./views/setup { Setup, TableNeeded }
 view Page() {
   <header class="masthead" id="top">
     <h1><Icon name={icons.cloud_rain}/>"Storm Sample Bottle Guide"</h1>
-    <button class="ghost icon chime" aria-label="Chime" title="Chime" aria-pressed={alarm.is_on} on.click={alarm.toggle()}>
+    <button
+      class="ghost icon chime"
+      aria-label="Chime"
+      title="Chime"
+      aria-pressed={alarm.is_on}
+      on.click={alarm.toggle()}
+    >
       <Icon name={if alarm.is_on { icons.bell_ring } else { icons.bell_off }}/>
     </button>
     <tabs.Tabs

@@ -2,7 +2,7 @@
 import ./measures { Milliliters, Runoff }
 import ./periods { Period, Stretch, covers, divide, flowed, runoff_during, runoff_is_conserved }
 import ./rating { Rating }
-import ./recipe { Recipe, Source }
+import ./recipe { Recipe, Source, follows_the_flow, shrinks_only_as_needed }
 import ./samples { Sample, is_logged, samples_of }
 import ./storm { Storm }
 
@@ -37,6 +37,14 @@ pub fn Plan.new(storm: Storm, rating: Rating, wanted: Milliliters) -> Plan {
   claim result.periods.size == count and result.recipe.sources.size == count
   claim result.samples == samples_of(storm).filter(sample => sample.is_usable())
 
+  // The flow at each moment comes from the table, by the depth that was read in that stretch.
+  claim result.stretches.size == storm.readings.size
+  claim every i in 0..storm.readings.size {
+    (stretch, reading) = (result.stretches[i], storm.readings[i])
+    stretch.flow == rating.flow_at(reading.depth)
+      and stretch.period.from <= reading.time <= stretch.period.to
+  }
+
   // The periods cover the storm and never overlap.
   claim count == 0 or covers(result.periods, result.whole)
   claim every reading in storm.readings { result.whole.from <= reading.time <= result.whole.to }
@@ -51,8 +59,11 @@ pub fn Plan.new(storm: Storm, rating: Rating, wanted: Milliliters) -> Plan {
       and result.periods[i].from <= sample.time <= result.periods[i].to
       and result.recipe.sources[i].vessel == :bottle(sample.number)
       and result.recipe.sources[i].runoff == flowed(result.stretches, result.periods[i])
+      and result.recipe.sources[i].holds == sample.bottle.holds
       and result.recipe.pours[i] <= sample.bottle.holds
   }
+
+  claim follows_the_flow(result.recipe) and shrinks_only_as_needed(result.recipe, wanted)
 
   // Between them, the bottles stand for all of the storm's water, once.
   claim count == 0

@@ -27,22 +27,28 @@ pub type Recipe {
 
 pub Recipe is Json
 
+// Each pour is less than a milliliter from its exact share of the mixture.
+pub spec fn follows_the_flow(recipe: Recipe) -> Bool {
+  whole = recipe.sources.sum(source => source.runoff)
+  if whole == 0 { return recipe.total == 0 }
+  every i in 0..recipe.sources.size {
+    -whole < recipe.pours[i] * whole - recipe.total * recipe.sources[i].runoff < whole
+  }
+}
+
+// The mixture is smaller than was wanted only if one more milliliter would leave a vessel short.
+pub spec fn shrinks_only_as_needed(recipe: Recipe, wanted: Int) -> Bool {
+  whole = recipe.sources.sum(source => source.runoff)
+  if recipe.total >= wanted { return recipe.total == wanted }
+  whole == 0
+    or any source in recipe.sources { (recipe.total + 1) * source.runoff > source.holds * whole }
+}
+
 // Mixes `wanted` milliliters, or as near to that as the sources allow.
 pub fn Recipe.new(sources: [Source], wanted: Milliliters) -> Recipe {
-  spec all_runoff = sources.sum(source => source.runoff)
-  claim result.sources == sources and result.total <= wanted
-
-  // Each pour is less than a milliliter from its exact share of the mixture.
-  claim all_runoff == 0 or every i in 0..sources.size {
-    -all_runoff < result.pours[i] * all_runoff - result.total * sources[i].runoff < all_runoff
-  }
-
-  // The mixture shrinks only so far that one more milliliter would leave some vessel short.
-  claim all_runoff == 0 or result.total == wanted or any source in sources {
-    (result.total + 1) * source.runoff > source.holds * all_runoff
-  }
-
-  claim if all_runoff == 0 { result.total == 0 }
+  claim result.sources == sources
+  claim follows_the_flow(result)
+  claim shrinks_only_as_needed(result, wanted)
 
   whole = sources.sum(source => source.runoff)
   if whole == 0 {

@@ -1,7 +1,7 @@
 // One pass through a recipe, a step at a time.
 import json { Json }
 import ./measures { Milliliters }
-import ./recipe { Recipe, Source }
+import ./recipe { Recipe, Source, follows_the_flow }
 
 // `amount` is what the source gives to the mixture. For the jug, that's what stays in it.
 pub data Step { source: Source, amount: Milliliters } where amount <= source.holds
@@ -84,6 +84,11 @@ pub fn Round.go_back(edit self) -> Bool {
 // the runoff that has been poured. An empty bottle's period is dropped from the mixture.
 pub fn Round.with_shortage(self, holds: Milliliters) -> Round {
   claim result.recipe.total <= @recipe.total
+  claim if @next_step() is some(step) and step.source.vessel is :bottle(_) {
+    follows_the_flow(result.recipe)
+      and result.recipe.sources[1].vessel == step.source.vessel
+      and result.recipe.pours[1] <= holds
+  }
 
   at = @position()
   in_hand = @recipe.sources.get(at) else return self
