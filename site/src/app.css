@@ -67,4 +67,6 @@ main :global([role=tabpanel]) { margin: 0; padding: 0 }
 
 @media print {
   .masthead { background: none; color: inherit }
+  .chime, .wake { display: none }
+  main :global([role=tabpanel]) { outline: none }
 }

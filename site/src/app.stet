@@ -1,4 +1,5 @@
 import icons { Icon }
+import site
 import widgets/dialog
 import widgets/tabs
 import ./alarm
@@ -8,6 +9,9 @@ import ./views/mixing { Mixing }
 import ./views/practice_bar { PracticeBar }
 import ./views/sampling { Sampling }
 import ./views/setup { Setup, TableNeeded }
+
+// There's often no signal at an outlet, so the page keeps a copy of itself.
+const config = site.Config { offline: site.Offline { files: ["icon.svg"] } }
 
 view Page() {
   <header class="masthead" id="top">
@@ -34,6 +38,11 @@ view Page() {
     </tabs.Tabs>
   </header>
   <main>
+    if notebook.is_damaged {
+      <p class="alert danger" role="alert">
+        "What was last saved here can't be read, so it isn't being used."
+      </p>
+    }
     if notebook.practice is some(practice) { <PracticeBar practice={practice}/> }
     <tabs.Panel id="stages">
       match navigation.screen {

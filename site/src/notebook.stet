@@ -11,6 +11,7 @@ Saved is Json
 
 live saved = storage.slot("storm-sample", Saved {}, area: :unsent)
 
+pub live is_damaged = @saved.is_unreadable
 pub live practice: Practice? = @saved.value.practice
 pub live current: Outing = @practice?.outing else @saved.value.field
 pub live notes: Notes = @current.notes

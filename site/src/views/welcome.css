@@ -22,7 +22,9 @@ button:hover { filter: brightness(1.06) }
 .staff { fill: var(--signal) }
 .current { fill: none; stroke: #d9f4fc; stroke-width: 3; stroke-dasharray: 18 27; stroke-linecap: round }
 .rain { stroke: #cfeaf6; stroke-width: 1.5; stroke-linecap: round; opacity: 0.4 }
-.rain, .current { animation: fall 0.9s linear infinite }
+
+/* The rain stops after half a minute, to spare the battery for the real storm. */
+.rain, .current { animation: fall 0.9s linear 32 }
 
 @keyframes fall { to { stroke-dashoffset: -90 } }
 
