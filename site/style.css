@@ -30,6 +30,7 @@ button:not(.small, .link, .plain, th *), select, input:not([type=radio], [type=c
 button.large.large { min-height: 3.5rem; padding-inline: 1.5rem; font-size: 1.125rem }
 
 .card { min-width: 0; padding: 1.25rem }
+.card > p.empty { flex: 1; place-content: center }
 .card h2 { font-size: 1.2rem }
 .screen { display: grid; grid-template-columns: minmax(0, 1fr); gap: 1rem; align-content: start }
 .pair { display: grid; grid-template-columns: minmax(0, 1fr); gap: 1rem }

@@ -68,7 +68,10 @@ fn skip() {
 fn advice(storm: Storm, call: Call, now: Int) -> Text {
   bottle_due = next_bottle_due(storm, now)
     else return "The crate is used up. Keep reading depths, so that the last bottle gets its share."
-  if storm.bottles_used() == 0 { return "Start when the water runs. That starts the clock." }
+  if storm.bottles_used() == 0 {
+    return "Fill it as soon as the water runs. The others are timed from it."
+  }
+
   if call.errand is :depth { return "No bottle is needed until {words.time(bottle_due)}." }
   if now >= call.due { return advice_when_due(storm, call, now) }
   wait = storm.crate.wait(storm.bottles_left())
