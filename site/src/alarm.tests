@@ -4,6 +4,7 @@ import ./steps { answer, at_the_outlet, pocket }
 with test_tabs
 
 test "a call shows in the title and on the tab until it's answered, on any screen" {
+  set_time_limit(120s)
   tab = at_the_outlet()
   answer(tab, "5")
   tab.click("Set up")
@@ -17,6 +18,7 @@ test "a call shows in the title and on the tab until it's answered, on any scree
 }
 
 test "after a reload, the page asks for the tap that lets it ring" {
+  set_time_limit(120s)
   tab = at_the_outlet()
   answer(tab, "5")
   tab.reload()

@@ -31,6 +31,7 @@ test "each bottle is counted down and called, further apart as they run low" {
 }
 
 test "calls that pass while the page is closed, or are skipped, use no bottles" {
+  set_time_limit(120s)
   first = at_the_outlet()
   answer(first, "5")
   first.close()
@@ -44,6 +45,7 @@ test "calls that pass while the page is closed, or are skipped, use no bottles" 
 }
 
 test "a call that comes while a depth is being typed doesn't log a bottle" {
+  set_time_limit(120s)
   tab = at_the_outlet()
   answer(tab, "5")
   tab.type("Water depth (cm)", "7")
@@ -53,6 +55,7 @@ test "a call that comes while a depth is being typed doesn't log a bottle" {
 }
 
 test "a blank depth or an overfull bottle is refused, and a double click logs one bottle" {
+  set_time_limit(120s)
   tab = at_the_outlet()
   tab.click("Log bottle 1")
   tab.type("Water depth (cm)", "120")

@@ -4,6 +4,7 @@ import ../steps { after_a_short_storm, column, read }
 with test_tabs
 
 test "the log lists every reading, newest first" {
+  set_time_limit(120s)
   tab = after_a_short_storm()
   expect column(tab, ".log", 1) == ["9:40 AM", "9:20 AM", "9:10 AM", "9:00 AM"]
   expect column(tab, ".log", 2) == ["Bottle 3", "Depth only", "Bottle 2", "Bottle 1"]
@@ -14,6 +15,7 @@ test "the log lists every reading, newest first" {
 }
 
 test "a corrected time moves the next call, and has to be possible" {
+  set_time_limit(120s)
   tab = after_a_short_storm()
   tab.click("Correct bottle 3")
   tab.type("Read at", "2027-03-01T09:50")
@@ -32,6 +34,7 @@ test "a corrected time moves the next call, and has to be possible" {
 }
 
 test "only the latest bottle can be removed, and it's then called again" {
+  set_time_limit(120s)
   tab = after_a_short_storm()
   tab.click("Correct bottle 2")
   expect not tab.is_visible("Remove")

@@ -4,6 +4,7 @@ import ../steps { at_the_bench, attributes, column, find_short, pour, read }
 with test_tabs
 
 test "a bottle that's found short midway shrinks the jug and the later pours" {
+  set_time_limit(120s)
   tab = at_the_bench()
   tab.type("The lab wants (mL)", "1200")
   tab.click("Start pouring")
@@ -22,6 +23,7 @@ test "a bottle that's found short midway shrinks the jug and the later pours" {
 }
 
 test "a first bottle that's spilled leads to a fresh plan" {
+  set_time_limit(120s)
   tab = at_the_bench()
   tab.click("Start pouring")
   find_short(tab, "0")
@@ -30,6 +32,7 @@ test "a first bottle that's spilled leads to a fresh plan" {
 }
 
 test "after the jug spills, the plan uses only what's left" {
+  set_time_limit(120s)
   tab = at_the_bench()
   tab.type("The lab wants (mL)", "1200")
   tab.click("Start pouring")

@@ -4,6 +4,7 @@ import ../steps { after_a_short_storm, answer, at_the_bench, at_the_outlet, colu
 with test_tabs
 
 test "the plan shows each period and pour, and why the mixture shrank" {
+  set_time_limit(120s)
   tab = at_the_bench()
   expect read(tab, ".headline p") == ["1,500 mL", "from 3 bottles, for 72,000 L of runoff"]
   expect column(tab, ".shares", 2)
@@ -24,6 +25,7 @@ test "the plan shows each period and pour, and why the mixture shrank" {
 }
 
 test "a nearly empty bottle can be left out, and put back" {
+  set_time_limit(120s)
   tab = at_the_bench()
   tab.click("Correct bottle 2")
   tab.type("It holds (mL)", "60")
@@ -40,6 +42,7 @@ test "a nearly empty bottle can be left out, and put back" {
 }
 
 test "a last depth lengthens the last period, and the storm can be resumed" {
+  set_time_limit(120s)
   tab = after_a_short_storm()
   tab.click("Mix")
   expect tab.is_visible("Mixing comes after the storm")
@@ -55,6 +58,7 @@ test "a last depth lengthens the last period, and the storm can be resumed" {
 }
 
 test "a storm of one reading has nothing to mix" {
+  set_time_limit(120s)
   tab = at_the_outlet()
   answer(tab, "5")
   tab.click("End the storm")

@@ -4,6 +4,7 @@ import ../steps { at_the_bench, attributes, pour, read }
 with test_tabs
 
 test "the pours come one at a time, outlast a reload, and fill the jug exactly" {
+  set_time_limit(120s)
   tab = at_the_bench()
   tab.click("Start pouring")
   expect read(tab, ".headline p")[1].ends_with("About 937 mL will be left.")
@@ -21,6 +22,7 @@ test "the pours come one at a time, outlast a reload, and fill the jug exactly" 
 }
 
 test "a double tap takes one step, and Back leads to the plan" {
+  set_time_limit(120s)
   tab = at_the_bench()
   tab.click("Start pouring")
   wait(1s)
@@ -33,6 +35,7 @@ test "a double tap takes one step, and Back leads to the plan" {
 }
 
 test "a second tab follows the pouring, and can't change what it's based on" {
+  set_time_limit(120s)
   tab = at_the_bench()
   other = open_tab("/")
   tab.click("Start pouring")

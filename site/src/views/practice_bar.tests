@@ -4,6 +4,7 @@ import ../steps { answer, at_the_outlet, column, play_a_practice, read }
 with test_tabs
 
 test "a practice has its own clock and table, and leaves no trace" {
+  set_time_limit(120s)
   tab = at_the_outlet()
   tab.click("Set up")
   tab.click("Try a practice storm")

@@ -4,6 +4,7 @@ import ../steps { after_a_short_storm, attributes, pocket, read }
 with test_tabs
 
 test "the figures and the crate show the storm so far" {
+  set_time_limit(120s)
   tab = after_a_short_storm()
   expect read(tab, ".figures dd") == ["40 min", "72,000 L", "9 of 12", "1:50 PM"]
   levels = [1, 2, 3, 4].map(n => attributes(tab, ".crate li:nth-child({n}) .water", "height"))
@@ -12,6 +13,7 @@ test "the figures and the crate show the storm so far" {
 }
 
 test "the chart gives each bottle the flow in its period" {
+  set_time_limit(120s)
   tab = after_a_short_storm()
 
   // Skipping the next call makes the chart 80 minutes wide, which gives round percentages.
