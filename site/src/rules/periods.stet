@@ -57,18 +57,10 @@ pub proof fn runoff_is_conserved(stretches: [Stretch], periods: [Period], whole:
 
   last = periods[periods.size - 1]
   if periods.size > 1 {
-    starts_within(periods, whole, periods.size - 1)
     before = Period { from: whole.from, to: last.from }
     runoff_is_conserved(stretches, periods[..periods.size - 1], before)
     runoff_adds_up(stretches, before, last, whole)
   }
-}
-
-proof fn starts_within(periods: [Period], whole: Period, at: Int) {
-  require covers(periods, whole) and 0 <= at < periods.size
-  claim whole.from <= periods[at].from
-
-  if at > 0 { starts_within(periods, whole, at - 1) }
 }
 
 proof fn runoff_adds_up(stretches: [Stretch], first: Period, second: Period, both: Period) {
