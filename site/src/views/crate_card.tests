@@ -13,6 +13,7 @@ test "the timetable follows the crate" {
   expect tab.has_text(css("figcaption"), "These bottles last 2 h 20 min.")
   expect tab.has_text(css("figcaption"), "up to 1 h 20 min.")
   expect tab.count(css("figure .mark")) == 4
+  expect tab.count(css(".mark.tone-2[x1^='14.28'], .mark.tone-3[x1^='42.85']")) == 2
 }
 
 test "an impossible crate isn't saved" {

@@ -41,6 +41,18 @@ test "a nearly empty bottle can be left out, and put back" {
   expect read(tab, ".amount") == ["120 mL"]
 }
 
+test "the page doesn't suggest leaving out a full bottle from the peak" {
+  set_time_limit(120s)
+  tab = at_the_bench()
+  tab.click("Correct bottle 2")
+  tab.type("It holds (mL)", "1000")
+  tab.type("Depth (cm)", "50")
+  tab.click("Save")
+
+  // It now has 72,000 of 108,000 L. Without it, the mixture would be 1,565 mL.
+  expect read(tab, ".amount") == ["1,500 mL"] and not tab.is_visible("Leave out bottle 2")
+}
+
 test "a last depth lengthens the last period, and the storm can be resumed" {
   set_time_limit(120s)
   tab = after_a_short_storm()

@@ -15,6 +15,7 @@ test "the pours come one at a time, outlast a reload, and fill the jug exactly" 
   expect pour(tab) == "From bottle 2, measure 750 mL"
   expect read(tab, ".jug figcaption") == ["813 mL of 1,500 mL"]
   expect attributes(tab, ".layer.tone-2 rect", "y height") == "148.44 90"
+  expect attributes(tab, ".goal", "y1") == "66"
   expect attributes(tab, ".crate .tone-2 .spare", "height") == "0"
   expect pour(tab) == "From bottle 3, measure 687 mL"
   expect tab.is_visible("The sample is mixed")
@@ -27,6 +28,8 @@ test "a double tap takes one step, and Back leads to the plan" {
   tab.click("Start pouring")
   wait(1s)
   tab.double_click("Poured")
+  wait(300ms)
+  tab.click("Poured")
   expect read(tab, ".crate span") == ["✓", "750", "687"]
   tab.click("Back")
   expect read(tab, ".crate span") == ["63", "750", "687"]
