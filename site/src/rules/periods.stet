@@ -37,6 +37,8 @@ pub fn divide(whole: Period, times: [Time]) -> List<Period> {
 }
 
 pub fn Period.seconds_shared_with(self, other: Period) -> Time {
+  claim result == @to.clamp(other.from, other.to) - @from.clamp(other.from, other.to)
+
   max(0, min(@to, other.to) - max(@from, other.from))
 }
 
@@ -69,5 +71,31 @@ proof fn runoff_adds_up(stretches: [Stretch], first: Period, second: Period, bot
 
   if stretches.size > 0 {
     runoff_adds_up(stretches[..stretches.size - 1], first, second, both)
+  }
+}
+
+pub proof fn runoff_is_bounded(
+  stretches: [Stretch],
+  whole: Period,
+  part: Period,
+  low: Flow,
+  high: Flow,
+) {
+  require covers(stretches.map(it => it.period), whole)
+  require every stretch in stretches { low <= stretch.flow <= high }
+
+  spec seconds = whole.seconds_shared_with(part)
+  claim low.units * seconds <= flowed(stretches, part) <= high.units * seconds
+
+  last = stretches[stretches.size - 1]
+  shared = last.period.seconds_shared_with(part)
+  prove last.period.to == whole.to
+  prove low.units * shared <= last.flow.units * shared <= high.units * shared
+  prove flowed(stretches, part)
+    == flowed(stretches[..stretches.size - 1], part) + last.flow.units * shared
+  if stretches.size > 1 {
+    before = Period { from: whole.from, to: last.period.from }
+    prove seconds == before.seconds_shared_with(part) + shared
+    runoff_is_bounded(stretches[..stretches.size - 1], before, part, low, high)
   }
 }

@@ -1,6 +1,8 @@
 // Turns a storm's log into the plan for its mixture.
-import ./measures { Milliliters, Runoff }
-import ./periods { Period, Stretch, covers, divide, flowed, runoff_during, runoff_is_conserved }
+import ./measures { Flow, Milliliters, Runoff }
+import ./periods {
+  Period, Stretch, covers, divide, flowed, runoff_during, runoff_is_bounded, runoff_is_conserved,
+}
 import ./rating { Rating }
 import ./recipe { Recipe, Source, follows_the_flow, shrinks_only_as_needed }
 import ./samples { Sample, is_logged, samples_of }
@@ -37,6 +39,10 @@ pub fn Plan.new(storm: Storm, rating: Rating, wanted: Milliliters) -> Plan {
   claim result.periods.size == count and result.recipe.sources.size == count
   claim result.samples == samples_of(storm).filter(sample => sample.is_usable())
 
+  // The storm runs from its first reading to its last.
+  claim if storm.readings.first() is some(first) { result.whole.from == first.time }
+  claim if storm.readings.last() is some(last) { result.whole.to == last.time }
+
   // The flow at each moment comes from the table, by the depth that was read in that stretch.
   claim result.stretches.size == storm.readings.size
   claim every i in 0..storm.readings.size {
@@ -45,7 +51,17 @@ pub fn Plan.new(storm: Storm, rating: Rating, wanted: Milliliters) -> Plan {
       and stretch.period.from <= reading.time <= stretch.period.to
   }
 
-  // The periods cover the storm and never overlap.
+  // The stretches cover the storm, and change halfway between readings.
+  claim storm.readings.is_empty() or covers(result.stretches.map(it => it.period), result.whole)
+  claim every i in 1..storm.readings.size {
+    result.stretches[i].period.from == (storm.readings[i - 1].time + storm.readings[i].time) / 2
+  }
+
+  // The periods cover the storm, change halfway between bottles, and never overlap.
+  claim every i in 1..count {
+    result.periods[i].from == (result.samples[i - 1].time + result.samples[i].time) / 2
+  }
+
   claim count == 0 or covers(result.periods, result.whole)
   claim every reading in storm.readings { result.whole.from <= reading.time <= result.whole.to }
   claim every later in 0..count {
@@ -69,6 +85,8 @@ pub fn Plan.new(storm: Storm, rating: Rating, wanted: Milliliters) -> Plan {
   claim count == 0
     or result.periods.sum(period => flowed(result.stretches, period))
       == flowed(result.stretches, result.whole)
+  claim count == 0
+    or result.recipe.sources.sum(source => source.runoff) == flowed(result.stretches, result.whole)
 
   whole = span(storm)
   stretches = hydrograph(storm, rating)
@@ -87,9 +105,46 @@ pub fn Plan.new(storm: Storm, rating: Rating, wanted: Milliliters) -> Plan {
   Plan { whole, stretches, samples, periods, recipe: Recipe(sources, wanted) }
 }
 
-pub fn Plan.runoff(self) -> Runoff { runoff_during(@stretches, @whole) }
+// No water goes missing, and none is made up: if every flow that was read is from `low` to `high`,
+// so is the average flow in any part of the storm.
+pub proof fn no_water_is_lost(
+  storm: Storm,
+  rating: Rating,
+  wanted: Milliliters,
+  part: Period,
+  low: Flow,
+  high: Flow,
+) {
+  require storm.readings.size > 0
+  require storm.readings[0].time <= part.from
+    and part.to <= storm.readings[storm.readings.size - 1].time
+  require every reading in storm.readings { low <= rating.flow_at(reading.depth) <= high }
+
+  spec seconds = part.to - part.from
+  claim if Plan(storm, rating, wanted) returns plan {
+    low.units * seconds <= flowed(plan.stretches, part) <= high.units * seconds
+  }
+
+  if Plan(storm, rating, wanted) returns plan {
+    runoff_is_bounded(plan.stretches, plan.whole, part, low, high)
+  }
+}
+
+pub fn Plan.runoff(self) -> Runoff {
+  claim result == flowed(@stretches, @whole)
+
+  runoff_during(@stretches, @whole)
+}
 
 pub fn Plan.shares(self) -> List<Share> {
+  claim result.size == @samples.size
+  claim every i, share in result {
+    share.number == @samples[i].number
+      and share.period == @periods[i]
+      and share.runoff == @recipe.sources[i].runoff
+      and share.pour == @recipe.pours[i]
+  }
+
   List.filled_by(@samples.size, i => Share {
     number: @samples[i].number,
     period: @periods[i],

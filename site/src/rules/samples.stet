@@ -4,7 +4,11 @@ import ./storm { Bottle, Storm }
 
 pub data Sample { key number: Int, time: Time, bottle: Bottle }
 
-pub fn Sample.is_usable(self) -> Bool { @bottle.holds > 0 and not @bottle.is_left_out }
+pub fn Sample.is_usable(self) -> Bool {
+  claim (not result) == (@bottle.holds == 0 or @bottle.is_left_out)
+
+  @bottle.holds > 0 and not @bottle.is_left_out
+}
 
 pub spec fn is_logged(storm: Storm, sample: Sample) -> Bool {
   any at in 0..storm.readings.size {
