@@ -4,6 +4,17 @@ import ./storm { Storm }
 pub type Errand = bottle(number: Int) | depth
 pub data Call { errand: Errand, due: Int }
 
+// Says whether the reading at `at` is the one with the latest bottle, and another is left to fill.
+spec fn awaits_bottle_after(storm: Storm, at: Int) -> Bool {
+  storm.readings[at].bottle is not none
+    and (every later in at + 1..storm.readings.size { storm.readings[later].bottle is none })
+    and storm.readings.count(reading => reading.bottle is not none) < storm.crate.count
+}
+
+spec fn full_wait(storm: Storm) -> Int {
+  storm.crate.wait(storm.crate.count - storm.readings.count(reading => reading.bottle is not none))
+}
+
 fn last_filled(storm: Storm) -> Int? {
   storm.readings.last_where(reading => reading.bottle is not none)?.time
 }
@@ -31,6 +42,26 @@ pub fn next_call(storm: Storm, now: Int) -> Call {
   // A depth that goes unanswered never holds up a bottle.
   claim if next_bottle_due(storm, now) is some(due) and due <= now { result.errand is :bottle(_) }
 
+  // The first bottle is called at once. Each other is due exactly one wait after the last, or when
+  // a skipped call comes back, and no depth is asked for in the first wait before that.
+  claim if storm.bottles_used() == 0 { result == Call { errand: :bottle(1), due: now } }
+  claim every at, reading in storm.readings {
+    if awaits_bottle_after(storm, at) {
+      due = max(reading.time + full_wait(storm), storm.postponed_until)
+      match result.errand {
+        :bottle(_) => result.due == due
+        :depth => now < due and result.due + 60 * storm.crate.first_wait <= due
+      }
+    }
+  }
+
+  // The water never goes unwatched. Whatever the crate says, she isn't told to wait for three first
+  // waits after a reading, or for another after a skipped call has come back.
+  claim if storm.readings.last() is some(last) and result.due > now {
+    first_wait = 60 * storm.crate.first_wait
+    result.due < max(last.time + 3 * first_wait, storm.postponed_until + first_wait)
+  }
+
   shortest_wait = storm.crate.shortest_wait()
   last_read = storm.readings.last()?.time else now
   depth_call = Call {
@@ -45,10 +76,23 @@ pub fn next_call(storm: Storm, now: Int) -> Call {
 
 // A call is late at first, and counts as missed once the one after it would have been due.
 pub fn calls_missed(seconds_since_bottle: Int, wait: Int) -> Int {
+  require wait > 0
+  claim if seconds_since_bottle < 2 * wait {
+    result == 0
+  } else {
+    (result + 1) * wait <= seconds_since_bottle < (result + 2) * wait
+  }
+
   max(0, seconds_since_bottle / wait - 1)
 }
 
 pub fn calls_missed_by(storm: Storm, now: Int) -> Int {
+  claim every at, reading in storm.readings {
+    if awaits_bottle_after(storm, at) {
+      result == calls_missed(now - reading.time, full_wait(storm))
+    }
+  }
+
   if storm.bottles_left() == 0 { return 0 }
   filled = last_filled(storm) else return 0
   calls_missed(now - filled, storm.crate.wait(storm.bottles_left()))
@@ -56,6 +100,11 @@ pub fn calls_missed_by(storm: Storm, now: Int) -> Int {
 
 // When each of the empty bottles will be called, if none is late from now on.
 pub fn forecast(storm: Storm, now: Int) -> List<Int> {
+  claim result.size == storm.bottles_left()
+  claim if next_call(storm, now) is Call { errand: :bottle(_), due } {
+    result == storm.crate.timetable(max(due, now), storm.bottles_left())
+  }
+
   due = next_bottle_due(storm, now) else return []
   storm.crate.timetable(max(due, now), storm.bottles_left())
 }

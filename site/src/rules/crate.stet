@@ -25,6 +25,9 @@ pub fn Crate.wait(self, left: Int) -> Int {
   require 1 <= left <= @count
   claim @shortest_wait() <= result <= 32 * @shortest_wait()
   claim (result == @shortest_wait()) == (2 * left > @count)
+  claim every factor in [1, 2, 4, 8, 16, 32] {
+    if factor * left <= @count < 2 * factor * left { result == factor * 60 * @first_wait }
+  }
 
   @shortest_wait() * stretch_factor(@count / left)
 }
@@ -38,6 +41,10 @@ pub proof fn waits_never_shorten(crate: Crate, fewer: Int, more: Int) {
 
 // When each of the last `left` bottles will be called, if the first is at `start` and none is late.
 pub fn Crate.timetable(self, start: Int, left: Int) -> List<Int> {
+  require 0 <= left <= @count
+  claim result.size == left and (left == 0 or result[0] == start)
+  claim every i in 1..left { result[i] == result[i - 1] + @wait(left - i) }
+
   var times = List<Int>(), time = start
   for still_empty in reverse 0..left {
     times.push(time)

@@ -45,6 +45,21 @@ pub fn Storm.bottles_left(self) -> Int { @crate.count - @bottles_used() }
 // Logs a depth, and with it the next bottle if `holds` says how full that is.
 pub fn Storm.log(edit self, time: Time, depth: Depth, holds: Milliliters?) {
   claim if fails { identical(self, old self) }
+  claim succeeds
+    == (not old @has_ended
+      and (every reading in old @readings { reading.time < time })
+      and (holds is none or (old @bottles_used() < @crate.count and (holds else 0) <= @crate.size)))
+  claim if succeeds {
+    added = @readings[@readings.size - 1]
+    @readings == old @readings + [added]
+      and added.time == time
+      and added.depth == depth
+      and added.bottle?.holds == holds
+      and added.bottle?.is_left_out != true
+  }
+
+  // Filling a bottle answers any call that was skipped.
+  claim @postponed_until == if succeeds and holds is not none { 0 } else { old @postponed_until }
 
   if @has_ended { fail Refusal.has_ended }
   if @readings.last() is some(last) and time <= last.time { fail Refusal.out_of_order }
@@ -60,7 +75,12 @@ pub fn Storm.log(edit self, time: Time, depth: Depth, holds: Milliliters?) {
 }
 
 // Keeps the bottle that's due, to be called again after the shortest wait.
-pub fn Storm.postpone(edit self, now: Time) { @postponed_until = now + @crate.shortest_wait() }
+pub fn Storm.postpone(edit self, now: Time) {
+  claim @postponed_until == now + 60 * @crate.first_wait
+  claim @readings == old @readings and @crate == old @crate
+
+  @postponed_until = now + @crate.shortest_wait()
+}
 
 // The storm ends at its last reading, since nothing is known of the flow after that.
 pub fn Storm.end(edit self) { @has_ended = not @readings.is_empty() }
