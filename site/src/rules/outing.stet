@@ -4,7 +4,7 @@ import ./crate { Crate }
 import ./measures { Milliliters, Units }
 import ./plan { Plan }
 import ./rating { Rating }
-import ./round { Round, Step }
+import ./round { Round, Step, is_one_step_on }
 import ./storm { Storm }
 
 pub type MixtureSize = Int where 50 <= it <= 100_000, "Enter from 50 to 100,000 mL."
@@ -33,11 +33,22 @@ pub fn Outing.round(self) -> Round? { @rounds.last() }
 
 // The notes can't change during the pouring, or the jug would hold parts of two different mixtures.
 pub fn Outing.revise<E>(edit self, change: fn(edit Notes) fails E) fails E | IsPouring {
+  claim if old @round() is not none { fails and identical(self, old self) }
+
   if not @rounds.is_empty() { fail IsPouring {} }
   change(edit @notes)
 }
 
 pub fn Outing.begin_pouring(edit self) {
+  claim identical(@notes, old @notes)
+  claim if Plan(@notes.storm, @notes.rating, @notes.wanted) returns plan {
+    if @notes.storm.has_ended and old @round() is none and plan.recipe.total > 0 {
+      @round() == Round(plan.recipe)
+    } else {
+      identical(self, old self)
+    }
+  }
+
   if not @notes.storm.has_ended or not @rounds.is_empty() { return }
   recipe = @notes.plan().recipe
   if recipe.total > 0 { @rounds.push(Round(recipe)) }
@@ -45,10 +56,27 @@ pub fn Outing.begin_pouring(edit self) {
 
 // `step` is the one that the technician saw, in case another tab has moved on since.
 pub fn Outing.finish_step(edit self, step: Step) {
+  claim identical(@notes, old @notes)
+  claim if old @round() is some(before) and before.next_step() == step {
+    @round() is some(after) and is_one_step_on(before, after)
+  } else {
+    identical(self, old self)
+  }
+
   if @round()?.next_step() == step { @rounds[@rounds.size - 1].advance() }
 }
 
 pub fn Outing.go_back(edit self) {
+  // This takes back the round's latest step or, if it has none, whatever began the round.
+  claim identical(@notes, old @notes)
+  claim if old @round() is some(after) {
+    if after.has_begun() {
+      @round() is some(before) and is_one_step_on(before, after)
+    } else {
+      @rounds + [after] == old @rounds
+    }
+  }
+
   if not @rounds.is_empty() and not @rounds[@rounds.size - 1].go_back() { _ = @rounds.pop() }
 }
 

@@ -3,6 +3,8 @@ import json { Json }
 import ./measures { Milliliters }
 import ./recipe { Recipe, Source, follows_the_flow }
 
+part proofs/round
+
 // `amount` is what the source gives to the mixture. For the jug, that's what stays in it.
 pub data Step { source: Source, amount: Milliliters } where amount <= source.holds
 pub Step is Json
@@ -14,6 +16,9 @@ fn already_in_jug(source: Source) -> Int {
 // What the step adds to the jug, which is negative when some has to be poured off.
 pub fn Step.change(self) -> Int { @amount - already_in_jug(@source) }
 
+// The steps that the technician is really asked to take.
+pub spec fn moving(steps: [Step]) -> [Step] { steps.filter(step => step.change() != 0) }
+
 // `earlier` has the steps that were taken under a recipe that had to be abandoned.
 pub type Round { earlier: List<Step>, pub readonly recipe: Recipe, done: Size = 0 }
   claim @done <= @recipe.sources.size
@@ -23,6 +28,8 @@ pub Round is Json
 
 pub fn Round.new(recipe: Recipe) -> Round {
   require every source in recipe.sources { source.vessel is not :jug }
+  claim result.recipe == recipe and result.steps().size == recipe.sources.size
+  claim moving(result.steps_taken()).is_empty() and result.in_jug() == 0
 
   Round { earlier: [], recipe }
 }
@@ -33,6 +40,8 @@ fn Round.step(self, at: Int) -> Step {
 
 fn Round.steps_before(self, end: Size) -> List<Step> {
   require end <= @recipe.sources.size
+  claim result.size == @earlier.size + end and result[..@earlier.size] == @earlier
+  claim every at in 0..end { result[@earlier.size + at] == @step(at) }
   claim result.sum(step => step.change())
     == @recipe.pours[..end].sum(pour => pour) + @recipe.sources[end..].sum(already_in_jug)
 
@@ -43,6 +52,10 @@ fn Round.steps_before(self, end: Size) -> List<Step> {
 
 // Steps that would move no water are passed over.
 fn Round.position(self) -> Size {
+  claim @done <= result <= @recipe.sources.size
+  claim every at in @done..result { @step(at).change() == 0 }
+  claim result == @recipe.sources.size or @step(result).change() != 0
+
   for at in @done..@recipe.sources.size {
     if @step(at).change() != 0 { return at }
   }
@@ -57,21 +70,54 @@ pub fn Round.steps(self) -> List<Step> {
   @steps_before(@recipe.sources.size)
 }
 
-pub fn Round.steps_taken(self) -> List<Step> { @steps_before(@position()) }
+pub fn Round.steps_taken(self) -> List<Step> {
+  claim result.size <= @steps().size and result == @steps()[..result.size]
+
+  @steps_before(@position())
+}
+
 pub fn Round.in_jug(self) -> Int { @steps_taken().sum(step => step.change()) }
 
 pub fn Round.next_step(self) -> Step? {
+  // She's led on until every step is taken, and by then the jug holds exactly the stated mixture.
+  claim result == @steps().get(@steps_taken().size)
+  claim if result is some(step) { step.change() != 0 } else { @in_jug() == @recipe.total }
+
   at = @position()
   if at < @recipe.sources.size { @step(at) } else { none }
 }
 
-pub fn Round.advance(edit self) { @done = min(@position() + 1, @recipe.sources.size) }
+// The step that `before` showed has been taken, and no other that moves water.
+pub spec fn is_one_step_on(before: Round, after: Round) -> Bool {
+  step = before.next_step() else return false
+  after.recipe == before.recipe
+    and after.steps() == before.steps()
+    and moving(after.steps_taken()) == moving(before.steps_taken()) + [step]
+    and after.in_jug() == before.in_jug() + step.change()
+}
+
+pub fn Round.advance(edit self) {
+  claim if old @next_step() is not none { is_one_step_on(old self, self) }
+
+  @done = min(@position() + 1, @recipe.sources.size)
+  prove if old @next_step() is not none { is_one_step_on(old self, self) } by {
+    idle_steps_change_nothing(old self, self)
+  }
+}
+
+pub spec fn Round.has_begun(self) -> Bool {
+  any at in 0..@done { @step(at).change() != 0 }
+}
 
 // Returns false if no step of this round has been taken.
 pub fn Round.go_back(edit self) -> Bool {
+  claim if result { is_one_step_on(self, old self) } else { identical(self, old self) }
+  claim result == old @has_begun()
+
   for at in reverse 0..@done {
     if @step(at).change() != 0 {
       @done = at
+      proof idle_steps_change_nothing(self, old self)
       return true
     }
   }
