@@ -25,6 +25,11 @@ pub data IsPouring {}
 // `rounds` is empty until pouring begins. The last is the one in use, and the others are kept so
 // that a shortage that was entered by mistake can be taken back.
 pub type Outing { pub site: Text = "", pub readonly notes: Notes, rounds: List<Round> = [] }
+  claim @rounds.is_empty() or @rounds[0].is_first()
+  claim every i in 1..@rounds.size { @rounds[i].continues(@rounds[i - 1]) }
+  // allow(slow-guard): A crate has at most 48 bottles, and each shortage is typed by hand.
+  claim every round in @rounds { round.draws_on(@notes.storm) }
+
 pub Outing is Json
 
 pub fn Outing.new(notes: Notes = Notes {}, site: Str = "") -> Outing { Outing { site, notes } }
@@ -83,22 +88,24 @@ pub fn Outing.go_back(edit self) {
 // While the jug is empty, nothing is lost by going back to the plan, where there's more choice.
 pub fn Outing.report_shortage(edit self, step: Step, holds: Milliliters) {
   round = @round() else return
-  if round.next_step() != step or holds >= step.amount { return }
-  @rounds.push(round.with_shortage(holds))
-  if round.in_jug() == 0 { @discard_jug() }
+  if round.next_step() != step or step.source.vessel is :jug or holds >= step.amount { return }
+  shrunk = round.with_shortage(holds)
+  if round.in_jug() == 0 { @abandon(shrunk) } else { @rounds.push(shrunk) }
 }
 
 // Goes back to the plan, with just what's left in each bottle.
 pub fn Outing.discard_jug(edit self) {
-  round = @round() else return
+  if @round() is some(round) { @abandon(round) }
+}
+
+fn Outing.abandon(edit self, round: Round) {
+  @rounds.clear()
   taken = round.steps_taken().size
   for at, step in round.steps() {
     :bottle(number) = step.source.vessel else continue
     left = step.source.holds - (if at < taken { step.amount } else { 0 })
     @notes.storm.change_bottle(number, bottle => bottle.holds = left)
   }
-
-  @rounds.clear()
 }
 
 // Keeps the site, its table and the crate for the next storm.

@@ -44,6 +44,12 @@ test "a shortage before anything is poured corrects the log" {
   expect outing.round() is none and outing.levels() == [20, 1000, 1000]
 }
 
+test "a saved outing isn't used if it would pour more than the log has" {
+  saved = json.encode(pouring())
+  expect json.try_decode<Outing>(saved) == pouring()
+  expect json.try_decode<Outing>(saved.replace(`"holds":1000,"wait"`, `"holds":500,"wait"`)) is none
+}
+
 type Move = pour | find_short(u8) | discard | begin
 
 test "real bottles never run dry, and the jug ends up at the stated size" (moves: List<Move>) {

@@ -79,6 +79,17 @@ pub fn Plan.new(storm: Storm, rating: Rating, wanted: Milliliters) -> Plan {
       and result.recipe.pours[i] <= sample.bottle.holds
   }
 
+  claim every sample in result.samples {
+    1 <= sample.number <= storm.filled().size
+      and storm.filled()[sample.number - 1].bottle == sample.bottle
+  }
+
+  claim every later in 0..count {
+    every earlier in 0..later {
+      result.samples[earlier].number < result.samples[later].number
+    }
+  }
+
   claim follows_the_flow(result.recipe) and shrinks_only_as_needed(result.recipe, wanted)
 
   // Between them, the bottles stand for all of the storm's water, once.

@@ -24,8 +24,29 @@ pub type Recipe {
   claim @pours.sum(pour => pour) == @total
   // No pour exceeds what its vessel holds.
   claim every i in 0..@sources.size { @pours[i] <= @sources[i].holds }
+  // After any pour, the running total is its exact share of the mixture, to the nearest milliliter.
+  // allow(slow-guard): A crate has at most 48 bottles.
+  claim every end in 0..=@sources.size {
+    is_nearest(
+      @pours[..end].sum(pour => pour),
+      @total * runoff_of(@sources[..end]),
+      runoff_of(@sources),
+    )
+  }
+  // Each bottle holds its exact share, and not just the rounded one.
+  // allow(slow-guard): A crate has at most 48 bottles.
+  claim every source in @sources {
+    source.vessel is :jug or @total * source.runoff <= source.holds * runoff_of(@sources)
+  }
 
 pub Recipe is Json
+
+pub spec fn runoff_of(sources: [Source]) -> Int { sources.sum(source => source.runoff) }
+
+pub spec fn is_nearest(rounded: Int, numerator: Int, denominator: Int) -> Bool {
+  if denominator == 0 { return rounded == 0 }
+  -denominator < 2 * (rounded * denominator - numerator) <= denominator
+}
 
 // Each pour is less than a milliliter from its exact share of the mixture.
 pub spec fn follows_the_flow(recipe: Recipe) -> Bool {
@@ -88,11 +109,18 @@ fn apportion(sources: [Source], whole: Runoff, total: Milliliters) -> List<Milli
     -whole < result[i] * whole - total * sources[i].runoff < whole
   }
 
+  claim every end in 0..=sources.size {
+    is_nearest(result[..end].sum(pour => pour), total * runoff_of(sources[..end]), whole)
+  }
+
   var pours = List<Milliliters>(), carry = i128(whole / 2)
   for at, source in sources {
     invariant 0 <= carry < whole
     invariant pours.sum(pour => pour) * whole + carry
       == total * sources[..at].sum(done => done.runoff) + whole / 2
+    invariant every end in 0..=at {
+      is_nearest(pours[..end].sum(pour => pour), total * runoff_of(sources[..end]), whole)
+    }
 
     due = i128(total) * source.runoff + carry
     pours.push(Int(due / whole))

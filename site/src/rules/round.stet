@@ -1,7 +1,8 @@
 // One pass through a recipe, a step at a time.
 import json { Json }
 import ./measures { Milliliters }
-import ./recipe { Recipe, Source, follows_the_flow }
+import ./recipe { Recipe, Source, follows_the_flow, runoff_of }
+import ./storm { Storm }
 
 part proofs/round
 
@@ -23,11 +24,24 @@ pub spec fn moving(steps: [Step]) -> [Step] { steps.filter(step => step.change()
 pub type Round { earlier: List<Step>, pub readonly recipe: Recipe, done: Size = 0 }
   claim @done <= @recipe.sources.size
   claim @earlier.sum(step => step.change()) == @recipe.sources.sum(already_in_jug)
+  // The jug is poured down before more is added to it, and each bottle has just one step.
+  claim every at in 1..@recipe.sources.size { @recipe.sources[at].vessel is not :jug }
+  claim has_no_bottle_twice(@earlier.map(step => step.source) + @recipe.sources)
 
 pub Round is Json
 
+pub spec fn has_no_bottle_twice(sources: [Source]) -> Bool {
+  every later in 0..sources.size {
+    every earlier in 0..later {
+      sources[later].vessel is :jug or sources[earlier].vessel != sources[later].vessel
+    }
+  }
+}
+
 pub fn Round.new(recipe: Recipe) -> Round {
   require every source in recipe.sources { source.vessel is not :jug }
+  proved require has_no_bottle_twice(recipe.sources)
+  claim result.is_first()
   claim result.recipe == recipe and result.steps().size == recipe.sources.size
   claim moving(result.steps_taken()).is_empty() and result.in_jug() == 0
 
@@ -125,11 +139,57 @@ pub fn Round.go_back(edit self) -> Bool {
   false
 }
 
+pub spec fn Round.is_first(self) -> Bool {
+  @earlier.is_empty() and every source in @recipe.sources { source.vessel is not :jug }
+}
+
+// This round takes up where `before` was abandoned, at a bottle that was short. Its jug stands for
+// all that had been poured, and every other vessel stands for what it did, unless it's empty.
+pub spec fn Round.continues(self, before: Round) -> Bool {
+  at = @earlier.size - before.earlier.size
+  (planned, sources) = (before.recipe.sources, @recipe.sources)
+  0 < at < planned.size
+    and @earlier[..before.earlier.size] == before.earlier
+    and (every i in 0..at {
+      taken = @earlier[before.earlier.size + i]
+      taken.source == planned[i] and taken.amount == before.recipe.pours[i]
+    })
+    and sources.size == planned.size - at + 1
+    and sources[0].vessel is :jug
+    and sources[0].runoff == runoff_of(planned[..at])
+    and sources[0].holds == before.recipe.pours[..at].sum(pour => pour)
+    and sources[0].holds > 0
+    and sources[1].vessel == planned[at].vessel
+    and sources[1].runoff == (if sources[1].holds == 0 { 0 } else { planned[at].runoff })
+    and sources[2..] == planned[at + 1..]
+}
+
+// Each bottle is in the log, and is taken to hold no more than the log says.
+pub spec fn Round.draws_on(self, storm: Storm) -> Bool {
+  (every step in @earlier { is_within_log(step.source, storm) })
+    and every source in @recipe.sources { is_within_log(source, storm) }
+}
+
+pub spec fn is_within_log(source: Source, storm: Storm) -> Bool {
+  :bottle(number) = source.vessel else return true
+  1 <= number <= storm.filled().size and source.holds <= storm.filled()[number - 1].held()
+}
+
 // The bottle in hand turns out to hold only `holds`. What's in the jug can't be unmixed, but its
 // proportions are right. So the jug is the first ingredient of a smaller recipe, and stands for all
 // the runoff that has been poured. An empty bottle's period is dropped from the mixture.
 pub fn Round.with_shortage(self, holds: Milliliters) -> Round {
   claim result.recipe.total <= @recipe.total
+  claim if @next_step()?.source.vessel is some(:bottle(_)) and @in_jug() > 0 {
+    result.continues(self)
+  }
+
+  claim if @next_step() is some(step) and holds <= step.source.holds {
+    every storm: Storm {
+      if @draws_on(storm) { result.draws_on(storm) }
+    }
+  }
+
   claim if @next_step() is some(step) and step.source.vessel is :bottle(_) {
     follows_the_flow(result.recipe)
       and result.recipe.sources[1].vessel == step.source.vessel

@@ -27,9 +27,18 @@ pub spec fn are_in_order(samples: [Sample]) -> Bool {
 pub fn samples_of(storm: Storm) -> List<Sample> {
   claim result.size == storm.bottles_used() and are_in_order(result)
   claim every sample in result { is_logged(storm, sample) }
+  claim every i, sample in result {
+    sample.number == i + 1 and storm.filled()[i].bottle == sample.bottle
+  }
 
   var samples = List<Sample>()
-  for reading in storm.readings {
+  for _at, reading in storm.readings {
+    invariant samples.size == storm.readings[.._at].count(it => it.bottle is not none)
+    invariant every i, sample in samples {
+      sample.number == i + 1
+        and storm.readings[.._at].filter(it => it.bottle is not none)[i].bottle == sample.bottle
+    }
+
     bottle = reading.bottle else continue
     samples.push(Sample { number: samples.size + 1, time: reading.time, bottle })
   }

@@ -42,6 +42,11 @@ pub fn Reading.held(self) -> Milliliters { @bottle?.holds else 0 }
 pub fn Storm.bottles_used(self) -> Int { @readings.count(reading => reading.bottle is not none) }
 pub fn Storm.bottles_left(self) -> Int { @crate.count - @bottles_used() }
 
+// The readings that have a bottle, so that bottle 1's is the first.
+pub spec fn Storm.filled(self) -> [Reading] {
+  @readings.filter(reading => reading.bottle is not none)
+}
+
 // Logs a depth, and with it the next bottle if `holds` says how full that is.
 pub fn Storm.log(edit self, time: Time, depth: Depth, holds: Milliliters?) {
   claim if fails { identical(self, old self) }
