@@ -31,7 +31,8 @@ Where [SPEC.md](SPEC.md) is silent, the page does as follows. Check this against
 - **Rounding** is of the running total in the jug, so a share of 25.3 mL may be poured as 26.
 - **A bottle that's found short midway** shrinks the mixture, and some is poured off from the jug to
   match. That counts as a negative pour, and assumes that the jug was well swirled. If the bottle is
-  empty, the mixture goes without its period, and the record says how much flow it still stands for.
+  empty, the mixture goes without its pour and its period, and the record says how much flow it
+  still stands for.
 - **Limits.** A crate has 3 to 48 bottles of one size. One storm is kept at a time. Changing the units
   relabels the numbers, and doesn't convert them. The log and the table lock once pouring begins.
 

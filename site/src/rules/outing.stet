@@ -4,7 +4,7 @@ import ./crate { Crate }
 import ./measures { Milliliters, Units }
 import ./plan { Plan }
 import ./rating { Rating }
-import ./round { Round, Step, is_one_step_on }
+import ./round { Round, Step, is_one_step_on, shrinks_to_fit }
 import ./storm { Storm }
 
 pub type MixtureSize = Int where 50 <= it <= 100_000, "Enter from 50 to 100,000 mL."
@@ -87,6 +87,18 @@ pub fn Outing.go_back(edit self) {
 
 // While the jug is empty, nothing is lost by going back to the plan, where there's more choice.
 pub fn Outing.report_shortage(edit self, step: Step, holds: Milliliters) {
+  spec is_short =
+    old @round()?.next_step() == step and step.source.vessel is not :jug and holds < step.amount
+  claim is_short or identical(self, old self)
+  claim if is_short and old @round() is some(before) and before.in_jug() > 0 {
+    @round() is some(after)
+      and identical(@notes, old @notes)
+      and @rounds == old @rounds + [after]
+      and not after.has_begun()
+      and after.recipe.sources[1].holds == holds
+      and shrinks_to_fit(before.recipe, step, holds, after.recipe.total)
+  }
+
   round = @round() else return
   if round.next_step() != step or step.source.vessel is :jug or holds >= step.amount { return }
   shrunk = round.with_shortage(holds)

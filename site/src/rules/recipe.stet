@@ -57,16 +57,23 @@ pub spec fn follows_the_flow(recipe: Recipe) -> Bool {
   }
 }
 
+// A bottle has to hold its exact share of a mixture. What's in the jug has been rounded already, so
+// the jug only has to hold its share to the nearest milliliter.
+pub spec fn Source.has_its_share(self, total: Int, whole: Int) -> Bool {
+  lacks = total * @runoff - @holds * whole
+  if @vessel is :jug { 2 * lacks < whole } else { lacks <= 0 }
+}
+
 // The mixture is smaller than was wanted only if one more milliliter would leave a vessel short.
 pub spec fn shrinks_only_as_needed(recipe: Recipe, wanted: Int) -> Bool {
   whole = recipe.sources.sum(source => source.runoff)
   if recipe.total >= wanted { return recipe.total == wanted }
-  whole == 0
-    or any source in recipe.sources { (recipe.total + 1) * source.runoff > source.holds * whole }
+  whole == 0 or any source in recipe.sources { not source.has_its_share(recipe.total + 1, whole) }
 }
 
 // Mixes `wanted` milliliters, or as near to that as the sources allow.
 pub fn Recipe.new(sources: [Source], wanted: Milliliters) -> Recipe {
+  proved require every at in 1..sources.size { sources[at].vessel is not :jug }
   claim result.sources == sources
   claim follows_the_flow(result)
   claim shrinks_only_as_needed(result, wanted)
@@ -82,14 +89,16 @@ pub fn Recipe.new(sources: [Source], wanted: Milliliters) -> Recipe {
 
 // The largest mixture for which this source has its share, if it stands for any runoff.
 fn Source.limit(self, whole: Runoff) -> i128? {
-  if @runoff == 0 { none } else { i128(@holds) * whole / @runoff }
+  if @runoff == 0 { return none }
+  rounding = if @vessel is :jug { (whole - 1) / 2 } else { 0 }
+  (i128(@holds) * whole + rounding) / @runoff
 }
 
 fn largest_mixture(sources: [Source], whole: Runoff, wanted: Milliliters) -> Milliliters {
+  proved require whole > 0
   claim result <= wanted
-  claim every source in sources { result * source.runoff <= source.holds * whole }
-  claim result == wanted
-    or any source in sources { (result + 1) * source.runoff > source.holds * whole }
+  claim every source in sources { source.has_its_share(result, whole) }
+  claim result == wanted or any source in sources { not source.has_its_share(result + 1, whole) }
 
   var total: Milliliters = wanted
   for source in sources {
@@ -102,7 +111,8 @@ fn largest_mixture(sources: [Source], whole: Runoff, wanted: Milliliters) -> Mil
 // Rounds the running total to the nearest milliliter, and not each pour, so that the errors cancel.
 fn apportion(sources: [Source], whole: Runoff, total: Milliliters) -> List<Milliliters> {
   proved require whole == sources.sum(source => source.runoff) and whole > 0
-  proved require every source in sources { total * source.runoff <= source.holds * whole }
+  proved require every source in sources { source.has_its_share(total, whole) }
+  proved require every at in 1..sources.size { sources[at].vessel is not :jug }
   claim result.size == sources.size and result.sum(pour => pour) == total
   claim every i in 0..sources.size { result[i] <= sources[i].holds }
   claim every i in 0..sources.size {

@@ -1,7 +1,7 @@
 // One pass through a recipe, a step at a time.
 import json { Json }
 import ./measures { Milliliters }
-import ./recipe { Recipe, Source, follows_the_flow, runoff_of }
+import ./recipe { Recipe, Source, follows_the_flow, is_nearest, runoff_of, shrinks_only_as_needed }
 import ./storm { Storm }
 
 part proofs/round
@@ -175,6 +175,16 @@ pub spec fn is_within_log(source: Source, storm: Storm) -> Bool {
   1 <= number <= storm.filled().size and source.holds <= storm.filled()[number - 1].held()
 }
 
+// The mixture shrinks, to the largest of which the short bottle holds its exact share. If the
+// bottle is empty, the mixture loses that bottle's pour, and at most one more milliliter to
+// rounding.
+pub spec fn shrinks_to_fit(before: Recipe, step: Step, holds: Int, total: Int) -> Bool {
+  if holds == 0 { return 0 <= before.total - step.amount - total <= 1 }
+  runoff = step.source.runoff
+  total < before.total
+    and total * runoff <= holds * runoff_of(before.sources) < (total + 1) * runoff
+}
+
 // The bottle in hand turns out to hold only `holds`. What's in the jug can't be unmixed, but its
 // proportions are right. So the jug is the first ingredient of a smaller recipe, and stands for all
 // the runoff that has been poured. An empty bottle's period is dropped from the mixture.
@@ -192,8 +202,11 @@ pub fn Round.with_shortage(self, holds: Milliliters) -> Round {
 
   claim if @next_step() is some(step) and step.source.vessel is :bottle(_) {
     follows_the_flow(result.recipe)
+      and not result.has_begun()
       and result.recipe.sources[1].vessel == step.source.vessel
+      and result.recipe.sources[1].holds == holds
       and result.recipe.pours[1] <= holds
+      and (holds >= step.amount or shrinks_to_fit(@recipe, step, holds, result.recipe.total))
   }
 
   at = @position()
@@ -201,9 +214,12 @@ pub fn Round.with_shortage(self, holds: Milliliters) -> Round {
   if in_hand.vessel is :jug { return self }
   in_jug = @recipe.pours[..at].sum(pour => pour)
   poured_runoff = @recipe.sources[..at].sum(source => source.runoff)
-  jug = Source { vessel: :jug, runoff: if in_jug == 0 { 0 } else { poured_runoff }, holds: in_jug }
+  jug = Source { vessel: :jug, runoff: poured_runoff, holds: in_jug }
   short = Source { ..in_hand, runoff: if holds == 0 { 0 } else { in_hand.runoff }, holds }
   var sources: List<Source> = [jug, short]
   sources.extend(@recipe.sources[at + 1..])
-  Round { earlier: @steps_before(at), recipe: Recipe(sources, @recipe.total) }
+  wanted = @recipe.total - (if holds == 0 { @recipe.pours[at] } else { 0 })
+  recipe = Recipe(sources, wanted)
+  proof shortage_sets_the_size(@recipe, at, recipe)
+  Round { earlier: @steps_before(at), recipe }
 }

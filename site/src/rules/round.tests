@@ -45,3 +45,22 @@ test "a bottle that's spilled leaves the other pours as they were" {
   expect round.recipe.total == 700 and changes(round.steps()) == [100, 0, 0, 400, 200]
   expect round.next_step()?.source.vessel == :bottle(3)
 }
+
+// The first bottle's exact share is 1.4 or 0.6 mL, and it's poured as 1 either way.
+test "the rounding of what's in the jug doesn't decide the size of the mixture" {
+  first = each(14, 6)
+  var round = round_of([first, 1000, 9000 - first], 1000)
+  expect round.recipe.pours == [1, 100, 899]
+  round.advance()
+  expect round.with_shortage(99).recipe.pours == [1, 99, 890]
+  expect round.with_shortage(0).recipe.pours == [1, 0, 899]
+}
+
+test "a round that was saved when that rounding did decide it can still be read" {
+  saved = `{"earlier":[{"source":{"vessel":{"bottle":1},"runoff":14,"holds":1000},"amount":1}],`
+    + `"recipe":{"sources":[{"vessel":"jug","runoff":14,"holds":1},`
+    + `{"vessel":{"bottle":2},"runoff":1000,"holds":99},`
+    + `{"vessel":{"bottle":3},"runoff":8986,"holds":1000}],"pours":[1,71,642],"total":714},`
+    + `"done":0}`
+  expect json.try_decode<Round>(saved)?.recipe.total == 714
+}
