@@ -4,7 +4,9 @@ import ./crate { Crate }
 import ./measures { Milliliters, Units }
 import ./plan { Plan }
 import ./rating { Rating }
-import ./round { Round, Step, is_one_step_on, shrinks_to_fit }
+import ./round {
+  Round, Step, bottle_has_one_step, drawn, steps_draw_on, is_one_step_on, shrinks_to_fit,
+}
 import ./storm { Storm }
 
 pub type MixtureSize = Int where 50 <= it <= 100_000, "Enter from 50 to 100,000 mL."
@@ -35,6 +37,15 @@ pub Outing is Json
 pub fn Outing.new(notes: Notes = Notes {}, site: Str = "") -> Outing { Outing { site, notes } }
 
 pub fn Outing.round(self) -> Round? { @rounds.last() }
+
+// Whatever has gone wrong, all that's asked of a bottle is no more than the log says that it holds.
+pub proof fn no_bottle_is_overdrawn(outing: Outing, round: Round, number: Int) {
+  require outing.round() == round and 1 <= number <= outing.notes.storm.filled().size
+  claim drawn(round.steps(), number) <= outing.notes.storm.level(number)
+
+  steps_draw_on(round, outing.notes.storm)
+  bottle_has_one_step(round.steps(), number, round.steps().size)
+}
 
 // The notes can't change during the pouring, or the jug would hold parts of two different mixtures.
 pub fn Outing.revise<E>(edit self, change: fn(edit Notes) fails E) fails E | IsPouring {
@@ -99,6 +110,12 @@ pub fn Outing.report_shortage(edit self, step: Step, holds: Milliliters) {
       and shrinks_to_fit(before.recipe, step, holds, after.recipe.total)
   }
 
+  claim if is_short and old @round() is some(before) and before.in_jug() == 0 {
+    succeeds
+      and @round() is none
+      and before.with_shortage(holds).leaves(old @notes.storm, @notes.storm)
+  }
+
   round = @round() else return
   if round.next_step() != step or step.source.vessel is :jug or holds >= step.amount { return }
   shrunk = round.with_shortage(holds)
@@ -107,16 +124,59 @@ pub fn Outing.report_shortage(edit self, step: Step, holds: Milliliters) {
 
 // Goes back to the plan, with just what's left in each bottle.
 pub fn Outing.discard_jug(edit self) {
+  claim succeeds and @round() is none
+  claim identical(@notes, Notes { ..old @notes, storm: @notes.storm })
+  claim if old @round() is some(round) {
+    round.leaves(old @notes.storm, @notes.storm)
+  } else {
+    identical(self, old self)
+  }
+
+  // Water that went down the drain is never counted on again.
+  claim if old @round() is some(round) {
+    every number in 1..=@notes.storm.filled().size {
+      @notes.storm.level(number) + drawn(round.steps_taken(), number)
+        <= (old @notes.storm).level(number)
+    }
+  }
+
   if @round() is some(round) { @abandon(round) }
 }
 
 fn Outing.abandon(edit self, round: Round) {
+  proved require round.draws_on(@notes.storm)
+  claim succeeds and @rounds.is_empty() and round.leaves(old @notes.storm, @notes.storm)
+  claim identical(@notes, Notes { ..old @notes, storm: @notes.storm })
+
+  spec (before, steps) = (@notes.storm, round.steps())
+  proof steps_draw_on(round, before)
   @rounds.clear()
   taken = round.steps_taken().size
   for at, step in round.steps() {
+    invariant @rounds.is_empty() and identical(@notes, Notes { ..old @notes, storm: @notes.storm })
+    invariant @notes.storm.differs_only_in_levels(before)
+      and @notes.storm.filled().size == before.filled().size
+    invariant every i in 0..at {
+      if steps[i].source.vessel is :bottle(done) {
+        @notes.storm.level(done)
+          == steps[i].source.holds - (if i < taken { steps[i].amount } else { 0 })
+      }
+    }
+
+    invariant every other in 1..=before.filled().size {
+      @notes.storm.level(other) == before.level(other) or any i in 0..at { steps[i].is_from(other) }
+    }
+
     :bottle(number) = step.source.vessel else continue
     left = step.source.holds - (if at < taken { step.amount } else { 0 })
-    @notes.storm.change_bottle(number, bottle => bottle.holds = left)
+    @notes.storm.set_level(number, left)
+  }
+
+  prove every number in 1..=before.filled().size {
+    known = steps.first_where(step => step.is_from(number))?.source.holds else before.level(number)
+    @notes.storm.level(number) == known - drawn(steps[..taken], number)
+  } by {
+    bottle_has_one_step(steps, number, taken)
   }
 }
 

@@ -44,6 +44,15 @@ test "a shortage before anything is poured corrects the log" {
   expect outing.round() is none and outing.levels() == [20, 1000, 1000]
 }
 
+test "a spilled jug takes every pour with it, including those before a shortage" {
+  var outing = pouring()
+  outing.finish_step(outing.step())
+  outing.report_shortage(outing.step(), 300)
+  for _ in 0..3 { outing.finish_step(outing.step()) }
+  outing.discard_jug()
+  expect outing.levels() == [950, 0, 825]
+}
+
 test "a saved outing isn't used if it would pour more than the log has" {
   saved = json.encode(pouring())
   expect json.try_decode<Outing>(saved) == pouring()

@@ -172,7 +172,27 @@ pub spec fn Round.draws_on(self, storm: Storm) -> Bool {
 
 pub spec fn is_within_log(source: Source, storm: Storm) -> Bool {
   :bottle(number) = source.vessel else return true
-  1 <= number <= storm.filled().size and source.holds <= storm.filled()[number - 1].held()
+  1 <= number <= storm.filled().size and source.holds <= storm.level(number)
+}
+
+// What the steps take out of one bottle.
+pub spec fn drawn(steps: [Step], number: Int) -> Int {
+  steps.sum(step => if step.is_from(number) { step.amount } else { 0 })
+}
+
+pub spec fn Step.is_from(self, number: Int) -> Bool {
+  @source.vessel is :bottle(own) and own == number
+}
+
+// Each bottle has what it was last known to hold, less what has been poured from it.
+pub spec fn Round.leaves(self, before: Storm, after: Storm) -> Bool {
+  after.differs_only_in_levels(before)
+    and after.filled().size == before.filled().size
+    and every number in 1..=before.filled().size {
+      known =
+        @steps().first_where(step => step.is_from(number))?.source.holds else before.level(number)
+      after.level(number) == known - drawn(@steps_taken(), number)
+    }
 }
 
 // The mixture shrinks, to the largest of which the short bottle holds its exact share. If the

@@ -3,6 +3,8 @@ import json { Json }
 import ./crate { Crate }
 import ./measures { Depth, Milliliters, Time }
 
+part proofs/storm
+
 // `wait` is how many seconds after the previous bottle this one was called for.
 pub data Bottle { holds: Milliliters, wait: Int, is_left_out: Bool = false } where wait > 0
 pub Bottle is Json
@@ -45,6 +47,20 @@ pub fn Storm.bottles_left(self) -> Int { @crate.count - @bottles_used() }
 // The readings that have a bottle, so that bottle 1's is the first.
 pub spec fn Storm.filled(self) -> [Reading] {
   @readings.filter(reading => reading.bottle is not none)
+}
+
+pub spec fn Storm.level(self, number: Int) -> Int { @filled()[number - 1].bottle?.holds else 0 }
+
+pub spec fn Storm.differs_only_in_levels(self, other: Storm) -> Bool {
+  @crate == other.crate
+    and @has_ended == other.has_ended
+    and @readings.size == other.readings.size
+    and every at, reading in other.readings {
+      @readings[at].time == reading.time
+        and @readings[at].depth == reading.depth
+        and @readings[at].bottle?.wait == reading.bottle?.wait
+        and @readings[at].bottle?.is_left_out == reading.bottle?.is_left_out
+    }
 }
 
 // Logs a depth, and with it the next bottle if `holds` says how full that is.
@@ -106,6 +122,19 @@ fn Storm.has_bottle_after(self, time: Time) -> Bool {
 
 pub fn Storm.correct(edit self, time: Time, reading: Reading) {
   claim if fails { identical(self, old self) }
+  claim @crate == old @crate
+    and @has_ended == old @has_ended
+    and @readings.size == old @readings.size
+  claim fails or every i, logged in old @readings {
+    @readings[i] == if logged.time == time { reading } else { logged }
+  }
+
+  // It's never refused if it keeps the time and the bottle, and doesn't overfill that.
+  claim if reading.time == time and reading.held() <= @crate.size {
+    every logged in old @readings {
+      if logged.time == time and (logged.bottle is none) == (reading.bottle is none) { succeeds }
+    }
+  }
 
   at = @position_of(time)
   if at > 0 and reading.time <= @readings[at - 1].time { fail Refusal.out_of_order }
@@ -131,6 +160,17 @@ pub fn Storm.change_bottle(edit self, number: Int, change: fn(edit Bottle)) {
   var reading = copy filled.get(number - 1) else fail Refusal.no_such_reading
   if edit reading.bottle is some(bottle) { change(edit bottle) }
   @correct(reading.time, reading)
+}
+
+pub fn Storm.set_level(edit self, number: Int, holds: Milliliters) {
+  proved require 1 <= number <= @filled().size and holds <= @crate.size
+  claim succeeds and @differs_only_in_levels(old self) and @filled().size == old @filled().size
+  claim every other in 1..=@filled().size {
+    @level(other) == if other == number { holds } else { (old self).level(other) }
+  }
+
+  @change_bottle(number, bottle => bottle.holds = holds)
+  proof corrects_one_bottle(old self, self, number)
 }
 
 pub fn Storm.change_crate(edit self, crate: Crate) {

@@ -82,3 +82,35 @@ proof fn smaller_share_fits(
   prove (new_total * source.runoff - source.holds * new_whole) * whole
     <= (total * source.runoff - source.holds * whole) * new_whole
 }
+
+pub proof fn steps_draw_on(round: Round, storm: Storm) {
+  require round.draws_on(storm)
+  claim every step in round.steps() { is_within_log(step.source, storm) }
+  claim has_no_bottle_twice(round.steps().map(step => step.source))
+
+  (steps, earlier) = (round.steps(), round.earlier.size)
+  prove every at in earlier..steps.size { steps[at] == round.step(at - earlier) }
+  prove steps.map(step => step.source)
+    == round.earlier.map(step => step.source) + round.recipe.sources
+}
+
+pub proof fn bottle_has_one_step(steps: [Step], number: Int, end: Int) {
+  require has_no_bottle_twice(steps.map(step => step.source)) and 0 <= end <= steps.size
+  claim every at, step in steps {
+    if step.is_from(number) {
+      drawn(steps[..end], number) == if at < end { step.amount } else { 0 }
+    }
+  }
+
+  claim drawn(steps[..end], number) == 0 or any step in steps { step.is_from(number) }
+
+  if end > 0 {
+    bottle_has_one_step(steps, number, end - 1)
+    sources = steps.map(step => step.source)
+    prove every at, step in steps {
+      if step.is_from(number) {
+        end - 1 == at or sources[end - 1].vessel != sources[at].vessel
+      }
+    }
+  }
+}
