@@ -1,5 +1,6 @@
 // All that's known about one visit to an outlet, from the flow table to the last pour.
 import json { Json }
+import ./contents { has_the_bottles_of, has_true_shares, shares_outlast_shortages }
 import ./crate { Crate }
 import ./measures { Milliliters, Units }
 import ./plan { Plan }
@@ -47,6 +48,21 @@ pub proof fn no_bottle_is_overdrawn(outing: Outing, round: Round, number: Int) {
   bottle_has_one_step(round.steps(), number, round.steps().size)
 }
 
+// What the finished jug has of each bottle is less than 1 mL from its share of the planned runoff,
+// and each shortage allows 1 mL more.
+pub proof fn finished_jug_follows_the_flow(outing: Outing, round: Round) {
+  require outing.round() == round and round.next_step() is none
+
+  require every kept in outing.rounds { kept.steps() returns _ }  // Its steps fit in memory.
+
+  spec shortages = outing.rounds.size - 1
+  claim has_the_bottles_of(round.steps_taken(), outing.rounds[0].recipe)
+  claim has_true_shares(round.steps_taken(), round.recipe, 1 + shortages)
+
+  prove round.steps_taken() == round.steps()
+  shares_outlast_shortages(outing.rounds, shortages)
+}
+
 // The notes can't change during the pouring, or the jug would hold parts of two different mixtures.
 pub fn Outing.revise<E>(edit self, change: fn(edit Notes) fails E) fails E | IsPouring {
   claim if old @round() is not none { fails and identical(self, old self) }
@@ -73,6 +89,7 @@ pub fn Outing.begin_pouring(edit self) {
 // `step` is the one that the technician saw, in case another tab has moved on since.
 pub fn Outing.finish_step(edit self, step: Step) {
   claim identical(@notes, old @notes)
+  claim every i, round in @rounds { round.recipe == (old @rounds).get(i)?.recipe }
   claim if old @round() is some(before) and before.next_step() == step {
     @round() is some(after) and is_one_step_on(before, after)
   } else {
@@ -85,6 +102,7 @@ pub fn Outing.finish_step(edit self, step: Step) {
 pub fn Outing.go_back(edit self) {
   // This takes back the round's latest step or, if it has none, whatever began the round.
   claim identical(@notes, old @notes)
+  claim every i, round in @rounds { round.recipe == (old @rounds).get(i)?.recipe }
   claim if old @round() is some(after) {
     if after.has_begun() {
       @round() is some(before) and is_one_step_on(before, after)

@@ -160,6 +160,7 @@ pub spec fn Round.continues(self, before: Round) -> Bool {
     and sources[0].holds == before.recipe.pours[..at].sum(pour => pour)
     and sources[0].holds > 0
     and sources[1].vessel == planned[at].vessel
+    and sources[1].holds < planned[at].holds
     and sources[1].runoff == (if sources[1].holds == 0 { 0 } else { planned[at].runoff })
     and sources[2..] == planned[at + 1..]
 }
@@ -210,8 +211,8 @@ pub spec fn shrinks_to_fit(before: Recipe, step: Step, holds: Int, total: Int) -
 // the runoff that has been poured. An empty bottle's period is dropped from the mixture.
 pub fn Round.with_shortage(self, holds: Milliliters) -> Round {
   claim result.recipe.total <= @recipe.total
-  claim if @next_step()?.source.vessel is some(:bottle(_)) and @in_jug() > 0 {
-    result.continues(self)
+  claim if @next_step() is some(step) and step.source.vessel is :bottle(_) and @in_jug() > 0 {
+    holds >= step.amount or result.continues(self)
   }
 
   claim if @next_step() is some(step) and holds <= step.source.holds {

@@ -1,0 +1,269 @@
+part of contents
+
+// The last steps are the recipe's.
+spec fn ends_with(steps: [Step], recipe: Recipe) -> Bool {
+  start = steps.size - recipe.sources.size
+  start >= 0 and every at in start..steps.size {
+    steps[at].source == recipe.sources[at - start]
+      and steps[at].amount == recipe.pours[at - start]
+      and (at == start or steps[at].source.vessel is not :jug)
+  }
+}
+
+// That's what `Round.continues` says, in terms of the two rounds' steps.
+spec fn is_after_shortage(planned: [Step], before: Recipe, steps: [Step], after: Recipe) -> Bool {
+  start = steps.size - after.sources.size
+  jug = steps[start].source
+  ends_with(planned, before)
+    and ends_with(steps, after)
+    and steps.size == planned.size + 1
+    and planned.size - before.sources.size < start < planned.size
+    and steps[..start] == planned[..start]
+    and jug.vessel is :jug
+    and jug.holds > 0
+    and is_nearest(jug.holds, before.total * jug.runoff, runoff_of(before.sources))
+    and jug.runoff + bottled_runoff(planned[start..]) == runoff_of(before.sources)
+    and every at in start..planned.size { stands_for(steps[at + 1].source, planned[at].source) }
+}
+
+proof fn steps_of_first_round(round: Round) {
+  require round.is_first()
+  claim ends_with(round.steps(), round.recipe) and round.steps().size == round.recipe.sources.size
+  claim has_the_bottles_of(round.steps(), round.recipe)
+
+  prove every at, planned in round.recipe.sources { stands_for(round.steps()[at].source, planned) }
+}
+
+proof fn steps_of_later_round(before: Round, after: Round) {
+  require after.continues(before)
+  claim is_after_shortage(before.steps(), before.recipe, after.steps(), after.recipe)
+
+  (planned, steps) = (before.steps(), after.steps())
+  (offset, start) =
+    (planned.size - before.recipe.sources.size, steps.size - after.recipe.sources.size)
+  steps_end_with_recipe(before)
+  steps_end_with_recipe(after)
+  prove every at in 0..start { steps[at] == planned[at] }
+  bottles_stand_for_the_rest(planned, before.recipe, start - offset)
+}
+
+proof fn steps_end_with_recipe(round: Round) { claim ends_with(round.steps(), round.recipe) }
+
+proof fn bottles_stand_for_the_rest(steps: [Step], recipe: Recipe, from: Int) {
+  require ends_with(steps, recipe) and 0 <= from <= recipe.sources.size
+  require every source in recipe.sources[from..] { source.vessel is not :jug }
+
+  spec start = steps.size - recipe.sources.size + from
+  claim bottled_runoff(steps[start..]) == runoff_of(recipe.sources[from..])
+
+  decreases recipe.sources.size - from
+
+  if from < recipe.sources.size { bottles_stand_for_the_rest(steps, recipe, from + 1) }
+}
+
+proof fn first_shares_are_true(steps: [Step], recipe: Recipe) {
+  require ends_with(steps, recipe) and steps.size == recipe.sources.size
+  require every source in recipe.sources { source.vessel is not :jug }
+  claim has_true_shares(steps, recipe, 1)
+
+  bottles_stand_for_the_rest(steps, recipe, 0)
+  prove every at, step in steps {
+    still_in_jug(steps, at).is_within(2, exact_share(recipe, step.source.runoff))
+  } by {
+    fresh_share_is_true(steps, recipe, at, 2)
+  }
+}
+
+proof fn shortage_keeps_bottles(
+  planned: [Step],
+  before: Recipe,
+  steps: [Step],
+  after: Recipe,
+  plan: Recipe,
+) {
+  require is_after_shortage(planned, before, steps, after) and has_the_bottles_of(planned, plan)
+  claim has_the_bottles_of(steps, plan)
+
+  start = steps.size - after.sources.size
+  prove every at, step in steps {
+    at == start or stands_for(step.source, planned[if at < start { at } else { at - 1 }].source)
+  }
+
+  prove every at, step in planned {
+    stands_for(steps[if at < start { at } else { at + 1 }].source, step.source)
+  }
+}
+
+proof fn shortage_keeps_shares(
+  planned: [Step],
+  before: Recipe,
+  steps: [Step],
+  after: Recipe,
+  error: Int,
+) {
+  require is_after_shortage(planned, before, steps, after)
+  require error >= 1 and has_true_shares(planned, before, error)
+  claim has_true_shares(steps, after, error + 1)
+
+  start = steps.size - after.sources.size
+  jug = steps[start].source
+  bottles_stand_for_the_rest(steps, after, 1)
+  prove bottled_runoff(planned[..start]) == jug.runoff
+  prove bottled_runoff(steps) == runoff_of(after.sources)
+  prove every at, step in steps {
+    if step.source.vessel is not :jug {
+      still_in_jug(steps, at).is_within(2 * (error + 1), exact_share(after, step.source.runoff))
+    }
+  } by {
+    if at < start {
+      thinned_share_is_true(planned, before, steps, after, at, 2 * error)
+    } else {
+      fresh_share_is_true(steps, after, at, 2 * (error + 1))
+    }
+  }
+}
+
+// A bottle that's poured after the last shortage is rounded once, and never thinned.
+proof fn fresh_share_is_true(steps: [Step], recipe: Recipe, at: Int, halves: Int) {
+  require ends_with(steps, recipe)
+    and steps.size - recipe.sources.size <= at < steps.size
+    and halves >= 2
+  claim still_in_jug(steps, at).is_within(halves, exact_share(recipe, steps[at].source.runoff))
+
+  bottles_thin_nothing(steps, at, at + 1)
+  pour_is_near_its_share(recipe, at - (steps.size - recipe.sources.size), halves)
+}
+
+proof fn pour_is_near_its_share(recipe: Recipe, at: Int, halves: Int) {
+  require 0 <= at < recipe.sources.size and halves >= 2
+  claim Fraction { numerator: recipe.pours[at], denominator: 1 }.is_within(
+    halves,
+    exact_share(recipe, recipe.sources[at].runoff),
+  )
+
+  (poured, runoff) = (recipe.pours[..at].sum(pour => pour), runoff_of(recipe.sources[..at]))
+  whole = runoff_of(recipe.sources)
+  prove is_nearest(poured, recipe.total * runoff, whole)
+  prove recipe.pours[..at + 1].sum(pour => pour) == poured + recipe.pours[at]
+  prove runoff_of(recipe.sources[..at + 1]) == runoff + recipe.sources[at].runoff
+  prove is_nearest(
+    poured + recipe.pours[at],
+    recipe.total * (runoff + recipe.sources[at].runoff),
+    whole,
+  )
+  prove recipe.sources[at].runoff <= whole
+}
+
+proof fn thinned_share_is_true(
+  planned: [Step],
+  before: Recipe,
+  steps: [Step],
+  after: Recipe,
+  at: Int,
+  halves: Int,
+) {
+  spec start = steps.size - after.sources.size
+
+  require is_after_shortage(planned, before, steps, after) and 0 <= at < start
+
+  spec (source, jug) = (planned[at].source, steps[start])
+
+  require source.vessel is not :jug and bottled_runoff(planned[..start]) == jug.source.runoff
+  require still_in_jug(planned, at).is_within(halves, exact_share(before, source.runoff))
+
+  claim still_in_jug(steps, at).is_within(halves + 2, exact_share(after, source.runoff))
+
+  bottles_thin_nothing(planned, at, start)
+  bottles_thin_nothing(steps, at, start + 1)
+  had = still_in_jug(planned, at)
+  (held, kept) = (jug.source.holds, jug.amount)
+  prove steps[..start + 1][..start] == planned[..start]
+  prove still_in_jug(steps, at) == had.times(kept, held)
+  prove planned[..start][at].source.runoff <= jug.source.runoff
+  prove after.pours[..1].sum(pour => pour) == kept
+    and runoff_of(after.sources[..1]) == jug.source.runoff
+  prove 0 < jug.source.runoff <= runoff_of(after.sources)
+  prove runoff_of(before.sources) > 0
+
+  // Half a milliliter is lost in going from the old mixture to the jug, and half in going on from
+  // the jug to the new mixture. Pouring off only makes the error smaller.
+  of_held = Fraction { numerator: held * source.runoff, denominator: jug.source.runoff }
+  of_kept = Fraction { numerator: kept * source.runoff, denominator: jug.source.runoff }
+  part_of_jug_is_near(before, held, jug.source.runoff, source.runoff)
+  errors_add_up(had, exact_share(before, source.runoff), of_held, halves)
+  thinning_shrinks_errors(had, held, kept, source.runoff, jug.source.runoff, halves + 1)
+  part_of_jug_is_near(after, kept, jug.source.runoff, source.runoff)
+  errors_add_up(had.times(kept, held), of_kept, exact_share(after, source.runoff), halves + 1)
+}
+
+proof fn bottles_thin_nothing(steps: [Step], at: Int, end: Int) {
+  require 0 <= at < end <= steps.size
+  require every later in end..steps.size { steps[later].source.vessel is not :jug }
+  claim still_in_jug(steps, at) == still_in_jug(steps[..end], at)
+
+  if end < steps.size { bottles_thin_nothing(steps[..steps.size - 1], at, end) }
+}
+
+spec fn gap(a: Fraction, b: Fraction) -> Int {
+  a.numerator * b.denominator - b.numerator * a.denominator
+}
+
+spec fn are_half_apart_at_most(a: Fraction, b: Fraction) -> Bool {
+  limit = a.denominator * b.denominator
+  a.denominator > 0 and b.denominator > 0 and -limit <= 2 * gap(a, b) <= limit
+}
+
+proof fn part_of_jug_is_near(recipe: Recipe, level: Int, jug_runoff: Int, runoff: Int) {
+  spec whole = runoff_of(recipe.sources)
+
+  require whole > 0 and jug_runoff > 0 and 0 <= runoff <= jug_runoff
+  require is_nearest(level, recipe.total * jug_runoff, whole)
+
+  spec of_jug = Fraction { numerator: level * runoff, denominator: jug_runoff }
+  claim are_half_apart_at_most(of_jug, exact_share(recipe, runoff))
+  claim are_half_apart_at_most(exact_share(recipe, runoff), of_jug)
+
+  prove -whole * runoff
+    <= 2 * (level * whole - recipe.total * jug_runoff) * runoff
+    <= whole * runoff
+  prove whole * runoff <= whole * jug_runoff
+}
+
+proof fn errors_add_up(a: Fraction, b: Fraction, c: Fraction, halves: Int) {
+  require a.is_within(halves, b) and are_half_apart_at_most(b, c)
+  claim a.is_within(halves + 1, c)
+
+  common = a.denominator * b.denominator * c.denominator
+  prove -halves * common < 2 * gap(a, b) * c.denominator < halves * common
+  prove -common <= 2 * gap(b, c) * a.denominator <= common
+  prove gap(a, c) * b.denominator == gap(a, b) * c.denominator + gap(b, c) * a.denominator
+  factor_cancels(2 * gap(a, c), (halves + 1) * a.denominator * c.denominator, b.denominator)
+}
+
+proof fn factor_cancels(value: Int, limit: Int, factor: Int) {
+  require factor > 0 and -limit * factor < value * factor < limit * factor
+  claim -limit < value < limit
+}
+
+proof fn thinning_shrinks_errors(
+  had: Fraction,
+  held: Int,
+  kept: Int,
+  runoff: Int,
+  whole: Int,
+  halves: Int,
+) {
+  spec of_held = Fraction { numerator: held * runoff, denominator: whole }
+
+  require 0 <= kept <= held and held > 0 and had.is_within(halves, of_held)
+
+  claim had.times(kept, held)
+    .is_within(halves, Fraction { numerator: kept * runoff, denominator: whole })
+
+  smaller_factor_fits(2 * gap(had, of_held), halves * had.denominator * whole, kept, held)
+}
+
+proof fn smaller_factor_fits(value: Int, limit: Int, smaller: Int, larger: Int) {
+  require -limit < value < limit and 0 <= smaller <= larger and larger > 0
+  claim -limit * larger < value * smaller < limit * larger
+}
