@@ -1,4 +1,5 @@
 import ./fixtures { doubling_rating, storm_of }
+import ./measures { Hundredths }
 
 // The pours are 50, 600 and 350 mL.
 fn pouring() -> Outing {
@@ -87,4 +88,103 @@ test "real bottles never run dry, and the jug ends up at the stated size" (moves
   }
 
   expect jug == (outing.round()?.recipe.total else 0)
+}
+
+// The real water: what's left in each bottle, and how much of each is in the jug.
+data Bench { bottles: List<Int>, jug: List<F64>, shortages: Int = 0, found_empty: List<Int> = [] }
+
+fn Bench.new(bottles: [Int]) -> Bench { Bench { bottles, jug: List.filled(bottles.size, 0.0) } }
+
+fn Bench.level(self) -> F64 { @jug.sum(part => part) }
+
+fn Bench.pour(edit self, step: Step) {
+  if step.source.vessel is :bottle(number) {
+    @bottles[number - 1] -= step.amount
+    @jug[number - 1] += F64(step.amount)
+  } else {
+    kept = F64(step.amount) / @level()
+    for edit part in @jug { part *= kept }
+  }
+}
+
+data Fill { depth: u8, holds: u8 }
+type Fills = List<Fill> where 3 <= it.size <= 8
+type Event = pour | pour_in_two_tabs | mistap | find_short(u8) | lack(u8) | spill_jug
+
+test "the real jug ends up with each bottle's share" (fills: Fills, events: List<Event>) {
+  var storm = storm_of([])
+  for i, fill in fills {
+    storm.log(600 * i, Hundredths(fill.depth), 1000 - 3 * Int(fill.holds))
+  }
+
+  storm.end()
+  var outing = Outing(notes: Notes { rating: doubling_rating(), wanted: 1000, storm })
+  var bench = Bench(outing.levels())
+  for event in events + List.filled(9, Event.pour) {
+    outing.begin_pouring()
+    step = outing.round()?.next_step() else break
+    play(edit outing, edit bench, step, event)
+    expect bench.bottles.all(left => left >= 0)
+    expect outing.round() is not none or outing.levels() == bench.bottles
+    expect json.try_decode<Outing>(json.encode(outing)) == outing
+  }
+
+  total = F64(outing.round()?.recipe.total else 0)
+  expect (bench.level() - total).abs() < 1e-6
+  shares = outing.notes.plan().shares().filter(share => not bench.found_empty.has(share.number))
+  whole = F64(max(1, shares.sum(share => share.runoff)))
+  for share in shares {
+    exact = total * F64(share.runoff) / whole
+    expect (bench.jug[share.number - 1] - exact).abs() < F64(1 + bench.shortages)
+  }
+}
+
+fn play(edit outing: Outing, edit bench: Bench, step: Step, event: Event) {
+  match event {
+    :pour | :pour_in_two_tabs => {
+      bench.pour(step)
+      outing.finish_step(step)
+      if event is :pour_in_two_tabs {
+        outing.finish_step(step)
+        outing.report_shortage(step, 0)
+      }
+    }
+    :mistap => {
+      outing.finish_step(step)
+      outing.go_back()
+    }
+    :find_short(holds) => find_short(edit outing, edit bench, step, holds)
+    :lack(amount) => find_short(edit outing, edit bench, step, max(0, step.amount - amount))
+    :spill_jug => {
+      bench = Bench(bench.bottles)
+      outing.discard_jug()
+    }
+  }
+}
+
+fn find_short(edit outing: Outing, edit bench: Bench, step: Step, holds: Milliliters) {
+  outing.report_shortage(step, holds)
+  :bottle(number) = step.source.vessel else return
+  if holds >= step.amount { return }
+  bench.bottles[number - 1] = holds
+  bench.shortages += 1
+  if holds == 0 { bench.found_empty.push(number) }
+  if bench.level() == 0.0 { bench = Bench(bench.bottles) }
+}
+
+test "the largest crate can have every bottle short, and still be read back" {
+  var storm = storm_of([], crate: Crate { count: 48, size: 10_000 })
+  for i in 0..48 { storm.log(3600 * i, Hundredths(100 + i), 10_000) }
+  storm.end()
+  var outing = Outing(notes: Notes { rating: doubling_rating(), wanted: 100_000, storm })
+  var bench = Bench(outing.levels())
+  outing.begin_pouring()
+  while outing.round()?.next_step() is some(step) {
+    is_unmeasured = step.source.vessel.number() == bench.shortages + 2
+    play(edit outing, edit bench, step, if is_unmeasured { :lack(1) } else { :pour })
+  }
+
+  expect bench.shortages == 47
+  expect bench.level().round() == F64(outing.round()?.recipe.total else 0)
+  expect json.try_decode<Outing>(json.encode(outing)) == outing
 }

@@ -36,3 +36,9 @@ test "the greatest runoff doesn't overflow" {
   half = 1_000_000_000 << 32
   expect recipe_of([(half, 100_000), (half, 100_000)], 100_000).pours == [50_000, 50_000]
 }
+
+test "the greatest runoff can be read back, which tests a recipe's claims" {
+  half = 1_000_000_000 << 32
+  recipe = recipe_of([(half, 100_000), (half - 1, 100_000)], 100_000)
+  expect json.try_decode<Recipe>(json.encode(recipe)) == recipe
+}
