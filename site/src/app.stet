@@ -5,6 +5,7 @@ import widgets/tabs
 import ./alarm
 import ./navigation { Screen }
 import ./notebook
+import ./rules/outing { Outing }
 import ./views/mixing { Mixing }
 import ./views/practice_bar { PracticeBar }
 import ./views/sampling { Sampling }
@@ -12,6 +13,9 @@ import ./views/setup { Setup, TableNeeded }
 
 // There's often no signal at an outlet, so the page keeps a copy of itself.
 const config = site.Config { offline: site.Offline { files: ["icon.svg"] } }
+
+// A storm's log and record are cleared only after a yes.
+claim before Outing.clear_storm() { dialog.confirm returned true }
 
 view Page() {
   <header class="masthead" id="top">

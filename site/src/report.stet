@@ -5,7 +5,7 @@ import locale
 import ./rules/calls { calls_missed }
 import ./rules/outing { Notes }
 import ./rules/plan { Plan }
-import ./rules/round { Round }
+import ./rules/round { Round, drawn }
 import ./rules/samples { Sample, samples_of }
 import ./rules/storm { Reading }
 import ./words
@@ -15,6 +15,14 @@ pub data Pour { step: Int, number: Int?, period: Text, share: Text, amount: Int,
 pub Pour is fields.Fields
 
 pub fn pours(plan: Plan, round: Round) -> List<Pour> {
+  // The record has what was poured from each bottle, and its pours add up to the mixture.
+  claim result.sum(pour => pour.amount) == round.recipe.total
+  claim every i, pour in result { pour.in_jug == result[..i + 1].sum(it => it.amount) }
+  claim every number: Int {
+    result.sum(pour => if pour.number == number { pour.amount } else { 0 })
+      == drawn(round.steps(), number)
+  }
+
   var found = List<Pour>(), in_jug = 0
   for at, step in round.steps() {
     number = step.source.vessel.number()

@@ -105,6 +105,13 @@ pub fn forecast(storm: Storm, now: Int) -> List<Int> {
     result == storm.crate.timetable(max(due, now), storm.bottles_left())
   }
 
+  claim every at, reading in storm.readings {
+    if awaits_bottle_after(storm, at) {
+      start = max(now, max(reading.time + full_wait(storm), storm.postponed_until))
+      result == storm.crate.timetable(start, storm.bottles_left())
+    }
+  }
+
   due = next_bottle_due(storm, now) else return []
   storm.crate.timetable(max(due, now), storm.bottles_left())
 }

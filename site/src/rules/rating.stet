@@ -29,6 +29,14 @@ fn contradict(a: Point, b: Point) -> Bool {
 // Adds a row, in place of any that has the same depth.
 pub fn Rating.put(edit self, point: Point) {
   claim if fails { identical(self, old self) } else { @points.has(point) }
+  claim fails == any other in old @points {
+    other.depth != point.depth
+      and other.flow != point.flow
+      and (other.depth < point.depth) != (other.flow < point.flow)
+  }
+
+  claim every other in old @points { other.depth == point.depth or @points.has(other) }
+  claim every other in @points { other == point or (old @points).has(other) }
 
   if @points.first_where(other => contradict(point, other)) is some(other) {
     fail Contradicts { other }
@@ -51,6 +59,14 @@ pub fn Rating.is_exceeded_by(self, depth: Depth) -> Bool {
   @points.all(point => point.depth < depth)
 }
 
+// To the nearest thousandth, `flow` is what the line between the two rows gives at `depth`.
+spec fn is_on_line(below: Point, above: Point, depth: Depth, flow: Flow) -> Bool {
+  run = above.depth.units - below.depth.units
+  weighted = below.flow.units * (above.depth.units - depth.units)
+    + above.flow.units * (depth.units - below.depth.units)
+  -run <= 2 * (flow.units * run - weighted) <= run
+}
+
 // Follows a straight line between rows, and from no flow at no depth up to the first. Above the
 // table it gives the top row's flow, since a pipe that's nearly full stops following its curve.
 pub fn Rating.flow_at(self, depth: Depth) -> Flow {
@@ -62,6 +78,13 @@ pub fn Rating.flow_at(self, depth: Depth) -> Flow {
     if point.depth >= depth { point.flow >= result }
   }
 
+  claim every i, above in @points {
+    below = if i == 0 { Point { depth: 0, flow: 0 } } else { @points[i - 1] }
+    if below.depth <= depth < above.depth { is_on_line(below, above, depth, result) }
+  }
+
+  claim if @points.last() is some(top) and depth >= top.depth { result == top.flow }
+
   at = @points.find_where(point => point.depth >= depth) else return @points.last()?.flow else 0
   above = @points[at]
   if above.depth == depth { return above.flow }
@@ -72,6 +95,7 @@ pub fn Rating.flow_at(self, depth: Depth) -> Flow {
 fn interpolate(below: Point, above: Point, depth: Depth) -> Flow {
   require below.depth <= depth < above.depth and below.flow <= above.flow
   claim below.flow <= result <= above.flow
+  claim is_on_line(below, above, depth, result)
 
   run = above.depth.units - below.depth.units
   rise = above.flow.units - below.flow.units
