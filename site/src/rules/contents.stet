@@ -75,6 +75,8 @@ pub proof fn shares_outlast_shortages(rounds: [Round], shortages: Int) {
 
   if shortages == 0 {
     steps_of_first_round(round)
+
+    // Nothing has been poured off, so each bottle's error is just that of its own pour.
     first_shares_are_true(round.steps(), round.recipe)
   } else {
     shares_outlast_shortages(rounds, shortages - 1)

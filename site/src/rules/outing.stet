@@ -59,7 +59,6 @@ pub proof fn finished_jug_follows_the_flow(outing: Outing, round: Round) {
   claim has_the_bottles_of(round.steps_taken(), outing.rounds[0].recipe)
   claim has_true_shares(round.steps_taken(), round.recipe, 1 + shortages)
 
-  prove round.steps_taken() == round.steps()
   shares_outlast_shortages(outing.rounds, shortages)
 }
 
@@ -171,7 +170,6 @@ fn Outing.abandon(edit self, round: Round) {
   @rounds.clear()
   taken = round.steps_taken().size
   for at, step in round.steps() {
-    invariant @rounds.is_empty() and identical(@notes, Notes { ..old @notes, storm: @notes.storm })
     invariant @notes.storm.differs_only_in_levels(before)
       and @notes.storm.filled().size == before.filled().size
     invariant every i in 0..at {

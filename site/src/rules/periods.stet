@@ -89,10 +89,6 @@ pub proof fn runoff_is_bounded(
 
   last = stretches[stretches.size - 1]
   shared = last.period.seconds_shared_with(part)
-  prove last.period.to == whole.to
-  prove low.units * shared <= last.flow.units * shared <= high.units * shared
-  prove flowed(stretches, part)
-    == flowed(stretches[..stretches.size - 1], part) + last.flow.units * shared
   if stretches.size > 1 {
     before = Period { from: whole.from, to: last.period.from }
     prove seconds == before.seconds_shared_with(part) + shared

@@ -30,8 +30,6 @@ proof fn steps_of_first_round(round: Round) {
   require round.is_first()
   claim ends_with(round.steps(), round.recipe) and round.steps().size == round.recipe.sources.size
   claim has_the_bottles_of(round.steps(), round.recipe)
-
-  prove every at, planned in round.recipe.sources { stands_for(round.steps()[at].source, planned) }
 }
 
 proof fn steps_of_later_round(before: Round, after: Round) {
@@ -83,15 +81,6 @@ proof fn shortage_keeps_bottles(
 ) {
   require is_after_shortage(planned, before, steps, after) and has_the_bottles_of(planned, plan)
   claim has_the_bottles_of(steps, plan)
-
-  start = steps.size - after.sources.size
-  prove every at, step in steps {
-    at == start or stands_for(step.source, planned[if at < start { at } else { at - 1 }].source)
-  }
-
-  prove every at, step in planned {
-    stands_for(steps[if at < start { at } else { at + 1 }].source, step.source)
-  }
 }
 
 proof fn shortage_keeps_shares(
@@ -144,14 +133,7 @@ proof fn pour_is_near_its_share(recipe: Recipe, at: Int, halves: Int) {
   (poured, runoff) = (recipe.pours[..at].sum(pour => pour), runoff_of(recipe.sources[..at]))
   whole = runoff_of(recipe.sources)
   prove is_nearest(poured, recipe.total * runoff, whole)
-  prove recipe.pours[..at + 1].sum(pour => pour) == poured + recipe.pours[at]
   prove runoff_of(recipe.sources[..at + 1]) == runoff + recipe.sources[at].runoff
-  prove is_nearest(
-    poured + recipe.pours[at],
-    recipe.total * (runoff + recipe.sources[at].runoff),
-    whole,
-  )
-  prove recipe.sources[at].runoff <= whole
 }
 
 proof fn thinned_share_is_true(
@@ -177,22 +159,20 @@ proof fn thinned_share_is_true(
   bottles_thin_nothing(steps, at, start + 1)
   had = still_in_jug(planned, at)
   (held, kept) = (jug.source.holds, jug.amount)
-  prove steps[..start + 1][..start] == planned[..start]
   prove still_in_jug(steps, at) == had.times(kept, held)
-  prove planned[..start][at].source.runoff <= jug.source.runoff
   prove after.pours[..1].sum(pour => pour) == kept
     and runoff_of(after.sources[..1]) == jug.source.runoff
-  prove 0 < jug.source.runoff <= runoff_of(after.sources)
-  prove runoff_of(before.sources) > 0
 
-  // Half a milliliter is lost in going from the old mixture to the jug, and half in going on from
-  // the jug to the new mixture. Pouring off only makes the error smaller.
+  // Going from the old mixture to the jug adds half a milliliter to the error. Pouring off only
+  // makes it smaller.
   of_held = Fraction { numerator: held * source.runoff, denominator: jug.source.runoff }
-  of_kept = Fraction { numerator: kept * source.runoff, denominator: jug.source.runoff }
   part_of_jug_is_near(before, held, jug.source.runoff, source.runoff)
   errors_add_up(had, exact_share(before, source.runoff), of_held, halves)
   thinning_shrinks_errors(had, held, kept, source.runoff, jug.source.runoff, halves + 1)
+  of_kept = Fraction { numerator: kept * source.runoff, denominator: jug.source.runoff }
   part_of_jug_is_near(after, kept, jug.source.runoff, source.runoff)
+
+  // Going on from the jug to the new mixture adds the other half.
   errors_add_up(had.times(kept, held), of_kept, exact_share(after, source.runoff), halves + 1)
 }
 
@@ -222,27 +202,11 @@ proof fn part_of_jug_is_near(recipe: Recipe, level: Int, jug_runoff: Int, runoff
   spec of_jug = Fraction { numerator: level * runoff, denominator: jug_runoff }
   claim are_half_apart_at_most(of_jug, exact_share(recipe, runoff))
   claim are_half_apart_at_most(exact_share(recipe, runoff), of_jug)
-
-  prove -whole * runoff
-    <= 2 * (level * whole - recipe.total * jug_runoff) * runoff
-    <= whole * runoff
-  prove whole * runoff <= whole * jug_runoff
 }
 
 proof fn errors_add_up(a: Fraction, b: Fraction, c: Fraction, halves: Int) {
   require a.is_within(halves, b) and are_half_apart_at_most(b, c)
   claim a.is_within(halves + 1, c)
-
-  common = a.denominator * b.denominator * c.denominator
-  prove -halves * common < 2 * gap(a, b) * c.denominator < halves * common
-  prove -common <= 2 * gap(b, c) * a.denominator <= common
-  prove gap(a, c) * b.denominator == gap(a, b) * c.denominator + gap(b, c) * a.denominator
-  factor_cancels(2 * gap(a, c), (halves + 1) * a.denominator * c.denominator, b.denominator)
-}
-
-proof fn factor_cancels(value: Int, limit: Int, factor: Int) {
-  require factor > 0 and -limit * factor < value * factor < limit * factor
-  claim -limit < value < limit
 }
 
 proof fn thinning_shrinks_errors(

@@ -8,7 +8,6 @@ proof fn only_one_step_moves(steps: [Step], from: Int, to: Int) {
     == steps[..from].sum(step => step.change()) + steps[from].change()
 
   if to > from + 1 { only_one_step_moves(steps, from, to - 1) }
-  prove steps[..to] == steps[..to - 1] + [steps[to - 1]]
 }
 
 proof fn idle_steps_change_nothing(before: Round, after: Round) {
@@ -51,7 +50,6 @@ proof fn shortage_sets_the_size(before: Recipe, at: Size, after: Recipe) {
   prove is_nearest(jug.holds, before.total * jug.runoff, whole)
   prove before.pours[..at + 1].sum(pour => pour) == jug.holds + step.amount
   prove runoff_of(before.sources[..at + 1]) == jug.runoff + runoff
-  prove is_nearest(jug.holds + step.amount, before.total * (jug.runoff + runoff), whole)
   prove whole > 0 and -whole < step.amount * whole - before.total * runoff < whole
   if remaining == 0 { return }
 
@@ -78,20 +76,12 @@ proof fn smaller_share_fits(
   require whole > 0 and new_whole > 0 and new_total * whole <= total * new_whole
   require source.has_its_share(total, whole)
   claim source.has_its_share(new_total, new_whole)
-
-  prove (new_total * source.runoff - source.holds * new_whole) * whole
-    <= (total * source.runoff - source.holds * whole) * new_whole
 }
 
 pub proof fn steps_draw_on(round: Round, storm: Storm) {
   require round.draws_on(storm)
   claim every step in round.steps() { is_within_log(step.source, storm) }
   claim has_no_bottle_twice(round.steps().map(step => step.source))
-
-  (steps, earlier) = (round.steps(), round.earlier.size)
-  prove every at in earlier..steps.size { steps[at] == round.step(at - earlier) }
-  prove steps.map(step => step.source)
-    == round.earlier.map(step => step.source) + round.recipe.sources
 }
 
 pub proof fn bottle_has_one_step(steps: [Step], number: Int, end: Int) {
@@ -104,13 +94,5 @@ pub proof fn bottle_has_one_step(steps: [Step], number: Int, end: Int) {
 
   claim drawn(steps[..end], number) == 0 or any step in steps { step.is_from(number) }
 
-  if end > 0 {
-    bottle_has_one_step(steps, number, end - 1)
-    sources = steps.map(step => step.source)
-    prove every at, step in steps {
-      if step.is_from(number) {
-        end - 1 == at or sources[end - 1].vessel != sources[at].vessel
-      }
-    }
-  }
+  if end > 0 { bottle_has_one_step(steps, number, end - 1) }
 }

@@ -15,10 +15,6 @@ proof fn corrects_one_bottle(before: Storm, after: Storm, number: Int) {
   claim every i, reading in before.filled() { i == number - 1 or after.filled()[i] == reading }
 
   bottles_line_up(before.readings, after.readings, time)
-  filled = before.filled()
-  prove every later in 0..filled.size {
-    every earlier in 0..later { filled[earlier].time < filled[later].time }
-  }
 }
 
 proof fn bottles_line_up(before: [Reading], after: [Reading], time: Int) {
@@ -32,7 +28,6 @@ proof fn bottles_line_up(before: [Reading], after: [Reading], time: Int) {
   if before.size > 0 {
     last = before.size - 1
     bottles_line_up(before[..last], after[..last], time)
-    prove before == before[..last] + [before[last]] and after == after[..last] + [after[last]]
   }
 }
 
