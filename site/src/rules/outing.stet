@@ -6,7 +6,7 @@ import ./measures { Milliliters, Units }
 import ./plan { Plan }
 import ./rating { Rating }
 import ./round {
-  Round, Step, bottle_has_one_step, drawn, steps_draw_on, is_one_step_on, shrinks_to_fit,
+  Round, Step, bottle_has_one_step, drawn, is_one_step_on, shrinks_to_fit, steps_draw_on,
 }
 import ./storm { Storm }
 

@@ -15,7 +15,11 @@ fn already_in_jug(source: Source) -> Int {
 }
 
 // What the step adds to the jug, which is negative when some has to be poured off.
-pub fn Step.change(self) -> Int { @amount - already_in_jug(@source) }
+pub fn Step.change(self) -> Int {
+  claim result == if @source.vessel is :bottle(_) { @amount } else { @amount - @source.holds }
+
+  @amount - already_in_jug(@source)
+}
 
 // The steps that the technician is really asked to take.
 pub spec fn moving(steps: [Step]) -> [Step] { steps.filter(step => step.change() != 0) }
@@ -80,6 +84,10 @@ fn Round.position(self) -> Size {
 pub fn Round.steps(self) -> List<Step> {
   // However often the mixture has shrunk, what's poured in less what's poured off is its size.
   claim result.sum(step => step.change()) == @recipe.total
+  claim every at, source in @recipe.sources {
+    step = result[result.size - @recipe.sources.size + at]
+    step.source == source and step.amount == @recipe.pours[at]
+  }
 
   @steps_before(@recipe.sources.size)
 }

@@ -41,8 +41,17 @@ pub fn Storm.new(crate: Crate) -> Storm { Storm { crate } }
 
 pub fn Reading.held(self) -> Milliliters { @bottle?.holds else 0 }
 
-pub fn Storm.bottles_used(self) -> Int { @readings.count(reading => reading.bottle is not none) }
-pub fn Storm.bottles_left(self) -> Int { @crate.count - @bottles_used() }
+pub fn Storm.bottles_used(self) -> Int {
+  claim result == @filled().size
+
+  @readings.count(reading => reading.bottle is not none)
+}
+
+pub fn Storm.bottles_left(self) -> Int {
+  claim result >= 0 and result + @filled().size == @crate.count
+
+  @crate.count - @bottles_used()
+}
 
 // The readings that have a bottle, so that bottle 1's is the first.
 pub spec fn Storm.filled(self) -> [Reading] {
