@@ -28,6 +28,11 @@ test "missed calls use no bottles, and the wait starts again from the next one" 
   expect next_call(storm, 43 * 60) == Call { errand: :bottle(3), due: 53 * 60 }
 }
 
+test "no call is missed before the first bottle, or after the last" {
+  used_up = storm_of([(0, 5, 1000), (1, 5, 1000), (2, 5, 1000)], crate: Crate { count: 3 })
+  expect calls_missed_by(each(storm_of([(0, 5, none)]), used_up), 100_000) == 0
+}
+
 test "a skipped bottle is called again after the shortest wait" {
   var storm = storm_of([(0, 5, 1000), (10, 5, 1000)], crate: Crate { count: 3 })
   storm.postpone(31 * 60)

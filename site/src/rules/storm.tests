@@ -27,6 +27,20 @@ test "a corrected reading stays between its neighbors" {
   expect storm == storm_of([(0, 5, 1000), (7, 9, none), (10, 7, 1000)])
 }
 
+test "a correction can't overfill a bottle, or change a reading that has gone" {
+  var storm = storm_of([(0, 5, 1000)])
+  expect storm.change_bottle(1, bottle => bottle.holds = 1001) fails Refusal.overfilled
+  expect storm.change_bottle(2, bottle => bottle.holds = 5) fails Refusal.no_such_reading
+  expect storm.correct(60, Reading { time: 60, depth: 6 }) fails Refusal.no_such_reading
+}
+
+test "removing an ended storm's only reading lets it begin again" {
+  var storm = storm_of([(0, 5, 1000)])
+  storm.end()
+  storm.remove(0)
+  expect storm == storm_of([])
+}
+
 test "only the latest bottle can be removed, so that the others keep their numbers" {
   var storm = storm_of([(0, 5, 1000), (5, 6, none), (10, 7, 1000), (15, 7, none)])
   expect storm.remove(0) fails Refusal.would_renumber

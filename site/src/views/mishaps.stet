@@ -11,11 +11,14 @@ fn outcome(round: Round, step: Step, holds: Milliliters) -> Text {
   }
 
   if round.in_jug() == 0 { return "Nothing is poured yet, so you'll get a fresh plan." }
-  shrinks = "The mixture shrinks to {words.ml(round.with_shortage(holds).recipe.total)}"
+  shrunk = round.with_shortage(holds)
+  shrinks = "The mixture shrinks to {words.ml(shrunk.recipe.total)}"
   if holds == 0 {
     "{shrinks}, and goes without this bottle's period. The record will say so."
-  } else {
+  } else if shrunk.next_step()?.source.vessel == :jug {
     "{shrinks}, and the jug is poured down to match."
+  } else {
+    "{shrinks}."
   }
 }
 

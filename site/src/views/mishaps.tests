@@ -44,3 +44,24 @@ test "after the jug spills, the plan uses only what's left" {
   expect column(tab, ".shares", 5) == ["950 mL", "150 mL", "1,000 mL"]
   expect read(tab, ".amount") == ["300 mL"]
 }
+
+// The first bottle's exact share is 4.4 mL, so the jug has less than that when the second is short.
+test "a milliliter's shortage costs little, and is remembered after the jug spills" {
+  set_time_limit(120s)
+  tab = at_the_bench()
+  tab.type("The lab wants (mL)", "106")
+  tab.click("Start pouring")
+  expect pour(tab) == "From bottle 1, measure 4 mL"
+  expect read(tab, ".crate span") == ["✓", "53", "49"]
+  find_short(tab, "52")
+  expect read(tab, ".outcome") == ["The mixture shrinks to 104 mL."]
+  tab.click("Adjust the mixture")
+  expect read(tab, ".crate span") == ["✓", "52", "48"]
+  expect pour(tab) == "From bottle 2, measure 52 mL"
+  tab.click("The jug spilled")
+  tab.click("Cancel")
+  expect read(tab, ".jug figcaption") == ["56 mL of 104 mL"]
+  tab.click("The jug spilled")
+  tab.click("Start again")
+  expect column(tab, ".shares", 5) == ["996 mL", "0 mL", "1,000 mL"]
+}
