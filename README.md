@@ -38,29 +38,70 @@ Where [SPEC.md](SPEC.md) is silent, the page does as follows. Check this against
 
 ## What's proved
 
-These hold for every input. The claims are in site/src/rules.
+These hold for every input. The claims are in site/src/rules, apart from the last two.
 
-- The bottles' periods cover the storm with no gap or overlap, each around its own bottle's time,
-  and their runoff adds up to the whole storm's (plan.stet, periods.stet).
+**Calls** (crate.stet, calls.stet, storm.stet)
+
+- The wait doubles as described above. A bottle is called only if one is left. The first is due at
+  once, and each other exactly one wait after the last, or when a skipped call comes back if that's
+  later. The forecast and the count of missed calls go by the same wait.
+- A call for a depth never holds up a bottle. Unless a call was skipped, the next one is less than
+  three first waits after the latest reading.
+- A reading is logged as it's given, and is refused only if the storm has ended, it's out of order,
+  or its bottle is overfull or one too many.
+
+**The plan** (rating.stet, periods.stet, plan.stet, recipe.stet)
+
+- A depth's flow is on the table's straight line, to the nearest thousandth, and above the table
+  it's the top row's.
+- The stretches of flow cover the storm from its first reading to its last, and change halfway
+  between readings. Runoff is each stretch's flow times its seconds. So in any part of the storm,
+  the average flow is between the lowest and the highest that were read.
+- If any bottle is usable, the usable bottles' periods cover the storm with no gap or overlap, and
+  change halfway between them. Their runoff adds up to the whole storm's. Halfway is rounded down to
+  a whole second.
 - Each planned pour is less than 1 mL from its exact share of that runoff, and is no more than its
-  bottle is logged as holding. The pours add up exactly to the mixture (plan.stet, recipe.stet).
-- If there's any runoff to mix, the mixture is the size that was wanted, unless one more milliliter
-  would make some bottle's exact share more than it holds (recipe.stet).
-- After a shortage midway, the mixture doesn't grow, the short bottle gives no more than it has, and
-  what's poured in less what's poured off is exactly the new mixture (round.stet).
-- Waits never shorten as bottles run low. A bottle is called only if one is left, and no sooner than
-  a full wait after the last (crate.stet, calls.stet).
-- A depth in the table gives its row's flow, and one between rows gives a flow between theirs
-  (rating.stet).
+  bottle is logged as holding. The pours add up exactly to the mixture.
+- If there's any runoff to mix, the mixture that's planned before pouring is the size that was
+  wanted, unless one more milliliter would make some bottle's exact share more than it holds.
+
+**The pouring** (round.stet, outing.stet, contents.stet)
+
+- It begins with that plan. **Poured** takes just the step that was shown, and no step that moves
+  water is passed over. When none is left, the jug holds exactly the stated mixture. **Back** takes
+  back the latest step or shortage. The log and the table can't be revised meanwhile.
+- After a shortage midway, the mixture shrinks to the largest of which the short bottle holds its
+  exact share. An empty bottle costs the mixture its own pour, and at most 1 mL more.
+- What the finished jug has of each bottle is less than 1 mL from its exact share, and each shortage
+  allows 1 mL more. A bottle that was found empty drops out, and the rest keep their planned runoff.
+- No bottle is asked for more than it was logged or found to hold. After a spilled jug, each is
+  logged with just that less all that was poured from it, so this holds over any number of spills.
+
+**The page** (site/src/report.stet, site/src/app.stet)
+
+- The record's list of pours has what each bottle gave, with true running totals, and adds up to the
+  mixture.
+- **Start a new storm** clears the storm only after a yes.
+
+### Where the proofs stop
+
+- They end at the values that the views are given. No claim says what's drawn, or that a button
+  passes on what was typed.
+- They take the technician's word for the water: that a step was poured when she pressed **Poured**,
+  that one she took back wasn't, and that the jug was swirled before she poured some off.
+- They're about calls that return. It isn't proved that none panics, so indexes, overflow and plain
+  `require` lines that the compiler can't settle are checked at run time.
+- What's saved is checked against its types' claims each time it's read, and isn't used if it breaks
+  one. That doesn't work the plan out again from the depths.
 
 ## What's only tested
 
-- The straight line between rows, and multiplying flow by time to get runoff. Those are compared with
-  answers worked out by hand, and with a slow model on generated storms.
-- The exact timetable, the depth calls, and the count of missed calls.
-- That shares stay true across a shortage midway, and what's left in the bottles after a spilled jug.
-- What the page shows and does: forms, figures, tables, the chart, the jug, the downloaded file,
-  reloads and a second tab.
+- The exact times of the calls for depths alone.
+- Reading a pasted table, removing a row or a reading, leaving a bottle out, and the practice storm.
+- Which bottle is named as the one that limits a plan.
+- The record's words and percentages, including how much of the flow the sample stands for.
+- What the page shows and does: forms, figures, tables, the chart, the crate, the jug, the downloaded
+  file, reloads and a second tab.
 
 The chime, keeping the screen on, opening offline and the print layout have no automatic test. They
 were checked once in headless Chromium, and not on a real phone.
@@ -75,7 +116,7 @@ The page is written in Stet, whose pages are experimental.
     stet release                    # writes the site to site/dist
 
 In site/src, rules/ has no state or views, notebook.stet has the saved state, and views/ has the
-screens.
+screens. The longer lemmas are in rules/proofs/.
 
 It uses Stet's look, icons, tabs, dialogs and data tables. It leaves out the data table's `grid`,
 whose spreadsheet keys don't suit a wet phone, and toasts, since a call or a refusal has to stay
