@@ -45,8 +45,8 @@ These hold for every input. The claims are in site/src/rules, apart from the las
 - The wait doubles as described above. A bottle is called only if one is left. The first is due at
   once, and each other exactly one wait after the last, or when a skipped call comes back if that's
   later. The forecast and the count of missed calls go by the same wait.
-- A call for a depth never holds up a bottle. Unless a call was skipped, the next one is less than
-  three first waits after the latest reading.
+- A call for a depth never holds up a bottle. Unless a call was skipped, every countdown ends less
+  than three first waits after the latest reading.
 - A reading is logged as it's given, and is refused only if the storm has ended, it's out of order,
   or its bottle is overfull or one too many.
 
