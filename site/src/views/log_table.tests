@@ -1,4 +1,4 @@
-import test_tabs { css, role }
+import test_tabs { css, open_tab, role }
 import ../steps { after_a_short_storm, column, read }
 
 with test_tabs
@@ -45,4 +45,18 @@ test "only the latest bottle can be removed, and it's then called again" {
   tab.click("Remove it")
   expect column(tab, ".log", 5) == ["750 mL", "1,000 mL"]
   expect read(tab, ".call h2") == ["Fill bottle 3"]
+}
+
+test "a correction that was left open doesn't put back what another tab has corrected" {
+  set_time_limit(120s)
+  tab = after_a_short_storm()
+  other = open_tab("/")
+  tab.click("Correct bottle 2")
+  other.click("Correct bottle 2")
+  other.type("It holds (mL)", "300")
+  other.click("Save")
+  tab.type("Depth (cm)", "21")
+  tab.click("Save")
+  expect column(other, ".log", 5) == ["1,000 mL", "300 mL", "1,000 mL"]
+  expect tab.has_text(role(:alert), "That reading was changed in another tab.")
 }

@@ -50,3 +50,18 @@ test "a second tab follows the pouring, and can't change what it's based on" {
   other.click("Set up")
   expect other.is_disabled("Add row") and other.is_disabled("Bottles")
 }
+
+test "Back doesn't take back a pour that this tab hasn't heard of from another tab" {
+  set_time_limit(120s)
+  tab = at_the_bench()
+  tab.click("Start pouring")
+  _ = pour(tab)
+  after_one = tab.stored(:unsent, "storm-sample")
+  _ = pour(tab)
+  after_two = tab.stored(:unsent, "storm-sample")
+  tab.store(:unsent, "storm-sample", after_one)
+  expect read(tab, ".crate span") == ["✓", "750", "687"]
+  tab.store(:unsent, "storm-sample", after_two, is_heard: false)
+  tab.click("Back")
+  expect read(tab, ".crate span") == ["✓", "✓", "687"]
+}
