@@ -85,7 +85,8 @@ pub fn Outing.begin_pouring(edit self) {
   if recipe.total > 0 { @rounds.push(Round(recipe)) }
 }
 
-// `step` is the one that the technician saw, in case another tab has moved on since.
+// This and the changes below are given what the technician saw, and do nothing if another tab has
+// moved on since.
 pub fn Outing.finish_step(edit self, step: Step) {
   claim identical(@notes, old @notes)
   claim every i, round in @rounds { round.recipe == (old @rounds).get(i)?.recipe }
@@ -98,16 +99,16 @@ pub fn Outing.finish_step(edit self, step: Step) {
   if @round()?.next_step() == step { @rounds[@rounds.size - 1].advance() }
 }
 
-pub fn Outing.go_back(edit self) {
+pub fn Outing.go_back(edit self, seen: Round) {
   // This takes back the round's latest step or, if it has none, whatever began the round.
   claim identical(@notes, old @notes)
   claim every i, round in @rounds { round.recipe == (old @rounds).get(i)?.recipe }
-  claim if old @round() is some(after) {
-    if after.has_begun() {
-      @round() is some(before) and is_one_step_on(before, after)
-    } else {
-      @rounds + [after] == old @rounds
-    }
+  claim if old @round() != seen {
+    identical(self, old self)
+  } else if seen.has_begun() {
+    @round() is some(before) and is_one_step_on(before, seen)
+  } else {
+    @rounds + [seen] == old @rounds
   }
 
   if not @rounds.is_empty() and not @rounds[@rounds.size - 1].go_back() { _ = @rounds.pop() }
@@ -140,19 +141,19 @@ pub fn Outing.report_shortage(edit self, step: Step, holds: Milliliters) {
 }
 
 // Goes back to the plan, with just what's left in each bottle.
-pub fn Outing.discard_jug(edit self) {
-  claim succeeds and @round() is none
+pub fn Outing.discard_jug(edit self, seen: Round) {
+  claim succeeds
   claim identical(@notes, Notes { ..old @notes, storm: @notes.storm })
-  claim if old @round() is some(round) {
-    round.leaves(old @notes.storm, @notes.storm)
+  claim if old @round() == seen {
+    @round() is none and seen.leaves(old @notes.storm, @notes.storm)
   } else {
     identical(self, old self)
   }
 
   // Water that went down the drain is never counted on again.
-  claim if old @round() is some(round) {
+  claim if old @round() == seen {
     every number in 1..=@notes.storm.filled().size {
-      @notes.storm.level(number) + drawn(round.steps_taken(), number)
+      @notes.storm.level(number) + drawn(seen.steps_taken(), number)
         <= (old @notes.storm).level(number)
     }
   }
@@ -197,7 +198,15 @@ fn Outing.abandon(edit self, round: Round) {
 }
 
 // Keeps the site, its table and the crate for the next storm.
-pub fn Outing.clear_storm(edit self) {
+pub fn Outing.clear_storm(edit self, seen: Outing) {
+  claim if old self == seen {
+    @round() is none
+      and @site == seen.site
+      and @notes == Notes { ..seen.notes, storm: Storm(seen.notes.storm.crate) }
+  } else {
+    identical(self, old self)
+  }
+
   @notes.storm = Storm(@notes.storm.crate)
   @rounds.clear()
 }

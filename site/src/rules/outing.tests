@@ -11,12 +11,13 @@ fn pouring() -> Outing {
 }
 
 fn Outing.step(self) -> Step { @round()?.next_step() else panic("there's a step to take") }
+fn Outing.shown(self) -> Round { @round() else panic("the pouring has begun") }
 fn Outing.levels(self) -> List<Int> { @notes.storm.readings.map(reading => Int(reading.held())) }
 
 test "the notes are locked until the pouring is taken back" {
   var outing = pouring()
   expect outing.revise(notes => notes.wanted = 500) fails IsPouring {}
-  outing.go_back()
+  outing.go_back(outing.shown())
   outing.revise(notes => notes.wanted = 500)
   expect outing.notes.wanted == 500
 }
@@ -35,7 +36,7 @@ test "a shortage can be taken back" {
   before = outing
   outing.report_shortage(outing.step(), 300)
   expect outing.round()?.recipe.total == 500
-  outing.go_back()
+  outing.go_back(outing.shown())
   expect outing == before
 }
 
@@ -50,7 +51,7 @@ test "a spilled jug takes every pour with it, including those before a shortage"
   outing.finish_step(outing.step())
   outing.report_shortage(outing.step(), 300)
   for _ in 0..3 { outing.finish_step(outing.step()) }
-  outing.discard_jug()
+  outing.discard_jug(outing.shown())
   expect outing.levels() == [950, 0, 825]
 }
 
@@ -78,7 +79,7 @@ test "real bottles never run dry, and the jug ends up at the stated size" (moves
       }
       :discard => {
         jug = 0
-        outing.discard_jug()
+        if copy outing.round() is some(round) { outing.discard_jug(round) }
       }
       :begin => outing.begin_pouring()
     }
@@ -151,13 +152,13 @@ fn play(edit outing: Outing, edit bench: Bench, step: Step, event: Event) {
     }
     :mistap => {
       outing.finish_step(step)
-      outing.go_back()
+      outing.go_back(outing.shown())
     }
     :find_short(holds) => find_short(edit outing, edit bench, step, holds)
     :lack(amount) => find_short(edit outing, edit bench, step, max(0, step.amount - amount))
     :spill_jug => {
       bench = Bench(bench.bottles)
-      outing.discard_jug()
+      outing.discard_jug(outing.shown())
     }
   }
 }

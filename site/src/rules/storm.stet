@@ -129,23 +129,24 @@ fn Storm.has_bottle_after(self, time: Time) -> Bool {
   @readings.any(reading => reading.time > time and reading.bottle is not none)
 }
 
-pub fn Storm.correct(edit self, time: Time, reading: Reading) {
-  claim if fails { identical(self, old self) }
+// `seen` is the reading as the technician saw it, in case another tab has changed it since.
+pub fn Storm.correct(edit self, seen: Reading, reading: Reading) {
+  claim if fails { identical(self, old self) } else { (old @readings).has(seen) }
   claim @crate == old @crate
     and @has_ended == old @has_ended
     and @readings.size == old @readings.size
   claim fails or every i, logged in old @readings {
-    @readings[i] == if logged.time == time { reading } else { logged }
+    @readings[i] == if logged.time == seen.time { reading } else { logged }
   }
 
   // It's never refused if it keeps the time and the bottle, and doesn't overfill that.
-  claim if reading.time == time and reading.held() <= @crate.size {
+  claim if reading.time == seen.time and reading.held() <= @crate.size {
     every logged in old @readings {
-      if logged.time == time and (logged.bottle is none) == (reading.bottle is none) { succeeds }
+      if logged == seen and (seen.bottle is none) == (reading.bottle is none) { succeeds }
     }
   }
 
-  at = @position_of(time)
+  at = @position_of(seen.time)
   if at > 0 and reading.time <= @readings[at - 1].time { fail Refusal.out_of_order }
   if @readings.get(at + 1) is some(next) and reading.time >= next.time { fail Refusal.out_of_order }
   if (reading.bottle is none) != (@readings[at].bottle is none) { fail Refusal.would_renumber }
@@ -166,9 +167,10 @@ pub fn Storm.remove(edit self, time: Time) {
 
 pub fn Storm.change_bottle(edit self, number: Int, change: fn(edit Bottle)) {
   filled = @readings.filter(it => it.bottle is not none)
-  var reading = copy filled.get(number - 1) else fail Refusal.no_such_reading
+  logged = filled.get(number - 1) else fail Refusal.no_such_reading
+  var reading = copy logged
   if edit reading.bottle is some(bottle) { change(edit bottle) }
-  @correct(reading.time, reading)
+  @correct(logged, reading)
 }
 
 pub fn Storm.set_level(edit self, number: Int, holds: Milliliters) {

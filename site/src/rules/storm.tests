@@ -20,10 +20,11 @@ test "the log refuses what can't have happened" {
 
 test "a corrected reading stays between its neighbors" {
   var storm = storm_of([(0, 5, 1000), (5, 6, none), (10, 7, 1000)])
-  expect storm.correct(300, Reading { time: 0, depth: 6 }) fails Refusal.out_of_order
-  expect storm.correct(300, Reading { time: 600, depth: 6 }) fails Refusal.out_of_order
-  expect storm.correct(0, Reading { time: 0, depth: 6 }) fails Refusal.would_renumber
-  storm.correct(300, Reading { time: 420, depth: 9 })
+  (first, second) = (copy storm.readings[0], copy storm.readings[1])
+  expect storm.correct(second, Reading { time: 0, depth: 6 }) fails Refusal.out_of_order
+  expect storm.correct(second, Reading { time: 600, depth: 6 }) fails Refusal.out_of_order
+  expect storm.correct(first, Reading { time: 0, depth: 6 }) fails Refusal.would_renumber
+  storm.correct(second, Reading { time: 420, depth: 9 })
   expect storm == storm_of([(0, 5, 1000), (7, 9, none), (10, 7, 1000)])
 }
 
@@ -31,7 +32,8 @@ test "a correction can't overfill a bottle, or change a reading that has gone" {
   var storm = storm_of([(0, 5, 1000)])
   expect storm.change_bottle(1, bottle => bottle.holds = 1001) fails Refusal.overfilled
   expect storm.change_bottle(2, bottle => bottle.holds = 5) fails Refusal.no_such_reading
-  expect storm.correct(60, Reading { time: 60, depth: 6 }) fails Refusal.no_such_reading
+  gone = Reading { time: 60, depth: 5 }
+  expect storm.correct(gone, Reading { time: 60, depth: 6 }) fails Refusal.no_such_reading
 }
 
 test "removing an ended storm's only reading lets it begin again" {

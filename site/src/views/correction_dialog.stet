@@ -8,6 +8,7 @@ import ../words
 import ./depth_field { DepthField }
 
 pub view CorrectionDialog(name: Str, reading: Reading, on.close) {
+  var opened_with = reading
   var moment: Moment? = Moment.from_seconds(reading.time)
   var depth: Depth? = reading.depth
   var holds: Milliliters? = reading.held()
@@ -31,10 +32,10 @@ pub view CorrectionDialog(name: Str, reading: Reading, on.close) {
     }
 
     level = @holds else return
-    bottle = reading.bottle.map(it => Bottle { ..it, holds: level, is_left_out: @is_left_out })
+    seen = @opened_with
+    bottle = seen.bottle.map(it => Bottle { ..it, holds: level, is_left_out: @is_left_out })
     corrected = Reading { time: seconds, depth: @depth else return, bottle }
-    logged_at = reading.time
-    apply(storm => storm.correct(logged_at, corrected))
+    apply(storm => storm.correct(seen, corrected))
   }
 
   fn remove() {

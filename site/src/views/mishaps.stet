@@ -54,9 +54,9 @@ pub view ShortageDialog(round: Round, step: Step, number: Int, on.close) {
   </dialog.Dialog>
 }
 
-pub fn offer_clean_jug() {
+pub fn offer_clean_jug(take seen: Round) {
   var after = copy notebook.current
-  after.discard_jug()
+  after.discard_jug(seen)
   detail =
     "What's in the jug is thrown away, and neighbors stand in for any bottle that's now empty. "
       + "What's left would make {words.ml(after.notes.plan().recipe.total)}."
@@ -66,6 +66,6 @@ pub fn offer_clean_jug() {
     accept: "Start again",
     is_destructive: true,
   ) {
-    notebook.change(it => it.discard_jug())
+    notebook.change(it => it.discard_jug(seen))
   }
 }

@@ -5,6 +5,7 @@ import ../notebook
 action offer_new_storm() {
   skip if running
 
+  seen = copy notebook.current
   is_sure = await dialog.confirm(
     "Clear this storm?",
     detail: "Its log and its record are erased. The flow table and the crate's settings are kept.",
@@ -12,7 +13,7 @@ action offer_new_storm() {
     is_destructive: true,
   )
   if not is_sure { return }
-  notebook.change(it => it.clear_storm())
+  notebook.change(it => it.clear_storm(seen))
   navigation.go_to(:setup)
 }
 

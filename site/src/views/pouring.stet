@@ -49,12 +49,12 @@ pub view Pouring(storm: Storm, round: Round, step: Step) {
       <Jug round={round}/>
       <div class="actions">
         <button class="primary large" autofocus on.click={finish()}>"Poured"</button>
-        <button on.click={notebook.change(it => it.go_back())}>"Back"</button>
+        <button on.click={notebook.change(it => it.go_back(round))}>"Back"</button>
         if step.source.vessel is :bottle(_) {
           <button on.click={@found_short = step}>"This bottle is short"</button>
         }
         if round.in_jug() > 0 {
-          <button on.click={await offer_clean_jug()}>"The jug spilled"</button>
+          <button on.click={await offer_clean_jug(round)}>"The jug spilled"</button>
         }
       </div>
     </div>

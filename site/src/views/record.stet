@@ -36,7 +36,7 @@ pub view Record(round: Round) {
           <Icon name={icons.download}/>
           "Download the record"
         </button>
-        <button on.click={notebook.change(it => it.go_back())}>"Back"</button>
+        <button on.click={notebook.change(it => it.go_back(round))}>"Back"</button>
         <button on.click={Window.print()}>"Print"</button>
         <NewStormButton/>
       </div>
