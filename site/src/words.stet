@@ -41,13 +41,14 @@ pub fn call(errand: Errand, is_due: Bool) -> Text {
 }
 
 pub table refusal(reason: Refusal) -> Str {
-  :has_ended       => "The storm has already been ended."
-  :out_of_order    => "Each reading's time has to be later than the one before it."
-  :no_bottle_left  => "There are no empty bottles left."
-  :overfilled      => "That's more than a bottle holds."
-  :crate_too_small => "The log has more bottles than that, or fuller ones. Correct the log first."
-  :would_renumber  => "That would change the numbers of the later bottles."
-  :no_such_reading => "That reading is no longer in the log."
+  :has_ended         => "The storm has already been ended."
+  :out_of_order      => "Each reading's time has to be later than the one before it."
+  :no_bottle_left    => "There are no empty bottles left."
+  :overfilled        => "That's more than a bottle holds."
+  :crate_too_small   => "The log has more bottles than that, or fuller ones. Correct the log first."
+  :would_renumber    => "That would change the numbers of the later bottles."
+  :no_such_reading   => "That reading is no longer in the log."
+  :changed_elsewhere => "That reading was changed in another tab. Cancel, and open it again."
 }
 
 expect countdown(65) == "1:05" and countdown(3725) == "1:02:05"

@@ -111,7 +111,7 @@ pub fn Outing.go_back(edit self, seen: Round) {
     @rounds + [seen] == old @rounds
   }
 
-  if not @rounds.is_empty() and not @rounds[@rounds.size - 1].go_back() { _ = @rounds.pop() }
+  if @round() == seen and not @rounds[@rounds.size - 1].go_back() { _ = @rounds.pop() }
 }
 
 // While the jug is empty, nothing is lost by going back to the plan, where there's more choice.
@@ -158,7 +158,7 @@ pub fn Outing.discard_jug(edit self, seen: Round) {
     }
   }
 
-  if @round() is some(round) { @abandon(round) }
+  if @round() == seen { @abandon(seen) }
 }
 
 fn Outing.abandon(edit self, round: Round) {
@@ -207,6 +207,7 @@ pub fn Outing.clear_storm(edit self, seen: Outing) {
     identical(self, old self)
   }
 
+  if self != seen { return }
   @notes.storm = Storm(@notes.storm.crate)
   @rounds.clear()
 }

@@ -20,6 +20,7 @@ pub type Refusal =
   | crate_too_small
   | would_renumber
   | no_such_reading
+  | changed_elsewhere
 
 // A bottle's number is its place among the readings that have one.
 pub type Storm {
@@ -147,6 +148,7 @@ pub fn Storm.correct(edit self, seen: Reading, reading: Reading) {
   }
 
   at = @position_of(seen.time)
+  if @readings[at] != seen { fail Refusal.changed_elsewhere }
   if at > 0 and reading.time <= @readings[at - 1].time { fail Refusal.out_of_order }
   if @readings.get(at + 1) is some(next) and reading.time >= next.time { fail Refusal.out_of_order }
   if (reading.bottle is none) != (@readings[at].bottle is none) { fail Refusal.would_renumber }

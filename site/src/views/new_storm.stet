@@ -14,7 +14,7 @@ action offer_new_storm() {
   )
   if not is_sure { return }
   notebook.change(it => it.clear_storm(seen))
-  navigation.go_to(:setup)
+  if notebook.notes.storm.readings.is_empty() { navigation.go_to(:setup) }
 }
 
 pub view NewStormButton() {
