@@ -1,4 +1,4 @@
-import test_tabs { open_tab, wait }
+import test_tabs { open_tab, role, wait }
 import ../steps { at_the_bench, attributes, pour, read }
 
 with test_tabs
@@ -63,5 +63,29 @@ test "Back doesn't take back a pour that this tab hasn't heard of from another t
   expect read(tab, ".crate span") == ["✓", "750", "687"]
   tab.store(:unsent, "storm-sample", after_two, is_heard: false)
   tab.click("Back")
+  expect read(tab, ".crate span") == ["✓", "✓", "687"]
+}
+
+test "a double tap on Back doesn't have a bottle poured twice" {
+  set_time_limit(120s)
+  tab = at_the_bench()
+  tab.click("Start pouring")
+  _ = pour(tab)
+  _ = pour(tab)
+  wait(1s)
+  tab.double_click("Back")
+  expect read(tab, ".crate span")[0] == "✓"
+}
+
+test "Back doesn't count on a bottle's water again without asking if it was poured" {
+  set_time_limit(120s)
+  tab = at_the_bench()
+  tab.click("Start pouring")
+  _ = pour(tab)
+  _ = pour(tab)
+  tab.click("Back")
+  expect read(tab, ".crate span") == ["✓", "✓", "687"]
+  expect tab.has_text(role(:dialog), "Take back the 750 mL from bottle 2?")
+  tab.click("Cancel")
   expect read(tab, ".crate span") == ["✓", "✓", "687"]
 }
