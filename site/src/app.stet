@@ -17,6 +17,11 @@ const config = site.Config { offline: site.Offline { files: ["icon.svg"] } }
 // A storm's log and record are cleared only after a yes.
 claim before Outing.clear_storm() { dialog.confirm returned true }
 
+// A pour or a shortage is forgotten only after a yes, since its water is then counted on again.
+claim before Outing.go_back(_, seen) {
+  (seen.is_first() and not seen.has_begun()) or dialog.confirm returned true
+}
+
 view Page() {
   <header class="masthead" id="top">
     <h1><Icon name={icons.cloud_rain}/>"Storm Sample Bottle Guide"</h1>
