@@ -18,9 +18,7 @@ const config = site.Config { offline: site.Offline { files: ["icon.svg"] } }
 claim before Outing.clear_storm() { dialog.confirm returned true }
 
 // A pour or a shortage is forgotten only after a yes, since its water is then counted on again.
-claim before Outing.go_back(_, seen) {
-  (seen.is_first() and not seen.has_begun()) or dialog.confirm returned true
-}
+claim before Outing.go_back(_, seen) { seen.latest_act() is :start or dialog.confirm returned true }
 
 view Page() {
   <header class="masthead" id="top">

@@ -83,6 +83,14 @@ pub fn pour(tab: BrowserTab) -> Text {
   instruction
 }
 
+// Takes back a step or a shortage, and returns the question that was asked first.
+pub fn go_back(tab: BrowserTab) -> Text {
+  tab.click("Back")
+  question = read(tab, "dialog h2").join(" ")
+  tab.click("Take it back")
+  question
+}
+
 pub fn find_short(tab: BrowserTab, holds: Str) {
   tab.click("This bottle is short")
   tab.type("It really holds (mL)", holds)

@@ -147,6 +147,27 @@ pub fn Round.go_back(edit self) -> Bool {
   false
 }
 
+pub type Act = start | step(Step) | shortage(number: Int)
+
+// What was done last, which is what Back would take back.
+pub fn Round.latest_act(self) -> Act {
+  claim match result {
+    :step(step) => step.change() != 0 and any at in 0..@done {
+      @step(at) == step and every later in at + 1..@done { @step(later).change() == 0 }
+    }
+    :start => @earlier.is_empty() and not @has_begun()
+    :shortage(number) => not @has_begun() and @recipe.sources[1].vessel == :bottle(number)
+  }
+
+  var before = copy self
+  if before.go_back() {
+    return :step(before.next_step() else panic("a step was taken back"))
+  }
+
+  if @earlier.is_empty() { return :start }
+  :shortage(@recipe.sources[1].vessel.number() else panic("the short bottle follows the jug"))
+}
+
 pub spec fn Round.is_first(self) -> Bool {
   @earlier.is_empty() and every source in @recipe.sources { source.vessel is not :jug }
 }

@@ -2,7 +2,7 @@
 import widgets/dialog
 import ../notebook
 import ../rules/measures { Milliliters }
-import ../rules/round { Round, Step }
+import ../rules/round { Act, Round, Step }
 import ../words
 
 fn outcome(round: Round, step: Step, holds: Milliliters) -> Text {
@@ -52,6 +52,32 @@ pub view ShortageDialog(round: Round, step: Step, number: Int, on.close) {
       </footer>
     </form>
   </dialog.Dialog>
+}
+
+// Back is for a mistaken press. It can't put any water back, so it says what it would forget.
+fn question_before_back(act: Act) -> (Text, Text)? {
+  unless_poured = "Do this only if it wasn't really poured, since you'll be asked for it again. "
+    + "To start over after real pours, use “The jug spilled”."
+  match act {
+    :start => none
+    :step(step) => match step.source.vessel {
+      :bottle(number) =>
+        ("Take back the {words.ml(step.amount)} from bottle {number}?", unless_poured)
+      :jug => ("Take back pouring off {words.ml(-step.change())}?", unless_poured)
+    }
+    :shortage(number) => (
+      "Take back bottle {number}'s shortage?",
+      "Do this only if it was entered by mistake, since you'll be asked for the larger pour again.",
+    )
+  }
+}
+
+pub fn offer_to_go_back(take seen: Round) {
+  if question_before_back(seen.latest_act()) is some((title, detail)) {
+    if not await dialog.confirm(title, detail: detail, accept: "Take it back") { return }
+  }
+
+  notebook.change(it => it.go_back(seen))
 }
 
 pub fn offer_clean_jug(take seen: Round) {

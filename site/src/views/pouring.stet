@@ -5,7 +5,7 @@ import ../rules/storm { Storm }
 import ../words
 import ./crate_view { CrateView, Level, logged_levels }
 import ./jug { Jug }
-import ./mishaps { ShortageDialog, offer_clean_jug }
+import ./mishaps { ShortageDialog, offer_clean_jug, offer_to_go_back }
 
 fn levels(storm: Storm, round: Round) -> List<Level> {
   var found =
@@ -49,7 +49,7 @@ pub view Pouring(storm: Storm, round: Round, step: Step) {
       <Jug round={round}/>
       <div class="actions">
         <button class="primary large" autofocus on.click={finish()}>"Poured"</button>
-        <button on.click={notebook.change(it => it.go_back(round))}>"Back"</button>
+        <button on.click={await offer_to_go_back(round)}>"Back"</button>
         if step.source.vessel is :bottle(_) {
           <button on.click={@found_short = step}>"This bottle is short"</button>
         }

@@ -1,5 +1,5 @@
 import test_tabs { open_tab, role, wait }
-import ../steps { at_the_bench, attributes, pour, read }
+import ../steps { at_the_bench, attributes, go_back, pour, read }
 
 with test_tabs
 
@@ -31,7 +31,7 @@ test "a double tap takes one step, and Back leads to the plan" {
   wait(300ms)
   tab.click("Poured")
   expect read(tab, ".crate span") == ["✓", "750", "687"]
-  tab.click("Back")
+  _ = go_back(tab)
   expect read(tab, ".crate span") == ["63", "750", "687"]
   tab.click("Back")
   expect tab.is_visible("Start pouring")
@@ -62,7 +62,7 @@ test "Back doesn't take back a pour that this tab hasn't heard of from another t
   tab.store(:unsent, "storm-sample", after_one)
   expect read(tab, ".crate span") == ["✓", "750", "687"]
   tab.store(:unsent, "storm-sample", after_two, is_heard: false)
-  tab.click("Back")
+  _ = go_back(tab)
   expect read(tab, ".crate span") == ["✓", "✓", "687"]
 }
 

@@ -10,6 +10,7 @@ import ../words
 import ./crate_view { BottleName }
 import ./hydrograph { Hydrograph }
 import ./jug { Jug }
+import ./mishaps { offer_to_go_back }
 import ./new_storm { NewStormButton }
 
 fn download(round: Round) {
@@ -36,7 +37,7 @@ pub view Record(round: Round) {
           <Icon name={icons.download}/>
           "Download the record"
         </button>
-        <button on.click={notebook.change(it => it.go_back(round))}>"Back"</button>
+        <button on.click={await offer_to_go_back(round)}>"Back"</button>
         <button on.click={Window.print()}>"Print"</button>
         <NewStormButton/>
       </div>

@@ -1,5 +1,5 @@
 import test_tabs { BrowserTab }
-import ../steps { at_the_bench, column, find_short, pour, read }
+import ../steps { at_the_bench, column, find_short, go_back, pour, read }
 
 with test_tabs
 
@@ -61,4 +61,19 @@ test "the record owns up to a spilled bottle, and a new storm keeps the table" {
   expect column(tab, ".rating", 1) == ["0 cm", "50 cm"]
   tab.click("Go to sampling")
   expect read(tab, ".call h2") == ["Fill bottle 1"] and tab.is_visible("Nothing is logged yet.")
+}
+
+test "Back names each thing that it takes back, from the record to the plan" {
+  set_time_limit(120s)
+  tab = mixed_with_second_bottle_at("360")
+  expect List.filled_by(5, _ => go_back(tab)) == [
+    "Take back the 330 mL from bottle 3?",
+    "Take back the 360 mL from bottle 2?",
+    "Take back pouring off 20 mL?",
+    "Take back bottle 2's shortage?",
+    "Take back the 50 mL from bottle 1?",
+  ]
+
+  tab.click("Back")
+  expect column(tab, ".shares", 6) == ["50 mL", "600 mL", "550 mL"]
 }
