@@ -65,3 +65,13 @@ test "a milliliter's shortage costs little, and is remembered after the jug spil
   tab.click("Start again")
   expect column(tab, ".shares", 5) == ["996 mL", "0 mL", "1,000 mL"]
 }
+
+test "a finished jug that spills leaves each bottle less all of its pour" {
+  set_time_limit(120s)
+  tab = at_the_bench()
+  tab.click("Start pouring")
+  for _ in 0..3 { _ = pour(tab) }
+  tab.click("The jug spilled")
+  tab.click("Start again")
+  expect column(tab, ".shares", 5) == ["937 mL", "0 mL", "313 mL"]
+}
