@@ -75,3 +75,26 @@ test "a finished jug that spills leaves each bottle less all of its pour" {
   tab.click("Start again")
   expect column(tab, ".shares", 5) == ["937 mL", "0 mL", "313 mL"]
 }
+
+test "after any pour, a spill can be reported, and the bottles keep just what wasn't poured" {
+  set_time_limit(120s)
+  tab = at_the_bench()
+  tab.type("The lab wants (mL)", "1200")
+  tab.click("Start pouring")
+  _ = pour(tab)
+
+  // The second bottle is short or empty, so that the mixture can end in each way.
+  (holds, steps) = each((360, 0), (360, 1), (360, 2), (360, 3), (0, 0), (0, 1))
+  find_short(tab, "{holds}")
+  tab.click("Adjust the mixture")
+  var bottles = [950, holds, 1000]
+  for _ in 0..steps {
+    if pour(tab).words().list() is ["From", "bottle", number, "measure", amount, "mL"] {
+      bottles[Int(number[0] - '1')] -= amount.to_int() else panic("a pour is a number")
+    }
+  }
+
+  tab.click("The jug spilled")
+  tab.click("Start again")
+  expect column(tab, ".shares", 5) == bottles.map(left => "{left.with_commas()} mL")
+}
