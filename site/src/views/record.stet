@@ -10,7 +10,7 @@ import ../words
 import ./crate_view { BottleName }
 import ./hydrograph { Hydrograph }
 import ./jug { Jug }
-import ./mishaps { offer_to_go_back }
+import ./mishaps { offer_clean_jug, offer_to_go_back }
 import ./new_storm { NewStormButton }
 
 fn download(round: Round) {
@@ -38,6 +38,7 @@ pub view Record(round: Round) {
           "Download the record"
         </button>
         <button on.click={await offer_to_go_back(round)}>"Back"</button>
+        <button on.click={await offer_clean_jug(round)}>"The jug spilled"</button>
         <button on.click={Window.print()}>"Print"</button>
         <NewStormButton/>
       </div>
