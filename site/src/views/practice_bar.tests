@@ -1,5 +1,5 @@
-import test_tabs { open_tab, wait }
-import ../steps { answer, at_the_outlet, column, play_a_practice, read }
+import test_tabs { css, open_tab, role, wait }
+import ../steps { answer, at_the_outlet, column, paste_table, play_a_practice, read }
 
 with test_tabs
 
@@ -32,4 +32,29 @@ test "the practice storm plays through to a twelve-bottle mixture" {
   // 322.83, 259.51, 129.61, 238.26, 348.84, 112.37 and 24.97 mL.
   pours = [2, 26, 73, 151, 250, 322, 260, 130, 238, 349, 112, 25]
   expect column(tab, ".shares", 6) == pours.map(pour => "{pour} mL")
+}
+
+test "a new storm after a practice is a real one, on the real clock" {
+  set_time_limit(120s)
+  tab = open_tab("/")
+  play_a_practice(tab)
+  tab.click("Sample")
+  tab.click("Start a new storm")
+  tab.click(css("dialog button.danger"))
+  paste_table(tab, "0 0\n50 100")
+  tab.click("Go to sampling")
+  answer(tab, "5")
+  expect column(tab, ".log", 1) == ["9:00 AM"] and tab.count(css(".practice")) == 0
+}
+
+test "a table that was typed during a practice isn't erased without a warning" {
+  tab = open_tab("/")
+  tab.click("Try a practice storm")
+  tab.click("Set up")
+  paste_table(tab, "1 2\n3 4")
+  tab.click("Leave practice")
+  expect column(tab, ".rating", 1) == ["1 cm", "3 cm"]
+  expect tab.has_text(role(:dialog), "any table or settings that you entered during it")
+  tab.click("Cancel")
+  expect column(tab, ".rating", 1) == ["1 cm", "3 cm"]
 }
