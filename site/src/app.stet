@@ -6,6 +6,7 @@ import ./alarm
 import ./navigation { Screen }
 import ./notebook
 import ./rules/outing { Outing }
+import ./rules/storm { Storm }
 import ./views/mixing { Mixing }
 import ./views/practice_bar { PracticeBar }
 import ./views/sampling { Sampling }
@@ -14,8 +15,11 @@ import ./views/setup { Setup, TableNeeded }
 // There's often no signal at an outlet, so the page keeps a copy of itself.
 const config = site.Config { offline: site.Offline { files: ["icon.svg"] } }
 
-// A storm's log and record are cleared only after a yes.
+// A storm, a practice, a mixture or a reading is erased only after a yes.
 claim before Outing.clear_storm() { dialog.confirm returned true }
+claim before notebook.leave_practice() { dialog.confirm returned true }
+claim before Outing.discard_jug() { dialog.confirm returned true }
+claim before Storm.remove() { dialog.confirm returned true }
 
 // A pour or a shortage is forgotten only after a yes, since its water is then counted on again.
 claim before Outing.go_back(_, seen) { seen.latest_act() is :start or dialog.confirm returned true }
