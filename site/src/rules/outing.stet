@@ -161,6 +161,12 @@ pub fn Outing.discard_jug(edit self, seen: Round) {
   if @round() == seen { @abandon(seen) }
 }
 
+pub fn Outing.plan_after_spill(self) -> Plan {
+  var after = copy self
+  if @round() is some(round) { after.abandon(round) }
+  after.notes.plan()
+}
+
 fn Outing.abandon(edit self, round: Round) {
   proved require round.draws_on(@notes.storm)
   claim succeeds and @rounds.is_empty() and round.leaves(old @notes.storm, @notes.storm)

@@ -81,11 +81,10 @@ pub fn offer_to_go_back(take seen: Round) {
 }
 
 pub fn offer_clean_jug(take seen: Round) {
-  var after = copy notebook.current
-  after.discard_jug(seen)
+  plan = notebook.current.plan_after_spill()
   detail =
     "What's in the jug is thrown away, and neighbors stand in for any bottle that's now empty. "
-      + "What's left would make {words.ml(after.notes.plan().recipe.total)}."
+      + "What's left would make {words.ml(plan.recipe.total)}."
   if await dialog.confirm(
     "Start again with a clean jug?",
     detail: detail,

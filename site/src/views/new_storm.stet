@@ -1,6 +1,7 @@
 import widgets/dialog
 import ../navigation
 import ../notebook
+import ./practice_bar
 
 action offer_new_storm() {
   skip if running
@@ -17,6 +18,11 @@ action offer_new_storm() {
   if notebook.notes.storm.readings.is_empty() { navigation.go_to(:setup) }
 }
 
+// The storm after a practice is a real one, so it mustn't keep the practice's table or its clock.
+fn start_anew() {
+  if notebook.practice is none { offer_new_storm() } else { practice_bar.offer_to_leave() }
+}
+
 pub view NewStormButton() {
-  <button on.click={offer_new_storm()}>"Start a new storm"</button>
+  <button on.click={start_anew()}>"Start a new storm"</button>
 }

@@ -1,5 +1,6 @@
 // Stands in for the weather during a practice.
 import icons { Icon }
+import widgets/dialog
 import ../clock
 import ../navigation
 import ../notebook
@@ -21,7 +22,17 @@ action play_the_rest() {
   }
 }
 
-fn leave() {
+pub action offer_to_leave() {
+  skip if running
+
+  is_sure = await dialog.confirm(
+    "Leave the practice?",
+    detail: "Its storm is erased, with any table or settings that you entered during it. "
+      + "What you had set up before it is kept.",
+    accept: "Leave it",
+    is_destructive: true,
+  )
+  if not is_sure { return }
   play_the_rest.stop()
   notebook.leave_practice()
   navigation.go_to(:setup)
@@ -51,7 +62,7 @@ pub view PracticeBar(practice: Practice) {
           "Play the rest"
         </button>
       }
-      <button class="small ghost" on.click={leave()}>"Leave practice"</button>
+      <button class="small ghost" on.click={offer_to_leave()}>"Leave practice"</button>
     </div>
   </aside>
 }

@@ -14,6 +14,7 @@ test "a practice has its own clock and table, and leaves no trace" {
   expect read(tab, ".gauge") == ["10 cm"] and read(tab, ".call h2") == ["Fill bottle 2"]
   tab.click("Play the rest")
   tab.click("Leave practice")
+  tab.click("Leave it")
   wait(2s)
   expect column(tab, ".rating", 1) == ["0 cm", "50 cm"]
   tab.click("Go to sampling")
@@ -40,7 +41,7 @@ test "a new storm after a practice is a real one, on the real clock" {
   play_a_practice(tab)
   tab.click("Sample")
   tab.click("Start a new storm")
-  tab.click(css("dialog button.danger"))
+  tab.click("Leave it")
   paste_table(tab, "0 0\n50 100")
   tab.click("Go to sampling")
   answer(tab, "5")
