@@ -64,7 +64,21 @@ task ring_while_due {
 }
 
 fn ring() {
-  if not @is_on or not @was_touched { return }
+  if @is_on and @was_touched { Chime.ring() }
+}
+
+// A test can't hear the browser, so it listens here.
+pub port Chime {
+  ring()
+}
+
+pub data Speaker {}
+
+pub Speaker is Chime {
+  fn ring(self) { sound_and_vibrate() }
+}
+
+fn sound_and_vibrate() {
   if navigator.supports("vibrate") {
     _ = navigator.vibrate([300, 150, 300]) catch _ { false }
   }

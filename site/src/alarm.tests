@@ -27,3 +27,27 @@ test "after a reload, the page asks for the tap that lets it ring" {
   tab.click("Chime")
   expect tab.attribute("Chime", "aria-pressed") == "false"
 }
+
+data Ear {}
+
+Ear is Chime {
+  fn ring(self) {}
+}
+
+fn rings_during(steps: fn()) -> Int {
+  before = Chime.ring.calls.size
+  steps()
+  Chime.ring.calls.size - before
+}
+
+test "a call chimes twice a minute until it's answered, unless that's off" with Chime = Ear {} {
+  set_time_limit(120s)
+  tab = at_the_outlet()
+  answer(tab, "5")
+  expect rings_during(() => pocket(tab, 9m + 50s)) == 0
+  expect rings_during(() => pocket(tab, 90s)) == 3
+  answer(tab, "5")
+  expect rings_during(() => pocket(tab, 9m)) == 0
+  tab.click("Chime")
+  expect rings_during(() => pocket(tab, 2m)) == 0 and tab.is_visible("Fill bottle 3")
+}

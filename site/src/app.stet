@@ -2,7 +2,7 @@ import icons { Icon }
 import site
 import widgets/dialog
 import widgets/tabs
-import ./alarm
+import ./alarm { Chime, Speaker }
 import ./navigation { Screen }
 import ./notebook
 import ./rules/outing { Outing }
@@ -14,6 +14,8 @@ import ./views/setup { Setup, TableNeeded }
 
 // There's often no signal at an outlet, so the page keeps a copy of itself.
 const config = site.Config { offline: site.Offline { files: ["icon.svg"] } }
+
+with Chime = Speaker {}
 
 // A storm, a practice, a mixture or a reading is erased only after a yes.
 claim before Outing.clear_storm() { dialog.confirm returned true }
