@@ -51,3 +51,12 @@ test "a call chimes twice a minute until it's answered, unless that's off" with 
   tab.click("Chime")
   expect rings_during(() => pocket(tab, 2m)) == 0 and tab.is_visible("Fill bottle 3")
 }
+
+test "the call after a missed one chimes too" with Chime = Ear {} {
+  set_time_limit(120s)
+  tab = at_the_outlet()
+  answer(tab, "5")
+  pocket(tab, 19m)
+  expect rings_during(() => pocket(tab, 80s)) == 1
+  expect tab.has_text(css(".advice"), "1 call was missed.")
+}
