@@ -1,4 +1,4 @@
-import test_tabs { css }
+import test_tabs { css, wait }
 import ./steps { answer, at_the_outlet, pocket }
 
 with test_tabs
@@ -59,4 +59,26 @@ test "the call after a missed one chimes too" with Chime = Ear {} {
   pocket(tab, 19m)
   expect rings_during(() => pocket(tab, 80s)) == 1
   expect tab.has_text(css(".advice"), "1 call was missed.")
+}
+
+test "a call of any kind chimes in every first wait until it's answered" with Chime = Ear {} {
+  set_time_limit(120s)
+  tab = at_the_outlet(bottles: "3")
+  tab.click("Set up")
+  tab.type("First wait (min)", "6")
+  tab.click("Go to sampling")
+
+  // The calls are for a bottle, for one after a doubled wait, and for a depth once the crate is
+  // used.
+  (filled, due_in) = each((1, 6m), (2, 12m), (3, 12m))
+  for _ in 0..filled {
+    wait(1s)
+    answer(tab, "5")
+  }
+
+  expect rings_during(() => pocket(tab, due_in - 5s)) == 0
+  for _ in 0..3 { expect rings_during(() => pocket(tab, 6m)) > 0 }
+  tab.click("End the storm")
+  tab.click("End at the last reading")
+  expect rings_during(() => pocket(tab, 7m)) == 0
 }
