@@ -53,9 +53,14 @@ pub fn toggle() {
   ring()
 }
 
+live waits_overdue = max(0, clock.now - next_call(notebook.notes.storm, clock.now).due)
+  / notebook.notes.storm.crate.shortest_wait()
+
+// She may have been out of earshot, so a call that isn't answered is made again after each first
+// wait.
 task ring_while_due {
   run while @due is not none
-  restart on @due
+  restart on @due, @waits_overdue
 
   for _ in 0..10 {
     ring()

@@ -71,8 +71,9 @@ test "a call of any kind chimes in every first wait until it's answered" with Ch
   // The calls are for a bottle, for one after a doubled wait, and for a depth once the crate is
   // used.
   (filled, due_in) = each((1, 6m), (2, 12m), (3, 12m))
-  for _ in 0..filled {
+  for number in 1..=filled {
     wait(1s)
+    tab.click("With bottle {number}")
     answer(tab, "5")
   }
 
