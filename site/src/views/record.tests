@@ -1,5 +1,5 @@
-import test_tabs { BrowserTab }
-import ../steps { at_the_bench, column, find_short, go_back, pour, read }
+import test_tabs { BrowserTab, open_tab, wait }
+import ../steps { answer, at_the_bench, at_the_outlet, column, find_short, go_back, pour, read }
 
 with test_tabs
 
@@ -76,4 +76,20 @@ test "Back names each thing that it takes back, from the record to the plan" {
 
   tab.click("Back")
   expect column(tab, ".shares", 6) == ["50 mL", "600 mL", "550 mL"]
+}
+
+test "the record of a storm that lasted 24 h 40 min doesn't read as 40 minutes" {
+  set_time_limit(120s)
+  first = at_the_outlet()
+  answer(first, "5")
+  first.close()
+  wait(24h + 40m)
+  tab = open_tab("/")
+  answer(tab, "5")
+  tab.click("End the storm")
+  tab.click("End at the last reading")
+  tab.click("Start pouring")
+  for _ in 0..2 { _ = pour(tab) }
+  expect read(tab, ".record hgroup p") == ["Mar 1, 2027, 9:00 AM – Mar 2, 9:40 AM"]
+  expect column(tab, ".record", 2) == ["9:00 AM – 9:20 PM", "9:20 PM – Mar 2, 9:40 AM"]
 }

@@ -1,5 +1,5 @@
 import test_tabs { css }
-import ../steps { after_a_short_storm, attributes, pocket, read }
+import ../steps { after_a_short_storm, at_the_outlet, attributes, pocket, read }
 
 with test_tabs
 
@@ -29,4 +29,12 @@ test "the chart gives each bottle the flow in its period" {
   expect attributes(tab, ".depth-only", "cx") == "25%"
   expect read(tab, ".upcoming + text") == ["4", "5", "6"]
   expect tab.count(css(".upcoming[x1='75%']")) == 1
+}
+
+test "bottles that last until tomorrow evening aren't said to run out this evening" {
+  tab = at_the_outlet(bottles: "24")
+  tab.click("Set up")
+  tab.type("First wait (min)", "30")
+  tab.click("Go to sampling")
+  expect read(tab, ".figures dd")[3] == "Mar 2, 6:30 PM"
 }
