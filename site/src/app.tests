@@ -1,5 +1,5 @@
-import test_tabs { css, open_tab, role }
-import ./steps { play_a_practice, pour }
+import test_tabs { BrowserTab, css, open_blank_tab, open_tab, role, wait }
+import ./steps { answer, paste_table, play_a_practice, pour }
 
 with test_tabs
 
@@ -37,4 +37,51 @@ test "pressing things at random breaks nothing" {
   play_a_practice(tab)
   tab.click(each("Sample", "Mix", "Start pouring"))
   tab.run_random_steps(40)
+}
+
+// There, the tests begin at 11 PM on March 1, though the date in UTC doesn't change for 15 hours.
+fn open_late_at_night() -> BrowserTab {
+  tab = open_blank_tab()
+  tab.set_time_zone("Pacific/Kiritimati")
+  tab.visit("/")
+  tab
+}
+
+// The text has times after midnight, and each has its date, or ends a period whose start has.
+fn dates_the_morning(text: Str) -> Bool {
+  plain = text.replace("\u{202f}", " ")
+  plain.contains(" AM") and plain.lines().all(line => {
+    pieces = line.split_text(" AM").list()
+    pieces[..pieces.size - 1].all(piece => piece.contains("Mar 2,") or piece.starts_with(" – "))
+  })
+}
+
+test "every screen of an overnight storm, and its file, gives the date after midnight" {
+  set_time_limit(120s)
+  var tab = open_late_at_night()
+  paste_table(tab, "0 0\n50 100")
+  tab.type("Bottles", "3")
+  tab.type("First wait (min)", "90")
+  tab.click("Go to sampling")
+  answer(tab, "5")
+  expect dates_the_morning(tab.screen())
+  for time in [90m, 3h, 48h] {
+    tab.close()
+    wait(time)
+    tab = open_late_at_night()
+    if time < 48h { answer(tab, "5") }
+  }
+
+  tab.click("End the storm")
+  expect dates_the_morning(tab.texts(role(:dialog))[0])
+  tab.click("End at the last reading")
+  for screen in ["Sample", "Mix"] {
+    tab.click(screen)
+    expect dates_the_morning(tab.screen())
+  }
+
+  tab.click("Start pouring")
+  for _ in 0..3 { _ = pour(tab) }
+  tab.click("Download the record")
+  expect dates_the_morning(tab.screen()) and dates_the_morning(tab.downloads()[0].text())
 }
