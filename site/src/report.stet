@@ -32,7 +32,7 @@ pub fn pours(plan: Plan, round: Round) -> List<Pour> {
     found.push(Pour {
       step: at,
       number,
-      period: share.map(it => words.period(it.period)) else "",
+      period: share.map(it => words.period(it.period, plan.whole)) else "",
       share: share.map(it => words.percent(it.runoff, plan.runoff())) else "",
       amount: step.change(),
       in_jug,

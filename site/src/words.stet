@@ -9,9 +9,23 @@ pub fn depth(value: Depth) -> Text { value.text().without_trailing_zeros().with_
 pub fn flow(value: Thousandths) -> Text { value.text().without_trailing_zeros().with_commas() }
 
 pub fn ml(amount: Int) -> Text { "{amount.with_commas()} mL" }
-pub fn time(seconds: Int) -> Text { locale.moment_time(Moment.from_seconds(seconds)) }
 
-pub fn period(span: Period) -> Text { "{time(span.from)} – {time(span.to)}" }
+// A storm can last for days, so a time has its date unless it's on the same day as `seen_from`.
+pub fn time(seconds: Int, seen_from: Int) -> Text {
+  moment = Moment.from_seconds(seconds)
+  is_same_day = locale.local_date(moment) == locale.local_date(Moment.from_seconds(seen_from))
+  if is_same_day { return locale.moment_time(moment) }
+  "{locale.moment_date(moment, :month_and_day)}, {locale.moment_time(moment)}"
+}
+
+// `whole` is the storm that `span` is a part of.
+pub fn period(span: Period, whole: Period) -> Text {
+  "{time(span.from, whole.from)} – {time(span.to, span.from)}"
+}
+
+pub fn dated_period(whole: Period) -> Text {
+  "{locale.moment_date(Moment.from_seconds(whole.from))}, {period(whole, whole)}"
+}
 
 pub fn percent(part: Int, whole: Int) -> Text {
   if whole == 0 { "0.0%" } else { "{(100.0 * F64(part) / F64(whole)).to_fixed(1)}%" }

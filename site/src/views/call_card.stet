@@ -46,7 +46,7 @@ pub view EndedCard() {
   <section class="card call-card">
     <div class="call">
       <h2>"The storm has ended"</h2>
-      <p class="advice">{words.period(notebook.plan.whole)}</p>
+      <p class="advice">{words.dated_period(notebook.plan.whole)}</p>
     </div>
     <div class="stack answer">
       <button class="primary large" on.click={navigation.go_to(:mix)}>"Go to mixing"</button>
@@ -72,10 +72,13 @@ fn advice(storm: Storm, call: Call, now: Int) -> Text {
     return "Fill it as soon as the water runs. The others are timed from it."
   }
 
-  if call.errand is :depth { return "No bottle is needed until {words.time(bottle_due)}." }
+  if call.errand is :depth {
+    return "No bottle is needed until {words.time(bottle_due, now)}."
+  }
+
   if now >= call.due { return advice_when_due(storm, call, now) }
   wait = storm.crate.wait(storm.bottles_left())
-  due_at = "It's due at {words.time(call.due)}."
+  due_at = "It's due at {words.time(call.due, now)}."
   if call.due == storm.postponed_until { return "{due_at} The skipped call used no bottle." }
   if wait == storm.crate.shortest_wait() { return due_at }
   "{due_at} With {storm.bottles_left()} left, the wait is now {words.length(wait)}."

@@ -34,7 +34,7 @@ pub view EndDialog(last_read: Int, on.close) {
       <p class="muted">
         "Already left the outlet? "
         <button type="button" class="link" on.click={end(none)}>"End at the last reading"</button>
-        ", which was at {words.time(last_read)}."
+        ", which was at {words.time(last_read, clock.now)}."
       </p>
       <footer>
         <button type="button" on.click={on.close()}>"Keep sampling"</button>

@@ -10,3 +10,8 @@ svg { display: block; width: 100%; height: 100%; min-height: 12rem; overflow: vi
 @media (max-width: 40rem) {
   .tight { display: none }
 }
+
+/* On a small phone, three times with their dates would run together. */
+@media (max-width: 23rem) {
+  .time-labels text:nth-child(2) { display: none }
+}

@@ -60,11 +60,11 @@ view Axes(scale: Scale, units: Units) {
   }
   <text x="-8" y="-14" text-anchor="end">{units.flow}</text>
   <g class="time-labels">
-    <text x="0" y="100%" dy="42">{words.time(scale.from)}</text>
+    <text x="0" y="100%" dy="42">{words.time(scale.from, scale.from)}</text>
     <text x="50%" y="100%" dy="42" text-anchor="middle">
-      {words.time((scale.from + scale.to) / 2)}
+      {words.time((scale.from + scale.to) / 2, scale.from)}
     </text>
-    <text x="100%" y="100%" dy="42" text-anchor="end">{words.time(scale.to)}</text>
+    <text x="100%" y="100%" dy="42" text-anchor="end">{words.time(scale.to, scale.from)}</text>
   </g>
 }
 

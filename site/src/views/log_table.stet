@@ -10,13 +10,23 @@ import ../words
 import ./correction_dialog { CorrectionDialog }
 import ./crate_view { BottleName }
 
-data Row { time: Int, number: Int?, depth: Text, flow: Text, holds: Text, remarks: Text }
+data Row {
+  time: Int,
+  when: Text,
+  number: Int?,
+  depth: Text,
+  flow: Text,
+  holds: Text,
+  remarks: Text,
+}
+
 pub Row is fields.Fields
 
 fn rows_of(notes: Notes) -> List<Row> {
   samples = samples_of(notes.storm)
   notes.storm.readings.reversed().map(reading => Row {
     time: reading.time,
+    when: words.time(reading.time, notes.storm.readings[0].time),
     number: samples.first_where(sample => sample.time == reading.time)?.number,
     depth: "{words.depth(reading.depth)} {notes.units.depth}",
     flow: "{words.flow(notes.rating.flow_at(reading.depth))} {notes.units.flow}",
@@ -29,7 +39,7 @@ pub view LogTable() {
   var correcting: Int? = none
   live rows = rows_of(notebook.notes)
   live columns = [
-    data_table.column("time", "Time", has_data: false),
+    data_table.column("time", "Time", cell_class: "wrap", has_data: false),
     data_table.column("number", "Sample", has_data: false),
     data_table.column("depth", "Depth", sortable: false, numeric: true),
     data_table.column("flow", "Flow", sortable: false, numeric: true),
@@ -44,7 +54,7 @@ pub view LogTable() {
     <data_table.Table table={@table} label="Field log" empty="Nothing is logged yet.">
       view cell(row, field) {
         match field {
-          "time" => "{words.time(row.time)}"
+          "time" => "{row.when}"
           "number" => if row.number is some(number) {
             <BottleName number={number}/>
           } else {
@@ -70,5 +80,5 @@ pub view LogTable() {
 }
 
 fn name(row: Row) -> Text {
-  if row.number is some(number) { "bottle {number}" } else { "the depth at {words.time(row.time)}" }
+  if row.number is some(number) { "bottle {number}" } else { "the depth at {row.when}" }
 }

@@ -1,7 +1,6 @@
 // The finished mixture, and the record that goes with it to the lab.
 import browser
 import icons { Icon }
-import locale
 import extra/data_table
 import ../notebook
 import ../report { Pour }
@@ -48,9 +47,7 @@ pub view Record(round: Round) {
         <h2>
           if site.is_blank() { "The record" } else { {site} }
         </h2>
-        <p>
-          "{locale.moment_date(Moment.from_seconds(plan.whole.from))}, {words.period(plan.whole)}"
-        </p>
+        <p>{words.dated_period(plan.whole)}</p>
       </hgroup>
       <Hydrograph plan={plan} readings={notes.storm.readings} units={notes.units}/>
       <PourTable pours={report.pours(plan, round)}/>
@@ -61,7 +58,7 @@ pub view Record(round: Round) {
 view PourTable(pours: List<Pour>) {
   live columns = [
     data_table.column("number", "Step", has_data: false),
-    data_table.column("period", "Stands for", sortable: false, width: 210),
+    data_table.column("period", "Stands for", sortable: false, width: 210, cell_class: "wrap"),
     data_table.column("share", "Share of flow", sortable: false, numeric: true),
     data_table.column("amount", "Poured", sortable: false, cell_class: "card-top"),
     data_table.column("in_jug", "In the jug", sortable: false),

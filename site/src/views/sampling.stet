@@ -37,7 +37,7 @@ view StormSoFar(storm: Storm) {
       <div><dt>"Runoff"</dt><dd>{words.volume(plan.runoff(), units)}</dd></div>
       <div><dt>"Bottles left"</dt><dd>"{storm.bottles_left()} of {storm.crate.count}"</dd></div>
       if @upcoming.last() is some(last) {
-        <div><dt>"They last until"</dt><dd>{words.time(last)}</dd></div>
+        <div><dt>"They last until"</dt><dd>{words.time(last, clock.now)}</dd></div>
       }
     </dl>
     if storm.readings.is_empty() {

@@ -28,7 +28,7 @@ fn row_for(sample: Sample, notes: Notes, plan: Plan) -> Row {
     number: sample.number,
     time: sample.time,
     period: match share {
-      some(used) => words.period(used.period)
+      some(used) => words.period(used.period, plan.whole)
       none => if sample.bottle.holds == 0 { "Lost" } else { "Left out" }
     },
     runoff: words.volume(runoff, notes.units),
@@ -43,7 +43,7 @@ pub view ShareTable(notes: Notes, plan: Plan) {
   live rows = samples_of(notes.storm).map(sample => row_for(sample, notes, plan))
   live columns = [
     data_table.column("number", "Sample", has_data: false),
-    data_table.column("period", "Stands for", sortable: false, width: 210),
+    data_table.column("period", "Stands for", sortable: false, width: 210, cell_class: "wrap"),
     data_table.column("runoff", "Runoff", sortable: false, numeric: true),
     data_table.column("share", "Share", sortable: false, numeric: true),
     data_table.column("holds", "Holds", sortable: false, numeric: true),
