@@ -89,6 +89,8 @@ pub fn Storm.log(edit self, time: Time, depth: Depth, holds: Milliliters?) {
       and added.bottle?.is_left_out != true
   }
 
+  claim @crate == old @crate and @has_ended == old @has_ended
+
   // Filling a bottle answers any call that was skipped.
   claim @postponed_until == if succeeds and holds is not none { 0 } else { old @postponed_until }
 
@@ -114,8 +116,17 @@ pub fn Storm.postpone(edit self, now: Time) {
 }
 
 // The storm ends at its last reading, since nothing is known of the flow after that.
-pub fn Storm.end(edit self) { @has_ended = not @readings.is_empty() }
-pub fn Storm.resume(edit self) { @has_ended = false }
+pub fn Storm.end(edit self) {
+  claim identical(self, Storm { ..old self, has_ended: not (old @readings).is_empty() })
+
+  @has_ended = not @readings.is_empty()
+}
+
+pub fn Storm.resume(edit self) {
+  claim identical(self, Storm { ..old self, has_ended: false })
+
+  @has_ended = false
+}
 
 pub fn Storm.reading_at(self, time: Int) -> Reading? {
   @readings.first_where(reading => reading.time == time)
@@ -161,6 +172,22 @@ pub fn Storm.can_remove(self, reading: Reading) -> Bool {
 }
 
 pub fn Storm.remove(edit self, time: Time) {
+  claim if fails {
+    identical(self, old self)
+  } else {
+    every kept in @readings { kept.time != time }
+  }
+
+  claim every reading in old @readings { reading.time == time or @readings.has(reading) }
+  claim fails or @readings.size == old @readings.size - 1
+
+  // A bottle goes only if it's the latest, so the others keep the numbers that are written on them.
+  claim fails or every gone in old @readings {
+    gone.time != time
+      or gone.bottle is none
+      or every kept in @readings { kept.bottle is none or kept.time < time }
+  }
+
   at = @position_of(time)
   if not @can_remove(@readings[at]) { fail Refusal.would_renumber }
   if @readings.remove(at).bottle is not none { @postponed_until = 0 }
@@ -187,6 +214,8 @@ pub fn Storm.set_level(edit self, number: Int, holds: Milliliters) {
 }
 
 pub fn Storm.change_crate(edit self, crate: Crate) {
+  claim @readings == old @readings and @crate == if fails { old @crate } else { crate }
+
   if crate.count < @bottles_used() or @readings.any(reading => reading.held() > crate.size) {
     fail Refusal.crate_too_small
   }
