@@ -11,6 +11,19 @@ To see the whole routine in a minute, press **Try a practice storm**.
    and in front, since a sleeping phone can't ring. End the storm when the runoff dies down.
 3. **Mix.** Check each bottle's level, pour one share at a time, and print or download the record.
 
+## Questions for the owner
+
+1. **Should the printed record name the bottles that were lost or left out?** Their neighbors stand
+   in, so it says that the sample stands for all of the storm, even if the peak's bottle is gone.
+   Only the downloaded file names them, and neither mentions a spilled jug.
+2. **Should a bottle that's found nearly empty midway be droppable?** With 1 mL in it, a mixture of
+   1,500 mL shrinks to 2, to keep the shares true. Entering 0 would keep 750 mL, without that
+   bottle's period, but the page doesn't suggest it.
+3. **Should a long gap between readings bring a warning?** Each depth holds for half of any gap, so
+   a last depth that's typed the next morning can give the last bottle most of the mixture.
+4. **Should a pasted table's heading be read?** The first column is always taken as the depth, so a
+   table with the flow first is accepted the wrong way round.
+
 ## The rules that it keeps
 
 - Each bottle's share follows the flow during its period, and periods never overlap.
@@ -22,7 +35,8 @@ Where [SPEC.md](SPEC.md) is silent, the page does as follows. Check this against
 - **Spacing.** The wait doubles when half of the bottles are left, again at a quarter, and so on.
   In long waits, and after the last bottle, the page asks for depths alone.
 - **Missed calls** use no bottle. The next wait runs from when a bottle is really filled, and a
-  skipped call comes back after the first wait.
+  skipped call comes back after the first wait. A call chimes for five minutes, and again after each
+  first wait, until it's answered or the storm is ended.
 - **Flow** follows straight lines between the table's rows, and from zero up to its first row. Above
   the table it's taken as the top row's, with a warning. Each depth's flow holds for the time
   halfway to the readings on either side.
@@ -33,12 +47,18 @@ Where [SPEC.md](SPEC.md) is silent, the page does as follows. Check this against
   match. That counts as a negative pour, and assumes that the jug was well swirled. If the bottle is
   empty, the mixture goes without its pour and its period, and the record says how much flow it
   still stands for.
+- **Back** is for a mistaken press, and asks first. To start over after real pours, even from the
+  finished mixture, use **The jug spilled**, which plans again with what's left in the bottles.
+- **Times** are the device's. One that isn't on the storm's first day has its date, and so does a
+  call that isn't due today. The hour that repeats when the clocks go back isn't marked.
+- **A practice** has its own table and clock. Leaving it, or starting a new storm from it, erases
+  all that was entered during it.
 - **Limits.** A crate has 3 to 48 bottles of one size. One storm is kept at a time. Changing the units
   relabels the numbers, and doesn't convert them. The log and the table lock once pouring begins.
 
 ## What's proved
 
-These hold for every input. The claims are in site/src/rules, apart from the last two.
+These hold for every input. The claims are in site/src/rules, apart from those on the page.
 
 **Calls** (crate.stet, calls.stet, storm.stet)
 
@@ -49,6 +69,9 @@ These hold for every input. The claims are in site/src/rules, apart from the las
   than three first waits after the latest reading.
 - A reading is logged as it's given, and is refused only if the storm has ended, it's out of order,
   or its bottle is overfull or one too many.
+- Correcting or removing a reading leaves the others as they were, and a bottle is removed only if
+  it's the latest. Ending or resuming the storm, or changing the crate, leaves them all. A correction
+  is refused if the reading is no longer as she saw it.
 
 **The plan** (rating.stet, periods.stet, plan.stet, recipe.stet)
 
@@ -70,6 +93,8 @@ These hold for every input. The claims are in site/src/rules, apart from the las
 - It begins with that plan. **Poured** takes just the step that was shown, and no step that moves
   water is passed over. When none is left, the jug holds exactly the stated mixture. **Back** takes
   back the latest step or shortage. The log and the table can't be revised meanwhile.
+- **Back**, a spilled jug and clearing the storm change nothing if what's saved is no longer what she
+  saw, as after a change in another tab.
 - After a shortage midway, the mixture shrinks to the largest of which the short bottle holds its
   exact share. An empty bottle costs the mixture its own pour, and at most 1 mL more.
 - What the finished jug has of each bottle is less than 1 mL from its exact share, and each shortage
@@ -81,12 +106,13 @@ These hold for every input. The claims are in site/src/rules, apart from the las
 
 - The record's list of pours has what each bottle gave, with true running totals, and adds up to the
   mixture.
-- **Start a new storm** clears the storm only after a yes.
+- The page clears a storm, leaves a practice, discards the jug, removes a reading, or takes back a
+  pour or a shortage only after a yes. What the question says is only tested.
 
 ### Where the proofs stop
 
 - They end at the values that the views are given. No claim says what's drawn, or that a button
-  passes on what was typed.
+  passes on what was typed or shown.
 - They take the technician's word for the water: that a step was poured when she pressed **Poured**,
   that one she took back wasn't, and that the jug was swirled before she poured some off.
 - They're about calls that return. It isn't proved that none panics, so indexes, overflow and plain
@@ -96,15 +122,15 @@ These hold for every input. The claims are in site/src/rules, apart from the las
 
 ## What's only tested
 
-- The exact times of the calls for depths alone.
-- Reading a pasted table, removing a row or a reading, leaving a bottle out, and the practice storm.
+- The exact times of the calls for depths alone, and when the chime rings.
+- Reading a pasted table, removing a row, leaving a bottle out, and the practice storm.
 - Which bottle is named as the one that limits a plan.
 - The record's words and percentages, including how much of the flow the sample stands for.
-- What the page shows and does: forms, figures, tables, the chart, the crate, the jug, the downloaded
-  file, reloads and a second tab.
+- What the page shows and does: forms, figures, tables, the chart, the crate, the jug, dates, the
+  downloaded file, reloads and a second tab.
 
-The chime, keeping the screen on, opening offline and the print layout have no automatic test. They
-were checked once in headless Chromium, and not on a real phone.
+The chime's sound, keeping the screen on, opening offline and the print layout have no automatic
+test. They were checked by hand in headless Chromium, and not on a real phone.
 
 ## Working on it
 
