@@ -93,8 +93,8 @@ These hold for every input. The claims are in site/src/rules, apart from those o
 - It begins with that plan. **Poured** takes just the step that was shown, and no step that moves
   water is passed over. When none is left, the jug holds exactly the stated mixture. **Back** takes
   back the latest step or shortage. The log and the table can't be revised meanwhile.
-- **Back**, a spilled jug and clearing the storm change nothing if what's saved is no longer what she
-  saw, as after a change in another tab.
+- **Back** and a spilled jug change nothing if the pouring is no longer where she saw it, as after a
+  step in another tab. Nor is a storm cleared if it has changed since she was asked.
 - After a shortage midway, the mixture shrinks to the largest of which the short bottle holds its
   exact share. An empty bottle costs the mixture its own pour, and at most 1 mL more.
 - What the finished jug has of each bottle is less than 1 mL from its exact share, and each shortage
