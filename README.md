@@ -11,24 +11,13 @@ To see the whole routine in a minute, press **Try a practice storm**.
    and in front, since a sleeping phone can't ring. End the storm when the runoff dies down.
 3. **Mix.** Check each bottle's level, pour one share at a time, and print or download the record.
 
-## Questions for the owner
-
-1. **Should the printed record name the bottles that were lost or left out?** Their neighbors stand
-   in, so it says that the sample stands for all of the storm, even if the peak's bottle is gone.
-   Only the downloaded file names them, and neither mentions a spilled jug.
-2. **Should a bottle that's found nearly empty midway be droppable?** With 1 mL in it, a mixture of
-   1,500 mL shrinks to 2, to keep the shares true. Entering 0 would keep 750 mL, without that
-   bottle's period, but the page doesn't suggest it.
-3. **Should a long gap between readings bring a warning?** Each depth holds for half of any gap, so
-   a last depth that's typed the next morning can give the last bottle most of the mixture.
-4. **Should a pasted table's heading be read?** The first column is always taken as the depth, so a
-   table with the flow first is accepted the wrong way round.
-
 ## The rules that it keeps
 
 - Each bottle's share follows the flow during its period, and periods never overlap.
 - No pour exceeds what its bottle holds.
 - The whole-milliliter pours add up exactly to the stated mixture, which shrinks if a bottle is short.
+- Every filled bottle is either in the mixture's recipe or named on the record as missing, and the
+  screen, the print and the file agree.
 
 Where [SPEC.md](SPEC.md) is silent, the page does as follows. Check this against your sampling plan.
 
@@ -37,16 +26,32 @@ Where [SPEC.md](SPEC.md) is silent, the page does as follows. Check this against
 - **Missed calls** use no bottle. The next wait runs from when a bottle is really filled, and a
   skipped call comes back after the first wait. A call chimes for five minutes, and again after each
   first wait, until it's answered or the storm is ended.
+- **A pasted table** has the depth first. Its heading is the last line of words above the numbers,
+  in double quotes or not. The table is refused, and the old one kept, if that line has "flow" or
+  "discharge", and has "depth", "stage" or "level" after the last of those, in either case. That's
+  the only check of the order, so a backward table with no heading, or one such as "Q,H", is taken
+  with its first column as the depth.
 - **Flow** follows straight lines between the table's rows, and from zero up to its first row. Above
   the table it's taken as the top row's, with a warning. Each depth's flow holds for the time
   halfway to the readings on either side.
 - **Periods.** The storm runs from the first reading to the last, and each bottle stands for the time
   halfway to its neighbors. They take over the period of one that's lost or left out.
+- **A gap is long** when two neighboring readings are more than six first waits apart, by the crate
+  as it now stands. The plan and the record name each, with its two times and the share of the runoff
+  between them. Ending the storm warns first if a last depth would make one. These warnings block
+  nothing, and change no share.
 - **Rounding** is of the running total in the jug, so a share of 25.3 mL may be poured as 26.
 - **A bottle that's found short midway** shrinks the mixture, and some is poured off from the jug to
   match. That counts as a negative pour, and assumes that the jug was well swirled. If the bottle is
   empty, the mixture goes without its pour and its period, and the record says how much flow it
   still stands for.
+- **Going without a short bottle** is offered when something is in the jug, and that makes a
+  strictly larger mixture than keeping the bottle. It's the same as entering 0. Enter keeps it.
+- **The record names each missing bottle,** with when it was filled, why it's missing, and its own
+  share: what its period would have had with every filled bottle usable. It's lost, left out, used
+  up by a spilled jug, or dropped while pouring. One whose pour merely comes to 0 mL isn't missing.
+  The record also says where neighbors stand in, and if a jug was spilled.
+- **Percentages** have one decimal. Where less than all would show as 100.0%, it's "over 99.9%".
 - **Back** is for a mistaken press, and asks first. To start over after real pours, even from the
   finished mixture, use **The jug spilled**, which plans again with what's left in the bottles.
 - **Times** are the device's. One that isn't on the storm's first day has its date, and so does a
