@@ -1,5 +1,7 @@
 import test_tabs { BrowserTab, open_tab, wait }
-import ../steps { answer, at_the_bench, at_the_outlet, column, find_short, go_back, pour, read }
+import ../steps {
+  answer, at_the_bench, at_the_outlet, column, find_short, go_back, pocket, pour, read,
+}
 
 with test_tabs
 
@@ -92,4 +94,25 @@ test "the record of a storm that lasted 24 h 40 min doesn't read as 40 minutes" 
   for _ in 0..2 { _ = pour(tab) }
   expect read(tab, ".record hgroup p") == ["Mar 1, 2027, 9:00 AM – Mar 2, 9:40 AM"]
   expect column(tab, ".record", 2) == ["9:00 AM – 9:20 PM", "9:20 PM – Mar 2, 9:40 AM"]
+}
+
+test "a sample that lacks a tiny bottle stands for over 99.9%, and not for only 100.0%" {
+  set_time_limit(120s)
+  tab = at_the_outlet()
+  answer(tab, "20")
+  for depth in ["0.01", "20"] {
+    pocket(tab, 10m)
+    answer(tab, depth)
+  }
+
+  tab.click("End the storm")
+  tab.click("End at the last reading")
+  expect column(tab, ".shares", 6) == ["1,000 mL", "1 mL", "1,000 mL"]
+  tab.click("Start pouring")
+  _ = pour(tab)
+  find_short(tab, "0")
+  tab.click("Adjust the mixture")
+  _ = pour(tab)
+  expect read(tab, ".amount") == ["2,000 mL"]
+  expect read(tab, ".headline p")[1].starts_with("It stands for over 99.9% of the storm's 24,012 L")
 }
