@@ -45,8 +45,13 @@ pub fn pours(plan: Plan, round: Round) -> List<Pour> {
 pub fn coverage(notes: Notes, round: Round) -> Text {
   whole = notes.plan().runoff()
   covered = round.recipe.sources.sum(source => source.runoff)
-  portion: Text = if covered == whole { "all" } else { "only {words.percent(covered, whole)}" }
-  "It stands for {portion} of the storm's {words.volume(whole, notes.units)} of runoff."
+  "It stands for {portion(covered, whole)} of the storm's {words.volume(whole, notes.units)} of runoff."
+}
+
+fn portion(covered: Int, whole: Int) -> Text {
+  if covered == whole { return "all" }
+  share = words.percent(covered, whole)
+  if share == words.nearly_all { share } else { "only {share}" }
 }
 
 pub fn remarks(notes: Notes, samples: [Sample], reading: Reading) -> Text {

@@ -27,8 +27,12 @@ pub fn dated_period(whole: Period) -> Text {
   "{locale.moment_date(Moment.from_seconds(whole.from))}, {period(whole, whole)}"
 }
 
+pub const nearly_all = "over 99.9%"
+
 pub fn percent(part: Int, whole: Int) -> Text {
-  if whole == 0 { "0.0%" } else { "{(100.0 * F64(part) / F64(whole)).to_fixed(1)}%" }
+  if whole == 0 { return "0.0%" }
+  figure = (100.0 * F64(part) / F64(whole)).to_fixed(1)
+  if figure == "100.0" and part < whole { nearly_all } else { "{figure}%" }
 }
 
 pub fn volume(runoff: Runoff, units: Units) -> Text {
