@@ -39,3 +39,19 @@ test "a pasted table replaces the old one, unless it has a mistake" {
   paste_table(tab, "5 2\n10 9")
   expect column(tab, ".rating", 1) == ["5 cm", "10 cm"]
 }
+
+test "a table with the flow first is refused, and the old one stays" {
+  tab = open_tab("/")
+  add_row(tab, "1", "1")
+  paste_table(tab, "{each("Flow (L/s),Depth (cm)", `"DISCHARGE","Stage"`)}\n0,0\n50,100")
+  expect column(tab, ".rating", 1) == ["1 cm"]
+  expect tab.has_text(role(:alert), "The depth must come first")
+}
+
+test "under any other heading, the first column is the depth" {
+  tab = open_tab("/")
+  heading = each("Flow depth (cm),Discharge (L/s)", `"Depth","Flow"`, "Depth,Q")
+  paste_table(tab, "{heading}\n0,0\n50,100")
+  expect column(tab, ".rating", 1) == ["0 cm", "50 cm"]
+  expect column(tab, ".rating", 2) == ["0 L/s", "100 L/s"]
+}
