@@ -11,6 +11,6 @@ test "a table whose columns are named is never read backwards" {
     "{title}{names.map(name => "{quote}{name}{quote}").join(separator)}\n\n0,0\n50,100"
   })
 
-  expect read_rating(table_of[1]) fails _
+  expect read_rating(table_of[1]) fails Problem.flow_first
   expect read_rating(table_of[0]).flow_at(50) == 100
 }
