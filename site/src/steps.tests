@@ -96,6 +96,35 @@ pub fn find_short(tab: BrowserTab, holds: Str) {
   tab.type("It really holds (mL)", holds)
 }
 
+// Pours all that's left, and returns the amounts.
+pub fn pour_the_rest(tab: BrowserTab) -> List<Text> {
+  var amounts = List<Text>()
+  while not tab.is_visible("The sample is mixed") {
+    amounts.append(read(tab, ".bench .amount"))
+    _ = pour(tab)
+  }
+
+  amounts
+}
+
+// Returns what the record says that the sample stands for, and then each of its caveats. They have
+// to be the same on the screen, in print and in the file.
+pub fn read_record(tab: BrowserTab) -> List<Text> {
+  stands_for = read(tab, ".headline p")[1].cut_text(" Swirl it").0
+  lines = [Text(stands_for)] + read(tab, ".caveats li")
+  tab.set_printing(true)
+  printed = tab.screen().replace("\u{202f}", " ")
+  expect lines.all(line => printed.contains(line)) and not printed.contains("Download the record")
+  tab.set_printing(false)
+
+  tab.click("Download the record")
+  file = tab.downloads().last()?.text() else panic("the record was downloaded")
+  rows = file.replace("\u{202f}", " ").lines()
+  expect rows[1].ends_with(",\"{stands_for}\"")
+  expect rows.filter_map(row => row.strip_prefix("Caveat,")?.replace(`"`, "")) == lines[1..]
+  lines
+}
+
 pub fn play_a_practice(tab: BrowserTab) {
   tab.click("Try a practice storm")
   tab.click("Play the rest")

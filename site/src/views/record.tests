@@ -1,6 +1,7 @@
 import test_tabs { BrowserTab, open_tab, wait }
 import ../steps {
-  answer, at_the_bench, at_the_outlet, column, find_short, go_back, pocket, pour, read,
+  answer, at_the_bench, at_the_outlet, column, find_short, go_back, pocket, pour, pour_the_rest,
+  read, read_record,
 }
 
 with test_tabs
@@ -114,5 +115,63 @@ test "a sample that lacks a tiny bottle stands for over 99.9%, and not for only 
   tab.click("Adjust the mixture")
   _ = pour(tab)
   expect read(tab, ".amount") == ["2,000 mL"]
-  expect read(tab, ".headline p")[1].starts_with("It stands for over 99.9% of the storm's 24,012 L")
+  expect read_record(tab) == [
+    "It stands for over 99.9% of the storm's 24,012 L of runoff.",
+    "Bottle 2, filled at 9:10 AM, is missing: it was dropped while pouring. "
+      + "Its own share of the runoff is 0.0%.",
+  ]
+}
+
+test "the record of a mixture that went as planned has no caveat" {
+  set_time_limit(120s)
+  tab = at_the_bench()
+  tab.click("Start pouring")
+  expect pour_the_rest(tab) == ["63 mL", "750 mL", "687 mL"]
+  expect read_record(tab) == ["It stands for all of the storm's 72,000 L of runoff."]
+}
+
+test "the record names a lost bottle, and says that its neighbors stand in" {
+  set_time_limit(120s)
+  tab = at_the_bench()
+  tab.click("Correct bottle 2")
+  tab.type("It holds (mL)", "0")
+  tab.click("Save")
+  tab.click("Start pouring")
+  expect pour_the_rest(tab) == ["846 mL", "1,000 mL"]
+  expect read_record(tab) == [
+    "With neighbors standing in for bottle 2, it stands for the storm's 72,000 L of runoff.",
+    "Bottle 2, filled at 9:10 AM, is missing: it was lost. Its own share of the runoff is 50.0%.",
+  ]
+}
+
+test "the record names a bottle that was left out" {
+  set_time_limit(120s)
+  tab = at_the_bench()
+  tab.click("Correct bottle 1")
+  tab.click("Leave it out of the mixture")
+  tab.click("Save")
+  tab.click("Start pouring")
+  expect pour_the_rest(tab) == ["750 mL", "634 mL"]
+  expect read_record(tab) == [
+    "With neighbors standing in for bottle 1, it stands for the storm's 72,000 L of runoff.",
+    "Bottle 1, filled at 9:00 AM, is missing: it was left out. Its own share of the runoff is 4.2%.",
+  ]
+}
+
+test "the record tells of a spilled jug, and of the bottle that it used up, after a reload" {
+  set_time_limit(120s)
+  tab = at_the_bench()
+  tab.click("Start pouring")
+  for _ in 0..2 { _ = pour(tab) }
+  tab.click("The jug spilled")
+  tab.click("Start again")
+  tab.reload()
+  tab.click("Start pouring")
+  expect pour_the_rest(tab) == ["846 mL", "1,000 mL"]
+  expect read_record(tab) == [
+    "With neighbors standing in for bottle 2, it stands for the storm's 72,000 L of runoff.",
+    "A jug was spilled, and this sample was mixed from what was left in the bottles.",
+    "Bottle 2, filled at 9:10 AM, is missing: it was used up by a spilled jug. "
+      + "Its own share of the runoff is 50.0%.",
+  ]
 }
