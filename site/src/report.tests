@@ -1,0 +1,114 @@
+import messages
+import ./rules/fixtures { doubling_rating, storm_of }
+import ./rules/measures { Hundredths, Milliliters }
+import ./rules/outing { Outing }
+
+with Intl = messages.English { offset: 0h }
+
+type Fate = full | partly_full(u8) | lost | left_out | never_filled
+data Visit { depth: u8, fate: Fate }
+type Visits = List<Visit> where 3 <= it.size <= 8
+type Event = pour | find_short(u8) | find_empty | drop_by_mistake | spill_jug
+
+// What really happened. `reasons` says why each bottle is missing, and is "" if it isn't.
+data Truth { levels: List<Int>, reasons: List<Text>, jug: Int = 0, had_spill: Bool = false }
+
+fn Truth.start_over(edit self, reason: Str) {
+  @jug = 0
+  for i, edit known in @reasons {
+    if known == "" and @levels[i] == 0 { known = reason }
+  }
+}
+
+// The readings are 10 minutes apart.
+fn ended_storm(visits: [Visit]) -> Notes {
+  var storm = storm_of([])
+  for i, visit in visits {
+    holds: Milliliters? = match visit.fate {
+      :full | :left_out => 1000
+      :partly_full(amount) => 1 + Int(amount)
+      :lost => 0
+      :never_filled => none
+    }
+
+    storm.log(600 * i, Hundredths(visit.depth), holds)
+    if visit.fate is :left_out {
+      storm.change_bottle(storm.bottles_used(), bottle => bottle.is_left_out = true)
+    }
+  }
+
+  storm.end()
+  Notes { rating: doubling_rating(), storm }
+}
+
+fn play(edit outing: Outing, edit truth: Truth, event: Event) {
+  outing.begin_pouring()
+  round = copy outing.round() else return
+  if event is :spill_jug and truth.jug > 0 {
+    outing.discard_jug(round)
+    truth.had_spill = true
+    truth.start_over("used up by a spilled jug")
+    return
+  }
+
+  step = round.next_step() else return
+  number = step.source.vessel.number()
+  holds: Milliliters? = match event {
+    :find_short(amount) => Int(amount) % max(1, step.amount)
+    :find_empty => 0
+    else => none
+  }
+
+  if number is some(short) and holds is some(found) {
+    outing.report_shortage(step, found)
+    truth.levels[short - 1] = found
+    if truth.jug == 0 {
+      truth.start_over("lost")
+    } else if found == 0 {
+      truth.reasons[short - 1] = "dropped while pouring"
+    }
+  } else if event is :drop_by_mistake and number is not none and truth.jug > 0 {
+    outing.report_shortage(step, 0)
+    outing.go_back(copy outing.round() else panic("the mixture goes on without it"))
+  } else {
+    outing.finish_step(step)
+    truth.jug += step.change()
+    if number is some(poured) { truth.levels[poured - 1] -= step.amount }
+  }
+}
+
+test "whatever goes wrong, the record tells just that" (visits: Visits, events: List<Event>) {
+  var outing = Outing(notes: ended_storm(visits))
+  samples = samples_of(outing.notes.storm)
+  var truth = Truth {
+    levels: samples.map(sample => Int(sample.bottle.holds)),
+    reasons: samples.map(sample => Text(if sample.bottle.is_left_out { "left out" } else { "" })),
+  }
+
+  truth.start_over("lost")
+  for event in events + List.filled(9, Event.pour) { play(edit outing, edit truth, event) }
+  round = outing.round() else return
+  rows = as_csv("", outing.notes, round).lines()
+
+  all_usable = ended_storm(visits.map(visit => {
+    if visit.fate is :never_filled { visit } else { Visit { ..visit, fate: :full } }
+  })).plan()
+
+  var expected = List<Text>()
+  for i, sample in samples {
+    if truth.reasons[i] == "" {
+      expect rows.any(row => row.starts_with("Bottle {sample.number},"))
+      continue
+    }
+
+    share = words.percent(all_usable.shares()[i].runoff, all_usable.runoff())
+    expected.push(
+      "Caveat,\"Bottle {sample.number}, filled at {words.time(sample.time, 0)}, "
+        + "is missing: it was {truth.reasons[i]}. Its own share of the runoff is {share}.\""
+    )
+  }
+
+  expect rows.filter(row => row.contains("is missing")).join("\n") == expected.join("\n")
+  expect rows[1].contains("stands for all") == expected.is_empty()
+  expect rows.any(row => row.contains("A jug was spilled")) == truth.had_spill
+}
