@@ -69,12 +69,7 @@ pub fn remarks(notes: Notes, samples: [Sample], reading: Reading) -> Text {
     found.push("After {missed.with_noun("missed call", "missed calls")}.")
   }
 
-  if bottle.holds == 0 {
-    found.push("Lost.")
-  } else if bottle.is_left_out {
-    found.push("Left out.")
-  }
-
+  if samples[at].absence() is some(reason) { found.push("{words.absence(reason)}.") }
   found.join(" ")
 }
 

@@ -3,6 +3,7 @@ import locale
 import ./rules/calls { Errand }
 import ./rules/measures { Depth, Runoff, Thousandths, Units }
 import ./rules/periods { Period }
+import ./rules/samples { Absence }
 import ./rules/storm { Refusal }
 
 pub fn depth(value: Depth) -> Text { value.text().without_trailing_zeros().with_commas() }
@@ -56,6 +57,13 @@ pub fn call(errand: Errand, is_due: Bool) -> Text {
     :bottle(number) => if is_due { "Fill bottle {number}" } else { "Bottle {number} is next" }
     :depth => if is_due { "Read the depth" } else { "A depth is next" }
   }
+}
+
+pub table absence(reason: Absence) -> Str {
+  :lost     => "Lost"
+  :left_out => "Left out"
+  :used_up  => "Used up by a spilled jug"
+  :dropped  => "Dropped while pouring"
 }
 
 pub table refusal(reason: Refusal) -> Str {

@@ -5,10 +5,11 @@ import ./crate { Crate }
 import ./measures { Milliliters, Units }
 import ./plan { Plan }
 import ./rating { Rating }
+import ./recipe { Source, Vessel }
 import ./round {
   Round, Step, bottle_has_one_step, drawn, is_one_step_on, shrinks_to_fit, steps_draw_on,
 }
-import ./storm { Storm }
+import ./storm { Loss, Storm }
 
 pub type MixtureSize = Int where 50 <= it <= 100_000, "Enter from 50 to 100,000 mL."
 
@@ -137,7 +138,11 @@ pub fn Outing.report_shortage(edit self, step: Step, holds: Milliliters) {
   round = @round() else return
   if round.next_step() != step or step.source.vessel is :jug or holds >= step.amount { return }
   shrunk = round.with_shortage(holds)
-  if round.in_jug() == 0 { @abandon(shrunk) } else { @rounds.push(shrunk) }
+  if round.in_jug() == 0 {
+    @abandon(shrunk, :shortage(step.source.vessel))
+  } else {
+    @rounds.push(shrunk)
+  }
 }
 
 // Goes back to the plan, with just what's left in each bottle.
@@ -158,16 +163,37 @@ pub fn Outing.discard_jug(edit self, seen: Round) {
     }
   }
 
-  if @round() == seen { @abandon(seen) }
+  // The spill is remembered, along with which bottles it used up and which had been dropped.
+  claim if old @round() == seen {
+    @notes.storm.had_spill and every step in seen.steps() {
+      if step.source.vessel is :bottle(number) and @notes.storm.level(number) == 0 {
+        @notes.storm.loss(number) == if step.amount > 0 { Loss.used_up } else { Loss.dropped }
+      }
+    }
+  }
+
+  if @round() != seen { return }
+  @abandon(seen, :spill)
+  @notes.storm.note_spill()
 }
 
 pub fn Outing.plan_after_spill(self) -> Plan {
   var after = copy self
-  if @round() is some(round) { after.abandon(round) }
+  if @round() is some(round) { after.abandon(round, :spill) }
   after.notes.plan()
 }
 
-fn Outing.abandon(edit self, round: Round) {
+// Why a round is given up. A shortage ends one only while the jug is empty.
+type Mishap = spill | shortage(in_hand: Vessel)
+
+// This is none if the bottle isn't empty, or is simply lost.
+fn loss_after(mishap: Mishap, source: Source, left: Int) -> Loss? {
+  if left > 0 or mishap == :shortage(source.vessel) { return none }
+  if source.holds == 0 { return :dropped }
+  if mishap is :spill { :used_up } else { none }
+}
+
+fn Outing.abandon(edit self, round: Round, mishap: Mishap) {
   proved require round.draws_on(@notes.storm)
   claim succeeds and @rounds.is_empty() and round.leaves(old @notes.storm, @notes.storm)
   claim identical(@notes, Notes { ..old @notes, storm: @notes.storm })
@@ -192,7 +218,7 @@ fn Outing.abandon(edit self, round: Round) {
 
     :bottle(number) = step.source.vessel else continue
     left = step.source.holds - (if at < taken { step.amount } else { 0 })
-    @notes.storm.set_level(number, left)
+    @notes.storm.set_level(number, left, loss_after(mishap, step.source, left))
   }
 
   prove every number in 1..=before.filled().size {

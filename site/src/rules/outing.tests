@@ -55,6 +55,26 @@ test "a spilled jug takes every pour with it, including those before a shortage"
   expect outing.levels() == [950, 0, 825]
 }
 
+test "a spill is remembered until the storm is cleared, or its last reading is removed" {
+  var outing = pouring()
+  outing.finish_step(outing.step())
+  outing.discard_jug(outing.shown())
+  outing.revise(notes => {
+    notes.storm.resume()
+    notes.storm.log(2400, 5, 1000)
+    for minute in [40, 30, 10] { notes.storm.remove(60 * minute) }
+  })
+
+  expect outing.notes.storm.had_spill
+  if each(true, false) {
+    outing.clear_storm(copy outing)
+  } else {
+    outing.revise(notes => notes.storm.remove(0))
+  }
+
+  expect not outing.notes.storm.had_spill
+}
+
 test "a saved outing isn't used if it would pour more than the log has" {
   saved = json.encode(pouring())
   expect json.try_decode<Outing>(saved) == pouring()

@@ -10,6 +10,24 @@ pub fn Sample.is_usable(self) -> Bool {
   @bottle.holds > 0 and not @bottle.is_left_out
 }
 
+// Why a filled bottle isn't in the mixture.
+pub type Absence = lost | left_out | used_up | dropped
+
+// What the log says against using the bottle.
+pub fn Sample.absence(self) -> Absence? {
+  claim (result is none) == @is_usable()
+  claim (result == :left_out) == (@bottle.is_left_out and @bottle.holds > 0)
+  claim (result == :used_up) == (@bottle.loss == :used_up)
+  claim (result == :dropped) == (@bottle.loss == :dropped)
+
+  match @bottle.loss {
+    some(:used_up) => :used_up
+    some(:dropped) => :dropped
+    none if @bottle.holds == 0 => :lost
+    none => if @bottle.is_left_out { :left_out } else { none }
+  }
+}
+
 pub spec fn is_logged(storm: Storm, sample: Sample) -> Bool {
   any at in 0..storm.readings.size {
     storm.readings[at].time == sample.time

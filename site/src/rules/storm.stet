@@ -5,8 +5,14 @@ import ./measures { Depth, Milliliters, Time }
 
 part proofs/storm
 
+// How a bottle came to be empty, in a mixture that was then started over.
+pub type Loss = used_up | dropped
+pub Loss is Json
+
 // `wait` is how many seconds after the previous bottle this one was called for.
-pub data Bottle { holds: Milliliters, wait: Int, is_left_out: Bool = false } where wait > 0
+pub data Bottle { holds: Milliliters, wait: Int, is_left_out: Bool = false, loss: Loss? = none }
+  where wait > 0 and (loss is none or holds == 0)
+
 pub Bottle is Json
 
 pub data Reading { time: Time, depth: Depth, bottle: Bottle? = none }
@@ -28,6 +34,7 @@ pub type Storm {
   pub readonly readings: List<Reading> = [],
   pub readonly postponed_until: Int = 0,
   pub readonly has_ended: Bool = false,
+  pub readonly had_spill: Bool = false,
 }
   // allow(slow-guard): Each reading is typed by hand, so there are few.
   claim every later in 0..@readings.size {
@@ -60,6 +67,7 @@ pub spec fn Storm.filled(self) -> [Reading] {
 }
 
 pub spec fn Storm.level(self, number: Int) -> Int { @filled()[number - 1].bottle?.holds else 0 }
+pub spec fn Storm.loss(self, number: Int) -> Loss? { @filled()[number - 1].bottle?.loss }
 
 pub spec fn Storm.differs_only_in_levels(self, other: Storm) -> Bool {
   @crate == other.crate
@@ -128,6 +136,12 @@ pub fn Storm.resume(edit self) {
   @has_ended = false
 }
 
+pub fn Storm.note_spill(edit self) {
+  claim identical(self, Storm { ..old self, had_spill: true })
+
+  @had_spill = true
+}
+
 pub fn Storm.reading_at(self, time: Int) -> Reading? {
   @readings.first_where(reading => reading.time == time)
 }
@@ -191,7 +205,10 @@ pub fn Storm.remove(edit self, time: Time) {
   at = @position_of(time)
   if not @can_remove(@readings[at]) { fail Refusal.would_renumber }
   if @readings.remove(at).bottle is not none { @postponed_until = 0 }
-  if @readings.is_empty() { @has_ended = false }
+  if @readings.is_empty() {
+    @has_ended = false
+    @had_spill = false
+  }
 }
 
 pub fn Storm.change_bottle(edit self, number: Int, change: fn(edit Bottle)) {
@@ -202,14 +219,16 @@ pub fn Storm.change_bottle(edit self, number: Int, change: fn(edit Bottle)) {
   @correct(logged, reading)
 }
 
-pub fn Storm.set_level(edit self, number: Int, holds: Milliliters) {
+pub fn Storm.set_level(edit self, number: Int, holds: Milliliters, loss: Loss?) {
   proved require 1 <= number <= @filled().size and holds <= @crate.size
+  proved require loss is none or holds == 0
   claim succeeds and @differs_only_in_levels(old self) and @filled().size == old @filled().size
   claim every other in 1..=@filled().size {
-    @level(other) == if other == number { holds } else { (old self).level(other) }
+    @level(other) == (if other == number { holds } else { (old self).level(other) })
+      and @loss(other) == (if other == number { loss } else { (old self).loss(other) })
   }
 
-  @change_bottle(number, bottle => bottle.holds = holds)
+  @change_bottle(number, bottle => bottle = Bottle { ..bottle, holds, loss })
   proof corrects_one_bottle(old self, self, number)
 }
 

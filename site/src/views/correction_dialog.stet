@@ -33,7 +33,8 @@ pub view CorrectionDialog(name: Str, reading: Reading, on.close) {
 
     level = @holds else return
     seen = @opened_with
-    bottle = seen.bottle.map(it => Bottle { ..it, holds: level, is_left_out: @is_left_out })
+    loss = if level == 0 { seen.bottle?.loss } else { none }
+    bottle = seen.bottle.map(it => Bottle { ..it, holds: level, is_left_out: @is_left_out, loss })
     corrected = Reading { time: seconds, depth: @depth else return, bottle }
     apply(storm => storm.correct(seen, corrected))
   }

@@ -15,7 +15,8 @@ pub fn logged_levels(storm: Storm) -> List<Level> {
   List.filled_by(storm.crate.count, i => {
     sample = samples.get(i) else return Level { number: i + 1, holds: 0 }
     holds = sample.bottle.holds
-    Level { number: i + 1, holds, pour: holds, caption: if holds == 0 { "lost" } else { "" } }
+    caption = if sample.absence() == :used_up { "used" } else if holds == 0 { "lost" } else { "" }
+    Level { number: i + 1, holds, pour: holds, caption }
   })
 }
 

@@ -98,3 +98,21 @@ test "after any pour, a spill can be reported, and the bottles keep just what wa
   tab.click("Start again")
   expect column(tab, ".shares", 5) == bottles.map(left => "{left.with_commas()} mL")
 }
+
+test "a bottle that a spill used up isn't called lost, until it's corrected and then emptied" {
+  set_time_limit(120s)
+  tab = at_the_bench()
+  tab.click("Start pouring")
+  for _ in 0..2 { _ = pour(tab) }
+  tab.click("The jug spilled")
+  tab.click("Start again")
+  expect column(tab, ".shares", 2)[1] == "Used up by a spilled jug"
+  tab.click("Sample")
+  expect read(tab, ".crate li:nth-child(2) span") == ["used"]
+  for (holds, remark) in [("0", "Used up by a spilled jug."), ("5", ""), ("0", "Lost.")] {
+    tab.click("Correct bottle 2")
+    tab.type("It holds (mL)", holds)
+    tab.click("Save")
+    expect column(tab, ".log", 6)[1..].join("") == remark
+  }
+}

@@ -7,7 +7,8 @@ fn explain(problem: Problem) -> Text {
     :unreadable(line) => "Line {line} should be just a depth and a flow, such as 12.5 1200."
     :conflicting(line) => "Line {line} repeats a depth, or has deeper water flowing less."
     :too_few_rows => "The table needs at least two rows, and some flow."
-    :flow_first => "The depth must come first, but this heading has the flow first. Swap the columns."
+    :flow_first =>
+      "The depth must come first, but this heading has the flow first. Swap the columns."
   }
 }
 

@@ -29,7 +29,7 @@ fn row_for(sample: Sample, notes: Notes, plan: Plan) -> Row {
     time: sample.time,
     period: match share {
       some(used) => words.period(used.period, plan.whole)
-      none => if sample.bottle.holds == 0 { "Lost" } else { "Left out" }
+      none => words.absence(sample.absence() else panic("a usable bottle has a share"))
     },
     runoff: words.volume(runoff, notes.units),
     share: words.percent(runoff, plan.runoff()),
