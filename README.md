@@ -51,6 +51,10 @@ Where [SPEC.md](SPEC.md) is silent, the page does as follows. Check this against
   share: what its period would have had with every filled bottle usable. It's lost, left out, used
   up by a spilled jug, or dropped while pouring. One whose pour merely comes to 0 mL isn't missing.
   The record also says where neighbors stand in, and if a jug was spilled.
+- **Why a bottle is missing.** One that's found empty while the jug is empty is lost, and one that
+  was dropped stays so if the jug then spills. Correcting its level to more than 0 forgets the
+  reason. A storm that was saved before spills were kept has none, and calls a used-up bottle lost.
+  A dropped bottle keeps its line in the list of pours, with 0 mL and the period that's left bare.
 - **Percentages** have one decimal. Where less than all would show as 100.0%, it's "over 99.9%".
 - **Back** is for a mistaken press, and asks first. To start over after real pours, even from the
   finished mixture, use **The jug spilled**, which plans again with what's left in the bottles.

@@ -3,6 +3,7 @@ import csv
 import fields
 import locale
 import ./rules/calls { calls_missed }
+import ./rules/missing { missing_from }
 import ./rules/outing { Notes }
 import ./rules/plan { Plan }
 import ./rules/round { Round, drawn }
@@ -43,15 +44,37 @@ pub fn pours(plan: Plan, round: Round) -> List<Pour> {
 }
 
 pub fn coverage(notes: Notes, round: Round) -> Text {
-  whole = notes.plan().runoff()
-  covered = round.recipe.sources.sum(source => source.runoff)
-  "It stands for {portion(covered, whole)} of the storm's {words.volume(whole, notes.units)} of runoff."
+  plan = notes.plan()
+  (covered, whole) = (round.recipe.sources.sum(source => source.runoff), plan.runoff())
+  runoff = "the storm's {words.volume(whole, notes.units)} of runoff"
+  share = words.percent(covered, whole)
+  part = "{if share == words.nearly_all { "" } else { "only " }}{share} of {runoff}"
+  replaced = missing_from(round, notes.storm, plan).filter(it => it.has_stand_in(round, plan))
+  if replaced.is_empty() {
+    return "It stands for {if covered == whole { "all of {runoff}" } else { part }}."
+  }
+
+  "With neighbors standing in for {words.bottles(replaced.map(it => it.number))}, "
+    + "it stands for {if covered == whole { runoff } else { part }}."
 }
 
-fn portion(covered: Int, whole: Int) -> Text {
-  if covered == whole { return "all" }
-  share = words.percent(covered, whole)
-  if share == words.nearly_all { share } else { "only {share}" }
+// What whoever files the result has to know. The screen, the print and the file all have these.
+pub fn caveats(notes: Notes, round: Round) -> List<Text> {
+  plan = notes.plan()
+  var found = List<Text>()
+  if notes.storm.had_spill {
+    found.push("A jug was spilled, and this sample was mixed from what was left in the bottles.")
+  }
+
+  for bottle in missing_from(round, notes.storm, plan) {
+    found.push(
+      "Bottle {bottle.number}, filled at {words.time(bottle.time, plan.whole.from)}, "
+        + "is missing: it was {words.absence(bottle.reason).lower_ascii()}. "
+        + "Its own share of the runoff is {words.percent(bottle.runoff, plan.runoff())}."
+    )
+  }
+
+  found
 }
 
 pub fn remarks(notes: Notes, samples: [Sample], reading: Reading) -> Text {
@@ -83,6 +106,7 @@ pub fn as_csv(site: Str, notes: Notes, round: Round) -> Text {
   var file = csv.Writer.for_people(',')
   file.write_row(["Outlet", site])
   file.write_row(["Mixture (mL)", "{round.recipe.total}", coverage(notes, round)])
+  for caveat in caveats(notes, round) { file.write_row(["Caveat", caveat]) }
   write_pours(edit file, pours(notes.plan(), round))
   write_log(edit file, notes)
   write_rating(edit file, notes)

@@ -112,3 +112,43 @@ test "whatever goes wrong, the record tells just that" (visits: Visits, events: 
   expect rows[1].contains("stands for all") == expected.is_empty()
   expect rows.any(row => row.contains("A jug was spilled")) == truth.had_spill
 }
+
+fn record_after(fates: [Fate], events: [Event]) -> List<Text> {
+  var outing = Outing(notes: ended_storm(fates.map(fate => Visit { depth: 10, fate })))
+  var truth = Truth { levels: List.filled(fates.size, 0), reasons: List.filled(fates.size, "") }
+  for event in events { play(edit outing, edit truth, event) }
+  round = outing.round() else panic("the pouring has begun")
+  [coverage(outing.notes, round)] + caveats(outing.notes, round)
+}
+
+// Each of these has 20 L/s for 30 minutes, and the bottles' own periods are 5, 10, 10 and 5.
+test "a dropped bottle has its own share, and not the larger one that it stood for" {
+  expect record_after([:full, :lost, :full, :full], [:pour, :find_empty]) == [
+    "With neighbors standing in for bottle 2, it stands for only 50.0% of the storm's 36,000 L of runoff.",
+    "Bottle 2, filled at 12:10 AM, is missing: it was lost. Its own share of the runoff is 33.3%.",
+    "Bottle 3, filled at 12:20 AM, is missing: it was dropped while pouring. "
+      + "Its own share of the runoff is 33.3%.",
+  ]
+}
+
+test "no neighbor is said to stand in, if the one that did was dropped" {
+  expect record_after([:full, :full, :full, :lost], [:pour, :pour, :find_empty])[0]
+    == "It stands for only 50.0% of the storm's 36,000 L of runoff."
+}
+
+test "a bottle that was dropped before the jug spilled wasn't used up by it" {
+  expect record_after([:full, :full, :full, :full], [:pour, :find_empty, :spill_jug, :pour]) == [
+    "With neighbors standing in for bottle 2, it stands for the storm's 36,000 L of runoff.",
+    "A jug was spilled, and this sample was mixed from what was left in the bottles.",
+    "Bottle 2, filled at 12:10 AM, is missing: it was dropped while pouring. "
+      + "Its own share of the runoff is 33.3%.",
+  ]
+}
+
+test "a usable bottle whose pour comes to 0 mL isn't missing" {
+  visits = [0, 0, 10].map(depth => Visit { depth: u8(depth), fate: :full })
+  var outing = Outing(notes: ended_storm(visits))
+  outing.begin_pouring()
+  round = outing.round() else panic("the last bottle has some flow")
+  expect round.recipe.pours == [0, 0, 1000] and caveats(outing.notes, round).is_empty()
+}

@@ -11,6 +11,12 @@ pub fn flow(value: Thousandths) -> Text { value.text().without_trailing_zeros().
 
 pub fn ml(amount: Int) -> Text { "{amount.with_commas()} mL" }
 
+pub fn bottles(numbers: [Int]) -> Text {
+  names = numbers.map(number => "{number}")
+  if names is [only] { return "bottle {only}" }
+  "bottles {names[..names.size - 1].join(", ")} and {names[names.size - 1]}"
+}
+
 // A storm can last for days, so a time has its date unless it's on the same day as `seen_from`.
 pub fn time(seconds: Int, seen_from: Int) -> Text {
   moment = Moment.from_seconds(seconds)
@@ -79,5 +85,6 @@ pub table refusal(reason: Refusal) -> Str {
 
 expect countdown(65) == "1:05" and countdown(3725) == "1:02:05"
 expect volume(90_000, :inches_gpm) == "1.5 gal" and volume(1_234_600, :feet_cfs) == "1,235 ft³"
+expect bottles([2]) == "bottle 2" and bottles([1, 4, 5]) == "bottles 1, 4 and 5"
 expect depth(100) == "100" and flow(1200.5) == "1,200.5"
 expect [length(600), length(7200), length(16_200)] == ["10 min", "2 h", "4 h 30 min"]

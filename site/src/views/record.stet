@@ -19,6 +19,7 @@ fn download(round: Round) {
 
 pub view Record(round: Round) {
   (site, notes, plan) = (notebook.current.site, notebook.notes, notebook.plan)
+  caveats = report.caveats(notes, round)
 
   <div class="screen">
     <section class="card bench">
@@ -49,6 +50,11 @@ pub view Record(round: Round) {
         </h2>
         <p>{words.dated_period(plan.whole)}</p>
       </hgroup>
+      if not caveats.is_empty() {
+        <ul class="alert warning caveats">
+          for i, caveat in caveats key i { <li>{caveat}</li> }
+        </ul>
+      }
       <Hydrograph plan={plan} readings={notes.storm.readings} units={notes.units}/>
       <PourTable pours={report.pours(plan, round)}/>
     </section>

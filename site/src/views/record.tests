@@ -175,3 +175,20 @@ test "the record tells of a spilled jug, and of the bottle that it used up, afte
       + "Its own share of the runoff is 50.0%.",
   ]
 }
+
+// An earlier version saved this, after a spill had used up bottle 2, and bottle 3 was then dropped.
+const saved_before_spills_were_kept: Str = embed "saved_before_spills_were_kept.json"
+
+test "a storm that was saved before spills were kept opens, and its record names each bottle" {
+  set_time_limit(120s)
+  tab = open_tab("/")
+  tab.store(:unsent, "storm-sample", saved_before_spills_were_kept)
+  tab.reload()
+  expect read(tab, ".amount") == ["846 mL"]
+  expect read_record(tab) == [
+    "With neighbors standing in for bottle 2, it stands for only 45.8% of the storm's 72,000 L of runoff.",
+    "Bottle 2, filled at 9:10 AM, is missing: it was lost. Its own share of the runoff is 50.0%.",
+    "Bottle 3, filled at 9:40 AM, is missing: it was dropped while pouring. "
+      + "Its own share of the runoff is 45.8%.",
+  ]
+}

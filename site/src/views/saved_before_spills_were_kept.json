@@ -1,0 +1,13 @@
+{"field":{"site":"","notes":{"units":"metric",
+"rating":{"points":[{"depth":0.00,"flow":0.000},{"depth":50.00,"flow":100.000}]},"wanted":3000,
+"storm":{"crate":{"count":12,"size":1000,"first_wait":10},"readings":[
+{"time":1803891600,"depth":5.00,"bottle":{"holds":937,"wait":600,"is_left_out":false}},
+{"time":1803892200,"depth":20.00,"bottle":{"holds":0,"wait":600,"is_left_out":false}},
+{"time":1803892800,"depth":10.00},
+{"time":1803894000,"depth":22.50,"bottle":{"holds":1000,"wait":600,"is_left_out":false}}],
+"postponed_until":0,"has_ended":true}},"rounds":[
+{"earlier":[],"recipe":{"sources":[{"vessel":{"bottle":1},"runoff":33000000,"holds":937},
+{"vessel":{"bottle":3},"runoff":39000000,"holds":1000}],"pours":[846,1000],"total":1846},"done":1},
+{"earlier":[{"source":{"vessel":{"bottle":1},"runoff":33000000,"holds":937},"amount":846}],
+"recipe":{"sources":[{"vessel":"jug","runoff":33000000,"holds":846},
+{"vessel":{"bottle":3},"runoff":0,"holds":0}],"pours":[846,0],"total":846},"done":0}]}}
