@@ -3,8 +3,10 @@ import csv
 import fields
 import locale
 import ./rules/calls { calls_missed }
+import ./rules/gaps { long_gaps }
 import ./rules/missing { missing_from }
 import ./rules/outing { Notes }
+import ./rules/periods { runoff_during }
 import ./rules/plan { Plan }
 import ./rules/round { Round, drawn }
 import ./rules/samples { Sample, samples_of }
@@ -74,7 +76,15 @@ pub fn caveats(notes: Notes, round: Round) -> List<Text> {
     )
   }
 
-  found
+  found + gap_warnings(notes, plan)
+}
+
+pub fn gap_warnings(notes: Notes, plan: Plan) -> List<Text> {
+  long_gaps(notes.storm).map(gap => {
+    (from, to) = (words.time(gap.from, plan.whole.from), words.time(gap.to, plan.whole.from))
+    share = words.percent(runoff_during(plan.stretches, gap), plan.runoff())
+    "There's a long gap between readings, from {from} to {to}, with {share} of the runoff."
+  })
 }
 
 pub fn remarks(notes: Notes, samples: [Sample], reading: Reading) -> Text {

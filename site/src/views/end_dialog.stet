@@ -3,6 +3,7 @@ import widgets/dialog
 import ../clock
 import ../navigation
 import ../notebook
+import ../rules/gaps { would_make_long_gap }
 import ../rules/measures { Depth }
 import ../rules/storm { Refusal }
 import ../words
@@ -29,6 +30,13 @@ pub view EndDialog(last_read: Int, on.close) {
     <form on.submit={end(@depth)}>
       <h2>"Has the runoff died down?"</h2>
       <p>"One last depth closes the last bottle's period. If the rain returns, you can resume."</p>
+      if would_make_long_gap(notebook.notes.storm, clock.now) {
+        <p class="alert warning gap">
+          "The last reading was {words.length(clock.now - last_read)} ago, so a depth logged now would "
+          "make a long gap, which could outweigh the rest of the storm. To avoid that, use “End at "
+          "the last reading”."
+        </p>
+      }
       <DepthField label="Last depth" depth={edit @depth}/>
       if not @problem.is_empty() { <p class="alert danger" role="alert">{@problem}</p> }
       <p class="muted">

@@ -1,2 +1,2 @@
-.shortage { display: grid; grid-template-columns: 1fr; gap: 0.5rem }
+.shortage, .gaps { display: grid; grid-template-columns: 1fr; gap: 0.5rem }
 .large { width: 100% }

@@ -1,6 +1,7 @@
 // Shows the mixture before anything is poured, while levels can still be corrected for free.
 import ../navigation
 import ../notebook
+import ../report { gap_warnings }
 import ../rules/outing { Notes }
 import ../rules/plan { Plan }
 import ../rules/samples { samples_of }
@@ -15,6 +16,7 @@ pub view PlanView(notes: Notes, plan: Plan) {
 
   <div class="screen">
     <TableWarning/>
+    <LongGaps warnings={gap_warnings(notes, plan)}/>
     <div class="pair lopsided">
       <section class="card stack">
         <div class="headline">
@@ -94,6 +96,15 @@ view Shortage(notes: Notes, plan: Plan) {
         </button>
       </p>
     }
+  </div>
+}
+
+view LongGaps(warnings: List<Text>) {
+  if warnings.is_empty() { return }
+
+  <div class="alert warning gaps">
+    for i, warning in warnings key i { <p>{warning}</p> }
+    <p>"If a reading is wrong or was typed late, you can correct or remove it under Sample."</p>
   </div>
 }
 

@@ -1,5 +1,8 @@
-import test_tabs { css }
-import ../steps { after_a_short_storm, answer, at_the_bench, at_the_outlet, column, pocket, read }
+import test_tabs { css, open_tab, wait }
+import ../steps {
+  after_a_short_storm, answer, at_the_bench, at_the_outlet, column, pocket, pour_the_rest, read,
+  read_record,
+}
 
 with test_tabs
 
@@ -61,6 +64,7 @@ test "a last depth lengthens the last period, and the storm can be resumed" {
   tab.click("Go to sampling")
   pocket(tab, 10m)
   tab.click("End the storm")
+  expect tab.count(css(".gap")) == 0
   tab.type("Last depth (cm)", "2.5")
   tab.click("Log it and end")
   expect column(tab, ".shares", 3) == ["3,000 L", "36,000 L", "48,000 L"]
@@ -76,4 +80,49 @@ test "a storm of one reading has nothing to mix" {
   tab.click("End the storm")
   tab.click("End at the last reading")
   expect tab.has_text(css(".alert"), "There's nothing to mix.") and tab.is_disabled("Start pouring")
+}
+
+test "a last depth on the next morning is warned of, before and after, until it's removed" {
+  set_time_limit(120s)
+  after_a_short_storm().close()
+  wait(23h)
+  tab = open_tab("/")
+  tab.click("End the storm")
+  expect read(tab, ".gap") == [
+    "The last reading was 23 h ago, so a depth logged now would make a long gap, which could "
+      + "outweigh the rest of the storm. To avoid that, use “End at the last reading”.",
+  ]
+
+  tab.type("Last depth (cm)", "0")
+  tab.click("Log it and end")
+  expect column(tab, ".shares", 6) == ["2 mL", "19 mL", "999 mL"]
+  expect read(tab, ".gaps p") == [
+    "There's a long gap between readings, from 9:40 AM to Mar 2, 8:40 AM, with 96.3% of the runoff.",
+    "If a reading is wrong or was typed late, you can correct or remove it under Sample.",
+  ]
+
+  tab.click("Sample")
+  tab.click(css("[aria-label^='Correct the depth at Mar 2']"))
+  tab.click("Remove")
+  tab.click("Remove it")
+  tab.click("Mix")
+  expect tab.count(css(".gaps")) == 0 and read(tab, ".amount") == ["1,500 mL"]
+}
+
+test "the plan and the record name a gap of 61 minutes, and not one of 60" {
+  set_time_limit(120s)
+  tab = at_the_outlet()
+  answer(tab, "5")
+  for (time, depth) in [(60m, "20"), (61m, "10")] {
+    pocket(tab, time)
+    answer(tab, depth)
+  }
+
+  tab.click("End the storm")
+  tab.click("End at the last reading")
+  gap = "There's a long gap between readings, from 10:00 AM to 11:01 AM, with 55.0% of the runoff."
+  expect read(tab, ".gaps p:not(:last-child)") == [gap]
+  tab.click("Start pouring")
+  expect pour_the_rest(tab) == ["124 mL", "1,000 mL", "252 mL"]
+  expect read_record(tab) == ["It stands for all of the storm's 199,800 L of runoff.", gap]
 }
