@@ -47,7 +47,7 @@ pub fn pours(plan: Plan, round: Round) -> List<Pour> {
 
 pub fn coverage(notes: Notes, round: Round) -> Text {
   plan = notes.plan()
-  (covered, whole) = (round.recipe.sources.sum(source => source.runoff), plan.runoff())
+  (covered, whole) = (round.recipe.runoff(), plan.runoff())
   runoff = "the storm's {words.volume(whole, notes.units)} of runoff"
   share = words.percent(covered, whole)
   part = "{if share == words.nearly_all { "" } else { "only " }}{share} of {runoff}"

@@ -140,6 +140,9 @@ fn apportion(sources: [Source], whole: Runoff, total: Milliliters) -> List<Milli
   pours
 }
 
+// The storm water that the mixture stands for.
+pub fn Recipe.runoff(self) -> Runoff { @sources.sum(source => source.runoff) }
+
 // Returns the source that would be the first to run out if the mixture grew.
 pub fn Recipe.scarcest(self) -> Source? {
   whole = @sources.sum(source => source.runoff)

@@ -273,3 +273,23 @@ pub fn Round.with_shortage(self, holds: Milliliters) -> Round {
   proof shortage_sets_the_size(@recipe, at, recipe)
   Round { earlier: @steps_before(at), recipe }
 }
+
+// The mixture without the bottle in hand, if that's larger than one that makes do with `holds`.
+pub fn Round.larger_without(self, holds: Milliliters) -> Round? {
+  claim (result is not none)
+    == (@in_jug() > 0
+      and @next_step() is some(step)
+      and step.source.vessel is :bottle(_)
+      and holds < step.amount
+      and @with_shortage(0).recipe.total > @with_shortage(holds).recipe.total)
+
+  // What she's shown is what entering 0 would give, and it costs just that bottle's pour.
+  claim if result is some(without) and @next_step() is some(step) {
+    without == @with_shortage(0) and without.recipe.total >= @recipe.total - step.amount - 1
+  }
+
+  step = try @next_step()
+  if @in_jug() <= 0 or step.source.vessel is :jug or holds >= step.amount { return none }
+  without = @with_shortage(0)
+  if without.recipe.total > @with_shortage(holds).recipe.total { without } else { none }
+}

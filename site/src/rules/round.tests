@@ -64,3 +64,10 @@ test "a round that was saved when that rounding did decide it can still be read"
     + `"done":0}`
   expect json.try_decode<Round>(saved)?.recipe.total == 714
 }
+
+// The second bottle's exact share is 1.4 mL, so with just 1 mL the mixture would be 714 mL.
+test "a bottle that has its rounded pour isn't short, so there's no offer to go without it" {
+  var round = round_of([5000, 14, 4986], 1000)
+  round.advance()
+  expect round.next_step()?.amount == 1 and round.larger_without(1) is none
+}

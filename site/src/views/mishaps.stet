@@ -24,16 +24,16 @@ fn outcome(round: Round, step: Step, holds: Milliliters) -> Text {
 
 pub view ShortageDialog(round: Round, step: Step, number: Int, on.close) {
   var holds: Milliliters? = none
+  live without: Round? = if @holds is some(found) { round.larger_without(found) } else { none }
 
-  fn report() {
-    found = @holds else return
+  fn report(found: Milliliters) {
     seen = step
     on.close()
     notebook.change(it => it.report_shortage(seen, found))
   }
 
   <dialog.Dialog aria-label="A short bottle" on.close={on.close()}>
-    <form on.submit={report()}>
+    <form on.submit={if @holds is some(found) { report(found) }}>
       <h2>"Bottle {number} doesn't have {words.ml(step.amount)}?"</h2>
       <p>"Measure what there is, but don't add it to the jug yet."</p>
       <label>"It really holds (mL)"<input inputmode="numeric" required value={edit @holds}/></label>
@@ -44,10 +44,19 @@ pub view ShortageDialog(round: Round, step: Step, number: Int, on.close) {
           "Enter 0 if it was spilled."
         }
       </p>
+      if @without is some(larger) {
+        <p class="alert warning offer" role="status">
+          "Without bottle {number}, you could mix {words.ml(larger.recipe.total)}, which would stand "
+          "for {words.percent(larger.recipe.runoff(), notebook.plan.runoff())} of the storm's runoff."
+        </p>
+      }
       <footer>
         <button type="button" on.click={on.close()}>"Cancel"</button>
+        if @without is not none {
+          <button type="button" on.click={report(0)}>"Go without it"</button>
+        }
         <button class="primary" disabled={(@holds else 0) >= step.amount}>
-          "Adjust the mixture"
+          if @without is none { "Adjust the mixture" } else { "Keep it" }
         </button>
       </footer>
     </form>

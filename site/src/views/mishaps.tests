@@ -1,5 +1,7 @@
 import test_tabs
-import ../steps { at_the_bench, attributes, column, find_short, pour, read }
+import ../steps {
+  at_the_bench, attributes, column, find_short, go_back, pour, pour_the_rest, read, read_record,
+}
 
 with test_tabs
 
@@ -115,4 +117,58 @@ test "a bottle that a spill used up isn't called lost, until it's corrected and 
     tab.click("Save")
     expect column(tab, ".log", 6)[1..].join("") == remark
   }
+}
+
+test "going without a short bottle is offered only if that makes a larger mixture" {
+  set_time_limit(120s)
+  tab = at_the_bench()
+  tab.click("Start pouring")
+
+  // With nothing in the jug, the fresh plan has its own offer.
+  find_short(tab, "1")
+  expect not tab.is_visible("Go without it")
+  tab.click("Cancel")
+  _ = pour(tab)
+  tab.click("This bottle is short")
+  offer =
+    "Without bottle 2, you could mix 750 mL, which would stand for 50.0% of the storm's runoff."
+  for (holds, size, is_offered) in [
+    ("1", "2", true), ("374", "748", true), ("375", "750", false), ("700", "1,400", false),
+    ("0", "750", false),
+  ] {
+    tab.type("It really holds (mL)", holds)
+    expect read(tab, ".outcome")[0].starts_with("The mixture shrinks to {size} mL")
+    expect read(tab, ".offer").join("") == if is_offered { offer } else { "" }
+    expect tab.is_visible("Go without it") == is_offered
+  }
+}
+
+test "going without a bottle is as entering 0, Back takes it back, and Enter keeps the bottle" {
+  set_time_limit(120s)
+  tab = at_the_bench()
+  tab.click("Start pouring")
+  _ = pour(tab)
+  find_short(tab, "1")
+  tab.press("enter")
+  expect read(tab, ".jug figcaption") == ["63 mL of 2 mL"]
+  _ = go_back(tab)
+  find_short(tab, "0")
+  tab.press("enter")
+  with_zero = tab.stored(:unsent, "storm-sample")
+  _ = go_back(tab)
+
+  find_short(tab, "1")
+  tab.click("Go without it")
+  expect tab.stored(:unsent, "storm-sample") == with_zero
+  expect go_back(tab) == "Take back bottle 2's shortage?"
+  expect read(tab, ".jug figcaption") == ["63 mL of 1,500 mL"]
+
+  find_short(tab, "1")
+  tab.click("Go without it")
+  expect pour_the_rest(tab) == ["687 mL"]
+  expect read_record(tab) == [
+    "It stands for only 50.0% of the storm's 72,000 L of runoff.",
+    "Bottle 2, filled at 9:10 AM, is missing: it was dropped while pouring. "
+      + "Its own share of the runoff is 50.0%.",
+  ]
 }
