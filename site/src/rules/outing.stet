@@ -172,6 +172,12 @@ pub fn Outing.discard_jug(edit self, seen: Round) {
     }
   }
 
+  // A bottle that wasn't in this mixture keeps the reason that it had.
+  claim every number in 1..=@notes.storm.filled().size {
+    @notes.storm.loss(number) == (old @notes.storm).loss(number)
+      or any step in seen.steps() { step.is_from(number) }
+  }
+
   if @round() != seen { return }
   @abandon(seen, :spill)
   @notes.storm.note_spill()
@@ -197,6 +203,17 @@ fn Outing.abandon(edit self, round: Round, mishap: Mishap) {
   proved require round.draws_on(@notes.storm)
   claim succeeds and @rounds.is_empty() and round.leaves(old @notes.storm, @notes.storm)
   claim identical(@notes, Notes { ..old @notes, storm: @notes.storm })
+  claim every step in round.steps() {
+    if step.source.vessel is :bottle(number) {
+      @notes.storm.loss(number) == loss_after(mishap, step.source, @notes.storm.level(number))
+        and (@notes.storm.level(number) > 0 or step.amount == step.source.holds)
+    }
+  }
+
+  claim every number in 1..=@notes.storm.filled().size {
+    @notes.storm.loss(number) == (old @notes.storm).loss(number)
+      or any step in round.steps() { step.is_from(number) }
+  }
 
   spec (before, steps) = (@notes.storm, round.steps())
   proof steps_draw_on(round, before)
@@ -208,12 +225,16 @@ fn Outing.abandon(edit self, round: Round, mishap: Mishap) {
     invariant every i in 0..at {
       if steps[i].source.vessel is :bottle(done) {
         @notes.storm.level(done)
-          == steps[i].source.holds - (if i < taken { steps[i].amount } else { 0 })
+            == steps[i].source.holds - (if i < taken { steps[i].amount } else { 0 })
+          and @notes.storm.loss(done)
+            == loss_after(mishap, steps[i].source, @notes.storm.level(done))
       }
     }
 
     invariant every other in 1..=before.filled().size {
-      @notes.storm.level(other) == before.level(other) or any i in 0..at { steps[i].is_from(other) }
+      (@notes.storm.level(other) == before.level(other)
+          and @notes.storm.loss(other) == before.loss(other))
+        or any i in 0..at { steps[i].is_from(other) }
     }
 
     :bottle(number) = step.source.vessel else continue
