@@ -49,15 +49,20 @@ pub fn coverage(notes: Notes, round: Round) -> Text {
   plan = notes.plan()
   (covered, whole) = (round.recipe.runoff(), plan.runoff())
   runoff = "the storm's {words.volume(whole, notes.units)} of runoff"
-  share = words.percent(covered, whole)
-  part = "{if share == words.nearly_all { "" } else { "only " }}{share} of {runoff}"
   replaced = missing_from(round, notes.storm, plan).filter(it => it.has_stand_in(round, plan))
   if replaced.is_empty() {
-    return "It stands for {if covered == whole { "all of {runoff}" } else { part }}."
+    return "It stands for {portion(covered, whole)} of {runoff}."
   }
 
-  "With neighbors standing in for {words.bottles(replaced.map(it => it.number))}, "
-    + "it stands for {if covered == whole { runoff } else { part }}."
+  part = if covered == whole { runoff } else { "{portion(covered, whole)} of {runoff}" }
+  bottles = words.bottles(replaced.map(it => it.number))
+  "With neighbors standing in for {bottles}, it stands for {part}."
+}
+
+fn portion(covered: Int, whole: Int) -> Text {
+  if covered == whole { return "all" }
+  share = words.percent(covered, whole)
+  if share == words.nearly_all { share } else { "only {share}" }
 }
 
 // What whoever files the result has to know. The screen, the print and the file all have these.
