@@ -28,9 +28,9 @@ Where [SPEC.md](SPEC.md) is silent, the page does as follows. Check this against
   first wait, until it's answered or the storm is ended.
 - **A pasted table** has the depth first. Its heading is the last line of words above the numbers,
   in double quotes or not. The table is refused, and the old one kept, if that line has "flow" or
-  "discharge", and has "depth", "stage" or "level" after the last of those, in either case. That's
-  the only check of the order, so a backward table with no heading, or one such as "Q,H", is taken
-  with its first column as the depth.
+  "discharge", and has "depth", "stage" or "level" after the last of those, in upper or lower case.
+  That's the only check of the order. A backward table is still taken with its first column as the
+  depth if it has no heading, one such as "Q,H", or a line of units below its heading.
 - **Flow** follows straight lines between the table's rows, and from zero up to its first row. Above
   the table it's taken as the top row's, with a warning. Each depth's flow holds for the time
   halfway to the readings on either side.
@@ -53,8 +53,9 @@ Where [SPEC.md](SPEC.md) is silent, the page does as follows. Check this against
   The record also says where neighbors stand in, and if a jug was spilled.
 - **Why a bottle is missing.** One that's found empty while the jug is empty is lost, and one that
   was dropped stays so if the jug then spills. Correcting its level to more than 0 forgets the
-  reason. A storm that was saved before spills were kept has none, and calls a used-up bottle lost.
-  A dropped bottle keeps its line in the list of pours, with 0 mL and the period that's left bare.
+  reason. A storm that was saved before spills were kept doesn't tell of one, and calls a used-up
+  bottle lost. A dropped bottle keeps its line in the list of pours, with 0 mL and the period that
+  the mixture goes without.
 - **Percentages** have one decimal. Where less than all would show as 100.0%, it's "over 99.9%".
 - **Back** is for a mistaken press, and asks first. To start over after real pours, even from the
   finished mixture, use **The jug spilled**, which plans again with what's left in the bottles.
@@ -82,7 +83,7 @@ These hold for every input. The claims are in site/src/rules, apart from those o
   it's the latest. Ending or resuming the storm, or changing the crate, leaves them all. A correction
   is refused if the reading is no longer as she saw it.
 
-**The plan** (rating.stet, periods.stet, plan.stet, recipe.stet)
+**The plan** (rating.stet, periods.stet, plan.stet, recipe.stet, gaps.stet)
 
 - A depth's flow is on the table's straight line, to the nearest thousandth, and above the table
   it's the top row's.
@@ -96,6 +97,8 @@ These hold for every input. The claims are in site/src/rules, apart from those o
   bottle is logged as holding. The pours add up exactly to the mixture.
 - If there's any runoff to mix, the mixture that's planned before pouring is the size that was
   wanted, unless one more milliliter would make some bottle's exact share more than it holds.
+- The long gaps that are found are just those between neighboring readings more than six first waits
+  apart. The check before ending goes by the same limit, from the latest reading.
 
 **The pouring** (round.stet, outing.stet, contents.stet)
 
@@ -110,6 +113,17 @@ These hold for every input. The claims are in site/src/rules, apart from those o
   allows 1 mL more. A bottle that was found empty drops out, and the rest keep their planned runoff.
 - No bottle is asked for more than it was logged or found to hold. After a spilled jug, each is
   logged with just that less all that was poured from it, so this holds over any number of spills.
+- A spilled jug is noted, and each of its bottles that's left empty is noted as used up if it was
+  poured from, and otherwise as dropped. Bottles that weren't in that mixture keep their reasons.
+- Going without a short bottle is offered just when something is in the jug and that makes a strictly
+  larger mixture. The mixture that's offered is the one that entering 0 gives.
+
+**Missing bottles** (missing.stet, samples.stet)
+
+- Every filled bottle is either in the recipe, and not found empty, or on the list of missing
+  bottles, and never both. None on that list was poured from for this mixture.
+- Each on the list has the time it was filled, and the log's reason, or "dropped" if the log has it
+  as usable. Its own runoff is that of the time halfway to the filled bottles on either side.
 
 **The page** (site/src/report.stet, site/src/app.stet)
 
@@ -132,9 +146,13 @@ These hold for every input. The claims are in site/src/rules, apart from those o
 ## What's only tested
 
 - The exact times of the calls for depths alone, and when the chime rings.
-- Reading a pasted table, removing a row, leaving a bottle out, and the practice storm.
+- Reading a pasted table and its heading, removing a row, leaving a bottle out, and the practice storm.
 - Which bottle is named as the one that limits a plan.
-- The record's words and percentages, including how much of the flow the sample stands for.
+- The record's words and percentages, including how much of the flow the sample stands for, where
+  neighbors stand in, and a gap's share. That the screen, the print and the file have the same
+  missing bottles, spill and gaps.
+- That a spill and a bottle's reason outlast later changes to the log, the reasons after a shortage
+  that's found with the jug empty, and that older saved storms open.
 - What the page shows and does: forms, figures, tables, the chart, the crate, the jug, dates, the
   downloaded file, reloads and a second tab.
 
