@@ -146,7 +146,8 @@ These hold for every input. The claims are in site/src/rules, apart from those o
 ## What's only tested
 
 - The exact times of the calls for depths alone, and when the chime rings.
-- Reading a pasted table and its heading, removing a row, leaving a bottle out, and the practice storm.
+- Reading a pasted table and its heading, removing a row, leaving a bottle out, and the practice
+  storm.
 - Which bottle is named as the one that limits a plan.
 - The record's words and percentages, including how much of the flow the sample stands for, where
   neighbors stand in, and a gap's share. That the screen, the print and the file have the same
