@@ -6,18 +6,23 @@ the browser as you go, and opens without a signal once it has been loaded.
 
 To see the whole routine in a minute, press **Try a practice storm**.
 
-1. **Set up.** Type or paste the outlet's table of depths and flows, and describe the crate.
-2. **Sample.** At each chime, fill the bottle that's called and type the depth. Keep the page open
-   and in front, since a sleeping phone can't ring. End the storm when the runoff dies down.
+1. **Set up.** Type or paste the outlet's table of depths and flows, describe the crate and its
+   spares, and say how much the lab wants.
+2. **Sample.** At each chime, fill the bottle that's called and type the depth. Fill a spare too if
+   the page asks for one. Keep the page open and in front, since a sleeping phone can't ring. End the
+   storm when the runoff dies down.
 3. **Mix.** Check each bottle's level, pour one share at a time, and print or download the record.
 
 ## The rules that it keeps
 
 - Each bottle's share follows the flow during its period, and periods never overlap.
-- No pour exceeds what its bottle holds.
+- No pour exceeds what its own bottle or spare holds.
 - The whole-milliliter pours add up exactly to the stated mixture, which shrinks if a bottle is short.
 - Every filled bottle is either in the mixture's recipe or named on the record as missing, and the
   screen, the print and the file agree.
+- Reusing a spare never makes the mixture smaller than if its old bottle had kept it, however the
+  storm goes on, unless the log, the table or the lab's volume is changed later.
+- With no spares, and in storms that were saved before there were any, calls and pours are as before.
 
 Where [SPEC.md](SPEC.md) is silent, the page does as follows. Check this against your sampling plan.
 
@@ -31,6 +36,9 @@ Where [SPEC.md](SPEC.md) is silent, the page does as follows. Check this against
   "discharge", and has "depth", "stage" or "level" after the last of those, in upper or lower case.
   That's the only check of the order. A backward table is still taken with its first column as the
   depth if it has no heading, one such as "Q,H", or a line of units below its heading.
+- **Decimals.** A typed depth has two at most, or it's refused. A pasted table is rounded without a
+  warning: depths to two decimals and flows to three, with a half going up, so 3.125 becomes 3.13.
+  It's refused if two of its depths round to the same one.
 - **Flow** follows straight lines between the table's rows, and from zero up to its first row. Above
   the table it's taken as the top row's, with a warning. Each depth's flow holds for the time
   halfway to the readings on either side.
@@ -56,15 +64,45 @@ Where [SPEC.md](SPEC.md) is silent, the page does as follows. Check this against
   reason. A storm that was saved before spills were kept doesn't tell of one, and calls a used-up
   bottle lost. A dropped bottle keeps its line in the list of pours, with 0 mL and the period that
   the mixture goes without.
-- **Percentages** have one decimal. Where less than all would show as 100.0%, it's "over 99.9%".
+- **Percentages** have one decimal. Where less than all would show as 100.0%, it's "over 99.9%",
+  and where more than none would show as 0.0%, it's "under 0.1%".
 - **Back** is for a mistaken press, and asks first. To start over after real pours, even from the
   finished mixture, use **The jug spilled**, which plans again with what's left in the bottles.
 - **Times** are the device's. One that isn't on the storm's first day has its date, and so does a
   call that isn't due today. The hour that repeats when the clocks go back isn't marked.
 - **A practice** has its own table and clock. Leaving it, or starting a new storm from it, erases
   all that was entered during it.
-- **Limits.** A crate has 3 to 48 bottles of one size. One storm is kept at a time. Changing the units
-  relabels the numbers, and doesn't convert them. The log and the table lock once pouring begins.
+- **Limits.** A crate has 3 to 48 bottles and 0 to 6 spares, all of one size. One storm is kept at a
+  time. Changing the units relabels the numbers, and doesn't convert them. The log, the table, the
+  crate and the lab's volume lock once pouring begins.
+
+### Spares
+
+Spares are lettered from A, and don't affect the timetable. A change of the crate that would lose a
+filled one, or leave one overfull, is refused. The practice storm has two.
+
+- **When one is asked for.** The latest reading has to have a usable bottle with no spare. Suppose
+  that its depth holds for the whole wait until the next bottle (for the crate's last bottle, the
+  wait before it), and that the storm ends there. If the bottle's exact share of the lab's volume
+  would then be more than it holds, the page asks. Waits go by the crate as it now stands.
+- **Which one.** It's the first that's empty. If none is, it's the first whose numbered bottle alone
+  holds its exact share of the lab's volume, by the runoff so far, where a left-out bottle's share
+  is 0. That one is emptied, rinsed and refilled. Otherwise the page says that none can be freed.
+- **Logging it.** It's full unless she says otherwise, and only then does it leave its old bottle.
+  Logging 0 leaves it empty, so it's asked for again. If she empties a spare and doesn't log that,
+  she should correct it to 0 beside its old bottle.
+- **The request** doesn't chime, and holds up no call. It lapses one first wait after its reading,
+  at the next reading, or when the storm ends. Resuming the storm, or removing that next reading,
+  brings it back if the first wait isn't over.
+- **A bottle and its spare** have one period and one share, and count as holding their sum. They're
+  left out together, and are missing only as a pair. Correcting a spare to 0, or removing its
+  bottle, frees it.
+- **A pair is poured** in one step: from the numbered bottle, up to all that it holds, and the rest
+  from the spare. The plan and the record have a line for each, even if the spare gives 0 mL.
+- **A short pair** has both levels measured. Either may be more than was logged, up to a full
+  bottle. If together they hold the pour, only the split changes. Otherwise they're a short bottle
+  that holds their sum. After a spilled jug, each holds what was left in it, and an empty spare is
+  free.
 
 ## What's proved
 
