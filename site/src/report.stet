@@ -62,7 +62,7 @@ pub fn coverage(notes: Notes, round: Round) -> Text {
 fn portion(covered: Int, whole: Int) -> Text {
   if covered == whole { return "all" }
   share = words.percent(covered, whole)
-  if share == words.nearly_all { share } else { "only {share}" }
+  if share == words.nearly_all or share == words.nearly_none { share } else { "only {share}" }
 }
 
 // What whoever files the result has to know. The screen, the print and the file all have these.

@@ -152,3 +152,5 @@ test "a usable bottle whose pour comes to 0 mL isn't missing" {
   round = outing.round() else panic("the last bottle has some flow")
   expect round.recipe.pours == [0, 0, 1000] and caveats(outing.notes, round).is_empty()
 }
+
+expect portion(1, 10_000) == "under 0.1%" and portion(1, 1000) == "only 0.1%"

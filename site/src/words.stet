@@ -35,10 +35,12 @@ pub fn dated_period(whole: Period) -> Text {
 }
 
 pub const nearly_all = "over 99.9%"
+pub const nearly_none = "under 0.1%"
 
 pub fn percent(part: Int, whole: Int) -> Text {
   if whole == 0 { return "0.0%" }
   figure = (100.0 * F64(part) / F64(whole)).to_fixed(1)
+  if figure == "0.0" and part > 0 { return nearly_none }
   if figure == "100.0" and part < whole { nearly_all } else { "{figure}%" }
 }
 

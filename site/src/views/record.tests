@@ -108,6 +108,7 @@ test "a sample that lacks a tiny bottle stands for over 99.9%, and not for only 
 
   tab.click("End the storm")
   tab.click("End at the last reading")
+  expect column(tab, ".shares", 4) == ["50.0%", "under 0.1%", "50.0%"]
   expect column(tab, ".shares", 6) == ["1,000 mL", "1 mL", "1,000 mL"]
   tab.click("Start pouring")
   _ = pour(tab)
@@ -118,7 +119,7 @@ test "a sample that lacks a tiny bottle stands for over 99.9%, and not for only 
   expect read_record(tab) == [
     "It stands for over 99.9% of the storm's 24,012 L of runoff.",
     "Bottle 2, filled at 9:10 AM, is missing: it was dropped while pouring. "
-      + "Its own share of the runoff is 0.0%.",
+      + "Its own share of the runoff is under 0.1%.",
   ]
 }
 
