@@ -1,5 +1,5 @@
 // Draws every bottle at its level. Given pours, it also marks the part that goes into the mixture.
-import ../rules/samples { samples_of }
+import ../rules/samples { Absence, samples_of }
 import ../rules/storm { Storm }
 import ../words
 
@@ -10,13 +10,19 @@ const full_height = 48.0
 // `pour` is the part of `holds` that's still to be poured.
 pub data Level { key number: Int, holds: Int, pour: Int = 0, caption: Text = "" }
 
+table caption_for(absence: Absence?) -> Str {
+  some(:lost)    => "lost"
+  some(:used_up) => "used"
+  some(:dropped) => "dropped"
+  else           => ""
+}
+
 pub fn logged_levels(storm: Storm) -> List<Level> {
   samples = samples_of(storm)
   List.filled_by(storm.crate.count, i => {
     sample = samples.get(i) else return Level { number: i + 1, holds: 0 }
     holds = sample.bottle.holds
-    caption = if sample.absence() == :used_up { "used" } else if holds == 0 { "lost" } else { "" }
-    Level { number: i + 1, holds, pour: holds, caption }
+    Level { number: i + 1, holds, pour: holds, caption: caption_for(sample.absence()) }
   })
 }
 

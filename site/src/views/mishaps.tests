@@ -119,6 +119,19 @@ test "a bottle that a spill used up isn't called lost, until it's corrected and 
   }
 }
 
+test "the crate doesn't call a dropped bottle lost" {
+  set_time_limit(120s)
+  tab = at_the_bench()
+  tab.click("Start pouring")
+  _ = pour(tab)
+  find_short(tab, "0")
+  tab.click("Adjust the mixture")
+  tab.click("The jug spilled")
+  tab.click("Start again")
+  tab.click("Sample")
+  expect read(tab, ".crate li:nth-child(2) span") == ["dropped"]
+}
+
 test "going without a short bottle is offered only if that makes a larger mixture" {
   set_time_limit(120s)
   tab = at_the_bench()
