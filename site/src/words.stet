@@ -74,6 +74,8 @@ pub table absence(reason: Absence) -> Str {
   :dropped  => "Dropped while pouring"
 }
 
+pub const too_many_decimals = "A depth has two decimals at most."
+
 pub table refusal(reason: Refusal) -> Str {
   :has_ended         => "The storm has already been ended."
   :out_of_order      => "Each reading's time has to be later than the one before it."

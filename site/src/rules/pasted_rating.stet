@@ -64,6 +64,7 @@ expect read_rating("5 1\nten 2") fails Problem.unreadable(2)
 expect read_rating("-5 1") fails Problem.unreadable(1)
 expect read_rating("5 2\n\n10 1") fails Problem.conflicting(3)
 expect read_rating("5 2\n5 3") fails Problem.conflicting(2)
+expect read_rating("5.001 2\n5.004 3") fails Problem.conflicting(2)
 expect read_rating("5 2") fails Problem.too_few_rows
 expect read_rating("Flow,Depth\n5 2\n10 1") fails Problem.flow_first
 expect read_rating("\"0\",\"0\"\n5 1\n10 2") fails Problem.unreadable(1)

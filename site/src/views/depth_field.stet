@@ -1,9 +1,19 @@
+import browser
 import ../notebook
 import ../rules/measures { Depth }
 import ../words
 
+// A tied field gives just none for an entry that isn't a depth, so this looks at its text.
+pub fn has_extra_decimals(typing: EventHandle) -> Bool {
+  field = browser.event_of(typing)?.target?.as<HTMLInputElement>() else return false
+  text = field.value.replace(",", ".")
+  (_, some(decimals)) = text.trim().cut_last('.') else return false
+  decimals.size > 2 and decimals.bytes[2..].any(byte => byte is '1'..='9')
+}
+
 // Shows the flow as the depth is typed, so that a slipped digit is noticed before it's logged.
 pub view DepthField(label: Str, edit depth: Depth?, on.typing) {
+  var is_too_fine = false
   (rating, units) = (notebook.notes.rating, notebook.notes.units)
 
   <label>
@@ -14,7 +24,10 @@ pub view DepthField(label: Str, edit depth: Depth?, on.typing) {
       autocomplete="off"
       required
       value={edit @depth}
-      on.input={on.typing()}
+      on.input={
+        @is_too_fine = has_extra_decimals(event.handle)
+        on.typing()
+      }
     />
     if @depth is some(typed) {
       flow = "{words.flow(rating.flow_at(typed))} {units.flow}"
@@ -23,6 +36,8 @@ pub view DepthField(label: Str, edit depth: Depth?, on.typing) {
       } else {
         <small>"That's {flow}."</small>
       }
+    } else if @is_too_fine {
+      <small class="danger" role="alert">{words.too_many_decimals}</small>
     } else {
       <small>"Read it off the gauge."</small>
     }

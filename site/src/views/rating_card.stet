@@ -6,6 +6,7 @@ import ../notebook
 import ../rules/measures { Depth, Flow, Units }
 import ../rules/rating { Contradicts, Point }
 import ../words
+import ./depth_field { has_extra_decimals }
 import ./paste_dialog { PasteDialog }
 
 data Row { depth: Depth, flow: Flow }
@@ -75,6 +76,7 @@ view NewPoint(units: Units) {
   var depth: Depth? = none
   var flow: Flow? = none
   var problem = ""
+  var is_too_fine = false
   var rows_added = 0
 
   fn add() {
@@ -94,7 +96,14 @@ view NewPoint(units: Units) {
   <form key={@rows_added} class="fields" on.submit={add()}>
     <label>
       "Depth ({units.depth})"
-      <input id="new-depth" inputmode="decimal" autocomplete="off" required value={edit @depth}/>
+      <input
+        id="new-depth"
+        inputmode="decimal"
+        autocomplete="off"
+        required
+        value={edit @depth}
+        on.input={@is_too_fine = @depth is none and has_extra_decimals(event.handle)}
+      />
     </label>
     <label>
       "Flow ({units.flow})"
@@ -108,5 +117,8 @@ view NewPoint(units: Units) {
       }
     </button>
   </form>
+  if @is_too_fine {
+    <p class="alert danger" role="alert">{words.too_many_decimals}</p>
+  }
   if not @problem.is_empty() { <p class="alert danger" role="alert">{@problem}</p> }
 }

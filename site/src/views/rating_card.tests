@@ -55,3 +55,15 @@ test "under any other heading, the first column is the depth" {
   expect column(tab, ".rating", 1) == ["0 cm", "50 cm"]
   expect column(tab, ".rating", 2) == ["0 L/s", "100 L/s"]
 }
+
+test "a typed depth with three decimals is refused in words, and a pasted one is rounded" {
+  tab = open_tab("/")
+  add_row(tab, "3.125", "1")
+  expect tab.texts(role(:alert)) == ["A depth has two decimals at most."]
+  expect tab.is_visible("No rows yet. Add at least two.")
+  add_row(tab, "3.12", "1")
+  expect tab.count(role(:alert)) == 0
+  paste_table(tab, "1.004 1.0005\n3.125 2.0004")
+  expect column(tab, ".rating", 1) == ["1 cm", "3.13 cm"]
+  expect column(tab, ".rating", 2) == ["1.001 L/s", "2 L/s"]
+}
