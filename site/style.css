@@ -40,10 +40,17 @@ button.large.large { min-height: 3.5rem; padding-inline: 1.5rem; font-size: 1.12
 .fields input { width: 100%; min-width: 0 }
 .spread { display: flex; flex-wrap: wrap; gap: 0.5rem 1rem; align-items: center; justify-content: space-between }
 
-.headline { display: grid; gap: 0.125rem }
+.headline { display: grid; gap: 0.125rem; container-type: inline-size; --amount-size: 3.25rem }
 .headline > * { margin: 0 }
 .headline p { color: var(--muted-foreground) }
-.headline .amount { color: var(--foreground); font-size: 3.25rem; font-weight: 750; line-height: 1.1; letter-spacing: -0.02em }
+
+.headline .amount {
+  color: var(--foreground);
+  font-size: min(var(--amount-size), 150cqi / var(--length));
+  font-weight: 750;
+  line-height: 1.1;
+  letter-spacing: -0.02em;
+}
 
 .figures { display: grid; grid-template-columns: repeat(auto-fit, minmax(7.5rem, 1fr)); gap: 0.75rem; margin: 0 }
 .figures dt { color: var(--muted-foreground); font-size: 0.875rem; font-weight: 400 }
@@ -55,7 +62,7 @@ button.large.large { min-height: 3.5rem; padding-inline: 1.5rem; font-size: 1.12
 .bench .actions > * { flex: auto }
 .bench .actions > .large { flex-basis: 100% }
 .bench h2 { text-wrap: wrap }
-.bench .amount { font-size: clamp(2.5rem, 11vw, 5.5rem) }
+.bench .amount { --amount-size: clamp(2.5rem, 11vw, 5.5rem) }
 
 @media (min-width: 44rem) {
   .bench { grid-template-columns: minmax(0, 30rem) 16rem; justify-content: space-evenly; gap: 1.5rem 2rem }
@@ -81,6 +88,6 @@ svg text { fill: var(--muted-foreground); font-size: 12px; font-variant-numeric:
   html, body { background: none }
   .bench .actions, [role=tablist] { display: none }
   .bench { grid-template-columns: minmax(0, 1fr) 8rem }
-  .bench .amount { font-size: 2.5rem }
+  .bench .amount { --amount-size: 2.5rem }
   .card { padding: 0; border: 0; box-shadow: none; break-inside: auto }
 }

@@ -3,7 +3,11 @@ import ./steps { answer, paste_table, play_a_practice, pour }
 
 with test_tabs
 
-test "every screen fits a small phone" {
+fn keeps_ml_with_its_number(tab: BrowserTab) -> Bool {
+  every digit in 0..=9 { not tab.has_text(css("main"), "{digit} mL") }
+}
+
+test "every screen fits a small phone, with no line break before mL" {
   set_time_limit(120s)
   tab = open_tab("/")
   tab.resize(340, 700)
@@ -11,10 +15,12 @@ test "every screen fits a small phone" {
   play_a_practice(tab)
   for button in ["Set up", "Sample", "Mix", "Start pouring"] {
     tab.click(button)
-    expect not tab.overflows_horizontally(css("html"))
+    expect not tab.overflows_horizontally(css("html")) and keeps_ml_with_its_number(tab)
   }
 
   for _ in 0..12 { _ = pour(tab) }
+  expect keeps_ml_with_its_number(tab) and tab.has_text(css("main"), "0\u{a0}mL")
+  expect not tab.overflows_horizontally(css(".headline"))
   expect tab.is_visible("The sample is mixed") and not tab.overflows_horizontally(css("html"))
 }
 

@@ -9,7 +9,8 @@ import ./rules/storm { Refusal }
 pub fn depth(value: Depth) -> Text { value.text().without_trailing_zeros().with_commas() }
 pub fn flow(value: Thousandths) -> Text { value.text().without_trailing_zeros().with_commas() }
 
-pub fn ml(amount: Int) -> Text { "{amount.with_commas()} mL" }
+// A line never breaks at this space.
+pub fn ml(amount: Int) -> Text { "{amount.with_commas()}\u{a0}mL" }
 
 pub fn bottles(numbers: [Int]) -> Text {
   names = numbers.map(number => "{number}")

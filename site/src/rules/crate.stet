@@ -2,7 +2,7 @@
 import json { Json }
 
 pub type BottleCount = Int where 3 <= it <= 48, "Enter from 3 to 48 bottles."
-pub type BottleSize = Int where 50 <= it <= 10_000, "Enter from 50 to 10,000 mL."
+pub type BottleSize = Int where 50 <= it <= 10_000, "Enter from 50 to 10,000\u{a0}mL."
 pub type WaitMinutes = Int where 1 <= it <= 120, "Enter from 1 to 120 minutes."
 
 pub data Crate { count: BottleCount = 12, size: BottleSize = 1000, first_wait: WaitMinutes = 10 }

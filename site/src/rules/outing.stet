@@ -11,7 +11,7 @@ import ./round {
 }
 import ./storm { Loss, Storm }
 
-pub type MixtureSize = Int where 50 <= it <= 100_000, "Enter from 50 to 100,000 mL."
+pub type MixtureSize = Int where 50 <= it <= 100_000, "Enter from 50 to 100,000\u{a0}mL."
 
 pub data Notes {
   units: Units = :metric,

@@ -6,6 +6,7 @@ import ../rules/outing { Notes }
 import ../rules/plan { Plan }
 import ../rules/samples { samples_of }
 import ../words
+import ./amount { Amount }
 import ./hydrograph { Hydrograph }
 import ./share_table { ShareTable }
 import ./table_warning { TableWarning }
@@ -21,7 +22,7 @@ pub view PlanView(notes: Notes, plan: Plan) {
       <section class="card stack">
         <div class="headline">
           <h2>"The mixture"</h2>
-          <p class="amount">{words.ml(total)}</p>
+          <Amount milliliters={total}/>
           <p>"from {bottles}, for {words.volume(plan.runoff(), notes.units)} of runoff"</p>
         </div>
         <label>

@@ -18,7 +18,7 @@ test "the plan shows each period and pour, and why the mixture shrank" {
   expect column(tab, ".shares", 6) == ["63 mL", "750 mL", "687 mL"]
   expect tab.has_text(
     css(".shortage"),
-    "Bottle 2 stands for 50.0% of the flow and holds only 750 mL",
+    "Bottle 2 stands for 50.0% of the flow and holds only 750\u{a0}mL",
   )
 
   tab.type("The lab wants (mL)", "1200")
@@ -36,7 +36,7 @@ test "a nearly empty bottle can be left out, and put back" {
   expect read(tab, ".amount") == ["120 mL"]
 
   // The others then meet at 9:20, with 33,000 and 39,000 L, and 1,000 mL is 39/72 of 1,846.
-  expect tab.has_text(css(".shortage"), "you could mix 1,846 mL")
+  expect tab.has_text(css(".shortage"), "you could mix 1,846\u{a0}mL")
   tab.click("Leave out bottle 2")
   expect column(tab, ".shares", 2) == ["9:00 AM – 9:20 AM", "Left out", "9:20 AM – 9:40 AM"]
   expect column(tab, ".shares", 6) == ["846 mL", "0 mL", "1,000 mL"]

@@ -3,6 +3,7 @@ import ../notebook
 import ../rules/round { Round, Step }
 import ../rules/storm { Storm }
 import ../words
+import ./amount { Amount }
 import ./crate_view { CrateView, Level, logged_levels }
 import ./jug { Jug }
 import ./mishaps { ShortageDialog, offer_clean_jug, offer_to_go_back }
@@ -76,7 +77,7 @@ view Instruction(step: Step) {
     match step.source.vessel {
       :bottle(number) => {
         <h2>"From bottle {number}, measure"</h2>
-        <p class="amount">{words.ml(step.amount)}</p>
+        <Amount milliliters={step.amount}/>
         <p>
           "Shake it first, so that the silt goes too. "
           if left == 0 { "This takes all of it." } else { "About {words.ml(left)} will be left." }
@@ -84,7 +85,7 @@ view Instruction(step: Step) {
       }
       :jug => {
         <h2>"From the jug, pour off"</h2>
-        <p class="amount">{words.ml(left)}</p>
+        <Amount milliliters={left}/>
         <p>
           "Swirl it well first, so that every share shrinks alike. Keep {words.ml(step.amount)}."
         </p>

@@ -85,7 +85,7 @@ test "Back doesn't count on a bottle's water again without asking if it was pour
   _ = pour(tab)
   tab.click("Back")
   expect read(tab, ".crate span") == ["✓", "✓", "687"]
-  expect tab.has_text(role(:dialog), "Take back the 750 mL from bottle 2?")
+  expect tab.has_text(role(:dialog), "Take back the 750\u{a0}mL from bottle 2?")
   tab.click("Cancel")
   expect read(tab, ".crate span") == ["✓", "✓", "687"]
 }

@@ -6,6 +6,7 @@ import ../notebook
 import ../report { Pour }
 import ../rules/round { Round }
 import ../words
+import ./amount { Amount }
 import ./crate_view { BottleName }
 import ./hydrograph { Hydrograph }
 import ./jug { Jug }
@@ -25,7 +26,7 @@ pub view Record(round: Round) {
     <section class="card bench">
       <div class="headline">
         <h2>"The sample is mixed"</h2>
-        <p class="amount">{words.ml(round.recipe.total)}</p>
+        <Amount milliliters={round.recipe.total}/>
         <p>"{report.coverage(notes, round)} Swirl it, cap it, label it and keep it cold."</p>
         if notes.storm.readings.any(reading => notes.rating.is_exceeded_by(reading.depth)) {
           <p>"The water rose above the flow table, so the peak's share may be too small."</p>
