@@ -4,8 +4,16 @@ import json { Json }
 pub type BottleCount = Int where 3 <= it <= 48, "Enter from 3 to 48 bottles."
 pub type BottleSize = Int where 50 <= it <= 10_000, "Enter from 50 to 10,000\u{a0}mL."
 pub type WaitMinutes = Int where 1 <= it <= 120, "Enter from 1 to 120 minutes."
+pub type SpareCount = Int where 0 <= it <= 6, "Enter from 0 to 6 spares."
 
-pub data Crate { count: BottleCount = 12, size: BottleSize = 1000, first_wait: WaitMinutes = 10 }
+// `count` is that of the numbered bottles. The spares are extra, and have no place in the timetable.
+pub data Crate {
+  count: BottleCount = 12,
+  size: BottleSize = 1000,
+  first_wait: WaitMinutes = 10,
+  spares: SpareCount = 0,
+}
+
 pub Crate is Json
 
 // Given the crate's count divided by the bottles left, says how many times longer the wait is.
@@ -37,6 +45,11 @@ pub fn Crate.shortest_wait(self) -> Int { @first_wait * 60 }
 pub proof fn waits_never_shorten(crate: Crate, fewer: Int, more: Int) {
   require 1 <= fewer <= more <= crate.count
   claim crate.wait(fewer) >= crate.wait(more)
+}
+
+pub proof fn spares_change_no_wait(crate: Crate, spares: SpareCount, left: Int) {
+  require 1 <= left <= crate.count
+  claim Crate { ..crate, spares }.wait(left) == crate.wait(left)
 }
 
 // When each of the last `left` bottles will be called, if the first is at `start` and none is late.

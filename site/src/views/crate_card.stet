@@ -3,6 +3,7 @@ import ../notebook
 import ../rules/crate { Crate }
 import ../rules/storm { Refusal }
 import ../words
+import ./wanted_field { WantedField }
 
 pub view CrateCard() {
   var problem = ""
@@ -46,6 +47,21 @@ pub view CrateCard() {
         />
       </label>
     </div>
+    <div class="fields">
+      <WantedField/>
+      <label>
+        "Spares"
+        <input
+          inputmode="numeric"
+          value={@crate.spares}
+          on.change={change(Crate { ..@crate, spares: value })}
+        />
+      </label>
+    </div>
+    <small class="muted">
+      "Spares are extra bottles of the same size, lettered from A. You're asked to fill one when a "
+      "bottle may not hold its share of what the lab wants."
+    </small>
     if not @problem.is_empty() { <p class="alert danger" role="alert">{@problem}</p> }
     <Timetable crate={@crate}/>
   </section>

@@ -26,3 +26,17 @@ test "an impossible crate isn't saved" {
   tab.reload()
   expect tab.value("Bottles") == "12"
 }
+
+test "the lab's volume and up to six spares are saved, and don't affect the timetable" {
+  tab = open_tab("/")
+  expect tab.value("Spares") == "0" and tab.value("The lab wants (mL)") == "3000"
+  tab.type("The lab wants (mL)", "1000")
+  for entry in ["6", "7", "-1"] {
+    tab.type("Spares", entry)
+    tab.press("enter")
+  }
+
+  tab.reload()
+  expect tab.value("Spares") == "6" and tab.value("The lab wants (mL)") == "1000"
+  expect tab.has_text(css("figcaption"), "These bottles last 4 h 30 min.")
+}

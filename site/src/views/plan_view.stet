@@ -10,6 +10,7 @@ import ./amount { Amount }
 import ./hydrograph { Hydrograph }
 import ./share_table { ShareTable }
 import ./table_warning { TableWarning }
+import ./wanted_field { WantedField }
 
 pub view PlanView(notes: Notes, plan: Plan) {
   total = plan.recipe.total
@@ -25,14 +26,7 @@ pub view PlanView(notes: Notes, plan: Plan) {
           <Amount milliliters={total}/>
           <p>"from {bottles}, for {words.volume(plan.runoff(), notes.units)} of runoff"</p>
         </div>
-        <label>
-          "The lab wants (mL)"
-          <input
-            inputmode="numeric"
-            value={notes.wanted}
-            on.change={notebook.revise(it => it.wanted = value)}
-          />
-        </label>
+        <WantedField/>
         <button class="primary large" disabled={total == 0} on.click={begin_pouring()}>
           "Start pouring"
         </button>
