@@ -83,6 +83,7 @@ pub table refusal(reason: Refusal) -> Str {
   :no_bottle_left    => "There are no empty bottles left."
   :overfilled        => "That's more than a bottle holds."
   :crate_too_small   => "The log has more bottles than that, or fuller ones. Correct the log first."
+  :would_lose_spare  => "That would lose a filled spare, or overfill one. Correct the log first."
   :would_renumber    => "That would change the numbers of the later bottles."
   :no_such_reading   => "That reading is no longer in the log."
   :changed_elsewhere => "That reading was changed in another tab. Cancel, and open it again."

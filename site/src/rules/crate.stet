@@ -6,7 +6,8 @@ pub type BottleSize = Int where 50 <= it <= 10_000, "Enter from 50 to 10,000\u{a
 pub type WaitMinutes = Int where 1 <= it <= 120, "Enter from 1 to 120 minutes."
 pub type SpareCount = Int where 0 <= it <= 6, "Enter from 0 to 6 spares."
 
-// `count` is that of the numbered bottles. The spares are extra, and have no place in the timetable.
+// `count` is that of the numbered bottles. The spares are extra, and have no place in the
+// timetable.
 pub data Crate {
   count: BottleCount = 12,
   size: BottleSize = 1000,

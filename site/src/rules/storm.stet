@@ -2,6 +2,7 @@
 import json { Json }
 import ./crate { Crate }
 import ./measures { Depth, Milliliters, Time }
+import ./spare { Letter, Spare }
 
 part proofs/storm
 
@@ -9,9 +10,15 @@ part proofs/storm
 pub type Loss = used_up | dropped
 pub Loss is Json
 
-// `wait` is how many seconds after the previous bottle this one was called for.
-pub data Bottle { holds: Milliliters, wait: Int, is_left_out: Bool = false, loss: Loss? = none }
-  where wait > 0 and (loss is none or holds == 0)
+// `wait` is how many seconds after the previous bottle this one was called for. `holds` leaves out
+// the spare, and a spare that's empty belongs to no bottle.
+pub data Bottle {
+  holds: Milliliters,
+  wait: Int,
+  is_left_out: Bool = false,
+  loss: Loss? = none,
+  spare: Spare? = none,
+} where wait > 0 and (loss is none or (holds == 0 and spare is none)) and spare?.holds != 0
 
 pub Bottle is Json
 
@@ -24,6 +31,7 @@ pub type Refusal =
   | no_bottle_left
   | overfilled
   | crate_too_small
+  | would_lose_spare
   | would_renumber
   | no_such_reading
   | changed_elsewhere
@@ -42,12 +50,30 @@ pub type Storm {
   }
   claim @readings.count(reading => reading.bottle is not none) <= @crate.count
   claim every reading in @readings { reading.held() <= @crate.size }
+  // Each filled spare is one of the crate's, isn't overfull, and belongs to just one bottle.
+  claim every reading in @readings { reading.spare_fits(@crate) }
+  // allow(slow-guard): Each reading is typed by hand, so there are few.
+  claim every later in 0..@readings.size {
+    @readings[later].letter() is none
+      or every earlier in 0..later { @readings[earlier].letter() != @readings[later].letter() }
+  }
 
 pub Storm is Json
 
 pub fn Storm.new(crate: Crate) -> Storm { Storm { crate } }
 
 pub fn Reading.held(self) -> Milliliters { @bottle?.holds else 0 }
+pub fn Reading.spare(self) -> Spare? { @bottle?.spare }
+pub fn Reading.letter(self) -> Letter? { @spare()?.letter }
+
+fn Reading.spare_fits(self, crate: Crate) -> Bool {
+  spare = @spare() else return true
+  spare.fits(crate)
+}
+
+fn Reading.with_spare(self, spare: Spare?) -> Reading {
+  Reading { ..self, bottle: @bottle.map(it => Bottle { ..it, spare }) }
+}
 
 pub fn Storm.bottles_used(self) -> Int {
   claim result == @filled().size
@@ -95,6 +121,7 @@ pub fn Storm.log(edit self, time: Time, depth: Depth, holds: Milliliters?) {
       and added.depth == depth
       and added.bottle?.holds == holds
       and added.bottle?.is_left_out != true
+      and added.spare() is none
   }
 
   claim @crate == old @crate and @has_ended == old @has_ended
@@ -113,6 +140,39 @@ pub fn Storm.log(edit self, time: Time, depth: Depth, holds: Milliliters?) {
   }
 
   @readings.push(reading)
+}
+
+// The spare is emptied of any other bottle's water, and filled beside the latest reading's.
+pub fn Storm.fill_spare(edit self, letter: Letter, holds: Milliliters) {
+  require letter < @crate.spares
+  require @readings.last()?.bottle is some(bottle) and bottle.holds > 0 and bottle.spare is none
+  claim fails == (holds > @crate.size)
+  claim if fails { identical(self, old self) }
+
+  // Nothing changes but who has this spare, so no call does.
+  claim identical(self, Storm { ..old self, readings: @readings })
+  claim @readings.size == old @readings.size
+  claim fails or every at, was in old @readings {
+    spare: Spare? = if at == @readings.size - 1 and holds > 0 {
+      Spare { letter, holds }
+    } else if was.letter() == letter {
+      none
+    } else {
+      was.spare()
+    }
+
+    @readings[at].spare() == spare and @readings[at].with_spare(none) == was.with_spare(none)
+  }
+
+  if holds > @crate.size { fail Refusal.overfilled }
+  if @readings.find_where(reading => reading.letter() == letter) is some(at) {
+    @readings[at] = @readings[at].with_spare(none)
+  }
+
+  last = @readings.size - 1
+  if holds > 0 {
+    @readings[last] = @readings[last].with_spare(Spare { letter, holds })
+  }
 }
 
 // Keeps the bottle that's due, to be called again after the shortest wait.
@@ -165,10 +225,16 @@ pub fn Storm.correct(edit self, seen: Reading, reading: Reading) {
     @readings[i] == if logged.time == seen.time { reading } else { logged }
   }
 
-  // It's never refused if it keeps the time and the bottle, and doesn't overfill that.
+  // It's never refused if it keeps the time and the bottle, keeps or frees the spare, and overfills
+  // neither.
+  spec keeps_spare = reading.spare() is some(spare)
+    and spare.letter == seen.letter()
+    and spare.holds <= old @crate.size
   claim if reading.time == seen.time and reading.held() <= @crate.size {
     every logged in old @readings {
-      if logged == seen and (seen.bottle is none) == (reading.bottle is none) { succeeds }
+      if logged == seen and (seen.bottle is none) == (reading.bottle is none) {
+        succeeds == (reading.spare() is none or keeps_spare)
+      }
     }
   }
 
@@ -177,7 +243,8 @@ pub fn Storm.correct(edit self, seen: Reading, reading: Reading) {
   if at > 0 and reading.time <= @readings[at - 1].time { fail Refusal.out_of_order }
   if @readings.get(at + 1) is some(next) and reading.time >= next.time { fail Refusal.out_of_order }
   if (reading.bottle is none) != (@readings[at].bottle is none) { fail Refusal.would_renumber }
-  if reading.held() > @crate.size { fail Refusal.overfilled }
+  if reading.letter() is some(letter) and letter != seen.letter() { fail Refusal.would_renumber }
+  if reading.held() > @crate.size or not reading.spare_fits(@crate) { fail Refusal.overfilled }
   @readings[at] = reading
 }
 
@@ -234,10 +301,18 @@ pub fn Storm.set_level(edit self, number: Int, holds: Milliliters, loss: Loss?) 
 
 pub fn Storm.change_crate(edit self, crate: Crate) {
   claim @readings == old @readings and @crate == if fails { old @crate } else { crate }
+  claim succeeds
+    == (@bottles_used() <= crate.count and every reading in @readings {
+      reading.held() <= crate.size
+        and if reading.spare() is some(spare) {
+          spare.letter < crate.spares and spare.holds <= crate.size
+        }
+    })
 
   if crate.count < @bottles_used() or @readings.any(reading => reading.held() > crate.size) {
     fail Refusal.crate_too_small
   }
 
+  if @readings.any(reading => not reading.spare_fits(crate)) { fail Refusal.would_lose_spare }
   @crate = crate
 }

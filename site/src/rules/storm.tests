@@ -1,4 +1,4 @@
-import ./fixtures { storm_of }
+import ./fixtures { log_pair, storm_of }
 
 test "a depth on its own uses no bottle" {
   storm = storm_of([(0, 5, 1000), (5, 6, none), (10, 7, 400)])
@@ -63,4 +63,56 @@ test "the crate can change, so long as the log fits it" {
   expect storm.change_crate(Crate { size: 499 }) fails Refusal.crate_too_small
   storm.change_crate(Crate { count: 4, size: 500 })
   expect storm.bottles_left() == 0
+}
+
+// Bottle 1 has 600 mL in spare A, and bottle 2 has 800 mL in B.
+fn with_two_pairs() -> Storm {
+  var storm = Storm(Crate { spares: 2 })
+  log_pair(edit storm, 0, 5, (500, 600), 0)
+  log_pair(edit storm, 10, 5, (500, 800), 1)
+  storm
+}
+
+fn Storm.letters(self) -> List<Letter?> { @readings.map(reading => reading.letter()) }
+
+test "a spare leaves its old bottle only when it's logged, and is free if that's as empty" {
+  var storm = with_two_pairs()
+  storm.log(1200, 5, 500)
+  expect storm.fill_spare(0, 1001) fails Refusal.overfilled
+  expect storm.letters() == [0, 1, none]
+  storm.fill_spare(1, 0)
+  expect storm.letters() == [0, none, none]
+  storm.fill_spare(0, 1000)
+  expect storm.letters() == [none, none, 0]
+}
+
+test "a correction can't overfill a spare or take another's, and removing a bottle frees its own" {
+  var storm = with_two_pairs()
+  expect storm.change_bottle(1, it => it.spare = Spare {
+    letter: 0,
+    holds: 1001,
+  }) fails Refusal.overfilled
+
+  expect storm.change_bottle(1, it => it.spare = Spare {
+    letter: 1,
+    holds: 5,
+  }) fails Refusal.would_renumber
+
+  storm.remove(600)
+  expect storm.letters() == [0]
+}
+
+test "the crate can't lose a filled spare, even if an earlier one is empty, or overfill one" {
+  var storm = with_two_pairs()
+  storm.change_bottle(1, it => it.spare = none)
+  expect storm.change_crate(Crate { spares: 1 }) fails Refusal.would_lose_spare
+  expect storm.change_crate(Crate { spares: 2, size: 799 }) fails Refusal.would_lose_spare
+  storm.change_crate(Crate { spares: 6, size: 800 })
+  expect storm.letters() == [none, 1]
+}
+
+test "a saved storm isn't used if two bottles have one spare" {
+  saved = json.encode(with_two_pairs())
+  expect json.try_decode<Storm>(saved) == with_two_pairs()
+  expect json.try_decode<Storm>(saved.replace(`"letter":1`, `"letter":0`)) is none
 }
