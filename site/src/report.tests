@@ -2,6 +2,7 @@ import messages
 import ./rules/fixtures { doubling_rating, storm_of }
 import ./rules/measures { Hundredths, Milliliters }
 import ./rules/outing { Outing }
+import ./rules/spare { Levels }
 
 with Intl = messages.English { offset: 0h }
 
@@ -60,7 +61,7 @@ fn play(edit outing: Outing, edit truth: Truth, event: Event) {
   }
 
   if number is some(short) and holds is some(found) {
-    outing.report_shortage(step, found)
+    outing.report_shortage(step, Levels { bottle: found })
     truth.levels[short - 1] = found
     if truth.jug == 0 {
       truth.start_over("lost")
@@ -68,7 +69,7 @@ fn play(edit outing: Outing, edit truth: Truth, event: Event) {
       truth.reasons[short - 1] = "dropped while pouring"
     }
   } else if event is :drop_by_mistake and number is not none and truth.jug > 0 {
-    outing.report_shortage(step, 0)
+    outing.report_shortage(step, Levels { bottle: 0 })
     outing.go_back(copy outing.round() else panic("the mixture goes on without it"))
   } else {
     outing.finish_step(step)

@@ -23,6 +23,16 @@ pub fn log_pair(
   storm.fill_spare(letter, levels.1)
 }
 
+// Of 3,000 mL, bottle 1 gives 125, bottle 2 and spare B give 1,500, and bottle 3 and A give 1,375.
+pub fn short_storm() -> Storm {
+  var storm = storm_of([(0, 5, 1000)], crate: Crate { spares: 2 })
+  log_pair(edit storm, 10, 20, (750, 1000), 1)
+  storm.log(20 * 60, 10, none)
+  log_pair(edit storm, 40, 22.5, (1000, 1000), 0)
+  storm.end()
+  storm
+}
+
 // The flow is twice the depth, which is easy to follow by hand.
 pub fn doubling_rating() -> Rating {
   var rating = Rating()

@@ -2,13 +2,15 @@
 import json { Json }
 import ./contents { has_the_bottles_of, has_true_shares, shares_outlast_shortages }
 import ./crate { Crate }
-import ./measures { Milliliters, Units }
+import ./measures { Units }
 import ./plan { Plan }
 import ./rating { Rating }
 import ./recipe { Source, Vessel }
 import ./round {
-  Round, Step, bottle_has_one_step, drawn, is_one_step_on, shrinks_to_fit, steps_draw_on,
+  Round, Step, bottle_has_one_step, drawn, drawn_from_spare, is_one_step_on, shrinks_to_fit,
+  steps_draw_on,
 }
+import ./spare { Levels }
 import ./storm { Loss, Storm }
 
 pub type MixtureSize = Int where 50 <= it <= 100_000, "Enter from 50 to 100,000\u{a0}mL."
@@ -116,28 +118,30 @@ pub fn Outing.go_back(edit self, seen: Round) {
 }
 
 // While the jug is empty, nothing is lost by going back to the plan, where there's more choice.
-pub fn Outing.report_shortage(edit self, step: Step, holds: Milliliters) {
-  spec is_short =
-    old @round()?.next_step() == step and step.source.vessel is not :jug and holds < step.amount
+pub fn Outing.report_shortage(edit self, step: Step, found: Levels) {
+  spec is_short = old @round()?.next_step() == step
+    and step.could_hold(found, old @notes.storm.crate)
+    and found.sum() < step.amount
   claim is_short or identical(self, old self)
   claim if is_short and old @round() is some(before) and before.in_jug() > 0 {
     @round() is some(after)
       and identical(@notes, old @notes)
       and @rounds == old @rounds + [after]
       and not after.has_begun()
-      and after.recipe.sources[1].holds == holds
-      and shrinks_to_fit(before.recipe, step, holds, after.recipe.total)
+      and after.recipe.sources[1].levels() == found
+      and shrinks_to_fit(before.recipe, step, found.sum(), after.recipe.total)
   }
 
   claim if is_short and old @round() is some(before) and before.in_jug() == 0 {
     succeeds
       and @round() is none
-      and before.with_shortage(holds).leaves(old @notes.storm, @notes.storm)
+      and before.with_shortage(found).leaves(old @notes.storm, @notes.storm)
   }
 
   round = @round() else return
-  if round.next_step() != step or step.source.vessel is :jug or holds >= step.amount { return }
-  shrunk = round.with_shortage(holds)
+  if round.next_step() != step or not step.could_hold(found, @notes.storm.crate) { return }
+  if found.sum() >= step.amount { return }
+  shrunk = round.with_shortage(found)
   if round.in_jug() == 0 {
     @abandon(shrunk, :shortage(step.source.vessel))
   } else {
@@ -224,27 +228,29 @@ fn Outing.abandon(edit self, round: Round, mishap: Mishap) {
       and @notes.storm.filled().size == before.filled().size
     invariant every i in 0..at {
       if steps[i].source.vessel is :bottle(done) {
-        @notes.storm.level(done)
-            == steps[i].source.holds - (if i < taken { steps[i].amount } else { 0 })
+        @notes.storm.levels(done)
+            == (if i < taken { steps[i].remainder() } else { steps[i].levels() })
           and @notes.storm.loss(done)
             == loss_after(mishap, steps[i].source, @notes.storm.level(done))
       }
     }
 
     invariant every other in 1..=before.filled().size {
-      (@notes.storm.level(other) == before.level(other)
+      (@notes.storm.levels(other) == before.levels(other)
           and @notes.storm.loss(other) == before.loss(other))
         or any i in 0..at { steps[i].is_from(other) }
     }
 
     :bottle(number) = step.source.vessel else continue
-    left = step.source.holds - (if at < taken { step.amount } else { 0 })
-    @notes.storm.set_level(number, left, loss_after(mishap, step.source, left))
+    left = if at < taken { step.remainder() } else { step.levels() }
+    @notes.storm.set_levels(number, left, loss_after(mishap, step.source, left.sum()))
   }
 
   prove every number in 1..=before.filled().size {
-    known = steps.first_where(step => step.is_from(number))?.source.holds else before.level(number)
-    @notes.storm.level(number) == known - drawn(steps[..taken], number)
+    known = steps.first_where(step => step.is_from(number))?.levels() else before.levels(number)
+    @notes.storm.level(number) == known.sum() - drawn(steps[..taken], number)
+      and @notes.storm.levels(number).spare
+        == known.spare - drawn_from_spare(steps[..taken], number)
   } by {
     bottle_has_one_step(steps, number, taken)
   }

@@ -1,5 +1,5 @@
-import ./fixtures { doubling_rating, storm_of }
-import ./measures { Hundredths }
+import ./fixtures { doubling_rating, short_storm, storm_of }
+import ./measures { Hundredths, Milliliters }
 
 // The pours are 50, 600 and 350 mL.
 fn pouring() -> Outing {
@@ -34,7 +34,7 @@ test "a shortage can be taken back" {
   var outing = pouring()
   outing.finish_step(outing.step())
   before = outing
-  outing.report_shortage(outing.step(), 300)
+  outing.report_shortage(outing.step(), Levels { bottle: 300 })
   expect outing.round()?.recipe.total == 500
   outing.go_back(outing.shown())
   expect outing == before
@@ -42,14 +42,14 @@ test "a shortage can be taken back" {
 
 test "a shortage before anything is poured corrects the log" {
   var outing = pouring()
-  outing.report_shortage(outing.step(), 20)
+  outing.report_shortage(outing.step(), Levels { bottle: 20 })
   expect outing.round() is none and outing.levels() == [20, 1000, 1000]
 }
 
 test "a spilled jug takes every pour with it, including those before a shortage" {
   var outing = pouring()
   outing.finish_step(outing.step())
-  outing.report_shortage(outing.step(), 300)
+  outing.report_shortage(outing.step(), Levels { bottle: 300 })
   for _ in 0..3 { outing.finish_step(outing.step()) }
   outing.discard_jug(outing.shown())
   expect outing.levels() == [950, 0, 825]
@@ -81,6 +81,40 @@ test "a saved outing isn't used if it would pour more than the log has" {
   expect json.try_decode<Outing>(saved.replace(`"holds":1000,"wait"`, `"holds":500,"wait"`)) is none
 }
 
+// Bottle 1 has been poured, and the step is 750 mL from bottle 2 and 750 mL from its spare.
+fn at_a_pair() -> Outing {
+  var outing = Outing(notes: Notes { rating: doubling_rating(), storm: short_storm() })
+  outing.begin_pouring()
+  outing.finish_step(outing.step())
+  outing
+}
+
+fn both(levels: Levels) -> (Int, Int) { (levels.bottle, levels.spare) }
+
+fn Outing.pairs(self) -> List<(Int, Int)> {
+  @notes.storm.readings.filter_map(reading => reading.bottle.map(it => both(it.levels())))
+}
+
+test "after a spill, a bottle and its spare each hold what was left in it" {
+  var outing = at_a_pair()
+  expect both(outing.step().split()) == (750, 750)
+  outing.finish_step(outing.step())
+  outing.discard_jug(outing.shown())
+  expect outing.pairs() == [(875, 0), (0, 250), (1000, 1000)]
+  expect outing.notes.plan().recipe.pours == [21, 250, 229]
+}
+
+test "a short pair shrinks the mixture by its sum, and a spare that's used up is free" {
+  var outing = at_a_pair()
+  outing.report_shortage(outing.step(), Levels { bottle: 200, spare: 1000 })
+  steps = outing.shown().steps()[1..].map(step => both(step.split()))
+  expect outing.shown().recipe.total == 2400 and steps == [(100, 0), (200, 1000), (1000, 100)]
+  for _ in 0..3 { outing.finish_step(outing.step()) }
+  outing.discard_jug(outing.shown())
+  expect outing.pairs() == [(875, 0), (0, 0), (0, 900)]
+  expect outing.notes.storm.readings.map(reading => reading.letter()) == [none, none, none, 0]
+}
+
 type Move = pour | find_short(u8) | discard | begin
 
 test "real bottles never run dry, and the jug ends up at the stated size" (moves: List<Move>) {
@@ -95,7 +129,7 @@ test "real bottles never run dry, and the jug ends up at the stated size" (moves
       }
       :find_short(holds) => if step is some(next) and next.source.vessel is :bottle(number) {
         if holds < next.amount { bottles[number - 1] = holds }
-        outing.report_shortage(next, holds)
+        outing.report_shortage(next, Levels { bottle: holds })
       }
       :discard => {
         jug = 0
@@ -167,7 +201,7 @@ fn play(edit outing: Outing, edit bench: Bench, step: Step, event: Event) {
       outing.finish_step(step)
       if event is :pour_in_two_tabs {
         outing.finish_step(step)
-        outing.report_shortage(step, 0)
+        outing.report_shortage(step, Levels { bottle: 0 })
       }
     }
     :mistap => {
@@ -184,7 +218,7 @@ fn play(edit outing: Outing, edit bench: Bench, step: Step, event: Event) {
 }
 
 fn find_short(edit outing: Outing, edit bench: Bench, step: Step, holds: Milliliters) {
-  outing.report_shortage(step, holds)
+  outing.report_shortage(step, Levels { bottle: holds })
   :bottle(number) = step.source.vessel else return
   if holds >= step.amount { return }
   bench.bottles[number - 1] = holds

@@ -6,6 +6,7 @@ import ./periods {
 import ./rating { Rating }
 import ./recipe { Recipe, Source, follows_the_flow, shrinks_only_as_needed }
 import ./samples { Sample, is_logged, samples_of }
+import ./spare { Levels }
 import ./storm { Storm }
 
 // `samples` are the usable bottles. Each has the period, source and pour at the same position.
@@ -17,8 +18,8 @@ pub data Plan {
   recipe: Recipe,
 }
 
-// One bottle's part in a plan.
-pub data Share { key number: Int, period: Period, runoff: Runoff, pour: Milliliters }
+// One bottle's part in a plan. `pour` is what comes from it, and what comes from its spare.
+pub data Share { key number: Int, period: Period, runoff: Runoff, pour: Levels }
 
 fn span(storm: Storm) -> Period {
   Period { from: storm.readings.first()?.time else 0, to: storm.readings.last()?.time else 0 }
@@ -75,8 +76,9 @@ pub fn Plan.new(storm: Storm, rating: Rating, wanted: Milliliters) -> Plan {
       and result.periods[i].from <= sample.time <= result.periods[i].to
       and result.recipe.sources[i].vessel == :bottle(sample.number)
       and result.recipe.sources[i].runoff == flowed(result.stretches, result.periods[i])
-      and result.recipe.sources[i].holds == sample.bottle.holds
-      and result.recipe.pours[i] <= sample.bottle.holds
+      and result.recipe.sources[i].levels() == sample.bottle.levels()
+      and result.recipe.sources[i].spare == sample.bottle.spare
+      and result.recipe.pours[i] <= sample.bottle.levels().sum()
   }
 
   claim every sample in result.samples {
@@ -106,7 +108,8 @@ pub fn Plan.new(storm: Storm, rating: Rating, wanted: Milliliters) -> Plan {
   sources = List.filled_by(samples.size, i => Source {
     vessel: :bottle(samples[i].number),
     runoff: runoff_during(stretches, periods[i]),
-    holds: samples[i].bottle.holds,
+    holds: samples[i].bottle.levels().sum(),
+    spare: samples[i].bottle.spare,
   })
 
   if not samples.is_empty() {
@@ -153,14 +156,14 @@ pub fn Plan.shares(self) -> List<Share> {
     share.number == @samples[i].number
       and share.period == @periods[i]
       and share.runoff == @recipe.sources[i].runoff
-      and share.pour == @recipe.pours[i]
+      and share.pour == @recipe.sources[i].levels().split(@recipe.pours[i])
   }
 
   List.filled_by(@samples.size, i => Share {
     number: @samples[i].number,
     period: @periods[i],
     runoff: @recipe.sources[i].runoff,
-    pour: @recipe.pours[i],
+    pour: @recipe.sources[i].levels().split(@recipe.pours[i]),
   })
 }
 

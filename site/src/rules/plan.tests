@@ -1,5 +1,5 @@
 import ./crate { Crate }
-import ./fixtures { doubling_rating, storm_of }
+import ./fixtures { doubling_rating, short_storm, storm_of }
 import ./measures { Hundredths }
 
 fn minutes(plan: Plan) -> List<(Int, Int)> {
@@ -17,7 +17,7 @@ test "shares follow both the flow and the length of each period" {
 test "a lost bottle's neighbors share its period, and the flow that was read there" {
   plan = Plan(storm_of([(0, 5, 1000), (10, 20, 0), (30, 17.5, 1000)]), doubling_rating(), 1000)
   expect minutes(plan) == [(0, 15), (15, 30)]
-  expect plan.shares().map(share => (share.number, share.pour)) == [(1, 450), (3, 550)]
+  expect plan.shares().map(share => (share.number, share.pour.bottle)) == [(1, 450), (3, 550)]
 }
 
 test "the outer bottles stand for the flow before the first and after the last" {
@@ -34,6 +34,20 @@ test "a storm with no length, no flow or no bottle has no mixture" {
     storm_of([(0, 5, none), (10, 5, none)]),
   )
   expect Plan(storm, doubling_rating(), 1000).recipe.total == 0
+}
+
+fn pours(storm: Storm) -> List<(Int, Int)> {
+  shares = Plan(storm, doubling_rating(), 3000).shares()
+  shares.map(share => (Int(share.pour.bottle), Int(share.pour.spare)))
+}
+
+test "a bottle and its spare count as their sum, and are missing only as a pair" {
+  var storm = short_storm()
+  expect pours(storm) == [(125, 0), (750, 750), (1000, 375)]
+  storm.change_bottle(2, bottle => bottle.holds = 0)
+  expect pours(storm) == [(83, 0), (0, 1000), (917, 0)]
+  storm.change_bottle(2, bottle => bottle.is_left_out = true)
+  expect pours(storm) == [(1000, 0), (1000, 181)]
 }
 
 data Visit { minutes_later: u8, depth: u8, holds: u8? }

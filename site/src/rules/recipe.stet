@@ -1,6 +1,7 @@
 // Works out how large the mixture can be, and how many whole milliliters each vessel gives to it.
 import json { Json }
 import ./measures { Milliliters, Runoff }
+import ./spare { Levels, Spare }
 
 // The jug is itself an ingredient when a mixture has to shrink after pouring has begun.
 pub type Vessel = bottle(number: Int) | jug
@@ -10,9 +11,17 @@ pub fn Vessel.number(self) -> Int? {
   if self is :bottle(number) { number } else { none }
 }
 
-// `runoff` is the storm water that the vessel stands for.
-pub data Source { vessel: Vessel, runoff: Runoff, holds: Milliliters }
+// `runoff` is the storm water that the vessel stands for. A bottle and its spare are one source,
+// and `holds` is their sum.
+pub data Source { vessel: Vessel, runoff: Runoff, holds: Milliliters, spare: Spare? = none }
+  where (spare?.holds else 0) <= holds
+
 pub Source is Json
+
+pub fn Source.levels(self) -> Levels {
+  in_spare = @spare?.holds else 0
+  Levels { bottle: @holds - in_spare, spare: in_spare }
+}
 
 pub type Recipe {
   pub readonly sources: List<Source>,

@@ -1,7 +1,9 @@
 // One pass through a recipe, a step at a time.
 import json { Json }
+import ./crate { Crate }
 import ./measures { Milliliters }
 import ./recipe { Recipe, Source, follows_the_flow, is_nearest, runoff_of, shrinks_only_as_needed }
+import ./spare { Levels, Spare, empty }
 import ./storm { Storm }
 
 part proofs/round
@@ -9,6 +11,32 @@ part proofs/round
 // `amount` is what the source gives to the mixture. For the jug, that's what stays in it.
 pub data Step { source: Source, amount: Milliliters } where amount <= source.holds
 pub Step is Json
+
+// What the bottle and its spare were last known to hold, before this step.
+pub fn Step.levels(self) -> Levels { @source.levels() }
+
+// What comes from each of them.
+pub fn Step.split(self) -> Levels {
+  claim result.sum() == @amount
+    and result.bottle <= @levels().bottle
+    and result.spare <= @levels().spare
+  claim result.spare == 0 or (@source.spare is not none and result.bottle == @levels().bottle)
+
+  @levels().split(@amount)
+}
+
+// What's left in each of them afterward.
+pub fn Step.remainder(self) -> Levels {
+  (had, poured) = (@levels(), @split())
+  Levels { bottle: had.bottle - poured.bottle, spare: had.spare - poured.spare }
+}
+
+// Says whether this step's bottle, and its spare if it has one, could be found at these levels.
+pub fn Step.could_hold(self, found: Levels, crate: Crate) -> Bool {
+  @source.vessel is not :jug
+    and found.fit(crate)
+    and (found.spare == 0 or @source.spare is not none)
+}
 
 fn already_in_jug(source: Source) -> Int {
   if source.vessel is :jug { source.holds } else { 0 }
@@ -202,26 +230,34 @@ pub spec fn Round.draws_on(self, storm: Storm) -> Bool {
 
 pub spec fn is_within_log(source: Source, storm: Storm) -> Bool {
   :bottle(number) = source.vessel else return true
-  1 <= number <= storm.filled().size and source.holds <= storm.level(number)
+  1 <= number <= storm.filled().size
+    and source.holds <= storm.level(number)
+    and source.spare?.letter == storm.letter(number)
+    and source.levels().fit(storm.crate)
 }
 
-// What the steps take out of one bottle.
+// What the steps take out of one bottle and its spare.
 pub spec fn drawn(steps: [Step], number: Int) -> Int {
   steps.sum(step => if step.is_from(number) { step.amount } else { 0 })
+}
+
+pub spec fn drawn_from_spare(steps: [Step], number: Int) -> Int {
+  steps.sum(step => if step.is_from(number) { step.split().spare } else { 0 })
 }
 
 pub spec fn Step.is_from(self, number: Int) -> Bool {
   @source.vessel is :bottle(own) and own == number
 }
 
-// Each bottle has what it was last known to hold, less what has been poured from it.
+// Each bottle and each spare has what it was last known to hold, less what has been poured from it.
 pub spec fn Round.leaves(self, before: Storm, after: Storm) -> Bool {
   after.differs_only_in_levels(before)
     and after.filled().size == before.filled().size
     and every number in 1..=before.filled().size {
       known =
-        @steps().first_where(step => step.is_from(number))?.source.holds else before.level(number)
-      after.level(number) == known - drawn(@steps_taken(), number)
+        @steps().first_where(step => step.is_from(number))?.levels() else before.levels(number)
+      after.level(number) == known.sum() - drawn(@steps_taken(), number)
+        and after.levels(number).spare == known.spare - drawn_from_spare(@steps_taken(), number)
     }
 }
 
@@ -235,10 +271,14 @@ pub spec fn shrinks_to_fit(before: Recipe, step: Step, holds: Int, total: Int) -
     and total * runoff <= holds * runoff_of(before.sources) < (total + 1) * runoff
 }
 
-// The bottle in hand turns out to hold only `holds`. What's in the jug can't be unmixed, but its
-// proportions are right. So the jug is the first ingredient of a smaller recipe, and stands for all
-// the runoff that has been poured. An empty bottle's period is dropped from the mixture.
-pub fn Round.with_shortage(self, holds: Milliliters) -> Round {
+// The bottle in hand and any spare turn out to hold only `found`. What's in the jug can't be
+// unmixed, but its proportions are right. So the jug is the first ingredient of a smaller recipe,
+// and stands for all the runoff that has been poured. An empty bottle's period is dropped from the
+// mixture.
+pub fn Round.with_shortage(self, found: Levels) -> Round {
+  require found.spare == 0 or @next_step()?.source.spare is not none
+
+  spec holds = found.sum()
   claim result.recipe.total <= @recipe.total
   claim if @next_step() is some(step) and step.source.vessel is :bottle(_) and @in_jug() > 0 {
     holds >= step.amount or result.continues(self)
@@ -246,7 +286,7 @@ pub fn Round.with_shortage(self, holds: Milliliters) -> Round {
 
   claim if @next_step() is some(step) and holds <= step.source.holds {
     every storm: Storm {
-      if @draws_on(storm) { result.draws_on(storm) }
+      if @draws_on(storm) and found.fit(storm.crate) { result.draws_on(storm) }
     }
   }
 
@@ -254,7 +294,7 @@ pub fn Round.with_shortage(self, holds: Milliliters) -> Round {
     follows_the_flow(result.recipe)
       and not result.has_begun()
       and result.recipe.sources[1].vessel == step.source.vessel
-      and result.recipe.sources[1].holds == holds
+      and result.recipe.sources[1].levels() == found
       and result.recipe.pours[1] <= holds
       and (holds >= step.amount or shrinks_to_fit(@recipe, step, holds, result.recipe.total))
   }
@@ -265,31 +305,38 @@ pub fn Round.with_shortage(self, holds: Milliliters) -> Round {
   in_jug = @recipe.pours[..at].sum(pour => pour)
   poured_runoff = @recipe.sources[..at].sum(source => source.runoff)
   jug = Source { vessel: :jug, runoff: poured_runoff, holds: in_jug }
-  short = Source { ..in_hand, runoff: if holds == 0 { 0 } else { in_hand.runoff }, holds }
+  short = Source {
+    ..in_hand,
+    runoff: if found.sum() == 0 { 0 } else { in_hand.runoff },
+    holds: found.sum(),
+    spare: in_hand.spare.map(it => Spare { ..it, holds: found.spare }),
+  }
+
   var sources: List<Source> = [jug, short]
   sources.extend(@recipe.sources[at + 1..])
-  wanted = @recipe.total - (if holds == 0 { @recipe.pours[at] } else { 0 })
+  wanted = @recipe.total - (if short.holds == 0 { @recipe.pours[at] } else { 0 })
   recipe = Recipe(sources, wanted)
   proof shortage_sets_the_size(@recipe, at, recipe)
   Round { earlier: @steps_before(at), recipe }
 }
 
-// The mixture without the bottle in hand, if that's larger than one that makes do with `holds`.
-pub fn Round.larger_without(self, holds: Milliliters) -> Round? {
+// The mixture without the bottle in hand, if that's larger than one that makes do with `found`.
+pub fn Round.larger_without(self, found: Levels) -> Round? {
+  require found.spare == 0 or @next_step()?.source.spare is not none
   claim (result is not none)
     == (@in_jug() > 0
       and @next_step() is some(step)
       and step.source.vessel is :bottle(_)
-      and holds < step.amount
-      and @with_shortage(0).recipe.total > @with_shortage(holds).recipe.total)
+      and found.sum() < step.amount
+      and @with_shortage(empty).recipe.total > @with_shortage(found).recipe.total)
 
   // What she's shown is what entering 0 would give, and it costs just that bottle's pour.
   claim if result is some(without) and @next_step() is some(step) {
-    without == @with_shortage(0) and without.recipe.total >= @recipe.total - step.amount - 1
+    without == @with_shortage(empty) and without.recipe.total >= @recipe.total - step.amount - 1
   }
 
   step = try @next_step()
-  if @in_jug() <= 0 or step.source.vessel is :jug or holds >= step.amount { return none }
-  without = @with_shortage(0)
-  if without.recipe.total > @with_shortage(holds).recipe.total { without } else { none }
+  if @in_jug() <= 0 or step.source.vessel is :jug or found.sum() >= step.amount { return none }
+  without = @with_shortage(empty)
+  if without.recipe.total > @with_shortage(found).recipe.total { without } else { none }
 }

@@ -27,13 +27,13 @@ test "a bottle that's found short has the jug poured down to match" {
   var round = round_of([1, 3, 4, 2], 1000)
   round.advance()
   round.advance()
-  round = round.with_shortage(300)
+  round = round.with_shortage(Levels { bottle: 300 })
   expect round.recipe.total == 750 and round.in_jug() == 400
   expect changes(round.steps()) == [100, 300, -100, 300, 150]
 
   round.advance()
   round.advance()
-  round = round.with_shortage(100)
+  round = round.with_shortage(Levels { bottle: 100 })
   expect round.recipe.total == 500
   expect changes(round.steps()) == [100, 300, -100, 300, -200, 100]
 }
@@ -41,7 +41,7 @@ test "a bottle that's found short has the jug poured down to match" {
 test "a bottle that's spilled leaves the other pours as they were" {
   var round = round_of([1, 3, 4, 2], 1000)
   round.advance()
-  round = round.with_shortage(0)
+  round = round.with_shortage(Levels { bottle: 0 })
   expect round.recipe.total == 700 and changes(round.steps()) == [100, 0, 0, 400, 200]
   expect round.next_step()?.source.vessel == :bottle(3)
 }
@@ -52,8 +52,8 @@ test "the rounding of what's in the jug doesn't decide the size of the mixture" 
   var round = round_of([first, 1000, 9000 - first], 1000)
   expect round.recipe.pours == [1, 100, 899]
   round.advance()
-  expect round.with_shortage(99).recipe.pours == [1, 99, 890]
-  expect round.with_shortage(0).recipe.pours == [1, 0, 899]
+  expect round.with_shortage(Levels { bottle: 99 }).recipe.pours == [1, 99, 890]
+  expect round.with_shortage(Levels { bottle: 0 }).recipe.pours == [1, 0, 899]
 }
 
 test "a round that was saved when that rounding did decide it can still be read" {
@@ -69,5 +69,5 @@ test "a round that was saved when that rounding did decide it can still be read"
 test "a bottle that has its rounded pour isn't short, so there's no offer to go without it" {
   var round = round_of([5000, 14, 4986], 1000)
   round.advance()
-  expect round.next_step()?.amount == 1 and round.larger_without(1) is none
+  expect round.next_step()?.amount == 1 and round.larger_without(Levels { bottle: 1 }) is none
 }

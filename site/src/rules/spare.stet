@@ -10,3 +10,24 @@ pub data Spare { letter: Letter, holds: Milliliters }
 pub Spare is Json
 
 pub fn Spare.fits(self, crate: Crate) -> Bool { @letter < crate.spares and @holds <= crate.size }
+
+// So much in a numbered bottle and so much in its spare, or so much from each.
+pub data Levels { bottle: Milliliters, spare: Milliliters = 0 }
+pub Levels is Json
+
+pub const empty = Levels { bottle: 0 }
+
+pub fn Levels.sum(self) -> Int { @bottle + @spare }
+pub fn Levels.fit(self, crate: Crate) -> Bool { @bottle <= crate.size and @spare <= crate.size }
+
+// What a pour takes from each.
+pub fn Levels.split(self, amount: Milliliters) -> Levels {
+  require amount <= @sum()
+  claim result.sum() == amount and result.bottle <= @bottle and result.spare <= @spare
+
+  // The spare gives nothing until the numbered bottle is empty.
+  claim result.spare == 0 or result.bottle == @bottle
+
+  from_bottle = min(amount, @bottle)
+  Levels { bottle: from_bottle, spare: amount - from_bottle }
+}

@@ -2,7 +2,7 @@
 import json { Json }
 import ./crate { Crate }
 import ./measures { Depth, Milliliters, Time }
-import ./spare { Letter, Spare }
+import ./spare { Letter, Levels, Spare, empty }
 
 part proofs/storm
 
@@ -21,6 +21,23 @@ pub data Bottle {
 } where wait > 0 and (loss is none or (holds == 0 and spare is none)) and spare?.holds != 0
 
 pub Bottle is Json
+
+pub fn Bottle.levels(self) -> Levels { Levels { bottle: @holds, spare: @spare?.holds else 0 } }
+
+// A level of 0 frees the spare.
+pub fn Bottle.with_levels(self, levels: Levels, loss: Loss?) -> Bottle {
+  require (levels.spare == 0 or @spare is not none) and (loss is none or levels.sum() == 0)
+  claim result.levels() == levels and result.loss == loss
+  claim result.spare?.letter == if levels.spare == 0 { none } else { @spare?.letter }
+
+  spare = if levels.spare == 0 {
+    none
+  } else {
+    @spare.map(it => Spare { ..it, holds: levels.spare })
+  }
+
+  Bottle { ..self, holds: levels.bottle, loss, spare }
+}
 
 pub data Reading { time: Time, depth: Depth, bottle: Bottle? = none }
 pub Reading is Json
@@ -92,7 +109,13 @@ pub spec fn Storm.filled(self) -> [Reading] {
   @readings.filter(reading => reading.bottle is not none)
 }
 
-pub spec fn Storm.level(self, number: Int) -> Int { @filled()[number - 1].bottle?.holds else 0 }
+pub spec fn Storm.levels(self, number: Int) -> Levels {
+  @filled()[number - 1].bottle?.levels() else empty
+}
+
+// What the bottle and its spare hold between them.
+pub spec fn Storm.level(self, number: Int) -> Int { @levels(number).sum() }
+pub spec fn Storm.letter(self, number: Int) -> Letter? { @filled()[number - 1].letter() }
 pub spec fn Storm.loss(self, number: Int) -> Loss? { @filled()[number - 1].bottle?.loss }
 
 pub spec fn Storm.differs_only_in_levels(self, other: Storm) -> Bool {
@@ -104,6 +127,7 @@ pub spec fn Storm.differs_only_in_levels(self, other: Storm) -> Bool {
         and @readings[at].depth == reading.depth
         and @readings[at].bottle?.wait == reading.bottle?.wait
         and @readings[at].bottle?.is_left_out == reading.bottle?.is_left_out
+        and (@readings[at].letter() is none or @readings[at].letter() == reading.letter())
     }
 }
 
@@ -286,16 +310,17 @@ pub fn Storm.change_bottle(edit self, number: Int, change: fn(edit Bottle)) {
   @correct(logged, reading)
 }
 
-pub fn Storm.set_level(edit self, number: Int, holds: Milliliters, loss: Loss?) {
-  proved require 1 <= number <= @filled().size and holds <= @crate.size
-  proved require loss is none or holds == 0
+pub fn Storm.set_levels(edit self, number: Int, levels: Levels, loss: Loss?) {
+  proved require 1 <= number <= @filled().size and levels.fit(@crate)
+  proved require levels.spare == 0 or @letter(number) is not none
+  proved require loss is none or levels.sum() == 0
   claim succeeds and @differs_only_in_levels(old self) and @filled().size == old @filled().size
   claim every other in 1..=@filled().size {
-    @level(other) == (if other == number { holds } else { (old self).level(other) })
+    @levels(other) == (if other == number { levels } else { (old self).levels(other) })
       and @loss(other) == (if other == number { loss } else { (old self).loss(other) })
   }
 
-  @change_bottle(number, bottle => bottle = Bottle { ..bottle, holds, loss })
+  @change_bottle(number, bottle => bottle = bottle.with_levels(levels, loss))
   proof corrects_one_bottle(old self, self, number)
 }
 

@@ -3,6 +3,7 @@ import widgets/dialog
 import ../notebook
 import ../rules/measures { Milliliters }
 import ../rules/round { Act, Round, Step }
+import ../rules/spare { Levels }
 import ../words
 
 fn outcome(round: Round, step: Step, holds: Milliliters) -> Text {
@@ -11,7 +12,7 @@ fn outcome(round: Round, step: Step, holds: Milliliters) -> Text {
   }
 
   if round.in_jug() == 0 { return "Nothing is poured yet, so you'll get a fresh plan." }
-  shrunk = round.with_shortage(holds)
+  shrunk = round.with_shortage(Levels { bottle: holds })
   shrinks = "The mixture shrinks to {words.ml(shrunk.recipe.total)}"
   if holds == 0 {
     "{shrinks}, and goes without this bottle's period. The record will say so."
@@ -24,12 +25,16 @@ fn outcome(round: Round, step: Step, holds: Milliliters) -> Text {
 
 pub view ShortageDialog(round: Round, step: Step, number: Int, on.close) {
   var holds: Milliliters? = none
-  live without: Round? = if @holds is some(found) { round.larger_without(found) } else { none }
+  live without: Round? = if @holds is some(found) {
+    round.larger_without(Levels { bottle: found })
+  } else {
+    none
+  }
 
   fn report(found: Milliliters) {
     seen = step
     on.close()
-    notebook.change(it => it.report_shortage(seen, found))
+    notebook.change(it => it.report_shortage(seen, Levels { bottle: found }))
   }
 
   <dialog.Dialog aria-label="A short bottle" on.close={on.close()}>

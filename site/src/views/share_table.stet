@@ -34,7 +34,7 @@ fn row_for(sample: Sample, notes: Notes, plan: Plan) -> Row {
     runoff: words.volume(runoff, notes.units),
     share: words.percent(runoff, plan.runoff()),
     holds: words.ml(sample.bottle.holds),
-    pour: words.ml(share?.pour else 0),
+    pour: words.ml(share?.pour.bottle else 0),
   }
 }
 

@@ -88,11 +88,13 @@ pub proof fn bottle_has_one_step(steps: [Step], number: Int, end: Int) {
   require has_no_bottle_twice(steps.map(step => step.source)) and 0 <= end <= steps.size
   claim every at, step in steps {
     if step.is_from(number) {
-      drawn(steps[..end], number) == if at < end { step.amount } else { 0 }
+      drawn(steps[..end], number) == (if at < end { step.amount } else { 0 })
+        and drawn_from_spare(steps[..end], number) == if at < end { step.split().spare } else { 0 }
     }
   }
 
-  claim drawn(steps[..end], number) == 0 or any step in steps { step.is_from(number) }
+  claim (drawn(steps[..end], number) == 0 and drawn_from_spare(steps[..end], number) == 0)
+    or any step in steps { step.is_from(number) }
 
   if end > 0 { bottle_has_one_step(steps, number, end - 1) }
 }
