@@ -5,10 +5,10 @@ import ./crate { Crate }
 import ./measures { Units }
 import ./plan { Plan }
 import ./rating { Rating }
-import ./recipe { Source, Vessel }
+import ./recipe { Vessel }
 import ./round {
-  Round, Step, bottle_has_one_step, drawn, drawn_from_spare, is_one_step_on, shrinks_to_fit,
-  steps_draw_on,
+  Round, Step, bottle_has_one_step, drawn, drawn_from_spare, is_one_recount_on, is_one_step_on,
+  shrinks_to_fit, steps_draw_on,
 }
 import ./spare { Levels }
 import ./storm { Loss, Storm }
@@ -103,31 +103,52 @@ pub fn Outing.finish_step(edit self, step: Step) {
 }
 
 pub fn Outing.go_back(edit self, seen: Round) {
-  // This takes back the round's latest step or, if it has none, whatever began the round.
+  // This takes back the round's latest step or recount or, if it has none, whatever began the
+  // round.
   claim identical(@notes, old @notes)
   claim every i, round in @rounds { round.recipe == (old @rounds).get(i)?.recipe }
   claim if old @round() != seen {
     identical(self, old self)
+  } else if seen.was_just_recounted() {
+    @round() is some(before) and is_one_recount_on(before, seen)
   } else if seen.has_begun() {
     @round() is some(before) and is_one_step_on(before, seen)
   } else {
     @rounds + [seen] == old @rounds
   }
 
-  if @round() == seen and not @rounds[@rounds.size - 1].go_back() { _ = @rounds.pop() }
+  if @round() != seen { return }
+  if seen.was_just_recounted() {
+    @rounds[@rounds.size - 1].take_back_recount()
+  } else if not @rounds[@rounds.size - 1].go_back() {
+    _ = @rounds.pop()
+  }
 }
 
 // While the jug is empty, nothing is lost by going back to the plan, where there's more choice.
 pub fn Outing.report_shortage(edit self, step: Step, found: Levels) {
-  spec is_short = old @round()?.next_step() == step
-    and step.could_hold(found, old @notes.storm.crate)
-    and found.sum() < step.amount
-  claim is_short or identical(self, old self)
+  spec is_in_hand =
+    old @round()?.next_step() == step and step.could_hold(found, old @notes.storm.crate)
+  spec is_short = is_in_hand and found.sum() < step.amount
+  spec is_recount =
+    is_in_hand and not is_short and step.source.spare is not none and found != step.levels()
+  claim is_short or is_recount or identical(self, old self)
+
+  // If a bottle and its spare still hold the pour between them, only the split changes.
+  claim if is_recount and old @round() is some(before) {
+    @round() is some(after)
+      and identical(@notes, old @notes)
+      and @rounds == (old @rounds)[..@rounds.size - 1] + [after]
+      and is_one_recount_on(before, after)
+      and after.next_step()?.levels() == found
+  }
+
   claim if is_short and old @round() is some(before) and before.in_jug() > 0 {
     @round() is some(after)
       and identical(@notes, old @notes)
       and @rounds == old @rounds + [after]
       and not after.has_begun()
+      and not after.was_just_recounted()
       and after.recipe.sources[1].levels() == found
       and shrinks_to_fit(before.recipe, step, found.sum(), after.recipe.total)
   }
@@ -140,7 +161,12 @@ pub fn Outing.report_shortage(edit self, step: Step, found: Levels) {
 
   round = @round() else return
   if round.next_step() != step or not step.could_hold(found, @notes.storm.crate) { return }
-  if found.sum() >= step.amount { return }
+  if found.sum() >= step.amount {
+    if step.source.spare is none or found == step.levels() { return }
+    @rounds[@rounds.size - 1].recount(found)
+    return
+  }
+
   shrunk = round.with_shortage(found)
   if round.in_jug() == 0 {
     @abandon(shrunk, :shortage(step.source.vessel))
@@ -159,11 +185,13 @@ pub fn Outing.discard_jug(edit self, seen: Round) {
     identical(self, old self)
   }
 
-  // Water that went down the drain is never counted on again.
+  // Water that went down the drain is never counted on again. Only measuring a pair again can show
+  // that it had more than the log said.
   claim if old @round() == seen {
     every number in 1..=@notes.storm.filled().size {
+      found = seen.steps().first_where(step => step.is_from(number))?.found
       @notes.storm.level(number) + drawn(seen.steps_taken(), number)
-        <= (old @notes.storm).level(number)
+        <= (found?.sum() else (old @notes.storm).level(number))
     }
   }
 
@@ -197,9 +225,9 @@ pub fn Outing.plan_after_spill(self) -> Plan {
 type Mishap = spill | shortage(in_hand: Vessel)
 
 // This is none if the bottle isn't empty, or is simply lost.
-fn loss_after(mishap: Mishap, source: Source, left: Int) -> Loss? {
-  if left > 0 or mishap == :shortage(source.vessel) { return none }
-  if source.holds == 0 { return :dropped }
+fn loss_after(mishap: Mishap, step: Step, left: Int) -> Loss? {
+  if left > 0 or mishap == :shortage(step.source.vessel) { return none }
+  if step.levels().sum() == 0 { return :dropped }
   if mishap is :spill { :used_up } else { none }
 }
 
@@ -209,8 +237,8 @@ fn Outing.abandon(edit self, round: Round, mishap: Mishap) {
   claim identical(@notes, Notes { ..old @notes, storm: @notes.storm })
   claim every step in round.steps() {
     if step.source.vessel is :bottle(number) {
-      @notes.storm.loss(number) == loss_after(mishap, step.source, @notes.storm.level(number))
-        and (@notes.storm.level(number) > 0 or step.amount == step.source.holds)
+      @notes.storm.loss(number) == loss_after(mishap, step, @notes.storm.level(number))
+        and (@notes.storm.level(number) > 0 or step.amount == step.levels().sum())
     }
   }
 
@@ -230,8 +258,7 @@ fn Outing.abandon(edit self, round: Round, mishap: Mishap) {
       if steps[i].source.vessel is :bottle(done) {
         @notes.storm.levels(done)
             == (if i < taken { steps[i].remainder() } else { steps[i].levels() })
-          and @notes.storm.loss(done)
-            == loss_after(mishap, steps[i].source, @notes.storm.level(done))
+          and @notes.storm.loss(done) == loss_after(mishap, steps[i], @notes.storm.level(done))
       }
     }
 
@@ -243,7 +270,7 @@ fn Outing.abandon(edit self, round: Round, mishap: Mishap) {
 
     :bottle(number) = step.source.vessel else continue
     left = if at < taken { step.remainder() } else { step.levels() }
-    @notes.storm.set_levels(number, left, loss_after(mishap, step.source, left.sum()))
+    @notes.storm.set_levels(number, left, loss_after(mishap, step, left.sum()))
   }
 
   prove every number in 1..=before.filled().size {

@@ -115,6 +115,52 @@ test "a short pair shrinks the mixture by its sum, and a spare that's used up is
   expect outing.notes.storm.readings.map(reading => reading.letter()) == [none, none, none, 0]
 }
 
+test "a pair that still holds its pour changes just the split, and each report can be taken back" {
+  var outing = at_a_pair(), history = List<Outing>()
+  for (bottle, spare, split) in [(600, 1000, (600, 900)), (800, 700, (800, 700))] {
+    history.push(outing)
+    outing.report_shortage(outing.step(), Levels { bottle, spare })
+    expect outing.shown().recipe.total == 3000 and both(outing.step().split()) == split
+  }
+
+  history.push(outing)
+  outing.finish_step(outing.step())
+  for before in reverse history {
+    outing.go_back(outing.shown())
+    expect outing == before
+  }
+}
+
+test "a report is ignored if it's overfull or tells nothing new, and so is a step with an old split" {
+  var outing = at_a_pair()
+  stale = outing.step()
+  outing.report_shortage(stale, Levels { bottle: 600, spare: 1000 })
+  before = outing
+  outing.finish_step(stale)
+  outing.report_shortage(outing.step(), Levels { bottle: each(600, 1001), spare: 1000 })
+  outing.report_shortage(outing.step(), Levels { bottle: 0, spare: 1001 })
+  expect outing == before
+}
+
+test "a pair's measured levels outlast a later shortage, and a spill" {
+  var outing = at_a_pair()
+  outing.report_shortage(outing.step(), Levels { bottle: 600, spare: 1000 })
+  outing.finish_step(outing.step())
+  outing.report_shortage(outing.step(), Levels { bottle: 900, spare: 0 })
+  outing.discard_jug(outing.shown())
+  expect outing.pairs() == [(875, 0), (0, 100), (900, 0)]
+}
+
+// Bottle 3's exact share is 1,031.25 mL.
+test "a pair that has just its rounded pour isn't short" {
+  var outing =
+    Outing(notes: Notes { rating: doubling_rating(), wanted: 2250, storm: short_storm() })
+  outing.begin_pouring()
+  for _ in 0..2 { outing.finish_step(outing.step()) }
+  outing.report_shortage(outing.step(), Levels { bottle: 500, spare: 531 })
+  expect outing.shown().recipe.total == 2250 and both(outing.step().split()) == (500, 531)
+}
+
 type Move = pour | find_short(u8) | discard | begin
 
 test "real bottles never run dry, and the jug ends up at the stated size" (moves: List<Move>) {
@@ -242,4 +288,62 @@ test "the largest crate can have every bottle short, and still be read back" {
   expect bench.shortages == 47
   expect bench.level().round() == F64(outing.round()?.recipe.total else 0)
   expect json.try_decode<Outing>(json.encode(outing)) == outing
+}
+
+// The real water in a bottle and its spare, either of which may lose some or be underestimated.
+data PairFill { depth: u8, holds: u8, in_spare: u8? }
+type PairFills = List<PairFill> where 3 <= it.size <= 6
+type PairEvent = pour | measure(bottle: u8, spare: u8) | measure_by_mistake(u8) | spill_jug
+
+test "no real bottle or spare runs dry, and the log has what's left" (
+  fills: PairFills,
+  events: List<PairEvent>,
+) {
+  var storm = Storm(Crate { size: 255, spares: 6 })
+  for i, fill in fills {
+    storm.log(600 * i, Hundredths(fill.depth), max(1, fill.holds))
+    if fill.in_spare is some(holds) { storm.fill_spare(i, holds) }
+  }
+
+  storm.end()
+  var outing = Outing(notes: Notes { rating: doubling_rating(), wanted: 900, storm })
+  var water = outing.pairs(), jug = 0
+  for event in events + List.filled(8, PairEvent.pour) {
+    outing.begin_pouring()
+    step = outing.round()?.next_step() else break
+    number = step.source.vessel.number()
+    match event {
+      :pour => {
+        outing.finish_step(step)
+        jug += step.change()
+        if number is some(poured) {
+          (had, split) = (water[poured - 1], step.split())
+          expect split.spare == 0 or split.bottle == had.0
+          water[poured - 1] = (had.0 - split.bottle, had.1 - split.spare)
+        }
+      }
+      :measure(bottle, spare) => if number is some(measured) {
+        is_pair = step.source.spare is not none
+        found = Levels { bottle, spare: if is_pair { spare } else { 0 } }
+        if is_pair or bottle < step.amount { water[measured - 1] = both(found) }
+        outing.report_shortage(step, found)
+      }
+      :measure_by_mistake(bottle) => if jug > 0 {
+        before = outing
+        outing.report_shortage(step, Levels { bottle })
+        if outing != before { outing.go_back(outing.shown()) }
+        expect outing == before
+      }
+      :spill_jug => {
+        jug = 0
+        outing.discard_jug(outing.shown())
+      }
+    }
+
+    expect water.all(((bottle, spare)) => bottle >= 0 and spare >= 0)
+    expect outing.round() is not none or outing.pairs() == water
+    expect json.try_decode<Outing>(json.encode(outing)) == outing
+  }
+
+  expect jug == (outing.round()?.recipe.total else 0)
 }

@@ -9,11 +9,15 @@ import ./storm { Storm }
 part proofs/round
 
 // `amount` is what the source gives to the mixture. For the jug, that's what stays in it.
-pub data Step { source: Source, amount: Milliliters } where amount <= source.holds
+// `found` is there if the bottle and its spare were measured again, and held enough between them.
+pub data Step { source: Source, amount: Milliliters, found: Levels? = none }
+  where amount <= source.holds
+    and (found is none or (source.spare is not none and amount <= (found?.sum() else 0)))
+
 pub Step is Json
 
 // What the bottle and its spare were last known to hold, before this step.
-pub fn Step.levels(self) -> Levels { @source.levels() }
+pub fn Step.levels(self) -> Levels { @found else @source.levels() }
 
 // What comes from each of them.
 pub fn Step.split(self) -> Levels {
@@ -52,13 +56,27 @@ pub fn Step.change(self) -> Int {
 // The steps that the technician is really asked to take.
 pub spec fn moving(steps: [Step]) -> [Step] { steps.filter(step => step.change() != 0) }
 
+// The pair at `at` in the recipe was measured again, which changed no share.
+data Recount { at: Size, levels: Levels }
+Recount is Json
+
 // `earlier` has the steps that were taken under a recipe that had to be abandoned.
-pub type Round { earlier: List<Step>, pub readonly recipe: Recipe, done: Size = 0 }
+pub type Round {
+  earlier: List<Step>,
+  pub readonly recipe: Recipe,
+  done: Size = 0,
+  recounts: List<Recount> = [],
+}
   claim @done <= @recipe.sources.size
   claim @earlier.sum(step => step.change()) == @recipe.sources.sum(already_in_jug)
   // The jug is poured down before more is added to it, and each bottle has just one step.
   claim every at in 1..@recipe.sources.size { @recipe.sources[at].vessel is not :jug }
   claim has_no_bottle_twice(@earlier.map(step => step.source) + @recipe.sources)
+  claim every recount in @recounts {
+    recount.at < @recipe.sources.size
+      and @recipe.sources[recount.at].spare is not none
+      and @recipe.pours[recount.at] <= recount.levels.sum()
+  }
 
 pub Round is Json
 
@@ -76,12 +94,14 @@ pub fn Round.new(recipe: Recipe) -> Round {
   claim result.is_first()
   claim result.recipe == recipe and result.steps().size == recipe.sources.size
   claim moving(result.steps_taken()).is_empty() and result.in_jug() == 0
+  claim every step in result.steps() { step.levels() == step.source.levels() }
 
   Round { earlier: [], recipe }
 }
 
 fn Round.step(self, at: Int) -> Step {
-  Step { source: @recipe.sources[at], amount: @recipe.pours[at] }
+  found = @recounts.last_where(recount => recount.at == at)?.levels
+  Step { source: @recipe.sources[at], amount: @recipe.pours[at], found }
 }
 
 fn Round.steps_before(self, end: Size) -> List<Step> {
@@ -175,11 +195,54 @@ pub fn Round.go_back(edit self) -> Bool {
   false
 }
 
-pub type Act = start | step(Step) | shortage(number: Int)
+// The pair in hand has been measured again since the last step was taken.
+pub fn Round.was_just_recounted(self) -> Bool { @recounts.last()?.at == @position() }
+
+// `after` has one more measurement of the pair in hand, and is otherwise the same.
+pub spec fn is_one_recount_on(before: Round, after: Round) -> Bool {
+  last = after.recounts.last() else return false
+  after.recounts == before.recounts + [last]
+    and last.at == before.position()
+    and identical(after.earlier, before.earlier)
+    and identical(after.recipe, before.recipe)
+    and after.done == before.done
+}
+
+// The pair in hand turns out to hold `found`, which is still enough for its pour.
+pub fn Round.recount(edit self, found: Levels) {
+  require @next_step() is some(step)
+    and step.source.spare is not none
+    and step.amount <= found.sum()
+  claim is_one_recount_on(old self, self) and @was_just_recounted()
+
+  // Only the split of this one step changes.
+  claim @steps_taken() == old @steps_taken() and @steps().size == old @steps().size
+  claim every at, was in old @steps() {
+    @steps()[at] == if at == @steps_taken().size { Step { ..was, found } } else { was }
+  }
+
+  claim @next_step()?.levels() == found
+  claim every storm: Storm {
+    if (old self).draws_on(storm) and found.fit(storm.crate) { @draws_on(storm) }
+  }
+
+  @recounts.push(Recount { at: @position(), levels: found })
+}
+
+pub fn Round.take_back_recount(edit self) {
+  require @was_just_recounted()
+  claim is_one_recount_on(self, old self)
+
+  _ = @recounts.pop()
+}
+
+pub type Act = start | step(Step) | shortage(number: Int) | recount(Step)
 
 // What was done last, which is what Back would take back.
 pub fn Round.latest_act(self) -> Act {
+  claim (result is :recount(_)) == @was_just_recounted()
   claim match result {
+    :recount(step) => @next_step() == step
     :step(step) => step.change() != 0 and any at in 0..@done {
       @step(at) == step and every later in at + 1..@done { @step(later).change() == 0 }
     }
@@ -187,6 +250,7 @@ pub fn Round.latest_act(self) -> Act {
     :shortage(number) => not @has_begun() and @recipe.sources[1].vessel == :bottle(number)
   }
 
+  if @was_just_recounted() { return :recount(@step(@position())) }
   var before = copy self
   if before.go_back() {
     return :step(before.next_step() else panic("a step was taken back"))
@@ -222,10 +286,16 @@ pub spec fn Round.continues(self, before: Round) -> Bool {
     and sources[2..] == planned[at + 1..]
 }
 
-// Each bottle is in the log, and is taken to hold no more than the log says.
+// Each bottle is in the log with its own spare, and the two are planned on for no more than the log
+// says. Neither was found to be overfull.
 pub spec fn Round.draws_on(self, storm: Storm) -> Bool {
-  (every step in @earlier { is_within_log(step.source, storm) })
+  (every step in @earlier { step.draws_on(storm) })
+    and (every recount in @recounts { recount.levels.fit(storm.crate) })
     and every source in @recipe.sources { is_within_log(source, storm) }
+}
+
+pub spec fn Step.draws_on(self, storm: Storm) -> Bool {
+  is_within_log(@source, storm) and if @found is some(found) { found.fit(storm.crate) }
 }
 
 pub spec fn is_within_log(source: Source, storm: Storm) -> Bool {
@@ -293,6 +363,7 @@ pub fn Round.with_shortage(self, found: Levels) -> Round {
   claim if @next_step() is some(step) and step.source.vessel is :bottle(_) {
     follows_the_flow(result.recipe)
       and not result.has_begun()
+      and not result.was_just_recounted()
       and result.recipe.sources[1].vessel == step.source.vessel
       and result.recipe.sources[1].levels() == found
       and result.recipe.pours[1] <= holds

@@ -79,6 +79,10 @@ fn question_before_back(act: Act) -> (Text, Text)? {
         ("Take back the {words.ml(step.amount)} from bottle {number}?", unless_poured)
       :jug => ("Take back pouring off {words.ml(-step.change())}?", unless_poured)
     }
+    :recount(_) => (
+      "Take back the levels that you measured?",
+      "Do this only if they were entered by mistake, since the pour will be split as it was before.",
+    )
     :shortage(number) => (
       "Take back bottle {number}'s shortage?",
       "Do this only if it was entered by mistake, since you'll be asked for the larger pour again.",

@@ -12,6 +12,7 @@ proof fn only_one_step_moves(steps: [Step], from: Int, to: Int) {
 
 proof fn idle_steps_change_nothing(before: Round, after: Round) {
   require identical(after.earlier, before.earlier) and identical(after.recipe, before.recipe)
+  require identical(after.recounts, before.recounts)
   require before.position() < after.position()
   require every at in before.position() + 1..after.position() { before.step(at).change() == 0 }
   claim is_one_step_on(before, after)
@@ -80,7 +81,7 @@ proof fn smaller_share_fits(
 
 pub proof fn steps_draw_on(round: Round, storm: Storm) {
   require round.draws_on(storm)
-  claim every step in round.steps() { is_within_log(step.source, storm) }
+  claim every step in round.steps() { step.draws_on(storm) }
   claim has_no_bottle_twice(round.steps().map(step => step.source))
 }
 
