@@ -87,6 +87,7 @@ pub table refusal(reason: Refusal) -> Str {
   :would_renumber    => "That would change the numbers of the later bottles."
   :no_such_reading   => "That reading is no longer in the log."
   :changed_elsewhere => "That reading was changed in another tab. Cancel, and open it again."
+  :request_lapsed    => "That spare wasn't logged, since the request had lapsed or changed."
 }
 
 expect countdown(65) == "1:05" and countdown(3725) == "1:02:05"

@@ -52,6 +52,7 @@ pub type Refusal =
   | would_renumber
   | no_such_reading
   | changed_elsewhere
+  | request_lapsed
 
 // A bottle's number is its place among the readings that have one.
 pub type Storm {

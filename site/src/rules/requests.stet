@@ -1,0 +1,140 @@
+// Decides when the technician is asked to fill a spare, and which one.
+import ./measures { Milliliters, Time }
+import ./outing { Notes }
+import ./periods { flowed }
+import ./plan { Plan }
+import ./samples { Sample, samples_of }
+import ./spare { Letter }
+import ./storm { Refusal, Storm }
+
+// `from` is the number of the bottle that has the spare now.
+pub type Choice = empty(letter: Letter) | reused(letter: Letter, from: Int) | none_free
+
+pub fn Choice.letter(self) -> Letter? {
+  match self {
+    :empty(letter) | :reused(letter, _) => letter
+    :none_free => none
+  }
+}
+
+// Bottle `number` needs a spare, which can be filled until just before `lapses`.
+pub data Request { number: Int, choice: Choice, lapses: Int }
+
+// The latest reading has a usable bottle with no spare. If its depth held for one more wait, and
+// the storm ended there, that bottle's exact share of the lab's volume would be more than it holds.
+spec fn is_spare_needed(notes: Notes, plan: Plan) -> Bool {
+  latest = notes.storm.readings.last() else return false
+  bottle = latest.bottle else return false
+  if bottle.holds == 0 or bottle.is_left_out or bottle.spare is not none { return false }
+  left = notes.storm.crate.count - notes.storm.filled().size
+  to_come = notes.rating.flow_at(latest.depth).units
+    * notes.storm.crate.wait(if left == 0 { 1 } else { left })
+  own = flowed(plan.stretches, plan.periods[plan.periods.size - 1]) + to_come
+  notes.wanted * own > bottle.holds * (flowed(plan.stretches, plan.whole) + to_come)
+}
+
+// The numbered bottle alone holds its exact share of the lab's volume, by the runoff so far. One
+// that's left out isn't in the plan, so it has no share.
+spec fn can_do_without_spare(sample: Sample, plan: Plan, wanted: Int) -> Bool {
+  every i, used in plan.samples {
+    used.number != sample.number
+      or wanted * flowed(plan.stretches, plan.periods[i])
+        <= sample.bottle.holds * flowed(plan.stretches, plan.whole)
+  }
+}
+
+spec fn is_empty(storm: Storm, letter: Int) -> Bool {
+  every sample in samples_of(storm) { sample.bottle.spare?.letter != letter }
+}
+
+spec fn can_be_freed(notes: Notes, plan: Plan, letter: Int) -> Bool {
+  any sample in samples_of(notes.storm) {
+    sample.bottle.spare?.letter == letter and can_do_without_spare(sample, plan, notes.wanted)
+  }
+}
+
+// It's the first spare that's empty, or else the first that can be freed.
+spec fn is_first_choice(notes: Notes, plan: Plan, choice: Choice) -> Bool {
+  count = notes.storm.crate.spares
+  are_all_filled = every other in 0..count { not is_empty(notes.storm, other) }
+  match choice {
+    :empty(letter) => letter < count
+      and is_empty(notes.storm, letter)
+      and every other in 0..letter { not is_empty(notes.storm, other) }
+    :reused(letter, from) => letter < count
+      and are_all_filled
+      and (every other in 0..letter { not can_be_freed(notes, plan, other) })
+      and any sample in samples_of(notes.storm) {
+        sample.number == from
+          and sample.bottle.spare?.letter == letter
+          and can_do_without_spare(sample, plan, notes.wanted)
+      }
+    :none_free => are_all_filled
+      and every other in 0..count { not can_be_freed(notes, plan, other) }
+  }
+}
+
+// This takes no account of the time, so the request may have lapsed.
+pub fn spare_request(notes: Notes) -> Request? {
+  spec storm = notes.storm
+  claim (result is not none)
+    == (storm.crate.spares > 0 and not storm.has_ended and is_spare_needed(notes, notes.plan()))
+  claim if result is some(request) and storm.readings.last() is some(latest) {
+    request.number == storm.filled().size
+      and request.lapses == latest.time + 60 * storm.crate.first_wait
+      and is_first_choice(notes, notes.plan(), request.choice)
+  }
+
+  crate = notes.storm.crate
+  if crate.spares == 0 or notes.storm.has_ended { return none }
+  latest = try notes.storm.readings.last()
+  bottle = try latest.bottle
+  if bottle.holds == 0 or bottle.is_left_out or bottle.spare is not none { return none }
+
+  plan = notes.plan()
+  wait = crate.wait(max(1, notes.storm.bottles_left()))
+  to_come = i128(notes.rating.flow_at(latest.depth).units) * wait
+  own = plan.recipe.sources[plan.samples.size - 1].runoff + to_come
+  if own * notes.wanted <= (plan.runoff() + to_come) * bottle.holds { return none }
+  Request {
+    number: notes.storm.bottles_used(),
+    choice: choose(notes, plan),
+    lapses: latest.time + crate.shortest_wait(),
+  }
+}
+
+fn choose(notes: Notes, plan: Plan) -> Choice {
+  samples = samples_of(notes.storm)
+  for letter in 0..notes.storm.crate.spares {
+    if not samples.any(sample => sample.bottle.spare?.letter == letter) { return :empty(letter) }
+  }
+
+  for letter in 0..notes.storm.crate.spares {
+    owner = samples.first_where(sample => {
+      sample.bottle.spare?.letter == letter and holds_its_share(sample, plan, notes.wanted)
+    })
+
+    if owner is some(sample) { return :reused(letter, sample.number) }
+  }
+
+  :none_free
+}
+
+fn holds_its_share(sample: Sample, plan: Plan, wanted: Milliliters) -> Bool {
+  runoff = plan.share_of(sample.number)?.runoff else 0
+  i128(runoff) * wanted <= i128(plan.runoff()) * sample.bottle.holds
+}
+
+// `seen` is the request as she saw it. Another tab may have changed what can safely be freed.
+pub fn fill_requested(edit notes: Notes, seen: Request, holds: Milliliters, now: Time) {
+  claim succeeds
+    == (spare_request(old notes) == seen
+      and now < seen.lapses
+      and seen.choice is not :none_free
+      and holds <= old notes.storm.crate.size)
+  claim if fails { identical(notes, old notes) }
+  claim identical(notes, Notes { ..old notes, storm: notes.storm })
+
+  if spare_request(notes) != seen or now >= seen.lapses { fail Refusal.request_lapsed }
+  notes.storm.fill_spare(seen.choice.letter() else fail Refusal.request_lapsed, holds)
+}
