@@ -19,10 +19,12 @@ pub fn paste_table(tab: BrowserTab, text: Str) {
 }
 
 // Opens the sampling screen at 9:00, with a table in which the flow is twice the depth.
-pub fn at_the_outlet(bottles: Str = "12") -> BrowserTab {
+pub fn at_the_outlet(bottles: Str = "12", spares: Str = "0", wanted: Str = "3000") -> BrowserTab {
   tab = open_tab("/")
   paste_table(tab, "0 0\n50 100")
   tab.type("Bottles", bottles)
+  tab.type("Spares", spares)
+  tab.type("The lab wants (mL)", wanted)
   tab.click("Go to sampling")
   tab
 }
@@ -50,16 +52,33 @@ pub fn pocket(tab: BrowserTab, time: Duration) {
 // they stand for 3,000 L, 24,000 + 12,000 L, and 6,000 + 27,000 L, which is 72,000 L in all.
 pub fn after_a_short_storm() -> BrowserTab {
   tab = at_the_outlet()
+  play_the_short_storm(tab, () => {})
+  tab
+}
+
+pub fn play_the_short_storm(tab: BrowserTab, after_each_reading: fn()) {
   answer(tab, "5")
+  after_each_reading()
   pocket(tab, 10m)
   tab.type("In the bottle (mL)", "750")
   answer(tab, "20")
+  after_each_reading()
   pocket(tab, 10m)
   tab.click("Depth only")
   answer(tab, "10")
+  after_each_reading()
   pocket(tab, 20m)
   answer(tab, "22.5")
-  tab
+  after_each_reading()
+}
+
+pub fn fill_any_spare(tab: BrowserTab) {
+  if tab.count(css(".request button")) > 0 { tab.click(css(".request button")) }
+}
+
+pub fn end_the_storm(tab: BrowserTab) {
+  tab.click("End the storm")
+  tab.click("End at the last reading")
 }
 
 pub fn attributes(tab: BrowserTab, selector: Str, names: Str) -> Text {
@@ -70,8 +89,7 @@ pub fn attributes(tab: BrowserTab, selector: Str, names: Str) -> Text {
 // is 1,500 mL, and the exact shares are 62.5, 750 and 687.5 mL.
 pub fn at_the_bench() -> BrowserTab {
   tab = after_a_short_storm()
-  tab.click("End the storm")
-  tab.click("End at the last reading")
+  end_the_storm(tab)
   tab
 }
 

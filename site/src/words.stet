@@ -4,6 +4,7 @@ import ./rules/calls { Errand }
 import ./rules/measures { Depth, Runoff, Thousandths, Units }
 import ./rules/periods { Period }
 import ./rules/samples { Absence }
+import ./rules/spare { Letter }
 import ./rules/storm { Refusal }
 
 pub fn depth(value: Depth) -> Text { value.text().without_trailing_zeros().with_commas() }
@@ -11,6 +12,8 @@ pub fn flow(value: Thousandths) -> Text { value.text().without_trailing_zeros().
 
 // A line never breaks at this space.
 pub fn ml(amount: Int) -> Text { "{amount.with_commas()}\u{a0}mL" }
+
+pub fn letter(spare: Letter) -> Text { "ABCDEF"[spare..spare + 1] }
 
 pub fn bottles(numbers: [Int]) -> Text {
   names = numbers.map(number => "{number}")

@@ -8,6 +8,7 @@ import ../words
 import ./end_dialog { EndDialog }
 import ./new_storm { NewStormButton }
 import ./reading_form { ReadingForm }
+import ./spare_request { SpareRequest }
 
 pub view CallCard(storm: Storm) {
   var is_ending = false
@@ -26,6 +27,7 @@ pub view CallCard(storm: Storm) {
       <p class="advice">{advice(storm, @call, clock.now)}</p>
     </div>
     <div class="stack answer">
+      <SpareRequest key={storm.readings.size}/>
       <ReadingForm storm={storm} is_bottle_due={@is_bottle_near}/>
       <div class="spread">
         if @is_due and @call.errand is :bottle(number) and number > 1 {

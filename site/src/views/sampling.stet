@@ -40,6 +40,12 @@ view StormSoFar(storm: Storm) {
         <div><dt>"They last until"</dt><dd>{words.time(last, clock.now)}</dd></div>
       }
     </dl>
+    if not storm.has_ended and not storm.readings.is_empty() {
+      <p class="outlook">
+        "Ending at the last reading, you could mix "<strong>{words.ml(plan.recipe.total)}</strong>
+        ". The lab wants "<strong>{words.ml(notebook.notes.wanted)}</strong>"."
+      </p>
+    }
     if storm.readings.is_empty() {
       <p class="empty">"The storm's flow will be drawn here as you read depths."</p>
     } else {
