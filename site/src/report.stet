@@ -107,6 +107,10 @@ pub fn remarks(notes: Notes, samples: [Sample], reading: Reading) -> Text {
     found.push("After {missed.with_noun("missed call", "missed calls")}.")
   }
 
+  if bottle.spare is some(spare) {
+    found.push("Spare {words.letter(spare.letter)} holds {words.ml(spare.holds)}.")
+  }
+
   if samples[at].absence() is some(reason) { found.push("{words.absence(reason)}.") }
   found.join(" ")
 }

@@ -72,6 +72,13 @@ pub fn play_the_short_storm(tab: BrowserTab, after_each_reading: fn()) {
   after_each_reading()
 }
 
+// With two spares, bottle 2 ends up with B and bottle 3 with A, and both are full.
+pub fn after_a_short_storm_with_spares() -> BrowserTab {
+  tab = at_the_outlet(spares: "2")
+  play_the_short_storm(tab, () => fill_any_spare(tab))
+  tab
+}
+
 pub fn fill_any_spare(tab: BrowserTab) {
   if tab.count(css(".request button")) > 0 { tab.click(css(".request button")) }
 }

@@ -3,6 +3,7 @@ import widgets/dialog
 import ../clock
 import ../notebook
 import ../rules/measures { Depth, Milliliters, Time }
+import ../rules/spare { Levels }
 import ../rules/storm { Bottle, Reading, Refusal, Storm }
 import ../words
 import ./depth_field { DepthField }
@@ -12,6 +13,7 @@ pub view CorrectionDialog(name: Str, reading: Reading, on.close) {
   var moment: Moment? = Moment.from_seconds(reading.time)
   var depth: Depth? = reading.depth
   var holds: Milliliters? = reading.held()
+  var in_spare: Milliliters? = reading.spare()?.holds else 0
   var is_left_out = reading.bottle?.is_left_out else false
   var problem = ""
 
@@ -31,10 +33,10 @@ pub view CorrectionDialog(name: Str, reading: Reading, on.close) {
       return
     }
 
-    level = @holds else return
+    levels = Levels { bottle: @holds else return, spare: @in_spare else return }
     seen = @opened_with
-    loss = if level == 0 { seen.bottle?.loss } else { none }
-    bottle = seen.bottle.map(it => Bottle { ..it, holds: level, is_left_out: @is_left_out, loss })
+    loss = if levels.sum() == 0 { seen.bottle?.loss } else { none }
+    bottle = seen.bottle.map(it => Bottle { ..it.with_levels(levels, loss), is_left_out: @is_left_out })
     corrected = Reading { time: seconds, depth: @depth else return, bottle }
     apply(storm => storm.correct(seen, corrected))
   }
@@ -57,8 +59,23 @@ pub view CorrectionDialog(name: Str, reading: Reading, on.close) {
         <label>
           "It holds (mL)"
           <input aria-label="It holds (mL)" inputmode="numeric" required value={edit @holds}/>
-          <small>"Enter 0 if it was spilled or broken. Its neighbors then share its period."</small>
+          <small>
+            "Enter 0 if it was spilled or broken. "
+            if @opened_with.spare() is none {
+              "Its neighbors then share its period."
+            } else {
+              "Its spare then stands for its period."
+            }
+          </small>
         </label>
+        if @opened_with.letter() is some(letter) {
+          label = "Spare {words.letter(letter)} holds (mL)"
+          <label>
+            {label}
+            <input aria-label={label} inputmode="numeric" required value={edit @in_spare}/>
+            <small>"Enter 0 to free it. If the bottle is left out, so is this."</small>
+          </label>
+        }
         <label>
           <input type="checkbox" checked={edit @is_left_out}/>"Leave it out of the mixture"
         </label>

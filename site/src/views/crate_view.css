@@ -16,12 +16,13 @@
 
 li { display: grid; justify-items: center; align-content: start; margin: 0; padding: 0.25rem; border-radius: 8px }
 li span { font-size: 0.8125rem; font-weight: 600; font-variant-numeric: tabular-nums }
+li small { color: var(--muted-foreground); font-size: 0.8125rem; white-space: nowrap }
 li svg { width: 100%; max-width: 2.6rem }
 .glass { fill: var(--card); stroke: var(--input); stroke-width: 1.25 }
 .cap { fill: var(--input) }
 .water { fill: var(--water) }
-.spare { fill: var(--water); opacity: 0.25 }
-.water, .spare { transition: y 0.6s, height 0.6s }
+.rest { fill: var(--water); opacity: 0.25 }
+.water, .rest { transition: y 0.6s, height 0.6s }
 .tag { fill: var(--card) }
 li text { fill: var(--foreground); font-size: 11px; font-weight: 700 }
 [aria-current=true] .cap { fill: var(--signal); stroke: var(--foreground) }

@@ -1,5 +1,5 @@
 import test_tabs { css, open_tab, role }
-import ../steps { after_a_short_storm, column, read }
+import ../steps { after_a_short_storm, after_a_short_storm_with_spares, column, read }
 
 with test_tabs
 
@@ -59,4 +59,30 @@ test "a correction that was left open doesn't put back what another tab has corr
   tab.click("Save")
   expect column(other, ".log", 5) == ["1,000 mL", "300 mL", "1,000 mL"]
   expect tab.has_text(role(:alert), "That reading was changed in another tab.")
+}
+
+test "a spare's level is in the log, is corrected beside its bottle's, and frees it at 0" {
+  set_time_limit(120s)
+  tab = after_a_short_storm_with_spares()
+  expect column(tab, ".log", 6)
+    == ["After 2 missed calls. Spare A holds 1,000 mL.", "Spare B holds 1,000 mL."]
+  tab.click("Correct bottle 2")
+  tab.type("It holds (mL)", "0")
+  tab.type("Spare B holds (mL)", "1001")
+  tab.click("Save")
+  expect tab.has_text(role(:alert), "That's more than a bottle holds.")
+  tab.type("Spare B holds (mL)", "600")
+  tab.click("Save")
+  expect column(tab, ".log", 6)[1] == "Spare B holds 600 mL."
+  expect read(tab, ".crate span").join("") == ""
+    and read(tab, ".spares small") == ["for 3", "for 2"]
+
+  tab.click("Correct bottle 2")
+  tab.type("Spare B holds (mL)", "0")
+  tab.click("Save")
+  expect column(tab, ".log", 6)[1] == "Lost." and read(tab, ".spares small") == ["for 3", "empty"]
+  tab.click("Correct bottle 3")
+  tab.click("Remove")
+  tab.click("Remove it")
+  expect read(tab, ".spares small") == ["empty", "empty"]
 }

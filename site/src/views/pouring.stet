@@ -16,11 +16,11 @@ fn levels(storm: Storm, round: Round) -> List<Level> {
     number = step.source.vessel.number() else continue
     holds = step.source.holds
     found[number - 1] = if step.amount == 0 {
-      Level { number, holds, caption: "–" }
+      Level { holds, caption: "–" }
     } else if at < taken {
-      Level { number, holds: holds - step.amount, caption: "✓" }
+      Level { holds: holds - step.amount, caption: "✓" }
     } else {
-      Level { number, holds, pour: step.amount, caption: "{step.amount}" }
+      Level { holds, pour: step.amount, caption: "{step.amount}" }
     }
   }
 
@@ -61,6 +61,7 @@ pub view Pouring(storm: Storm, round: Round, step: Step) {
     </div>
     <CrateView
       levels={levels(storm, round)}
+      spares={[]}
       size={storm.crate.size}
       current={step.source.vessel.number()}
     />

@@ -16,7 +16,7 @@ test "the pours come one at a time, outlast a reload, and fill the jug exactly" 
   expect read(tab, ".jug figcaption") == ["813 mL of 1,500 mL"]
   expect attributes(tab, ".layer.tone-2 rect", "y height") == "148.44 90"
   expect attributes(tab, ".goal", "y1") == "66"
-  expect attributes(tab, ".crate .tone-2 .spare", "height") == "0"
+  expect attributes(tab, ".crate .tone-2 .rest", "height") == "0"
   expect pour(tab) == "From bottle 3, measure 687 mL"
   expect tab.is_visible("The sample is mixed")
   expect read(tab, ".jug figcaption") == ["1,500 mL of 1,500 mL"]

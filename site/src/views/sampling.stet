@@ -5,7 +5,7 @@ import ../rules/calls { forecast }
 import ../rules/storm { Storm }
 import ../words
 import ./call_card { CallCard, EndedCard }
-import ./crate_view { CrateView, logged_levels }
+import ./crate_view { CrateView, logged_levels, logged_spares }
 import ./hydrograph { Hydrograph }
 import ./log_table { LogTable }
 import ./table_warning { TableWarning }
@@ -58,6 +58,7 @@ view StormSoFar(storm: Storm) {
     }
     <CrateView
       levels={logged_levels(storm)}
+      spares={logged_spares(storm)}
       size={storm.crate.size}
       current={if storm.has_ended { none } else { storm.bottles_used() + 1 }}
     />

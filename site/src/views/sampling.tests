@@ -1,5 +1,5 @@
 import test_tabs { css }
-import ../steps { after_a_short_storm, at_the_outlet, attributes, pocket, read }
+import ../steps { after_a_short_storm, answer, at_the_outlet, attributes, pocket, read }
 
 with test_tabs
 
@@ -37,4 +37,16 @@ test "bottles that last until tomorrow evening aren't said to run out this eveni
   tab.type("First wait (min)", "30")
   tab.click("Go to sampling")
   expect read(tab, ".figures dd")[3] == "Mar 2, 6:30 PM"
+}
+
+test "the crate shows each spare, its level and its bottle" {
+  tab = at_the_outlet(spares: "2")
+  expect read(tab, ".spares small") == ["empty", "empty"]
+  answer(tab, "5")
+  tab.type("In the spare (mL)", "250")
+  tab.click("Log spare A")
+  expect read(tab, ".spares text") == ["A", "B"]
+    and read(tab, ".spares small") == ["for 1", "empty"]
+  levels = [1, 2].map(n => attributes(tab, ".spares li:nth-child({n}) .water", "height"))
+  expect levels == ["12", "0"] and tab.count(css(".spares .tone-1")) == 1
 }
