@@ -8,13 +8,24 @@ import ./rules/missing { missing_from }
 import ./rules/outing { Notes }
 import ./rules/periods { runoff_during }
 import ./rules/plan { Plan }
-import ./rules/round { Round, drawn }
+import ./rules/round { Round, drawn, drawn_from_spare }
 import ./rules/samples { Sample, samples_of }
+import ./rules/spare { Letter }
 import ./rules/storm { Reading }
 import ./words
 
-// `number` is none for a step that poured some off from the jug.
-pub data Pour { step: Int, number: Int?, period: Text, share: Text, amount: Int, in_jug: Int }
+// `number` is none for a step that poured some off from the jug. A pair's step has two lines, and
+// the second has `spare`.
+pub data Pour {
+  step: Int,
+  number: Int?,
+  spare: Letter? = none,
+  period: Text,
+  share: Text,
+  amount: Int,
+  in_jug: Int,
+}
+
 pub Pour is fields.Fields
 
 pub fn pours(plan: Plan, round: Round) -> List<Pour> {
@@ -26,20 +37,41 @@ pub fn pours(plan: Plan, round: Round) -> List<Pour> {
       == drawn(round.steps(), number)
   }
 
+  claim every number: Int {
+    result.sum(pour => if pour.number == number and pour.spare is not none {
+      pour.amount
+    } else {
+      0
+    }) == drawn_from_spare(round.steps(), number)
+  }
+
   var found = List<Pour>(), in_jug = 0
   for at, step in round.steps() {
     number = step.source.vessel.number()
     if number is none and step.change() == 0 { continue }
     share = plan.shares().first_where(it => it.number == number)
+    from_spare = if number is none { 0 } else { step.split().spare }
     in_jug += step.change()
     found.push(Pour {
       step: at,
       number,
       period: share.map(it => words.period(it.period, plan.whole)) else "",
       share: share.map(it => words.percent(it.runoff, plan.runoff())) else "",
-      amount: step.change(),
-      in_jug,
+      amount: step.change() - from_spare,
+      in_jug: in_jug - from_spare,
     })
+
+    if number is some(bottle) and step.source.spare is some(spare) {
+      found.push(Pour {
+        step: at,
+        number,
+        spare: spare.letter,
+        period: "With bottle {bottle}",
+        share: "",
+        amount: from_spare,
+        in_jug,
+      })
+    }
   }
 
   found
@@ -144,7 +176,7 @@ fn write_pours(edit file: csv.Writer, steps: [Pour]) {
     "Pour", "Stands for", "Share of flow", "Poured (mL)", "In the jug (mL)",
   ])
   for pour in steps {
-    name = pour.number.map(number => "Bottle {number}") else "Poured off"
+    name = pour.number.map(number => words.name(number, pour.spare)) else "Poured off"
     file.write_row([name, pour.period, pour.share, "{pour.amount}", "{pour.in_jug}"])
   }
 }

@@ -100,6 +100,13 @@ pub fn at_the_bench() -> BrowserTab {
   tab
 }
 
+// The mixture is 3,000 mL, and the pours are 125, 750 + 750 and 1,000 + 375 mL.
+pub fn at_the_bench_with_spares() -> BrowserTab {
+  tab = after_a_short_storm_with_spares()
+  end_the_storm(tab)
+  tab
+}
+
 // Takes the step that's showing, and returns its instruction.
 pub fn pour(tab: BrowserTab) -> Text {
   instruction = read(tab, ".bench h2, .bench .amount").join(" ")

@@ -15,6 +15,11 @@ pub fn ml(amount: Int) -> Text { "{amount.with_commas()}\u{a0}mL" }
 
 pub fn letter(spare: Letter) -> Text { "ABCDEF"[spare..spare + 1] }
 
+// Names a numbered bottle, or the spare that's given.
+pub fn name(number: Int, spare: Letter?) -> Text {
+  spare.map(it => "Spare {letter(it)}") else "Bottle {number}"
+}
+
 pub fn bottles(numbers: [Int]) -> Text {
   names = numbers.map(number => "{number}")
   if names is [only] { return "bottle {only}" }

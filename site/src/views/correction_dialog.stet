@@ -36,7 +36,8 @@ pub view CorrectionDialog(name: Str, reading: Reading, on.close) {
     levels = Levels { bottle: @holds else return, spare: @in_spare else return }
     seen = @opened_with
     loss = if levels.sum() == 0 { seen.bottle?.loss } else { none }
-    bottle = seen.bottle.map(it => Bottle { ..it.with_levels(levels, loss), is_left_out: @is_left_out })
+    bottle =
+      seen.bottle.map(it => Bottle { ..it.with_levels(levels, loss), is_left_out: @is_left_out })
     corrected = Reading { time: seconds, depth: @depth else return, bottle }
     apply(storm => storm.correct(seen, corrected))
   }

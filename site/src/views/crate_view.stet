@@ -1,5 +1,6 @@
 // Draws every bottle at its level. Given pours, it also marks the part that goes into the mixture.
 import ../rules/samples { Absence, samples_of }
+import ../rules/spare { Letter }
 import ../rules/storm { Storm }
 import ../words
 
@@ -54,7 +55,10 @@ pub view CrateView(levels: [Level], spares: [SpareLevel], size: Int, current: In
   if not spares.is_empty() {
     <ol class="crate spares" aria-label="The spares">
       for letter, spare in spares key letter {
-        <li class="tone-{(spare.number else 0) % 5}" aria-current={current is not none and spare.number == current}>
+        <li
+          class="tone-{(spare.number else 0) % 5}"
+          aria-current={current is not none and spare.number == current}
+        >
           <BottleDrawing kind="Spare" tag={words.letter(letter)} level={spare.level} size={size}/>
           <small>{spare.number.map(number => "for {number}") else "empty"}</small>
           <span>{spare.level.caption}</span>
@@ -78,7 +82,7 @@ view BottleDrawing(kind: Str, tag: Str, level: Level, size: Int) {
   </svg>
 }
 
-// A bottle's name in a table, with its color.
-pub view BottleName(number: Int) {
-  <span class="name tone-{number % 5}">"Bottle {number}"</span>
+// The name of a bottle or its spare in a table, with the bottle's color.
+pub view BottleName(number: Int, spare: Letter? = none) {
+  <span class="name tone-{number % 5}">{words.name(number, spare)}</span>
 }

@@ -14,7 +14,6 @@ import ./wanted_field { WantedField }
 
 pub view PlanView(notes: Notes, plan: Plan) {
   total = plan.recipe.total
-  bottles = plan.recipe.pours.count(pour => pour > 0).with_noun("bottle", "bottles")
 
   <div class="screen">
     <TableWarning/>
@@ -24,7 +23,9 @@ pub view PlanView(notes: Notes, plan: Plan) {
         <div class="headline">
           <h2>"The mixture"</h2>
           <Amount milliliters={total}/>
-          <p>"from {bottles}, for {words.volume(plan.runoff(), notes.units)} of runoff"</p>
+          <p>
+            "from {what_is_poured_from(plan)}, for {words.volume(plan.runoff(), notes.units)} of runoff"
+          </p>
         </div>
         <WantedField/>
         <button class="primary large" disabled={total == 0} on.click={begin_pouring()}>
@@ -54,6 +55,13 @@ pub view PlanView(notes: Notes, plan: Plan) {
   </div>
 }
 
+fn what_is_poured_from(plan: Plan) -> Text {
+  shares = plan.shares()
+  bottles = shares.count(share => share.pour.bottle > 0).with_noun("bottle", "bottles")
+  spares = shares.count(share => share.pour.spare > 0)
+  if spares == 0 { bottles } else { "{bottles} and {spares.with_noun("spare", "spares")}" }
+}
+
 fn begin_pouring() {
   notebook.change(it => it.begin_pouring())
   navigation.go_to(:mix)
@@ -75,11 +83,13 @@ view Shortage(notes: Notes, plan: Plan) {
   scarcest = plan.recipe.scarcest() else return
   :bottle(number) = scarcest.vessel else return
   total_without = without_bottle(notes, number).plan().recipe.total
+  with_spare = scarcest.spare.map(it => " with spare {words.letter(it.letter)}") else ""
 
   <div class="alert warning shortage">
     <p>
       "Bottle {number} stands for {words.percent(scarcest.runoff, plan.runoff())} of the flow and "
-      "holds only {words.ml(scarcest.holds)}, so every pour shrinks to keep the shares true."
+      "holds only {words.ml(scarcest.holds)}{with_spare}, so every pour shrinks to keep the "
+      "shares true."
     </p>
 
     // A full bottle that runs short is the storm's peak, which it would be a mistake to leave out.

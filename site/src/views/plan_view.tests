@@ -1,7 +1,7 @@
 import test_tabs { css, open_tab, wait }
 import ../steps {
-  after_a_short_storm, answer, at_the_bench, at_the_outlet, column, pocket, pour_the_rest, read,
-  read_record,
+  after_a_short_storm, answer, at_the_bench, at_the_bench_with_spares, at_the_outlet, column,
+  pocket, pour_the_rest, read, read_record,
 }
 
 with test_tabs
@@ -125,4 +125,41 @@ test "the plan and the record name a gap of 61 minutes, and not one of 60" {
   tab.click("Start pouring")
   expect pour_the_rest(tab) == ["124 mL", "1,000 mL", "252 mL"]
   expect read_record(tab) == ["It stands for all of the storm's 199,800 L of runoff.", gap]
+}
+
+test "the plan gives what comes from each spare, and a pair with an empty bottle isn't missing" {
+  set_time_limit(120s)
+  tab = at_the_bench_with_spares()
+  expect read(tab, ".headline p")
+    == ["3,000 mL", "from 3 bottles and 2 spares, for 72,000 L of runoff"]
+  expect column(tab, ".shares", 1) == ["Bottle 1", "Bottle 2", "Spare B", "Bottle 3", "Spare A"]
+  expect column(tab, ".shares", 4) == ["4.2%", "50.0%", "45.8%"]
+  expect column(tab, ".shares", 5) == ["1,000 mL", "750 mL", "1,000 mL", "1,000 mL", "1,000 mL"]
+  expect column(tab, ".shares", 6) == ["125 mL", "750 mL", "750 mL", "1,000 mL", "375 mL"]
+
+  tab.click("Correct bottle 2")
+  tab.type("It holds (mL)", "0")
+  tab.click("Save")
+  expect read(tab, ".headline p")
+    == ["2,000 mL", "from 2 bottles and 1 spare, for 72,000 L of runoff"]
+  expect column(tab, ".shares", 6) == ["83 mL", "0 mL", "1,000 mL", "917 mL", "0 mL"]
+  expect read(tab, ".shortage p")[0].contains("holds only 1,000 mL with spare B,")
+  tab.click("Start pouring")
+  _ = pour_the_rest(tab)
+  expect read_record(tab) == ["It stands for all of the storm's 72,000 L of runoff."]
+}
+
+test "a bottle and its spare are left out together" {
+  set_time_limit(120s)
+  tab = at_the_bench_with_spares()
+  tab.click("Correct spare B")
+  tab.click("Leave it out of the mixture")
+  tab.click("Save")
+  expect read(tab, ".amount") == ["2,181 mL"]
+  expect column(tab, ".shares", 6) == ["1,000 mL", "0 mL", "0 mL", "1,000 mL", "181 mL"]
+  tab.click("Start pouring")
+  _ = pour_the_rest(tab)
+  expect read_record(tab)[1..] == [
+    "Bottle 2, filled at 9:10 AM, is missing: it was left out. Its own share of the runoff is 50.0%.",
+  ]
 }

@@ -70,13 +70,14 @@ view PourTable(pours: List<Pour>) {
     data_table.column("amount", "Poured", sortable: false, cell_class: "card-top"),
     data_table.column("in_jug", "In the jug", sortable: false),
   ]
-  live table = data_table.table(pours, pour => "{pour.step}", @columns, is_paged: false)
+  live table =
+    data_table.table(pours, pour => "{pour.step} {pour.spare is none}", @columns, is_paged: false)
 
   <data_table.Table table={@table} label="Pours">
     view cell(pour, field) {
       match field {
         "number" => if pour.number is some(number) {
-          <BottleName number={number}/>
+          <BottleName number={number} spare={pour.spare}/>
         } else {
           "Poured off"
         }

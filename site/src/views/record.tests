@@ -1,7 +1,7 @@
 import test_tabs { BrowserTab, open_tab, wait }
 import ../steps {
-  answer, at_the_bench, at_the_outlet, column, find_short, go_back, pocket, pour, pour_the_rest,
-  read, read_record,
+  answer, at_the_bench, at_the_bench_with_spares, at_the_outlet, column, find_short, go_back,
+  pocket, pour, pour_the_rest, read, read_record,
 }
 
 with test_tabs
@@ -192,4 +192,34 @@ test "a storm that was saved before spills were kept opens, and its record names
     "Bottle 3, filled at 9:40 AM, is missing: it was dropped while pouring. "
       + "Its own share of the runoff is 45.8%.",
   ]
+}
+
+test "the screen, the print and the file all give what came from each spare" {
+  set_time_limit(120s)
+  tab = at_the_bench_with_spares()
+  tab.click("Start pouring")
+  _ = pour_the_rest(tab)
+  for is_printing in [true, false] {
+    tab.set_printing(is_printing)
+    expect column(tab, ".record", 1) == ["Bottle 1", "Bottle 2", "Spare B", "Bottle 3", "Spare A"]
+    expect column(tab, ".record", 4) == ["125 mL", "750 mL", "750 mL", "1,000 mL", "375 mL"]
+    expect column(tab, ".record", 5) == ["125 mL", "875 mL", "1,625 mL", "2,625 mL", "3,000 mL"]
+  }
+
+  tab.click("Download the record")
+  expect tab.downloads()[0].text().replace("\u{202f}", " ").replace("\u{a0}", " ").lines()[4..15]
+    == [
+      "Bottle 1,9:00 AM – 9:05 AM,4.2%,125,125",
+      "Bottle 2,9:05 AM – 9:25 AM,50.0%,750,875",
+      "Spare B,With bottle 2,,750,1625",
+      "Bottle 3,9:25 AM – 9:40 AM,45.8%,1000,2625",
+      "Spare A,With bottle 3,,375,3000",
+      ",",
+      "Read at,Bottle,Depth (cm),Flow (L/s),Logged (mL),Remarks",
+      `"Mar 1, 2027, 9:00:00 AM",1,5.00,10.000,1000,`,
+      `"Mar 1, 2027, 9:10:00 AM","2","20.00","40.000","750","Spare B holds 1,000 mL."`,
+      `"Mar 1, 2027, 9:20:00 AM",,10.00,20.000,,`,
+      `"Mar 1, 2027, 9:40:00 AM","3","22.50","45.000","1000",`
+        + `"After 2 missed calls. Spare A holds 1,000 mL."`,
+    ]
 }

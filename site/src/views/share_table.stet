@@ -5,12 +5,15 @@ import extra/data_table
 import ../rules/outing { Notes }
 import ../rules/plan { Plan }
 import ../rules/samples { Sample, samples_of }
+import ../rules/spare { Letter }
 import ../words
 import ./correction_dialog { CorrectionDialog }
 import ./crate_view { BottleName }
 
+// A spare has its own row, below its bottle's.
 data Row {
   number: Int,
+  spare: Letter? = none,
   time: Int,
   period: Text,
   runoff: Text,
@@ -21,10 +24,10 @@ data Row {
 
 pub Row is fields.Fields
 
-fn row_for(sample: Sample, notes: Notes, plan: Plan) -> Row {
+fn rows_for(sample: Sample, notes: Notes, plan: Plan) -> List<Row> {
   share = plan.share_of(sample.number)
   runoff = share?.runoff else 0
-  Row {
+  row = Row {
     number: sample.number,
     time: sample.time,
     period: match share {
@@ -36,11 +39,28 @@ fn row_for(sample: Sample, notes: Notes, plan: Plan) -> Row {
     holds: words.ml(sample.bottle.holds),
     pour: words.ml(share?.pour.bottle else 0),
   }
+
+  spare = sample.bottle.spare else return [row]
+  spare_row = Row {
+    ..row,
+    spare: spare.letter,
+    period: "With bottle {sample.number}",
+    runoff: "",
+    share: "",
+    holds: words.ml(spare.holds),
+    pour: words.ml(share?.pour.spare else 0),
+  }
+
+  [row, spare_row]
+}
+
+fn name(row: Row) -> Text {
+  row.spare.map(letter => "spare {words.letter(letter)}") else "bottle {row.number}"
 }
 
 pub view ShareTable(notes: Notes, plan: Plan) {
   var correcting: Row? = none
-  live rows = samples_of(notes.storm).map(sample => row_for(sample, notes, plan))
+  live rows = samples_of(notes.storm).flat_map(sample => rows_for(sample, notes, plan))
   live columns = [
     data_table.column("number", "Sample", has_data: false),
     data_table.column("period", "Stands for", sortable: false, width: 210, cell_class: "wrap"),
@@ -50,7 +70,7 @@ pub view ShareTable(notes: Notes, plan: Plan) {
     data_table.column("pour", "Pour", sortable: false, numeric: true, cell_class: "card-top"),
     data_table.actions_column("Correct"),
   ]
-  live table = data_table.table(@rows, row => "{row.number}", @columns, is_paged: false)
+  live table = data_table.table(@rows, row => name(row), @columns, is_paged: false)
 
   <section class="card stack shares">
     <hgroup>
@@ -60,11 +80,11 @@ pub view ShareTable(notes: Notes, plan: Plan) {
     <data_table.Table table={@table} label="Shares" empty="No bottles were filled.">
       view cell(row, field) {
         match field {
-          "number" => <BottleName number={row.number}/>
+          "number" => <BottleName number={row.number} spare={row.spare}/>
           "pour" => <strong>{row.pour}</strong>
           "actions" => <button
             class="ghost icon small"
-            aria-label="Correct bottle {row.number}"
+            aria-label="Correct {name(row)}"
             on.click={@correcting = row}
           >
             <Icon name={icons.pencil}/>

@@ -80,7 +80,7 @@ test "a smaller volume asks for fewer spares, and the crate can't lose one that'
   expect seen == ["", "Fill spare A now", "", ""]
   end_the_storm(tab)
   expect tab.value("The lab wants (mL)") == "1000"
-  expect column(tab, ".shares", 6)[..2] == ["42 mL", "500 mL"]
+  expect column(tab, ".shares", 6) == ["42 mL", "500 mL", "0 mL", "458 mL"]
   tab.click("Set up")
   for (entry, kept) in [("0", "2"), ("7", "2"), ("1", "1")] {
     tab.type("Spares", entry)
