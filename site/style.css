@@ -42,6 +42,7 @@ button.large.large { min-height: 3.5rem; padding-inline: 1.5rem; font-size: 1.12
 
 .headline { display: grid; gap: 0.125rem; container-type: inline-size; --amount-size: 3.25rem }
 .headline > * { margin: 0 }
+.headline p + h2 { margin-top: 0.75rem }
 .headline p { color: var(--muted-foreground) }
 
 .headline .amount {

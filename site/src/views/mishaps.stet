@@ -6,6 +6,12 @@ import ../rules/round { Act, Round, Step }
 import ../rules/spare { Levels }
 import ../words
 
+fn amounts(step: Step, number: Int, pour: Levels) -> Text {
+  from_bottle = "{words.ml(pour.bottle)} from bottle {number}"
+  spare = step.source.spare else return from_bottle
+  "{from_bottle} and {words.ml(pour.spare)} from spare {words.letter(spare.letter)}"
+}
+
 fn outcome(round: Round, step: Step, holds: Milliliters) -> Text {
   if holds >= step.amount {
     return "That's enough for its pour, so nothing needs to change."
@@ -75,8 +81,7 @@ fn question_before_back(act: Act) -> (Text, Text)? {
   match act {
     :start => none
     :step(step) => match step.source.vessel {
-      :bottle(number) =>
-        ("Take back the {words.ml(step.amount)} from bottle {number}?", unless_poured)
+      :bottle(number) => ("Take back the {amounts(step, number, step.split())}?", unless_poured)
       :jug => ("Take back pouring off {words.ml(-step.change())}?", unless_poured)
     }
     :recount(_) => (

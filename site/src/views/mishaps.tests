@@ -1,6 +1,7 @@
 import test_tabs
 import ../steps {
-  at_the_bench, attributes, column, find_short, go_back, pour, pour_the_rest, read, read_record,
+  at_the_bench, at_the_bench_with_spares, attributes, column, find_short, go_back, pour,
+  pour_the_rest, read, read_record,
 }
 
 with test_tabs
@@ -184,4 +185,23 @@ test "going without a bottle is as entering 0, Back takes it back, and Enter kee
     "Bottle 2, filled at 9:10 AM, is missing: it was dropped while pouring. "
       + "Its own share of the runoff is 50.0%.",
   ]
+}
+
+test "after a spill and a reload, each of a pair holds what was left in it" {
+  set_time_limit(120s)
+  tab = at_the_bench_with_spares()
+  tab.click("Start pouring")
+  for _ in 0..2 { _ = pour(tab) }
+  tab.click("The jug spilled")
+  tab.click("Start again")
+  tab.reload()
+  expect column(tab, ".shares", 5) == ["875 mL", "0 mL", "250 mL", "1,000 mL", "1,000 mL"]
+  expect read(tab, ".amount") == ["500 mL"]
+  expect read(tab, ".shortage p")[1].contains("you could mix 1,909 mL. Leave out bottle 2")
+  tab.click("Start pouring")
+  expect pour(tab) == "From bottle 1, measure 21 mL"
+  expect tab.is_visible("Take none from bottle 2, which is empty.")
+  expect pour(tab) == "From spare B, measure 250 mL"
+  expect tab.is_visible("Take none from spare A.")
+  expect pour(tab) == "From bottle 3, measure 229 mL"
 }

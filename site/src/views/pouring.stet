@@ -1,30 +1,38 @@
 // Leads the technician through the pours, one at a time.
 import ../notebook
 import ../rules/round { Round, Step }
+import ../rules/spare { Letter }
 import ../rules/storm { Storm }
 import ../words
 import ./amount { Amount }
-import ./crate_view { CrateView, Level, logged_levels }
+import ./crate_view { CrateView, Level, SpareLevel, logged_levels, logged_spares }
 import ./jug { Jug }
 import ./mishaps { ShortageDialog, offer_clean_jug, offer_to_go_back }
 
-fn levels(storm: Storm, round: Round) -> List<Level> {
-  var found =
-    logged_levels(storm)[..storm.bottles_used()].map(it => Level { ..it, pour: 0, caption: "–" })
+fn level(holds: Int, pour: Int, is_taken: Bool) -> Level {
+  if pour == 0 {
+    Level { holds, caption: "–" }
+  } else if is_taken {
+    Level { holds: holds - pour, caption: "✓" }
+  } else {
+    Level { holds, pour, caption: "{pour}" }
+  }
+}
+
+fn levels(storm: Storm, round: Round) -> (List<Level>, List<SpareLevel>) {
+  var bottles = logged_levels(storm)[..storm.bottles_used()].map(it => level(it.holds, 0, false))
+  var spares =
+    logged_spares(storm).map(it => SpareLevel { ..it, level: level(it.level.holds, 0, false) })
   taken = round.steps_taken().size
   for at, step in round.steps() {
     number = step.source.vessel.number() else continue
-    holds = step.source.holds
-    found[number - 1] = if step.amount == 0 {
-      Level { holds, caption: "–" }
-    } else if at < taken {
-      Level { holds: holds - step.amount, caption: "✓" }
-    } else {
-      Level { holds, pour: step.amount, caption: "{step.amount}" }
-    }
+    (holds, pour) = (step.levels(), step.split())
+    bottles[number - 1] = level(holds.bottle, pour.bottle, at < taken)
+    spare = step.source.spare else continue
+    spares[spare.letter].level = level(holds.spare, pour.spare, at < taken)
   }
 
-  found
+  (bottles, spares)
 }
 
 pub view Pouring(storm: Storm, round: Round, step: Step) {
@@ -44,6 +52,8 @@ pub view Pouring(storm: Storm, round: Round, step: Step) {
     notebook.change(it => it.finish_step(poured))
   }
 
+  (bottles, spares) = levels(storm, round)
+
   <section class="card stack">
     <div class="bench">
       <Instruction step={step}/>
@@ -60,8 +70,8 @@ pub view Pouring(storm: Storm, round: Round, step: Step) {
       </div>
     </div>
     <CrateView
-      levels={levels(storm, round)}
-      spares={[]}
+      levels={bottles}
+      spares={spares}
       size={storm.crate.size}
       current={step.source.vessel.number()}
     />
@@ -71,18 +81,25 @@ pub view Pouring(storm: Storm, round: Round, step: Step) {
   }
 }
 
+fn advice(left: Int) -> Text {
+  rest = if left == 0 { "This takes all of it." } else { "About {words.ml(left)} will be left." }
+  "Shake it first, so that the silt goes too. {rest}"
+}
+
 view Instruction(step: Step) {
-  left = step.source.holds - step.amount
+  left = step.remainder().bottle
 
   <div class="headline" aria-live="polite">
     match step.source.vessel {
+      :bottle(number) if step.source.spare is some(spare) => <PairInstruction
+        step={step}
+        number={number}
+        letter={spare.letter}
+      />
       :bottle(number) => {
         <h2>"From bottle {number}, measure"</h2>
         <Amount milliliters={step.amount}/>
-        <p>
-          "Shake it first, so that the silt goes too. "
-          if left == 0 { "This takes all of it." } else { "About {words.ml(left)} will be left." }
-        </p>
+        <p>{advice(left)}</p>
       }
       :jug => {
         <h2>"From the jug, pour off"</h2>
@@ -93,4 +110,23 @@ view Instruction(step: Step) {
       }
     }
   </div>
+}
+
+view PairInstruction(step: Step, number: Int, letter: Letter) {
+  (pour, left, spare) = (step.split(), step.remainder(), "spare {words.letter(letter)}")
+
+  if pour.bottle > 0 {
+    <h2>"From bottle {number}, measure"</h2>
+    <Amount milliliters={pour.bottle}/>
+    <p>{advice(left.bottle)}</p>
+  }
+  if pour.spare > 0 {
+    <h2>
+      if pour.bottle > 0 { "Then from {spare}, measure" } else { "From {spare}, measure" }
+    </h2>
+    <Amount milliliters={pour.spare}/>
+    <p>{advice(left.spare)}</p>
+  }
+  if pour.spare == 0 { <p>"Take none from {spare}."</p> }
+  if pour.bottle == 0 { <p>"Take none from bottle {number}, which is empty."</p> }
 }

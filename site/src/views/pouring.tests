@@ -1,5 +1,5 @@
 import test_tabs { open_tab, role, wait }
-import ../steps { at_the_bench, attributes, go_back, pour, read }
+import ../steps { at_the_bench, at_the_bench_with_spares, attributes, go_back, pour, read }
 
 with test_tabs
 
@@ -88,4 +88,20 @@ test "Back doesn't count on a bottle's water again without asking if it was pour
   expect tab.has_text(role(:dialog), "Take back the 750\u{a0}mL from bottle 2?")
   tab.click("Cancel")
   expect read(tab, ".crate span") == ["✓", "✓", "687"]
+}
+
+test "a pair is poured in one step, which gives both amounts" {
+  set_time_limit(120s)
+  tab = at_the_bench_with_spares()
+  tab.click("Start pouring")
+  expect pour(tab) == "From bottle 1, measure 125 mL"
+  expect read(tab, ".crate span") == ["✓", "750", "1000", "375", "750"]
+  expect read(tab, ".crate [aria-current=true] text") == ["2", "B"]
+  expect read(tab, ".headline p:not(.amount)").map(text => text.cut_text("too. ").1 else "")
+    == ["This takes all of it.", "About 250 mL will be left."]
+  expect pour(tab) == "From bottle 2, measure 750 mL Then from spare B, measure 750 mL"
+  expect attributes(tab, ".spares li:nth-child(2) .rest", "height") == "12"
+  expect read(tab, ".jug figcaption") == ["1,625 mL of 3,000 mL"]
+  expect pour(tab) == "From bottle 3, measure 1,000 mL Then from spare A, measure 375 mL"
+  expect go_back(tab) == "Take back the 1,000 mL from bottle 3 and 375 mL from spare A?"
 }
