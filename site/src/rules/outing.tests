@@ -151,6 +151,14 @@ test "a pair's measured levels outlast a later shortage, and a spill" {
   expect outing.pairs() == [(875, 0), (0, 100), (900, 0)]
 }
 
+test "a pair that's short before anything is poured corrects both of its levels in the log" {
+  var outing = Outing(notes: at_a_pair().notes)
+  outing.revise(notes => notes.storm.change_bottle(1, bottle => bottle.is_left_out = true))
+  outing.begin_pouring()
+  outing.report_shortage(outing.step(), Levels { bottle: 800, spare: 100 })
+  expect outing.round() is none and outing.pairs() == [(1000, 0), (800, 100), (1000, 1000)]
+}
+
 // Bottle 3's exact share is 1,031.25 mL.
 test "a pair that has just its rounded pour isn't short" {
   var outing =

@@ -236,13 +236,13 @@ pub fn Round.take_back_recount(edit self) {
   _ = @recounts.pop()
 }
 
-pub type Act = start | step(Step) | shortage(number: Int) | recount(Step)
+pub type Act = start | step(Step) | shortage(number: Int) | recount
 
 // What was done last, which is what Back would take back.
 pub fn Round.latest_act(self) -> Act {
-  claim (result is :recount(_)) == @was_just_recounted()
+  claim (result is :recount) == @was_just_recounted()
   claim match result {
-    :recount(step) => @next_step() == step
+    :recount => true
     :step(step) => step.change() != 0 and any at in 0..@done {
       @step(at) == step and every later in at + 1..@done { @step(later).change() == 0 }
     }
@@ -250,7 +250,7 @@ pub fn Round.latest_act(self) -> Act {
     :shortage(number) => not @has_begun() and @recipe.sources[1].vessel == :bottle(number)
   }
 
-  if @was_just_recounted() { return :recount(@step(@position())) }
+  if @was_just_recounted() { return :recount }
   var before = copy self
   if before.go_back() {
     return :step(before.next_step() else panic("a step was taken back"))

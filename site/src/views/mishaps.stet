@@ -1,9 +1,10 @@
 // What to do when something goes wrong partway through the pouring.
 import widgets/dialog
 import ../notebook
+import ../rules/crate { Crate }
 import ../rules/measures { Milliliters }
 import ../rules/round { Act, Round, Step }
-import ../rules/spare { Levels }
+import ../rules/spare { Levels, empty }
 import ../words
 
 fn amounts(step: Step, number: Int, pour: Levels) -> Text {
@@ -12,15 +13,25 @@ fn amounts(step: Step, number: Int, pour: Levels) -> Text {
   "{from_bottle} and {words.ml(pour.spare)} from spare {words.letter(spare.letter)}"
 }
 
-fn outcome(round: Round, step: Step, holds: Milliliters) -> Text {
-  if holds >= step.amount {
+// Says why these levels would change nothing, if they wouldn't.
+fn objection(step: Step, found: Levels, crate: Crate) -> Text? {
+  if found.sum() >= step.amount and (step.source.spare is none or found == step.levels()) {
     return "That's enough for its pour, so nothing needs to change."
   }
 
+  if step.could_hold(found, crate) { none } else { words.refusal(:overfilled) }
+}
+
+fn outcome(round: Round, step: Step, number: Int, found: Levels) -> Text {
+  if found.sum() >= step.amount {
+    return "Together they have enough, so the mixture stays {words.ml(round.recipe.total)}. "
+      + "You'll take {amounts(step, number, found.split(step.amount))}."
+  }
+
   if round.in_jug() == 0 { return "Nothing is poured yet, so you'll get a fresh plan." }
-  shrunk = round.with_shortage(Levels { bottle: holds })
+  shrunk = round.with_shortage(found)
   shrinks = "The mixture shrinks to {words.ml(shrunk.recipe.total)}"
-  if holds == 0 {
+  if found == empty {
     "{shrinks}, and goes without this bottle's period. The record will say so."
   } else if shrunk.next_step()?.source.vessel == :jug {
     "{shrinks}, and the jug is poured down to match."
@@ -31,47 +42,80 @@ fn outcome(round: Round, step: Step, holds: Milliliters) -> Text {
 
 pub view ShortageDialog(round: Round, step: Step, number: Int, on.close) {
   var holds: Milliliters? = none
-  live without: Round? = if @holds is some(found) {
-    round.larger_without(Levels { bottle: found })
+  var in_spare: Milliliters? = if step.source.spare is none { 0 } else { none }
+  live letter = step.source.spare.map(spare => words.letter(spare.letter))
+  live typed: Levels? = if @holds is some(bottle) and @in_spare is some(spare) {
+    Levels { bottle, spare }
   } else {
     none
   }
 
-  fn report(found: Milliliters) {
+  live refusal: Text? = if @typed is some(found) {
+    objection(step, found, notebook.notes.storm.crate)
+  } else {
+    none
+  }
+
+  live without: Round? = if @typed is some(found) and @refusal is none {
+    round.larger_without(found)
+  } else {
+    none
+  }
+
+  fn report(found: Levels) {
     seen = step
     on.close()
-    notebook.change(it => it.report_shortage(seen, Levels { bottle: found }))
+    notebook.change(it => it.report_shortage(seen, found))
   }
 
   <dialog.Dialog aria-label="A short bottle" on.close={on.close()}>
-    <form on.submit={if @holds is some(found) { report(found) }}>
-      <h2>"Bottle {number} doesn't have {words.ml(step.amount)}?"</h2>
-      <p>"Measure what there is, but don't add it to the jug yet."</p>
-      <label>"It really holds (mL)"<input inputmode="numeric" required value={edit @holds}/></label>
+    <form on.submit={if @typed is some(found) { report(found) }}>
+      if @letter is some(letter) {
+        <h2>"What do bottle {number} and spare {letter} hold?"</h2>
+        <p>"Measure what there is in each, but don't add it to the jug yet."</p>
+        <LevelField label="Bottle {number} really holds (mL)" holds={edit @holds}/>
+        <LevelField label="Spare {letter} really holds (mL)" holds={edit @in_spare}/>
+      } else {
+        <h2>"Bottle {number} doesn't have {words.ml(step.amount)}?"</h2>
+        <p>"Measure what there is, but don't add it to the jug yet."</p>
+        <LevelField label="It really holds (mL)" holds={edit @holds}/>
+      }
       <p class="muted outcome" role="status">
-        if @holds is some(found) {
-          {outcome(round, step, found)}
+        if @typed is some(found) {
+          {@refusal else outcome(round, step, number, found)}
         } else {
           "Enter 0 if it was spilled."
         }
       </p>
       if @without is some(larger) {
+        and_spare = @letter.map(letter => " and spare {letter}") else ""
         <p class="alert warning offer" role="status">
-          "Without bottle {number}, you could mix {words.ml(larger.recipe.total)}, which would stand "
-          "for {words.percent(larger.recipe.runoff(), notebook.plan.runoff())} of the storm's runoff."
+          "Without bottle {number}{and_spare}, you could mix {words.ml(larger.recipe.total)}, which "
+          "would stand for {words.percent(larger.recipe.runoff(), notebook.plan.runoff())} of the "
+          "storm's runoff."
         </p>
       }
       <footer>
         <button type="button" on.click={on.close()}>"Cancel"</button>
         if @without is not none {
-          <button type="button" on.click={report(0)}>"Go without it"</button>
+          <button type="button" on.click={report(empty)}>"Go without it"</button>
         }
-        <button class="primary" disabled={(@holds else 0) >= step.amount}>
-          if @without is none { "Adjust the mixture" } else { "Keep it" }
+        <button class="primary" disabled={@refusal is not none}>
+          if @without is not none {
+            "Keep it"
+          } else if @letter is not none and (@typed?.sum() else 0) >= step.amount {
+            "Use these levels"
+          } else {
+            "Adjust the mixture"
+          }
         </button>
       </footer>
     </form>
   </dialog.Dialog>
+}
+
+view LevelField(label: Str, edit holds: Milliliters?) {
+  <label>{label}<input inputmode="numeric" required value={edit @holds}/></label>
 }
 
 // Back is for a mistaken press. It can't put any water back, so it says what it would forget.
@@ -84,7 +128,7 @@ fn question_before_back(act: Act) -> (Text, Text)? {
       :bottle(number) => ("Take back the {amounts(step, number, step.split())}?", unless_poured)
       :jug => ("Take back pouring off {words.ml(-step.change())}?", unless_poured)
     }
-    :recount(_) => (
+    :recount => (
       "Take back the levels that you measured?",
       "Do this only if they were entered by mistake, since the pour will be split as it was before.",
     )

@@ -1,4 +1,4 @@
-import test_tabs
+import test_tabs { BrowserTab }
 import ../steps {
   at_the_bench, at_the_bench_with_spares, attributes, column, find_short, go_back, pour,
   pour_the_rest, read, read_record,
@@ -204,4 +204,58 @@ test "after a spill and a reload, each of a pair holds what was left in it" {
   expect pour(tab) == "From spare B, measure 250 mL"
   expect tab.is_visible("Take none from spare A.")
   expect pour(tab) == "From bottle 3, measure 229 mL"
+}
+
+fn find_pair_short(tab: BrowserTab, bottle: Str, spare: Str) {
+  tab.click("This bottle is short")
+  tab.type("Bottle 2 really holds (mL)", bottle)
+  tab.type("Spare B really holds (mL)", spare)
+}
+
+fn at_the_first_pair() -> BrowserTab {
+  tab = at_the_bench_with_spares()
+  tab.click("Start pouring")
+  _ = pour(tab)
+  tab
+}
+
+test "a short pair changes just its split if it has enough, and otherwise shrinks the mixture" {
+  set_time_limit(120s)
+  tab = at_the_first_pair()
+  find_pair_short(tab, "600", "1000")
+  expect read(tab, ".outcome") == [
+    "Together they have enough, so the mixture stays 3,000 mL. "
+      + "You'll take 600 mL from bottle 2 and 900 mL from spare B.",
+  ]
+
+  tab.click("Use these levels")
+  tab.reload()
+  expect read(tab, ".amount, .jug figcaption") == ["600 mL", "900 mL", "125 mL of 3,000 mL"]
+  expect go_back(tab) == "Take back the levels that you measured?"
+  expect read(tab, ".amount, .jug figcaption") == ["750 mL", "750 mL", "125 mL of 3,000 mL"]
+
+  find_pair_short(tab, "200", "1000")
+  tab.click("Adjust the mixture")
+  expect read(tab, ".jug figcaption") == ["125 mL of 2,400 mL"]
+  expect pour_the_rest(tab) == ["25 mL", "200 mL", "1,000 mL", "1,000 mL", "100 mL"]
+  expect column(tab, ".record", 4)
+    == ["125 mL", "-25 mL", "200 mL", "1,000 mL", "1,000 mL", "100 mL"]
+}
+
+test "a pair can't be found overfull, and is dropped only if both are empty" {
+  set_time_limit(120s)
+  tab = at_the_first_pair()
+  find_pair_short(tab, "0", "1001")
+  expect read(tab, ".outcome") == ["That's more than a bottle holds."]
+  expect tab.is_disabled("Adjust the mixture") and not tab.is_visible("Go without it")
+  tab.type("Spare B really holds (mL)", "10")
+  expect read(tab, ".outcome")[0].starts_with("The mixture shrinks to 20 mL, and the jug")
+  expect read(tab, ".offer")[0].starts_with("Without bottle 2 and spare B, you could mix 1,500 mL,")
+  tab.type("Spare B really holds (mL)", "0")
+  tab.click("Adjust the mixture")
+  expect pour_the_rest(tab) == ["1,000 mL", "375 mL"] and read(tab, ".amount") == ["1,500 mL"]
+  expect read_record(tab)[1..] == [
+    "Bottle 2, filled at 9:10 AM, is missing: it was dropped while pouring. "
+      + "Its own share of the runoff is 50.0%.",
+  ]
 }
