@@ -29,10 +29,10 @@ test "saved pours that don't add up are refused, and the page says so" {
   play_a_practice(tab)
   tab.click("Start pouring")
   saved = tab.stored(:unsent, "storm-sample") else panic("the pouring was saved")
-  tab.store(:unsent, "storm-sample", saved.replace(`"total":1938`, `"total":1939`))
+  tab.store(:unsent, "storm-sample", saved.replace(`"total":3000`, `"total":2999`))
 
   // A tab that's open keeps the last state that it could read.
-  expect tab.texts(css(".jug figcaption")) == ["0 mL of 1,938 mL"]
+  expect tab.texts(css(".jug figcaption")) == ["0 mL of 3,000 mL"]
   tab.reload()
   expect tab.has_text(role(:alert), "can't be read") and not tab.is_visible("Poured")
 }

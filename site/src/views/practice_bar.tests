@@ -24,14 +24,16 @@ test "a practice has its own clock and table, and leaves no trace" {
   expect not tab.is_visible("Try a practice storm")
 }
 
-test "the practice storm plays through to a twelve-bottle mixture" {
+test "the practice storm plays through to a twelve-bottle mixture, and uses both of its spares" {
   tab = open_tab("/")
   play_a_practice(tab)
-  expect read(tab, ".headline p") == ["1,938 mL", "from 12 bottles, for 782,340 L of runoff"]
+  expect read(tab, ".headline p")
+    == ["3,000 mL", "from 12 bottles and 1 spare, for 782,340 L of runoff"]
 
-  // Worked out separately with fractions, the exact shares are 2.38, 25.27, 73.13, 150.86, 250.00,
-  // 322.83, 259.51, 129.61, 238.26, 348.84, 112.37 and 24.97 mL.
-  pours = [2, 26, 73, 151, 250, 322, 260, 130, 238, 349, 112, 25]
+  // Worked out separately with fractions, the exact shares are 3.68, 39.11, 113.20, 233.53, 386.99,
+  // 499.73, 401.72, 200.63, 368.82, 540.00, 173.94 and 38.65 mL.
+  expect column(tab, ".shares", 1)[4..8] == ["Bottle 5", "Spare A", "Bottle 6", "Spare B"]
+  pours = [4, 39, 113, 234, 250, 137, 499, 0, 402, 201, 368, 540, 174, 39]
   expect column(tab, ".shares", 6) == pours.map(pour => "{pour} mL")
 }
 
