@@ -1,5 +1,7 @@
 import test_tabs { open_tab, role, wait }
-import ../steps { at_the_bench, at_the_bench_with_spares, attributes, go_back, pour, read }
+import ../steps {
+  at_the_bench, at_the_bench_with_spares, attributes, go_back, pour, pour_the_rest, read,
+}
 
 with test_tabs
 
@@ -104,4 +106,19 @@ test "a pair is poured in one step, which gives both amounts" {
   expect read(tab, ".jug figcaption") == ["1,625 mL of 3,000 mL"]
   expect pour(tab) == "From bottle 3, measure 1,000 mL Then from spare A, measure 375 mL"
   expect go_back(tab) == "Take back the 1,000 mL from bottle 3 and 375 mL from spare A?"
+}
+
+// An earlier version saved this, after bottle 1 was poured and bottle 2 was found to hold 360 mL.
+const saved_before_spares: Str = embed "saved_before_spares.json"
+
+test "a pouring that was saved before there were spares goes on, and goes back, as it did" {
+  set_time_limit(120s)
+  tab = open_tab("/")
+  tab.store(:unsent, "storm-sample", saved_before_spares)
+  tab.reload()
+  expect pour_the_rest(tab) == ["33 mL", "360 mL", "330 mL"]
+  for _ in 0..4 { _ = go_back(tab) }
+  expect pour_the_rest(tab) == ["750 mL", "687 mL"]
+  tab.click("Set up")
+  expect tab.value("Spares") == "0"
 }
