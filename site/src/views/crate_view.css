@@ -14,8 +14,18 @@
   .crate { grid-template-columns: repeat(12, minmax(0, 1fr)) }
 }
 
-li { display: grid; justify-items: center; align-content: start; margin: 0; padding: 0.25rem; border-radius: 8px }
+li {
+  display: grid;
+  grid-template-columns: minmax(0, 1fr);
+  justify-items: center;
+  align-content: start;
+  margin: 0;
+  padding: 0.25rem;
+  border-radius: 8px;
+}
+
 li span { font-size: 0.8125rem; font-weight: 600; font-variant-numeric: tabular-nums }
+li span.long { font-size: 0.6875rem; letter-spacing: -0.03em }
 li small { color: var(--muted-foreground); font-size: 0.8125rem; white-space: nowrap }
 li svg { width: 100%; max-width: 2.6rem }
 .glass { fill: var(--card); stroke: var(--input); stroke-width: 1.25 }

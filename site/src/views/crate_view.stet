@@ -48,7 +48,7 @@ pub view CrateView(levels: [Level], spares: [SpareLevel], size: Int, current: In
       number = i + 1
       <li class="tone-{number % 5}" aria-current={number == current}>
         <BottleDrawing kind="Bottle" tag="{number}" level={level} size={size}/>
-        <span>{level.caption}</span>
+        <span class.long={level.caption.size > 5}>{level.caption}</span>
       </li>
     }
   </ol>
