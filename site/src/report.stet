@@ -47,6 +47,22 @@ pub fn pours(plan: Plan, round: Round) -> List<Pour> {
 
   var found = List<Pour>(), in_jug = 0
   for at, step in round.steps() {
+    invariant found.sum(pour => pour.amount) == in_jug
+    invariant in_jug == round.steps()[..at].sum(done => done.change())
+    invariant every i, pour in found { pour.in_jug == found[..i + 1].sum(it => it.amount) }
+    invariant every bottle: Int {
+      found.sum(pour => if pour.number == bottle { pour.amount } else { 0 })
+        == drawn(round.steps()[..at], bottle)
+    }
+
+    invariant every bottle: Int {
+      found.sum(pour => if pour.number == bottle and pour.spare is not none {
+        pour.amount
+      } else {
+        0
+      }) == drawn_from_spare(round.steps()[..at], bottle)
+    }
+
     number = step.source.vessel.number()
     if number is none and step.change() == 0 { continue }
     share = plan.shares().first_where(it => it.number == number)

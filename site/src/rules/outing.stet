@@ -8,7 +8,7 @@ import ./rating { Rating }
 import ./recipe { Vessel }
 import ./round {
   Round, Step, bottle_has_one_step, drawn, drawn_from_spare, is_one_recount_on, is_one_step_on,
-  shrinks_to_fit, steps_draw_on,
+  is_within_log, shrinks_to_fit, steps_draw_on,
 }
 import ./spare { Levels }
 import ./storm { Loss, Storm }
@@ -85,6 +85,7 @@ pub fn Outing.begin_pouring(edit self) {
 
   if not @notes.storm.has_ended or not @rounds.is_empty() { return }
   recipe = @notes.plan().recipe
+  prove every source in recipe.sources { is_within_log(source, @notes.storm) }
   if recipe.total > 0 { @rounds.push(Round(recipe)) }
 }
 

@@ -36,10 +36,9 @@ spec fn is_spare_needed(notes: Notes, plan: Plan) -> Bool {
 // The numbered bottle alone holds its exact share of the lab's volume, by the runoff so far. One
 // that's left out isn't in the plan, so it has no share.
 spec fn can_do_without_spare(sample: Sample, plan: Plan, wanted: Int) -> Bool {
-  every i, used in plan.samples {
-    used.number != sample.number
-      or wanted * flowed(plan.stretches, plan.periods[i])
-        <= sample.bottle.holds * flowed(plan.stretches, plan.whole)
+  every source in plan.recipe.sources {
+    source.vessel != :bottle(sample.number)
+      or wanted * source.runoff <= sample.bottle.holds * flowed(plan.stretches, plan.whole)
   }
 }
 
@@ -104,6 +103,8 @@ pub fn spare_request(notes: Notes) -> Request? {
 }
 
 fn choose(notes: Notes, plan: Plan) -> Choice {
+  claim is_first_choice(notes, plan, result)
+
   samples = samples_of(notes.storm)
   for letter in 0..notes.storm.crate.spares {
     if not samples.any(sample => sample.bottle.spare?.letter == letter) { return :empty(letter) }
@@ -121,8 +122,13 @@ fn choose(notes: Notes, plan: Plan) -> Choice {
 }
 
 fn holds_its_share(sample: Sample, plan: Plan, wanted: Milliliters) -> Bool {
-  runoff = plan.share_of(sample.number)?.runoff else 0
-  i128(runoff) * wanted <= i128(plan.runoff()) * sample.bottle.holds
+  claim result == can_do_without_spare(sample, plan, wanted)
+
+  whole = i128(plan.runoff())
+  not plan.recipe.sources.any(source => {
+    source.vessel == :bottle(sample.number)
+      and i128(source.runoff) * wanted > whole * sample.bottle.holds
+  })
 }
 
 // `seen` is the request as she saw it. Another tab may have changed what can safely be freed.

@@ -273,7 +273,9 @@ pub spec fn Round.continues(self, before: Round) -> Bool {
     and @earlier[..before.earlier.size] == before.earlier
     and (every i in 0..at {
       taken = @earlier[before.earlier.size + i]
-      taken.source == planned[i] and taken.amount == before.recipe.pours[i]
+      taken.source == planned[i]
+        and taken.amount == before.recipe.pours[i]
+        and taken.found == before.step(i).found
     })
     and sources.size == planned.size - at + 1
     and sources[0].vessel is :jug

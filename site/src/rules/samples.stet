@@ -46,7 +46,9 @@ pub fn samples_of(storm: Storm) -> List<Sample> {
   claim result.size == storm.bottles_used() and are_in_order(result)
   claim every sample in result { is_logged(storm, sample) }
   claim every i, sample in result {
-    sample.number == i + 1 and storm.filled()[i].bottle == sample.bottle
+    sample.number == i + 1
+      and storm.filled()[i].bottle == sample.bottle
+      and storm.filled()[i].time == sample.time
   }
 
   var samples = List<Sample>()
@@ -55,6 +57,7 @@ pub fn samples_of(storm: Storm) -> List<Sample> {
     invariant every i, sample in samples {
       sample.number == i + 1
         and storm.readings[.._at].filter(it => it.bottle is not none)[i].bottle == sample.bottle
+        and storm.readings[.._at].filter(it => it.bottle is not none)[i].time == sample.time
     }
 
     bottle = reading.bottle else continue
