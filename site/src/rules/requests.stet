@@ -1,11 +1,15 @@
 // Decides when the technician is asked to fill a spare, and which one.
 import ./measures { Milliliters, Time }
 import ./outing { Notes }
-import ./periods { flowed }
+import ./periods { Period, Stretch, flowed }
 import ./plan { Plan }
-import ./samples { Sample, samples_of }
+import ./rating { Rating }
+import ./recipe { runoff_of }
+import ./samples { Sample, are_in_order, is_logged, samples_of }
 import ./spare { Letter }
-import ./storm { Refusal, Storm }
+import ./storm { Reading, Refusal, Storm }
+
+part proofs/requests
 
 // `from` is the number of the bottle that has the spare now.
 pub type Choice = empty(letter: Letter) | reused(letter: Letter, from: Int) | none_free
@@ -140,7 +144,81 @@ pub fn fill_requested(edit notes: Notes, seen: Request, holds: Milliliters, now:
       and holds <= old notes.storm.crate.size)
   claim if fails { identical(notes, old notes) }
   claim identical(notes, Notes { ..old notes, storm: notes.storm })
+  claim if succeeds and seen.choice.letter() is some(letter) {
+    notes.storm.has_moved_spare(old notes.storm, letter, holds)
+  }
+
+  // No spare is taken from a bottle that needs it.
+  claim fails or every sample in samples_of(old notes.storm) {
+    sample.bottle.spare?.letter != seen.choice.letter()
+      or can_do_without_spare(sample, (old notes).plan(), notes.wanted)
+  }
 
   if spare_request(notes) != seen or now >= seen.lapses { fail Refusal.request_lapsed }
   notes.storm.fill_spare(seen.choice.letter() else fail Refusal.request_lapsed, holds)
+}
+
+spec fn has_usable_bottle(reading: Reading) -> Bool {
+  reading.bottle is some(bottle) and bottle.levels().sum() > 0 and not bottle.is_left_out
+}
+
+// `later` begins with the readings of `storm`. Spares may have moved, but the numbered bottles hold
+// what they did, and the same ones are usable.
+spec fn goes_on_from(later: Storm, storm: Storm) -> Bool {
+  later.readings.size >= storm.readings.size and every at, reading in storm.readings {
+    later.readings[at].time == reading.time
+      and later.readings[at].depth == reading.depth
+      and later.readings[at].held() == reading.held()
+      and has_usable_bottle(later.readings[at]) == has_usable_bottle(reading)
+  }
+}
+
+// However the storm goes on, a bottle whose spare was reused never runs short. By itself it holds
+// its share of all that the lab wants, so the spare could have added nothing to the mixture.
+pub proof fn freed_bottle_never_runs_short(notes: Notes, freed: Sample, later: Storm) {
+  require notes.plan() returns _ and goes_on_from(later, notes.storm)
+  require samples_of(notes.storm).has(freed)
+  require spare_request(notes)?.choice is :reused(_, from) and from == freed.number
+
+  claim if Plan(later, notes.rating, notes.wanted) returns plan {
+    every i, sample in plan.samples {
+      sample.time != freed.time
+        or notes.wanted * plan.recipe.sources[i].runoff
+          <= sample.bottle.holds * runoff_of(plan.recipe.sources)
+    }
+  }
+
+  if Plan(later, notes.rating, notes.wanted) returns plan {
+    then = notes.plan()
+    latest = notes.storm.readings.size - 1
+    prove can_do_without_spare(freed, then, notes.wanted)
+    prove freed.time < notes.storm.readings[latest].time
+    prove has_usable_bottle(notes.storm.readings[latest])
+    prove every i, sample in plan.samples {
+      sample.time != freed.time
+        or notes.wanted * plan.recipe.sources[i].runoff
+          <= sample.bottle.holds * runoff_of(plan.recipe.sources)
+    } by {
+      if sample.time == freed.time {
+        share_never_grows(notes.storm, later, notes.rating, notes.wanted, i)
+        prove every j, other in then.samples {
+          other.time != freed.time
+            or (then.recipe.sources[j].vessel == :bottle(freed.number)
+              and other.bottle == freed.bottle)
+        }
+
+        was = place_of(then.samples, freed.time)
+        prove then.samples[was].time == freed.time and sample.bottle.holds == freed.bottle.holds
+        prove plan.recipe.sources[i].runoff <= then.recipe.sources[was].runoff
+        smaller_share_still_fits(
+          notes.wanted,
+          freed.bottle.holds,
+          then.recipe.sources[was].runoff,
+          flowed(then.stretches, then.whole),
+          plan.recipe.sources[i].runoff,
+          runoff_of(plan.recipe.sources),
+        )
+      }
+    }
+  }
 }

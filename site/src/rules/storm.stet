@@ -167,27 +167,33 @@ pub fn Storm.log(edit self, time: Time, depth: Depth, holds: Milliliters?) {
   @readings.push(reading)
 }
 
+// The latest bottle has this spare unless it's empty, and no other does. Nothing else has changed,
+// so no call has.
+pub spec fn Storm.has_moved_spare(self, before: Storm, letter: Letter, holds: Milliliters) -> Bool {
+  @crate == before.crate
+    and @postponed_until == before.postponed_until
+    and @has_ended == before.has_ended
+    and @had_spill == before.had_spill
+    and @readings.size == before.readings.size
+    and every at, was in before.readings {
+      spare: Spare? = if at == @readings.size - 1 and holds > 0 {
+        Spare { letter, holds }
+      } else if was.letter() == letter {
+        none
+      } else {
+        was.spare()
+      }
+
+      @readings[at].spare() == spare and @readings[at].with_spare(none) == was.with_spare(none)
+    }
+}
+
 // The spare is emptied of any other bottle's water, and filled beside the latest reading's.
 pub fn Storm.fill_spare(edit self, letter: Letter, holds: Milliliters) {
   require letter < @crate.spares
   require @readings.last()?.bottle is some(bottle) and bottle.holds > 0 and bottle.spare is none
   claim fails == (holds > @crate.size)
-  claim if fails { identical(self, old self) }
-
-  // Nothing changes but who has this spare, so no call does.
-  claim identical(self, Storm { ..old self, readings: @readings })
-  claim @readings.size == old @readings.size
-  claim fails or every at, was in old @readings {
-    spare: Spare? = if at == @readings.size - 1 and holds > 0 {
-      Spare { letter, holds }
-    } else if was.letter() == letter {
-      none
-    } else {
-      was.spare()
-    }
-
-    @readings[at].spare() == spare and @readings[at].with_spare(none) == was.with_spare(none)
-  }
+  claim if fails { identical(self, old self) } else { @has_moved_spare(old self, letter, holds) }
 
   if holds > @crate.size { fail Refusal.overfilled }
   if @readings.find_where(reading => reading.letter() == letter) is some(at) {
