@@ -135,6 +135,7 @@ fn apportion(sources: [Source], whole: Runoff, total: Milliliters) -> List<Milli
   var pours = List<Milliliters>(), carry = i128(whole / 2)
   for at, source in sources {
     invariant 0 <= carry < whole
+    invariant pours.size == at and every i in 0..at { pours[i] <= sources[i].holds }
     invariant pours.sum(pour => pour) * whole + carry
       == total * sources[..at].sum(done => done.runoff) + whole / 2
     invariant every end in 0..=at {
@@ -142,6 +143,7 @@ fn apportion(sources: [Source], whole: Runoff, total: Milliliters) -> List<Milli
     }
 
     due = i128(total) * source.runoff + carry
+    prove due < (source.holds + 1) * whole
     pours.push(Int(due / whole))
     carry = due % whole
   }
