@@ -47,6 +47,7 @@ pub fn pours(plan: Plan, round: Round) -> List<Pour> {
 
   var found = List<Pour>(), in_jug = 0
   for at, step in round.steps() {
+    // Each of the claims holds of the steps so far.
     invariant found.sum(pour => pour.amount) == in_jug
     invariant in_jug == round.steps()[..at].sum(done => done.change())
     invariant every i, pour in found { pour.in_jug == found[..i + 1].sum(it => it.amount) }

@@ -193,7 +193,6 @@ pub proof fn freed_bottle_never_runs_short(notes: Notes, freed: Sample, later: S
     latest = notes.storm.readings.size - 1
     prove can_do_without_spare(freed, then, notes.wanted)
     prove freed.time < notes.storm.readings[latest].time
-    prove has_usable_bottle(notes.storm.readings[latest])
     prove every i, sample in plan.samples {
       sample.time != freed.time
         or notes.wanted * plan.recipe.sources[i].runoff
@@ -209,7 +208,6 @@ pub proof fn freed_bottle_never_runs_short(notes: Notes, freed: Sample, later: S
 
         was = place_of(then.samples, freed.time)
         prove then.samples[was].time == freed.time and sample.bottle.holds == freed.bottle.holds
-        prove plan.recipe.sources[i].runoff <= then.recipe.sources[was].runoff
         smaller_share_still_fits(
           notes.wanted,
           freed.bottle.holds,

@@ -24,15 +24,16 @@ proof fn share_never_grows(
       and now.recipe.sources[at].runoff <= then.recipe.sources[i].runoff
   }
 
+  // Both plans have this bottle and its old neighbors, so its period can't have grown.
   plan_has_usable_bottles(storm, rating, wanted)
   plan_has_usable_bottles(later, rating, wanted)
   same_bottles_are_usable(storm, later, then.samples, now.samples, at)
   i = place_of(then.samples, now.samples[at].time)
   neighbors_only_close_in(then.samples, now.samples, i, at)
-
-  // Its period can't have grown, and the flow in the past is as it was.
   part_has_less_runoff(now.stretches, now.periods[at], then.periods[i])
   part_has_less_runoff(now.stretches, then.whole, now.whole)
+
+  // The flow in the past is as it was, both in its own period and in all.
   hydrographs_agree(storm, later, rating, wanted)
   past_runoff_is_settled(then.stretches, now.stretches, then.periods[i], then.whole.to)
   past_runoff_is_settled(then.stretches, now.stretches, then.whole, then.whole.to)
@@ -127,8 +128,6 @@ proof fn hydrographs_agree(storm: Storm, later: Storm, rating: Rating, wanted: M
   prove every i in 1..count {
     now.stretches[i - 1].period.to == now.stretches[i].period.from
   }
-
-  prove every i in count..now.stretches.size { later.readings[i - 1].time >= then.whole.to }
 }
 
 proof fn smaller_share_still_fits(
