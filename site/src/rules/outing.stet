@@ -148,6 +148,7 @@ pub fn Outing.report_shortage(edit self, step: Step, found: Levels) {
     @round() is some(after)
       and identical(@notes, old @notes)
       and @rounds == old @rounds + [after]
+      and after == before.with_shortage(found)
       and not after.has_begun()
       and not after.was_just_recounted()
       and after.recipe.sources[1].levels() == found

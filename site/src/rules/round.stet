@@ -365,7 +365,7 @@ pub fn Round.with_shortage(self, found: Levels) -> Round {
   claim if @next_step() is some(step) and step.source.vessel is :bottle(_) {
     follows_the_flow(result.recipe)
       and not result.has_begun()
-      and not result.was_just_recounted()
+      and result.recounts.is_empty()
       and result.recipe.sources[1].vessel == step.source.vessel
       and result.recipe.sources[1].levels() == found
       and result.recipe.pours[1] <= holds
