@@ -9,8 +9,8 @@ To see the whole routine in a minute, press **Try a practice storm**.
 1. **Set up.** Type or paste the outlet's table of depths and flows, describe the crate and its
    spares, and say how much the lab wants.
 2. **Sample.** At each chime, fill the bottle that's called and type the depth. Fill a spare too if
-   the page asks for one. Keep the page open and in front, since a sleeping phone can't ring. End the
-   storm when the runoff dies down.
+   the page asks for one. Keep the page open and in front, since a sleeping phone can't ring. End
+   the storm when the runoff dies down.
 3. **Mix.** Check each bottle's level, pour one share at a time, and print or download the record.
 
 ## The rules that it keeps
@@ -22,7 +22,7 @@ To see the whole routine in a minute, press **Try a practice storm**.
   screen, the print and the file agree.
 - Reusing a spare never makes the mixture smaller than if its old bottle had kept it, however the
   storm goes on, unless the log, the table or the lab's volume is changed later.
-- With no spares, and in storms that were saved before there were any, calls and pours are as before.
+- With no spares, and in storms saved before there were any, calls and pours are as before.
 
 Where [SPEC.md](SPEC.md) is silent, the page does as follows. Check this against your sampling plan.
 
@@ -132,17 +132,21 @@ These hold for every input. The claims are in site/src/rules, apart from those o
   change halfway between them. Their runoff adds up to the whole storm's. Halfway is rounded down to
   a whole second.
 - Each planned pour is less than 1 mL from its exact share of that runoff, and is no more than its
-  bottle is logged as holding. The pours add up exactly to the mixture.
+  bottle and any spare are logged as holding. The pours add up exactly to the mixture.
 - If there's any runoff to mix, the mixture that's planned before pouring is the size that was
-  wanted, unless one more milliliter would make some bottle's exact share more than it holds.
+  wanted, unless one more milliliter would make some bottle's exact share more than it and any
+  spare hold.
 - The long gaps that are found are just those between neighboring readings more than six first waits
   apart. The check before ending goes by the same limit, from the latest reading.
 
 **The pouring** (round.stet, outing.stet, contents.stet)
 
+Here and under missing bottles, a bottle and its spare count as one.
+
 - It begins with that plan. **Poured** takes just the step that was shown, and no step that moves
   water is passed over. When none is left, the jug holds exactly the stated mixture. **Back** takes
-  back the latest step or shortage. The log and the table can't be revised meanwhile.
+  back the latest step, shortage or change of split. The log and the table can't be revised
+  meanwhile.
 - **Back** and a spilled jug change nothing if the pouring is no longer where she saw it, as after a
   step in another tab. Nor is a storm cleared if it has changed since she was asked.
 - After a shortage midway, the mixture shrinks to the largest of which the short bottle holds its
@@ -156,6 +160,23 @@ These hold for every input. The claims are in site/src/rules, apart from those o
 - Going without a short bottle is offered just when something is in the jug and that makes a strictly
   larger mixture. The mixture that's offered is the one that entering 0 gives.
 
+**Spares** (spare.stet, requests.stet, storm.stet, round.stet, outing.stet)
+
+- Each filled spare is one of the crate's, isn't overfull, and belongs to just one bottle. A change
+  of the crate is refused just when the log wouldn't fit it. The number of spares changes no wait.
+- A spare is asked for just when the rule above says so, and it's the one that the rule names.
+- It's logged just if the request is still as she saw it, hasn't lapsed, and the spare isn't
+  overfull. That moves that one spare, and changes nothing else in the log.
+- No spare is taken from a bottle that doesn't hold its share so far. However the storm then goes
+  on, that bottle alone holds its exact share of all that the lab wants, so it never limits the
+  mixture. That's for the same table and volume, while the readings so far keep their times, depths
+  and numbered bottles' levels, and the same bottles stay usable.
+- A pair's two amounts add up to its pour. Neither is more than its own bottle or spare was logged
+  or last found to hold, and the spare gives nothing until the numbered bottle is empty.
+- If a pair is found to hold its pour after all, only that step's split changes. Otherwise the rules
+  of the pouring apply to its sum. After a spilled jug, each of the two is logged with what it was
+  last known to hold, less what was poured from it.
+
 **Missing bottles** (missing.stet, samples.stet)
 
 - Every filled bottle is either in the recipe, and not found empty, or on the list of missing
@@ -165,17 +186,18 @@ These hold for every input. The claims are in site/src/rules, apart from those o
 
 **The page** (site/src/report.stet, site/src/app.stet)
 
-- The record's list of pours has what each bottle gave, with true running totals, and adds up to the
-  mixture.
+- The record's list of pours has what each bottle and each spare gave, with true running totals, and
+  adds up to the mixture.
 - The page clears a storm, leaves a practice, discards the jug, removes a reading, or takes back a
-  pour or a shortage only after a yes. What the question says is only tested.
+  pour, a shortage or a change of split only after a yes. What the question says is only tested.
 
 ### Where the proofs stop
 
 - They end at the values that the views are given. No claim says what's drawn, or that a button
   passes on what was typed or shown.
 - They take the technician's word for the water: that a step was poured when she pressed **Poured**,
-  that one she took back wasn't, and that the jug was swirled before she poured some off.
+  that one she took back wasn't, that the jug was swirled before she poured some off, and that a
+  reused spare was emptied.
 - They're about calls that return. It isn't proved that none panics, so indexes, overflow and plain
   `require` lines that the compiler can't settle are checked at run time.
 - What's saved is checked against its types' claims each time it's read, and isn't used if it breaks
@@ -184,8 +206,12 @@ These hold for every input. The claims are in site/src/rules, apart from those o
 ## What's only tested
 
 - The exact times of the calls for depths alone, and when the chime rings.
-- Reading a pasted table and its heading, removing a row, leaving a bottle out, and the practice
-  storm.
+- Reading and rounding a pasted table, its heading, removing a row, leaving a bottle out, and the
+  practice storm.
+- That reusing spares gives the same mixture as keeping them all. This includes a case that the
+  proof leaves out, where an empty bottle with no share gives up its spare, and is then lost.
+- That a request leaves the screen when it lapses, and that calls and pours are as before when there
+  are no spares.
 - Which bottle is named as the one that limits a plan.
 - The record's words and percentages, including how much of the flow the sample stands for, where
   neighbors stand in, and a gap's share. That the screen, the print and the file have the same
