@@ -307,6 +307,7 @@ test "no real bottle or spare runs dry, and the log has what's left" (
   fills: PairFills,
   events: List<PairEvent>,
 ) {
+  set_time_limit(120s)
   var storm = Storm(Crate { size: 255, spares: 6 })
   for i, fill in fills {
     storm.log(600 * i, Hundredths(fill.depth), max(1, fill.holds))

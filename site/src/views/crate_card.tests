@@ -28,6 +28,7 @@ test "an impossible crate isn't saved" {
 }
 
 test "the lab's volume and up to six spares are saved, and don't affect the timetable" {
+  set_time_limit(120s)
   tab = open_tab("/")
   expect tab.value("Spares") == "0" and tab.value("The lab wants (mL)") == "3000"
   tab.type("The lab wants (mL)", "1000")

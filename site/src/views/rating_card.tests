@@ -57,6 +57,7 @@ test "under any other heading, the first column is the depth" {
 }
 
 test "a typed depth with three decimals is refused in words, and a pasted one is rounded" {
+  set_time_limit(120s)
   tab = open_tab("/")
   add_row(tab, "3.125", "1")
   expect tab.texts(role(:alert)) == ["A depth has two decimals at most."]

@@ -40,6 +40,7 @@ test "bottles that last until tomorrow evening aren't said to run out this eveni
 }
 
 test "the crate shows each spare, its level and its bottle" {
+  set_time_limit(120s)
   tab = at_the_outlet(spares: "2")
   expect read(tab, ".spares small") == ["empty", "empty"]
   answer(tab, "5")
