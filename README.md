@@ -7,7 +7,7 @@ the browser as you go, and opens without a signal once it has been loaded.
 To see the whole routine in a minute, press **Try a practice storm**.
 
 1. **Set up.** Type or paste the outlet's table of depths and flows, describe the crate and its
-   spares, and say how much the lab wants.
+   spares, say how much the lab wants, and choose the marks of your measuring cylinder.
 2. **Sample.** At each chime, fill the bottle that's called and type the depth. Fill a spare too if
    the page asks for one. Keep the page open and in front, since a sleeping phone can't ring. End
    the storm when the runoff dies down.
@@ -18,11 +18,14 @@ To see the whole routine in a minute, press **Try a practice storm**.
 - Each bottle's share follows the flow during its period, and periods never overlap.
 - No pour exceeds what its own bottle or spare holds.
 - The whole-milliliter pours add up exactly to the stated mixture, which shrinks if a bottle is short.
+- Every amount that she's asked to measure falls on a mark of her cylinder.
+- Each planned pour is less than one mark from its exact share of the mixture.
 - Every filled bottle is either in the mixture's recipe or named on the record as missing, and the
   screen, the print and the file agree.
 - Reusing a spare never makes the mixture smaller than if its old bottle had kept it, however the
-  storm goes on, unless the log, the table or the lab's volume is changed later.
+  storm goes on, unless the log, the table, the lab's volume or the marks are changed later.
 - With no spares, and in storms saved before there were any, calls and pours are as before.
+- With 1 mL marks, every call, request and pour is as it was before there was a choice of marks.
 
 Where [SPEC.md](SPEC.md) is silent, the page does as follows. Check this against your sampling plan.
 
@@ -48,7 +51,8 @@ Where [SPEC.md](SPEC.md) is silent, the page does as follows. Check this against
   as it now stands. The plan and the record name each, with its two times and the share of the runoff
   between them. Ending the storm warns first if a last depth would make one. These warnings block
   nothing, and change no share.
-- **Rounding** is of the running total in the jug, so a share of 25.3 mL may be poured as 26.
+- **Rounding** is of the running total in the jug, to the nearest mark, with a half going up. So
+  with 1 mL marks, a share of 25.3 mL may be poured as 26.
 - **A bottle that's found short midway** shrinks the mixture, and some is poured off from the jug to
   match. That counts as a negative pour, and assumes that the jug was well swirled. If the bottle is
   empty, the mixture goes without its pour and its period, and the record says how much flow it
@@ -74,7 +78,25 @@ Where [SPEC.md](SPEC.md) is silent, the page does as follows. Check this against
   all that was entered during it.
 - **Limits.** A crate has 3 to 48 bottles and 0 to 6 spares, all of one size. One storm is kept at a
   time. Changing the units relabels the numbers, and doesn't convert them. The log, the table, the
-  crate and the lab's volume lock once pouring begins.
+  crate, the lab's volume and the marks lock once pouring begins. A number that's typed out of range
+  under Set up is refused with its range.
+
+### The cylinder's marks
+
+They're 1, 2, 5 or 10 mL apart, and are kept from storm to storm with the lab's volume. They're 1 mL
+at first, in a new practice, and in storms that were saved before there was a choice. Levels and the
+lab's volume are still typed in whole milliliters. Marks change no period, share or wait.
+
+- **The mixture** is the lab's volume, taken up to the next mark if it lies between two. Where it
+  has to shrink, on the plan or midway, it shrinks to a mark. Every figure for what she could mix
+  goes by the marks, and so do the offers to go without a bottle.
+- **A bottle counts for its whole marks.** With 10 mL marks, one that holds 755 mL has to have its
+  exact share within 750, since a share of 755 could be rounded to 760. The log still says 755.
+- **A bottle and its spare** are measured out separately, so 755 and 745 mL count for 1,490. The
+  spare is begun once the numbered bottle has less than a mark left.
+- **A bottle with less than one mark** can give nothing, so if it has a share, no mixture has true
+  shares. The plan says so, and offers to leave it out. Midway, she can only go without it.
+- **The record** names the marks, on the screen, in print and in the file, if they're above 1 mL.
 
 ### Spares
 
@@ -84,10 +106,13 @@ filled one, or leave one overfull, is refused. The practice storm has two.
 - **When one is asked for.** The latest reading has to have a usable bottle with no spare. Suppose
   that its depth holds for the whole wait until the next bottle (for the crate's last bottle, the
   wait before it), and that the storm ends there. If the bottle's exact share of the lab's volume
-  would then be more than it holds, the page asks. Waits go by the crate as it now stands.
+  would then be more than it holds, the page asks. Waits go by the crate as it now stands. The marks
+  play no part in this.
 - **Which one.** It's the first that's empty. If none is, it's the first whose numbered bottle alone
   holds its exact share of the lab's volume, by the runoff so far, where a left-out bottle's share
   is 0. That one is emptied, rinsed and refilled. Otherwise the page says that none can be freed.
+  Here the bottle counts for its whole marks, and the volume is taken up to a mark, or else reuse
+  could cost some of the mixture.
 - **Logging it.** It's full unless she says otherwise, and only then does it leave its old bottle.
   Logging 0 leaves it empty, so it's asked for again. If she empties a spare and doesn't log that,
   she should correct it to 0 beside its old bottle.
@@ -97,12 +122,12 @@ filled one, or leave one overfull, is refused. The practice storm has two.
 - **A bottle and its spare** have one period and one share, and count as holding their sum. They're
   left out together, and are missing only as a pair. Correcting a spare to 0, or removing its
   bottle, frees it.
-- **A pair is poured** in one step: from the numbered bottle, up to all that it holds, and the rest
-  from the spare. The plan and the record have a line for each, even if the spare gives 0 mL.
+- **A pair is poured** in one step: from the numbered bottle, up to all of its whole marks, and the
+  rest from the spare. The plan and the record have a line for each, even if the spare gives 0 mL.
 - **A short pair** has both levels measured. Either may be more than was logged, up to a full
-  bottle. If together they hold the pour, only the split changes. Otherwise they're a short bottle
-  that holds their sum. After a spilled jug, each holds what was left in it, and an empty spare is
-  free.
+  bottle. If their whole marks together make the pour, only the split changes. Otherwise they're a
+  short bottle that holds their sum. After a spilled jug, each holds what was left in it, and an
+  empty spare is free.
 
 ## What's proved
 
