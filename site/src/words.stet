@@ -85,6 +85,16 @@ pub table absence(reason: Absence) -> Str {
 
 pub const too_many_decimals = "A depth has two decimals at most."
 
+// A field whose type has a range says only "This isn't valid". So those under Set up take any
+// number, and refuse it in these words.
+pub const depth_range = "Enter a depth from 0 to 10,000."
+pub const flow_range = "Enter a flow from 0 to 1,000,000."
+pub const count_range = "Enter from 3 to 48 bottles."
+pub const size_range = "Enter from 50 to 10,000\u{a0}mL for each bottle."
+pub const wait_range = "Enter from 1 to 120 minutes."
+pub const spares_range = "Enter from 0 to 6 spares."
+pub const wanted_range = "Enter from 50 to 100,000\u{a0}mL for the lab."
+
 pub table refusal(reason: Refusal) -> Str {
   :has_ended         => "The storm has already been ended."
   :out_of_order      => "Each reading's time has to be later than the one before it."

@@ -1,16 +1,19 @@
 // Where the crate is described, with the timetable that follows from it.
 import ../notebook
-import ../rules/crate { Crate }
+import ../rules/crate { BottleCount, BottleSize, Crate, SpareCount, WaitMinutes }
 import ../rules/storm { Refusal }
 import ../words
+import ./number_field { NumberField }
 import ./wanted_field { WantedField }
 
 pub view CrateCard() {
   var problem = ""
   live crate = notebook.notes.storm.crate
 
-  fn change(changed: Crate) {
-    @problem = ""
+  // `typed` is none if its number is out of range.
+  fn change(typed: Crate?, range: Str) {
+    @problem = if typed is none { range } else { "" }
+    changed = typed else return
     notebook.revise(it => it.storm.change_crate(changed)) catch Refusal(refusal) {
       @problem = words.refusal(refusal)
     }
@@ -22,47 +25,47 @@ pub view CrateCard() {
       <p>"Number the bottles from 1, and fill them in that order."</p>
     </hgroup>
     <div class="fields">
-      <label>
-        "Bottles"
-        <input
-          inputmode="numeric"
-          value={@crate.count}
-          on.change={change(Crate { ..@crate, count: value })}
-        />
-      </label>
-      <label>
-        "Each holds (mL)"
-        <input
-          inputmode="numeric"
-          value={@crate.size}
-          on.change={change(Crate { ..@crate, size: value })}
-        />
-      </label>
-      <label>
-        "First wait (min)"
-        <input
-          inputmode="numeric"
-          value={@crate.first_wait}
-          on.change={change(Crate { ..@crate, first_wait: value })}
-        />
-      </label>
+      <NumberField
+        label="Bottles"
+        number={@crate.count}
+        on.change={change(
+          BottleCount.of(value).map(count => Crate { ..@crate, count }),
+          words.count_range,
+        )}
+      />
+      <NumberField
+        label="Spares"
+        number={@crate.spares}
+        on.change={change(
+          SpareCount.of(value).map(spares => Crate { ..@crate, spares }),
+          words.spares_range,
+        )}
+      />
     </div>
     <div class="fields">
-      <WantedField/>
-      <label>
-        "Spares"
-        <input
-          inputmode="numeric"
-          value={@crate.spares}
-          on.change={change(Crate { ..@crate, spares: value })}
-        />
-      </label>
+      <NumberField
+        label="Each holds (mL)"
+        number={@crate.size}
+        on.change={change(
+          BottleSize.of(value).map(size => Crate { ..@crate, size }),
+          words.size_range,
+        )}
+      />
+      <NumberField
+        label="First wait (min)"
+        number={@crate.first_wait}
+        on.change={change(
+          WaitMinutes.of(value).map(first_wait => Crate { ..@crate, first_wait }),
+          words.wait_range,
+        )}
+      />
     </div>
+    if not @problem.is_empty() { <p class="alert danger" role="alert">{@problem}</p> }
     <small class="muted">
       "Spares are extra bottles of the same size, lettered from A. You're asked to fill one when a "
       "bottle may not hold its share of what the lab wants."
     </small>
-    if not @problem.is_empty() { <p class="alert danger" role="alert">{@problem}</p> }
+    <WantedField/>
     <Timetable crate={@crate}/>
   </section>
 }

@@ -1,4 +1,4 @@
-import test_tabs { css, open_tab }
+import test_tabs { css, open_tab, role }
 
 with test_tabs
 
@@ -40,4 +40,26 @@ test "the lab's volume and up to six spares are saved, and don't affect the time
   tab.reload()
   expect tab.value("Spares") == "6" and tab.value("The lab wants (mL)") == "1000"
   expect tab.has_text(css("figcaption"), "These bottles last 4 h 30 min.")
+}
+
+test "a number that's out of range is refused with its range, and both ends of that are taken" {
+  set_time_limit(120s)
+  tab = open_tab("/")
+  for (field, low, high, refusal) in [
+    ("Bottles", 3, 48, "Enter from 3 to 48 bottles."),
+    ("Spares", 0, 6, "Enter from 0 to 6 spares."),
+    ("Each holds (mL)", 50, 10_000, "Enter from 50 to 10,000 mL for each bottle."),
+    ("First wait (min)", 1, 120, "Enter from 1 to 120 minutes."),
+    ("The lab wants (mL)", 50, 100_000, "Enter from 50 to 100,000 mL for the lab."),
+  ] {
+    for (outside, inside, key) in [(high + 1, high, "enter"), (low - 1, low, "tab")] {
+      before = tab.value(field)
+      tab.type(field, "{outside}")
+      tab.press(key)
+      expect tab.texts(role(:alert)) == [refusal] and tab.value(field) == before
+      tab.type(field, "{inside}")
+      tab.press(key)
+      expect tab.count(role(:alert)) == 0 and tab.value(field) == "{inside}"
+    }
+  }
 }

@@ -3,7 +3,7 @@ import fields
 import icons { Icon }
 import extra/data_table
 import ../notebook
-import ../rules/measures { Depth, Flow, Units }
+import ../rules/measures { Depth, Flow, Hundredths, Thousandths, Units }
 import ../rules/rating { Contradicts, Point }
 import ../words
 import ./depth_field { has_extra_decimals }
@@ -73,14 +73,24 @@ view PointTable(points: [Point], units: Units) {
 }
 
 view NewPoint(units: Units) {
-  var depth: Depth? = none
-  var flow: Flow? = none
+  var depth: Hundredths? = none
+  var flow: Thousandths? = none
   var problem = ""
   var is_too_fine = false
   var rows_added = 0
 
   fn add() {
-    point = Point { depth: @depth else return, flow: @flow else return }
+    typed_depth = Depth.of(@depth else return) else {
+      @problem = words.depth_range
+      return
+    }
+
+    typed_flow = Flow.of(@flow else return) else {
+      @problem = words.flow_range
+      return
+    }
+
+    point = Point { depth: typed_depth, flow: typed_flow }
     notebook.revise(it => it.rating.put(point)) catch Contradicts(e) {
       @problem = "Deeper water can't flow less, and the table has {words.flow(e.other.flow)} "
         + "{units.flow} at {words.depth(e.other.depth)} {units.depth}."

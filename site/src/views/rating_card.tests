@@ -29,6 +29,23 @@ test "a row that's half filled, negative or contradictory isn't added" {
   expect column(tab, ".rating", 1) == ["10 cm"]
 }
 
+test "a row that's out of range is refused with its range" {
+  set_time_limit(120s)
+  tab = open_tab("/")
+  for (depth, flow, refusal) in [
+    ("-0.01", "1", "Enter a depth from 0 to 10,000."),
+    ("1", "-0.01", "Enter a flow from 0 to 1,000,000."),
+    ("10000.01", "1", "Enter a depth from 0 to 10,000."),
+    ("1", "1000000.01", "Enter a flow from 0 to 1,000,000."),
+  ] {
+    add_row(tab, depth, flow)
+    expect tab.texts(role(:alert)) == [refusal]
+  }
+
+  add_row(tab, "10000", "1000000")
+  expect tab.count(role(:alert)) == 0 and column(tab, ".rating", 2) == ["1,000,000 L/s"]
+}
+
 test "a pasted table replaces the old one, unless it has a mistake" {
   tab = open_tab("/")
   add_row(tab, "1", "1")
