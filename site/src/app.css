@@ -38,6 +38,7 @@ h1 :global(svg) { width: 1.5rem; height: 1.5rem; color: var(--signal) }
 
 .masthead :global([role=tab][aria-selected=true]) { background: var(--on-storm); color: var(--storm) }
 main :global([role=tabpanel]) { margin: 0; padding: 0 }
+.stage { outline: none }
 
 .chime { margin-inline-start: auto; background: none; color: var(--on-storm) }
 

@@ -58,12 +58,15 @@ view Page() {
     }
     if notebook.practice is some(practice) { <PracticeBar practice={practice}/> }
     <tabs.Panel id="stages">
-      match navigation.screen {
-        :setup => <Setup/>
-        _ if not notebook.notes.rating.is_usable() => <TableNeeded/>
-        :sample => <Sampling/>
-        :mix => <Mixing/>
-      }
+      // This takes the focus from a form that goes away. The panel would be outlined if it did.
+      <div class="stage" tabindex="-1">
+        match navigation.screen {
+          :setup => <Setup/>
+          _ if not notebook.notes.rating.is_usable() => <TableNeeded/>
+          :sample => <Sampling/>
+          :mix => <Mixing/>
+        }
+      </div>
     </tabs.Panel>
   </main>
 

@@ -1,5 +1,5 @@
 import test_tabs { BrowserTab, css, open_blank_tab, open_tab, role, wait }
-import ./steps { answer, paste_table, play_a_practice, pour }
+import ./steps { answer, at_the_outlet, paste_table, play_a_practice, pour }
 
 with test_tabs
 
@@ -22,6 +22,23 @@ test "every screen fits a small phone, with no line break before mL" {
   expect keeps_ml_with_its_number(tab) and tab.has_text(css("main"), "0\u{a0}mL")
   expect not tab.overflows_horizontally(css(".headline"))
   expect tab.is_visible("The sample is mixed") and not tab.overflows_horizontally(css("html"))
+}
+
+fn is_boxed(tab: BrowserTab) -> Bool { tab.count(css("[role=tabpanel]:focus-visible")) > 0 }
+
+test "logging a depth with Enter doesn't outline the screen, though tabbing to it does" {
+  set_time_limit(120s)
+  tab = at_the_outlet()
+  answer(tab, "5")
+  expect not is_boxed(tab)
+  tab.press_in(role(:tab, "Sample"), "tab")
+  expect is_boxed(tab)
+
+  wait(1s)
+  tab.click("End the storm")
+  tab.type("Last depth (cm)", "5")
+  tab.press("enter")
+  expect tab.is_visible("Start pouring") and not is_boxed(tab)
 }
 
 test "saved pours that don't add up are refused, and the page says so" {
