@@ -1,7 +1,8 @@
 // What the finished jug has of each bottle, however many shortages there were. The page never works
 // this out, so there are only definitions and proofs here.
+import ./marks { Marks }
 import ./recipe { Recipe, Source, is_nearest, runoff_of }
-import ./round { Round, Step }
+import ./round { Round, Step, counted }
 
 part proofs/contents
 
@@ -49,20 +50,22 @@ pub spec fn bottled_runoff(steps: [Step]) -> Int {
 // empty.
 pub spec fn has_the_bottles_of(steps: [Step], plan: Recipe) -> Bool {
   (every step in steps {
-    step.source.vessel is :jug or any planned in plan.sources { stands_for(step.source, planned) }
+    step.source.vessel is :jug
+      or any planned in plan.sources { stands_for(step.source, planned, plan.marks) }
   })
     and every planned in plan.sources {
-      any step in steps { stands_for(step.source, planned) }
+      any step in steps { stands_for(step.source, planned, plan.marks) }
     }
 }
 
-pub spec fn stands_for(source: Source, planned: Source) -> Bool {
+pub spec fn stands_for(source: Source, planned: Source, marks: Marks) -> Bool {
   source.vessel == planned.vessel
-    and source.holds <= planned.holds
+    and counted(source, marks) <= counted(planned, marks)
+    and (source.holds == 0 or planned.holds > 0)
     and (source.runoff == planned.runoff or (source.holds == 0 and source.runoff == 0))
 }
 
-// Each shortage rounds the jug's level once more, so it can add a milliliter to a share's error.
+// Each shortage rounds the jug's level once more, so it can add a mark to a share's error.
 pub proof fn shares_outlast_shortages(rounds: [Round], shortages: Int) {
   require 0 <= shortages < rounds.size and rounds[0].is_first()
   require every i in 1..rounds.size { rounds[i].continues(rounds[i - 1]) }
@@ -70,7 +73,8 @@ pub proof fn shares_outlast_shortages(rounds: [Round], shortages: Int) {
   require every kept in rounds { kept.steps() returns _ }
 
   spec round = rounds[shortages]
-  claim has_true_shares(round.steps(), round.recipe, 1 + shortages)
+  claim has_true_shares(round.steps(), round.recipe, (1 + shortages) * round.recipe.marks)
+  claim round.recipe.marks == rounds[0].recipe.marks
   claim has_the_bottles_of(round.steps(), rounds[0].recipe)
 
   if shortages == 0 {
@@ -82,7 +86,13 @@ pub proof fn shares_outlast_shortages(rounds: [Round], shortages: Int) {
     shares_outlast_shortages(rounds, shortages - 1)
     before = rounds[shortages - 1]
     steps_of_later_round(before, round)
-    shortage_keeps_shares(before.steps(), before.recipe, round.steps(), round.recipe, shortages)
+    shortage_keeps_shares(
+      before.steps(),
+      before.recipe,
+      round.steps(),
+      round.recipe,
+      shortages * round.recipe.marks,
+    )
     shortage_keeps_bottles(
       before.steps(),
       before.recipe,

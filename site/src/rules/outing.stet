@@ -2,13 +2,14 @@
 import json { Json }
 import ./contents { has_the_bottles_of, has_true_shares, shares_outlast_shortages }
 import ./crate { Crate }
+import ./marks { Marks }
 import ./measures { Units }
 import ./plan { Plan }
 import ./rating { Rating }
 import ./recipe { Vessel }
 import ./round {
-  Round, Step, bottle_has_one_step, drawn, drawn_from_spare, is_one_recount_on, is_one_step_on,
-  is_within_log, shrinks_to_fit, steps_draw_on,
+  Round, Step, bottle_has_one_step, counted, drawn, drawn_from_spare, is_one_recount_on,
+  is_one_step_on, is_within_log, shrinks_to_fit, steps_draw_on,
 }
 import ./spare { Levels }
 import ./storm { Loss, Storm }
@@ -19,12 +20,13 @@ pub data Notes {
   units: Units = :metric,
   rating: Rating = Rating(),
   wanted: MixtureSize = 3000,
+  marks: Marks = 1,
   storm: Storm = Storm(Crate {}),
 }
 
 pub Notes is Json
 
-pub fn Notes.plan(self) -> Plan { Plan(@storm, @rating, @wanted) }
+pub fn Notes.plan(self) -> Plan { Plan(@storm, @rating, @wanted, @marks) }
 
 pub data IsPouring {}
 
@@ -35,6 +37,7 @@ pub type Outing { pub site: Text = "", pub readonly notes: Notes, rounds: List<R
   claim every i in 1..@rounds.size { @rounds[i].continues(@rounds[i - 1]) }
   // allow(slow-guard): A crate has at most 48 bottles, and each shortage is typed by hand.
   claim every round in @rounds { round.draws_on(@notes.storm) }
+  claim every round in @rounds { round.recipe.marks == @notes.marks }
 
 pub Outing is Json
 
@@ -51,8 +54,21 @@ pub proof fn no_bottle_is_overdrawn(outing: Outing, round: Round, number: Int) {
   bottle_has_one_step(round.steps(), number, round.steps().size)
 }
 
-// What the finished jug has of each bottle is less than 1 mL from its share of the planned runoff,
-// and each shortage allows 1 mL more.
+// Whatever has gone wrong, each amount that she's asked to pour in or off falls on one of her
+// marks.
+pub proof fn every_amount_is_on_a_mark(outing: Outing, round: Round) {
+  require outing.round() == round
+
+  spec marks = outing.notes.marks
+  claim every step in round.steps() {
+    step.change() % marks == 0
+      and step.split().bottle % marks == 0
+      and step.split().spare % marks == 0
+  }
+}
+
+// What the finished jug has of each bottle is less than one mark from its share of the planned
+// runoff, and each shortage allows one mark more.
 pub proof fn finished_jug_follows_the_flow(outing: Outing, round: Round) {
   require outing.round() == round and round.next_step() is none
 
@@ -60,7 +76,7 @@ pub proof fn finished_jug_follows_the_flow(outing: Outing, round: Round) {
 
   spec shortages = outing.rounds.size - 1
   claim has_the_bottles_of(round.steps_taken(), outing.rounds[0].recipe)
-  claim has_true_shares(round.steps_taken(), round.recipe, 1 + shortages)
+  claim has_true_shares(round.steps_taken(), round.recipe, (1 + shortages) * outing.notes.marks)
 
   shares_outlast_shortages(outing.rounds, shortages)
 }
@@ -75,7 +91,7 @@ pub fn Outing.revise<E>(edit self, change: fn(edit Notes) fails E) fails E | IsP
 
 pub fn Outing.begin_pouring(edit self) {
   claim identical(@notes, old @notes)
-  claim if Plan(@notes.storm, @notes.rating, @notes.wanted) returns plan {
+  claim if Plan(@notes.storm, @notes.rating, @notes.wanted, @notes.marks) returns plan {
     if @notes.storm.has_ended and old @round() is none and plan.recipe.total > 0 {
       @round() == Round(plan.recipe)
     } else {
@@ -85,7 +101,7 @@ pub fn Outing.begin_pouring(edit self) {
 
   if not @notes.storm.has_ended or not @rounds.is_empty() { return }
   recipe = @notes.plan().recipe
-  prove every source in recipe.sources { is_within_log(source, @notes.storm) }
+  prove every source in recipe.sources { is_within_log(source, @notes.storm, @notes.marks) }
   if recipe.total > 0 { @rounds.push(Round(recipe)) }
 }
 
@@ -130,7 +146,7 @@ pub fn Outing.go_back(edit self, seen: Round) {
 pub fn Outing.report_shortage(edit self, step: Step, found: Levels) {
   spec is_in_hand =
     old @round()?.next_step() == step and step.could_hold(found, old @notes.storm.crate)
-  spec is_short = is_in_hand and found.sum() < step.amount
+  spec is_short = is_in_hand and found.measurable(step.marks) < step.amount
   spec is_recount =
     is_in_hand and not is_short and step.source.spare is not none and found != step.levels()
   claim is_short or is_recount or identical(self, old self)
@@ -152,7 +168,7 @@ pub fn Outing.report_shortage(edit self, step: Step, found: Levels) {
       and not after.has_begun()
       and not after.was_just_recounted()
       and after.recipe.sources[1].levels() == found
-      and shrinks_to_fit(before.recipe, step, found.sum(), after.recipe.total)
+      and shrinks_to_fit(before.recipe, step, found, after.recipe.total)
   }
 
   claim if is_short and old @round() is some(before) and before.in_jug() == 0 {
@@ -163,7 +179,7 @@ pub fn Outing.report_shortage(edit self, step: Step, found: Levels) {
 
   round = @round() else return
   if round.next_step() != step or not step.could_hold(found, @notes.storm.crate) { return }
-  if found.sum() >= step.amount {
+  if not step.needs_more_than(found) {
     if step.source.spare is none or found == step.levels() { return }
     @rounds[@rounds.size - 1].recount(found)
     return
@@ -191,9 +207,15 @@ pub fn Outing.discard_jug(edit self, seen: Round) {
   // that it had more than the log said.
   claim if old @round() == seen {
     every number in 1..=@notes.storm.filled().size {
-      found = seen.steps().first_where(step => step.is_from(number))?.found
+      own = seen.steps().first_where(step => step.is_from(number))
+      uncounted = if own is some(step) {
+        step.source.holds - counted(step.source, step.marks)
+      } else {
+        0
+      }
+
       @notes.storm.level(number) + drawn(seen.steps_taken(), number)
-        <= (found?.sum() else (old @notes.storm).level(number))
+        <= (own?.found?.sum() else ((old @notes.storm).level(number) + uncounted))
     }
   }
 

@@ -82,8 +82,8 @@ test "a saved outing isn't used if it would pour more than the log has" {
 }
 
 // Bottle 1 has been poured, and the step is 750 mL from bottle 2 and 750 mL from its spare.
-fn at_a_pair() -> Outing {
-  var outing = Outing(notes: Notes { rating: doubling_rating(), storm: short_storm() })
+fn at_a_pair(marks: Marks = 1) -> Outing {
+  var outing = Outing(notes: Notes { rating: doubling_rating(), marks, storm: short_storm() })
   outing.begin_pouring()
   outing.finish_step(outing.step())
   outing
@@ -169,6 +169,33 @@ test "a pair that has just its rounded pour isn't short" {
   expect outing.shown().recipe.total == 2250 and both(outing.step().split()) == (500, 531)
 }
 
+test "each of a pair gives whole marks, and what's between marks stays in it" {
+  var outing = at_a_pair(marks: 10)
+  outing.report_shortage(outing.step(), Levels { bottle: 607, spare: 909 })
+  expect outing.shown().recipe.total == 3000 and both(outing.step().split()) == (600, 900)
+  outing.finish_step(outing.step())
+  outing.discard_jug(outing.shown())
+  expect outing.pairs() == [(870, 0), (7, 9), (1000, 1000)]
+}
+
+test "a pair can be short in whole marks though it's found with more than was logged" {
+  var outing = Outing(notes: at_a_pair(marks: 10).notes)
+  outing.revise(notes => notes.storm.set_levels(2, Levels { bottle: 750, spare: 750 }, none))
+  outing.begin_pouring()
+  outing.finish_step(outing.step())
+  outing.report_shortage(outing.step(), Levels { bottle: 759, spare: 749 })
+  expect outing.shown().recipe.total == 2980
+  expect json.try_decode<Outing>(json.encode(outing)) == outing
+  outing.finish_step(outing.step())
+  expect both(outing.step().split()) == (750, 740)
+}
+
+test "a saved pouring isn't used if its marks aren't the ones that were chosen" {
+  saved = json.encode(at_a_pair(marks: 10))
+  expect json.try_decode<Outing>(saved) == at_a_pair(marks: 10)
+  expect json.try_decode<Outing>(saved.replace(`"marks":10,"storm"`, `"marks":5,"storm"`)) is none
+}
+
 type Move = pour | find_short(u8) | discard | begin
 
 test "real bottles never run dry, and the jug ends up at the stated size" (moves: List<Move>) {
@@ -220,14 +247,18 @@ data Fill { depth: u8, holds: u8 }
 type Fills = List<Fill> where 3 <= it.size <= 8
 type Event = pour | pour_in_two_tabs | mistap | find_short(u8) | lack(u8) | spill_jug
 
-test "the real jug ends up with each bottle's share" (fills: Fills, events: List<Event>) {
+test "the real jug ends up with each bottle's share" (
+  fills: Fills,
+  events: List<Event>,
+  marks: Marks,
+) {
   var storm = storm_of([])
   for i, fill in fills {
     storm.log(600 * i, Hundredths(fill.depth), 1000 - 3 * Int(fill.holds))
   }
 
   storm.end()
-  var outing = Outing(notes: Notes { rating: doubling_rating(), wanted: 1000, storm })
+  var outing = Outing(notes: Notes { rating: doubling_rating(), wanted: 1000, marks, storm })
   var bench = Bench(outing.levels())
   for event in events + List.filled(9, Event.pour) {
     outing.begin_pouring()
@@ -244,7 +275,7 @@ test "the real jug ends up with each bottle's share" (fills: Fills, events: List
   whole = F64(max(1, shares.sum(share => share.runoff)))
   for share in shares {
     exact = total * F64(share.runoff) / whole
-    expect (bench.jug[share.number - 1] - exact).abs() < F64(1 + bench.shortages)
+    expect (bench.jug[share.number - 1] - exact).abs() < F64(marks * (1 + bench.shortages))
   }
 }
 
@@ -306,6 +337,7 @@ type PairEvent = pour | measure(bottle: u8, spare: u8) | measure_by_mistake(u8) 
 test "no real bottle or spare runs dry, and the log has what's left" (
   fills: PairFills,
   events: List<PairEvent>,
+  marks: Marks,
 ) {
   set_time_limit(120s)
   var storm = Storm(Crate { size: 255, spares: 6 })
@@ -315,7 +347,7 @@ test "no real bottle or spare runs dry, and the log has what's left" (
   }
 
   storm.end()
-  var outing = Outing(notes: Notes { rating: doubling_rating(), wanted: 900, storm })
+  var outing = Outing(notes: Notes { rating: doubling_rating(), wanted: 900, marks, storm })
   var water = outing.pairs(), jug = 0
   for event in events + List.filled(8, PairEvent.pour) {
     outing.begin_pouring()
@@ -325,9 +357,10 @@ test "no real bottle or spare runs dry, and the log has what's left" (
       :pour => {
         outing.finish_step(step)
         jug += step.change()
+        expect jug % marks == 0
         if number is some(poured) {
           (had, split) = (water[poured - 1], step.split())
-          expect split.spare == 0 or split.bottle == had.0
+          expect split.bottle % marks == 0 and (split.spare == 0 or had.0 - split.bottle < marks)
           water[poured - 1] = (had.0 - split.bottle, had.1 - split.spare)
         }
       }

@@ -1,4 +1,5 @@
 // Turns a storm's log into the plan for its mixture.
+import ./marks { Marks }
 import ./measures { Flow, Milliliters, Runoff }
 import ./periods {
   Period, Stretch, covers, divide, flowed, runoff_during, runoff_is_bounded, runoff_is_conserved,
@@ -35,7 +36,7 @@ fn hydrograph(storm: Storm, rating: Rating) -> List<Stretch> {
 }
 
 // A bottle that's lost or left out still counts as a depth, and its neighbors share its period.
-pub fn Plan.new(storm: Storm, rating: Rating, wanted: Milliliters) -> Plan {
+pub fn Plan.new(storm: Storm, rating: Rating, wanted: Milliliters, marks: Marks) -> Plan {
   spec count = result.samples.size
   claim result.periods.size == count and result.recipe.sources.size == count
   claim result.samples == samples_of(storm).filter(sample => sample.is_usable())
@@ -92,6 +93,7 @@ pub fn Plan.new(storm: Storm, rating: Rating, wanted: Milliliters) -> Plan {
     }
   }
 
+  claim result.recipe.marks == marks
   claim follows_the_flow(result.recipe) and shrinks_only_as_needed(result.recipe, wanted)
 
   // Between them, the bottles stand for all of the storm's water, once.
@@ -116,7 +118,7 @@ pub fn Plan.new(storm: Storm, rating: Rating, wanted: Milliliters) -> Plan {
     proof runoff_is_conserved(stretches, periods, whole)
   }
 
-  Plan { whole, stretches, samples, periods, recipe: Recipe(sources, wanted) }
+  Plan { whole, stretches, samples, periods, recipe: Recipe(sources, wanted, marks) }
 }
 
 // No water goes missing, and none is made up: if every flow that was read is from `low` to `high`,
@@ -125,6 +127,7 @@ pub proof fn no_water_is_lost(
   storm: Storm,
   rating: Rating,
   wanted: Milliliters,
+  marks: Marks,
   part: Period,
   low: Flow,
   high: Flow,
@@ -135,11 +138,11 @@ pub proof fn no_water_is_lost(
   require every reading in storm.readings { low <= rating.flow_at(reading.depth) <= high }
 
   spec seconds = part.to - part.from
-  claim if Plan(storm, rating, wanted) returns plan {
+  claim if Plan(storm, rating, wanted, marks) returns plan {
     low.units * seconds <= flowed(plan.stretches, part) <= high.units * seconds
   }
 
-  if Plan(storm, rating, wanted) returns plan {
+  if Plan(storm, rating, wanted, marks) returns plan {
     runoff_is_bounded(plan.stretches, plan.whole, part, low, high)
   }
 }
@@ -156,14 +159,14 @@ pub fn Plan.shares(self) -> List<Share> {
     share.number == @samples[i].number
       and share.period == @periods[i]
       and share.runoff == @recipe.sources[i].runoff
-      and share.pour == @recipe.sources[i].levels().split(@recipe.pours[i])
+      and share.pour == @recipe.sources[i].levels().split(@recipe.pours[i], @recipe.marks)
   }
 
   List.filled_by(@samples.size, i => Share {
     number: @samples[i].number,
     period: @periods[i],
     runoff: @recipe.sources[i].runoff,
-    pour: @recipe.sources[i].levels().split(@recipe.pours[i]),
+    pour: @recipe.sources[i].levels().split(@recipe.pours[i], @recipe.marks),
   })
 }
 

@@ -8,21 +8,22 @@ fn minutes(plan: Plan) -> List<(Int, Int)> {
 
 test "shares follow both the flow and the length of each period" {
   // That's 10 L/s for 5 minutes, 40 L/s for 15, and 35 L/s for 10.
-  plan = Plan(storm_of([(0, 5, 1000), (10, 20, 1000), (30, 17.5, 1000)]), doubling_rating(), 1000)
+  plan =
+    Plan(storm_of([(0, 5, 1000), (10, 20, 1000), (30, 17.5, 1000)]), doubling_rating(), 1000, 1)
   expect minutes(plan) == [(0, 5), (5, 20), (20, 30)]
   expect plan.runoff() == 60_000 * 1000
   expect plan.recipe.pours == [50, 600, 350]
 }
 
 test "a lost bottle's neighbors share its period, and the flow that was read there" {
-  plan = Plan(storm_of([(0, 5, 1000), (10, 20, 0), (30, 17.5, 1000)]), doubling_rating(), 1000)
+  plan = Plan(storm_of([(0, 5, 1000), (10, 20, 0), (30, 17.5, 1000)]), doubling_rating(), 1000, 1)
   expect minutes(plan) == [(0, 15), (15, 30)]
   expect plan.shares().map(share => (share.number, share.pour.bottle)) == [(1, 450), (3, 550)]
 }
 
 test "the outer bottles stand for the flow before the first and after the last" {
   storm = storm_of([(0, 5, none), (10, 5, 1000), (20, 5, 1000), (60, 5, none)])
-  plan = Plan(storm, doubling_rating(), 1000)
+  plan = Plan(storm, doubling_rating(), 1000, 1)
   expect minutes(plan) == [(0, 15), (15, 60)] and plan.recipe.pours == [250, 750]
 }
 
@@ -33,11 +34,11 @@ test "a storm with no length, no flow or no bottle has no mixture" {
     storm_of([(0, 0, 1000), (10, 0, 1000)]),
     storm_of([(0, 5, none), (10, 5, none)]),
   )
-  expect Plan(storm, doubling_rating(), 1000).recipe.total == 0
+  expect Plan(storm, doubling_rating(), 1000, 1).recipe.total == 0
 }
 
 fn pours(storm: Storm) -> List<(Int, Int)> {
-  shares = Plan(storm, doubling_rating(), 3000).shares()
+  shares = Plan(storm, doubling_rating(), 3000, 1).shares()
   shares.map(share => (Int(share.pour.bottle), Int(share.pour.spare)))
 }
 
@@ -78,5 +79,6 @@ test "matches giving each half minute's water to the nearest bottle" (visits: Li
     expected[nearest(filled, time)] += flow * 30
   }
 
-  expect Plan(storm, doubling_rating(), 1000).shares().map(share => Int(share.runoff)) == expected
+  expect Plan(storm, doubling_rating(), 1000, 1).shares().map(share => Int(share.runoff))
+    == expected
 }

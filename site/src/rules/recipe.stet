@@ -1,5 +1,6 @@
-// Works out how large the mixture can be, and how many whole milliliters each vessel gives to it.
+// Works out how large the mixture can be, and how many whole marks each vessel gives to it.
 import json { Json }
+import ./marks { Marks, down_to_mark, up_to_mark }
 import ./measures { Milliliters, Runoff }
 import ./spare { Levels, Spare }
 
@@ -23,129 +24,170 @@ pub fn Source.levels(self) -> Levels {
   Levels { bottle: @holds - in_spare, spare: in_spare }
 }
 
+pub fn Source.measurable(self, marks: Marks) -> Int { @levels().measurable(marks) }
+
+// All that went into the jug was measured in the cylinder.
+pub fn Source.suits(self, marks: Marks) -> Bool {
+  @vessel is not :jug or @measurable(marks) == @holds
+}
+
 pub type Recipe {
   pub readonly sources: List<Source>,
   pub readonly pours: List<Milliliters>,
   pub readonly total: Milliliters,
+  pub readonly marks: Marks = 1,
 }
   claim @pours.size == @sources.size
   // The pours add up exactly to the mixture.
   claim @pours.sum(pour => pour) == @total
   // No pour exceeds what its vessel holds.
   claim every i in 0..@sources.size { @pours[i] <= @sources[i].holds }
-  // After any pour, the running total is its exact share of the mixture, to the nearest milliliter.
+  // The mixture and each pour fall on a mark, even if the pour is split with a spare.
+  claim @total % @marks == 0 and every source in @sources { source.suits(@marks) }
+  claim every i in 0..@sources.size {
+    @pours[i] % @marks == 0 and @pours[i] <= @sources[i].measurable(@marks)
+  }
+  // After any pour, the running total is its exact share of the mixture, to the nearest mark.
   // allow(slow-guard): A crate has at most 48 bottles.
   claim every end in 0..=@sources.size {
     is_nearest(
       @pours[..end].sum(pour => pour),
       @total * runoff_of(@sources[..end]),
       runoff_of(@sources),
+      @marks,
     )
   }
   // Each bottle holds its exact share, and not just the rounded one.
   // allow(slow-guard): A crate has at most 48 bottles.
   claim every source in @sources {
-    source.vessel is :jug or @total * source.runoff <= source.holds * runoff_of(@sources)
+    source.vessel is :jug
+      or @total * source.runoff <= source.measurable(@marks) * runoff_of(@sources)
   }
 
 pub Recipe is Json
 
 pub spec fn runoff_of(sources: [Source]) -> Int { sources.sum(source => source.runoff) }
 
-pub spec fn is_nearest(rounded: Int, numerator: Int, denominator: Int) -> Bool {
+pub spec fn is_nearest(rounded: Int, numerator: Int, denominator: Int, marks: Marks) -> Bool {
   if denominator == 0 { return rounded == 0 }
-  -denominator < 2 * (rounded * denominator - numerator) <= denominator
+  -marks * denominator < 2 * (rounded * denominator - numerator) <= marks * denominator
 }
 
-// Each pour is less than a milliliter from its exact share of the mixture.
+// Each pour is less than a mark from its exact share of the mixture.
 pub spec fn follows_the_flow(recipe: Recipe) -> Bool {
   whole = recipe.sources.sum(source => source.runoff)
   if whole == 0 { return recipe.total == 0 }
   every i in 0..recipe.sources.size {
-    -whole < recipe.pours[i] * whole - recipe.total * recipe.sources[i].runoff < whole
+    error = recipe.pours[i] * whole - recipe.total * recipe.sources[i].runoff
+    -recipe.marks * whole < error < recipe.marks * whole
   }
 }
 
-// A bottle has to hold its exact share of a mixture. What's in the jug has been rounded already, so
-// the jug only has to hold its share to the nearest milliliter.
-pub spec fn Source.has_its_share(self, total: Int, whole: Int) -> Bool {
-  lacks = total * @runoff - @holds * whole
-  if @vessel is :jug { 2 * lacks < whole } else { lacks <= 0 }
+// A bottle has to hold its exact share of a mixture in whole marks, since that may be rounded up.
+// What's in the jug has been rounded already, so the jug only has to hold its share to the nearest
+// mark.
+pub spec fn Source.has_its_share(self, total: Int, whole: Int, marks: Marks) -> Bool {
+  lacks = total * @runoff - @measurable(marks) * whole
+  if @vessel is :jug { 2 * lacks < marks * whole } else { lacks <= 0 }
 }
 
-// The mixture is smaller than was wanted only if one more milliliter would leave a vessel short.
+// The mixture is what was wanted, taken up to a mark. It's smaller only if one more mark would
+// leave a vessel short.
 pub spec fn shrinks_only_as_needed(recipe: Recipe, wanted: Int) -> Bool {
-  whole = recipe.sources.sum(source => source.runoff)
-  if recipe.total >= wanted { return recipe.total == wanted }
-  whole == 0 or any source in recipe.sources { not source.has_its_share(recipe.total + 1, whole) }
+  (whole, marks) = (recipe.sources.sum(source => source.runoff), recipe.marks)
+  if recipe.total >= wanted { return recipe.total < wanted + marks }
+  whole == 0
+    or any source in recipe.sources { not source.has_its_share(recipe.total + marks, whole, marks) }
 }
 
-// Mixes `wanted` milliliters, or as near to that as the sources allow.
-pub fn Recipe.new(sources: [Source], wanted: Milliliters) -> Recipe {
+// Mixes `wanted` milliliters, or as near to that as the sources and the marks allow.
+pub fn Recipe.new(sources: [Source], wanted: Milliliters, marks: Marks) -> Recipe {
   proved require every at in 1..sources.size { sources[at].vessel is not :jug }
-  claim result.sources == sources
+  proved require every source in sources { source.suits(marks) }
+  claim result.sources == sources and result.marks == marks
   claim follows_the_flow(result)
   claim shrinks_only_as_needed(result, wanted)
 
   whole = sources.sum(source => source.runoff)
   if whole == 0 {
-    return Recipe { sources, pours: List.filled(sources.size, 0), total: 0 }
+    return Recipe { sources, pours: List.filled(sources.size, 0), total: 0, marks }
   }
 
-  total = largest_mixture(sources, whole, wanted)
-  Recipe { sources, pours: apportion(sources, whole, total), total }
+  total = largest_mixture(sources, whole, up_to_mark(wanted, marks), marks)
+  Recipe { sources, pours: apportion(sources, whole, total, marks), total, marks }
 }
 
-// The largest mixture for which this source has its share, if it stands for any runoff.
-fn Source.limit(self, whole: Runoff) -> i128? {
+// The most milliliters of which this source has its share, if it stands for any runoff.
+fn Source.limit(self, whole: Runoff, marks: Marks) -> i128? {
   if @runoff == 0 { return none }
-  rounding = if @vessel is :jug { (whole - 1) / 2 } else { 0 }
-  (i128(@holds) * whole + rounding) / @runoff
+  rounding = if @vessel is :jug { (i128(marks) * whole - 1) / 2 } else { 0 }
+  (i128(@measurable(marks)) * whole + rounding) / @runoff
 }
 
-fn largest_mixture(sources: [Source], whole: Runoff, wanted: Milliliters) -> Milliliters {
-  proved require whole > 0
-  claim result <= wanted
-  claim every source in sources { source.has_its_share(result, whole) }
-  claim result == wanted or any source in sources { not source.has_its_share(result + 1, whole) }
+fn largest_mixture(
+  sources: [Source],
+  whole: Runoff,
+  wanted: Milliliters,
+  marks: Marks,
+) -> Milliliters {
+  proved require whole > 0 and wanted % marks == 0
+  claim result <= wanted and result % marks == 0
+  claim every source in sources { source.has_its_share(result, whole, marks) }
+  claim result == wanted
+    or any source in sources { not source.has_its_share(result + marks, whole, marks) }
 
   var total: Milliliters = wanted
   for source in sources {
-    if source.limit(whole) is some(limit) and limit < total { total = Int(limit) }
+    if source.limit(whole, marks) is some(limit) and limit < total {
+      total = down_to_mark(Int(limit), marks)
+    }
   }
 
   total
 }
 
-// Rounds the running total to the nearest milliliter, and not each pour, so that the errors cancel.
-fn apportion(sources: [Source], whole: Runoff, total: Milliliters) -> List<Milliliters> {
-  proved require whole == sources.sum(source => source.runoff) and whole > 0
-  proved require every source in sources { source.has_its_share(total, whole) }
+// Rounds the running total to the nearest mark, and not each pour, so that the errors cancel.
+fn apportion(
+  sources: [Source],
+  whole: Runoff,
+  total: Milliliters,
+  marks: Marks,
+) -> List<Milliliters> {
+  proved require whole == sources.sum(source => source.runoff) and whole > 0 and total % marks == 0
+  proved require every source in sources { source.has_its_share(total, whole, marks) }
   proved require every at in 1..sources.size { sources[at].vessel is not :jug }
   claim result.size == sources.size and result.sum(pour => pour) == total
-  claim every i in 0..sources.size { result[i] <= sources[i].holds }
   claim every i in 0..sources.size {
-    -whole < result[i] * whole - total * sources[i].runoff < whole
+    result[i] % marks == 0 and result[i] <= sources[i].measurable(marks)
+  }
+
+  claim every i in 0..sources.size {
+    -marks * whole < result[i] * whole - total * sources[i].runoff < marks * whole
   }
 
   claim every end in 0..=sources.size {
-    is_nearest(result[..end].sum(pour => pour), total * runoff_of(sources[..end]), whole)
+    is_nearest(result[..end].sum(pour => pour), total * runoff_of(sources[..end]), whole, marks)
   }
 
-  var pours = List<Milliliters>(), carry = i128(whole / 2)
+  // Amounts are multiplied by `whole` here, so that they need no fractions.
+  one_mark = i128(marks) * whole
+  var pours = List<Milliliters>(), carry = one_mark / 2
   for at, source in sources {
-    invariant 0 <= carry < whole
-    invariant pours.size == at and every i in 0..at { pours[i] <= sources[i].holds }
+    invariant 0 <= carry < one_mark
+    invariant pours.size == at and every i in 0..at {
+      pours[i] % marks == 0 and pours[i] <= sources[i].measurable(marks)
+    }
+
     invariant pours.sum(pour => pour) * whole + carry
-      == total * sources[..at].sum(done => done.runoff) + whole / 2
+      == total * sources[..at].sum(done => done.runoff) + one_mark / 2
     invariant every end in 0..=at {
-      is_nearest(pours[..end].sum(pour => pour), total * runoff_of(sources[..end]), whole)
+      is_nearest(pours[..end].sum(pour => pour), total * runoff_of(sources[..end]), whole, marks)
     }
 
     due = i128(total) * source.runoff + carry
-    prove due < (source.holds + 1) * whole
-    pours.push(Int(due / whole))
-    carry = due % whole
+    prove due < (source.measurable(marks) + marks) * whole
+    pours.push(Int(due / one_mark) * marks)
+    carry = due % one_mark
   }
 
   pours
@@ -157,5 +199,5 @@ pub fn Recipe.runoff(self) -> Runoff { @sources.sum(source => source.runoff) }
 // Returns the source that would be the first to run out if the mixture grew.
 pub fn Recipe.scarcest(self) -> Source? {
   whole = @sources.sum(source => source.runoff)
-  @sources.filter(source => source.runoff > 0).min_by(source => source.limit(whole) else 0)
+  @sources.filter(source => source.runoff > 0).min_by(source => source.limit(whole, @marks) else 0)
 }

@@ -1,11 +1,11 @@
 // Each bottle is given as its runoff and what it holds.
-fn recipe_of(bottles: [(Runoff, Milliliters)], wanted: Milliliters) -> Recipe {
+fn recipe_of(bottles: [(Runoff, Milliliters)], wanted: Milliliters, marks: Marks = 1) -> Recipe {
   var sources = List<Source>()
   for i, (runoff, holds) in bottles {
     sources.push(Source { vessel: :bottle(i + 1), runoff, holds })
   }
 
-  Recipe(sources, wanted)
+  Recipe(sources, wanted, marks)
 }
 
 test "pours follow the runoff" {
@@ -39,6 +39,46 @@ test "the greatest runoff doesn't overflow" {
 
 test "the greatest runoff can be read back, which tests a recipe's claims" {
   half = 1_000_000_000 << 32
-  recipe = recipe_of([(half, 100_000), (half - 1, 100_000)], 100_000)
+  recipe = recipe_of([(half, 100_000), (half - 1, 100_000)], 100_000, marks: each(1, 10))
   expect json.try_decode<Recipe>(json.encode(recipe)) == recipe
+}
+
+test "the running total goes to the nearest mark, and a half goes up" {
+  bottles: List<(Runoff, Milliliters)> = [(3, 1000), (36, 750), (33, 1000)]
+  expect recipe_of(bottles, 3000, marks: 10).pours == [60, 750, 690]
+  expect recipe_of(bottles, 3000, marks: 5).pours == [65, 750, 685]
+  expect recipe_of(bottles, 3000, marks: 2).pours == [62, 750, 688]
+  expect recipe_of(bottles, 1001, marks: 10).pours == [40, 510, 460]
+  expect recipe_of([(1, 100_000)], 99_991, marks: 10).total == 100_000
+}
+
+test "a bottle counts for its whole marks, so it's never asked to round up past its level" {
+  expect recipe_of([(1, 759), (1, 1000)], 1510, marks: 10).pours == [750, 750]
+  expect recipe_of([(1, 9), (1, 1000)], 1510, marks: 10).total == 0
+  expect recipe_of([(0, 9), (1, 1000)], 500, marks: 10).pours == [0, 500]
+}
+
+type Bottles = List<(u8, u8)> where it.size <= 6
+
+test "matches trying each mark in turn" (bottles: Bottles, wanted: u8, marks: Marks) {
+  whole = bottles.sum(((runoff, _)) => Int(runoff))
+  if whole == 0 { return }
+  var total = 0
+  while total < wanted
+      and bottles.all(
+        ((runoff, holds)) => (total + marks) * runoff <= holds / marks * marks * whole
+      ) {
+    total += marks
+  }
+
+  var pours = List<Int>(), so_far = 0
+  for (runoff, _) in bottles {
+    so_far += runoff
+    var level = 0
+    while (2 * level + marks) * whole <= 2 * total * so_far { level += marks }
+    pours.push(level - pours.sum())
+  }
+
+  sources: List<(Runoff, Milliliters)> = bottles.map(((runoff, holds)) => (runoff, holds))
+  expect recipe_of(sources, wanted, marks: marks).pours.map(pour => Int(pour)) == pours
 }

@@ -1,4 +1,5 @@
 // Decides when the technician is asked to fill a spare, and which one.
+import ./marks { Marks }
 import ./measures { Milliliters, Time }
 import ./outing { Notes }
 import ./periods { Period, Stretch, flowed }
@@ -180,7 +181,7 @@ pub proof fn freed_bottle_never_runs_short(notes: Notes, freed: Sample, later: S
   require samples_of(notes.storm).has(freed)
   require spare_request(notes)?.choice is :reused(_, from) and from == freed.number
 
-  claim if Plan(later, notes.rating, notes.wanted) returns plan {
+  claim if Plan(later, notes.rating, notes.wanted, notes.marks) returns plan {
     every i, sample in plan.samples {
       sample.time != freed.time
         or notes.wanted * plan.recipe.sources[i].runoff
@@ -188,7 +189,7 @@ pub proof fn freed_bottle_never_runs_short(notes: Notes, freed: Sample, later: S
     }
   }
 
-  if Plan(later, notes.rating, notes.wanted) returns plan {
+  if Plan(later, notes.rating, notes.wanted, notes.marks) returns plan {
     then = notes.plan()
     latest = notes.storm.readings.size - 1
     prove can_do_without_spare(freed, then, notes.wanted)
@@ -199,7 +200,7 @@ pub proof fn freed_bottle_never_runs_short(notes: Notes, freed: Sample, later: S
           <= sample.bottle.holds * runoff_of(plan.recipe.sources)
     } by {
       if sample.time == freed.time {
-        share_never_grows(notes.storm, later, notes.rating, notes.wanted, i)
+        share_never_grows(notes.storm, later, notes.rating, notes.wanted, notes.marks, i)
         prove every j, other in then.samples {
           other.time != freed.time
             or (then.recipe.sources[j].vessel == :bottle(freed.number)

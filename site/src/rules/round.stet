@@ -1,6 +1,7 @@
 // One pass through a recipe, a step at a time.
 import json { Json }
 import ./crate { Crate }
+import ./marks { Marks }
 import ./measures { Milliliters }
 import ./recipe { Recipe, Source, follows_the_flow, is_nearest, runoff_of, shrinks_only_as_needed }
 import ./spare { Levels, Spare, empty }
@@ -10,9 +11,12 @@ part proofs/round
 
 // `amount` is what the source gives to the mixture. For the jug, that's what stays in it.
 // `found` is there if the bottle and its spare were measured again, and held enough between them.
-pub data Step { source: Source, amount: Milliliters, found: Levels? = none }
-  where amount <= source.holds
-    and (found is none or (source.spare is not none and amount <= (found?.sum() else 0)))
+pub data Step { source: Source, amount: Milliliters, found: Levels? = none, marks: Marks = 1 }
+  where amount % marks == 0
+    and amount <= source.measurable(marks)
+    and source.suits(marks)
+    and (found is none
+      or (source.spare is not none and amount <= (found?.measurable(marks) else 0)))
 
 pub Step is Json
 
@@ -24,10 +28,14 @@ pub fn Step.split(self) -> Levels {
   claim result.sum() == @amount
     and result.bottle <= @levels().bottle
     and result.spare <= @levels().spare
-  claim result.spare == 0 or (@source.spare is not none and result.bottle == @levels().bottle)
+  claim result.spare == 0
+    or (@source.spare is not none and @levels().bottle - result.bottle < @marks)
 
-  @levels().split(@amount)
+  @levels().split(@amount, @marks)
 }
+
+// Says whether the step's bottle, and any spare, would be short at these levels.
+pub fn Step.needs_more_than(self, found: Levels) -> Bool { found.measurable(@marks) < @amount }
 
 // What's left in each of them afterward.
 pub fn Step.remainder(self) -> Levels {
@@ -69,13 +77,14 @@ pub type Round {
 }
   claim @done <= @recipe.sources.size
   claim @earlier.sum(step => step.change()) == @recipe.sources.sum(already_in_jug)
+  claim every step in @earlier { step.marks == @recipe.marks }
   // The jug is poured down before more is added to it, and each bottle has just one step.
   claim every at in 1..@recipe.sources.size { @recipe.sources[at].vessel is not :jug }
   claim has_no_bottle_twice(@earlier.map(step => step.source) + @recipe.sources)
   claim every recount in @recounts {
     recount.at < @recipe.sources.size
       and @recipe.sources[recount.at].spare is not none
-      and @recipe.pours[recount.at] <= recount.levels.sum()
+      and @recipe.pours[recount.at] <= recount.levels.measurable(@recipe.marks)
   }
 
 pub Round is Json
@@ -101,7 +110,7 @@ pub fn Round.new(recipe: Recipe) -> Round {
 
 fn Round.step(self, at: Int) -> Step {
   found = @recounts.last_where(recount => recount.at == at)?.levels
-  Step { source: @recipe.sources[at], amount: @recipe.pours[at], found }
+  Step { source: @recipe.sources[at], amount: @recipe.pours[at], found, marks: @recipe.marks }
 }
 
 fn Round.steps_before(self, end: Size) -> List<Step> {
@@ -212,7 +221,7 @@ pub spec fn is_one_recount_on(before: Round, after: Round) -> Bool {
 pub fn Round.recount(edit self, found: Levels) {
   require @next_step() is some(step)
     and step.source.spare is not none
-    and step.amount <= found.sum()
+    and not step.needs_more_than(found)
   claim is_one_recount_on(old self, self) and @was_just_recounted()
 
   // Only the split of this one step changes.
@@ -264,12 +273,19 @@ pub spec fn Round.is_first(self) -> Bool {
   @earlier.is_empty() and every source in @recipe.sources { source.vessel is not :jug }
 }
 
+// A pair may be short in whole marks, and yet be measured at a little more than was logged. So
+// only its whole marks are compared.
+pub spec fn counted(source: Source, marks: Marks) -> Int {
+  if source.spare is none { source.holds } else { source.measurable(marks) }
+}
+
 // This round takes up where `before` was abandoned, at a bottle that was short. Its jug stands for
 // all that had been poured, and every other vessel stands for what it did, unless it's empty.
 pub spec fn Round.continues(self, before: Round) -> Bool {
   at = @earlier.size - before.earlier.size
   (planned, sources) = (before.recipe.sources, @recipe.sources)
   0 < at < planned.size
+    and @recipe.marks == before.recipe.marks
     and @earlier[..before.earlier.size] == before.earlier
     and (every i in 0..at {
       taken = @earlier[before.earlier.size + i]
@@ -283,7 +299,7 @@ pub spec fn Round.continues(self, before: Round) -> Bool {
     and sources[0].holds == before.recipe.pours[..at].sum(pour => pour)
     and sources[0].holds > 0
     and sources[1].vessel == planned[at].vessel
-    and sources[1].holds < planned[at].holds
+    and counted(sources[1], @recipe.marks) < counted(planned[at], @recipe.marks)
     and sources[1].runoff == (if sources[1].holds == 0 { 0 } else { planned[at].runoff })
     and sources[2..] == planned[at + 1..]
 }
@@ -293,17 +309,17 @@ pub spec fn Round.continues(self, before: Round) -> Bool {
 pub spec fn Round.draws_on(self, storm: Storm) -> Bool {
   (every step in @earlier { step.draws_on(storm) })
     and (every recount in @recounts { recount.levels.fit(storm.crate) })
-    and every source in @recipe.sources { is_within_log(source, storm) }
+    and every source in @recipe.sources { is_within_log(source, storm, @recipe.marks) }
 }
 
 pub spec fn Step.draws_on(self, storm: Storm) -> Bool {
-  is_within_log(@source, storm) and if @found is some(found) { found.fit(storm.crate) }
+  is_within_log(@source, storm, @marks) and if @found is some(found) { found.fit(storm.crate) }
 }
 
-pub spec fn is_within_log(source: Source, storm: Storm) -> Bool {
+pub spec fn is_within_log(source: Source, storm: Storm, marks: Marks) -> Bool {
   :bottle(number) = source.vessel else return true
   1 <= number <= storm.filled().size
-    and source.holds <= storm.level(number)
+    and counted(source, marks) <= storm.level(number)
     and source.spare?.letter == storm.letter(number)
     and source.levels().fit(storm.crate)
 }
@@ -333,14 +349,17 @@ pub spec fn Round.leaves(self, before: Storm, after: Storm) -> Bool {
     }
 }
 
-// The mixture shrinks, to the largest of which the short bottle holds its exact share. If the
-// bottle is empty, the mixture loses that bottle's pour, and at most one more milliliter to
+// The mixture shrinks, to the largest of which the short bottle holds its exact share in whole
+// marks. If the bottle is empty, the mixture loses that bottle's pour, and at most one more mark to
 // rounding.
-pub spec fn shrinks_to_fit(before: Recipe, step: Step, holds: Int, total: Int) -> Bool {
-  if holds == 0 { return 0 <= before.total - step.amount - total <= 1 }
-  runoff = step.source.runoff
+pub spec fn shrinks_to_fit(before: Recipe, step: Step, found: Levels, total: Int) -> Bool {
+  if found.sum() == 0 {
+    return 0 <= before.total - step.amount - total <= before.marks
+  }
+
+  (runoff, holds) = (step.source.runoff, found.measurable(before.marks))
   total < before.total
-    and total * runoff <= holds * runoff_of(before.sources) < (total + 1) * runoff
+    and total * runoff <= holds * runoff_of(before.sources) < (total + before.marks) * runoff
 }
 
 // The bottle in hand and any spare turn out to hold only `found`. What's in the jug can't be
@@ -350,13 +369,15 @@ pub spec fn shrinks_to_fit(before: Recipe, step: Step, holds: Int, total: Int) -
 pub fn Round.with_shortage(self, found: Levels) -> Round {
   require found.spare == 0 or @next_step()?.source.spare is not none
 
-  spec holds = found.sum()
-  claim result.recipe.total <= @recipe.total
+  spec holds = found.measurable(@recipe.marks)
+  claim result.recipe.total <= @recipe.total and result.recipe.marks == @recipe.marks
   claim if @next_step() is some(step) and step.source.vessel is :bottle(_) and @in_jug() > 0 {
     holds >= step.amount or result.continues(self)
   }
 
-  claim if @next_step() is some(step) and holds <= step.source.holds {
+  claim if @next_step() is some(step)
+      and (if step.source.spare is none { found.sum() } else { holds })
+        <= counted(step.source, step.marks) {
     every storm: Storm {
       if @draws_on(storm) and found.fit(storm.crate) { result.draws_on(storm) }
     }
@@ -369,7 +390,7 @@ pub fn Round.with_shortage(self, found: Levels) -> Round {
       and result.recipe.sources[1].vessel == step.source.vessel
       and result.recipe.sources[1].levels() == found
       and result.recipe.pours[1] <= holds
-      and (holds >= step.amount or shrinks_to_fit(@recipe, step, holds, result.recipe.total))
+      and (holds >= step.amount or shrinks_to_fit(@recipe, step, found, result.recipe.total))
   }
 
   at = @position()
@@ -388,7 +409,7 @@ pub fn Round.with_shortage(self, found: Levels) -> Round {
   var sources: List<Source> = [jug, short]
   sources.extend(@recipe.sources[at + 1..])
   wanted = @recipe.total - (if short.holds == 0 { @recipe.pours[at] } else { 0 })
-  recipe = Recipe(sources, wanted)
+  recipe = Recipe(sources, wanted, @recipe.marks)
   proof shortage_sets_the_size(@recipe, at, recipe)
   Round { earlier: @steps_before(at), recipe }
 }
@@ -400,16 +421,17 @@ pub fn Round.larger_without(self, found: Levels) -> Round? {
     == (@in_jug() > 0
       and @next_step() is some(step)
       and step.source.vessel is :bottle(_)
-      and found.sum() < step.amount
+      and found.measurable(@recipe.marks) < step.amount
       and @with_shortage(empty).recipe.total > @with_shortage(found).recipe.total)
 
   // What she's shown is what entering 0 would give, and it costs just that bottle's pour.
   claim if result is some(without) and @next_step() is some(step) {
-    without == @with_shortage(empty) and without.recipe.total >= @recipe.total - step.amount - 1
+    without == @with_shortage(empty)
+      and without.recipe.total >= @recipe.total - step.amount - @recipe.marks
   }
 
   step = try @next_step()
-  if @in_jug() <= 0 or step.source.vessel is :jug or found.sum() >= step.amount { return none }
+  if @in_jug() <= 0 or step.source.vessel is :jug or not step.needs_more_than(found) { return none }
   without = @with_shortage(empty)
   if without.recipe.total > @with_shortage(found).recipe.total { without } else { none }
 }

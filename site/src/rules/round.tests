@@ -1,13 +1,13 @@
 import ./measures { Runoff }
 
-fn round_of(runoffs: [Runoff], wanted: Milliliters) -> Round {
+fn round_of(runoffs: [Runoff], wanted: Milliliters, marks: Marks = 1) -> Round {
   sources = List.filled_by(runoffs.size, i => Source {
     vessel: :bottle(i + 1),
     runoff: runoffs[i],
     holds: 1000,
   })
 
-  Round(Recipe(sources, wanted))
+  Round(Recipe(sources, wanted, marks))
 }
 
 fn changes(steps: [Step]) -> List<Int> { steps.map(step => step.change()) }

@@ -1,6 +1,7 @@
 // A spare is filled beside a numbered bottle, and the two then count as one that holds their sum.
 import json { Json }
 import ./crate { Crate }
+import ./marks { Marks, down_to_mark }
 import ./measures { Milliliters }
 
 // This counts from 0, which is A.
@@ -20,14 +21,22 @@ pub const empty = Levels { bottle: 0 }
 pub fn Levels.sum(self) -> Int { @bottle + @spare }
 pub fn Levels.fit(self, crate: Crate) -> Bool { @bottle <= crate.size and @spare <= crate.size }
 
+// Each is measured out by itself, so each can give only its own whole marks.
+pub fn Levels.measurable(self, marks: Marks) -> Int {
+  claim result == (@bottle / marks + @spare / marks) * marks
+
+  down_to_mark(@bottle, marks) + down_to_mark(@spare, marks)
+}
+
 // What a pour takes from each.
-pub fn Levels.split(self, amount: Milliliters) -> Levels {
-  require amount <= @sum()
+pub fn Levels.split(self, amount: Milliliters, marks: Marks) -> Levels {
+  require amount <= @measurable(marks) and amount % marks == 0
   claim result.sum() == amount and result.bottle <= @bottle and result.spare <= @spare
+  claim result.bottle % marks == 0 and result.spare % marks == 0
 
-  // The spare gives nothing until the numbered bottle is empty.
-  claim result.spare == 0 or result.bottle == @bottle
+  // The spare gives nothing until the numbered bottle has less than a mark left.
+  claim result.spare == 0 or @bottle - result.bottle < marks
 
-  from_bottle = min(amount, @bottle)
+  from_bottle = min(amount, down_to_mark(@bottle, marks))
   Levels { bottle: from_bottle, spare: amount - from_bottle }
 }

@@ -15,7 +15,7 @@ fn amounts(step: Step, number: Int, pour: Levels) -> Text {
 
 // Says why these levels would change nothing, if they wouldn't.
 fn objection(step: Step, found: Levels, crate: Crate) -> Text? {
-  if found.sum() >= step.amount and (step.source.spare is none or found == step.levels()) {
+  if not step.needs_more_than(found) and (step.source.spare is none or found == step.levels()) {
     return "That's enough for its pour, so nothing needs to change."
   }
 
@@ -23,9 +23,9 @@ fn objection(step: Step, found: Levels, crate: Crate) -> Text? {
 }
 
 fn outcome(round: Round, step: Step, number: Int, found: Levels) -> Text {
-  if found.sum() >= step.amount {
+  if not step.needs_more_than(found) {
     return "Together they have enough, so the mixture stays {words.ml(round.recipe.total)}. "
-      + "You'll take {amounts(step, number, found.split(step.amount))}."
+      + "You'll take {amounts(step, number, found.split(step.amount, step.marks))}."
   }
 
   if round.in_jug() == 0 { return "Nothing is poured yet, so you'll get a fresh plan." }
@@ -103,7 +103,9 @@ pub view ShortageDialog(round: Round, step: Step, number: Int, on.close) {
         <button class="primary" disabled={@refusal is not none}>
           if @without is not none {
             "Keep it"
-          } else if @letter is not none and (@typed?.sum() else 0) >= step.amount {
+          } else if @letter is not none
+              and @typed is some(found)
+              and not step.needs_more_than(found) {
             "Use these levels"
           } else {
             "Adjust the mixture"

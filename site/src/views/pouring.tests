@@ -122,3 +122,14 @@ test "a pouring that was saved before there were spares goes on, and goes back, 
   tab.click("Set up")
   expect tab.value("Spares") == "0"
 }
+
+// An earlier version saved this, after bottle 1 was poured and bottle 2's pair was measured again.
+const saved_before_marks: Str = embed "saved_before_marks.json"
+
+test "a pouring that was saved before there were marks goes on to the milliliter" {
+  set_time_limit(120s)
+  tab = open_tab("/")
+  tab.store(:unsent, "storm-sample", saved_before_marks)
+  tab.reload()
+  expect pour_the_rest(tab) == ["603 mL", "897 mL", "1,000 mL", "375 mL"]
+}

@@ -16,14 +16,17 @@ spec fn is_after_shortage(planned: [Step], before: Recipe, steps: [Step], after:
   jug = steps[start].source
   ends_with(planned, before)
     and ends_with(steps, after)
+    and after.marks == before.marks
     and steps.size == planned.size + 1
     and planned.size - before.sources.size < start < planned.size
     and steps[..start] == planned[..start]
     and jug.vessel is :jug
     and jug.holds > 0
-    and is_nearest(jug.holds, before.total * jug.runoff, runoff_of(before.sources))
+    and is_nearest(jug.holds, before.total * jug.runoff, runoff_of(before.sources), before.marks)
     and jug.runoff + bottled_runoff(planned[start..]) == runoff_of(before.sources)
-    and every at in start..planned.size { stands_for(steps[at + 1].source, planned[at].source) }
+    and every at in start..planned.size {
+      stands_for(steps[at + 1].source, planned[at].source, before.marks)
+    }
 }
 
 proof fn steps_of_first_round(round: Round) {
@@ -62,13 +65,13 @@ proof fn bottles_stand_for_the_rest(steps: [Step], recipe: Recipe, from: Int) {
 proof fn first_shares_are_true(steps: [Step], recipe: Recipe) {
   require ends_with(steps, recipe) and steps.size == recipe.sources.size
   require every source in recipe.sources { source.vessel is not :jug }
-  claim has_true_shares(steps, recipe, 1)
+  claim has_true_shares(steps, recipe, recipe.marks)
 
   bottles_stand_for_the_rest(steps, recipe, 0)
   prove every at, step in steps {
-    still_in_jug(steps, at).is_within(2, exact_share(recipe, step.source.runoff))
+    still_in_jug(steps, at).is_within(2 * recipe.marks, exact_share(recipe, step.source.runoff))
   } by {
-    fresh_share_is_true(steps, recipe, at, 2)
+    fresh_share_is_true(steps, recipe, at, 2 * recipe.marks)
   }
 }
 
@@ -80,6 +83,7 @@ proof fn shortage_keeps_bottles(
   plan: Recipe,
 ) {
   require is_after_shortage(planned, before, steps, after) and has_the_bottles_of(planned, plan)
+  require plan.marks == before.marks
   claim has_the_bottles_of(steps, plan)
 }
 
@@ -91,8 +95,8 @@ proof fn shortage_keeps_shares(
   error: Int,
 ) {
   require is_after_shortage(planned, before, steps, after)
-  require error >= 1 and has_true_shares(planned, before, error)
-  claim has_true_shares(steps, after, error + 1)
+  require error >= 0 and has_true_shares(planned, before, error)
+  claim has_true_shares(steps, after, error + after.marks)
 
   start = steps.size - after.sources.size
   jug = steps[start].source
@@ -101,13 +105,14 @@ proof fn shortage_keeps_shares(
   prove bottled_runoff(steps) == runoff_of(after.sources)
   prove every at, step in steps {
     if step.source.vessel is not :jug {
-      still_in_jug(steps, at).is_within(2 * (error + 1), exact_share(after, step.source.runoff))
+      still_in_jug(steps, at)
+        .is_within(2 * (error + after.marks), exact_share(after, step.source.runoff))
     }
   } by {
     if at < start {
       thinned_share_is_true(planned, before, steps, after, at, 2 * error)
     } else {
-      fresh_share_is_true(steps, after, at, 2 * (error + 1))
+      fresh_share_is_true(steps, after, at, 2 * (error + after.marks))
     }
   }
 }
@@ -116,7 +121,7 @@ proof fn shortage_keeps_shares(
 proof fn fresh_share_is_true(steps: [Step], recipe: Recipe, at: Int, halves: Int) {
   require ends_with(steps, recipe)
     and steps.size - recipe.sources.size <= at < steps.size
-    and halves >= 2
+    and halves >= 2 * recipe.marks
   claim still_in_jug(steps, at).is_within(halves, exact_share(recipe, steps[at].source.runoff))
 
   bottles_thin_nothing(steps, at, at + 1)
@@ -124,7 +129,7 @@ proof fn fresh_share_is_true(steps: [Step], recipe: Recipe, at: Int, halves: Int
 }
 
 proof fn pour_is_near_its_share(recipe: Recipe, at: Int, halves: Int) {
-  require 0 <= at < recipe.sources.size and halves >= 2
+  require 0 <= at < recipe.sources.size and halves >= 2 * recipe.marks
   claim Fraction { numerator: recipe.pours[at], denominator: 1 }.is_within(
     halves,
     exact_share(recipe, recipe.sources[at].runoff),
@@ -132,7 +137,7 @@ proof fn pour_is_near_its_share(recipe: Recipe, at: Int, halves: Int) {
 
   (poured, runoff) = (recipe.pours[..at].sum(pour => pour), runoff_of(recipe.sources[..at]))
   whole = runoff_of(recipe.sources)
-  prove is_nearest(poured, recipe.total * runoff, whole)
+  prove is_nearest(poured, recipe.total * runoff, whole, recipe.marks)
   prove runoff_of(recipe.sources[..at + 1]) == runoff + recipe.sources[at].runoff
 }
 
@@ -153,7 +158,8 @@ proof fn thinned_share_is_true(
   require source.vessel is not :jug and bottled_runoff(planned[..start]) == jug.source.runoff
   require still_in_jug(planned, at).is_within(halves, exact_share(before, source.runoff))
 
-  claim still_in_jug(steps, at).is_within(halves + 2, exact_share(after, source.runoff))
+  claim still_in_jug(steps, at)
+    .is_within(halves + 2 * after.marks, exact_share(after, source.runoff))
 
   bottles_thin_nothing(planned, at, start)
   bottles_thin_nothing(steps, at, start + 1)
@@ -163,17 +169,23 @@ proof fn thinned_share_is_true(
   prove after.pours[..1].sum(pour => pour) == kept
     and runoff_of(after.sources[..1]) == jug.source.runoff
 
-  // Going from the old mixture to the jug adds half a milliliter to the error. Pouring off only
+  // Going from the old mixture to the jug adds half a mark to the error. Pouring off only
   // makes it smaller.
   of_held = Fraction { numerator: held * source.runoff, denominator: jug.source.runoff }
   part_of_jug_is_near(before, held, jug.source.runoff, source.runoff)
-  errors_add_up(had, exact_share(before, source.runoff), of_held, halves)
-  thinning_shrinks_errors(had, held, kept, source.runoff, jug.source.runoff, halves + 1)
+  errors_add_up(had, exact_share(before, source.runoff), of_held, halves, after.marks)
+  thinning_shrinks_errors(had, held, kept, source.runoff, jug.source.runoff, halves + after.marks)
   of_kept = Fraction { numerator: kept * source.runoff, denominator: jug.source.runoff }
   part_of_jug_is_near(after, kept, jug.source.runoff, source.runoff)
 
   // Going on from the jug to the new mixture adds the other half.
-  errors_add_up(had.times(kept, held), of_kept, exact_share(after, source.runoff), halves + 1)
+  errors_add_up(
+    had.times(kept, held),
+    of_kept,
+    exact_share(after, source.runoff),
+    halves + after.marks,
+    after.marks,
+  )
 }
 
 proof fn bottles_thin_nothing(steps: [Step], at: Int, end: Int) {
@@ -188,8 +200,8 @@ spec fn gap(a: Fraction, b: Fraction) -> Int {
   a.numerator * b.denominator - b.numerator * a.denominator
 }
 
-spec fn are_half_apart_at_most(a: Fraction, b: Fraction) -> Bool {
-  limit = a.denominator * b.denominator
+spec fn are_within_half_a_mark(a: Fraction, b: Fraction, marks: Marks) -> Bool {
+  limit = marks * a.denominator * b.denominator
   a.denominator > 0 and b.denominator > 0 and -limit <= 2 * gap(a, b) <= limit
 }
 
@@ -197,16 +209,16 @@ proof fn part_of_jug_is_near(recipe: Recipe, level: Int, jug_runoff: Int, runoff
   spec whole = runoff_of(recipe.sources)
 
   require whole > 0 and jug_runoff > 0 and 0 <= runoff <= jug_runoff
-  require is_nearest(level, recipe.total * jug_runoff, whole)
+  require is_nearest(level, recipe.total * jug_runoff, whole, recipe.marks)
 
   spec of_jug = Fraction { numerator: level * runoff, denominator: jug_runoff }
-  claim are_half_apart_at_most(of_jug, exact_share(recipe, runoff))
-  claim are_half_apart_at_most(exact_share(recipe, runoff), of_jug)
+  claim are_within_half_a_mark(of_jug, exact_share(recipe, runoff), recipe.marks)
+  claim are_within_half_a_mark(exact_share(recipe, runoff), of_jug, recipe.marks)
 }
 
-proof fn errors_add_up(a: Fraction, b: Fraction, c: Fraction, halves: Int) {
-  require a.is_within(halves, b) and are_half_apart_at_most(b, c)
-  claim a.is_within(halves + 1, c)
+proof fn errors_add_up(a: Fraction, b: Fraction, c: Fraction, halves: Int, marks: Marks) {
+  require a.is_within(halves, b) and are_within_half_a_mark(b, c, marks)
+  claim a.is_within(halves + marks, c)
 }
 
 proof fn thinning_shrinks_errors(

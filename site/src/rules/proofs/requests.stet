@@ -6,11 +6,13 @@ proof fn share_never_grows(
   later: Storm,
   rating: Rating,
   wanted: Milliliters,
+  marks: Marks,
   at: Int,
 ) {
-  require Plan(storm, rating, wanted) returns _ and Plan(later, rating, wanted) returns _
+  require Plan(storm, rating, wanted, marks) returns _
+    and Plan(later, rating, wanted, marks) returns _
 
-  spec (then, now) = (Plan(storm, rating, wanted), Plan(later, rating, wanted))
+  spec (then, now) = (Plan(storm, rating, wanted, marks), Plan(later, rating, wanted, marks))
 
   require goes_on_from(later, storm) and 0 <= at < now.samples.size
   require storm.readings.last() is some(latest)
@@ -25,8 +27,8 @@ proof fn share_never_grows(
   }
 
   // Both plans have this bottle and its old neighbors, so its period can't have grown.
-  plan_has_usable_bottles(storm, rating, wanted)
-  plan_has_usable_bottles(later, rating, wanted)
+  plan_has_usable_bottles(storm, rating, wanted, marks)
+  plan_has_usable_bottles(later, rating, wanted, marks)
   same_bottles_are_usable(storm, later, then.samples, now.samples, at)
   i = place_of(then.samples, now.samples[at].time)
   neighbors_only_close_in(then.samples, now.samples, i, at)
@@ -34,7 +36,7 @@ proof fn share_never_grows(
   part_has_less_runoff(now.stretches, then.whole, now.whole)
 
   // The flow in the past is as it was, both in its own period and in all.
-  hydrographs_agree(storm, later, rating, wanted)
+  hydrographs_agree(storm, later, rating, wanted, marks)
   past_runoff_is_settled(then.stretches, now.stretches, then.periods[i], then.whole.to)
   past_runoff_is_settled(then.stretches, now.stretches, then.whole, then.whole.to)
 }
@@ -57,11 +59,11 @@ spec fn are_the_usable_bottles(samples: [Sample], storm: Storm) -> Bool {
     }
 }
 
-proof fn plan_has_usable_bottles(storm: Storm, rating: Rating, wanted: Milliliters) {
-  require Plan(storm, rating, wanted) returns _
-  claim are_the_usable_bottles(Plan(storm, rating, wanted).samples, storm)
+proof fn plan_has_usable_bottles(storm: Storm, rating: Rating, wanted: Milliliters, marks: Marks) {
+  require Plan(storm, rating, wanted, marks) returns _
+  claim are_the_usable_bottles(Plan(storm, rating, wanted, marks).samples, storm)
 
-  (all, usable) = (samples_of(storm), Plan(storm, rating, wanted).samples)
+  (all, usable) = (samples_of(storm), Plan(storm, rating, wanted, marks).samples)
   prove are_in_order(usable)
   prove every sample in usable { sample.is_usable() and is_logged(storm, sample) }
   prove every reading in storm.filled() {
@@ -108,11 +110,18 @@ proof fn neighbors_only_close_in(then: [Sample], now: [Sample], i: Int, at: Int)
   claim i == 0 or (at > 0 and now[at - 1].time >= then[i - 1].time)
 }
 
-proof fn hydrographs_agree(storm: Storm, later: Storm, rating: Rating, wanted: Milliliters) {
-  require Plan(storm, rating, wanted) returns _ and Plan(later, rating, wanted) returns _
+proof fn hydrographs_agree(
+  storm: Storm,
+  later: Storm,
+  rating: Rating,
+  wanted: Milliliters,
+  marks: Marks,
+) {
+  require Plan(storm, rating, wanted, marks) returns _
+    and Plan(later, rating, wanted, marks) returns _
   require goes_on_from(later, storm) and storm.readings.size > 0
 
-  spec (then, now) = (Plan(storm, rating, wanted), Plan(later, rating, wanted))
+  spec (then, now) = (Plan(storm, rating, wanted, marks), Plan(later, rating, wanted, marks))
   claim agree_until(then.stretches, now.stretches, then.whole.to)
 
   count = storm.readings.size

@@ -28,9 +28,10 @@ proof fn shortage_sets_the_size(before: Recipe, at: Size, after: Recipe) {
   require at < before.sources.size and after.sources.size >= 2
   require every i in at..before.sources.size { before.sources[i].vessel is not :jug }
 
-  spec (jug, short) = (after.sources[0], after.sources[1])
-  spec step = Step { source: before.sources[at], amount: before.pours[at] }
+  spec (jug, short, marks) = (after.sources[0], after.sources[1], before.marks)
+  spec step = Step { source: before.sources[at], amount: before.pours[at], marks }
 
+  require after.marks == marks
   require jug.vessel is :jug and jug.runoff == runoff_of(before.sources[..at])
   require jug.holds == before.pours[..at].sum(pour => pour)
   require short.vessel is not :jug
@@ -41,29 +42,32 @@ proof fn shortage_sets_the_size(before: Recipe, at: Size, after: Recipe) {
     before.total - (if short.holds == 0 { step.amount } else { 0 }),
   )
 
-  claim short.holds >= step.amount or shrinks_to_fit(before, step, short.holds, after.total)
+  claim short.measurable(marks) >= step.amount
+    or shrinks_to_fit(before, step, short.levels(), after.total)
 
-  if short.holds >= step.amount { return }
+  if short.measurable(marks) >= step.amount { return }
   (whole, remaining) = (runoff_of(before.sources), runoff_of(after.sources))
-  (runoff, larger) = (step.source.runoff, after.total + 1)
+  (runoff, larger) = (step.source.runoff, after.total + marks)
   prove whole == jug.runoff + runoff + runoff_of(before.sources[at + 1..])
   prove remaining == jug.runoff + short.runoff + runoff_of(after.sources[2..])
-  prove is_nearest(jug.holds, before.total * jug.runoff, whole)
+  prove is_nearest(jug.holds, before.total * jug.runoff, whole, marks)
   prove before.pours[..at + 1].sum(pour => pour) == jug.holds + step.amount
   prove runoff_of(before.sources[..at + 1]) == jug.runoff + runoff
-  prove whole > 0 and -whole < step.amount * whole - before.total * runoff < whole
+  prove whole > 0 and -marks * whole < step.amount * whole - before.total * runoff < marks * whole
   if remaining == 0 { return }
 
-  // If the mixture could grow by a milliliter with no share larger than it was before, then the jug
+  // If the mixture could grow by a mark with no share larger than it was before, then the jug
   // and the later bottles would have enough, so it must be the short bottle that doesn't.
   if larger * whole <= before.total * remaining {
-    smaller_share_fits(jug, before.total, whole, larger, remaining)
-    prove every source in before.sources[at + 1..] { source.has_its_share(larger, remaining) } by {
-      smaller_share_fits(source, before.total, whole, larger, remaining)
+    smaller_share_fits(jug, before.total, whole, larger, remaining, marks)
+    prove every source in before.sources[at + 1..] {
+      source.has_its_share(larger, remaining, marks)
+    } by {
+      smaller_share_fits(source, before.total, whole, larger, remaining, marks)
     }
 
     prove larger <= before.total - (if short.holds == 0 { step.amount } else { 0 })
-    prove not short.has_its_share(larger, remaining)
+    prove not short.has_its_share(larger, remaining, marks)
   }
 }
 
@@ -73,10 +77,11 @@ proof fn smaller_share_fits(
   whole: Int,
   new_total: Int,
   new_whole: Int,
+  marks: Marks,
 ) {
   require whole > 0 and new_whole > 0 and new_total * whole <= total * new_whole
-  require source.has_its_share(total, whole)
-  claim source.has_its_share(new_total, new_whole)
+  require source.has_its_share(total, whole, marks)
+  claim source.has_its_share(new_total, new_whole, marks)
 }
 
 pub proof fn steps_draw_on(round: Round, storm: Storm) {
