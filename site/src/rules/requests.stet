@@ -1,5 +1,5 @@
 // Decides when the technician is asked to fill a spare, and which one.
-import ./marks { Marks }
+import ./marks { Marks, down_to_mark, up_to_mark }
 import ./measures { Milliliters, Time }
 import ./outing { Notes }
 import ./periods { Period, Stretch, flowed }
@@ -38,12 +38,14 @@ spec fn is_spare_needed(notes: Notes, plan: Plan) -> Bool {
   notes.wanted * own > bottle.holds * (flowed(plan.stretches, plan.whole) + to_come)
 }
 
-// The numbered bottle alone holds its exact share of the lab's volume, by the runoff so far. One
-// that's left out isn't in the plan, so it has no share.
-spec fn can_do_without_spare(sample: Sample, plan: Plan, wanted: Int) -> Bool {
+// The numbered bottle alone holds its exact share of the lab's volume, by the runoff so far. Both
+// go by the marks, as the mixture does. One that's left out isn't in the plan, so it has no share.
+spec fn can_do_without_spare(sample: Sample, plan: Plan, wanted: Milliliters) -> Bool {
+  marks = plan.recipe.marks
   every source in plan.recipe.sources {
     source.vessel != :bottle(sample.number)
-      or wanted * source.runoff <= sample.bottle.holds * flowed(plan.stretches, plan.whole)
+      or up_to_mark(wanted, marks) * source.runoff
+        <= down_to_mark(sample.bottle.holds, marks) * flowed(plan.stretches, plan.whole)
   }
 }
 
@@ -129,10 +131,10 @@ fn choose(notes: Notes, plan: Plan) -> Choice {
 fn holds_its_share(sample: Sample, plan: Plan, wanted: Milliliters) -> Bool {
   claim result == can_do_without_spare(sample, plan, wanted)
 
-  whole = i128(plan.runoff())
+  (whole, marks) = (i128(plan.runoff()), plan.recipe.marks)
+  (mixture, holds) = (up_to_mark(wanted, marks), down_to_mark(sample.bottle.holds, marks))
   not plan.recipe.sources.any(source => {
-    source.vessel == :bottle(sample.number)
-      and i128(source.runoff) * wanted > whole * sample.bottle.holds
+    source.vessel == :bottle(sample.number) and i128(source.runoff) * mixture > whole * holds
   })
 }
 
@@ -174,18 +176,19 @@ spec fn goes_on_from(later: Storm, storm: Storm) -> Bool {
   }
 }
 
-// However the storm goes on, a bottle whose spare was reused never runs short. By itself it holds
-// its share of all that the lab wants, so the spare could have added nothing to the mixture.
+// However the storm goes on, a bottle whose spare was reused never runs short. Its own whole marks
+// hold its share of the full mixture, so the spare could have added nothing to that.
 pub proof fn freed_bottle_never_runs_short(notes: Notes, freed: Sample, later: Storm) {
   require notes.plan() returns _ and goes_on_from(later, notes.storm)
   require samples_of(notes.storm).has(freed)
   require spare_request(notes)?.choice is :reused(_, from) and from == freed.number
 
+  spec full = up_to_mark(notes.wanted, notes.marks)
   claim if Plan(later, notes.rating, notes.wanted, notes.marks) returns plan {
     every i, sample in plan.samples {
       sample.time != freed.time
-        or notes.wanted * plan.recipe.sources[i].runoff
-          <= sample.bottle.holds * runoff_of(plan.recipe.sources)
+        or full * plan.recipe.sources[i].runoff
+          <= down_to_mark(sample.bottle.holds, notes.marks) * runoff_of(plan.recipe.sources)
     }
   }
 
@@ -196,8 +199,8 @@ pub proof fn freed_bottle_never_runs_short(notes: Notes, freed: Sample, later: S
     prove freed.time < notes.storm.readings[latest].time
     prove every i, sample in plan.samples {
       sample.time != freed.time
-        or notes.wanted * plan.recipe.sources[i].runoff
-          <= sample.bottle.holds * runoff_of(plan.recipe.sources)
+        or full * plan.recipe.sources[i].runoff
+          <= down_to_mark(sample.bottle.holds, notes.marks) * runoff_of(plan.recipe.sources)
     } by {
       if sample.time == freed.time {
         share_never_grows(notes.storm, later, notes.rating, notes.wanted, notes.marks, i)
@@ -210,8 +213,8 @@ pub proof fn freed_bottle_never_runs_short(notes: Notes, freed: Sample, later: S
         was = place_of(then.samples, freed.time)
         prove then.samples[was].time == freed.time and sample.bottle.holds == freed.bottle.holds
         smaller_share_still_fits(
-          notes.wanted,
-          freed.bottle.holds,
+          full,
+          down_to_mark(freed.bottle.holds, notes.marks),
           then.recipe.sources[was].runoff,
           flowed(then.stretches, then.whole),
           plan.recipe.sources[i].runoff,

@@ -3,7 +3,9 @@ import ./fixtures { doubling_rating }
 import ./measures { Depth, Hundredths }
 import ./storm { Reading }
 
-fn notes_for(crate: Crate) -> Notes { Notes { rating: doubling_rating(), storm: Storm(crate) } }
+fn notes_for(crate: Crate, marks: Marks = 1) -> Notes {
+  Notes { rating: doubling_rating(), marks, storm: Storm(crate) }
+}
 
 // Logs a bottle, fills any spare that's asked for, and returns what was asked.
 fn sample(edit notes: Notes, minute: Int, depth: Depth, holds: Milliliters = 1000) -> Choice? {
@@ -25,6 +27,25 @@ test "one spare is passed along a steady storm, as soon as each bottle can do wi
   expect sample(edit notes, 40, 10, holds: holds) == if asked { some(:reused(0, 4)) } else { none }
   expect notes.plan().shares().map(share => (Int(share.pour.bottle), Int(share.pour.spare)))
     == [(375, 0), (750, 0), (750, 0), (750, 0), (375, 0)]
+}
+
+// Bottle 1 has a quarter of the runoff, which is 752.5 mL of 3,010.
+test "a spare isn't freed if its bottle's whole marks would then limit the mixture" {
+  (marks, holds, choice) =
+    each((1, 753, Choice.reused(0, 1)), (10, 759, Choice.none_free), (10, 760, Choice.reused(0, 1)))
+  var notes = Notes { ..notes_for(Crate { spares: 1 }, marks: marks), wanted: 3010 }
+  _ = sample(edit notes, 0, 10, holds: holds)
+  _ = sample(edit notes, 10, 10)
+  expect sample(edit notes, 20, 10) == choice
+}
+
+// Bottle 1 has 5 parts in 19, so its 610 mL are enough for 2,318 mL, and not for 2,320.
+test "a spare is freed by the lab's volume as it's taken up to a mark" {
+  (wanted, choice) = each((2310, Choice.reused(0, 1)), (2311, Choice.none_free))
+  var notes = Notes { ..notes_for(Crate { spares: 1 }, marks: 10), wanted }
+  _ = sample(edit notes, 0, 10, holds: 610)
+  notes.storm.log(600, 10, 1000)
+  expect sample(edit notes, 19, 10, holds: 500) == choice
 }
 
 test "the crate's last bottle goes by the wait before it" {
@@ -86,11 +107,13 @@ fn slip(edit storm: Storm, it: Visit) {
   })
 }
 
-// Says whether a bottle's exact share of the lab's volume is more than it holds alone.
-fn falls_short(notes: Notes, number: Int) -> Bool {
+// Says whether a bottle's exact share of the lab's volume is more than it holds alone, by `marks`.
+fn falls_short(notes: Notes, number: Int, marks: Marks) -> Bool {
   plan = notes.plan()
-  holds = samples_of(notes.storm)[number - 1].bottle.holds
-  notes.wanted * (plan.share_of(number)?.runoff else 0) > holds * plan.runoff()
+  var holds = Int(samples_of(notes.storm)[number - 1].bottle.holds), wanted = Int(notes.wanted)
+  while holds % marks != 0 { holds -= 1 }
+  while wanted % marks != 0 { wanted += 1 }
+  wanted * (plan.share_of(number)?.runoff else 0) > holds * plan.runoff()
 }
 
 // Really logs the depth again after the wait, and plans that storm.
@@ -101,19 +124,24 @@ fn slow_choice(notes: Notes) -> Choice? {
   at = min(samples.size, times.size - 1)
   var supposed = copy notes
   supposed.storm.log(latest.time + times[at] - times[at - 1], latest.depth, none)
-  if bottle.spare is not none or not falls_short(supposed, samples.size) { return none }
+  if bottle.spare is not none or not falls_short(supposed, samples.size, 1) { return none }
 
   owners = List.filled_by(notes.storm.crate.spares, letter => {
     samples.first_where(it => it.bottle.spare?.letter == letter)?.number else 0
   })
 
   if owners.find(0) is some(letter) { return :empty(letter) }
-  letter = owners.find_where(owner => not falls_short(notes, owner)) else return :none_free
+  letter =
+    owners.find_where(owner => not falls_short(notes, owner, notes.marks)) else return :none_free
   :reused(letter, owners[letter])
 }
 
-test "each request matches a plan of the storm that's supposed" (visits: Visits, spares: Spares) {
-  var notes = notes_for(Crate { count: visits.size, spares })
+test "each request matches a plan of the storm that's supposed" (
+  visits: Visits,
+  spares: Spares,
+  marks: Marks,
+) {
+  var notes = notes_for(Crate { count: visits.size, spares }, marks: marks)
   for next in visits {
     visit(edit notes.storm, next)
     request = spare_request(notes)
@@ -127,8 +155,13 @@ test "each request matches a plan of the storm that's supposed" (visits: Visits,
 }
 
 // In `hoard`, each spare that's reused in `notes` stays with its bottle, and a new one is filled.
-test "reusing spares never makes less than keeping them all" (visits: Visits, spares: Spares) {
-  var notes = notes_for(Crate { spares }), hoard = notes_for(Crate { spares: 6 }), filled = 0
+test "reusing spares never makes less than keeping them all" (
+  visits: Visits,
+  spares: Spares,
+  marks: Marks,
+) {
+  var notes = notes_for(Crate { spares }, marks: marks)
+  var hoard = notes_for(Crate { spares: 6 }, marks: marks), filled = 0
   for next in visits {
     visit(edit notes.storm, next)
     visit(edit hoard.storm, next)
