@@ -37,7 +37,7 @@ button.large.large { min-height: 3.5rem; padding-inline: 1.5rem; font-size: 1.12
 .fields { display: flex; gap: 0.75rem; align-items: end }
 .fields > label { flex: 1; min-width: 0 }
 .fields > button { align-self: end }
-.fields input { width: 100%; min-width: 0 }
+.fields :is(input, select) { width: 100%; min-width: 0 }
 .spread { display: flex; flex-wrap: wrap; gap: 0.5rem 1rem; align-items: center; justify-content: space-between }
 
 .headline { display: grid; gap: 0.125rem; container-type: inline-size; --amount-size: 3.25rem }

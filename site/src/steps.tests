@@ -29,6 +29,9 @@ pub fn at_the_outlet(bottles: Str = "12", spares: Str = "0", wanted: Str = "3000
   tab
 }
 
+// This is under Set up, and on the plan.
+pub fn choose_marks(tab: BrowserTab, marks: Int) { tab.type("Cylinder's marks", "{marks}") }
+
 // Logs whatever the form offers, which is a bottle if one is due.
 pub fn answer(tab: BrowserTab, depth: Str) {
   tab.type("Water depth (cm)", depth)

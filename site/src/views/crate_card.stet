@@ -3,8 +3,8 @@ import ../notebook
 import ../rules/crate { BottleCount, BottleSize, Crate, SpareCount, WaitMinutes }
 import ../rules/storm { Refusal }
 import ../words
+import ./mixture_fields { MixtureFields }
 import ./number_field { NumberField }
-import ./wanted_field { WantedField }
 
 pub view CrateCard() {
   var problem = ""
@@ -65,7 +65,7 @@ pub view CrateCard() {
       "Spares are extra bottles of the same size, lettered from A. You're asked to fill one when a "
       "bottle may not hold its share of what the lab wants."
     </small>
-    <WantedField/>
+    <MixtureFields/>
     <Timetable crate={@crate}/>
   </section>
 }

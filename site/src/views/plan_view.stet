@@ -8,9 +8,9 @@ import ../rules/samples { samples_of }
 import ../words
 import ./amount { Amount }
 import ./hydrograph { Hydrograph }
+import ./mixture_fields { MixtureFields }
 import ./share_table { ShareTable }
 import ./table_warning { TableWarning }
-import ./wanted_field { WantedField }
 
 pub view PlanView(notes: Notes, plan: Plan) {
   total = plan.recipe.total
@@ -27,7 +27,7 @@ pub view PlanView(notes: Notes, plan: Plan) {
             "from {what_is_poured_from(plan)}, for {words.volume(plan.runoff(), notes.units)} of runoff"
           </p>
         </div>
-        <WantedField/>
+        <MixtureFields/>
         <button class="primary large" disabled={total == 0} on.click={begin_pouring()}>
           "Start pouring"
         </button>

@@ -132,4 +132,6 @@ test "a pouring that was saved before there were marks goes on to the milliliter
   tab.store(:unsent, "storm-sample", saved_before_marks)
   tab.reload()
   expect pour_the_rest(tab) == ["603 mL", "897 mL", "1,000 mL", "375 mL"]
+  tab.click("Set up")
+  expect tab.value("Cylinder's marks") == "1"
 }
