@@ -114,6 +114,12 @@ fn portion(covered: Int, whole: Int) -> Text {
   if share == words.nearly_all or share == words.nearly_none { share } else { "only {share}" }
 }
 
+// The screen, the print and the file all have this.
+pub fn cylinder(round: Round) -> Text? {
+  marks = round.recipe.marks
+  if marks > 1 { "Measured in a cylinder with {words.ml(marks)} marks." } else { none }
+}
+
 // What whoever files the result has to know. The screen, the print and the file all have these.
 pub fn caveats(notes: Notes, round: Round) -> List<Text> {
   plan = notes.plan()
@@ -174,6 +180,7 @@ pub fn as_csv(site: Str, notes: Notes, round: Round) -> Text {
   var file = csv.Writer.for_people(',')
   file.write_row(["Outlet", site])
   file.write_row(["Mixture (mL)", "{round.recipe.total}", coverage(notes, round)])
+  if cylinder(round) is some(sentence) { file.write_row(["Marks", sentence]) }
   for caveat in caveats(notes, round) { file.write_row(["Caveat", caveat]) }
   write_pours(edit file, pours(notes.plan(), round))
   write_log(edit file, notes)

@@ -50,6 +50,7 @@ pub view Record(round: Round) {
           if site.is_blank() { "The record" } else { {site} }
         </h2>
         <p>{words.dated_period(plan.whole)}</p>
+        if report.cylinder(round) is some(sentence) { <p>{sentence}</p> }
       </hgroup>
       if not caveats.is_empty() {
         <ul class="alert warning caveats">

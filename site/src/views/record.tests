@@ -1,7 +1,7 @@
-import test_tabs { BrowserTab, open_tab, wait }
+import test_tabs { BrowserTab, css, open_tab, wait }
 import ../steps {
-  answer, at_the_bench, at_the_bench_with_spares, at_the_outlet, column, find_short, go_back,
-  pocket, pour, pour_the_rest, read, read_record,
+  answer, at_the_bench, at_the_bench_with_spares, at_the_outlet, choose_marks, column,
+  end_the_storm, find_short, go_back, pocket, pour, pour_the_rest, read, read_record,
 }
 
 with test_tabs
@@ -222,4 +222,49 @@ test "the screen, the print and the file all give what came from each spare" {
       `"Mar 1, 2027, 9:40:00 AM","3","22.50","45.000","1000",`
         + `"After 2 missed calls. Spare A holds 1,000 mL."`,
     ]
+}
+
+fn downloaded_rows(tab: BrowserTab) -> List<Text> {
+  tab.click("Download the record")
+  file = tab.downloads()[0].text().replace("\u{a0}", " ")
+  file.lines().map(row => row.replace(`"`, ""))
+}
+
+test "the screen, the print and the file all give the marks, and the amounts that fall on them" {
+  set_time_limit(120s)
+  tab = at_the_bench_with_spares()
+  choose_marks(tab, 10)
+  tab.click("Start pouring")
+  _ = pour_the_rest(tab)
+  for is_printing in [true, false] {
+    tab.set_printing(is_printing)
+    expect tab.is_visible("Measured in a cylinder with 10\u{a0}mL marks.")
+    expect column(tab, ".record", 4) == ["130 mL", "750 mL", "750 mL", "1,000 mL", "370 mL"]
+  }
+
+  rows = downloaded_rows(tab)
+  expect rows[2] == "Marks,Measured in a cylinder with 10 mL marks."
+  expect rows[5..10].map(row => Text(row.split(',').list()[3]))
+    == ["130", "750", "750", "1000", "370"]
+}
+
+test "a pour that's rounded to 0 mL isn't missing, and 1 mL marks aren't mentioned" {
+  set_time_limit(120s)
+  (marks, total, second) = each((10, "2,000 mL", "0 mL"), (1, "2,001 mL", "1 mL"))
+  tab = at_the_outlet()
+  answer(tab, "20")
+  for depth in ["0.01", "20"] {
+    pocket(tab, 10m)
+    answer(tab, depth)
+  }
+
+  end_the_storm(tab)
+  choose_marks(tab, marks)
+  tab.click("Start pouring")
+  _ = pour_the_rest(tab)
+  expect read(tab, ".amount") == [total]
+  expect column(tab, ".record", 4) == ["1,000 mL", second, "1,000 mL"]
+  expect read_record(tab) == ["It stands for all of the storm's 24,012 L of runoff."]
+  expect tab.has_text(css("main"), "marks") == (marks > 1)
+  expect downloaded_rows(tab).any(row => row.contains(" marks")) == (marks > 1)
 }
