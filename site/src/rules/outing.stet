@@ -146,9 +146,11 @@ pub fn Outing.go_back(edit self, seen: Round) {
 pub fn Outing.report_shortage(edit self, step: Step, found: Levels) {
   spec is_in_hand =
     old @round()?.next_step() == step and step.could_hold(found, old @notes.storm.crate)
-  spec is_short = is_in_hand and found.measurable(step.marks) < step.amount
+  spec holds = found.measurable(step.marks)
+  spec is_too_little = holds == 0 and found.sum() > 0 and old @round()?.in_jug() != 0
+  spec is_short = is_in_hand and holds < step.amount and not is_too_little
   spec is_recount =
-    is_in_hand and not is_short and step.source.spare is not none and found != step.levels()
+    is_in_hand and holds >= step.amount and step.source.spare is not none and found != step.levels()
   claim is_short or is_recount or identical(self, old self)
 
   // If a bottle and its spare still hold the pour between them, only the split changes.
@@ -171,6 +173,9 @@ pub fn Outing.report_shortage(edit self, step: Step, found: Levels) {
       and shrinks_to_fit(before.recipe, step, found, after.recipe.total)
   }
 
+  // She's never led to pour off the jug for a mixture of nothing.
+  claim if is_short and @round() is some(after) { after.recipe.total > 0 }
+
   claim if is_short and old @round() is some(before) and before.in_jug() == 0 {
     succeeds
       and @round() is none
@@ -185,6 +190,7 @@ pub fn Outing.report_shortage(edit self, step: Step, found: Levels) {
     return
   }
 
+  if round.cannot_keep(found) { return }
   shrunk = round.with_shortage(found)
   if round.in_jug() == 0 {
     @abandon(shrunk, :shortage(step.source.vessel))

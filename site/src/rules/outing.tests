@@ -190,6 +190,15 @@ test "a pair can be short in whole marks though it's found with more than was lo
   expect both(outing.step().split()) == (750, 740)
 }
 
+test "less than a mark isn't kept midway, since that would leave no mixture" {
+  var outing = at_a_pair(marks: 10)
+  (before, found) = (outing, Levels { bottle: 9, spare: 9 })
+  outing.report_shortage(outing.step(), found)
+  expect outing == before and outing.shown().larger_without(found)?.recipe.total == 1500
+  outing.report_shortage(outing.step(), Levels { bottle: 10 })
+  expect outing.shown().recipe.total == 20
+}
+
 test "a saved pouring isn't used if its marks aren't the ones that were chosen" {
   saved = json.encode(at_a_pair(marks: 10))
   expect json.try_decode<Outing>(saved) == at_a_pair(marks: 10)
@@ -306,6 +315,13 @@ fn find_short(edit outing: Outing, edit bench: Bench, step: Step, holds: Millili
   outing.report_shortage(step, Levels { bottle: holds })
   :bottle(number) = step.source.vessel else return
   if holds >= step.amount { return }
+
+  // With less than a mark, and some in the jug, she has to go without it.
+  if 0 < holds < step.marks and bench.level() > 0.0 {
+    find_short(edit outing, edit bench, step, 0)
+    return
+  }
+
   bench.bottles[number - 1] = holds
   bench.shortages += 1
   if holds == 0 { bench.found_empty.push(number) }
@@ -366,7 +382,10 @@ test "no real bottle or spare runs dry, and the log has what's left" (
       }
       :measure(bottle, spare) => if number is some(measured) {
         is_pair = step.source.spare is not none
-        found = Levels { bottle, spare: if is_pair { spare } else { 0 } }
+        var found = Levels { bottle, spare: if is_pair { spare } else { 0 } }
+
+        // With less than a mark, and some in the jug, she has to go without it.
+        if jug > 0 and max(found.bottle, found.spare) < marks { found = Levels { bottle: 0 } }
         if is_pair or bottle < step.amount { water[measured - 1] = both(found) }
         outing.report_shortage(step, found)
       }

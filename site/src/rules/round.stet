@@ -414,6 +414,12 @@ pub fn Round.with_shortage(self, found: Levels) -> Round {
   Round { earlier: @steps_before(at), recipe }
 }
 
+// The bottle in hand has some water, but not a whole mark. Keeping it would have her pour off the
+// whole jug, and end with nothing.
+pub fn Round.cannot_keep(self, found: Levels) -> Bool {
+  @in_jug() > 0 and found.sum() > 0 and found.measurable(@recipe.marks) == 0
+}
+
 // The mixture without the bottle in hand, if that's larger than one that makes do with `found`.
 pub fn Round.larger_without(self, found: Levels) -> Round? {
   require found.spare == 0 or @next_step()?.source.spare is not none

@@ -29,8 +29,18 @@ fn outcome(round: Round, step: Step, number: Int, found: Levels) -> Text {
   }
 
   if round.in_jug() == 0 { return "Nothing is poured yet, so you'll get a fresh plan." }
+  if round.cannot_keep(found) {
+    return "None of that can be measured with {words.ml(step.marks)} marks, so it can't be kept."
+  }
+
   shrunk = round.with_shortage(found)
-  shrinks = "The mixture shrinks to {words.ml(shrunk.recipe.total)}"
+  (measurable, total) = (found.measurable(step.marks), words.ml(shrunk.recipe.total))
+  shrinks = if measurable == found.sum() {
+    "The mixture shrinks to {total}"
+  } else {
+    "That's {words.ml(measurable)} in whole marks. The mixture shrinks to {total}"
+  }
+
   if found == empty {
     "{shrinks}, and goes without this bottle's period. The record will say so."
   } else if shrunk.next_step()?.source.vessel == :jug {
@@ -100,7 +110,10 @@ pub view ShortageDialog(round: Round, step: Step, number: Int, on.close) {
         if @without is not none {
           <button type="button" on.click={report(empty)}>"Go without it"</button>
         }
-        <button class="primary" disabled={@refusal is not none}>
+        <button
+          class="primary"
+          disabled={@refusal is not none or (@typed is some(found) and round.cannot_keep(found))}
+        >
           if @without is not none {
             "Keep it"
           } else if @letter is not none

@@ -1,7 +1,7 @@
 import test_tabs { BrowserTab }
 import ../steps {
-  at_the_bench, at_the_bench_with_spares, attributes, column, find_short, go_back, pour,
-  pour_the_rest, read, read_record,
+  at_the_bench, at_the_bench_with_spares, attributes, choose_marks, column, find_short, go_back,
+  pour, pour_the_rest, read, read_record,
 }
 
 with test_tabs
@@ -258,4 +258,42 @@ test "a pair can't be found overfull, and is dropped only if both are empty" {
     "Bottle 2, filled at 9:10 AM, is missing: it was dropped while pouring. "
       + "Its own share of the runoff is 50.0%.",
   ]
+}
+
+test "a pair is measured again by its whole marks, and with none she can only go without it" {
+  set_time_limit(120s)
+  tab = at_the_bench_with_spares()
+  choose_marks(tab, 10)
+  tab.click("Start pouring")
+  _ = pour(tab)
+  tab.click("This bottle is short")
+  for (bottle, spare, outcome) in [
+    (
+      "755",
+      "759",
+      "Together they have enough, so the mixture stays 3,000 mL. "
+        + "You'll take 750 mL from bottle 2 and 750 mL from spare B.",
+    ),
+    (
+      "755",
+      "745",
+      "That's 1,490 mL in whole marks. "
+        + "The mixture shrinks to 2,980 mL, and the jug is poured down to match.",
+    ),
+    ("9", "9", "None of that can be measured with 10 mL marks, so it can't be kept."),
+  ] {
+    tab.type("Bottle 2 really holds (mL)", bottle)
+    tab.type("Spare B really holds (mL)", spare)
+    expect read(tab, ".outcome") == [outcome]
+  }
+
+  tab.press("enter")
+  expect tab.is_disabled("Keep it") and tab.is_enabled("Go without it")
+  expect read(tab, ".offer")[0].contains("you could mix 1,500 mL")
+
+  tab.type("Spare B really holds (mL)", "995")
+  tab.press("enter")
+  expect pour(tab) == "From the jug, pour off 50 mL"
+  expect tab.is_visible("Take none from bottle 2, which has less than one mark.")
+  expect pour_the_rest(tab) == ["990 mL", "910 mL"]
 }

@@ -33,7 +33,7 @@ pub view PlanView(notes: Notes, plan: Plan) {
         </button>
 
         // These come and go as the field is left, so above the button they'd move it mid-click.
-        if total == 0 {
+        if plan.recipe.runoff() == 0 {
           <p class="alert warning">
             "There's nothing to mix. That takes a bottle with water in it, and two readings with "
             "some flow between them."
@@ -84,18 +84,34 @@ view Shortage(notes: Notes, plan: Plan) {
   :bottle(number) = scarcest.vessel else return
   total_without = without_bottle(notes, number).plan().recipe.total
   with_spare = scarcest.spare.map(it => " with spare {words.letter(it.letter)}") else ""
+  measurable = scarcest.measurable(notes.marks)
+  in_marks = if measurable < scarcest.holds {
+    ", which is {words.ml(measurable)} in whole marks"
+  } else {
+    ""
+  }
+
+  effect = if measurable == 0 {
+    "nothing can be mixed unless you choose finer marks or leave it out"
+  } else {
+    "every pour shrinks to keep the shares true"
+  }
+
+  // A full bottle that runs short is the storm's peak, which it would be a mistake to leave out.
+  would_gain = scarcest.holds < notes.storm.crate.size and total_without > plan.recipe.total
 
   <div class="alert warning shortage">
     <p>
       "Bottle {number} stands for {words.percent(scarcest.runoff, plan.runoff())} of the flow and "
-      "holds only {words.ml(scarcest.holds)}{with_spare}, so every pour shrinks to keep the "
-      "shares true."
+      "holds only {words.ml(scarcest.holds)}{with_spare}{in_marks}, so {effect}."
     </p>
 
-    // A full bottle that runs short is the storm's peak, which it would be a mistake to leave out.
-    if scarcest.holds < notes.storm.crate.size and total_without > plan.recipe.total {
+    // Several may have less than a mark, and then there's no gain until the last is left out.
+    if would_gain or measurable == 0 {
       <p>
-        "With its neighbors standing in, you could mix {words.ml(total_without)}. "
+        if would_gain {
+          "With its neighbors standing in, you could mix {words.ml(total_without)}. "
+        }
         <button class="link" on.click={set_left_out(number, true)}>
           "Leave out bottle {number}"
         </button>

@@ -1,7 +1,7 @@
-import test_tabs { css, open_tab, wait }
+import test_tabs { BrowserTab, css, open_tab, wait }
 import ../steps {
-  after_a_short_storm, answer, at_the_bench, at_the_bench_with_spares, at_the_outlet, column,
-  pocket, pour_the_rest, read, read_record,
+  after_a_short_storm, answer, at_the_bench, at_the_bench_with_spares, at_the_outlet, choose_marks,
+  column, pocket, pour_the_rest, read, read_record,
 }
 
 with test_tabs
@@ -162,4 +162,38 @@ test "a bottle and its spare are left out together" {
   expect read_record(tab)[1..] == [
     "Bottle 2, filled at 9:10 AM, is missing: it was left out. Its own share of the runoff is 50.0%.",
   ]
+}
+
+fn correct(tab: BrowserTab, number: Int, holds: Str) {
+  tab.click("Correct bottle {number}")
+  tab.type("It holds (mL)", holds)
+  tab.click("Save")
+}
+
+test "a level between marks counts for its whole marks, and less than one can be left out" {
+  set_time_limit(120s)
+  tab = at_the_bench()
+  choose_marks(tab, 10)
+  correct(tab, 2, "759")
+  expect column(tab, ".shares", 5)[1] == "759 mL"
+  expect column(tab, ".shares", 6) == ["60 mL", "750 mL", "690 mL"]
+  expect read(tab, ".shortage p") == [
+    "Bottle 2 stands for 50.0% of the flow and holds only 759 mL, which is 750 mL in whole marks, "
+      + "so every pour shrinks to keep the shares true.",
+    "With its neighbors standing in, you could mix 1,840 mL. Leave out bottle 2",
+  ]
+
+  correct(tab, 1, "9")
+  correct(tab, 2, "9")
+  expect tab.is_disabled("Start pouring")
+    and read(tab, ".alert p") == [
+      "Bottle 1 stands for 4.2% of the flow and holds only 9 mL, which is 0 mL in whole marks, so "
+        + "nothing can be mixed unless you choose finer marks or leave it out.",
+      "Leave out bottle 1",
+    ]
+
+  tab.click("Leave out bottle 1")
+  expect tab.has_text(css(".shortage"), "you could mix 1,000\u{a0}mL")
+  tab.click("Leave out bottle 2")
+  expect read(tab, ".amount") == ["1,000 mL"]
 }

@@ -103,7 +103,7 @@ view Instruction(step: Step) {
       }
       :jug => {
         <h2>"From the jug, pour off"</h2>
-        <Amount milliliters={left}/>
+        <Amount milliliters={-step.change()}/>
         <p>
           "Swirl it well first, so that every share shrinks alike. Keep {words.ml(step.amount)}."
         </p>
@@ -128,5 +128,8 @@ view PairInstruction(step: Step, number: Int, letter: Letter) {
     <p>{advice(left.spare)}</p>
   }
   if pour.spare == 0 { <p>"Take none from {spare}."</p> }
-  if pour.bottle == 0 { <p>"Take none from bottle {number}, which is empty."</p> }
+  if pour.bottle == 0 {
+    why = if left.bottle == 0 { "is empty" } else { "has less than one mark" }
+    <p>"Take none from bottle {number}, which {why}."</p>
+  }
 }
