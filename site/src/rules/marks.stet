@@ -17,3 +17,15 @@ pub fn up_to_mark(amount: Milliliters, marks: Marks) -> Milliliters {
 
   amount.ceil_div(marks) * marks
 }
+
+pub proof fn marks_add_up(pours: [Milliliters], marks: Marks) {
+  require every pour in pours { pour % marks == 0 }
+  claim pours.sum(pour => pour) % marks == 0
+
+  if pours.size > 0 { marks_add_up(pours[..pours.size - 1], marks) }
+}
+
+pub proof fn marks_are_apart(lower: Int, higher: Int, marks: Marks) {
+  require lower % marks == 0 and higher % marks == 0
+  claim lower >= higher or lower + marks <= higher
+}

@@ -1,7 +1,7 @@
 // One pass through a recipe, a step at a time.
 import json { Json }
 import ./crate { Crate }
-import ./marks { Marks }
+import ./marks { Marks, marks_add_up, marks_are_apart }
 import ./measures { Milliliters }
 import ./recipe { Recipe, Source, follows_the_flow, is_nearest, runoff_of, shrinks_only_as_needed }
 import ./spare { Levels, Spare, empty }
@@ -391,12 +391,15 @@ pub fn Round.with_shortage(self, found: Levels) -> Round {
       and result.recipe.sources[1].levels() == found
       and result.recipe.pours[1] <= holds
       and (holds >= step.amount or shrinks_to_fit(@recipe, step, found, result.recipe.total))
+      and (@in_jug() <= 0 or @cannot_keep(found) or result.recipe.total > 0)
   }
 
   at = @position()
   in_hand = @recipe.sources.get(at) else return self
   if in_hand.vessel is :jug { return self }
   in_jug = @recipe.pours[..at].sum(pour => pour)
+  prove @in_jug() == in_jug
+  proof marks_add_up(@recipe.pours[..at], @recipe.marks)
   poured_runoff = @recipe.sources[..at].sum(source => source.runoff)
   jug = Source { vessel: :jug, runoff: poured_runoff, holds: in_jug }
   short = Source {

@@ -45,7 +45,8 @@ proof fn shortage_sets_the_size(before: Recipe, at: Size, after: Recipe) {
   claim short.measurable(marks) >= step.amount
     or shrinks_to_fit(before, step, short.levels(), after.total)
 
-  if short.measurable(marks) >= step.amount { return }
+  claim jug.holds == 0 or (short.holds > 0 and short.measurable(marks) == 0) or after.total > 0
+
   (whole, remaining) = (runoff_of(before.sources), runoff_of(after.sources))
   (runoff, larger) = (step.source.runoff, after.total + marks)
   prove whole == jug.runoff + runoff + runoff_of(before.sources[at + 1..])
@@ -53,11 +54,37 @@ proof fn shortage_sets_the_size(before: Recipe, at: Size, after: Recipe) {
   prove is_nearest(jug.holds, before.total * jug.runoff, whole, marks)
   prove before.pours[..at + 1].sum(pour => pour) == jug.holds + step.amount
   prove runoff_of(before.sources[..at + 1]) == jug.runoff + runoff
-  prove whole > 0 and -marks * whole < step.amount * whole - before.total * runoff < marks * whole
-  if remaining == 0 { return }
+  prove jug.holds + step.amount <= before.total
+  wanted = before.total - (if short.holds == 0 { step.amount } else { 0 })
+  prove wanted % marks == 0
+  marks_are_apart(after.total, wanted, marks)
+  marks_are_apart(wanted, after.total, marks)
 
-  // If the mixture could grow by a mark with no share larger than it was before, then the jug
-  // and the later bottles would have enough, so it must be the short bottle that doesn't.
+  // Any vessel with a whole mark in it has its share of a mixture of one mark.
+  if jug.holds > 0 and (short.holds == 0 or short.measurable(marks) > 0) {
+    prove remaining > 0
+    prove every source in before.sources[at + 1..] {
+      source.runoff == 0 or source.measurable(marks) > 0
+    }
+
+    prove every source in after.sources { source.has_its_share(marks, remaining, marks) } by {
+      one_mark_is_enough(source, remaining, marks)
+    }
+  }
+
+  if short.measurable(marks) >= step.amount { return }
+  prove whole > 0 and -marks * whole < step.amount * whole - before.total * runoff < marks * whole
+  if remaining == 0 {
+    prove after.total == 0 and short.holds == 0 and runoff == whole
+    cancel_factor(before.total, step.amount + marks, whole)
+    return
+  }
+
+  marks_are_apart(short.measurable(marks), step.amount, marks)
+  prove after.total <= wanted and after.total * short.runoff <= short.measurable(marks) * remaining
+
+  // If the mixture could grow by a mark with no share larger than it was before, then the jug and
+  // the later bottles would have enough, so it must be the short bottle that doesn't.
   if larger * whole <= before.total * remaining {
     smaller_share_fits(jug, before.total, whole, larger, remaining, marks)
     prove every source in before.sources[at + 1..] {
@@ -66,9 +93,28 @@ proof fn shortage_sets_the_size(before: Recipe, at: Size, after: Recipe) {
       smaller_share_fits(source, before.total, whole, larger, remaining, marks)
     }
 
-    prove larger <= before.total - (if short.holds == 0 { step.amount } else { 0 })
+    prove larger <= wanted
     prove not short.has_its_share(larger, remaining, marks)
+  } else if short.holds == 0 {
+    prove before.total * remaining == before.total * whole - before.total * runoff
+    cancel_factor(wanted, larger + marks, whole)
+    marks_are_apart(larger, wanted, marks)
+  } else {
+    prove remaining == whole and short.measurable(marks) * whole < before.total * runoff
+    prove after.total < before.total
   }
+}
+
+proof fn cancel_factor(smaller: Int, larger: Int, factor: Int) {
+  require factor > 0 and smaller * factor < larger * factor
+  claim smaller < larger
+}
+
+proof fn one_mark_is_enough(source: Source, whole: Int, marks: Marks) {
+  require whole > 0
+    and source.runoff <= whole
+    and (source.runoff == 0 or source.measurable(marks) > 0)
+  claim source.has_its_share(marks, whole, marks)
 }
 
 proof fn smaller_share_fits(
