@@ -1,6 +1,6 @@
 // Works out how large the mixture can be, and how many whole marks each vessel gives to it.
 import json { Json }
-import ./marks { Marks, down_to_mark, marks_add_up, marks_are_apart, up_to_mark }
+import ./marks { Marks, down_to_mark, marks_add_up, up_to_mark }
 import ./measures { Milliliters, Runoff }
 import ./spare { Levels, Spare }
 
@@ -194,8 +194,6 @@ fn apportion(
   spec poured = pours.sum(pour => pour)
   prove total - marks < poured < total + marks
   proof marks_add_up(pours, marks)
-  proof marks_are_apart(poured, total, marks)
-  proof marks_are_apart(total, poured, marks)
   pours
 }
 

@@ -169,8 +169,8 @@ proof fn thinned_share_is_true(
   prove after.pours[..1].sum(pour => pour) == kept
     and runoff_of(after.sources[..1]) == jug.source.runoff
 
-  // Going from the old mixture to the jug adds half a mark to the error. Pouring off only
-  // makes it smaller.
+  // Going from the old mixture to the jug adds half a mark to the error. Pouring off only makes it
+  // smaller.
   of_held = Fraction { numerator: held * source.runoff, denominator: jug.source.runoff }
   part_of_jug_is_near(before, held, jug.source.runoff, source.runoff)
   errors_add_up(had, exact_share(before, source.runoff), of_held, halves, after.marks)

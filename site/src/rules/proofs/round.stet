@@ -52,13 +52,10 @@ proof fn shortage_sets_the_size(before: Recipe, at: Size, after: Recipe) {
   prove whole == jug.runoff + runoff + runoff_of(before.sources[at + 1..])
   prove remaining == jug.runoff + short.runoff + runoff_of(after.sources[2..])
   prove is_nearest(jug.holds, before.total * jug.runoff, whole, marks)
-  prove before.pours[..at + 1].sum(pour => pour) == jug.holds + step.amount
   prove runoff_of(before.sources[..at + 1]) == jug.runoff + runoff
   prove jug.holds + step.amount <= before.total
   wanted = before.total - (if short.holds == 0 { step.amount } else { 0 })
-  prove wanted % marks == 0
   marks_are_apart(after.total, wanted, marks)
-  marks_are_apart(wanted, after.total, marks)
 
   // Any vessel with a whole mark in it has its share of a mixture of one mark.
   if jug.holds > 0 and (short.holds == 0 or short.measurable(marks) > 0) {
@@ -74,9 +71,10 @@ proof fn shortage_sets_the_size(before: Recipe, at: Size, after: Recipe) {
 
   if short.measurable(marks) >= step.amount { return }
   prove whole > 0 and -marks * whole < step.amount * whole - before.total * runoff < marks * whole
+
+  // The empty bottle stood for all of the runoff.
   if remaining == 0 {
     prove after.total == 0 and short.holds == 0 and runoff == whole
-    cancel_factor(before.total, step.amount + marks, whole)
     return
   }
 
