@@ -14,7 +14,8 @@ pub view MixtureFields() {
     if typed is some(wanted) { notebook.revise(it => it.wanted = wanted) }
   }
 
-  <div class="fields">
+  // The refusal goes as she types. If it went as she left, it would move a button mid-click.
+  <div class="fields" on.input={@is_out_of_range = false}>
     <NumberField
       label="The lab wants (mL)"
       number={notebook.notes.wanted}

@@ -1,4 +1,4 @@
-import test_tabs { BrowserTab, css }
+import test_tabs { BrowserTab, css, role }
 import ../steps {
   at_the_bench, at_the_outlet, choose_marks, column, end_the_storm, fill_any_spare, find_short,
   play_the_short_storm, pour, pour_the_rest, read,
@@ -89,4 +89,16 @@ test "after a spill, what's left is planned by the marks" {
   expect column(tab, ".shares", 2)[1] == "Used up by a spilled jug"
   expect column(tab, ".shares", 5) == ["940 mL", "0 mL", "1,000 mL"]
   expect read(tab, ".amount") == ["1,840 mL"] and pours(tab) == ["840 mL", "0 mL", "1,000 mL"]
+}
+
+test "a volume that's refused on the plan can be retyped, and one click then starts the pouring" {
+  set_time_limit(120s)
+  tab = at_the_bench()
+  tab.type("The lab wants (mL)", "12")
+  tab.press("enter")
+  expect tab.texts(role(:alert)) == ["Enter from 50 to 100,000 mL for the lab."]
+  tab.type("The lab wants (mL)", "1200")
+  expect tab.count(role(:alert)) == 0
+  tab.click("Start pouring")
+  expect pour(tab) == "From bottle 1, measure 50 mL"
 }
