@@ -332,7 +332,8 @@ test "the largest crate can have every bottle short, and still be read back" {
   var storm = storm_of([], crate: Crate { count: 48, size: 10_000 })
   for i in 0..48 { storm.log(3600 * i, Hundredths(100 + i), 10_000) }
   storm.end()
-  var outing = Outing(notes: Notes { rating: doubling_rating(), wanted: 100_000, storm })
+  marks: Marks = each(1, 10)
+  var outing = Outing(notes: Notes { rating: doubling_rating(), wanted: 100_000, marks, storm })
   var bench = Bench(outing.levels())
   outing.begin_pouring()
   while outing.round()?.next_step() is some(step) {
