@@ -13,6 +13,14 @@ To see the whole routine in a minute, press **Try a practice storm**.
    the storm when the runoff dies down.
 3. **Mix.** Check each bottle's level, pour one share at a time, and print or download the record.
 
+## Open questions
+
+- **Should the marks decide when a spare is asked for?** They don't, since that rule was to stand.
+  So a bottle of 755 mL whose share would be 753 gets no spare, though with 10 mL marks it counts
+  for 750, and the mixture may then be a little less than the lab wants.
+- **Should reuse allow for coarser marks that are chosen later?** It goes by the marks at the time,
+  since requests with 1 mL marks have to be as before. So choose the marks before the storm.
+
 ## The rules that it keeps
 
 - Each bottle's share follows the flow during its period, and periods never overlap.
@@ -94,8 +102,8 @@ lab's volume are still typed in whole milliliters. Marks change no period, share
   exact share within 750, since a share of 755 could be rounded to 760. The log still says 755.
 - **A bottle and its spare** are measured out separately, so 755 and 745 mL count for 1,490. The
   spare is begun once the numbered bottle has less than a mark left.
-- **A bottle with less than one mark** can give nothing, so if it has a share, no mixture has true
-  shares. The plan says so, and offers to leave it out. Midway, she can only go without it.
+- **A bottle with less than one mark** can give nothing, so if it has a share, the plan's mixture is
+  0 mL. The plan says why, and offers to leave it out. Midway, she can only go without it.
 - **The record** names the marks, on the screen, in print and in the file, if they're above 1 mL.
 
 ### Spares
@@ -146,7 +154,7 @@ These hold for every input. The claims are in site/src/rules, apart from those o
   it's the latest. Ending or resuming the storm, or changing the crate, leaves them all. A correction
   is refused if the reading is no longer as she saw it.
 
-**The plan** (rating.stet, periods.stet, plan.stet, recipe.stet, gaps.stet)
+**The plan** (rating.stet, periods.stet, plan.stet, recipe.stet, marks.stet, gaps.stet)
 
 - A depth's flow is on the table's straight line, to the nearest thousandth, and above the table
   it's the top row's.
@@ -156,11 +164,13 @@ These hold for every input. The claims are in site/src/rules, apart from those o
 - If any bottle is usable, the usable bottles' periods cover the storm with no gap or overlap, and
   change halfway between them. Their runoff adds up to the whole storm's. Halfway is rounded down to
   a whole second.
-- Each planned pour is less than 1 mL from its exact share of that runoff, and is no more than its
-  bottle and any spare are logged as holding. The pours add up exactly to the mixture.
+- Each planned pour is less than one mark from its exact share of that runoff, and is no more than
+  its bottle and any spare are logged as holding. The pours add up exactly to the mixture. Each
+  running total is its exact share to the nearest mark, with a half going up.
+- The mixture, each pour and each of a pair's two amounts fall on a mark.
 - If there's any runoff to mix, the mixture that's planned before pouring is the size that was
-  wanted, unless one more milliliter would make some bottle's exact share more than it and any
-  spare hold.
+  wanted, taken up to a mark, unless one more mark would make some bottle's exact share more than
+  the whole marks in it and in any spare.
 - The long gaps that are found are just those between neighboring readings more than six first waits
   apart. The check before ending goes by the same limit, from the latest reading.
 
@@ -174,10 +184,13 @@ Here and under missing bottles, a bottle and its spare count as one.
   meanwhile.
 - **Back** and a spilled jug change nothing if the pouring is no longer where she saw it, as after a
   step in another tab. Nor is a storm cleared if it has changed since she was asked.
-- After a shortage midway, the mixture shrinks to the largest of which the short bottle holds its
-  exact share. An empty bottle costs the mixture its own pour, and at most 1 mL more.
-- What the finished jug has of each bottle is less than 1 mL from its exact share, and each shortage
-  allows 1 mL more. A bottle that was found empty drops out, and the rest keep their planned runoff.
+- Every amount that's poured in or off falls on one of the chosen marks, whatever has gone wrong.
+- After a shortage midway, the mixture shrinks to the largest mark of which the short bottle's whole
+  marks hold its exact share. An empty bottle costs the mixture its own pour, and at most one mark
+  more. No shortage midway leaves a mixture of 0 mL, since a level that would is refused.
+- What the finished jug has of each bottle is less than one mark from its exact share, and each
+  shortage allows one mark more. A bottle that was found empty drops out, and the rest keep their
+  planned runoff.
 - No bottle is asked for more than it was logged or found to hold. After a spilled jug, each is
   logged with just that less all that was poured from it, so this holds over any number of spills.
 - A spilled jug is noted, and each of its bottles that's left empty is noted as used up if it was
@@ -192,15 +205,16 @@ Here and under missing bottles, a bottle and its spare count as one.
 - A spare is asked for just when the rule above says so, and it's the one that the rule names.
 - It's logged just if the request is still as she saw it, hasn't lapsed, and the spare isn't
   overfull. That moves that one spare, and changes nothing else in the log.
-- No spare is taken from a bottle that doesn't hold its share so far. However the storm then goes
-  on, that bottle alone holds its exact share of all that the lab wants, so it never limits the
-  mixture. That's for the same table and volume, while the readings so far keep their times, depths
-  and numbered bottles' levels, and the same bottles stay usable.
+- No spare is taken from a bottle whose whole marks don't hold its share so far. However the storm
+  then goes on, they hold its exact share of all that the lab wants, taken up to a mark, so it never
+  limits the mixture. That's for the same table, volume and marks, while the readings so far keep
+  their times, depths and numbered bottles' levels, and the same bottles stay usable.
 - A pair's two amounts add up to its pour. Neither is more than its own bottle or spare was logged
-  or last found to hold, and the spare gives nothing until the numbered bottle is empty.
-- If a pair is found to hold its pour after all, only that step's split changes. Otherwise the rules
-  of the pouring apply to its sum. After a spilled jug, each of the two is logged with what it was
-  last known to hold, less what was poured from it.
+  or last found to hold, and the spare gives nothing until the numbered bottle has less than a mark
+  left.
+- If a pair's whole marks are found to make its pour after all, only that step's split changes.
+  Otherwise the rules of the pouring apply to the pair. After a spilled jug, each of the two is
+  logged with what it was last known to hold, less what was poured from it.
 
 **Missing bottles** (missing.stet, samples.stet)
 
@@ -236,18 +250,19 @@ Here and under missing bottles, a bottle and its spare count as one.
 - That reusing spares gives the same mixture as keeping them all. This includes a case that the
   proof leaves out, where an empty bottle with no share gives up its spare, and is then lost.
 - That a request leaves the screen when it lapses, and that calls and pours are as before when there
-  are no spares.
-- Which bottle is named as the one that limits a plan.
+  are no spares. That calls, requests and pours are as before with 1 mL marks.
+- Which bottle is named as the one that limits a plan, and the offer to leave it out.
 - The record's words and percentages, including how much of the flow the sample stands for, where
   neighbors stand in, and a gap's share. That the screen, the print and the file have the same
-  missing bottles, spill and gaps.
+  missing bottles, spill, gaps and marks.
 - That a spill and a bottle's reason outlast later changes to the log, the reasons after a shortage
   that's found with the jug empty, and that older saved storms open.
-- What the page shows and does: forms, figures, tables, the chart, the crate, the jug, dates, the
-  downloaded file, reloads and a second tab.
+- What the page shows and does: forms and their ranges, figures, tables, the chart, the crate, the
+  jug, dates, the downloaded file, the focus, reloads and a second tab.
 
-The chime's sound, keeping the screen on, opening offline and the print layout have no automatic
-test. They were checked by hand in headless Chromium, and not on a real phone.
+The chime's sound, keeping the screen on, opening offline, the print layout and how the focus is
+drawn have no automatic test. They were checked by hand in headless Chromium, and not on a real
+phone.
 
 ## Working on it
 
