@@ -31,7 +31,8 @@ To see the whole routine in a minute, press **Try a practice storm**.
 - Every filled bottle is either in the mixture's recipe or named on the record as missing, and the
   screen, the print and the file agree.
 - Reusing a spare never makes the mixture smaller than if its old bottle had kept it, however the
-  storm goes on, unless the log, the table, the lab's volume or the marks are changed later.
+  storm goes on, unless the log, the table, the lab's volume or the marks are changed later. A
+  spilled jug or a bottle that's found short counts as a change of the log.
 - With no spares, and in storms saved before there were any, calls and pours are as before.
 - With 1 mL marks, every call, request and pour is as it was before there was a choice of marks.
 
@@ -139,44 +140,49 @@ filled one, or leave one overfull, is refused. The practice storm has two.
 
 ## What's proved
 
-These hold for every input. The claims are in site/src/rules, apart from those on the page.
+These hold for every input, within [the limits below](#where-the-proofs-stop). The claims are in
+site/src/rules, apart from those on the page.
+
+*Runoff* is how much water flowed. A bottle's *exact share* is the mixture's size times that bottle's
+fraction of the runoff, before any rounding. What a bottle *can give* is its level, rounded down to a
+mark. A *pair* is a bottle and its spare.
 
 **Calls** (crate.stet, calls.stet, storm.stet)
 
 - The wait doubles as described above. A bottle is called only if one is left. The first is due at
   once, and each other exactly one wait after the last, or when a skipped call comes back if that's
-  later. The forecast and the count of missed calls go by the same wait.
+  later. The forecast, and the count of missed calls that's shown with a call, go by the same wait.
 - A call for a depth never holds up a bottle. Unless a call was skipped, every countdown ends less
   than three first waits after the latest reading.
 - A reading is logged as it's given, and is refused only if the storm has ended, it's out of order,
   or its bottle is overfull or one too many.
-- Correcting or removing a reading leaves the others as they were, and a bottle is removed only if
-  it's the latest. Ending or resuming the storm, or changing the crate, leaves them all. A correction
-  is refused if the reading is no longer as she saw it.
+- Correcting or removing a reading changes no other, and only the latest bottle can be removed.
+  Ending or resuming the storm, or changing the crate, changes no reading. A correction is refused
+  if another tab has changed that reading.
 
 **The plan** (rating.stet, periods.stet, plan.stet, recipe.stet, marks.stet, gaps.stet)
 
 - A depth's flow is on the table's straight line, to the nearest thousandth, and above the table
   it's the top row's.
-- The stretches of flow cover the storm from its first reading to its last, and change halfway
-  between readings. Runoff is each stretch's flow times its seconds. So in any part of the storm,
-  the average flow is between the lowest and the highest that were read.
+- The storm runs from its first reading to its last. Each reading's flow holds for the time halfway
+  to its neighbors, and runoff is flow times time. So in any part of the storm, the average flow is
+  between the lowest and the highest that were read.
 - If any bottle is usable, the usable bottles' periods cover the storm with no gap or overlap, and
   change halfway between them. Their runoff adds up to the whole storm's. Halfway is rounded down to
   a whole second.
-- Each planned pour is less than one mark from its exact share of that runoff, and is no more than
-  its bottle and any spare are logged as holding. The pours add up exactly to the mixture. Each
-  running total is its exact share to the nearest mark, with a half going up.
+- Each planned pour is less than one mark from its exact share, and is no more than its bottle and
+  any spare are logged as holding. The pours add up exactly to the mixture. After each, the jug holds
+  the sum of the exact shares so far, to the nearest mark, with a half going up.
 - The mixture, each pour and each of a pair's two amounts fall on a mark.
-- If there's any runoff to mix, the mixture that's planned before pouring is the size that was
-  wanted, taken up to a mark, unless one more mark would make some bottle's exact share more than
-  the whole marks in it and in any spare.
+- If there's any runoff to mix, the plan is for the lab's volume, taken up to a mark. It's smaller
+  only if one more mark would make some exact share more than its bottle and any spare can give.
 - The long gaps that are found are just those between neighboring readings more than six first waits
   apart. The check before ending goes by the same limit, from the latest reading.
 
 **The pouring** (round.stet, outing.stet, contents.stet)
 
-Here and under missing bottles, a bottle and its spare count as one.
+Here and under missing bottles, a pair counts as one bottle. *Midway* means that something is already
+in the jug.
 
 - It begins with that plan. **Poured** takes just the step that was shown, and no step that moves
   water is passed over. When none is left, the jug holds exactly the stated mixture. **Back** takes
@@ -185,16 +191,16 @@ Here and under missing bottles, a bottle and its spare count as one.
 - **Back** and a spilled jug change nothing if the pouring is no longer where she saw it, as after a
   step in another tab. Nor is a storm cleared if it has changed since she was asked.
 - Every amount that's poured in or off falls on one of the chosen marks, whatever has gone wrong.
-- After a shortage midway, the mixture shrinks to the largest mark of which the short bottle's whole
-  marks hold its exact share. An empty bottle costs the mixture its own pour, and at most one mark
-  more. No shortage midway leaves a mixture of 0 mL, since a level that would is refused.
+- If a bottle is found short midway, the mixture shrinks just until that bottle can give its exact
+  share. An empty bottle costs the mixture its own pour, and at most one mark more. One with some
+  water but less than a mark can't be kept. So no shortage midway leaves a mixture of 0 mL.
 - What the finished jug has of each bottle is less than one mark from its exact share, and each
-  shortage allows one mark more. A bottle that was found empty drops out, and the rest keep their
-  planned runoff.
+  shortage allows one mark more. So with 10 mL marks and two shortages, it's within 30 mL. A bottle
+  that was found empty drops out, and the rest keep their planned runoff.
 - No bottle is asked for more than it was logged or found to hold. After a spilled jug, each is
-  logged with just that less all that was poured from it, so this holds over any number of spills.
-- A spilled jug is noted, and each of its bottles that's left empty is noted as used up if it was
-  poured from, and otherwise as dropped. Bottles that weren't in that mixture keep their reasons.
+  logged with that amount, less what was poured from it. So this holds over any number of spills.
+- A spilled jug is noted. Each of its bottles that's now at 0 mL is noted as used up if it was poured
+  from, and otherwise as dropped. A bottle that wasn't in the plan keeps its reason.
 - Going without a short bottle is offered just when something is in the jug and that makes a strictly
   larger mixture. The mixture that's offered is the one that entering 0 gives.
 
@@ -202,56 +208,60 @@ Here and under missing bottles, a bottle and its spare count as one.
 
 - Each filled spare is one of the crate's, isn't overfull, and belongs to just one bottle. A change
   of the crate is refused just when the log wouldn't fit it. The number of spares changes no wait.
-- A spare is asked for just when the rule above says so, and it's the one that the rule names.
+- A spare is asked for just when the rules under [Spares](#spares) say so, and it's the one that they
+  name.
 - It's logged just if the request is still as she saw it, hasn't lapsed, and the spare isn't
   overfull. That moves that one spare, and changes nothing else in the log.
-- No spare is taken from a bottle whose whole marks don't hold its share so far. However the storm
-  then goes on, they hold its exact share of all that the lab wants, taken up to a mark, so it never
-  limits the mixture. That's for the same table, volume and marks, while the readings so far keep
-  their times, depths and numbered bottles' levels, and the same bottles stay usable.
+- A spare is taken only from a bottle that can give its exact share of all that the lab wants. That
+  stays true however the storm goes on, so that bottle never limits the plan. This isn't promised
+  after a spilled jug or a shortage, or if the readings so far, the table, the lab's volume or the
+  marks are changed.
 - A pair's two amounts add up to its pour. Neither is more than its own bottle or spare was logged
   or last found to hold, and the spare gives nothing until the numbered bottle has less than a mark
   left.
-- If a pair's whole marks are found to make its pour after all, only that step's split changes.
-  Otherwise the rules of the pouring apply to the pair. After a spilled jug, each of the two is
-  logged with what it was last known to hold, less what was poured from it.
+- If a pair is measured again and can still give its pour, only the split between the two changes.
+  Otherwise it's treated as a short bottle. After a spilled jug, each of the two is logged with what
+  it was last known to hold, less what was poured from it.
 
 **Missing bottles** (missing.stet, samples.stet)
 
-- Every filled bottle is either in the recipe, and not found empty, or on the list of missing
-  bottles, and never both. None on that list was poured from for this mixture.
-- Each on the list has the time it was filled, and the log's reason, or "dropped" if the log has it
-  as usable. Its own runoff is that of the time halfway to the filled bottles on either side.
+- Every filled bottle is either in the recipe or on the list of missing bottles, and never both. One
+  that's found empty is missing. One whose pour is rounded to 0 mL isn't, though none of it is in
+  the jug. None on the list was poured from for this mixture.
+- Each on the list has the time it was filled, and the reason that the log gives, or else "dropped".
+  Its own runoff is that of the time halfway to the filled bottles on either side.
 
 **The page** (site/src/report.stet, site/src/app.stet)
 
-- The record's list of pours has what each bottle and each spare gave, with true running totals, and
-  adds up to the mixture.
+- The record's list of pours has what each bottle and its spare gave, with true running totals, and
+  adds up to the mixture. The spare's letter, and each line's period and share, are only tested.
 - The page clears a storm, leaves a practice, discards the jug, removes a reading, or takes back a
   pour, a shortage or a change of split only after a yes. What the question says is only tested.
 
 ### Where the proofs stop
 
-- They end at the values that the views are given. No claim says what's drawn, or that a button
-  passes on what was typed or shown.
+- They don't cover the screen. No claim says what's drawn, or that a form passes on what she typed
+  and chose, such as whether a reading has a bottle.
 - They take the technician's word for the water: that a step was poured when she pressed **Poured**,
   that one she took back wasn't, that the jug was swirled before she poured some off, and that a
   reused spare was emptied.
-- They're about calls that return. It isn't proved that none panics, so indexes, overflow and plain
-  `require` lines that the compiler can't settle are checked at run time.
-- What's saved is checked against its types' claims each time it's read, and isn't used if it breaks
-  one. That doesn't work the plan out again from the depths.
+- It isn't proved that the page never stops an action with an error. Indexes, overflow and other
+  conditions that the compiler can't settle are checked as it runs.
+- What's saved is checked each time it's read, and isn't used if it breaks a rule that's claimed of
+  saved data, such as that the pours add up. The plan isn't worked out again from the depths.
 
 ## What's only tested
 
-- The exact times of the calls for depths alone, and when the chime rings.
+- The exact times of the calls for depths alone, when the chime rings, and the count of missed calls
+  in the log and the file.
 - Reading and rounding a pasted table, its heading, removing a row, leaving a bottle out, and the
   practice storm.
 - That reusing spares gives the same mixture as keeping them all. This includes a case that the
   proof leaves out, where an empty bottle with no share gives up its spare, and is then lost.
 - That a request leaves the screen when it lapses, and that calls and pours are as before when there
   are no spares. That calls, requests and pours are as before with 1 mL marks.
-- Which bottle is named as the one that limits a plan, and the offer to leave it out.
+- Which bottle is named as the one that limits a plan, the offer to leave it out, and the mixture
+  that's forecast when she reports a spill.
 - The record's words and percentages, including how much of the flow the sample stands for, where
   neighbors stand in, and a gap's share. That the screen, the print and the file have the same
   missing bottles, spill, gaps and marks.
