@@ -77,3 +77,69 @@ Each of these was tried. Most are deliberate, or are named in README.md.
   correcting the first reading from 1:10 to 1:12 moves it back an hour, and the short storm's pours
   become 145, 750 and 234 mL, with a warning of a long gap. With storage full, the page says that
   it couldn't save, and a reload loses the readings since.
+
+## 2027-01-08, a second review, of a13d3b1
+
+The code is the same as above, so those bugs and questions stand. I drove the built page in headless
+Chromium with a set clock, and not on a real phone, and looked where that review didn't. The
+examples have the same defaults.
+
+- What's really in the jug when a step is interrupted, entries that can't be taken back, choices
+  left in the form, and ending, resuming or changing the crate between calls.
+- Killing the browser a second after a reading, a frozen tab, a clock set back, when the chime is
+  set off, and a reload during a practice. Nothing was lost. With the clock set back, a new reading
+  is refused, with the reason.
+- Quick double taps at six screen sizes, and Enter held down on **Poured**. None passed over a pour.
+- The largest flows and volume over 66 hours, through a shortage and reloads, and 1,000 readings,
+  where logging another took a quarter of a second.
+- Commas and units in typed numbers, exact ties in a pasted table, a formula as the outlet's name,
+  printing in dark mode, and Thai, Arabic and New Zealand settings, the last across midnight.
+
+I saw no wrong share, pour or mixture for what the page had been told.
+
+### Bugs
+
+1. **The record reports missed calls that were never made.** No share changes.
+   - Input: log bottle 1 at 9:00, and end the storm at 9:09 with a last depth. At 9:55 the rain
+     returns, so press **Resume sampling** and log bottle 2 at once. Or, with a first wait of 60
+     minutes, log bottle 1 at 9:00, and at 9:35 change the wait to 10 and log bottle 2 at once.
+   - Right: no missed call, since she answered the first that was made. An ended storm makes no
+     calls, and in the second case none was due until 10:00.
+   - Seen: "4 calls were missed", and the file for the lab says "After 4 missed calls." In the second
+     case, the call and the field log say that 2 were missed.
+
+### For the owner to decide
+
+Each of these was tried. The first matters most.
+
+- **What should she do if a spare is found short after its bottle is already in the jug?** TICKET.md's
+  case 3 says to measure 750 mL from bottle 2, "Then from spare B" 750. A one-liter cylinder has to
+  be emptied between the two, most likely into the jug. If B then has only 300, the page says
+  "Measure what there is in each, but don't add it to the jug yet", and no answer is right.
+  - With 0 and 300, which is what's there, she's told to pour off 100, and take 300 and 270. The
+    record says 600 mL, with none from bottle 2 and no caveat. By my sums the jug has 1,350 mL, and
+    71% of it is that pair's, whose share is 50%. Her only hint is "Keep 30 mL" at the pouring off.
+  - With 750 and 300, she's told to pour off 40 and "Keep 90 mL" from a jug of 880, and is asked for
+    bottle 2's 750 again.
+
+  The ticket for spares asked for one step, but nothing tells her to check both before pouring either.
+- **Should a spare that's set to 0 by mistake be recoverable?** On case 3's plan, correct spare B to
+  0. Nothing asks first, the mixture falls from 3,000 to 1,500 mL, and the spare's field is gone, so
+  its water can't be entered again. Nor can a reading that was logged as a depth alone be corrected
+  to have a bottle.
+- **Should With bottle still hold when a depth alone is called?** With 4 bottles, log three at 9:00,
+  9:10 and 9:30. Tap **With bottle 4** at 9:31, and type nothing. At 9:50 the page says "Read the
+  depth" and "No bottle is needed", but a depth and Enter log a full bottle 4, and "The crate is used
+  up". Likewise, if she types a depth and then presses **Skip this call**, entering it logs the
+  bottle that she skipped. In both, the button does say "Log bottle".
+- **Should pouring start when the lab's volume was just refused?** On the short storm's plan, type
+  "1.2" or "1200 mL" and press **Start pouring**. It begins on the old 1,500 mL and locks the volume,
+  beside a notice that says "This isn't valid." **Back** undoes that until she has poured.
+- **Should the file warn of a peak above the table as the print does?** With bottle 3 at 60 cm in the
+  short storm, the screen and the print say that "the peak's share may be too small". The file has
+  no caveat, and says that the sample "stands for all of the storm's 105,000 L". Only that reading's
+  row says "Above the table."
+- **Should the file keep the levels as they were filled?** After TICKET.md's case 5, its log has 940
+  and 0 under "Logged (mL)" for bottles that were logged at 1,000 and 750.
+- **Two small things.** A typed flow of 0.0004 gets only "This isn't valid.", with no word of the
+  three decimals. An outlet's name of 50 characters with no spaces runs off a phone's record.
