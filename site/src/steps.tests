@@ -110,6 +110,12 @@ pub fn at_the_bench_with_spares() -> BrowserTab {
   tab
 }
 
+pub fn correct(tab: BrowserTab, number: Int, holds: Str) {
+  tab.click("Correct bottle {number}")
+  tab.type("It holds (mL)", holds)
+  tab.click("Save")
+}
+
 // Takes the step that's showing, and returns its instruction.
 pub fn pour(tab: BrowserTab) -> Text {
   instruction = read(tab, ".bench h2, .bench .amount").join(" ")

@@ -1,7 +1,7 @@
 import test_tabs { BrowserTab }
 import ../steps {
-  at_the_bench, at_the_bench_with_spares, attributes, choose_marks, column, find_short, go_back,
-  pour, pour_the_rest, read, read_record,
+  at_the_bench, at_the_bench_with_spares, attributes, choose_marks, column, correct, find_short,
+  go_back, pour, pour_the_rest, read, read_record,
 }
 
 with test_tabs
@@ -296,4 +296,49 @@ test "a pair is measured again by its whole marks, and with none she can only go
   expect pour(tab) == "From the jug, pour off 50 mL"
   expect tab.is_visible("Take none from bottle 2, which has less than one mark.")
   expect pour_the_rest(tab) == ["990 mL", "910 mL"]
+}
+
+// Pours 60 mL from bottle 1 and 750 mL from bottle 2, and reports the jug spilled.
+fn spill_after_two_pours(second_holds: Str, wanted: Str) -> BrowserTab {
+  tab = at_the_bench()
+  choose_marks(tab, 10)
+  tab.type("The lab wants (mL)", wanted)
+  tab.press("enter")
+  correct(tab, 2, second_holds)
+  tab.click("Start pouring")
+  expect pour(tab) == "From bottle 1, measure 60 mL"
+  expect pour(tab) == "From bottle 2, measure 750 mL"
+  tab.click("The jug spilled")
+  tab
+}
+
+// Returns what the question before starting again says that she could mix.
+fn forecast(tab: BrowserTab) -> Text {
+  detail = read(tab, "[role=alertdialog] p").join(" ")
+  detail.cut_text("What's left would make ").1 else panic("the question has a forecast")
+}
+
+test "a bottle that a spill leaves with less than a mark is used up, and doesn't stop the plan" {
+  set_time_limit(120s)
+  tab = spill_after_two_pours("755", "3000")
+  expect forecast(tab) == "1,840 mL."
+  tab.click("Start again")
+  expect read(tab, ".amount") == ["1,840 mL"]
+  expect column(tab, ".shares", 5) == ["940 mL", "0 mL", "1,000 mL"]
+  tab.click("Start pouring")
+  expect pour_the_rest(tab) == ["840 mL", "1,000 mL"]
+  expect read_record(tab)[2..] == [
+    "Bottle 2, filled at 9:10 AM, is missing: it was used up by a spilled jug. "
+      + "Its own share of the runoff is 50.0%.",
+  ]
+}
+
+test "the question before starting again names the bottle that the new plan offers to leave out" {
+  set_time_limit(120s)
+  tab = spill_after_two_pours("760", "1500")
+  expect forecast(tab) == "20 mL, or 1,500 mL without bottle 2."
+  tab.click("Start again")
+  expect read(tab, ".amount") == ["20 mL"] and column(tab, ".shares", 5)[1] == "10 mL"
+  tab.click("Leave out bottle 2")
+  expect read(tab, ".amount") == ["1,500 mL"]
 }

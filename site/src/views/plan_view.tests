@@ -1,7 +1,7 @@
-import test_tabs { BrowserTab, css, open_tab, wait }
+import test_tabs { css, open_tab, wait }
 import ../steps {
   after_a_short_storm, answer, at_the_bench, at_the_bench_with_spares, at_the_outlet, choose_marks,
-  column, pocket, pour_the_rest, read, read_record,
+  column, correct, pocket, pour_the_rest, read, read_record,
 }
 
 with test_tabs
@@ -162,12 +162,6 @@ test "a bottle and its spare are left out together" {
   expect read_record(tab)[1..] == [
     "Bottle 2, filled at 9:10 AM, is missing: it was left out. Its own share of the runoff is 50.0%.",
   ]
-}
-
-fn correct(tab: BrowserTab, number: Int, holds: Str) {
-  tab.click("Correct bottle {number}")
-  tab.type("It holds (mL)", holds)
-  tab.click("Save")
 }
 
 test "a level between marks counts for its whole marks, and less than one can be left out" {
