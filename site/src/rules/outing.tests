@@ -357,14 +357,7 @@ test "no real bottle or spare runs dry, and the log has what's left" (
   marks: Marks,
 ) {
   set_time_limit(120s)
-  var storm = Storm(Crate { size: 255, spares: 6 })
-  for i, fill in fills {
-    storm.log(600 * i, Hundredths(fill.depth), max(1, fill.holds))
-    if fill.in_spare is some(holds) { storm.fill_spare(i, holds) }
-  }
-
-  storm.end()
-  var outing = Outing(notes: Notes { rating: doubling_rating(), wanted: 900, marks, storm })
+  var outing = small_pairs(fills, marks)
   var water = outing.pairs(), jug = 0
   for event in events + List.filled(8, PairEvent.pour) {
     outing.begin_pouring()
@@ -408,4 +401,41 @@ test "no real bottle or spare runs dry, and the log has what's left" (
   }
 
   expect jug == (outing.round()?.recipe.total else 0)
+}
+
+// The bottles are small, so that a pour often leaves just a few milliliters.
+fn small_pairs(fills: [PairFill], marks: Marks) -> Outing {
+  var storm = Storm(Crate { size: 255, spares: 6 })
+  for i, fill in fills {
+    storm.log(600 * i, Hundredths(fill.depth), max(1, fill.holds))
+    if fill.in_spare is some(holds) { storm.fill_spare(i, holds) }
+  }
+
+  storm.end()
+  Outing(notes: Notes { rating: doubling_rating(), wanted: 900, marks, storm })
+}
+
+test "no bottle that was poured into a spilled jug stops the next mixture" (
+  fills: PairFills,
+  pours_before_spills: List<u8>,
+  marks: Marks,
+) {
+  var outing = small_pairs(fills.map(it => PairFill { ..it, holds: max(it.holds, 10) }), marks)
+  for pours in pours_before_spills {
+    outing.begin_pouring()
+    if outing.round() is none { break }
+    for _ in 0..=pours {
+      if outing.round()?.next_step() is some(step) { outing.finish_step(step) }
+    }
+
+    outing.discard_jug(outing.shown())
+    recipe = outing.notes.plan().recipe
+    expect recipe.total > 0 or recipe.runoff() == 0
+
+    // She left none out, and none was lost.
+    for bottle in outing.notes.storm.readings.filter_map(reading => reading.bottle) {
+      (holds, in_spare) = both(bottle.levels())
+      expect (bottle.loss == :used_up) == (holds < marks and in_spare < marks)
+    }
+  }
 }
