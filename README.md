@@ -81,6 +81,9 @@ Where [SPEC.md](SPEC.md) is silent, the page does as follows. Check this against
   and where more than none would show as 0.0%, it's "under 0.1%".
 - **Back** is for a mistaken press, and asks first. To start over after real pours, even from the
   finished mixture, use **The jug spilled**, which plans again with what's left in the bottles.
+- **A spilled jug** uses up each bottle that was poured into it, and has no whole mark left in it or
+  its spare. Both then hold 0. The question before starting again gives the new plan's mixture. If
+  that plan would gain by its offer to leave a bottle out, it names that bottle and mixture too.
 - **Times** are the device's. One that isn't on the storm's first day has its date, and so does a
   call that isn't due today. The hour that repeats when the clocks go back isn't marked.
 - **A practice** has its own table and clock. Leaving it, or starting a new storm from it, erases

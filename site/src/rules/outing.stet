@@ -11,7 +11,7 @@ import ./round {
   Round, Step, bottle_has_one_step, counted, drawn, drawn_from_spare, is_one_recount_on,
   is_one_step_on, is_within_log, shrinks_to_fit, steps_draw_on,
 }
-import ./spare { Levels }
+import ./spare { Levels, empty }
 import ./storm { Loss, Storm }
 
 pub type MixtureSize = Int where 50 <= it <= 100_000, "Enter from 50 to 100,000\u{a0}mL."
@@ -27,6 +27,25 @@ pub data Notes {
 pub Notes is Json
 
 pub fn Notes.plan(self) -> Plan { Plan(@storm, @rating, @wanted, @marks) }
+
+// A plan's offer to leave out bottle `number`, and the larger mixture that she could then make.
+pub data Gain { number: Int, total: Int }
+
+pub fn Notes.gain_by_leaving_out(self) -> Gain? {
+  recipe = @plan().recipe
+  scarcest = try recipe.scarcest()
+  number = try scarcest.vessel.number()
+
+  // A full bottle that runs short is the storm's peak, which it would be a mistake to leave out.
+  if scarcest.holds >= @storm.crate.size { return none }
+  var without = copy self
+  without.storm.change_bottle(number, bottle => bottle.is_left_out = true) catch _ {
+    panic("a plan names only logged bottles")
+  }
+
+  total = without.plan().recipe.total
+  if total > recipe.total { Gain { number, total } } else { none }
+}
 
 pub data IsPouring {}
 
@@ -204,7 +223,7 @@ pub fn Outing.discard_jug(edit self, seen: Round) {
   claim succeeds
   claim identical(@notes, Notes { ..old @notes, storm: @notes.storm })
   claim if old @round() == seen {
-    @round() is none and seen.leaves(old @notes.storm, @notes.storm)
+    @round() is none and seen.spill_leaves(old @notes.storm, @notes.storm)
   } else {
     identical(self, old self)
   }
@@ -245,14 +264,22 @@ pub fn Outing.discard_jug(edit self, seen: Round) {
   @notes.storm.note_spill()
 }
 
-pub fn Outing.plan_after_spill(self) -> Plan {
+pub fn Outing.notes_after_spill(self) -> Notes {
   var after = copy self
   if @round() is some(round) { after.abandon(round, :spill) }
-  after.notes.plan()
+  after.notes
 }
 
 // Why a round is given up. A shortage ends one only while the jug is empty.
 type Mishap = spill | shortage(in_hand: Vessel)
+
+// What the log is to have for the step's bottle and spare. Less than a mark can't be poured, so a
+// spill that leaves no more than that has used the bottle up.
+fn left_after(mishap: Mishap, step: Step, is_taken: Bool) -> Levels {
+  if not is_taken or step.amount == 0 { return step.levels() }
+  left = step.remainder()
+  if mishap is :spill and left.measurable(step.marks) == 0 { empty } else { left }
+}
 
 // This is none if the bottle isn't empty, or is simply lost.
 fn loss_after(mishap: Mishap, step: Step, left: Int) -> Loss? {
@@ -263,12 +290,18 @@ fn loss_after(mishap: Mishap, step: Step, left: Int) -> Loss? {
 
 fn Outing.abandon(edit self, round: Round, mishap: Mishap) {
   proved require round.draws_on(@notes.storm)
-  claim succeeds and @rounds.is_empty() and round.leaves(old @notes.storm, @notes.storm)
+  claim succeeds and @rounds.is_empty()
+  claim if mishap is :spill {
+    round.spill_leaves(old @notes.storm, @notes.storm)
+  } else {
+    round.leaves(old @notes.storm, @notes.storm)
+  }
+
   claim identical(@notes, Notes { ..old @notes, storm: @notes.storm })
   claim every step in round.steps() {
     if step.source.vessel is :bottle(number) {
       @notes.storm.loss(number) == loss_after(mishap, step, @notes.storm.level(number))
-        and (@notes.storm.level(number) > 0 or step.amount == step.levels().sum())
+        and (@notes.storm.level(number) > 0 or (step.amount > 0) == (step.levels().sum() > 0))
     }
   }
 
@@ -286,8 +319,7 @@ fn Outing.abandon(edit self, round: Round, mishap: Mishap) {
       and @notes.storm.filled().size == before.filled().size
     invariant every i in 0..at {
       if steps[i].source.vessel is :bottle(done) {
-        @notes.storm.levels(done)
-            == (if i < taken { steps[i].remainder() } else { steps[i].levels() })
+        @notes.storm.levels(done) == left_after(mishap, steps[i], i < taken)
           and @notes.storm.loss(done) == loss_after(mishap, steps[i], @notes.storm.level(done))
       }
     }
@@ -299,7 +331,7 @@ fn Outing.abandon(edit self, round: Round, mishap: Mishap) {
     }
 
     :bottle(number) = step.source.vessel else continue
-    left = if at < taken { step.remainder() } else { step.levels() }
+    left = left_after(mishap, step, at < taken)
     @notes.storm.set_levels(number, left, loss_after(mishap, step, left.sum()))
   }
 

@@ -169,13 +169,14 @@ test "a pair that has just its rounded pour isn't short" {
   expect outing.shown().recipe.total == 2250 and both(outing.step().split()) == (500, 531)
 }
 
-test "each of a pair gives whole marks, and what's between marks stays in it" {
+test "each of a pair gives whole marks, and the rest outlasts a spill only if either has a mark" {
+  (spare, left) = each((909, (0, 0)), (910, (7, 10)))
   var outing = at_a_pair(marks: 10)
-  outing.report_shortage(outing.step(), Levels { bottle: 607, spare: 909 })
+  outing.report_shortage(outing.step(), Levels { bottle: 607, spare })
   expect outing.shown().recipe.total == 3000 and both(outing.step().split()) == (600, 900)
   outing.finish_step(outing.step())
   outing.discard_jug(outing.shown())
-  expect outing.pairs() == [(870, 0), (7, 9), (1000, 1000)]
+  expect outing.pairs() == [(870, 0), left, (1000, 1000)]
 }
 
 test "a pair can be short in whole marks though it's found with more than was logged" {
@@ -236,7 +237,13 @@ test "real bottles never run dry, and the jug ends up at the stated size" (moves
 }
 
 // The real water: what's left in each bottle, and how much of each is in the jug.
-data Bench { bottles: List<Int>, jug: List<F64>, shortages: Int = 0, found_empty: List<Int> = [] }
+data Bench {
+  bottles: List<Int>,
+  jug: List<F64>,
+  shortages: Int = 0,
+  poured: List<Int> = [],
+  found_empty: List<Int> = [],
+}
 
 fn Bench.new(bottles: [Int]) -> Bench { Bench { bottles, jug: List.filled(bottles.size, 0.0) } }
 
@@ -246,6 +253,7 @@ fn Bench.pour(edit self, step: Step) {
   if step.source.vessel is :bottle(number) {
     @bottles[number - 1] -= step.amount
     @jug[number - 1] += F64(step.amount)
+    @poured.push(number)
   } else {
     kept = F64(step.amount) / @level()
     for edit part in @jug { part *= kept }
@@ -305,6 +313,10 @@ fn play(edit outing: Outing, edit bench: Bench, step: Step, event: Event) {
     :find_short(holds) => find_short(edit outing, edit bench, step, holds)
     :lack(amount) => find_short(edit outing, edit bench, step, max(0, step.amount - amount))
     :spill_jug => {
+      for poured in bench.poured {
+        if bench.bottles[poured - 1] < step.marks { bench.bottles[poured - 1] = 0 }
+      }
+
       bench = Bench(bench.bottles)
       outing.discard_jug(outing.shown())
     }
@@ -351,6 +363,13 @@ data PairFill { depth: u8, holds: u8, in_spare: u8? }
 type PairFills = List<PairFill> where 3 <= it.size <= 6
 type PairEvent = pour | measure(bottle: u8, spare: u8) | measure_by_mistake(u8) | spill_jug
 
+// A spilled jug uses up each of its bottles that has no whole mark left in it or its spare.
+fn use_up(edit water: List<(Int, Int)>, in_jug: [Int], marks: Marks) {
+  for number in in_jug {
+    if max(water[number - 1].0, water[number - 1].1) < marks { water[number - 1] = (0, 0) }
+  }
+}
+
 test "no real bottle or spare runs dry, and the log has what's left" (
   fills: PairFills,
   events: List<PairEvent>,
@@ -358,7 +377,7 @@ test "no real bottle or spare runs dry, and the log has what's left" (
 ) {
   set_time_limit(120s)
   var outing = small_pairs(fills, marks)
-  var water = outing.pairs(), jug = 0
+  var water = outing.pairs(), jug = 0, in_jug = List<Int>()
   for event in events + List.filled(8, PairEvent.pour) {
     outing.begin_pouring()
     step = outing.round()?.next_step() else break
@@ -372,6 +391,7 @@ test "no real bottle or spare runs dry, and the log has what's left" (
           (had, split) = (water[poured - 1], step.split())
           expect split.bottle % marks == 0 and (split.spare == 0 or had.0 - split.bottle < marks)
           water[poured - 1] = (had.0 - split.bottle, had.1 - split.spare)
+          in_jug.push(poured)
         }
       }
       :measure(bottle, spare) => if number is some(measured) {
@@ -391,10 +411,12 @@ test "no real bottle or spare runs dry, and the log has what's left" (
       }
       :spill_jug => {
         jug = 0
+        use_up(edit water, in_jug, marks)
         outing.discard_jug(outing.shown())
       }
     }
 
+    if outing.round() is none { in_jug.clear() }
     expect water.all(((bottle, spare)) => bottle >= 0 and spare >= 0)
     expect outing.round() is not none or outing.pairs() == water
     expect json.try_decode<Outing>(json.encode(outing)) == outing

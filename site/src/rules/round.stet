@@ -349,6 +349,25 @@ pub spec fn Round.leaves(self, before: Storm, after: Storm) -> Bool {
     }
 }
 
+// A spill leaves the same, except that a bottle that was poured from is used up if there's no whole
+// mark in it or its spare. Both then hold 0.
+pub spec fn Round.spill_leaves(self, before: Storm, after: Storm) -> Bool {
+  after.differs_only_in_levels(before)
+    and after.filled().size == before.filled().size
+    and every number in 1..=before.filled().size {
+      known =
+        @steps().first_where(step => step.is_from(number))?.levels() else before.levels(number)
+      (poured, from_spare) =
+        (drawn(@steps_taken(), number), drawn_from_spare(@steps_taken(), number))
+      (bottle, spare) = (known.bottle - (poured - from_spare), known.spare - from_spare)
+      if poured > 0 and bottle < @recipe.marks and spare < @recipe.marks {
+        after.level(number) == 0 and after.loss(number) == :used_up
+      } else {
+        after.levels(number).bottle == bottle and after.levels(number).spare == spare
+      }
+    }
+}
+
 // The mixture shrinks, to the largest of which the short bottle holds its exact share in whole
 // marks. If the bottle is empty, the mixture loses that bottle's pour, and at most one more mark to
 // rounding.

@@ -163,10 +163,13 @@ pub fn offer_to_go_back(take seen: Round) {
 }
 
 pub fn offer_clean_jug(take seen: Round) {
-  plan = notebook.current.plan_after_spill()
+  after = notebook.current.notes_after_spill()
+  or_more = after.gain_by_leaving_out()
+    .map(gain => { ", or {words.ml(gain.total)} without bottle {gain.number}" })
+
   detail =
     "What's in the jug is thrown away, and neighbors stand in for any bottle that's now empty. "
-      + "What's left would make {words.ml(plan.recipe.total)}."
+      + "What's left would make {words.ml(after.plan().recipe.total)}{or_more else ""}."
   if await dialog.confirm(
     "Start again with a clean jug?",
     detail: detail,

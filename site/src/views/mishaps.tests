@@ -42,7 +42,7 @@ test "after the jug spills, the plan uses only what's left" {
   _ = pour(tab)
   _ = pour(tab)
   tab.click("The jug spilled")
-  expect tab.screen().contains("What's left would make 300\u{a0}mL.")
+  expect forecast(tab) == "300 mL, or 1,200 mL without bottle 2."
   tab.click("Start again")
   expect column(tab, ".shares", 5) == ["950 mL", "150 mL", "1,000 mL"]
   expect read(tab, ".amount") == ["300 mL"]

@@ -67,14 +67,6 @@ fn begin_pouring() {
   navigation.go_to(:mix)
 }
 
-fn without_bottle(take notes: Notes, number: Int) -> Notes {
-  notes.storm.change_bottle(number, bottle => bottle.is_left_out = true) catch _ {
-    panic("a plan names only logged bottles")
-  }
-
-  notes
-}
-
 fn set_left_out(number: Int, is_left_out: Bool) {
   notebook.revise(it => it.storm.change_bottle(number, bottle => bottle.is_left_out = is_left_out))
 }
@@ -82,7 +74,7 @@ fn set_left_out(number: Int, is_left_out: Bool) {
 view Shortage(notes: Notes, plan: Plan) {
   scarcest = plan.recipe.scarcest() else return
   :bottle(number) = scarcest.vessel else return
-  total_without = without_bottle(notes, number).plan().recipe.total
+  gain = notes.gain_by_leaving_out()
   with_spare = scarcest.spare.map(it => " with spare {words.letter(it.letter)}") else ""
   measurable = scarcest.measurable(notes.marks)
   in_marks = if measurable < scarcest.holds {
@@ -97,9 +89,6 @@ view Shortage(notes: Notes, plan: Plan) {
     "every pour shrinks to keep the shares true"
   }
 
-  // A full bottle that runs short is the storm's peak, which it would be a mistake to leave out.
-  would_gain = scarcest.holds < notes.storm.crate.size and total_without > plan.recipe.total
-
   <div class="alert warning shortage">
     <p>
       "Bottle {number} stands for {words.percent(scarcest.runoff, plan.runoff())} of the flow and "
@@ -107,10 +96,10 @@ view Shortage(notes: Notes, plan: Plan) {
     </p>
 
     // Several may have less than a mark, and then there's no gain until the last is left out.
-    if would_gain or measurable == 0 {
+    if gain is not none or measurable == 0 {
       <p>
-        if would_gain {
-          "With its neighbors standing in, you could mix {words.ml(total_without)}. "
+        if gain is some(larger) {
+          "With its neighbors standing in, you could mix {words.ml(larger.total)}. "
         }
         <button class="link" on.click={set_left_out(number, true)}>
           "Leave out bottle {number}"
