@@ -1,7 +1,8 @@
-import test_tabs { BrowserTab }
+import test_tabs { BrowserTab, css }
 import ../steps {
-  at_the_bench, at_the_bench_with_spares, attributes, choose_marks, column, correct, find_short,
-  go_back, pour, pour_the_rest, read, read_record,
+  answer, at_the_outlet, end_the_storm, fill_any_spare, pocket, at_the_bench,
+  at_the_bench_with_spares, attributes, choose_marks, column, correct, find_short, go_back, pour,
+  pour_the_rest, read, read_record,
 }
 
 with test_tabs
@@ -341,4 +342,63 @@ test "the question before starting again names the bottle that the new plan offe
   expect read(tab, ".amount") == ["20 mL"] and column(tab, ".shares", 5)[1] == "10 mL"
   tab.click("Leave out bottle 2")
   expect read(tab, ".amount") == ["1,500 mL"]
+}
+
+const check_both = "Check both levels before adding either to the jug."
+const already_poured = "Bottle 2 is already in the jug"
+
+test "a spare that's short once its bottle is in the jug counts as a spilled jug, after a yes" {
+  set_time_limit(120s)
+  tab = at_the_bench_with_spares()
+  choose_marks(tab, 10)
+  tab.click("Start pouring")
+  expect not tab.is_visible(check_both) and pour(tab) == "From bottle 1, measure 130 mL"
+  expect read(tab, ".headline > *")[..3] == [check_both, "From bottle 2, measure", "750 mL"]
+  before = tab.stored(:unsent, "storm-sample")
+  tab.click("This bottle is short")
+  tab.type("Spare B really holds (mL)", "300")
+  tab.click(already_poured)
+  expect forecast(tab) == "600 mL, or 1,890 mL without bottle 2."
+  tab.press("escape")
+  expect tab.count(css("[role=alertdialog]")) == 0 and tab.stored(:unsent, "storm-sample") == before
+
+  tab.click(already_poured)
+  tab.click("Start again")
+  tab.reload()
+  expect column(tab, ".shares", 5) == ["870 mL", "0 mL", "300 mL", "1,000 mL", "1,000 mL"]
+  tab.click("Start pouring")
+  expect pour(tab) == "From bottle 1, measure 30 mL"
+
+  // These two steps each take from just one of a pair.
+  for instruction in ["From spare B, measure 300 mL", "From bottle 3, measure 270 mL"] {
+    tab.click("This bottle is short")
+    expect not tab.is_visible(check_both) and not tab.screen().contains("already in the jug")
+    tab.click("Cancel")
+    expect pour(tab) == instruction
+  }
+
+  expect read_record(tab)[1..]
+    == ["A jug was spilled, and this sample was mixed from what was left in the bottles."]
+}
+
+test "a bottle that's alone in the jug is poured back, and both are measured" {
+  set_time_limit(120s)
+  tab = at_the_outlet(spares: "2")
+  answer(tab, "20")
+  fill_any_spare(tab)
+  pocket(tab, 10m)
+  answer(tab, "20")
+  fill_any_spare(tab)
+  end_the_storm(tab)
+  choose_marks(tab, 10)
+  tab.click("Start pouring")
+  expect tab.is_visible(check_both)
+  tab.click("This bottle is short")
+  tab.type("Bottle 1 really holds (mL)", "1000")
+  tab.type("Spare A really holds (mL)", "300")
+  expect read(tab, ".half-poured")
+    == ["If any is already in the jug, pour it back into bottle 1, and measure both."]
+  expect read(tab, "dialog button") == ["Cancel", "Adjust the mixture"]
+  tab.click("Adjust the mixture")
+  expect read(tab, ".amount") == ["2,600 mL"] and tab.is_visible("Start pouring")
 }
