@@ -361,7 +361,13 @@ test "the largest crate can have every bottle short, and still be read back" {
 // The real water in a bottle and its spare, either of which may lose some or be underestimated.
 data PairFill { depth: u8, holds: u8, in_spare: u8? }
 type PairFills = List<PairFill> where 3 <= it.size <= 6
-type PairEvent = pour | measure(bottle: u8, spare: u8) | measure_by_mistake(u8) | spill_jug
+
+type PairEvent =
+  | pour
+  | measure(bottle: u8, spare: u8)
+  | measure_by_mistake(u8)
+  | spill_jug
+  | half_pour(spare: u8)
 
 // A spilled jug uses up each of its bottles that has no whole mark left in it or its spare.
 fn use_up(edit water: List<(Int, Int)>, in_jug: [Int], marks: Marks) {
@@ -370,7 +376,7 @@ fn use_up(edit water: List<(Int, Int)>, in_jug: [Int], marks: Marks) {
   }
 }
 
-test "no real bottle or spare runs dry, and the log has what's left" (
+test "no real bottle or spare runs dry, and the page has what's in each and in the jug" (
   fills: PairFills,
   events: List<PairEvent>,
   marks: Marks,
@@ -409,6 +415,14 @@ test "no real bottle or spare runs dry, and the log has what's left" (
         if outing != before { outing.go_back(outing.shown()) }
         expect outing == before
       }
+      :half_pour(spare) => if number is some(poured) and jug > 0 {
+        split = step.split()
+        if split.bottle == 0 or split.spare == 0 { continue }
+        water[poured - 1] = (water[poured - 1].0 - split.bottle, spare)
+        in_jug.push(poured)
+        jug += split.bottle
+        outing.report_shortage(step, Levels { bottle: water[poured - 1].0, spare })
+      }
       :spill_jug => {
         jug = 0
         use_up(edit water, in_jug, marks)
@@ -417,6 +431,7 @@ test "no real bottle or spare runs dry, and the log has what's left" (
     }
 
     if outing.round() is none { in_jug.clear() }
+    expect jug == (outing.round()?.in_jug() else 0)
     expect water.all(((bottle, spare)) => bottle >= 0 and spare >= 0)
     expect outing.round() is not none or outing.pairs() == water
     expect json.try_decode<Outing>(json.encode(outing)) == outing
