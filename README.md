@@ -136,6 +136,11 @@ filled one, or leave one overfull, is refused. The practice storm has two.
   bottle, frees it.
 - **A pair is poured** in one step: from the numbered bottle, up to all of its whole marks, and the
   rest from the spare. The plan and the record have a line for each, even if the spare gives 0 mL.
+  A step that takes from both first tells her to check both levels.
+- **A half-poured pair.** If she finds the spare short when its bottle is already in the jug, she
+  enters just the spare's level. After a yes, that counts as a spilled jug, with the bottle's amount
+  as poured and the spare at that level. The question says so if the spare has enough after all. If
+  the jug has nothing else, she's told instead to pour it back into its bottle and measure both.
 - **A short pair** has both levels measured. Either may be more than was logged, up to a full
   bottle. If their whole marks together make the pour, only the split changes. Otherwise they're a
   short bottle that holds their sum. After a spilled jug, each holds what was left in it, and an

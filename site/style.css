@@ -45,6 +45,8 @@ button.large.large { min-height: 3.5rem; padding-inline: 1.5rem; font-size: 1.12
 .headline p + h2 { margin-top: 0.75rem }
 .headline p { color: var(--muted-foreground) }
 
+.headline .check-both { color: var(--foreground); font-weight: 650 }
+
 .headline .amount {
   color: var(--foreground);
   font-size: min(var(--amount-size), 150cqi / var(--length));

@@ -3,7 +3,7 @@ import json { Json }
 import ./contents { has_the_bottles_of, has_true_shares, shares_outlast_shortages }
 import ./crate { Crate }
 import ./marks { Marks }
-import ./measures { Units }
+import ./measures { Milliliters, Units }
 import ./plan { Plan }
 import ./rating { Rating }
 import ./recipe { Vessel }
@@ -218,19 +218,22 @@ pub fn Outing.report_shortage(edit self, step: Step, found: Levels) {
   }
 }
 
-// Goes back to the plan, with just what's left in each bottle.
-pub fn Outing.discard_jug(edit self, seen: Round) {
+// Goes back to the plan, with just what's left in each bottle. If the pair in hand is half poured,
+// `in_spare` is what its spare was found to hold.
+pub fn Outing.discard_jug(edit self, seen: Round, in_spare: Milliliters? = none) {
+  spec is_discarded = old @round() == seen
+    and if in_spare is some(found) { seen.could_be_half_poured(found, old @notes.storm.crate) }
   claim succeeds
   claim identical(@notes, Notes { ..old @notes, storm: @notes.storm })
-  claim if old @round() == seen {
-    @round() is none and seen.spill_leaves(old @notes.storm, @notes.storm)
+  claim if is_discarded {
+    @round() is none and seen.spill_leaves(old @notes.storm, @notes.storm, in_spare)
   } else {
     identical(self, old self)
   }
 
   // Water that went down the drain is never counted on again. Only measuring a pair again can show
   // that it had more than the log said.
-  claim if old @round() == seen {
+  claim if is_discarded {
     every number in 1..=@notes.storm.filled().size {
       own = seen.steps().first_where(step => step.is_from(number))
       uncounted = if own is some(step) {
@@ -239,13 +242,17 @@ pub fn Outing.discard_jug(edit self, seen: Round) {
         0
       }
 
-      @notes.storm.level(number) + drawn(seen.steps_taken(), number)
-        <= (own?.found?.sum() else ((old @notes.storm).level(number) + uncounted))
+      if in_spare is some(found) and seen.next_step() is some(step) and step.is_from(number) {
+        @notes.storm.level(number) + step.split().bottle <= step.levels().bottle + found
+      } else {
+        @notes.storm.level(number) + drawn(seen.steps_taken(), number)
+          <= (own?.found?.sum() else ((old @notes.storm).level(number) + uncounted))
+      }
     }
   }
 
   // The spill is remembered, along with which bottles it used up and which had been dropped.
-  claim if old @round() == seen {
+  claim if is_discarded {
     @notes.storm.had_spill and every step in seen.steps() {
       if step.source.vessel is :bottle(number) and @notes.storm.level(number) == 0 {
         @notes.storm.loss(number) == if step.amount > 0 { Loss.used_up } else { Loss.dropped }
@@ -259,40 +266,57 @@ pub fn Outing.discard_jug(edit self, seen: Round) {
       or any step in seen.steps() { step.is_from(number) }
   }
 
-  if @round() != seen { return }
-  @abandon(seen, :spill)
+  if not @can_discard(seen, in_spare) { return }
+  @abandon(seen, :spill(in_spare))
   @notes.storm.note_spill()
 }
 
-pub fn Outing.notes_after_spill(self) -> Notes {
+fn Outing.can_discard(self, seen: Round, in_spare: Milliliters?) -> Bool {
+  if @round() != seen { return false }
+  found = in_spare else return true
+  seen.could_be_half_poured(found, @notes.storm.crate)
+}
+
+pub fn Outing.notes_after_spill(self, seen: Round, in_spare: Milliliters?) -> Notes {
   var after = copy self
-  if @round() is some(round) { after.abandon(round, :spill) }
+  if @can_discard(seen, in_spare) { after.abandon(seen, :spill(in_spare)) }
   after.notes
 }
 
 // Why a round is given up. A shortage ends one only while the jug is empty.
-type Mishap = spill | shortage(in_hand: Vessel)
+type Mishap = spill(in_spare: Milliliters?) | shortage(in_hand: Vessel)
 
-// What the log is to have for the step's bottle and spare. Less than a mark can't be poured, so a
-// spill that leaves no more than that has used the bottle up.
-fn left_after(mishap: Mishap, step: Step, is_taken: Bool) -> Levels {
-  if not is_taken or step.amount == 0 { return step.levels() }
-  left = step.remainder()
-  if mishap is :spill and left.measurable(step.marks) == 0 { empty } else { left }
+// What the log is to have for the bottle and spare of the step at `at`, when `taken` steps have
+// been taken. Less than a mark can't be poured, so a spill that leaves only that has used the
+// bottle up.
+fn left_after(mishap: Mishap, step: Step, at: Int, taken: Int) -> Levels {
+  left = if at < taken and step.amount > 0 {
+    step.remainder()
+  } else if at == taken and mishap is :spill(some(in_spare)) {
+    Levels { ..step.remainder(), spare: in_spare }
+  } else {
+    return step.levels()
+  }
+
+  if mishap is :spill(_) and left.measurable(step.marks) == 0 { empty } else { left }
 }
 
 // This is none if the bottle isn't empty, or is simply lost.
 fn loss_after(mishap: Mishap, step: Step, left: Int) -> Loss? {
   if left > 0 or mishap == :shortage(step.source.vessel) { return none }
   if step.levels().sum() == 0 { return :dropped }
-  if mishap is :spill { :used_up } else { none }
+  if mishap is :spill(_) { :used_up } else { none }
 }
 
 fn Outing.abandon(edit self, round: Round, mishap: Mishap) {
   proved require round.draws_on(@notes.storm)
+  proved require if mishap is :spill(some(found)) {
+    round.could_be_half_poured(found, @notes.storm.crate)
+  }
+
   claim succeeds and @rounds.is_empty()
-  claim if mishap is :spill {
-    round.spill_leaves(old @notes.storm, @notes.storm)
+  claim if mishap is :spill(in_spare) {
+    round.spill_leaves(old @notes.storm, @notes.storm, in_spare)
   } else {
     round.leaves(old @notes.storm, @notes.storm)
   }
@@ -319,7 +343,7 @@ fn Outing.abandon(edit self, round: Round, mishap: Mishap) {
       and @notes.storm.filled().size == before.filled().size
     invariant every i in 0..at {
       if steps[i].source.vessel is :bottle(done) {
-        @notes.storm.levels(done) == left_after(mishap, steps[i], i < taken)
+        @notes.storm.levels(done) == left_after(mishap, steps[i], i, taken)
           and @notes.storm.loss(done) == loss_after(mishap, steps[i], @notes.storm.level(done))
       }
     }
@@ -331,7 +355,7 @@ fn Outing.abandon(edit self, round: Round, mishap: Mishap) {
     }
 
     :bottle(number) = step.source.vessel else continue
-    left = left_after(mishap, step, at < taken)
+    left = left_after(mishap, step, at, taken)
     @notes.storm.set_levels(number, left, loss_after(mishap, step, left.sum()))
   }
 

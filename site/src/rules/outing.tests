@@ -179,6 +179,25 @@ test "each of a pair gives whole marks, and the rest outlasts a spill only if ei
   expect outing.pairs() == [(870, 0), left, (1000, 1000)]
 }
 
+test "a half-poured pair leaves its bottle less its amount, and its spare as it was found" {
+  (bottle, spare, left) = each((750, 300, (0, 300)), (755, 9, (0, 0)), (999, 10, (9, 10)))
+  var outing = at_a_pair(marks: 10)
+  outing.report_shortage(outing.step(), Levels { bottle, spare: 1000 })
+  outing.discard_jug(outing.shown(), in_spare: spare)
+  expect outing.pairs() == [(870, 0), left, (1000, 1000)] and outing.notes.storm.had_spill
+}
+
+test "a half-poured pair is ignored if its spare is overfull, or another tab has moved on" {
+  var outing = at_a_pair()
+  (before, seen) = (outing, outing.shown())
+  outing.discard_jug(seen, in_spare: 1001)
+  expect outing == before
+  outing.finish_step(outing.step())
+  moved_on = outing
+  outing.discard_jug(seen, in_spare: 300)
+  expect outing == moved_on
+}
+
 test "a pair can be short in whole marks though it's found with more than was logged" {
   var outing = Outing(notes: at_a_pair(marks: 10).notes)
   outing.revise(notes => notes.storm.set_levels(2, Levels { bottle: 750, spare: 750 }, none))
@@ -420,8 +439,9 @@ test "no real bottle or spare runs dry, and the page has what's in each and in t
         if split.bottle == 0 or split.spare == 0 { continue }
         water[poured - 1] = (water[poured - 1].0 - split.bottle, spare)
         in_jug.push(poured)
-        jug += split.bottle
-        outing.report_shortage(step, Levels { bottle: water[poured - 1].0, spare })
+        jug = 0
+        use_up(edit water, in_jug, marks)
+        outing.discard_jug(outing.shown(), in_spare: spare)
       }
       :spill_jug => {
         jug = 0

@@ -34,6 +34,8 @@ pub fn Step.split(self) -> Levels {
   @levels().split(@amount, @marks)
 }
 
+pub fn Step.takes_from_both(self) -> Bool { @split().bottle > 0 and @split().spare > 0 }
+
 // Says whether the step's bottle, and any spare, would be short at these levels.
 pub fn Step.needs_more_than(self, found: Levels) -> Bool { found.measurable(@marks) < @amount }
 
@@ -349,18 +351,33 @@ pub spec fn Round.leaves(self, before: Storm, after: Storm) -> Bool {
     }
 }
 
-// A spill leaves the same, except that a bottle that was poured from is used up if there's no whole
-// mark in it or its spare. Both then hold 0.
-pub spec fn Round.spill_leaves(self, before: Storm, after: Storm) -> Bool {
+// Says whether the bottle in hand could have been mixed into other water, before its spare was
+// found to hold `in_spare`. If the jug had nothing else, it could just be poured back.
+pub fn Round.could_be_half_poured(self, in_spare: Milliliters, crate: Crate) -> Bool {
+  step = @next_step() else return false
+  step.takes_from_both() and @in_jug() > 0 and in_spare <= crate.size
+}
+
+// Each bottle and each spare has what it was last known to hold, less what has been poured from it.
+// With `in_spare`, the bottle in hand has been poured too, and its spare has that. A bottle that
+// was poured from is used up if there's no whole mark in it or its spare, and both then hold 0.
+pub spec fn Round.spill_leaves(self, before: Storm, after: Storm, in_spare: Milliliters?) -> Bool {
   after.differs_only_in_levels(before)
     and after.filled().size == before.filled().size
     and every number in 1..=before.filled().size {
       known =
         @steps().first_where(step => step.is_from(number))?.levels() else before.levels(number)
-      (poured, from_spare) =
-        (drawn(@steps_taken(), number), drawn_from_spare(@steps_taken(), number))
-      (bottle, spare) = (known.bottle - (poured - from_spare), known.spare - from_spare)
-      if poured > 0 and bottle < @recipe.marks and spare < @recipe.marks {
+      from_spare = drawn_from_spare(@steps_taken(), number)
+      (from_bottle, spare) = if in_spare is some(found)
+          and @next_step() is some(step)
+          and step.is_from(number) {
+        (step.split().bottle, found)
+      } else {
+        (drawn(@steps_taken(), number) - from_spare, known.spare - from_spare)
+      }
+
+      bottle = known.bottle - from_bottle
+      if from_bottle + from_spare > 0 and bottle < @recipe.marks and spare < @recipe.marks {
         after.level(number) == 0 and after.loss(number) == :used_up
       } else {
         after.levels(number).bottle == bottle and after.levels(number).spare == spare

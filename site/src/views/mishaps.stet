@@ -93,6 +93,8 @@ pub view ShortageDialog(round: Round, step: Step, number: Int, on.close) {
       <p class="muted outcome" role="status">
         if @typed is some(found) {
           {@refusal else outcome(round, step, number, found)}
+        } else if (@in_spare else 0) > notebook.notes.storm.crate.size {
+          {words.refusal(:overfilled)}
         } else {
           "Enter 0 if it was spilled."
         }
@@ -104,6 +106,9 @@ pub view ShortageDialog(round: Round, step: Step, number: Int, on.close) {
           "would stand for {words.percent(larger.recipe.runoff(), notebook.plan.runoff())} of the "
           "storm's runoff."
         </p>
+      }
+      if step.takes_from_both() {
+        <HalfPoured round={round} number={number} in_spare={@in_spare}/>
       }
       <footer>
         <button type="button" on.click={on.close()}>"Cancel"</button>
@@ -127,6 +132,27 @@ pub view ShortageDialog(round: Round, step: Step, number: Int, on.close) {
       </footer>
     </form>
   </dialog.Dialog>
+}
+
+// The cylinder may not hold both of a pair's amounts, so the bottle's can be in the jug before she
+// finds the spare short.
+view HalfPoured(round: Round, number: Int, in_spare: Milliliters?) {
+  crate = notebook.notes.storm.crate
+
+  <div class="stack half-poured">
+    if round.in_jug() == 0 {
+      <p>"If any is already in the jug, pour it back into bottle {number}, and measure both."</p>
+    } else {
+      <p>"If you've added bottle {number}, enter just the spare's level, and press this."</p>
+      <button
+        type="button"
+        disabled={not (in_spare is some(found) and round.could_be_half_poured(found, crate))}
+        on.click={await offer_clean_jug(round, in_spare: in_spare)}
+      >
+        "Bottle {number} is already in the jug"
+      </button>
+    }
+  </div>
 }
 
 view LevelField(label: Str, edit holds: Milliliters?) {
@@ -162,20 +188,27 @@ pub fn offer_to_go_back(take seen: Round) {
   notebook.change(it => it.go_back(seen))
 }
 
-pub fn offer_clean_jug(take seen: Round) {
-  after = notebook.current.notes_after_spill()
+// If the pair in hand is half poured, `in_spare` is what its spare was found to hold.
+pub fn offer_clean_jug(take seen: Round, in_spare: Milliliters? = none) {
+  after = notebook.current.notes_after_spill(seen, in_spare)
   or_more = after.gain_by_leaving_out()
     .map(gain => { ", or {words.ml(gain.total)} without bottle {gain.number}" })
 
-  detail =
-    "What's in the jug is thrown away, and neighbors stand in for any bottle that's now empty. "
-      + "What's left would make {words.ml(after.plan().recipe.total)}{or_more else ""}."
+  needless = if in_spare is some(found) and found >= (seen.next_step()?.split().spare else 0) {
+    "The spare has enough for its pour, so you could cancel and carry on. "
+  } else {
+    ""
+  }
+
+  detail = needless
+    + "What's in the jug is thrown away, and neighbors stand in for any bottle that's now empty. "
+    + "What's left would make {words.ml(after.plan().recipe.total)}{or_more else ""}."
   if await dialog.confirm(
     "Start again with a clean jug?",
     detail: detail,
     accept: "Start again",
     is_destructive: true,
   ) {
-    notebook.change(it => it.discard_jug(seen))
+    notebook.change(it => it.discard_jug(seen, in_spare: in_spare))
   }
 }

@@ -402,3 +402,19 @@ test "a bottle that's alone in the jug is poured back, and both are measured" {
   tab.click("Adjust the mixture")
   expect read(tab, ".amount") == ["2,600 mL"] and tab.is_visible("Start pouring")
 }
+
+test "a half-poured pair needs a possible level for its spare, and she's told if that's enough" {
+  set_time_limit(120s)
+  tab = at_the_first_pair()
+  tab.click("This bottle is short")
+  expect tab.is_disabled(already_poured)
+  tab.type("Spare B really holds (mL)", "1001")
+  expect tab.is_disabled(already_poured)
+  expect read(tab, ".outcome") == ["That's more than a bottle holds."]
+  for (holds, is_enough) in [("749", false), ("750", true)] {
+    tab.type("Spare B really holds (mL)", holds)
+    tab.click(already_poured)
+    expect tab.has_text(css("[role=alertdialog]"), "you could cancel and carry on") == is_enough
+    tab.press("escape")
+  }
+}

@@ -115,6 +115,9 @@ view Instruction(step: Step) {
 view PairInstruction(step: Step, number: Int, letter: Letter) {
   (pour, left, spare) = (step.split(), step.remainder(), "spare {words.letter(letter)}")
 
+  if step.takes_from_both() {
+    <p class="check-both">"Check both levels before adding either to the jug."</p>
+  }
   if pour.bottle > 0 {
     <h2>"From bottle {number}, measure"</h2>
     <Amount milliliters={pour.bottle}/>

@@ -99,8 +99,11 @@ test "a pair is poured in one step, which gives both amounts" {
   expect pour(tab) == "From bottle 1, measure 125 mL"
   expect read(tab, ".crate span") == ["✓", "750", "1000", "375", "750"]
   expect read(tab, ".crate [aria-current=true] text") == ["2", "B"]
-  expect read(tab, ".headline p:not(.amount)").map(text => text.cut_text("too. ").1 else "")
-    == ["This takes all of it.", "About 250 mL will be left."]
+  expect read(tab, ".headline p:not(.amount)").map(text => text.cut_text("too. ").1 else text) == [
+    "Check both levels before adding either to the jug.",
+    "This takes all of it.",
+    "About 250 mL will be left.",
+  ]
   expect pour(tab) == "From bottle 2, measure 750 mL Then from spare B, measure 750 mL"
   expect attributes(tab, ".spares li:nth-child(2) .rest", "height") == "12"
   expect read(tab, ".jug figcaption") == ["1,625 mL of 3,000 mL"]
