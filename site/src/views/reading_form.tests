@@ -1,4 +1,7 @@
 import test_tabs { BrowserTab, open_tab, wait }
+import ../rules/calls { next_bottle_due, next_call }
+import ../rules/crate { Crate }
+import ../rules/storm { Storm }
 import ../steps { answer, at_the_outlet, column, pocket, read }
 
 with test_tabs
@@ -102,4 +105,99 @@ test "a bottle is refused if it was logged in another tab that this one hasn't h
   expect tab.stored(:unsent, "storm-sample") == with_two
   expect read(tab, "form [role=alert]")
     == ["That wasn't logged, since another tab has changed which bottle is next."]
+}
+
+table Typed | text: Str {
+  nothing   | ""
+  valid     | "7"
+  too_fine  | "3.125"
+  point     | "."
+  space     | " "
+}
+
+// Between two calls, she may use the form just after the first, and again just before the second.
+type Touch = none_at_all | tap_bottle | tap_depth | write(Typed) | skip | log
+data Turn { early: (Touch, Touch), late: (Touch, Touch) }
+type Turns = List<Turn> where 2 <= it.size <= 4
+
+// What the form should be doing, by the rule in README.md.
+data Expected { storm: Storm, has_bottle: Bool = false, text: Text = "", tapped: Int = 0 }
+
+fn now() -> Int { Clock.now().seconds() }
+
+fn Expected.is_bottle_near(self) -> Bool {
+  call = next_call(@storm, now())
+  call.errand is :bottle(_) and call.due <= now() + 30
+}
+
+// When the form should next turn, and whether that's to a bottle.
+fn Expected.next_turn(self) -> (Int, Bool)? {
+  call = next_call(@storm, now())
+  if call.errand is :depth and call.due > now() { return (call.due, false) }
+  if call.errand is :depth { return (try next_bottle_due(@storm, now()), true) }
+  if @is_bottle_near() { none } else { (call.due - 30, true) }
+}
+
+fn touch(tab: BrowserTab, edit form: Expected, how: Touch) {
+  number = form.storm.bottles_used() + 1
+  wait(1s)
+  match how {
+    :none_at_all => {}
+    :tap_bottle | :tap_depth => if form.storm.bottles_left() > 0 {
+      tab.click(if how is :tap_bottle { "With bottle {number}" } else { "Depth only" })
+      (form.has_bottle, form.tapped) = (how is :tap_bottle, now())
+    }
+    :write(typed) => {
+      tab.type("Water depth (cm)", typed.text)
+      form.text = typed.text
+    }
+    :skip => if tab.is_visible("Skip this call") {
+      tab.click("Skip this call")
+      form.storm.postpone(now())
+      form.has_bottle = false
+    }
+    :log => {
+      answer(tab, "7")
+      expect latest_logged(tab) == if form.has_bottle { "Bottle {number}" } else { "Depth only" }
+      form.storm.log(now(), 7, if form.has_bottle { 1000 } else { none })
+      form = Expected { storm: form.storm, has_bottle: form.is_bottle_near() }
+    }
+  }
+
+  button = if form.has_bottle {
+    "Log bottle {form.storm.bottles_used() + 1}"
+  } else {
+    "Log the depth"
+  }
+
+  expect tab.is_visible(button) and tab.value("Water depth (cm)") == form.text
+}
+
+test "the form turns with each call, unless she's using it, and logs what it offers" (
+  turns: Turns,
+) {
+  set_time_limit(120s)
+
+  // A longer run begins with more bottles filled, so that depths are called too.
+  tab = at_the_outlet(bottles: "4")
+  var form = Expected { storm: Storm(Crate { count: 4 }), has_bottle: true }
+  touch(tab, edit form, :log)
+  for _ in 2..turns.size {
+    touch(tab, edit form, :tap_bottle)
+    touch(tab, edit form, :log)
+  }
+
+  for turn in turns {
+    for how in [turn.early.0, turn.early.1] { touch(tab, edit form, how) }
+    if form.next_turn() is some((time, _)) {
+      pocket(tab, Duration.from_ms(1000 * max(0, time - 20 - now())))
+    }
+
+    for how in [turn.late.0, turn.late.1] { touch(tab, edit form, how) }
+    (time, is_bottle) = form.next_turn() else continue
+    if time > now() + 20 { continue }
+    pocket(tab, 55s)
+    if form.text.is_empty() and time - form.tapped > 120 { form.has_bottle = is_bottle }
+    touch(tab, edit form, :none_at_all)
+  }
 }
