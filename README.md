@@ -33,6 +33,8 @@ To see the whole routine in a minute, press **Try a practice storm**.
 - Reusing a spare never makes the mixture smaller than if its old bottle had kept it, however the
   storm goes on, unless the log, the table, the lab's volume or the marks are changed later. A
   spilled jug or a bottle that's found short counts as a change of the log.
+- A bottle is logged only if the form offered it when she began typing the depth, or she has chosen
+  it since.
 - With no spares, and in storms saved before there were any, calls and pours are as before.
 - With 1 mL marks, every call, request and pour is as it was before there was a choice of marks.
 
@@ -43,6 +45,11 @@ Where [SPEC.md](SPEC.md) is silent, the page does as follows. Check this against
 - **Missed calls** use no bottle. The next wait runs from when a bottle is really filled, and a
   skipped call comes back after the first wait. A call chimes for five minutes, and again after each
   first wait, until it's answered or the storm is ended.
+- **The form** turns to match when a bottle comes near, 30 seconds before it's due, or a depth is
+  called. It stays as it is if the depth field has any text, valid or not, or she tapped a choice in
+  the last two minutes, and it doesn't turn later for that call. **Skip this call** always turns it
+  to Depth only, and keeps what she typed. It starts afresh after each reading that she logs. If
+  another tab logs its bottle while she types, it turns to Depth only.
 - **A pasted table** has the depth first. Its heading is the last line of words above the numbers,
   in double quotes or not. The table is refused, and the old one kept, if that line has "flow" or
   "discharge", and has "depth", "stage" or "level" after the last of those, in upper or lower case.

@@ -99,6 +99,7 @@ pub table refusal(reason: Refusal) -> Str {
   :has_ended         => "The storm has already been ended."
   :out_of_order      => "Each reading's time has to be later than the one before it."
   :no_bottle_left    => "There are no empty bottles left."
+  :not_next          => "That wasn't logged, since another tab has changed which bottle is next."
   :overfilled        => "That's more than a bottle holds."
   :crate_too_small   => "The log has more bottles than that, or fuller ones. Correct the log first."
   :would_lose_spare  => "That would lose a filled spare, or overfill one. Correct the log first."

@@ -46,6 +46,7 @@ pub type Refusal =
   | has_ended
   | out_of_order
   | no_bottle_left
+  | not_next
   | overfilled
   | crate_too_small
   | would_lose_spare

@@ -3,6 +3,7 @@ import ../clock
 import ../navigation
 import ../notebook
 import ../rules/calls { Call, calls_missed_by, next_bottle_due, next_call }
+import ../rules/entry { Entry, errand_at_hand }
 import ../rules/storm { Storm }
 import ../words
 import ./end_dialog { EndDialog }
@@ -14,9 +15,14 @@ pub view CallCard(storm: Storm) {
   var is_ending = false
   live call = next_call(storm, clock.now)
   live is_due = @call.due <= clock.now
+  live errand = errand_at_hand(@call, clock.now)
+  var entry = Entry(@errand)
 
-  // Someone who's watching the countdown will often fill the bottle a little early.
-  live is_bottle_near = @call.errand is :bottle(_) and @call.due - clock.now <= 30
+  fn skip() {
+    now = clock.read()
+    @entry.skip()
+    notebook.revise(it => it.storm.postpone(now))
+  }
 
   <section class="card call-card">
     <div class="call" class.due={@is_due}>
@@ -28,7 +34,7 @@ pub view CallCard(storm: Storm) {
     </div>
     <div class="stack answer">
       <SpareRequest key={storm.readings.size}/>
-      <ReadingForm storm={storm} is_bottle_due={@is_bottle_near}/>
+      <ReadingForm storm={storm} errand={@errand} entry={edit @entry}/>
       <div class="spread">
         if @is_due and @call.errand is :bottle(number) and number > 1 {
           <button class="ghost" on.click={skip()}>"Skip this call"</button>
@@ -60,11 +66,6 @@ pub view EndedCard() {
       <NewStormButton/>
     </div>
   </section>
-}
-
-fn skip() {
-  now = clock.read()
-  notebook.revise(it => it.storm.postpone(now))
 }
 
 fn advice(storm: Storm, call: Call, now: Int) -> Text {

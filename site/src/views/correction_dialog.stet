@@ -1,4 +1,5 @@
 // Corrects or removes one reading.
+import editing { Draft }
 import widgets/dialog
 import ../clock
 import ../notebook
@@ -11,7 +12,7 @@ import ./depth_field { DepthField }
 pub view CorrectionDialog(name: Str, reading: Reading, on.close) {
   var opened_with = reading
   var moment: Moment? = Moment.from_seconds(reading.time)
-  var depth: Depth? = reading.depth
+  var depth = Draft.of(reading.depth)
   var holds: Milliliters? = reading.held()
   var in_spare: Milliliters? = reading.spare()?.holds else 0
   var is_left_out = reading.bottle?.is_left_out else false
@@ -38,7 +39,7 @@ pub view CorrectionDialog(name: Str, reading: Reading, on.close) {
     loss = if levels.sum() == 0 { seen.bottle?.loss } else { none }
     bottle =
       seen.bottle.map(it => Bottle { ..it.with_levels(levels, loss), is_left_out: @is_left_out })
-    corrected = Reading { time: seconds, depth: @depth else return, bottle }
+    corrected = Reading { time: seconds, depth: @depth.value() else return, bottle }
     apply(storm => storm.correct(seen, corrected))
   }
 

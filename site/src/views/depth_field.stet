@@ -1,19 +1,34 @@
 import browser
+import editing { Draft }
 import ../notebook
 import ../rules/measures { Depth }
 import ../words
 
+fn field_of(typing: EventHandle) -> HTMLInputElement? {
+  browser.event_of(typing)?.target?.as<HTMLInputElement>()
+}
+
 // A tied field gives just none for an entry that isn't a depth, so this looks at its text.
 pub fn has_extra_decimals(typing: EventHandle) -> Bool {
-  field = browser.event_of(typing)?.target?.as<HTMLInputElement>() else return false
-  text = field.value.replace(",", ".")
+  field = field_of(typing) else return false
+  is_too_fine(field.value)
+}
+
+fn is_too_fine(typed: Str) -> Bool {
+  text = typed.replace(",", ".")
   (_, some(decimals)) = text.trim().cut_last('.') else return false
   decimals.size > 2 and decimals.bytes[2..].any(byte => byte is '1'..='9')
 }
 
-// Shows the flow as the depth is typed, so that a slipped digit is noticed before it's logged.
-pub view DepthField(label: Str, edit depth: Depth?, on.typing) {
-  var is_too_fine = false
+fn stop_form_unless_valid(typing: EventHandle, depth: Draft<Depth>) {
+  field = field_of(typing) else return
+  objection = if is_too_fine(depth.text()) { words.too_many_decimals } else { words.depth_range }
+  field.set_custom_validity(if depth.value() is none { objection } else { "" })
+}
+
+// Shows the flow as the depth is typed, so that a slipped digit is noticed before it's logged. A
+// draft keeps text that isn't a depth, where a plain var's field would lose it at the next tap.
+pub view DepthField(label: Str, edit depth: Draft<Depth>, on.typing) {
   (rating, units) = (notebook.notes.rating, notebook.notes.units)
 
   <label>
@@ -25,18 +40,18 @@ pub view DepthField(label: Str, edit depth: Depth?, on.typing) {
       required
       value={edit @depth}
       on.input={
-        @is_too_fine = has_extra_decimals(event.handle)
+        stop_form_unless_valid(event.handle, @depth)
         on.typing()
       }
     />
-    if @depth is some(typed) {
+    if @depth.value() is some(typed) {
       flow = "{words.flow(rating.flow_at(typed))} {units.flow}"
       if rating.is_exceeded_by(typed) {
         <small class="warning">"Above the table, so taken as {flow}."</small>
       } else {
         <small>"That's {flow}."</small>
       }
-    } else if @is_too_fine {
+    } else if is_too_fine(@depth.text()) {
       <small class="danger" role="alert">{words.too_many_decimals}</small>
     } else {
       <small>"Read it off the gauge."</small>

@@ -1,4 +1,5 @@
 // Ends the storm, either now, with a last depth, or back at the latest reading.
+import editing { Draft }
 import widgets/dialog
 import ../clock
 import ../navigation
@@ -10,7 +11,7 @@ import ../words
 import ./depth_field { DepthField }
 
 pub view EndDialog(last_read: Int, on.close) {
-  var depth: Depth? = none
+  var depth = Draft<Depth>.blank()
   var problem = ""
 
   fn end(last_depth: Depth?) {
@@ -27,7 +28,7 @@ pub view EndDialog(last_read: Int, on.close) {
   }
 
   <dialog.Dialog aria-label="Ending the storm" on.close={on.close()}>
-    <form on.submit={end(@depth)}>
+    <form on.submit={end(@depth.value())}>
       <h2>"Has the runoff died down?"</h2>
       <p>"One last depth closes the last bottle's period. If the rain returns, you can resume."</p>
       if would_make_long_gap(notebook.notes.storm, clock.now) {

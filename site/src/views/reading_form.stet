@@ -1,55 +1,66 @@
 // Takes a depth, and with it the next bottle if one was filled.
+import editing { Draft }
 import ../clock
 import ../notebook
+import ../rules/calls { Errand }
+import ../rules/entry { Entry, log_entry }
 import ../rules/measures { Depth, Milliliters }
 import ../rules/storm { Refusal, Storm }
 import ../words
 import ./depth_field { DepthField }
 
-pub view ReadingForm(storm: Storm, is_bottle_due: Bool) {
-  var depth: Depth? = none
+// `errand` is the one at hand, if any.
+pub view ReadingForm(storm: Storm, errand: Errand?, edit entry: Entry) {
+  var depth = Draft<Depth>.blank()
   var holds: Milliliters? = none
   var problem = ""
-
-  // The choice follows the call until the technician makes it or starts typing. Otherwise a call
-  // that came while she typed a depth would log a bottle that she never filled.
-  var chose_bottle: Bool? = none
-  live has_bottle = storm.bottles_left() > 0 and (@chose_bottle else is_bottle_due)
+  var times_used = 0
+  live has_bottle = @entry.offer(storm) is not none
   live number = storm.bottles_used() + 1
 
-  // A choice that was made and then abandoned shouldn't outlast the call that it was made for.
   task follow_call {
-    restart on is_bottle_due
+    restart on errand
 
-    if @depth is none { @chose_bottle = none }
+    @entry.follow(errand, clock.now)
+  }
+
+  fn choose(bottle: Int?) {
+    now = clock.read()
+    @entry.choose(bottle, now)
   }
 
   fn log() {
-    typed = @depth else return
-    filled: Milliliters? = if @has_bottle { @holds else storm.crate.size } else { none }
-    now = clock.read()
-    notebook.revise(it => it.storm.log(now, typed, filled)) catch Refusal(refusal) {
+    typed = @depth.value() else return
+    (offered, filled, now) = (@entry.offer(storm), @holds, clock.read())
+    notebook.revise(
+      it => log_entry(edit it.storm, offered, now, typed, filled)
+    ) catch Refusal(refusal) {
       @problem = words.refusal(refusal)
       return
     }
 
-    (@depth, @holds, @chose_bottle, @problem) = (none, none, none, "")
+    (@depth, @holds, @entry, @problem) = (Draft<Depth>.blank(), none, Entry(errand), "")
+    @times_used += 1
   }
 
   // A fresh form for each reading puts a phone's keyboard away, and isn't marked as incomplete.
-  <form key={storm.readings.size} on.submit={log()}>
+  <form key={@times_used} on.submit={log()}>
     if storm.bottles_left() > 0 {
       <div class="segmented" role="group" aria-label="What to log">
-        <button type="button" aria-pressed={@has_bottle} on.click={@chose_bottle = true}>
+        <button type="button" aria-pressed={@has_bottle} on.click={choose(@number)}>
           "With bottle {@number}"
         </button>
-        <button type="button" aria-pressed={not @has_bottle} on.click={@chose_bottle = false}>
+        <button type="button" aria-pressed={not @has_bottle} on.click={choose(none)}>
           "Depth only"
         </button>
       </div>
     }
     <div class="fields">
-      <DepthField label="Water depth" depth={edit @depth} on.typing={@chose_bottle = @has_bottle}/>
+      <DepthField
+        label="Water depth"
+        depth={edit @depth}
+        on.typing={@entry.note_typing(not @depth.text().is_empty(), storm)}
+      />
       if @has_bottle {
         <label>
           "In the bottle (mL)"

@@ -1,4 +1,5 @@
-import test_tabs { BrowserTab, open_tab, wait }
+import random
+import test_tabs { BrowserTab, css, open_tab, wait }
 import ../rules/calls { next_bottle_due, next_call }
 import ../rules/crate { Crate }
 import ../rules/storm { Storm }
@@ -79,6 +80,22 @@ test "skipping a call turns the form to a depth alone, and keeps what she typed"
   expect read(tab, ".call h2") == ["Fill bottle 2"] and tab.is_visible("Log bottle 2")
 }
 
+test "text that isn't a depth outlasts a skip, and stops the form" {
+  set_time_limit(120s)
+  tab = after_bottle_1()
+  pocket(tab, 10m)
+  answer(tab, "20000")
+  tab.click("Skip this call")
+  expect tab.value("Water depth (cm)") == "20000" and tab.count(css("input:invalid")) == 1
+  answer(tab, "20")
+  expect column(tab, ".log", 2) == ["Depth only", "Bottle 1"]
+    and tab.value("Water depth (cm)") == ""
+  tab.click("End the storm")
+  tab.type("Last depth (cm)", "20000")
+  tab.press("enter")
+  expect tab.is_visible("Keep sampling") and tab.count(css("dialog input:invalid")) == 1
+}
+
 test "a depth that was typed for one bottle doesn't log the next, once another tab has logged it" {
   set_time_limit(120s)
   tab = after_bottle_1()
@@ -107,18 +124,12 @@ test "a bottle is refused if it was logged in another tab that this one hasn't h
     == ["That wasn't logged, since another tab has changed which bottle is next."]
 }
 
-table Typed | text: Str {
-  nothing   | ""
-  valid     | "7"
-  too_fine  | "3.125"
-  point     | "."
-  space     | " "
-}
+type Touch = none_at_all | tap_bottle | tap_depth | write(Text) | skip | log
 
-// Between two calls, she may use the form just after the first, and again just before the second.
-type Touch = none_at_all | tap_bottle | tap_depth | write(Typed) | skip | log
-data Turn { early: (Touch, Touch), late: (Touch, Touch) }
-type Turns = List<Turn> where 2 <= it.size <= 4
+const touches: List<Touch> = [
+  :none_at_all, :none_at_all, :tap_bottle, :tap_depth, :skip, :skip, :log, :log,
+  :write(""), :write(""), :write("7"), :write("3.125"), :write("."), :write(" "),
+]
 
 // What the form should be doing, by the rule in README.md.
 data Expected { storm: Storm, has_bottle: Bool = false, text: Text = "", tapped: Int = 0 }
@@ -148,8 +159,8 @@ fn touch(tab: BrowserTab, edit form: Expected, how: Touch) {
       (form.has_bottle, form.tapped) = (how is :tap_bottle, now())
     }
     :write(typed) => {
-      tab.type("Water depth (cm)", typed.text)
-      form.text = typed.text
+      tab.type("Water depth (cm)", typed)
+      form.text = typed
     }
     :skip => if tab.is_visible("Skip this call") {
       tab.click("Skip this call")
@@ -173,27 +184,28 @@ fn touch(tab: BrowserTab, edit form: Expected, how: Touch) {
   expect tab.is_visible(button) and tab.value("Water depth (cm)") == form.text
 }
 
-test "the form turns with each call, unless she's using it, and logs what it offers" (
-  turns: Turns,
-) {
+// A run takes several seconds, so these are drawn from a few seeds, and not from parameters.
+test "the form turns with each call, unless she's using it, and logs what it offers" {
   set_time_limit(120s)
-
-  // A longer run begins with more bottles filled, so that depths are called too.
+  seed = each(0..12)
+  var draws = random.new(seed)
   tab = at_the_outlet(bottles: "4")
-  var form = Expected { storm: Storm(Crate { count: 4 }), has_bottle: true }
-  touch(tab, edit form, :log)
-  for _ in 2..turns.size {
+  var form = Expected { storm: Storm(Crate { count: 4 }) }
+
+  // With more bottles filled, depths are called too.
+  for _ in 0..=seed % 3 {
     touch(tab, edit form, :tap_bottle)
     touch(tab, edit form, :log)
   }
 
-  for turn in turns {
-    for how in [turn.early.0, turn.early.1] { touch(tab, edit form, how) }
+  // She uses the form just after one call, and again just before the next.
+  for _ in 0..4 {
+    for _ in 0..2 { touch(tab, edit form, touches[draws.below(touches.size)]) }
     if form.next_turn() is some((time, _)) {
       pocket(tab, Duration.from_ms(1000 * max(0, time - 20 - now())))
     }
 
-    for how in [turn.late.0, turn.late.1] { touch(tab, edit form, how) }
+    for _ in 0..2 { touch(tab, edit form, touches[draws.below(touches.size)]) }
     (time, is_bottle) = form.next_turn() else continue
     if time > now() + 20 { continue }
     pocket(tab, 55s)
