@@ -268,3 +268,43 @@ test "a pour that's rounded to 0 mL isn't missing, and 1 mL marks aren't mention
   expect tab.has_text(css("main"), "marks") == (marks > 1)
   expect downloaded_rows(tab).any(row => row.contains(" marks")) == (marks > 1)
 }
+
+const peak_warning = "The water rose above the flow table, so the peak's share may be too small."
+
+fn times_shown(tab: BrowserTab, sentence: Str) -> Int {
+  tab.screen().split_text(sentence).list().size - 1
+}
+
+test "the screen, the print and the file each warn once of a peak above the table" {
+  set_time_limit(120s)
+  (depth, times) = each(("60", 1), ("50", 0))
+  tab = at_the_bench()
+  choose_marks(tab, 10)
+  tab.click("Correct bottle 3")
+  tab.type("Depth (cm)", depth)
+  tab.click("Save")
+  tab.click("Start pouring")
+  _ = pour_the_rest(tab)
+  for is_printing in [true, false] {
+    tab.set_printing(is_printing)
+    expect times_shown(tab, peak_warning) == times
+  }
+
+  expect read_record(tab)[1..] == List.filled(times, Text(peak_warning))
+}
+
+test "the screen, the print and the file give the level of a bottle that gave more than was logged" {
+  set_time_limit(120s)
+  tab = at_the_bench_with_spares()
+  choose_marks(tab, 10)
+  tab.click("Start pouring")
+  _ = pour(tab)
+  tab.click("This bottle is short")
+  tab.type("Bottle 2 really holds (mL)", "1000")
+  tab.type("Spare B really holds (mL)", "600")
+  tab.click("Use these levels")
+  expect pour_the_rest(tab) == ["1,000 mL", "500 mL", "1,000 mL", "370 mL"]
+  expect read(tab, ".amount") == ["3,000 mL"]
+  expect read_record(tab)[1..]
+    == ["Bottle 2 was measured at 1,000 mL, though it was logged at 750 mL."]
+}
