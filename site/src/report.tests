@@ -1,8 +1,11 @@
 import messages
+import ./rules/crate { Crate }
 import ./rules/fixtures { doubling_rating, storm_of }
+import ./rules/marks { Marks }
 import ./rules/measures { Hundredths, Milliliters }
 import ./rules/outing { Outing }
 import ./rules/spare { Levels }
+import ./rules/storm { Storm }
 
 with Intl = messages.English { offset: 0h }
 
@@ -155,3 +158,58 @@ test "a usable bottle whose pour comes to 0 mL isn't missing" {
 }
 
 expect portion(1, 10_000) == "under 0.1%" and portion(1, 1000) == "only 0.1%"
+
+// A bottle and its spare, as they were logged, and as they may be found when their turn comes.
+data Pair { depth: u8, logged: (u8, u8), found: (u8, u8)? }
+type Pairs = List<Pair> where 2 <= it.size <= 6
+
+fn mixed_from(pairs: [Pair], marks: Marks) -> Outing {
+  var storm = Storm(Crate { size: 255, spares: 6 })
+  for i, pair in pairs {
+    storm.log(600 * i, Hundredths(1 + Int(pair.depth)), max(10, pair.logged.0))
+    storm.fill_spare(i, max(1, pair.logged.1))
+  }
+
+  storm.end()
+  var outing = Outing(notes: Notes { rating: doubling_rating(), wanted: 2000, marks, storm })
+  var measured = List<Int>()
+  loop {
+    outing.begin_pouring()
+    step = outing.round()?.next_step() else return outing
+    if step.source.vessel is :bottle(number)
+        and not measured.has(number)
+        and pairs[number - 1].found is some((bottle, spare)) {
+      measured.push(number)
+      outing.report_shortage(step, Levels { bottle, spare })
+    } else {
+      outing.finish_step(step)
+    }
+  }
+}
+
+fn number_after(row: Str, words_before: Str) -> Int? {
+  (try row.cut_text(words_before).1).cut_text("\u{a0}mL").0.to_int()
+}
+
+test "no pour in the file is more than a level that the file gives for it" (
+  pairs: Pairs,
+  marks: Marks,
+) {
+  outing = mixed_from(pairs, marks)
+  round = outing.round() else return
+  rows = as_csv("", outing.notes, round).replace(`"`, "").lines()
+  samples = samples_of(outing.notes.storm)
+  for pour in pours(outing.notes.plan(), round) {
+    number = pour.number else continue
+    (name, levels) = (words.name(number, pour.spare), samples[number - 1].bottle.levels())
+    logged = if pour.spare is none { levels.bottle } else { levels.spare }
+    measured = rows.filter_map(row => number_after(row, "Caveat,{name} was measured at "))
+    if pour.amount <= logged {
+      expect measured.is_empty()
+    } else {
+      found = pairs[number - 1].found else panic("only measuring again can show more")
+      expect measured == [Int(if pour.spare is none { found.0 } else { found.1 })]
+      expect pour.amount <= measured[0]
+    }
+  }
+}

@@ -148,19 +148,25 @@ pub fn pour_the_rest(tab: BrowserTab) -> List<Text> {
   amounts
 }
 
+fn plain(text: Str) -> Text { text.replace("\u{202f}", " ").replace("\u{a0}", " ") }
+
 // Returns what the record says that the sample stands for, and then each of its caveats. They have
 // to be the same on the screen, in print and in the file.
 pub fn read_record(tab: BrowserTab) -> List<Text> {
   stands_for = read(tab, ".headline p")[1].cut_text(" Swirl it").0
   lines = [Text(stands_for)] + read(tab, ".caveats li")
+
+  // Outside its heading, the record has only the amount and that sentence, so no warning can be
+  // missing from the file by being somewhere else.
+  expect tab.count(css(".screen p:not(hgroup p, table p), .screen .alert:not(.caveats)")) == 2
   tab.set_printing(true)
-  printed = tab.screen().replace("\u{202f}", " ")
+  printed = plain(tab.screen())
   expect lines.all(line => printed.contains(line)) and not printed.contains("Download the record")
   tab.set_printing(false)
 
   tab.click("Download the record")
   file = tab.downloads().last()?.text() else panic("the record was downloaded")
-  rows = file.replace("\u{202f}", " ").lines()
+  rows = plain(file).lines()
   expect rows[1].ends_with(",\"{stands_for}\"")
   expect rows.filter_map(row => row.strip_prefix("Caveat,")?.replace(`"`, "")) == lines[1..]
   lines
