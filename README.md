@@ -30,6 +30,8 @@ To see the whole routine in a minute, press **Try a practice storm**.
 - Each planned pour is less than one mark from its exact share of the mixture.
 - Every filled bottle is either in the mixture's recipe or named on the record as missing, and the
   screen, the print and the file agree.
+- No pour on the record is more than a level that the record gives for that bottle or spare.
+- The record's warnings are the same on screen, print and file.
 - Reusing a spare never makes the mixture smaller than if its old bottle had kept it, however the
   storm goes on, unless the log, the table, the lab's volume or the marks are changed later. A
   spilled jug or a bottle that's found short counts as a change of the log.
@@ -79,6 +81,8 @@ Where [SPEC.md](SPEC.md) is silent, the page does as follows. Check this against
   share: what its period would have had with every filled bottle usable. It's lost, left out, used
   up by a spilled jug, or dropped while pouring. One whose pour merely comes to 0 mL isn't missing.
   The record also says where neighbors stand in, and if a jug was spilled.
+- **The record's other caveats** say if the water rose above the table, and what a bottle or spare
+  was measured at if it gave more than the log shows. The log keeps the level that it had.
 - **Why a bottle is missing.** One that's found empty while the jug is empty is lost, and one that
   was dropped stays so if the jug then spills. Correcting its level to more than 0 forgets the
   reason. A storm that was saved before spills were kept doesn't tell of one, and calls a used-up

@@ -12,6 +12,7 @@ import ./rules/round { Round, drawn, drawn_from_spare }
 import ./rules/samples { Sample, samples_of }
 import ./rules/spare { Letter }
 import ./rules/storm { Reading }
+import ./rules/surplus { surpluses }
 import ./words
 
 // `number` is none for a step that poured some off from the jug. A pair's step has two lines, and
@@ -134,6 +135,17 @@ pub fn caveats(notes: Notes, round: Round) -> List<Text> {
         + "is missing: it was {words.absence(bottle.reason).lower_ascii()}. "
         + "Its own share of the runoff is {words.percent(bottle.runoff, plan.runoff())}."
     )
+  }
+
+  for surplus in surpluses(round, notes.storm) {
+    found.push(
+      "{words.name(surplus.number, surplus.spare)} was measured at {words.ml(surplus.measured)}, "
+        + "though it was logged at {words.ml(surplus.logged)}."
+    )
+  }
+
+  if notes.storm.readings.any(reading => notes.rating.is_exceeded_by(reading.depth)) {
+    found.push("The water rose above the flow table, so the peak's share may be too small.")
   }
 
   found + gap_warnings(notes, plan)

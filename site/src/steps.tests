@@ -168,7 +168,10 @@ pub fn read_record(tab: BrowserTab) -> List<Text> {
   file = tab.downloads().last()?.text() else panic("the record was downloaded")
   rows = plain(file).lines()
   expect rows[1].ends_with(",\"{stands_for}\"")
-  expect rows.filter_map(row => row.strip_prefix("Caveat,")?.replace(`"`, "")) == lines[1..]
+
+  // The writer quotes every cell of some rows.
+  unquoted = rows.map(row => row.replace(`"`, ""))
+  expect unquoted.filter_map(row => row.strip_prefix("Caveat,").map(it => Text(it))) == lines[1..]
   lines
 }
 

@@ -28,9 +28,6 @@ pub view Record(round: Round) {
         <h2>"The sample is mixed"</h2>
         <Amount milliliters={round.recipe.total}/>
         <p>"{report.coverage(notes, round)} Swirl it, cap it, label it and keep it cold."</p>
-        if notes.storm.readings.any(reading => notes.rating.is_exceeded_by(reading.depth)) {
-          <p>"The water rose above the flow table, so the peak's share may be too small."</p>
-        }
       </div>
       <Jug round={round}/>
       <div class="actions">
