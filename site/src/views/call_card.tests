@@ -1,5 +1,5 @@
-import test_tabs { open_tab, role, wait }
-import ../steps { answer, at_the_outlet, pocket, read }
+import test_tabs { BrowserTab, open_tab, role, wait }
+import ../steps { answer, at_the_outlet, column, end_the_storm, pocket, pour_the_rest, read }
 
 with test_tabs
 
@@ -92,4 +92,58 @@ test "a last depth or a corrected one with three decimals is refused in the same
   tab.type(field, "3.125")
   tab.press("enter")
   expect read(tab, "dialog [role=alert]") == ["A depth has two decimals at most."]
+}
+
+// Logs the bottle that's called, and returns what the call, the log and the file say of missed
+// calls.
+fn fill_and_count_missed(tab: BrowserTab) -> List<Text> {
+  advice = read(tab, ".advice")[0]
+  answer(tab, "5")
+  tab.reload()
+  remarks = column(tab, ".log", 6).join(" ")
+  end_the_storm(tab)
+  tab.click("Start pouring")
+  _ = pour_the_rest(tab)
+  tab.click("Download the record")
+  row = tab.downloads()[0].text().lines().first_where(it => it.contains(",2,5.00,"))
+  [advice, remarks, Text(row?.cut_last(',').1 else panic("the file has bottle 2"))]
+}
+
+const none_missed: List<Text> = ["Fill it, cap it, and type the depth.", "", ""]
+
+const two_missed: List<Text> = [
+  "2 calls were missed. Fill just one bottle: the shares allow for the gap.",
+  "After 2 missed calls.",
+  "After 2 missed calls.",
+]
+
+test "missed calls are counted from when the storm is resumed" {
+  set_time_limit(120s)
+  delay = each(0m, 21m)
+  tab = at_the_outlet()
+  answer(tab, "5")
+  pocket(tab, 9m)
+  tab.click("End the storm")
+  tab.type("Last depth (cm)", "4")
+  tab.press("enter")
+  pocket(tab, 46m)
+  tab.click("Sample")
+  tab.click("Resume sampling")
+  tab.reload()
+  pocket(tab, delay)
+  expect fill_and_count_missed(tab) == if delay == 0m { none_missed } else { two_missed }
+}
+
+test "a shorter wait doesn't make missed calls of the time before it" {
+  set_time_limit(120s)
+  tab = at_the_outlet()
+  for (minutes, time) in [("60", 35m), ("10", 0m)] {
+    tab.click("Set up")
+    tab.type("First wait (min)", minutes)
+    tab.click("Go to sampling")
+    if time > 0m { answer(tab, "5") }
+    pocket(tab, time)
+  }
+
+  expect fill_and_count_missed(tab) == none_missed
 }
