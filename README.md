@@ -47,6 +47,11 @@ Where [SPEC.md](SPEC.md) is silent, the page does as follows. Check this against
 - **Missed calls** use no bottle. The next wait runs from when a bottle is really filled, and a
   skipped call comes back after the first wait. A call chimes for five minutes, and again after each
   first wait, until it's answered or the storm is ended.
+- **Resuming, or a change of the crate that shortens the wait,** starts the calls over. So does adding
+  bottles to a crate that was used up. An overdue bottle counts as first called at that moment, or
+  when a skipped call comes back if that's later. So calls that she really missed before then are
+  forgotten, in the call, the log and the file alike. Bottles that are already logged keep their
+  counts, and no share changes.
 - **The form** turns to match when a bottle comes near, 30 seconds before it's due, or a depth is
   called. It stays as it is if the depth field has any text, valid or not, or she tapped a choice in
   the last two minutes, and it doesn't turn later for that call. **Skip this call** always turns it

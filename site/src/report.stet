@@ -167,7 +167,7 @@ pub fn remarks(notes: Notes, samples: [Sample], reading: Reading) -> Text {
   missed = if at == 0 {
     0
   } else {
-    calls_missed(reading.time - samples[at - 1].time, bottle.wait)
+    calls_missed(samples[at - 1].time, bottle.wait, bottle.calls_began, reading.time)
   }
 
   if missed > 0 {

@@ -242,7 +242,7 @@ fn Heard.missed(self, storm: Storm) -> Int {
 
 fn change_crate(edit storm: Storm, edit heard: Heard, crate: Crate) {
   before = wait_of(storm)
-  storm.change_crate(crate)
+  storm.change_crate(crate, heard.now)
   wait = wait_of(storm) else return
   is_shorter = before.map(it => wait < it) else true
   heard.called = if is_shorter {
@@ -273,7 +273,7 @@ test "the call and the log count just the calls that were made and missed" (doin
       :end_for(minutes) => {
         storm.end()
         (heard.now, heard.called) = (heard.now + 60 * minutes, none)
-        storm.resume()
+        storm.resume(heard.now)
       }
       :set_wait(first_wait) =>
         change_crate(edit storm, edit heard, Crate { ..storm.crate, first_wait })

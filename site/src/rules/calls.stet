@@ -24,7 +24,10 @@ fn last_filled(storm: Storm) -> Int? {
 pub fn next_bottle_due(storm: Storm, now: Int) -> Int? {
   if storm.bottles_left() == 0 { return none }
   filled = last_filled(storm) else return now
-  max(filled + storm.crate.wait(storm.bottles_left()), storm.postponed_until)
+  due = max(filled + storm.crate.wait(storm.bottles_left()), storm.postponed_until)
+
+  // A bottle that was overdue when the calls started over has been due only since then.
+  max(due, min(storm.calls_began, now))
 }
 
 // In a long wait, and once the crate is empty, a depth is asked for on its own. Without those, a
@@ -43,13 +46,14 @@ pub fn next_call(storm: Storm, now: Int) -> Call {
   claim if next_bottle_due(storm, now) is some(due) and due <= now { result.errand is :bottle(_) }
 
   // The first bottle is called at once. Each other is due exactly one wait after the last, or when
-  // a skipped call comes back, and no depth is asked for in the first wait before that.
+  // a skipped call comes back or the calls started over, and no depth is asked for in the first
+  // wait before that.
   claim if storm.bottles_used() == 0 { result == Call { errand: :bottle(1), due: now } }
   claim every at, reading in storm.readings {
     if awaits_bottle_after(storm, at) {
       due = max(reading.time + full_wait(storm), storm.postponed_until)
       match result.errand {
-        :bottle(_) => result.due == due
+        :bottle(_) => result.due == max(due, min(storm.calls_began, now))
         :depth => now < due and result.due + 60 * storm.crate.first_wait <= due
       }
     }
@@ -74,28 +78,34 @@ pub fn next_call(storm: Storm, now: Int) -> Call {
   Call { errand: :bottle(storm.bottles_used() + 1), due: bottle_due }
 }
 
-// A call is late at first, and counts as missed once the one after it would have been due.
-pub fn calls_missed(seconds_since_bottle: Int, wait: Int) -> Int {
+// A call is late at first, and counts as missed once the one after it would have been due. `filled`
+// is when the previous bottle was.
+pub fn calls_missed(filled: Int, wait: Int, calls_began: Int, now: Int) -> Int {
   require wait > 0
-  claim if seconds_since_bottle < 2 * wait {
+
+  spec first = if filled + wait < calls_began { calls_began } else { filled + wait }
+  claim if now < first + wait {
     result == 0
   } else {
-    (result + 1) * wait <= seconds_since_bottle < (result + 2) * wait
+    first + result * wait <= now < first + (result + 1) * wait
   }
 
-  max(0, seconds_since_bottle / wait - 1)
+  max(0, now - max(filled + wait, calls_began)) / wait
 }
 
 pub fn calls_missed_by(storm: Storm, now: Int) -> Int {
   claim every at, reading in storm.readings {
     if awaits_bottle_after(storm, at) {
-      result == calls_missed(now - reading.time, full_wait(storm))
+      result == calls_missed(reading.time, full_wait(storm), storm.calls_began, now)
     }
   }
 
+  // She's blamed for no call from before the storm was resumed, or the wait was shortened.
+  claim result == 0 or storm.calls_began + result * full_wait(storm) <= now
+
   if storm.bottles_left() == 0 { return 0 }
   filled = last_filled(storm) else return 0
-  calls_missed(now - filled, storm.crate.wait(storm.bottles_left()))
+  calls_missed(filled, storm.crate.wait(storm.bottles_left()), storm.calls_began, now)
 }
 
 // When each of the empty bottles will be called, if none is late from now on.

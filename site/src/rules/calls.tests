@@ -49,3 +49,29 @@ test "the forecast slides while a bottle is late" {
   expect forecast(storm, 60) == [10 * 60, 30 * 60]
   expect forecast(storm, 14 * 60) == [14 * 60, 34 * 60]
 }
+
+test "a bottle that's overdue when the storm is resumed is first called then, and only once" {
+  var storm = storm_of([(0, 5, 1000), (9, 5, none)])
+  storm.end()
+  storm.resume(55 * 60)
+  storm.resume(70 * 60)
+  expect next_call(storm, 76 * 60) == Call { errand: :bottle(2), due: 55 * 60 }
+  expect [64, 65, 76].map(minute => calls_missed_by(storm, minute * 60)) == [0, 1, 2]
+
+  // Nor does removing the bottle that answered it bring back the time before.
+  storm.log(76 * 60, 5, 1000)
+  storm.remove(76 * 60)
+  expect calls_missed_by(storm, 76 * 60) == 2
+}
+
+test "a skipped call still waits after the wait is shortened, and is counted from when it's back" {
+  var storm = storm_of([(0, 5, 1000)], crate: Crate { first_wait: 60 })
+  storm.postpone(60 * 60)
+  storm.change_crate(Crate { first_wait: 10 }, 65 * 60)
+  expect next_bottle_due(storm, 65 * 60) == 120 * 60
+  expect [120, 130].map(minute => calls_missed_by(storm, minute * 60)) == [0, 1]
+
+  // If she fills it sooner, the next is counted as usual.
+  storm.log(70 * 60, 5, 1000)
+  expect calls_missed_by(storm, 90 * 60) == 1
+}

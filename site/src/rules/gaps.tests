@@ -8,7 +8,7 @@ fn minutes(storm: Storm) -> List<(Int, Int)> {
 test "a gap is long by the crate as it now stands, with or without a bottle at each end" {
   var storm = storm_of([(0, 5, 1000), (60, 5, none), (121, 5, none), (300, 5, 1000)])
   expect minutes(storm) == [(60, 121), (121, 300)]
-  storm.change_crate(Crate { first_wait: 11 })
+  storm.change_crate(Crate { first_wait: 11 }, 0)
   expect minutes(storm) == [(121, 300)]
 }
 

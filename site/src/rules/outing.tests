@@ -60,7 +60,7 @@ test "a spill is remembered until the storm is cleared, or its last reading is r
   outing.finish_step(outing.step())
   outing.discard_jug(outing.shown())
   outing.revise(notes => {
-    notes.storm.resume()
+    notes.storm.resume(2400)
     notes.storm.log(2400, 5, 1000)
     for minute in [40, 30, 10] { notes.storm.remove(60 * minute) }
   })

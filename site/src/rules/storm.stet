@@ -10,14 +10,16 @@ part proofs/storm
 pub type Loss = used_up | dropped
 pub Loss is Json
 
-// `wait` is how many seconds after the previous bottle this one was called for. `holds` leaves out
-// the spare, and a spare that's empty belongs to no bottle.
+// `wait` is how many seconds after the previous bottle this one was called for, though no call was
+// made before `calls_began`. `holds` leaves out the spare, and a spare that's empty belongs to no
+// bottle.
 pub data Bottle {
   holds: Milliliters,
   wait: Int,
   is_left_out: Bool = false,
   loss: Loss? = none,
   spare: Spare? = none,
+  calls_began: Int = 0,
 } where wait > 0 and (loss is none or (holds == 0 and spare is none)) and spare?.holds != 0
 
 pub Bottle is Json
@@ -55,13 +57,15 @@ pub type Refusal =
   | changed_elsewhere
   | request_lapsed
 
-// A bottle's number is its place among the readings that have one.
+// A bottle's number is its place among the readings that have one. `calls_began` is when the calls
+// last started over, since the storm was resumed or the wait was shortened.
 pub type Storm {
   pub readonly crate: Crate,
   pub readonly readings: List<Reading> = [],
   pub readonly postponed_until: Int = 0,
   pub readonly has_ended: Bool = false,
   pub readonly had_spill: Bool = false,
+  pub readonly calls_began: Int = 0,
 }
   // allow(slow-guard): Each reading is typed by hand, so there are few.
   claim every later in 0..@readings.size {
@@ -106,6 +110,11 @@ pub fn Storm.bottles_left(self) -> Int {
   @crate.count - @bottles_used()
 }
 
+// The seconds from the latest bottle to the next, if one is left.
+fn Storm.wait(self) -> Int? {
+  if @bottles_left() == 0 { none } else { @crate.wait(@bottles_left()) }
+}
+
 // The readings that have a bottle, so that bottle 1's is the first.
 pub spec fn Storm.filled(self) -> [Reading] {
   @readings.filter(reading => reading.bottle is not none)
@@ -128,6 +137,7 @@ pub spec fn Storm.differs_only_in_levels(self, other: Storm) -> Bool {
       @readings[at].time == reading.time
         and @readings[at].depth == reading.depth
         and @readings[at].bottle?.wait == reading.bottle?.wait
+        and @readings[at].bottle?.calls_began == reading.bottle?.calls_began
         and @readings[at].bottle?.is_left_out == reading.bottle?.is_left_out
         and (@readings[at].letter() is none or @readings[at].letter() == reading.letter())
     }
@@ -155,14 +165,21 @@ pub fn Storm.log(edit self, time: Time, depth: Depth, holds: Milliliters?) {
   // Filling a bottle answers any call that was skipped.
   claim @postponed_until == if succeeds and holds is not none { 0 } else { old @postponed_until }
 
+  // The bottle keeps what its missed calls are counted from.
+  claim if succeeds and @readings[@readings.size - 1].bottle is some(bottle) {
+    bottle.wait == old @wait() and bottle.calls_began == min(old @calls_began, time)
+  }
+
   if @has_ended { fail Refusal.has_ended }
   if @readings.last() is some(last) and time <= last.time { fail Refusal.out_of_order }
   var reading = Reading { time, depth }
   if holds is some(amount) {
     if @bottles_left() == 0 { fail Refusal.no_bottle_left }
     if amount > @crate.size { fail Refusal.overfilled }
-    reading.bottle = Bottle { holds: amount, wait: @crate.wait(@bottles_left()) }
     @postponed_until = 0
+    @calls_began = min(@calls_began, time)
+    wait = @crate.wait(@bottles_left())
+    reading.bottle = Bottle { holds: amount, wait, calls_began: @calls_began }
   }
 
   @readings.push(reading)
@@ -175,6 +192,7 @@ pub spec fn Storm.has_moved_spare(self, before: Storm, letter: Letter, holds: Mi
     and @postponed_until == before.postponed_until
     and @has_ended == before.has_ended
     and @had_spill == before.had_spill
+    and @calls_began == before.calls_began
     and @readings.size == before.readings.size
     and every at, was in before.readings {
       spare: Spare? = if at == @readings.size - 1 and holds > 0 {
@@ -222,9 +240,14 @@ pub fn Storm.end(edit self) {
   @has_ended = not @readings.is_empty()
 }
 
-pub fn Storm.resume(edit self) {
-  claim identical(self, Storm { ..old self, has_ended: false })
+// An overdue bottle is first called now, or when a call that was skipped comes back.
+fn Storm.restart_calls(edit self, now: Time) { @calls_began = max(now, @postponed_until) }
 
+pub fn Storm.resume(edit self, now: Time) {
+  claim identical(self, Storm { ..old self, has_ended: false, calls_began: @calls_began })
+  claim @calls_began == if old @has_ended { max(now, @postponed_until) } else { old @calls_began }
+
+  if @has_ended { @restart_calls(now) }
   @has_ended = false
 }
 
@@ -332,7 +355,7 @@ pub fn Storm.set_levels(edit self, number: Int, levels: Levels, loss: Loss?) {
   proof corrects_one_bottle(old self, self, number)
 }
 
-pub fn Storm.change_crate(edit self, crate: Crate) {
+pub fn Storm.change_crate(edit self, crate: Crate, now: Time) {
   claim @readings == old @readings and @crate == if fails { old @crate } else { crate }
   claim succeeds
     == (@bottles_used() <= crate.count and every reading in @readings {
@@ -342,10 +365,19 @@ pub fn Storm.change_crate(edit self, crate: Crate) {
         }
     })
 
+  // A crate that was used up had no calls, so adding bottles to it shortens the wait too.
+  claim if @wait() is some(wait) and (if old @wait() is some(was) { wait < was }) {
+    @calls_began == max(now, @postponed_until)
+  } else {
+    @calls_began == old @calls_began
+  }
+
   if crate.count < @bottles_used() or @readings.any(reading => reading.held() > crate.size) {
     fail Refusal.crate_too_small
   }
 
   if @readings.any(reading => not reading.spare_fits(crate)) { fail Refusal.would_lose_spare }
+  before = @wait()
   @crate = crate
+  if @wait() is some(after) and after < (before else Int.max_value()) { @restart_calls(now) }
 }

@@ -13,7 +13,7 @@ test "the log refuses what can't have happened" {
   expect storm.log(602, 5, 1000) fails Refusal.no_bottle_left
   storm.end()
   expect storm.log(602, 5, none) fails Refusal.has_ended
-  storm.resume()
+  storm.resume(602)
   storm.log(602, 5, none)
   expect storm.readings.size == 4
 }
@@ -59,9 +59,9 @@ test "a bottle is found by its number" {
 
 test "the crate can change, so long as the log fits it" {
   var storm = storm_of([(0, 5, 500), (1, 5, 500), (2, 5, 500), (3, 5, 500)])
-  expect storm.change_crate(Crate { count: 3 }) fails Refusal.crate_too_small
-  expect storm.change_crate(Crate { size: 499 }) fails Refusal.crate_too_small
-  storm.change_crate(Crate { count: 4, size: 500 })
+  expect storm.change_crate(Crate { count: 3 }, 600) fails Refusal.crate_too_small
+  expect storm.change_crate(Crate { size: 499 }, 600) fails Refusal.crate_too_small
+  storm.change_crate(Crate { count: 4, size: 500 }, 600)
   expect storm.bottles_left() == 0
 }
 
@@ -105,9 +105,9 @@ test "a correction can't overfill a spare or take another's, and removing a bott
 test "the crate can't lose a filled spare, even if an earlier one is empty, or overfill one" {
   var storm = with_two_pairs()
   storm.change_bottle(1, it => it.spare = none)
-  expect storm.change_crate(Crate { spares: 1 }) fails Refusal.would_lose_spare
-  expect storm.change_crate(Crate { spares: 2, size: 799 }) fails Refusal.would_lose_spare
-  storm.change_crate(Crate { spares: 6, size: 800 })
+  expect storm.change_crate(Crate { spares: 1 }, 600) fails Refusal.would_lose_spare
+  expect storm.change_crate(Crate { spares: 2, size: 799 }, 600) fails Refusal.would_lose_spare
+  storm.change_crate(Crate { spares: 6, size: 800 }, 600)
   expect storm.letters() == [none, 1]
 }
 

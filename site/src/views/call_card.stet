@@ -61,11 +61,16 @@ pub view EndedCard() {
       if notebook.is_pouring {
         <p class="muted">"The log is locked, since pouring has begun."</p>
       } else {
-        <button on.click={notebook.revise(it => it.storm.resume())}>"Resume sampling"</button>
+        <button on.click={resume()}>"Resume sampling"</button>
       }
       <NewStormButton/>
     </div>
   </section>
+}
+
+fn resume() {
+  now = clock.read()
+  notebook.revise(it => it.storm.resume(now))
 }
 
 fn advice(storm: Storm, call: Call, now: Int) -> Text {

@@ -1,4 +1,5 @@
 // Where the crate is described, with the timetable that follows from it.
+import ../clock
 import ../notebook
 import ../rules/crate { BottleCount, BottleSize, Crate, SpareCount, WaitMinutes }
 import ../rules/storm { Refusal }
@@ -14,7 +15,8 @@ pub view CrateCard() {
   fn change(typed: Crate?, range: Str) {
     @problem = if typed is none { range } else { "" }
     changed = typed else return
-    notebook.revise(it => it.storm.change_crate(changed)) catch Refusal(refusal) {
+    now = clock.read()
+    notebook.revise(it => it.storm.change_crate(changed, now)) catch Refusal(refusal) {
       @problem = words.refusal(refusal)
     }
   }
