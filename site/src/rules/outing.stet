@@ -14,6 +14,8 @@ import ./round {
 import ./spare { Levels, empty }
 import ./storm { Loss, Storm }
 
+part proofs/outing
+
 pub type MixtureSize = Int where 50 <= it <= 100_000, "Enter from 50 to 100,000\u{a0}mL."
 
 pub data Notes {
@@ -218,6 +220,30 @@ pub fn Outing.report_shortage(edit self, step: Step, found: Levels) {
   }
 }
 
+// Water that went down the drain is never counted on again. Only measuring a pair again can show
+// that it had more than the log said.
+spec fn counts_on_no_spilled_water(
+  round: Round,
+  before: Storm,
+  after: Storm,
+  in_spare: Milliliters?,
+  number: Int,
+) -> Bool {
+  if in_spare is some(found) and round.next_step() is some(step) and step.is_from(number) {
+    return after.level(number) + step.split().bottle <= step.levels().bottle + found
+  }
+
+  own = round.steps().first_where(step => step.is_from(number))
+  uncounted = if own is some(step) {
+    step.source.holds - counted(step.source, step.marks)
+  } else {
+    0
+  }
+
+  after.level(number) + drawn(round.steps_taken(), number)
+    <= (own?.found?.sum() else (before.level(number) + uncounted))
+}
+
 // Goes back to the plan, with just what's left in each bottle. If the pair in hand is half poured,
 // `in_spare` is what its spare was found to hold.
 pub fn Outing.discard_jug(edit self, seen: Round, in_spare: Milliliters? = none) {
@@ -231,23 +257,9 @@ pub fn Outing.discard_jug(edit self, seen: Round, in_spare: Milliliters? = none)
     identical(self, old self)
   }
 
-  // Water that went down the drain is never counted on again. Only measuring a pair again can show
-  // that it had more than the log said.
   claim if is_discarded {
     every number in 1..=@notes.storm.filled().size {
-      own = seen.steps().first_where(step => step.is_from(number))
-      uncounted = if own is some(step) {
-        step.source.holds - counted(step.source, step.marks)
-      } else {
-        0
-      }
-
-      if in_spare is some(found) and seen.next_step() is some(step) and step.is_from(number) {
-        @notes.storm.level(number) + step.split().bottle <= step.levels().bottle + found
-      } else {
-        @notes.storm.level(number) + drawn(seen.steps_taken(), number)
-          <= (own?.found?.sum() else ((old @notes.storm).level(number) + uncounted))
-      }
+      counts_on_no_spilled_water(seen, old @notes.storm, @notes.storm, in_spare, number)
     }
   }
 
@@ -317,6 +329,9 @@ fn Outing.abandon(edit self, round: Round, mishap: Mishap) {
   claim succeeds and @rounds.is_empty()
   claim if mishap is :spill(in_spare) {
     round.spill_leaves(old @notes.storm, @notes.storm, in_spare)
+      and every number in 1..=@notes.storm.filled().size {
+        counts_on_no_spilled_water(round, old @notes.storm, @notes.storm, in_spare, number)
+      }
   } else {
     round.leaves(old @notes.storm, @notes.storm)
   }
@@ -360,12 +375,14 @@ fn Outing.abandon(edit self, round: Round, mishap: Mishap) {
   }
 
   prove every number in 1..=before.filled().size {
-    known = steps.first_where(step => step.is_from(number))?.levels() else before.levels(number)
-    @notes.storm.level(number) == known.sum() - drawn(steps[..taken], number)
-      and @notes.storm.levels(number).spare
-        == known.spare - drawn_from_spare(steps[..taken], number)
+    if mishap is :spill(in_spare) {
+      round.spill_leaves_bottle(before, @notes.storm, in_spare, number)
+        and counts_on_no_spilled_water(round, before, @notes.storm, in_spare, number)
+    } else {
+      round.leaves_bottle(before, @notes.storm, number)
+    }
   } by {
-    bottle_has_one_step(steps, number, taken)
+    one_bottle_is_left(round, mishap, before, @notes.storm, number)
   }
 }
 

@@ -339,16 +339,22 @@ pub spec fn Step.is_from(self, number: Int) -> Bool {
   @source.vessel is :bottle(own) and own == number
 }
 
+// What the bottle and its spare were last known to hold, before any pour.
+spec fn Round.known(self, storm: Storm, number: Int) -> Levels {
+  @steps().first_where(step => step.is_from(number))?.levels() else storm.levels(number)
+}
+
 // Each bottle and each spare has what it was last known to hold, less what has been poured from it.
 pub spec fn Round.leaves(self, before: Storm, after: Storm) -> Bool {
   after.differs_only_in_levels(before)
     and after.filled().size == before.filled().size
-    and every number in 1..=before.filled().size {
-      known =
-        @steps().first_where(step => step.is_from(number))?.levels() else before.levels(number)
-      after.level(number) == known.sum() - drawn(@steps_taken(), number)
-        and after.levels(number).spare == known.spare - drawn_from_spare(@steps_taken(), number)
-    }
+    and every number in 1..=before.filled().size { @leaves_bottle(before, after, number) }
+}
+
+pub spec fn Round.leaves_bottle(self, before: Storm, after: Storm, number: Int) -> Bool {
+  known = @known(before, number)
+  after.level(number) == known.sum() - drawn(@steps_taken(), number)
+    and after.levels(number).spare == known.spare - drawn_from_spare(@steps_taken(), number)
 }
 
 // Says whether the bottle in hand could have been mixed into other water, before its spare was
@@ -358,31 +364,40 @@ pub fn Round.could_be_half_poured(self, in_spare: Milliliters, crate: Crate) -> 
   step.takes_from_both() and @in_jug() > 0 and in_spare <= crate.size
 }
 
-// Each bottle and each spare has what it was last known to hold, less what has been poured from it.
-// With `in_spare`, the bottle in hand has been poured too, and its spare has that. A bottle that
-// was poured from is used up if there's no whole mark in it or its spare, and both then hold 0.
+// A spill leaves the same, with two differences. With `in_spare`, the bottle in hand has been
+// poured too, and its spare has that. And a bottle that was poured from is used up if there's no
+// whole mark in it or its spare, and both then hold 0.
 pub spec fn Round.spill_leaves(self, before: Storm, after: Storm, in_spare: Milliliters?) -> Bool {
   after.differs_only_in_levels(before)
     and after.filled().size == before.filled().size
     and every number in 1..=before.filled().size {
-      known =
-        @steps().first_where(step => step.is_from(number))?.levels() else before.levels(number)
-      from_spare = drawn_from_spare(@steps_taken(), number)
-      (from_bottle, spare) = if in_spare is some(found)
-          and @next_step() is some(step)
-          and step.is_from(number) {
-        (step.split().bottle, found)
-      } else {
-        (drawn(@steps_taken(), number) - from_spare, known.spare - from_spare)
-      }
-
-      bottle = known.bottle - from_bottle
-      if from_bottle + from_spare > 0 and bottle < @recipe.marks and spare < @recipe.marks {
-        after.level(number) == 0 and after.loss(number) == :used_up
-      } else {
-        after.levels(number).bottle == bottle and after.levels(number).spare == spare
-      }
+      @spill_leaves_bottle(before, after, in_spare, number)
     }
+}
+
+pub spec fn Round.spill_leaves_bottle(
+  self,
+  before: Storm,
+  after: Storm,
+  in_spare: Milliliters?,
+  number: Int,
+) -> Bool {
+  known = @known(before, number)
+  from_spare = drawn_from_spare(@steps_taken(), number)
+  (from_bottle, spare) = if in_spare is some(found)
+      and @next_step() is some(step)
+      and step.is_from(number) {
+    (step.split().bottle, found)
+  } else {
+    (drawn(@steps_taken(), number) - from_spare, known.spare - from_spare)
+  }
+
+  bottle = known.bottle - from_bottle
+  if from_bottle + from_spare > 0 and bottle < @recipe.marks and spare < @recipe.marks {
+    after.level(number) == 0 and after.loss(number) == :used_up
+  } else {
+    after.levels(number).bottle == bottle and after.levels(number).spare == spare
+  }
 }
 
 // The mixture shrinks, to the largest of which the short bottle holds its exact share in whole
