@@ -13,14 +13,6 @@ To see the whole routine in a minute, press **Try a practice storm**.
    the storm when the runoff dies down.
 3. **Mix.** Check each bottle's level, pour one share at a time, and print or download the record.
 
-## Open questions
-
-- **Should the marks decide when a spare is asked for?** They don't, since that rule was to stand.
-  So a bottle of 755 mL whose share would be 753 gets no spare, though with 10 mL marks it counts
-  for 750, and the mixture may then be a little less than the lab wants.
-- **Should reuse allow for coarser marks that are chosen later?** It goes by the marks at the time,
-  since requests with 1 mL marks have to be as before. So choose the marks before the storm.
-
 ## The rules that it keeps
 
 - Each bottle's share follows the flow during its period, and periods never overlap.
@@ -52,7 +44,7 @@ Where [SPEC.md](SPEC.md) is silent, the page does as follows. Check this against
   when a skipped call comes back if that's later. So calls that she really missed before then are
   forgotten, in the call, the log and the file alike. Bottles that are already logged keep their
   counts, and no share changes.
-- **The form** turns to match when a bottle comes near, 30 seconds before it's due, or a depth is
+- **The form** turns to match when a bottle comes near, with 30 seconds to go, or a depth is
   called. It stays as it is if the depth field has any text, valid or not, or she tapped a choice in
   the last two minutes, and it doesn't turn later for that call. **Skip this call** always turns it
   to Depth only, and keeps what she typed. It starts afresh after each reading that she logs. If
@@ -140,7 +132,8 @@ filled one, or leave one overfull, is refused. The practice storm has two.
   holds its exact share of the lab's volume, by the runoff so far, where a left-out bottle's share
   is 0. That one is emptied, rinsed and refilled. Otherwise the page says that none can be freed.
   Here the bottle counts for its whole marks, and the volume is taken up to a mark, or else reuse
-  could cost some of the mixture.
+  could cost some of the mixture. That goes by the marks at the time, so choose them before the
+  storm.
 - **Logging it.** It's full unless she says otherwise, and only then does it leave its old bottle.
   Logging 0 leaves it empty, so it's asked for again. If she empties a spare and doesn't log that,
   she should correct it to 0 beside its old bottle.
@@ -159,8 +152,8 @@ filled one, or leave one overfull, is refused. The practice storm has two.
   the jug has nothing else, she's told instead to pour it back into its bottle and measure both.
 - **A short pair** has both levels measured. Either may be more than was logged, up to a full
   bottle. If their whole marks together make the pour, only the split changes. Otherwise they're a
-  short bottle that holds their sum. After a spilled jug, each holds what was left in it, and an
-  empty spare is free.
+  short bottle that holds their sum. After a spilled jug, each holds what was left in it, unless the
+  pair is used up, and an empty spare is free.
 
 ## What's proved
 
@@ -171,11 +164,19 @@ site/src/rules, apart from those on the page.
 fraction of the runoff, before any rounding. What a bottle *can give* is its level, rounded down to a
 mark. A *pair* is a bottle and its spare.
 
-**Calls** (crate.stet, calls.stet, storm.stet)
+**Calls** (crate.stet, calls.stet, storm.stet, entry.stet)
 
 - The wait doubles as described above. A bottle is called only if one is left. The first is due at
-  once, and each other exactly one wait after the last, or when a skipped call comes back if that's
-  later. The forecast, and the count of missed calls that's shown with a call, go by the same wait.
+  once, and each other exactly one wait after the last, or when a skipped call comes back or the
+  calls started over, if that's later. The forecast, and the count of missed calls that's shown with
+  a call, go by the same wait.
+- The calls start over when an ended storm is resumed or a change of the crate shortens the wait,
+  and at no other change of the crate. The count that's shown with a call has no call from before
+  then.
+- The form's choice follows a call just when the depth field is empty and she hasn't tapped a choice
+  in the last two minutes. Typing never changes it, and then no other bottle can take its place,
+  whatever another tab logs. A bottle is logged only under the number that was offered. That the
+  form reports each key, tap, skip and call to these rules is only tested.
 - A call for a depth never holds up a bottle. Unless a call was skipped, every countdown ends less
   than three first waits after the latest reading.
 - A reading is logged as it's given, and is refused only if the storm has ended, it's out of order,
@@ -222,7 +223,8 @@ in the jug.
   shortage allows one mark more. So with 10 mL marks and two shortages, it's within 30 mL. A bottle
   that was found empty drops out, and the rest keep their planned runoff.
 - No bottle is asked for more than it was logged or found to hold. After a spilled jug, each is
-  logged with that amount, less what was poured from it. So this holds over any number of spills.
+  logged with that amount, less what was poured from it. If it was poured from, and that leaves no
+  whole mark in it or its spare, both hold 0. So this holds over any number of spills.
 - A spilled jug is noted. Each of its bottles that's now at 0 mL is noted as used up if it was poured
   from, and otherwise as dropped. A bottle that wasn't in the plan keeps its reason.
 - Going without a short bottle is offered just when something is in the jug and that makes a strictly
@@ -245,7 +247,10 @@ in the jug.
   left.
 - If a pair is measured again and can still give its pour, only the split between the two changes.
   Otherwise it's treated as a short bottle. After a spilled jug, each of the two is logged with what
-  it was last known to hold, less what was poured from it.
+  it was last known to hold, less what was poured from it, unless the pair is used up.
+- A half-poured pair is a spilled jug in which the bottle's amount was poured, and the spare has the
+  level that she gave. It's taken just if the step takes from both, the jug has something else, the
+  spare isn't overfull, and the pouring is still where she saw it.
 
 **Missing bottles** (missing.stet, samples.stet)
 
@@ -255,8 +260,10 @@ in the jug.
 - Each on the list has the time it was filled, and the reason that the log gives, or else "dropped".
   Its own runoff is that of the time halfway to the filled bottles on either side.
 
-**The page** (site/src/report.stet, site/src/app.stet)
+**The page** (surplus.stet, site/src/report.stet, site/src/app.stet)
 
+- Each bottle or spare that gave more than the log shows is listed, with the level that it was last
+  measured at. That the record prints this list is only tested.
 - The record's list of pours has what each bottle and its spare gave, with true running totals, and
   adds up to the mixture. The spare's letter, and each line's period and share, are only tested.
 - The page clears a storm, leaves a practice, discards the jug, removes a reading, or takes back a
@@ -276,19 +283,19 @@ in the jug.
 
 ## What's only tested
 
-- The exact times of the calls for depths alone, when the chime rings, and the count of missed calls
-  in the log and the file.
+- The exact times of the calls for depths alone, when a bottle counts as near, when the chime rings,
+  and the count of missed calls in the log and the file.
 - Reading and rounding a pasted table, its heading, removing a row, leaving a bottle out, and the
   practice storm.
 - That reusing spares gives the same mixture as keeping them all. This includes a case that the
   proof leaves out, where an empty bottle with no share gives up its spare, and is then lost.
 - That a request leaves the screen when it lapses, and that calls and pours are as before when there
   are no spares. That calls, requests and pours are as before with 1 mL marks.
-- Which bottle is named as the one that limits a plan, the offer to leave it out, and the mixture
-  that's forecast when she reports a spill.
+- Which bottle is named as the one that limits a plan, the offer to leave it out, and the mixtures
+  that are forecast when she reports a spill.
 - The record's words and percentages, including how much of the flow the sample stands for, where
   neighbors stand in, and a gap's share. That the screen, the print and the file have the same
-  missing bottles, spill, gaps and marks.
+  missing bottles, spill, measured levels, peak warning, gaps and marks.
 - That a spill and a bottle's reason outlast later changes to the log, the reasons after a shortage
   that's found with the jug empty, and that older saved storms open.
 - What the page shows and does: forms and their ranges, figures, tables, the chart, the crate, the
