@@ -38,7 +38,8 @@ Where [SPEC.md](SPEC.md) is silent, the page does as follows. Check this against
   In long waits, and after the last bottle, the page asks for depths alone.
 - **Missed calls** use no bottle. The next wait runs from when a bottle is really filled, and a
   skipped call comes back after the first wait. A call chimes for five minutes, and again after each
-  first wait, until it's answered or the storm is ended.
+  first wait, until it's answered or the storm is ended. After the latest bottle is removed, missed
+  calls count from the bottle before it.
 - **Resuming, or a change of the crate that shortens the wait,** starts the calls over. So does adding
   bottles to a crate that was used up. An overdue bottle counts as first called at that moment, or
   when a skipped call comes back if that's later. So calls that she really missed before then are
@@ -92,14 +93,17 @@ Where [SPEC.md](SPEC.md) is silent, the page does as follows. Check this against
 - **A spilled jug** uses up each bottle that was poured into it, and has no whole mark left in it or
   its spare. Both then hold 0. The question before starting again gives the new plan's mixture. If
   that plan would gain by its offer to leave a bottle out, it names that bottle and mixture too.
+  It counts only the steps for which she pressed **Poured**. If it spills between a pair's two
+  amounts, she corrects that bottle on the new plan.
 - **Times** are the device's. One that isn't on the storm's first day has its date, and so does a
   call that isn't due today. The hour that repeats when the clocks go back isn't marked.
 - **A practice** has its own table and clock. Leaving it, or starting a new storm from it, erases
   all that was entered during it.
 - **Limits.** A crate has 3 to 48 bottles and 0 to 6 spares, all of one size. One storm is kept at a
   time. Changing the units relabels the numbers, and doesn't convert them. The log, the table, the
-  crate, the lab's volume and the marks lock once pouring begins. A number that's typed out of range
-  under Set up is refused with its range.
+  crate, the lab's volume and the marks lock once pouring begins. A row of the table that's out of
+  range is refused with its range. In the crate's fields and the lab's volume, only a whole number
+  is.
 
 ### The cylinder's marks
 
