@@ -1,5 +1,5 @@
 import test_tabs { css, wait }
-import ./steps { answer, at_the_outlet, pocket }
+import ./steps { answer, at_the_outlet, change_crate, end_the_storm, pocket }
 
 with test_tabs
 
@@ -64,9 +64,7 @@ test "the call after a missed one chimes too" with Chime = Ear {} {
 test "a call of any kind chimes in every first wait until it's answered" with Chime = Ear {} {
   set_time_limit(120s)
   tab = at_the_outlet(bottles: "3")
-  tab.click("Set up")
-  tab.type("First wait (min)", "6")
-  tab.click("Go to sampling")
+  change_crate(tab, "First wait (min)", "6")
 
   // The calls are for a bottle, for one after a doubled wait, and for a depth once the crate is
   // used.
@@ -79,7 +77,6 @@ test "a call of any kind chimes in every first wait until it's answered" with Ch
 
   expect rings_during(() => pocket(tab, due_in - 5s)) == 0
   for _ in 0..3 { expect rings_during(() => pocket(tab, 6m)) > 0 }
-  tab.click("End the storm")
-  tab.click("End at the last reading")
+  end_the_storm(tab)
   expect rings_during(() => pocket(tab, 7m)) == 0
 }

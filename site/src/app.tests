@@ -1,5 +1,7 @@
 import test_tabs { BrowserTab, css, open_blank_tab, open_tab, role, wait }
-import ./steps { answer, at_the_outlet, paste_table, play_a_practice, pour }
+import ./steps {
+  answer, at_the_outlet, download_rows, end_with_depth, paste_table, play_a_practice, pour,
+}
 
 with test_tabs
 
@@ -35,9 +37,7 @@ test "logging a depth with Enter doesn't outline the screen, though tabbing to i
   expect is_boxed(tab)
 
   wait(1s)
-  tab.click("End the storm")
-  tab.type("Last depth (cm)", "5")
-  tab.press("enter")
+  end_with_depth(tab, "5")
   expect tab.is_visible("Start pouring") and not is_boxed(tab)
 }
 
@@ -105,6 +105,5 @@ test "every screen of an overnight storm, and its file, gives the date after mid
 
   tab.click("Start pouring")
   for _ in 0..3 { _ = pour(tab) }
-  tab.click("Download the record")
-  expect dates_the_morning(tab.screen()) and dates_the_morning(tab.downloads()[0].text())
+  expect dates_the_morning(tab.screen()) and dates_the_morning(download_rows(tab).join("\n"))
 }

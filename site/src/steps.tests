@@ -29,6 +29,13 @@ pub fn at_the_outlet(bottles: Str = "12", spares: Str = "0", wanted: Str = "3000
   tab
 }
 
+// Leaves the sampling screen to change one of the crate's fields, and comes back.
+pub fn change_crate(tab: BrowserTab, field: Str, number: Str) {
+  tab.click("Set up")
+  tab.type(field, number)
+  tab.click("Go to sampling")
+}
+
 // This is under Set up, and on the plan.
 pub fn choose_marks(tab: BrowserTab, marks: Int) { tab.type("Cylinder's marks", "{marks}") }
 
@@ -91,6 +98,12 @@ pub fn end_the_storm(tab: BrowserTab) {
   tab.click("End at the last reading")
 }
 
+pub fn end_with_depth(tab: BrowserTab, depth: Str) {
+  tab.click("End the storm")
+  tab.type("Last depth (cm)", depth)
+  tab.press("enter")
+}
+
 pub fn attributes(tab: BrowserTab, selector: Str, names: Str) -> Text {
   names.words().list().map(name => tab.attribute(css(selector), name) else "missing").join(" ")
 }
@@ -116,6 +129,19 @@ pub fn correct(tab: BrowserTab, number: Int, holds: Str) {
   tab.click("Save")
 }
 
+// `name` is a bottle's or a spare's.
+pub fn leave_out(tab: BrowserTab, name: Str) {
+  tab.click("Correct {name}")
+  tab.click("Leave it out of the mixture")
+  tab.click("Save")
+}
+
+pub fn remove_bottle(tab: BrowserTab, number: Int) {
+  tab.click("Correct bottle {number}")
+  tab.click("Remove")
+  tab.click("Remove it")
+}
+
 // Takes the step that's showing, and returns its instruction.
 pub fn pour(tab: BrowserTab) -> Text {
   instruction = read(tab, ".bench h2, .bench .amount").join(" ")
@@ -137,6 +163,18 @@ pub fn find_short(tab: BrowserTab, holds: Str) {
   tab.type("It really holds (mL)", holds)
 }
 
+// The pair in hand is bottle 2 and spare B.
+pub fn find_pair_short(tab: BrowserTab, bottle: Str, spare: Str) {
+  tab.click("This bottle is short")
+  tab.type("Bottle 2 really holds (mL)", bottle)
+  tab.type("Spare B really holds (mL)", spare)
+}
+
+pub fn spill_the_jug(tab: BrowserTab) {
+  tab.click("The jug spilled")
+  tab.click("Start again")
+}
+
 // Pours all that's left, and returns the amounts.
 pub fn pour_the_rest(tab: BrowserTab) -> List<Text> {
   var amounts = List<Text>()
@@ -149,6 +187,16 @@ pub fn pour_the_rest(tab: BrowserTab) -> List<Text> {
 }
 
 fn plain(text: Str) -> Text { text.replace("\u{202f}", " ").replace("\u{a0}", " ") }
+
+// Downloads the record, and returns its rows with plain spaces.
+pub fn download_rows(tab: BrowserTab) -> List<Text> {
+  tab.click("Download the record")
+  file = tab.downloads().last()?.text() else panic("the record was downloaded")
+  plain(file).replace("\u{feff}", "").lines().map(row => Text(row))
+}
+
+// The file's writer quotes every cell of some rows.
+pub fn unquoted(rows: [Text]) -> List<Text> { rows.map(row => row.replace(`"`, "")) }
 
 // Returns what the record says that the sample stands for, and then each of its caveats. They have
 // to be the same on the screen, in print and in the file.
@@ -164,14 +212,10 @@ pub fn read_record(tab: BrowserTab) -> List<Text> {
   expect lines.all(line => printed.contains(line)) and not printed.contains("Download the record")
   tab.set_printing(false)
 
-  tab.click("Download the record")
-  file = tab.downloads().last()?.text() else panic("the record was downloaded")
-  rows = plain(file).lines()
+  rows = download_rows(tab)
   expect rows[1].ends_with(",\"{stands_for}\"")
-
-  // The writer quotes every cell of some rows.
-  unquoted = rows.map(row => row.replace(`"`, ""))
-  expect unquoted.filter_map(row => row.strip_prefix("Caveat,").map(it => Text(it))) == lines[1..]
+  caveats = unquoted(rows).filter_map(row => row.strip_prefix("Caveat,").map(it => Text(it)))
+  expect caveats == lines[1..]
   lines
 }
 
@@ -180,4 +224,12 @@ pub fn play_a_practice(tab: BrowserTab) {
   tab.click("Play the rest")
   wait(10s)
   tab.click("Go to mixing")
+}
+
+// Opens the page on what an earlier version saved.
+pub fn open_saved(saved: Str) -> BrowserTab {
+  tab = open_tab("/")
+  tab.store(:unsent, "storm-sample", saved)
+  tab.reload()
+  tab
 }

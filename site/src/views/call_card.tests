@@ -1,5 +1,8 @@
 import test_tabs { BrowserTab, open_tab, role, wait }
-import ../steps { answer, at_the_outlet, column, end_the_storm, pocket, pour_the_rest, read }
+import ../steps {
+  answer, at_the_outlet, change_crate, column, download_rows, end_the_storm, end_with_depth, pocket,
+  pour_the_rest, read,
+}
 
 with test_tabs
 
@@ -104,8 +107,8 @@ fn fill_and_count_missed(tab: BrowserTab) -> List<Text> {
   end_the_storm(tab)
   tab.click("Start pouring")
   _ = pour_the_rest(tab)
-  tab.click("Download the record")
-  row = tab.downloads()[0].text().lines().first_where(it => it.contains(",2,5.00,"))
+  rows = download_rows(tab)
+  row = rows.first_where(it => it.contains(",2,5.00,"))
   [advice, remarks, Text(row?.cut_last(',').1 else panic("the file has bottle 2"))]
 }
 
@@ -123,9 +126,7 @@ test "missed calls are counted from when the storm is resumed" {
   tab = at_the_outlet()
   answer(tab, "5")
   pocket(tab, 9m)
-  tab.click("End the storm")
-  tab.type("Last depth (cm)", "4")
-  tab.press("enter")
+  end_with_depth(tab, "4")
   pocket(tab, 46m)
   tab.click("Sample")
   tab.click("Resume sampling")
@@ -138,9 +139,7 @@ test "a shorter wait doesn't make missed calls of the time before it" {
   set_time_limit(120s)
   tab = at_the_outlet()
   for (minutes, time) in [("60", 35m), ("10", 0m)] {
-    tab.click("Set up")
-    tab.type("First wait (min)", minutes)
-    tab.click("Go to sampling")
+    change_crate(tab, "First wait (min)", minutes)
     if time > 0m { answer(tab, "5") }
     pocket(tab, time)
   }

@@ -1,5 +1,7 @@
 import test_tabs { css, open_tab, role }
-import ../steps { after_a_short_storm, after_a_short_storm_with_spares, column, read }
+import ../steps {
+  after_a_short_storm, after_a_short_storm_with_spares, column, correct, read, remove_bottle,
+}
 
 with test_tabs
 
@@ -40,9 +42,7 @@ test "only the latest bottle can be removed, and it's then called again" {
   expect not tab.is_visible("Remove")
   tab.type("It holds (mL)", "1")
   tab.click("Cancel")
-  tab.click("Correct bottle 3")
-  tab.click("Remove")
-  tab.click("Remove it")
+  remove_bottle(tab, 3)
   expect column(tab, ".log", 5) == ["750 mL", "1,000 mL"]
   expect read(tab, ".call h2") == ["Fill bottle 3"]
 }
@@ -52,9 +52,7 @@ test "a correction that was left open doesn't put back what another tab has corr
   tab = after_a_short_storm()
   other = open_tab("/")
   tab.click("Correct bottle 2")
-  other.click("Correct bottle 2")
-  other.type("It holds (mL)", "300")
-  other.click("Save")
+  correct(other, 2, "300")
   tab.type("Depth (cm)", "21")
   tab.click("Save")
   expect column(other, ".log", 5) == ["1,000 mL", "300 mL", "1,000 mL"]
@@ -81,8 +79,6 @@ test "a spare's level is in the log, is corrected beside its bottle's, and frees
   tab.type("Spare B holds (mL)", "0")
   tab.click("Save")
   expect column(tab, ".log", 6)[1] == "Lost." and read(tab, ".spares small") == ["for 3", "empty"]
-  tab.click("Correct bottle 3")
-  tab.click("Remove")
-  tab.click("Remove it")
+  remove_bottle(tab, 3)
   expect read(tab, ".spares small") == ["empty", "empty"]
 }

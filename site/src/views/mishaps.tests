@@ -1,8 +1,8 @@
 import test_tabs { BrowserTab, css }
 import ../steps {
-  answer, at_the_outlet, end_the_storm, fill_any_spare, pocket, at_the_bench,
-  at_the_bench_with_spares, attributes, choose_marks, column, correct, find_short, go_back, pour,
-  pour_the_rest, read, read_record,
+  answer, at_the_bench, at_the_bench_with_spares, at_the_outlet, attributes, choose_marks, column,
+  correct, end_the_storm, fill_any_spare, find_pair_short, find_short, go_back, pocket, pour,
+  pour_the_rest, read, read_record, spill_the_jug,
 }
 
 with test_tabs
@@ -65,8 +65,7 @@ test "a milliliter's shortage costs little, and is remembered after the jug spil
   tab.click("The jug spilled")
   tab.click("Cancel")
   expect read(tab, ".jug figcaption") == ["56 mL of 104 mL"]
-  tab.click("The jug spilled")
-  tab.click("Start again")
+  spill_the_jug(tab)
   expect column(tab, ".shares", 5) == ["996 mL", "0 mL", "1,000 mL"]
 }
 
@@ -75,8 +74,7 @@ test "a finished jug that spills leaves each bottle less all of its pour" {
   tab = at_the_bench()
   tab.click("Start pouring")
   for _ in 0..3 { _ = pour(tab) }
-  tab.click("The jug spilled")
-  tab.click("Start again")
+  spill_the_jug(tab)
   expect column(tab, ".shares", 5) == ["937 mL", "0 mL", "313 mL"]
 }
 
@@ -98,8 +96,7 @@ test "after any pour, a spill can be reported, and the bottles keep just what wa
     }
   }
 
-  tab.click("The jug spilled")
-  tab.click("Start again")
+  spill_the_jug(tab)
   expect column(tab, ".shares", 5) == bottles.map(left => "{left.with_commas()} mL")
 }
 
@@ -108,15 +105,12 @@ test "a bottle that a spill used up isn't called lost, until it's corrected and 
   tab = at_the_bench()
   tab.click("Start pouring")
   for _ in 0..2 { _ = pour(tab) }
-  tab.click("The jug spilled")
-  tab.click("Start again")
+  spill_the_jug(tab)
   expect column(tab, ".shares", 2)[1] == "Used up by a spilled jug"
   tab.click("Sample")
   expect read(tab, ".crate li:nth-child(2) span") == ["used"]
   for (holds, remark) in [("0", "Used up by a spilled jug."), ("5", ""), ("0", "Lost.")] {
-    tab.click("Correct bottle 2")
-    tab.type("It holds (mL)", holds)
-    tab.click("Save")
+    correct(tab, 2, holds)
     expect column(tab, ".log", 6)[1..].join("") == remark
   }
 }
@@ -128,8 +122,7 @@ test "the crate doesn't call a dropped bottle lost" {
   _ = pour(tab)
   find_short(tab, "0")
   tab.click("Adjust the mixture")
-  tab.click("The jug spilled")
-  tab.click("Start again")
+  spill_the_jug(tab)
   tab.click("Sample")
   expect read(tab, ".crate li:nth-child(2) span") == ["dropped"]
 }
@@ -193,8 +186,7 @@ test "after a spill and a reload, each of a pair holds what was left in it" {
   tab = at_the_bench_with_spares()
   tab.click("Start pouring")
   for _ in 0..2 { _ = pour(tab) }
-  tab.click("The jug spilled")
-  tab.click("Start again")
+  spill_the_jug(tab)
   tab.reload()
   expect column(tab, ".shares", 5) == ["875 mL", "0 mL", "250 mL", "1,000 mL", "1,000 mL"]
   expect read(tab, ".amount") == ["500 mL"]
@@ -205,12 +197,6 @@ test "after a spill and a reload, each of a pair holds what was left in it" {
   expect pour(tab) == "From spare B, measure 250 mL"
   expect tab.is_visible("Take none from spare A.")
   expect pour(tab) == "From bottle 3, measure 229 mL"
-}
-
-fn find_pair_short(tab: BrowserTab, bottle: Str, spare: Str) {
-  tab.click("This bottle is short")
-  tab.type("Bottle 2 really holds (mL)", bottle)
-  tab.type("Spare B really holds (mL)", spare)
 }
 
 fn at_the_first_pair() -> BrowserTab {

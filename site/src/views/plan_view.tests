@@ -1,7 +1,7 @@
 import test_tabs { css, open_tab, wait }
 import ../steps {
   after_a_short_storm, answer, at_the_bench, at_the_bench_with_spares, at_the_outlet, choose_marks,
-  column, correct, pocket, pour_the_rest, read, read_record,
+  column, correct, end_the_storm, leave_out, pocket, pour_the_rest, read, read_record,
 }
 
 with test_tabs
@@ -30,9 +30,7 @@ test "the plan shows each period and pour, and why the mixture shrank" {
 test "a nearly empty bottle can be left out, and put back" {
   set_time_limit(120s)
   tab = at_the_bench()
-  tab.click("Correct bottle 2")
-  tab.type("It holds (mL)", "60")
-  tab.click("Save")
+  correct(tab, 2, "60")
   expect read(tab, ".amount") == ["120 mL"]
 
   // The others then meet at 9:20, with 33,000 and 39,000 L, and 1,000 mL is 39/72 of 1,846.
@@ -77,8 +75,7 @@ test "a storm of one reading has nothing to mix" {
   set_time_limit(120s)
   tab = at_the_outlet()
   answer(tab, "5")
-  tab.click("End the storm")
-  tab.click("End at the last reading")
+  end_the_storm(tab)
   expect tab.has_text(css(".alert"), "There's nothing to mix.") and tab.is_disabled("Start pouring")
 }
 
@@ -118,8 +115,7 @@ test "the plan and the record name a gap of 61 minutes, and not one of 60" {
     answer(tab, depth)
   }
 
-  tab.click("End the storm")
-  tab.click("End at the last reading")
+  end_the_storm(tab)
   gap = "There's a long gap between readings, from 10:00 AM to 11:01 AM, with 55.0% of the runoff."
   expect read(tab, ".gaps p:not(:last-child)") == [gap]
   tab.click("Start pouring")
@@ -137,9 +133,7 @@ test "the plan gives what comes from each spare, and a pair with an empty bottle
   expect column(tab, ".shares", 5) == ["1,000 mL", "750 mL", "1,000 mL", "1,000 mL", "1,000 mL"]
   expect column(tab, ".shares", 6) == ["125 mL", "750 mL", "750 mL", "1,000 mL", "375 mL"]
 
-  tab.click("Correct bottle 2")
-  tab.type("It holds (mL)", "0")
-  tab.click("Save")
+  correct(tab, 2, "0")
   expect read(tab, ".headline p")
     == ["2,000 mL", "from 2 bottles and 1 spare, for 72,000 L of runoff"]
   expect column(tab, ".shares", 6) == ["83 mL", "0 mL", "1,000 mL", "917 mL", "0 mL"]
@@ -152,9 +146,7 @@ test "the plan gives what comes from each spare, and a pair with an empty bottle
 test "a bottle and its spare are left out together" {
   set_time_limit(120s)
   tab = at_the_bench_with_spares()
-  tab.click("Correct spare B")
-  tab.click("Leave it out of the mixture")
-  tab.click("Save")
+  leave_out(tab, "spare B")
   expect read(tab, ".amount") == ["2,181 mL"]
   expect column(tab, ".shares", 6) == ["1,000 mL", "0 mL", "0 mL", "1,000 mL", "181 mL"]
   tab.click("Start pouring")

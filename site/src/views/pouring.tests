@@ -1,6 +1,7 @@
 import test_tabs { open_tab, role, wait }
 import ../steps {
-  at_the_bench, at_the_bench_with_spares, attributes, go_back, pour, pour_the_rest, read,
+  at_the_bench, at_the_bench_with_spares, attributes, go_back, open_saved, pour, pour_the_rest,
+  read,
 }
 
 with test_tabs
@@ -116,9 +117,7 @@ const saved_before_spares: Str = embed "saved_before_spares.json"
 
 test "a pouring that was saved before there were spares goes on, and goes back, as it did" {
   set_time_limit(120s)
-  tab = open_tab("/")
-  tab.store(:unsent, "storm-sample", saved_before_spares)
-  tab.reload()
+  tab = open_saved(saved_before_spares)
   expect pour_the_rest(tab) == ["33 mL", "360 mL", "330 mL"]
   for _ in 0..4 { _ = go_back(tab) }
   expect pour_the_rest(tab) == ["750 mL", "687 mL"]
@@ -131,9 +130,7 @@ const saved_before_marks: Str = embed "saved_before_marks.json"
 
 test "a pouring that was saved before there were marks goes on to the milliliter" {
   set_time_limit(120s)
-  tab = open_tab("/")
-  tab.store(:unsent, "storm-sample", saved_before_marks)
-  tab.reload()
+  tab = open_saved(saved_before_marks)
   expect pour_the_rest(tab) == ["603 mL", "897 mL", "1,000 mL", "375 mL"]
   tab.click("Set up")
   expect tab.value("Cylinder's marks") == "1"

@@ -3,7 +3,7 @@ import test_tabs { BrowserTab, css, open_tab, wait }
 import ../rules/calls { next_bottle_due, next_call }
 import ../rules/crate { Crate }
 import ../rules/storm { Storm }
-import ../steps { answer, at_the_outlet, column, pocket, read }
+import ../steps { answer, at_the_outlet, column, end_with_depth, pocket, read }
 
 with test_tabs
 
@@ -90,9 +90,7 @@ test "text that isn't a depth outlasts a skip, and stops the form" {
   answer(tab, "20")
   expect column(tab, ".log", 2) == ["Depth only", "Bottle 1"]
     and tab.value("Water depth (cm)") == ""
-  tab.click("End the storm")
-  tab.type("Last depth (cm)", "20000")
-  tab.press("enter")
+  end_with_depth(tab, "20000")
   expect tab.is_visible("Keep sampling") and tab.count(css("dialog input:invalid")) == 1
 }
 

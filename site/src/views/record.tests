@@ -1,7 +1,8 @@
 import test_tabs { BrowserTab, css, open_tab, wait }
 import ../steps {
-  answer, at_the_bench, at_the_bench_with_spares, at_the_outlet, choose_marks, column,
-  end_the_storm, find_short, go_back, pocket, pour, pour_the_rest, read, read_record,
+  answer, at_the_bench, at_the_bench_with_spares, at_the_outlet, choose_marks, column, correct,
+  download_rows, end_the_storm, find_pair_short, find_short, go_back, leave_out, open_saved, pocket,
+  pour, pour_the_rest, read, read_record, spill_the_jug, unquoted,
 }
 
 with test_tabs
@@ -14,7 +15,7 @@ fn mixed_with_second_bottle_at(holds: Str) -> BrowserTab {
   _ = pour(tab)
   find_short(tab, holds)
   tab.click("Adjust the mixture")
-  while not tab.is_visible("The sample is mixed") { _ = pour(tab) }
+  _ = pour_the_rest(tab)
   tab
 }
 
@@ -29,10 +30,9 @@ test "the record has every step, on the screen and in the file" {
   expect column(tab, ".record", 4) == ["50 mL", "-20 mL", "360 mL", "330 mL"]
   expect column(tab, ".record", 5) == ["50 mL", "30 mL", "390 mL", "720 mL"]
 
-  tab.click("Download the record")
-  file = tab.downloads()[0]
-  expect file.name == "storm-sample-2027-03-01.csv"
-  expect file.text().replace("\u{202f}", " ").replace("\u{feff}", "").lines() == [
+  rows = download_rows(tab)
+  expect tab.downloads()[0].name == "storm-sample-2027-03-01.csv"
+  expect rows == [
     `Outlet,"Alder St, east"`,
     `Mixture (mL),720,"It stands for all of the storm's 72,000 L of runoff."`,
     ",",
@@ -89,8 +89,7 @@ test "the record of a storm that lasted 24 h 40 min doesn't read as 40 minutes" 
   wait(24h + 40m)
   tab = open_tab("/")
   answer(tab, "5")
-  tab.click("End the storm")
-  tab.click("End at the last reading")
+  end_the_storm(tab)
   tab.click("Start pouring")
   for _ in 0..2 { _ = pour(tab) }
   expect read(tab, ".record hgroup p") == ["Mar 1, 2027, 9:00 AM – Mar 2, 9:40 AM"]
@@ -106,8 +105,7 @@ test "a sample that lacks a tiny bottle stands for over 99.9%, and not for only 
     answer(tab, depth)
   }
 
-  tab.click("End the storm")
-  tab.click("End at the last reading")
+  end_the_storm(tab)
   expect column(tab, ".shares", 4) == ["50.0%", "under 0.1%", "50.0%"]
   expect column(tab, ".shares", 6) == ["1,000 mL", "1 mL", "1,000 mL"]
   tab.click("Start pouring")
@@ -134,9 +132,7 @@ test "the record of a mixture that went as planned has no caveat" {
 test "the record names a lost bottle, and says that its neighbors stand in" {
   set_time_limit(120s)
   tab = at_the_bench()
-  tab.click("Correct bottle 2")
-  tab.type("It holds (mL)", "0")
-  tab.click("Save")
+  correct(tab, 2, "0")
   tab.click("Start pouring")
   expect pour_the_rest(tab) == ["846 mL", "1,000 mL"]
   expect read_record(tab) == [
@@ -148,9 +144,7 @@ test "the record names a lost bottle, and says that its neighbors stand in" {
 test "the record names a bottle that was left out" {
   set_time_limit(120s)
   tab = at_the_bench()
-  tab.click("Correct bottle 1")
-  tab.click("Leave it out of the mixture")
-  tab.click("Save")
+  leave_out(tab, "bottle 1")
   tab.click("Start pouring")
   expect pour_the_rest(tab) == ["750 mL", "634 mL"]
   expect read_record(tab) == [
@@ -164,8 +158,7 @@ test "the record tells of a spilled jug, and of the bottle that it used up, afte
   tab = at_the_bench()
   tab.click("Start pouring")
   for _ in 0..2 { _ = pour(tab) }
-  tab.click("The jug spilled")
-  tab.click("Start again")
+  spill_the_jug(tab)
   tab.reload()
   tab.click("Start pouring")
   expect pour_the_rest(tab) == ["846 mL", "1,000 mL"]
@@ -182,9 +175,7 @@ const saved_before_spills_were_kept: Str = embed "saved_before_spills_were_kept.
 
 test "a storm that was saved before spills were kept opens, and its record names each bottle" {
   set_time_limit(120s)
-  tab = open_tab("/")
-  tab.store(:unsent, "storm-sample", saved_before_spills_were_kept)
-  tab.reload()
+  tab = open_saved(saved_before_spills_were_kept)
   expect read(tab, ".amount") == ["846 mL"]
   expect read_record(tab) == [
     "With neighbors standing in for bottle 2, it stands for only 45.8% of the storm's 72,000 L of runoff.",
@@ -206,28 +197,20 @@ test "the screen, the print and the file all give what came from each spare" {
     expect column(tab, ".record", 5) == ["125 mL", "875 mL", "1,625 mL", "2,625 mL", "3,000 mL"]
   }
 
-  tab.click("Download the record")
-  expect tab.downloads()[0].text().replace("\u{202f}", " ").replace("\u{a0}", " ").lines()[4..15]
-    == [
-      "Bottle 1,9:00 AM – 9:05 AM,4.2%,125,125",
-      "Bottle 2,9:05 AM – 9:25 AM,50.0%,750,875",
-      "Spare B,With bottle 2,,750,1625",
-      "Bottle 3,9:25 AM – 9:40 AM,45.8%,1000,2625",
-      "Spare A,With bottle 3,,375,3000",
-      ",",
-      "Read at,Bottle,Depth (cm),Flow (L/s),Logged (mL),Remarks",
-      `"Mar 1, 2027, 9:00:00 AM",1,5.00,10.000,1000,`,
-      `"Mar 1, 2027, 9:10:00 AM","2","20.00","40.000","750","Spare B holds 1,000 mL."`,
-      `"Mar 1, 2027, 9:20:00 AM",,10.00,20.000,,`,
-      `"Mar 1, 2027, 9:40:00 AM","3","22.50","45.000","1000",`
-        + `"After 2 missed calls. Spare A holds 1,000 mL."`,
-    ]
-}
-
-fn downloaded_rows(tab: BrowserTab) -> List<Text> {
-  tab.click("Download the record")
-  file = tab.downloads()[0].text().replace("\u{a0}", " ")
-  file.lines().map(row => row.replace(`"`, ""))
+  expect download_rows(tab)[4..15] == [
+    "Bottle 1,9:00 AM – 9:05 AM,4.2%,125,125",
+    "Bottle 2,9:05 AM – 9:25 AM,50.0%,750,875",
+    "Spare B,With bottle 2,,750,1625",
+    "Bottle 3,9:25 AM – 9:40 AM,45.8%,1000,2625",
+    "Spare A,With bottle 3,,375,3000",
+    ",",
+    "Read at,Bottle,Depth (cm),Flow (L/s),Logged (mL),Remarks",
+    `"Mar 1, 2027, 9:00:00 AM",1,5.00,10.000,1000,`,
+    `"Mar 1, 2027, 9:10:00 AM","2","20.00","40.000","750","Spare B holds 1,000 mL."`,
+    `"Mar 1, 2027, 9:20:00 AM",,10.00,20.000,,`,
+    `"Mar 1, 2027, 9:40:00 AM","3","22.50","45.000","1000",`
+      + `"After 2 missed calls. Spare A holds 1,000 mL."`,
+  ]
 }
 
 test "the screen, the print and the file all give the marks, and the amounts that fall on them" {
@@ -242,7 +225,7 @@ test "the screen, the print and the file all give the marks, and the amounts tha
     expect column(tab, ".record", 4) == ["130 mL", "750 mL", "750 mL", "1,000 mL", "370 mL"]
   }
 
-  rows = downloaded_rows(tab)
+  rows = unquoted(download_rows(tab))
   expect rows[2] == "Marks,Measured in a cylinder with 10 mL marks."
   expect rows[5..10].map(row => Text(row.split(',').list()[3]))
     == ["130", "750", "750", "1000", "370"]
@@ -266,7 +249,7 @@ test "a pour that's rounded to 0 mL isn't missing, and 1 mL marks aren't mention
   expect column(tab, ".record", 4) == ["1,000 mL", second, "1,000 mL"]
   expect read_record(tab) == ["It stands for all of the storm's 24,012 L of runoff."]
   expect tab.has_text(css("main"), "marks") == (marks > 1)
-  expect downloaded_rows(tab).any(row => row.contains(" marks")) == (marks > 1)
+  expect download_rows(tab).any(row => row.contains(" marks")) == (marks > 1)
 }
 
 const peak_warning = "The water rose above the flow table, so the peak's share may be too small."
@@ -299,9 +282,7 @@ test "the screen, the print and the file give the level of a bottle that gave mo
   choose_marks(tab, 10)
   tab.click("Start pouring")
   _ = pour(tab)
-  tab.click("This bottle is short")
-  tab.type("Bottle 2 really holds (mL)", "1000")
-  tab.type("Spare B really holds (mL)", "600")
+  find_pair_short(tab, "1000", "600")
   tab.click("Use these levels")
   expect pour_the_rest(tab) == ["1,000 mL", "500 mL", "1,000 mL", "370 mL"]
   expect read(tab, ".amount") == ["3,000 mL"]

@@ -1,5 +1,7 @@
 import test_tabs { css }
-import ../steps { after_a_short_storm, answer, at_the_outlet, attributes, pocket, read }
+import ../steps {
+  after_a_short_storm, answer, at_the_outlet, attributes, change_crate, pocket, read,
+}
 
 with test_tabs
 
@@ -33,9 +35,7 @@ test "the chart gives each bottle the flow in its period" {
 
 test "bottles that last until tomorrow evening aren't said to run out this evening" {
   tab = at_the_outlet(bottles: "24")
-  tab.click("Set up")
-  tab.type("First wait (min)", "30")
-  tab.click("Go to sampling")
+  change_crate(tab, "First wait (min)", "30")
   expect read(tab, ".figures dd")[3] == "Mar 2, 6:30 PM"
 }
 
