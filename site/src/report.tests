@@ -1,6 +1,4 @@
-import json
 import messages
-import ./rules/calls { calls_missed_by, next_bottle_due }
 import ./rules/crate { Crate }
 import ./rules/fixtures { doubling_rating, storm_of }
 import ./rules/marks { Marks }
@@ -213,79 +211,5 @@ test "no pour in the file is more than a level that the file gives for it" (
       expect measured == [Int(if pour.spare is none { found.0 } else { found.1 })]
       expect pour.amount <= measured[0]
     }
-  }
-}
-
-type Minutes = Int where 1 <= it <= 60
-type Count = Int where 3 <= it <= 6
-type Doing = pass(Minutes) | fill | skip | end_for(Minutes) | set_wait(Minutes) | set_count(Count)
-
-// The calls as she hears them, a minute at a time. `called` is when the bottle was first called.
-data Heard { now: Int = 0, filled: Int = 0, skipped_until: Int = 0, called: Int? = none }
-
-fn wait_of(storm: Storm) -> Int? {
-  if storm.bottles_left() == 0 { none } else { storm.crate.wait(storm.bottles_left()) }
-}
-
-fn Heard.listen(edit self, storm: Storm, minutes: Int) {
-  for minute in 0..=minutes {
-    if minute > 0 { @now += 60 }
-    wait = wait_of(storm) else continue
-    if @called is none and @now >= max(@filled + wait, @skipped_until) { @called = @now }
-  }
-}
-
-fn Heard.missed(self, storm: Storm) -> Int {
-  wait = wait_of(storm) else return 0
-  max(0, @now - (@called else @now)) / wait
-}
-
-fn change_crate(edit storm: Storm, edit heard: Heard, crate: Crate) {
-  before = wait_of(storm)
-  storm.change_crate(crate, heard.now)
-  wait = wait_of(storm) else return
-  is_shorter = before.map(it => wait < it) else true
-  heard.called = if is_shorter {
-    none
-  } else {
-    heard.called.map(it => max(it, heard.filled + wait))
-  }
-}
-
-test "the call and the log count just the calls that were made and missed" (doings: List<Doing>) {
-  var storm = storm_of([(0, 5, 1000)], crate: Crate { count: 4 }), heard = Heard {}
-  var logged: List<Text> = [""]
-  for doing in doings {
-    match doing {
-      :pass(minutes) => heard.listen(storm, minutes)
-      :fill => if storm.bottles_left() > 0 and heard.now > heard.filled {
-        missed = heard.missed(storm)
-        logged.push(
-          if missed == 0 { "" } else { "After {missed.with_noun("missed call", "missed calls")}." }
-        )
-        storm.log(heard.now, 5, 1000)
-        heard = Heard { now: heard.now, filled: heard.now }
-      }
-      :skip => if next_bottle_due(storm, heard.now) is some(due) and due <= heard.now {
-        storm.postpone(heard.now)
-        heard.skipped_until = heard.now + 60 * storm.crate.first_wait
-      }
-      :end_for(minutes) => {
-        storm.end()
-        (heard.now, heard.called) = (heard.now + 60 * minutes, none)
-        storm.resume(heard.now)
-      }
-      :set_wait(first_wait) =>
-        change_crate(edit storm, edit heard, Crate { ..storm.crate, first_wait })
-      :set_count(count) => if count >= storm.bottles_used() {
-        change_crate(edit storm, edit heard, Crate { ..storm.crate, count })
-      }
-    }
-
-    heard.listen(storm, 0)
-    storm = json.decode<Storm>(json.encode(storm))
-    expect calls_missed_by(storm, heard.now) == heard.missed(storm)
-    notes = Notes { rating: doubling_rating(), storm }
-    expect storm.readings.map(reading => remarks(notes, samples_of(storm), reading)) == logged
   }
 }

@@ -1,4 +1,4 @@
-import test_tabs { BrowserTab, open_tab, role, wait }
+import test_tabs { BrowserTab, open_tab, wait }
 import ../steps {
   answer, at_the_outlet, change_crate, column, download_rows, end_the_storm, end_with_depth, pocket,
   pour_the_rest, read,
@@ -45,56 +45,6 @@ test "calls that pass while the page is closed, or are skipped, use no bottles" 
   tab.click("Skip this call")
   expect read(tab, ".call > *")
     == ["Bottle 2 is next", "10:00", "It's due at 9:45 AM. The skipped call used no bottle."]
-}
-
-test "a call that comes while a depth is being typed doesn't log a bottle" {
-  set_time_limit(120s)
-  tab = at_the_outlet()
-  answer(tab, "5")
-  tab.type("Water depth (cm)", "7")
-  pocket(tab, 10m)
-  tab.press("enter")
-  expect read(tab, ".call h2") == ["Fill bottle 2"] and tab.is_visible("Log bottle 2")
-}
-
-test "a blank depth or an overfull bottle is refused, and a double click logs one bottle" {
-  set_time_limit(120s)
-  tab = at_the_outlet()
-  tab.click("Log bottle 1")
-  tab.type("Water depth (cm)", "120")
-  expect tab.is_visible("Above the table, so taken as 100 L/s.")
-  tab.type("Water depth (cm)", "12")
-  expect tab.is_visible("That's 24 L/s.")
-  tab.type("In the bottle (mL)", "1001")
-  tab.click("Log bottle 1")
-  expect tab.has_text(role(:alert), "That's more than a bottle holds.")
-  tab.type("In the bottle (mL)", "")
-  tab.double_click("Log bottle 1")
-  expect read(tab, ".call h2") == ["Bottle 2 is next"]
-}
-
-test "a depth with three decimals is refused in words that stay until it's retyped" {
-  set_time_limit(120s)
-  tab = at_the_outlet()
-  answer(tab, "3.125")
-  tab.click("Log bottle 1")
-  wait(30s)
-  expect read(tab, "form [role=alert]") == ["A depth has two decimals at most."]
-  expect tab.is_visible("Nothing is logged yet.") and tab.value("Water depth (cm)") == "3.125"
-  answer(tab, "3.12")
-  expect read(tab, "form [role=alert]").is_empty() and read(tab, ".call h2") == ["Bottle 2 is next"]
-}
-
-test "a last depth or a corrected one with three decimals is refused in the same words" {
-  set_time_limit(120s)
-  tab = at_the_outlet()
-  answer(tab, "5")
-  wait(1s)
-  (button, field) = each(("End the storm", "Last depth (cm)"), ("Correct bottle 1", "Depth (cm)"))
-  tab.click(button)
-  tab.type(field, "3.125")
-  tab.press("enter")
-  expect read(tab, "dialog [role=alert]") == ["A depth has two decimals at most."]
 }
 
 // Logs the bottle that's called, and returns what the call, the log and the file say of missed

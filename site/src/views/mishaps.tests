@@ -404,3 +404,36 @@ test "a half-poured pair needs a possible level for its spare, and she's told if
     tab.press("escape")
   }
 }
+
+// The pours are 60, 750 and 690 mL.
+fn pouring_by_tens() -> BrowserTab {
+  tab = at_the_bench()
+  choose_marks(tab, 10)
+  tab.click("Start pouring")
+  tab
+}
+
+test "a short bottle shrinks the mixture to a mark, and whole marks are poured off" {
+  set_time_limit(120s)
+  (poured, holds, total, rest) =
+    each((1, "500", "1,000 mL", "20 mL, 500 mL, 460 mL"), (2, "600", "1,300 mL", "110 mL, 600 mL"))
+  tab = pouring_by_tens()
+  for _ in 0..poured { _ = pour(tab) }
+  find_short(tab, holds)
+  tab.press("enter")
+  expect read(tab, ".bench h2") == ["From the jug, pour off"]
+  expect pour_the_rest(tab).join(", ") == rest and read(tab, ".amount") == [total]
+}
+
+test "after a spill, what's left is planned by the marks" {
+  set_time_limit(120s)
+  tab = pouring_by_tens()
+  for _ in 0..2 { _ = pour(tab) }
+  tab.click("The jug spilled")
+  expect tab.has_text(css("dialog"), "What's left would make 1,840\u{a0}mL.")
+  tab.click("Start again")
+  expect column(tab, ".shares", 2)[1] == "Used up by a spilled jug"
+  expect column(tab, ".shares", 5) == ["940 mL", "0 mL", "1,000 mL"]
+  expect read(tab, ".amount") == ["1,840 mL"]
+  expect column(tab, ".shares", 6) == ["840 mL", "0 mL", "1,000 mL"]
+}

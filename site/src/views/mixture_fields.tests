@@ -1,20 +1,12 @@
 import test_tabs { BrowserTab, css, role }
 import ../steps {
-  at_the_bench, at_the_outlet, choose_marks, column, end_the_storm, fill_any_spare, find_short,
+  at_the_bench, at_the_outlet, choose_marks, column, end_the_storm, fill_any_spare,
   play_the_short_storm, pour, pour_the_rest, read,
 }
 
 with test_tabs
 
 fn pours(tab: BrowserTab) -> List<Text> { column(tab, ".shares", 6) }
-
-// The pours are 60, 750 and 690 mL.
-fn pouring_by_tens() -> BrowserTab {
-  tab = at_the_bench()
-  choose_marks(tab, 10)
-  tab.click("Start pouring")
-  tab
-}
 
 test "the marks are chosen on the plan, and saved, locked and kept as the lab's volume is" {
   set_time_limit(120s)
@@ -65,30 +57,6 @@ test "marks that are chosen under Set up decide what she could mix, and each amo
   end_the_storm(tab)
   tab.click("Start pouring")
   expect pour_the_rest(tab) == ["130 mL", "750 mL", "750 mL", "1,000 mL", "370 mL"]
-}
-
-test "a short bottle shrinks the mixture to a mark, and whole marks are poured off" {
-  set_time_limit(120s)
-  (poured, holds, total, rest) =
-    each((1, "500", "1,000 mL", "20 mL, 500 mL, 460 mL"), (2, "600", "1,300 mL", "110 mL, 600 mL"))
-  tab = pouring_by_tens()
-  for _ in 0..poured { _ = pour(tab) }
-  find_short(tab, holds)
-  tab.press("enter")
-  expect read(tab, ".bench h2") == ["From the jug, pour off"]
-  expect pour_the_rest(tab).join(", ") == rest and read(tab, ".amount") == [total]
-}
-
-test "after a spill, what's left is planned by the marks" {
-  set_time_limit(120s)
-  tab = pouring_by_tens()
-  for _ in 0..2 { _ = pour(tab) }
-  tab.click("The jug spilled")
-  expect tab.has_text(css("dialog"), "What's left would make 1,840\u{a0}mL.")
-  tab.click("Start again")
-  expect column(tab, ".shares", 2)[1] == "Used up by a spilled jug"
-  expect column(tab, ".shares", 5) == ["940 mL", "0 mL", "1,000 mL"]
-  expect read(tab, ".amount") == ["1,840 mL"] and pours(tab) == ["840 mL", "0 mL", "1,000 mL"]
 }
 
 test "a volume that's refused on the plan can be retyped, and one click then starts the pouring" {

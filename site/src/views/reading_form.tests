@@ -1,5 +1,5 @@
 import random
-import test_tabs { BrowserTab, css, open_tab, wait }
+import test_tabs { BrowserTab, css, open_tab, role, wait }
 import ../rules/calls { next_bottle_due, next_call }
 import ../rules/crate { Crate }
 import ../rules/storm { Storm }
@@ -13,6 +13,32 @@ fn after_bottle_1() -> BrowserTab {
   tab = at_the_outlet()
   answer(tab, "5")
   tab
+}
+
+test "a call that comes while a depth is being typed doesn't log a bottle" {
+  set_time_limit(120s)
+  tab = at_the_outlet()
+  answer(tab, "5")
+  tab.type("Water depth (cm)", "7")
+  pocket(tab, 10m)
+  tab.press("enter")
+  expect read(tab, ".call h2") == ["Fill bottle 2"] and tab.is_visible("Log bottle 2")
+}
+
+test "a blank depth or an overfull bottle is refused, and a double click logs one bottle" {
+  set_time_limit(120s)
+  tab = at_the_outlet()
+  tab.click("Log bottle 1")
+  tab.type("Water depth (cm)", "120")
+  expect tab.is_visible("Above the table, so taken as 100 L/s.")
+  tab.type("Water depth (cm)", "12")
+  expect tab.is_visible("That's 24 L/s.")
+  tab.type("In the bottle (mL)", "1001")
+  tab.click("Log bottle 1")
+  expect tab.has_text(role(:alert), "That's more than a bottle holds.")
+  tab.type("In the bottle (mL)", "")
+  tab.double_click("Log bottle 1")
+  expect read(tab, ".call h2") == ["Bottle 2 is next"]
 }
 
 test "a refused depth that's retyped as a bottle comes near is still a depth alone" {
