@@ -96,3 +96,20 @@ test "a shorter wait doesn't make missed calls of the time before it" {
 
   expect fill_and_count_missed(tab) == none_missed
 }
+
+test "missed calls are counted from when bottles are added to a crate that was used up" {
+  set_time_limit(120s)
+  tab = at_the_outlet(bottles: "3")
+  for time in [10m, 20m, 90m] {
+    answer(tab, "5")
+    pocket(tab, time)
+  }
+
+  change_crate(tab, "Bottles", "5")
+  expect read(tab, ".call > *") == ["Fill bottle 4", none_missed[0]]
+  pocket(tab, 41m)
+  tab.reload()
+  expect read(tab, ".advice") == two_missed[..1]
+  answer(tab, "5")
+  expect column(tab, ".log", 6) == ["After 2 missed calls."]
+}

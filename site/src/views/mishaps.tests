@@ -437,3 +437,26 @@ test "after a spill, what's left is planned by the marks" {
   expect read(tab, ".amount") == ["1,840 mL"]
   expect column(tab, ".shares", 6) == ["840 mL", "0 mL", "1,000 mL"]
 }
+
+test "a half-poured pair with no whole mark left is used up, and its spare is free" {
+  set_time_limit(120s)
+  tab = at_the_bench_with_spares()
+  choose_marks(tab, 10)
+  tab.click("Start pouring")
+  expect pour(tab) == "From bottle 1, measure 130 mL"
+  tab.click("This bottle is short")
+  tab.type("Spare B really holds (mL)", "9")
+  tab.click(already_poured)
+  expect forecast(tab) == "1,890 mL, or 2,000 mL without bottle 1."
+  tab.click("Start again")
+  expect column(tab, ".shares", 2)[1] == "Used up by a spilled jug"
+  tab.click("Start pouring")
+  expect read(tab, ".spares small") == ["for 3", "empty"]
+  expect pour(tab) == "From bottle 1, measure 870 mL"
+  expect pour(tab) == "From bottle 3, measure 1,000 mL Then from spare A, measure 20 mL"
+  expect read_record(tab)[1..] == [
+    "A jug was spilled, and this sample was mixed from what was left in the bottles.",
+    "Bottle 2, filled at 9:10 AM, is missing: it was used up by a spilled jug. "
+      + "Its own share of the runoff is 50.0%.",
+  ]
+}

@@ -57,6 +57,15 @@ test "a pasted table replaces the old one, unless it has a mistake" {
   expect column(tab, ".rating", 1) == ["5 cm", "10 cm"]
 }
 
+test "semicolons separate a pasted table's cells, and a decimal comma is refused" {
+  tab = open_tab("/")
+  paste_table(tab, "0;0\n50;100")
+  paste_table(tab, "0;0\n2,5;10")
+  expect tab.texts(role(:alert)) == ["Line 2 should be just a depth and a flow, such as 12.5 1200."]
+  expect column(tab, ".rating", 1) == ["0 cm", "50 cm"]
+  expect column(tab, ".rating", 2) == ["0 L/s", "100 L/s"]
+}
+
 test "a table with the flow first is refused, and the old one stays" {
   tab = open_tab("/")
   add_row(tab, "1", "1")

@@ -1,8 +1,9 @@
 import test_tabs { BrowserTab, css, open_tab, wait }
 import ../steps {
-  answer, at_the_bench, at_the_bench_with_spares, at_the_outlet, choose_marks, column, correct,
-  download_rows, end_the_storm, find_pair_short, find_short, go_back, leave_out, open_saved, pocket,
-  pour, pour_the_rest, read, read_record, spill_the_jug, unquoted,
+  after_a_short_storm, answer, at_the_bench, at_the_bench_with_spares, at_the_outlet, choose_marks,
+  column, correct, download_rows, end_the_storm, end_with_depth, fill_any_spare, find_pair_short,
+  find_short, go_back, leave_out, open_saved, play_the_short_storm, pocket, pour, pour_the_rest,
+  read, read_record, spill_the_jug, unquoted,
 }
 
 with test_tabs
@@ -288,4 +289,80 @@ test "the screen, the print and the file give the level of a bottle that gave mo
   expect read(tab, ".amount") == ["3,000 mL"]
   expect read_record(tab)[1..]
     == ["Bottle 2 was measured at 1,000 mL, though it was logged at 750 mL."]
+}
+
+test "a spare that gave more than was logged is the record's only caveat" {
+  set_time_limit(120s)
+  tab = at_the_outlet(spares: "2")
+  play_the_short_storm(tab, () => {
+    if tab.is_visible("Log spare B") { tab.type("In the spare (mL)", "600") }
+    fill_any_spare(tab)
+  })
+
+  end_the_storm(tab)
+  choose_marks(tab, 10)
+  expect read(tab, ".amount") == ["2,700 mL"]
+  tab.click("Start pouring")
+  expect pour(tab) == "From bottle 1, measure 110 mL"
+  find_pair_short(tab, "500", "900")
+  tab.click("Use these levels")
+  expect pour_the_rest(tab) == ["500 mL", "850 mL", "1,000 mL", "240 mL"]
+  expect read(tab, ".amount") == ["2,700 mL"]
+  expect read_record(tab)[1..]
+    == ["Spare B was measured at 900 mL, though it was logged at 600 mL."]
+}
+
+test "the running totals go down where some was poured off, and that's no caveat" {
+  set_time_limit(120s)
+  tab = at_the_bench_with_spares()
+  choose_marks(tab, 10)
+  tab.click("Start pouring")
+  for _ in 0..2 { _ = pour(tab) }
+  tab.click("This bottle is short")
+  tab.type("Bottle 3 really holds (mL)", "1000")
+  tab.type("Spare A really holds (mL)", "100")
+  tab.click("Adjust the mixture")
+  expect read(tab, ".jug figcaption") == ["1,630 mL of 2,400 mL"]
+  expect pour(tab) == "From the jug, pour off 330 mL"
+  expect pour_the_rest(tab) == ["1,000 mL", "100 mL"]
+  expect column(tab, ".record", 5)
+    == ["130 mL", "880 mL", "1,630 mL", "1,300 mL", "2,300 mL", "2,400 mL"]
+  expect read_record(tab) == ["It stands for all of the storm's 72,000 L of runoff."]
+}
+
+test "the caveats are a spill, a missing bottle, the peak and a long gap, in that order" {
+  set_time_limit(120s)
+  tab = after_a_short_storm()
+  correct(tab, 2, "0")
+  tab.click("Correct bottle 3")
+  tab.type("Depth (cm)", "60")
+  tab.click("Save")
+  pocket(tab, 61m)
+  end_with_depth(tab, "0")
+  choose_marks(tab, 10)
+  tab.click("Start pouring")
+  expect pour(tab) == "From bottle 1, measure 130 mL"
+  spill_the_jug(tab)
+  expect read(tab, ".amount") == ["1,120 mL"]
+  tab.click("Start pouring")
+  expect pour_the_rest(tab) == ["130 mL", "990 mL"]
+  expect read_record(tab)[1..] == [
+    "A jug was spilled, and this sample was mixed from what was left in the bottles.",
+    "Bottle 2, filled at 9:10 AM, is missing: it was lost. Its own share of the runoff is 12.5%.",
+    peak_warning,
+    "There's a long gap between readings, from 9:40 AM to 10:41 AM, with 63.5% of the runoff.",
+  ]
+}
+
+test "other units relabel the record and the file, and change no pour" {
+  set_time_limit(120s)
+  tab = at_the_bench()
+  choose_marks(tab, 10)
+  tab.click("Set up")
+  tab.type("The table's units", "in and gpm")
+  tab.click("Mix")
+  tab.click("Start pouring")
+  expect pour_the_rest(tab) == ["60 mL", "750 mL", "690 mL"]
+  expect read_record(tab) == ["It stands for all of the storm's 1,200 gal of runoff."]
+  expect download_rows(tab).has("Read at,Bottle,Depth (in),Flow (gpm),Logged (mL),Remarks")
 }
