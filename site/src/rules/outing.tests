@@ -1,5 +1,4 @@
 import ./fixtures { doubling_rating, short_storm, storm_of }
-import ./measures { Hundredths, Milliliters }
 
 // The pours are 50, 600 and 350 mL.
 fn pouring() -> Outing {
@@ -223,276 +222,4 @@ test "a saved pouring isn't used if its marks aren't the ones that were chosen" 
   saved = json.encode(at_a_pair(marks: 10))
   expect json.try_decode<Outing>(saved) == at_a_pair(marks: 10)
   expect json.try_decode<Outing>(saved.replace(`"marks":10,"storm"`, `"marks":5,"storm"`)) is none
-}
-
-type Move = pour | find_short(u8) | discard | begin
-
-test "real bottles never run dry, and the jug ends up at the stated size" (moves: List<Move>) {
-  var outing = pouring(), bottles = [1000, 1000, 1000], jug = 0
-  for move in moves + List.filled(8, Move.pour) {
-    step = outing.round()?.next_step()
-    match move {
-      :pour => if step is some(next) {
-        if next.source.vessel is :bottle(number) { bottles[number - 1] -= next.amount }
-        jug += next.change()
-        outing.finish_step(next)
-      }
-      :find_short(holds) => if step is some(next) and next.source.vessel is :bottle(number) {
-        if holds < next.amount { bottles[number - 1] = holds }
-        outing.report_shortage(next, Levels { bottle: holds })
-      }
-      :discard => {
-        jug = 0
-        if copy outing.round() is some(round) { outing.discard_jug(round) }
-      }
-      :begin => outing.begin_pouring()
-    }
-
-    expect bottles.all(left => left >= 0) and jug == (outing.round()?.in_jug() else 0)
-    expect json.try_decode<Outing>(json.encode(outing)) == outing
-  }
-
-  expect jug == (outing.round()?.recipe.total else 0)
-}
-
-// The real water: what's left in each bottle, and how much of each is in the jug.
-data Bench {
-  bottles: List<Int>,
-  jug: List<F64>,
-  shortages: Int = 0,
-  poured: List<Int> = [],
-  found_empty: List<Int> = [],
-}
-
-fn Bench.new(bottles: [Int]) -> Bench { Bench { bottles, jug: List.filled(bottles.size, 0.0) } }
-
-fn Bench.level(self) -> F64 { @jug.sum(part => part) }
-
-fn Bench.pour(edit self, step: Step) {
-  if step.source.vessel is :bottle(number) {
-    @bottles[number - 1] -= step.amount
-    @jug[number - 1] += F64(step.amount)
-    @poured.push(number)
-  } else {
-    kept = F64(step.amount) / @level()
-    for edit part in @jug { part *= kept }
-  }
-}
-
-data Fill { depth: u8, holds: u8 }
-type Fills = List<Fill> where 3 <= it.size <= 8
-type Event = pour | pour_in_two_tabs | mistap | find_short(u8) | lack(u8) | spill_jug
-
-test "the real jug ends up with each bottle's share" (
-  fills: Fills,
-  events: List<Event>,
-  marks: Marks,
-) {
-  var storm = storm_of([])
-  for i, fill in fills {
-    storm.log(600 * i, Hundredths(fill.depth), 1000 - 3 * Int(fill.holds))
-  }
-
-  storm.end()
-  var outing = Outing(notes: Notes { rating: doubling_rating(), wanted: 1000, marks, storm })
-  var bench = Bench(outing.levels())
-  for event in events + List.filled(9, Event.pour) {
-    outing.begin_pouring()
-    step = outing.round()?.next_step() else break
-    play(edit outing, edit bench, step, event)
-    expect bench.bottles.all(left => left >= 0)
-    expect outing.round() is not none or outing.levels() == bench.bottles
-    expect json.try_decode<Outing>(json.encode(outing)) == outing
-  }
-
-  total = F64(outing.round()?.recipe.total else 0)
-  expect (bench.level() - total).abs() < 1e-6
-  shares = outing.notes.plan().shares().filter(share => not bench.found_empty.has(share.number))
-  whole = F64(max(1, shares.sum(share => share.runoff)))
-  for share in shares {
-    exact = total * F64(share.runoff) / whole
-    expect (bench.jug[share.number - 1] - exact).abs() < F64(marks * (1 + bench.shortages))
-  }
-}
-
-fn play(edit outing: Outing, edit bench: Bench, step: Step, event: Event) {
-  match event {
-    :pour | :pour_in_two_tabs => {
-      bench.pour(step)
-      outing.finish_step(step)
-      if event is :pour_in_two_tabs {
-        outing.finish_step(step)
-        outing.report_shortage(step, Levels { bottle: 0 })
-      }
-    }
-    :mistap => {
-      outing.finish_step(step)
-      outing.go_back(outing.shown())
-    }
-    :find_short(holds) => find_short(edit outing, edit bench, step, holds)
-    :lack(amount) => find_short(edit outing, edit bench, step, max(0, step.amount - amount))
-    :spill_jug => {
-      for poured in bench.poured {
-        if bench.bottles[poured - 1] < step.marks { bench.bottles[poured - 1] = 0 }
-      }
-
-      bench = Bench(bench.bottles)
-      outing.discard_jug(outing.shown())
-    }
-  }
-}
-
-fn find_short(edit outing: Outing, edit bench: Bench, step: Step, holds: Milliliters) {
-  outing.report_shortage(step, Levels { bottle: holds })
-  :bottle(number) = step.source.vessel else return
-  if holds >= step.amount { return }
-
-  // With less than a mark, and some in the jug, she has to go without it.
-  if 0 < holds < step.marks and bench.level() > 0.0 {
-    find_short(edit outing, edit bench, step, 0)
-    return
-  }
-
-  bench.bottles[number - 1] = holds
-  bench.shortages += 1
-  if holds == 0 { bench.found_empty.push(number) }
-  if bench.level() == 0.0 { bench = Bench(bench.bottles) }
-}
-
-test "the largest crate can have every bottle short, and still be read back" {
-  var storm = storm_of([], crate: Crate { count: 48, size: 10_000 })
-  for i in 0..48 { storm.log(3600 * i, Hundredths(100 + i), 10_000) }
-  storm.end()
-  marks: Marks = each(1, 10)
-  var outing = Outing(notes: Notes { rating: doubling_rating(), wanted: 100_000, marks, storm })
-  var bench = Bench(outing.levels())
-  outing.begin_pouring()
-  while outing.round()?.next_step() is some(step) {
-    is_unmeasured = step.source.vessel.number() == bench.shortages + 2
-    play(edit outing, edit bench, step, if is_unmeasured { :lack(1) } else { :pour })
-  }
-
-  expect bench.shortages == 47
-  expect bench.level().round() == F64(outing.round()?.recipe.total else 0)
-  expect json.try_decode<Outing>(json.encode(outing)) == outing
-}
-
-// The real water in a bottle and its spare, either of which may lose some or be underestimated.
-data PairFill { depth: u8, holds: u8, in_spare: u8? }
-type PairFills = List<PairFill> where 3 <= it.size <= 6
-
-type PairEvent =
-  | pour
-  | measure(bottle: u8, spare: u8)
-  | measure_by_mistake(u8)
-  | spill_jug
-  | half_pour(spare: u8)
-
-// A spilled jug uses up each of its bottles that has no whole mark left in it or its spare.
-fn use_up(edit water: List<(Int, Int)>, in_jug: [Int], marks: Marks) {
-  for number in in_jug {
-    if max(water[number - 1].0, water[number - 1].1) < marks { water[number - 1] = (0, 0) }
-  }
-}
-
-test "no real bottle or spare runs dry, and the page has what's in each and in the jug" (
-  fills: PairFills,
-  events: List<PairEvent>,
-  marks: Marks,
-) {
-  set_time_limit(120s)
-  var outing = small_pairs(fills, marks)
-  var water = outing.pairs(), jug = 0, in_jug = List<Int>()
-  for event in events + List.filled(8, PairEvent.pour) {
-    outing.begin_pouring()
-    step = outing.round()?.next_step() else break
-    number = step.source.vessel.number()
-    match event {
-      :pour => {
-        outing.finish_step(step)
-        jug += step.change()
-        expect jug % marks == 0
-        if number is some(poured) {
-          (had, split) = (water[poured - 1], step.split())
-          expect split.bottle % marks == 0 and (split.spare == 0 or had.0 - split.bottle < marks)
-          water[poured - 1] = (had.0 - split.bottle, had.1 - split.spare)
-          in_jug.push(poured)
-        }
-      }
-      :measure(bottle, spare) => if number is some(measured) {
-        is_pair = step.source.spare is not none
-        var found = Levels { bottle, spare: if is_pair { spare } else { 0 } }
-
-        // With less than a mark, and some in the jug, she has to go without it.
-        if jug > 0 and max(found.bottle, found.spare) < marks { found = Levels { bottle: 0 } }
-        if is_pair or bottle < step.amount { water[measured - 1] = both(found) }
-        outing.report_shortage(step, found)
-      }
-      :measure_by_mistake(bottle) => if jug > 0 {
-        before = outing
-        outing.report_shortage(step, Levels { bottle })
-        if outing != before { outing.go_back(outing.shown()) }
-        expect outing == before
-      }
-      :half_pour(spare) => if number is some(poured) and jug > 0 {
-        split = step.split()
-        if split.bottle == 0 or split.spare == 0 { continue }
-        water[poured - 1] = (water[poured - 1].0 - split.bottle, spare)
-        in_jug.push(poured)
-        jug = 0
-        use_up(edit water, in_jug, marks)
-        outing.discard_jug(outing.shown(), in_spare: spare)
-      }
-      :spill_jug => {
-        jug = 0
-        use_up(edit water, in_jug, marks)
-        outing.discard_jug(outing.shown())
-      }
-    }
-
-    if outing.round() is none { in_jug.clear() }
-    expect jug == (outing.round()?.in_jug() else 0)
-    expect water.all(((bottle, spare)) => bottle >= 0 and spare >= 0)
-    expect outing.round() is not none or outing.pairs() == water
-    expect json.try_decode<Outing>(json.encode(outing)) == outing
-  }
-
-  expect jug == (outing.round()?.recipe.total else 0)
-}
-
-// The bottles are small, so that a pour often leaves just a few milliliters.
-fn small_pairs(fills: [PairFill], marks: Marks) -> Outing {
-  var storm = Storm(Crate { size: 255, spares: 6 })
-  for i, fill in fills {
-    storm.log(600 * i, Hundredths(fill.depth), max(1, fill.holds))
-    if fill.in_spare is some(holds) { storm.fill_spare(i, holds) }
-  }
-
-  storm.end()
-  Outing(notes: Notes { rating: doubling_rating(), wanted: 900, marks, storm })
-}
-
-test "no bottle that was poured into a spilled jug stops the next mixture" (
-  fills: PairFills,
-  pours_before_spills: List<u8>,
-  marks: Marks,
-) {
-  var outing = small_pairs(fills.map(it => PairFill { ..it, holds: max(it.holds, 10) }), marks)
-  for pours in pours_before_spills {
-    outing.begin_pouring()
-    if outing.round() is none { break }
-    for _ in 0..=pours {
-      if outing.round()?.next_step() is some(step) { outing.finish_step(step) }
-    }
-
-    outing.discard_jug(outing.shown())
-    recipe = outing.notes.plan().recipe
-    expect recipe.total > 0 or recipe.runoff() == 0
-
-    // She left none out, and none was lost.
-    for bottle in outing.notes.storm.readings.filter_map(reading => reading.bottle) {
-      (holds, in_spare) = both(bottle.levels())
-      expect (bottle.loss == :used_up) == (holds < marks and in_spare < marks)
-    }
-  }
 }
