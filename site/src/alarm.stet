@@ -54,7 +54,7 @@ pub fn toggle() {
 }
 
 live waits_overdue = max(0, clock.now - next_call(notebook.notes.storm, clock.now).due)
-  / notebook.notes.storm.crate.shortest_wait()
+  / notebook.notes.storm.crate.first_wait_seconds()
 
 // She may have been out of earshot, so a call that isn't answered is made again after each first
 // wait.

@@ -22,12 +22,12 @@ fn last_filled(storm: Storm) -> Int? {
 // The wait runs from when the last bottle was really filled, and not from when it was called. So a
 // missed call costs no bottle, and is never followed by a burst of calls to catch up.
 pub fn next_bottle_due(storm: Storm, now: Int) -> Int? {
-  if storm.bottles_left() == 0 { return none }
+  wait = try storm.wait()
   filled = last_filled(storm) else return now
-  due = max(filled + storm.crate.wait(storm.bottles_left()), storm.postponed_until)
+  due = max(filled + wait, storm.skipped_until)
 
   // A bottle that was overdue when the calls started over has been due only since then.
-  max(due, min(storm.calls_began, now))
+  max(due, storm.calls_began_by(now))
 }
 
 // In a long wait, and once the crate is empty, a depth is asked for on its own. Without those, a
@@ -51,7 +51,7 @@ pub fn next_call(storm: Storm, now: Int) -> Call {
   claim if storm.bottles_used() == 0 { result == Call { errand: :bottle(1), due: now } }
   claim every at, reading in storm.readings {
     if awaits_bottle_after(storm, at) {
-      due = max(reading.time + full_wait(storm), storm.postponed_until)
+      due = max(reading.time + full_wait(storm), storm.skipped_until)
       match result.errand {
         :bottle(_) => result.due == max(due, min(storm.calls_began, now))
         :depth => now < due and result.due + 60 * storm.crate.first_wait <= due
@@ -62,19 +62,16 @@ pub fn next_call(storm: Storm, now: Int) -> Call {
   // The water never goes unwatched. Whatever the crate says, she isn't told to wait for three first
   // waits after a reading, or for another after a skipped call has come back.
   claim if storm.readings.last() is some(last) and result.due > now {
-    first_wait = 60 * storm.crate.first_wait
-    result.due < max(last.time + 3 * first_wait, storm.postponed_until + first_wait)
+    seconds = 60 * storm.crate.first_wait
+    result.due < max(last.time + 3 * seconds, storm.skipped_until + seconds)
   }
 
-  shortest_wait = storm.crate.shortest_wait()
+  first_wait = storm.crate.first_wait_seconds()
   last_read = storm.readings.last()?.time else now
-  depth_call = Call {
-    errand: :depth,
-    due: max(last_read + 2 * shortest_wait, storm.postponed_until),
-  }
+  depth_call = Call { errand: :depth, due: max(last_read + 2 * first_wait, storm.skipped_until) }
 
   bottle_due = next_bottle_due(storm, now) else return depth_call
-  if now < bottle_due and depth_call.due + shortest_wait <= bottle_due { return depth_call }
+  if now < bottle_due and depth_call.due + first_wait <= bottle_due { return depth_call }
   Call { errand: :bottle(storm.bottles_used() + 1), due: bottle_due }
 }
 
@@ -103,9 +100,9 @@ pub fn calls_missed_by(storm: Storm, now: Int) -> Int {
   // She's blamed for no call from before the storm was resumed, or the wait was shortened.
   claim result == 0 or storm.calls_began + result * full_wait(storm) <= now
 
-  if storm.bottles_left() == 0 { return 0 }
+  wait = storm.wait() else return 0
   filled = last_filled(storm) else return 0
-  calls_missed(filled, storm.crate.wait(storm.bottles_left()), storm.calls_began, now)
+  calls_missed(filled, wait, storm.calls_began, now)
 }
 
 // When each of the empty bottles will be called, if none is late from now on.
@@ -117,7 +114,7 @@ pub fn forecast(storm: Storm, now: Int) -> List<Int> {
 
   claim every at, reading in storm.readings {
     if awaits_bottle_after(storm, at) {
-      start = max(now, max(reading.time + full_wait(storm), storm.postponed_until))
+      start = max(now, max(reading.time + full_wait(storm), storm.skipped_until))
       result == storm.crate.timetable(start, storm.bottles_left())
     }
   }

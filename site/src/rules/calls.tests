@@ -37,9 +37,9 @@ test "no call is missed before the first bottle, or after the last" {
   expect calls_missed_by(each(storm_of([(0, 5, none)]), used_up), 100_000) == 0
 }
 
-test "a skipped bottle is called again after the shortest wait" {
+test "a skipped bottle is called again after the first wait" {
   var storm = storm_of([(0, 5, 1000), (10, 5, 1000)], crate: Crate { count: 3 })
-  storm.postpone(31 * 60)
+  storm.skip_call(31 * 60)
   expect forecast(storm, 31 * 60) == [41 * 60]
   expect next_call(storm, 31 * 60) == Call { errand: :bottle(3), due: 41 * 60 }
 }
@@ -70,7 +70,7 @@ test "a bottle that's overdue when the storm is resumed is first called then, an
 
 test "a skipped call still waits after the wait is shortened, and is counted from when it's back" {
   var storm = storm_of([(0, 5, 1000)], crate: Crate { first_wait: 60 })
-  storm.postpone(60 * 60)
+  storm.skip_call(60 * 60)
   storm.change_crate(Crate { first_wait: 10 }, 65 * 60)
   expect next_bottle_due(storm, 65 * 60) == 120 * 60
   expect [120, 130].map(minute => calls_missed_by(storm, minute * 60)) == [0, 1]
@@ -131,7 +131,7 @@ test "the call and the log count just the calls that were made and missed" (doin
         heard = Heard { now: heard.now, filled: heard.now }
       }
       :skip => if next_bottle_due(storm, heard.now) is some(due) and due <= heard.now {
-        storm.postpone(heard.now)
+        storm.skip_call(heard.now)
         heard.skipped_until = heard.now + 60 * storm.crate.first_wait
       }
       :end_for(minutes) => {

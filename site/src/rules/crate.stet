@@ -32,16 +32,16 @@ table stretch_factor(scarcity: Int) -> Int {
 // a long one still has bottles for its tail.
 pub fn Crate.wait(self, left: Int) -> Int {
   require 1 <= left <= @count
-  claim @shortest_wait() <= result <= 32 * @shortest_wait()
-  claim (result == @shortest_wait()) == (2 * left > @count)
+  claim @first_wait_seconds() <= result <= 32 * @first_wait_seconds()
+  claim (result == @first_wait_seconds()) == (2 * left > @count)
   claim every factor in [1, 2, 4, 8, 16, 32] {
     if factor * left <= @count < 2 * factor * left { result == factor * 60 * @first_wait }
   }
 
-  @shortest_wait() * stretch_factor(@count / left)
+  @first_wait_seconds() * stretch_factor(@count / left)
 }
 
-pub fn Crate.shortest_wait(self) -> Int { @first_wait * 60 }
+pub fn Crate.first_wait_seconds(self) -> Int { @first_wait * 60 }
 
 pub proof fn waits_never_shorten(crate: Crate, fewer: Int, more: Int) {
   require 1 <= fewer <= more <= crate.count

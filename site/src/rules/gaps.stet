@@ -7,7 +7,7 @@ import ./storm { Storm }
 const most_first_waits = 6
 
 fn is_long(storm: Storm, seconds: Int) -> Bool {
-  seconds > most_first_waits * storm.crate.shortest_wait()
+  seconds > most_first_waits * storm.crate.first_wait_seconds()
 }
 
 pub fn long_gaps(storm: Storm) -> List<Period> {

@@ -105,7 +105,7 @@ pub fn spare_request(notes: Notes) -> Request? {
   Request {
     number: notes.storm.bottles_used(),
     choice: choose(notes, plan),
-    lapses: latest.time + crate.shortest_wait(),
+    lapses: latest.time + crate.first_wait_seconds(),
   }
 }
 

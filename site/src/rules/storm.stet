@@ -57,12 +57,13 @@ pub type Refusal =
   | changed_elsewhere
   | request_lapsed
 
-// A bottle's number is its place among the readings that have one. `calls_began` is when the calls
-// last started over, since the storm was resumed or the wait was shortened.
+// A bottle's number is its place among the readings that have one. `skipped_until` is when a
+// skipped call comes back. `calls_began` is when the calls last started over, since the storm was
+// resumed or the wait was shortened.
 pub type Storm {
   pub readonly crate: Crate,
   pub readonly readings: List<Reading> = [],
-  pub readonly postponed_until: Int = 0,
+  pub readonly skipped_until: Int = 0,
   pub readonly has_ended: Bool = false,
   pub readonly had_spill: Bool = false,
   pub readonly calls_began: Int = 0,
@@ -81,7 +82,7 @@ pub type Storm {
       or every earlier in 0..later { @readings[earlier].letter() != @readings[later].letter() }
   }
 
-pub Storm is Json
+pub Storm is Json { skipped_until as "postponed_until" }
 
 pub fn Storm.new(crate: Crate) -> Storm { Storm { crate } }
 
@@ -111,9 +112,17 @@ pub fn Storm.bottles_left(self) -> Int {
 }
 
 // The seconds from the latest bottle to the next, if one is left.
-fn Storm.wait(self) -> Int? {
+pub fn Storm.wait(self) -> Int? {
+  spec left = @crate.count - @filled().size
+  claim if left == 0 { result is none } else { result == @crate.wait(left) }
+
   if @bottles_left() == 0 { none } else { @crate.wait(@bottles_left()) }
 }
+
+// Calls that start over during a skip begin when it comes back, so `calls_began` can be in the
+// future. Filling or removing a bottle ends that skip early, and its time must then hold up no call
+// and hide no missed one.
+pub fn Storm.calls_began_by(self, now: Int) -> Int { min(@calls_began, now) }
 
 // The readings that have a bottle, so that bottle 1's is the first.
 pub spec fn Storm.filled(self) -> [Reading] {
@@ -163,7 +172,7 @@ pub fn Storm.log(edit self, time: Time, depth: Depth, holds: Milliliters?) {
   claim @crate == old @crate and @has_ended == old @has_ended
 
   // Filling a bottle answers any call that was skipped.
-  claim @postponed_until == if succeeds and holds is not none { 0 } else { old @postponed_until }
+  claim @skipped_until == if succeeds and holds is not none { 0 } else { old @skipped_until }
 
   // The bottle keeps what its missed calls are counted from.
   claim if succeeds and @readings[@readings.size - 1].bottle is some(bottle) {
@@ -174,11 +183,10 @@ pub fn Storm.log(edit self, time: Time, depth: Depth, holds: Milliliters?) {
   if @readings.last() is some(last) and time <= last.time { fail Refusal.out_of_order }
   var reading = Reading { time, depth }
   if holds is some(amount) {
-    if @bottles_left() == 0 { fail Refusal.no_bottle_left }
+    wait = @wait() else fail Refusal.no_bottle_left
     if amount > @crate.size { fail Refusal.overfilled }
-    @postponed_until = 0
-    @calls_began = min(@calls_began, time)
-    wait = @crate.wait(@bottles_left())
+    @skipped_until = 0
+    @calls_began = @calls_began_by(time)
     reading.bottle = Bottle { holds: amount, wait, calls_began: @calls_began }
   }
 
@@ -189,7 +197,7 @@ pub fn Storm.log(edit self, time: Time, depth: Depth, holds: Milliliters?) {
 // so no call has.
 pub spec fn Storm.has_moved_spare(self, before: Storm, letter: Letter, holds: Milliliters) -> Bool {
   @crate == before.crate
-    and @postponed_until == before.postponed_until
+    and @skipped_until == before.skipped_until
     and @has_ended == before.has_ended
     and @had_spill == before.had_spill
     and @calls_began == before.calls_began
@@ -225,12 +233,12 @@ pub fn Storm.fill_spare(edit self, letter: Letter, holds: Milliliters) {
   }
 }
 
-// Keeps the bottle that's due, to be called again after the shortest wait.
-pub fn Storm.postpone(edit self, now: Time) {
-  claim @postponed_until == now + 60 * @crate.first_wait
+// Keeps the bottle that's due, to be called again after the first wait.
+pub fn Storm.skip_call(edit self, now: Time) {
+  claim @skipped_until == now + 60 * @crate.first_wait
   claim @readings == old @readings and @crate == old @crate
 
-  @postponed_until = now + @crate.shortest_wait()
+  @skipped_until = now + @crate.first_wait_seconds()
 }
 
 // The storm ends at its last reading, since nothing is known of the flow after that.
@@ -241,11 +249,11 @@ pub fn Storm.end(edit self) {
 }
 
 // An overdue bottle is first called now, or when a call that was skipped comes back.
-fn Storm.restart_calls(edit self, now: Time) { @calls_began = max(now, @postponed_until) }
+fn Storm.restart_calls(edit self, now: Time) { @calls_began = max(now, @skipped_until) }
 
 pub fn Storm.resume(edit self, now: Time) {
   claim identical(self, Storm { ..old self, has_ended: false, calls_began: @calls_began })
-  claim @calls_began == if old @has_ended { max(now, @postponed_until) } else { old @calls_began }
+  claim @calls_began == if old @has_ended { max(now, @skipped_until) } else { old @calls_began }
 
   if @has_ended { @restart_calls(now) }
   @has_ended = false
@@ -326,7 +334,7 @@ pub fn Storm.remove(edit self, time: Time) {
 
   at = @position_of(time)
   if not @can_remove(@readings[at]) { fail Refusal.would_renumber }
-  if @readings.remove(at).bottle is not none { @postponed_until = 0 }
+  if @readings.remove(at).bottle is not none { @skipped_until = 0 }
   if @readings.is_empty() {
     @has_ended = false
     @had_spill = false
@@ -367,7 +375,7 @@ pub fn Storm.change_crate(edit self, crate: Crate, now: Time) {
 
   // A crate that was used up had no calls, so adding bottles to it shortens the wait too.
   claim if @wait() is some(wait) and (if old @wait() is some(was) { wait < was }) {
-    @calls_began == max(now, @postponed_until)
+    @calls_began == max(now, @skipped_until)
   } else {
     @calls_began == old @calls_began
   }

@@ -21,7 +21,7 @@ pub view CallCard(storm: Storm) {
   fn skip() {
     now = clock.read()
     @entry.skip()
-    notebook.revise(it => it.storm.postpone(now))
+    notebook.revise(it => it.storm.skip_call(now))
   }
 
   <section class="card call-card">
@@ -85,10 +85,10 @@ fn advice(storm: Storm, call: Call, now: Int) -> Text {
   }
 
   if now >= call.due { return advice_when_due(storm, call, now) }
-  wait = storm.crate.wait(storm.bottles_left())
+  wait = storm.wait() else panic("a bottle is due, so one is left")
   due_at = "It's due at {words.time(call.due, now)}."
-  if call.due == storm.postponed_until { return "{due_at} The skipped call used no bottle." }
-  if wait == storm.crate.shortest_wait() { return due_at }
+  if call.due == storm.skipped_until { return "{due_at} The skipped call used no bottle." }
+  if wait == storm.crate.first_wait_seconds() { return due_at }
   "{due_at} With {storm.bottles_left()} left, the wait is now {words.length(wait)}."
 }
 

@@ -188,7 +188,7 @@ fn touch(tab: BrowserTab, edit form: Expected, how: Touch) {
     }
     :skip => if tab.is_visible("Skip this call") {
       tab.click("Skip this call")
-      form.storm.postpone(now())
+      form.storm.skip_call(now())
       form.has_bottle = false
     }
     :log => {
