@@ -2,7 +2,7 @@
 // this out, so there are only definitions and proofs here.
 import ./marks { Marks }
 import ./recipe { Recipe, Source, is_nearest, runoff_of }
-import ./round { Round, Step, counted }
+import ./round { Round, Step }
 
 part proofs/contents
 
@@ -26,7 +26,7 @@ pub spec fn still_in_jug(steps: [Step], at: Int) -> Fraction {
   last = steps[steps.size - 1]
   if at == steps.size - 1 { return Fraction { numerator: last.amount, denominator: 1 } }
   before = still_in_jug(steps[..steps.size - 1], at)
-  if last.source.vessel is :jug { before.times(last.amount, last.source.holds) } else { before }
+  if last.source.vessel is :jug { before.times(last.amount, last.source.combined) } else { before }
 }
 
 pub spec fn exact_share(recipe: Recipe, runoff: Int) -> Fraction {
@@ -60,9 +60,9 @@ pub spec fn has_the_bottles_of(steps: [Step], plan: Recipe) -> Bool {
 
 pub spec fn stands_for(source: Source, planned: Source, marks: Marks) -> Bool {
   source.vessel == planned.vessel
-    and counted(source, marks) <= counted(planned, marks)
-    and (source.holds == 0 or planned.holds > 0)
-    and (source.runoff == planned.runoff or (source.holds == 0 and source.runoff == 0))
+    and source.backed_by_log(marks) <= planned.backed_by_log(marks)
+    and (source.combined == 0 or planned.combined > 0)
+    and (source.runoff == planned.runoff or (source.combined == 0 and source.runoff == 0))
 }
 
 // Each shortage rounds the jug's level once more, so it can add a mark to a share's error.

@@ -11,7 +11,7 @@ pub data Missing { number: Int, time: Time, reason: Absence, period: Period, run
 
 // A bottle that was found empty still has a step, but one whose pour is just 0 mL isn't empty.
 fn has_bottle(steps: [Step], number: Int) -> Bool {
-  steps.any(step => step.source.vessel == :bottle(number) and step.source.holds > 0)
+  steps.any(step => step.source.vessel == :bottle(number) and step.source.combined > 0)
 }
 
 // `plan` is the storm's, and gives its span and its flow.
@@ -20,7 +20,7 @@ pub fn missing_from(round: Round, storm: Storm, plan: Plan) -> List<Missing> {
 
   // Every filled bottle is either in the recipe or named as missing, and never both.
   claim every number in 1..=storm.filled().size {
-    (any step in round.steps() { step.is_from(number) and step.source.holds > 0 })
+    (any step in round.steps() { step.is_from(number) and step.source.combined > 0 })
       != (any bottle in result { bottle.number == number })
   }
 

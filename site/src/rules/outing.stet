@@ -8,8 +8,8 @@ import ./plan { Plan }
 import ./rating { Rating }
 import ./recipe { Vessel }
 import ./round {
-  Round, Step, bottle_has_one_step, counted, drawn, drawn_from_spare, is_one_recount_on,
-  is_one_step_on, is_within_log, shrinks_to_fit, steps_draw_on,
+  Round, Step, bottle_has_one_step, drawn, drawn_from_spare, is_one_recount_on, is_one_step_on,
+  is_within_log, shrinks_to_fit, steps_draw_on,
 }
 import ./spare { Levels, empty }
 import ./storm { Loss, Storm }
@@ -39,7 +39,7 @@ pub fn Notes.gain_by_leaving_out(self) -> Gain? {
   number = try scarcest.vessel.number()
 
   // A full bottle that runs short is the storm's peak, which it would be a mistake to leave out.
-  if scarcest.holds >= @storm.crate.size { return none }
+  if scarcest.combined >= @storm.crate.size { return none }
   var without = copy self
   without.storm.change_bottle(number, bottle => bottle.is_left_out = true) catch _ {
     panic("a plan names only logged bottles")
@@ -69,7 +69,7 @@ pub fn Outing.round(self) -> Round? { @rounds.last() }
 // Whatever has gone wrong, all that's asked of a bottle is no more than the log says that it holds.
 pub proof fn no_bottle_is_overdrawn(outing: Outing, round: Round, number: Int) {
   require outing.round() == round and 1 <= number <= outing.notes.storm.filled().size
-  claim drawn(round.steps(), number) <= outing.notes.storm.level(number)
+  claim drawn(round.steps(), number) <= outing.notes.storm.combined(number)
 
   steps_draw_on(round, outing.notes.storm)
   bottle_has_one_step(round.steps(), number, round.steps().size)
@@ -167,11 +167,13 @@ pub fn Outing.go_back(edit self, seen: Round) {
 pub fn Outing.report_shortage(edit self, step: Step, found: Levels) {
   spec is_in_hand =
     old @round()?.next_step() == step and step.could_hold(found, old @notes.storm.crate)
-  spec holds = found.measurable(step.marks)
-  spec is_too_little = holds == 0 and found.sum() > 0 and old @round()?.in_jug() != 0
-  spec is_short = is_in_hand and holds < step.amount and not is_too_little
-  spec is_recount =
-    is_in_hand and holds >= step.amount and step.source.spare is not none and found != step.levels()
+  spec in_marks = found.in_whole_marks(step.marks)
+  spec is_too_little = in_marks == 0 and found.combined() > 0 and old @round()?.in_jug() != 0
+  spec is_short = is_in_hand and in_marks < step.amount and not is_too_little
+  spec is_recount = is_in_hand
+    and in_marks >= step.amount
+    and step.source.spare is not none
+    and found != step.levels()
   claim is_short or is_recount or identical(self, old self)
 
   // If a bottle and its spare still hold the pour between them, only the split changes.
@@ -230,18 +232,18 @@ spec fn counts_on_no_spilled_water(
   number: Int,
 ) -> Bool {
   if in_spare is some(found) and round.next_step() is some(step) and step.is_from(number) {
-    return after.level(number) + step.split().bottle <= step.levels().bottle + found
+    return after.combined(number) + step.split().bottle <= step.levels().bottle + found
   }
 
   own = round.steps().first_where(step => step.is_from(number))
   uncounted = if own is some(step) {
-    step.source.holds - counted(step.source, step.marks)
+    step.source.combined - step.source.backed_by_log(step.marks)
   } else {
     0
   }
 
-  after.level(number) + drawn(round.steps_taken(), number)
-    <= (own?.found?.sum() else (before.level(number) + uncounted))
+  after.combined(number) + drawn(round.steps_taken(), number)
+    <= (own?.found?.combined() else (before.combined(number) + uncounted))
 }
 
 // Goes back to the plan, with just what's left in each bottle. If the pair in hand is half poured,
@@ -266,7 +268,7 @@ pub fn Outing.discard_jug(edit self, seen: Round, in_spare: Milliliters? = none)
   // The spill is remembered, along with which bottles it used up and which had been dropped.
   claim if is_discarded {
     @notes.storm.had_spill and every step in seen.steps() {
-      if step.source.vessel is :bottle(number) and @notes.storm.level(number) == 0 {
+      if step.source.vessel is :bottle(number) and @notes.storm.combined(number) == 0 {
         @notes.storm.loss(number) == if step.amount > 0 { Loss.used_up } else { Loss.dropped }
       }
     }
@@ -310,13 +312,13 @@ fn left_after(mishap: Mishap, step: Step, at: Int, taken: Int) -> Levels {
     return step.levels()
   }
 
-  if mishap is :spill(_) and left.measurable(step.marks) == 0 { empty } else { left }
+  if mishap is :spill(_) and left.in_whole_marks(step.marks) == 0 { empty } else { left }
 }
 
 // This is none if the bottle isn't empty, or is simply lost.
 fn loss_after(mishap: Mishap, step: Step, left: Int) -> Loss? {
   if left > 0 or mishap == :shortage(step.source.vessel) { return none }
-  if step.levels().sum() == 0 { return :dropped }
+  if step.levels().combined() == 0 { return :dropped }
   if mishap is :spill(_) { :used_up } else { none }
 }
 
@@ -339,8 +341,9 @@ fn Outing.abandon(edit self, round: Round, mishap: Mishap) {
   claim identical(@notes, Notes { ..old @notes, storm: @notes.storm })
   claim every step in round.steps() {
     if step.source.vessel is :bottle(number) {
-      @notes.storm.loss(number) == loss_after(mishap, step, @notes.storm.level(number))
-        and (@notes.storm.level(number) > 0 or (step.amount > 0) == (step.levels().sum() > 0))
+      @notes.storm.loss(number) == loss_after(mishap, step, @notes.storm.combined(number))
+        and (@notes.storm.combined(number) > 0
+          or (step.amount > 0) == (step.levels().combined() > 0))
     }
   }
 
@@ -359,7 +362,7 @@ fn Outing.abandon(edit self, round: Round, mishap: Mishap) {
     invariant every i in 0..at {
       if steps[i].source.vessel is :bottle(done) {
         @notes.storm.levels(done) == left_after(mishap, steps[i], i, taken)
-          and @notes.storm.loss(done) == loss_after(mishap, steps[i], @notes.storm.level(done))
+          and @notes.storm.loss(done) == loss_after(mishap, steps[i], @notes.storm.combined(done))
       }
     }
 
@@ -371,7 +374,7 @@ fn Outing.abandon(edit self, round: Round, mishap: Mishap) {
 
     :bottle(number) = step.source.vessel else continue
     left = left_after(mishap, step, at, taken)
-    @notes.storm.set_levels(number, left, loss_after(mishap, step, left.sum()))
+    @notes.storm.set_levels(number, left, loss_after(mishap, step, left.combined()))
   }
 
   prove every number in 1..=before.filled().size {

@@ -11,7 +11,10 @@ fn pouring() -> Outing {
 
 fn Outing.step(self) -> Step { @round()?.next_step() else panic("there's a step to take") }
 fn Outing.shown(self) -> Round { @round() else panic("the pouring has begun") }
-fn Outing.levels(self) -> List<Int> { @notes.storm.readings.map(reading => Int(reading.held())) }
+
+fn Outing.levels(self) -> List<Int> {
+  @notes.storm.readings.map(reading => Int(reading.bottle_holds()))
+}
 
 test "the notes are locked until the pouring is taken back" {
   var outing = pouring()

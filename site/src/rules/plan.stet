@@ -79,7 +79,7 @@ pub fn Plan.new(storm: Storm, rating: Rating, wanted: Milliliters, marks: Marks)
       and result.recipe.sources[i].runoff == flowed(result.stretches, result.periods[i])
       and result.recipe.sources[i].levels() == sample.bottle.levels()
       and result.recipe.sources[i].spare == sample.bottle.spare
-      and result.recipe.pours[i] <= sample.bottle.levels().sum()
+      and result.recipe.pours[i] <= sample.bottle.levels().combined()
   }
 
   claim every sample in result.samples {
@@ -110,7 +110,7 @@ pub fn Plan.new(storm: Storm, rating: Rating, wanted: Milliliters, marks: Marks)
   sources = List.filled_by(samples.size, i => Source {
     vessel: :bottle(samples[i].number),
     runoff: runoff_during(stretches, periods[i]),
-    holds: samples[i].bottle.levels().sum(),
+    combined: samples[i].bottle.levels().combined(),
     spare: samples[i].bottle.spare,
   })
 

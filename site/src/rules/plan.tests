@@ -71,7 +71,8 @@ test "matches giving each half minute's water to the nearest bottle" (visits: Li
   }
 
   times = storm.readings.map(reading => Int(reading.time))
-  filled = storm.readings.filter(reading => reading.held() > 0).map(reading => Int(reading.time))
+  filled =
+    storm.readings.filter(reading => reading.bottle_holds() > 0).map(reading => Int(reading.time))
   if filled.is_empty() { return }
   var expected = List.filled(filled.size, 0)
   for time in times[0]..now by 30 {

@@ -13,22 +13,28 @@ pub fn Vessel.number(self) -> Int? {
 }
 
 // `runoff` is the storm water that the vessel stands for. A bottle and its spare are one source,
-// and `holds` is their sum.
-pub data Source { vessel: Vessel, runoff: Runoff, holds: Milliliters, spare: Spare? = none }
-  where (spare?.holds else 0) <= holds
+// and `combined` is what the two hold between them, or all that's in the jug.
+pub data Source { vessel: Vessel, runoff: Runoff, combined: Milliliters, spare: Spare? = none }
+  where (spare?.holds else 0) <= combined
 
-pub Source is Json
+pub Source is Json { combined as "holds" }
 
 pub fn Source.levels(self) -> Levels {
   in_spare = @spare?.holds else 0
-  Levels { bottle: @holds - in_spare, spare: in_spare }
+  Levels { bottle: @combined - in_spare, spare: in_spare }
 }
 
-pub fn Source.measurable(self, marks: Marks) -> Int { @levels().measurable(marks) }
+pub fn Source.in_whole_marks(self, marks: Marks) -> Int { @levels().in_whole_marks(marks) }
+
+// How much of this the log has to show. A pair may be short in whole marks, and yet be measured at
+// a little more than was logged, so for a pair that's only its whole marks.
+pub spec fn Source.backed_by_log(self, marks: Marks) -> Int {
+  if @spare is none { @combined } else { @in_whole_marks(marks) }
+}
 
 // All that went into the jug was measured in the cylinder.
 pub fn Source.suits(self, marks: Marks) -> Bool {
-  @vessel is not :jug or @measurable(marks) == @holds
+  @vessel is not :jug or @in_whole_marks(marks) == @combined
 }
 
 pub type Recipe {
@@ -41,11 +47,11 @@ pub type Recipe {
   // The pours add up exactly to the mixture.
   claim @pours.sum(pour => pour) == @total
   // No pour exceeds what its vessel holds.
-  claim every i in 0..@sources.size { @pours[i] <= @sources[i].holds }
+  claim every i in 0..@sources.size { @pours[i] <= @sources[i].combined }
   // The mixture and each pour fall on a mark, even if the pour is split with a spare.
   claim @total % @marks == 0 and every source in @sources { source.suits(@marks) }
   claim every i in 0..@sources.size {
-    @pours[i] % @marks == 0 and @pours[i] <= @sources[i].measurable(@marks)
+    @pours[i] % @marks == 0 and @pours[i] <= @sources[i].in_whole_marks(@marks)
   }
   // After any pour, the running total is its exact share of the mixture, to the nearest mark.
   // allow(slow-guard): A crate has at most 48 bottles.
@@ -61,7 +67,7 @@ pub type Recipe {
   // allow(slow-guard): A crate has at most 48 bottles.
   claim every source in @sources {
     source.vessel is :jug
-      or @total * source.runoff <= source.measurable(@marks) * runoff_of(@sources)
+      or @total * source.runoff <= source.in_whole_marks(@marks) * runoff_of(@sources)
   }
 
 pub Recipe is Json
@@ -87,7 +93,7 @@ pub spec fn follows_the_flow(recipe: Recipe) -> Bool {
 // What's in the jug has been rounded already, so the jug only has to hold its share to the nearest
 // mark.
 pub spec fn Source.has_its_share(self, total: Int, whole: Int, marks: Marks) -> Bool {
-  lacks = total * @runoff - @measurable(marks) * whole
+  lacks = total * @runoff - @in_whole_marks(marks) * whole
   if @vessel is :jug { 2 * lacks < marks * whole } else { lacks <= 0 }
 }
 
@@ -121,7 +127,7 @@ pub fn Recipe.new(sources: [Source], wanted: Milliliters, marks: Marks) -> Recip
 fn Source.limit(self, whole: Runoff, marks: Marks) -> i128? {
   if @runoff == 0 { return none }
   rounding = if @vessel is :jug { (i128(marks) * whole - 1) / 2 } else { 0 }
-  (i128(@measurable(marks)) * whole + rounding) / @runoff
+  (i128(@in_whole_marks(marks)) * whole + rounding) / @runoff
 }
 
 fn largest_mixture(
@@ -158,7 +164,7 @@ fn apportion(
   proved require every at in 1..sources.size { sources[at].vessel is not :jug }
   claim result.size == sources.size and result.sum(pour => pour) == total
   claim every i in 0..sources.size {
-    result[i] % marks == 0 and result[i] <= sources[i].measurable(marks)
+    result[i] % marks == 0 and result[i] <= sources[i].in_whole_marks(marks)
   }
 
   claim every i in 0..sources.size {
@@ -175,7 +181,7 @@ fn apportion(
   for at, source in sources {
     invariant 0 <= carry < one_mark
     invariant pours.size == at and every i in 0..at {
-      pours[i] % marks == 0 and pours[i] <= sources[i].measurable(marks)
+      pours[i] % marks == 0 and pours[i] <= sources[i].in_whole_marks(marks)
     }
 
     invariant pours.sum(pour => pour) * whole + carry
@@ -185,7 +191,7 @@ fn apportion(
     }
 
     due = i128(total) * source.runoff + carry
-    prove due < (source.measurable(marks) + marks) * whole
+    prove due < (source.in_whole_marks(marks) + marks) * whole
     pours.push(Int(due / one_mark) * marks)
     carry = due % one_mark
   }

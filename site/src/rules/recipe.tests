@@ -2,7 +2,7 @@
 fn recipe_of(bottles: [(Runoff, Milliliters)], wanted: Milliliters, marks: Marks = 1) -> Recipe {
   var sources = List<Source>()
   for i, (runoff, holds) in bottles {
-    sources.push(Source { vessel: :bottle(i + 1), runoff, holds })
+    sources.push(Source { vessel: :bottle(i + 1), runoff, combined: holds })
   }
 
   Recipe(sources, wanted, marks)

@@ -162,7 +162,7 @@ pub fn fill_requested(edit notes: Notes, seen: Request, holds: Milliliters, now:
 }
 
 spec fn has_usable_bottle(reading: Reading) -> Bool {
-  reading.bottle is some(bottle) and bottle.levels().sum() > 0 and not bottle.is_left_out
+  reading.bottle is some(bottle) and bottle.levels().combined() > 0 and not bottle.is_left_out
 }
 
 // `later` begins with the readings of `storm`. Spares may have moved, but the numbered bottles hold
@@ -171,7 +171,7 @@ spec fn goes_on_from(later: Storm, storm: Storm) -> Bool {
   later.readings.size >= storm.readings.size and every at, reading in storm.readings {
     later.readings[at].time == reading.time
       and later.readings[at].depth == reading.depth
-      and later.readings[at].held() == reading.held()
+      and later.readings[at].bottle_holds() == reading.bottle_holds()
       and has_usable_bottle(later.readings[at]) == has_usable_bottle(reading)
   }
 }

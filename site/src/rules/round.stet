@@ -13,10 +13,10 @@ part proofs/round
 // `found` is there if the bottle and its spare were measured again, and held enough between them.
 pub data Step { source: Source, amount: Milliliters, found: Levels? = none, marks: Marks = 1 }
   where amount % marks == 0
-    and amount <= source.measurable(marks)
+    and amount <= source.in_whole_marks(marks)
     and source.suits(marks)
     and (found is none
-      or (source.spare is not none and amount <= (found?.measurable(marks) else 0)))
+      or (source.spare is not none and amount <= (found?.in_whole_marks(marks) else 0)))
 
 pub Step is Json
 
@@ -25,7 +25,7 @@ pub fn Step.levels(self) -> Levels { @found else @source.levels() }
 
 // What comes from each of them.
 pub fn Step.split(self) -> Levels {
-  claim result.sum() == @amount
+  claim result.combined() == @amount
     and result.bottle <= @levels().bottle
     and result.spare <= @levels().spare
   claim result.spare == 0
@@ -37,7 +37,7 @@ pub fn Step.split(self) -> Levels {
 pub fn Step.takes_from_both(self) -> Bool { @split().bottle > 0 and @split().spare > 0 }
 
 // Says whether the step's bottle, and any spare, would be short at these levels.
-pub fn Step.needs_more_than(self, found: Levels) -> Bool { found.measurable(@marks) < @amount }
+pub fn Step.needs_more_than(self, found: Levels) -> Bool { found.in_whole_marks(@marks) < @amount }
 
 // What's left in each of them afterward.
 pub fn Step.remainder(self) -> Levels {
@@ -53,12 +53,12 @@ pub fn Step.could_hold(self, found: Levels, crate: Crate) -> Bool {
 }
 
 fn already_in_jug(source: Source) -> Int {
-  if source.vessel is :jug { source.holds } else { 0 }
+  if source.vessel is :jug { source.combined } else { 0 }
 }
 
 // What the step adds to the jug, which is negative when some has to be poured off.
 pub fn Step.change(self) -> Int {
-  claim result == if @source.vessel is :bottle(_) { @amount } else { @amount - @source.holds }
+  claim result == if @source.vessel is :bottle(_) { @amount } else { @amount - @source.combined }
 
   @amount - already_in_jug(@source)
 }
@@ -86,7 +86,7 @@ pub type Round {
   claim every recount in @recounts {
     recount.at < @recipe.sources.size
       and @recipe.sources[recount.at].spare is not none
-      and @recipe.pours[recount.at] <= recount.levels.measurable(@recipe.marks)
+      and @recipe.pours[recount.at] <= recount.levels.in_whole_marks(@recipe.marks)
   }
 
 pub Round is Json
@@ -275,12 +275,6 @@ pub spec fn Round.is_first(self) -> Bool {
   @earlier.is_empty() and every source in @recipe.sources { source.vessel is not :jug }
 }
 
-// A pair may be short in whole marks, and yet be measured at a little more than was logged. So
-// only its whole marks are compared.
-pub spec fn counted(source: Source, marks: Marks) -> Int {
-  if source.spare is none { source.holds } else { source.measurable(marks) }
-}
-
 // This round takes up where `before` was abandoned, at a bottle that was short. Its jug stands for
 // all that had been poured, and every other vessel stands for what it did, unless it's empty.
 pub spec fn Round.continues(self, before: Round) -> Bool {
@@ -298,11 +292,11 @@ pub spec fn Round.continues(self, before: Round) -> Bool {
     and sources.size == planned.size - at + 1
     and sources[0].vessel is :jug
     and sources[0].runoff == runoff_of(planned[..at])
-    and sources[0].holds == before.recipe.pours[..at].sum(pour => pour)
-    and sources[0].holds > 0
+    and sources[0].combined == before.recipe.pours[..at].sum(pour => pour)
+    and sources[0].combined > 0
     and sources[1].vessel == planned[at].vessel
-    and counted(sources[1], @recipe.marks) < counted(planned[at], @recipe.marks)
-    and sources[1].runoff == (if sources[1].holds == 0 { 0 } else { planned[at].runoff })
+    and sources[1].backed_by_log(@recipe.marks) < planned[at].backed_by_log(@recipe.marks)
+    and sources[1].runoff == (if sources[1].combined == 0 { 0 } else { planned[at].runoff })
     and sources[2..] == planned[at + 1..]
 }
 
@@ -321,7 +315,7 @@ pub spec fn Step.draws_on(self, storm: Storm) -> Bool {
 pub spec fn is_within_log(source: Source, storm: Storm, marks: Marks) -> Bool {
   :bottle(number) = source.vessel else return true
   1 <= number <= storm.filled().size
-    and counted(source, marks) <= storm.level(number)
+    and source.backed_by_log(marks) <= storm.combined(number)
     and source.spare?.letter == storm.letter(number)
     and source.levels().fit(storm.crate)
 }
@@ -353,7 +347,7 @@ pub spec fn Round.leaves(self, before: Storm, after: Storm) -> Bool {
 
 pub spec fn Round.leaves_bottle(self, before: Storm, after: Storm, number: Int) -> Bool {
   known = @known(before, number)
-  after.level(number) == known.sum() - drawn(@steps_taken(), number)
+  after.combined(number) == known.combined() - drawn(@steps_taken(), number)
     and after.levels(number).spare == known.spare - drawn_from_spare(@steps_taken(), number)
 }
 
@@ -394,7 +388,7 @@ pub spec fn Round.spill_leaves_bottle(
 
   bottle = known.bottle - from_bottle
   if from_bottle + from_spare > 0 and bottle < @recipe.marks and spare < @recipe.marks {
-    after.level(number) == 0 and after.loss(number) == :used_up
+    after.combined(number) == 0 and after.loss(number) == :used_up
   } else {
     after.levels(number).bottle == bottle and after.levels(number).spare == spare
   }
@@ -404,13 +398,13 @@ pub spec fn Round.spill_leaves_bottle(
 // marks. If the bottle is empty, the mixture loses that bottle's pour, and at most one more mark to
 // rounding.
 pub spec fn shrinks_to_fit(before: Recipe, step: Step, found: Levels, total: Int) -> Bool {
-  if found.sum() == 0 {
+  if found.combined() == 0 {
     return 0 <= before.total - step.amount - total <= before.marks
   }
 
-  (runoff, holds) = (step.source.runoff, found.measurable(before.marks))
+  (runoff, in_marks) = (step.source.runoff, found.in_whole_marks(before.marks))
   total < before.total
-    and total * runoff <= holds * runoff_of(before.sources) < (total + before.marks) * runoff
+    and total * runoff <= in_marks * runoff_of(before.sources) < (total + before.marks) * runoff
 }
 
 // The bottle in hand and any spare turn out to hold only `found`. What's in the jug can't be
@@ -420,15 +414,15 @@ pub spec fn shrinks_to_fit(before: Recipe, step: Step, found: Levels, total: Int
 pub fn Round.with_shortage(self, found: Levels) -> Round {
   require found.spare == 0 or @next_step()?.source.spare is not none
 
-  spec holds = found.measurable(@recipe.marks)
+  spec in_marks = found.in_whole_marks(@recipe.marks)
   claim result.recipe.total <= @recipe.total and result.recipe.marks == @recipe.marks
   claim if @next_step() is some(step) and step.source.vessel is :bottle(_) and @in_jug() > 0 {
-    holds >= step.amount or result.continues(self)
+    in_marks >= step.amount or result.continues(self)
   }
 
   claim if @next_step() is some(step)
-      and (if step.source.spare is none { found.sum() } else { holds })
-        <= counted(step.source, step.marks) {
+      and (if step.source.spare is none { found.combined() } else { in_marks })
+        <= step.source.backed_by_log(step.marks) {
     every storm: Storm {
       if @draws_on(storm) and found.fit(storm.crate) { result.draws_on(storm) }
     }
@@ -440,8 +434,8 @@ pub fn Round.with_shortage(self, found: Levels) -> Round {
       and result.recounts.is_empty()
       and result.recipe.sources[1].vessel == step.source.vessel
       and result.recipe.sources[1].levels() == found
-      and result.recipe.pours[1] <= holds
-      and (holds >= step.amount or shrinks_to_fit(@recipe, step, found, result.recipe.total))
+      and result.recipe.pours[1] <= in_marks
+      and (in_marks >= step.amount or shrinks_to_fit(@recipe, step, found, result.recipe.total))
       and (@in_jug() <= 0 or @cannot_keep(found) or result.recipe.total > 0)
   }
 
@@ -452,17 +446,17 @@ pub fn Round.with_shortage(self, found: Levels) -> Round {
   prove @in_jug() == in_jug
   proof marks_add_up(@recipe.pours[..at], @recipe.marks)
   poured_runoff = @recipe.sources[..at].sum(source => source.runoff)
-  jug = Source { vessel: :jug, runoff: poured_runoff, holds: in_jug }
+  jug = Source { vessel: :jug, runoff: poured_runoff, combined: in_jug }
   short = Source {
     ..in_hand,
-    runoff: if found.sum() == 0 { 0 } else { in_hand.runoff },
-    holds: found.sum(),
+    runoff: if found.combined() == 0 { 0 } else { in_hand.runoff },
+    combined: found.combined(),
     spare: in_hand.spare.map(it => Spare { ..it, holds: found.spare }),
   }
 
   var sources: List<Source> = [jug, short]
   sources.extend(@recipe.sources[at + 1..])
-  wanted = @recipe.total - (if short.holds == 0 { @recipe.pours[at] } else { 0 })
+  wanted = @recipe.total - (if short.combined == 0 { @recipe.pours[at] } else { 0 })
   recipe = Recipe(sources, wanted, @recipe.marks)
   proof shortage_sets_the_size(@recipe, at, recipe)
   Round { earlier: @steps_before(at), recipe }
@@ -471,7 +465,7 @@ pub fn Round.with_shortage(self, found: Levels) -> Round {
 // The bottle in hand has some water, but not a whole mark. Keeping it would have her pour off the
 // whole jug, and end with nothing.
 pub fn Round.cannot_keep(self, found: Levels) -> Bool {
-  @in_jug() > 0 and found.sum() > 0 and found.measurable(@recipe.marks) == 0
+  @in_jug() > 0 and found.combined() > 0 and found.in_whole_marks(@recipe.marks) == 0
 }
 
 // The mixture without the bottle in hand, if that's larger than one that makes do with `found`.
@@ -481,7 +475,7 @@ pub fn Round.larger_without(self, found: Levels) -> Round? {
     == (@in_jug() > 0
       and @next_step() is some(step)
       and step.source.vessel is :bottle(_)
-      and found.measurable(@recipe.marks) < step.amount
+      and found.in_whole_marks(@recipe.marks) < step.amount
       and @with_shortage(empty).recipe.total > @with_shortage(found).recipe.total)
 
   // What she's shown is what entering 0 would give, and it costs just that bottle's pour.

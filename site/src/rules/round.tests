@@ -4,7 +4,7 @@ fn round_of(runoffs: [Runoff], wanted: Milliliters, marks: Marks = 1) -> Round {
   sources = List.filled_by(runoffs.size, i => Source {
     vessel: :bottle(i + 1),
     runoff: runoffs[i],
-    holds: 1000,
+    combined: 1000,
   })
 
   Round(Recipe(sources, wanted, marks))

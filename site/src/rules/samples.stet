@@ -7,7 +7,7 @@ pub data Sample { key number: Int, time: Time, bottle: Bottle }
 pub fn Sample.is_usable(self) -> Bool {
   claim (not result) == ((@bottle.holds == 0 and @bottle.spare is none) or @bottle.is_left_out)
 
-  @bottle.levels().sum() > 0 and not @bottle.is_left_out
+  @bottle.levels().combined() > 0 and not @bottle.is_left_out
 }
 
 // Why a filled bottle isn't in the mixture.
@@ -16,14 +16,14 @@ pub type Absence = lost | left_out | used_up | dropped
 // What the log says against using the bottle.
 pub fn Sample.absence(self) -> Absence? {
   claim (result is none) == @is_usable()
-  claim (result == :left_out) == (@bottle.is_left_out and @bottle.levels().sum() > 0)
+  claim (result == :left_out) == (@bottle.is_left_out and @bottle.levels().combined() > 0)
   claim (result == :used_up) == (@bottle.loss == :used_up)
   claim (result == :dropped) == (@bottle.loss == :dropped)
 
   match @bottle.loss {
     some(:used_up) => :used_up
     some(:dropped) => :dropped
-    none if @bottle.levels().sum() == 0 => :lost
+    none if @bottle.levels().combined() == 0 => :lost
     none => if @bottle.is_left_out { :left_out } else { none }
   }
 }

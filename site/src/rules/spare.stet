@@ -1,4 +1,9 @@
-// A spare is filled beside a numbered bottle, and the two then count as one that holds their sum.
+// A spare is filled beside a numbered bottle, and the two then count as one. The rules keep to
+// these words for amounts:
+// - `holds` is what's in one bottle or in one spare, and never in both.
+// - `levels` has that for each of the two.
+// - `combined` is the sum of the two.
+// - `in_whole_marks` is how much of that can be measured out.
 import json { Json }
 import ./crate { Crate }
 import ./marks { Marks, down_to_mark }
@@ -18,11 +23,11 @@ pub Levels is Json
 
 pub const empty = Levels { bottle: 0 }
 
-pub fn Levels.sum(self) -> Int { @bottle + @spare }
+pub fn Levels.combined(self) -> Int { @bottle + @spare }
 pub fn Levels.fit(self, crate: Crate) -> Bool { @bottle <= crate.size and @spare <= crate.size }
 
 // Each is measured out by itself, so each can give only its own whole marks.
-pub fn Levels.measurable(self, marks: Marks) -> Int {
+pub fn Levels.in_whole_marks(self, marks: Marks) -> Int {
   claim result == (@bottle / marks + @spare / marks) * marks
 
   down_to_mark(@bottle, marks) + down_to_mark(@spare, marks)
@@ -30,8 +35,8 @@ pub fn Levels.measurable(self, marks: Marks) -> Int {
 
 // What a pour takes from each.
 pub fn Levels.split(self, amount: Milliliters, marks: Marks) -> Levels {
-  require amount <= @measurable(marks) and amount % marks == 0
-  claim result.sum() == amount and result.bottle <= @bottle and result.spare <= @spare
+  require amount <= @in_whole_marks(marks) and amount % marks == 0
+  claim result.combined() == amount and result.bottle <= @bottle and result.spare <= @spare
   claim result.bottle % marks == 0 and result.spare % marks == 0
 
   // The spare gives nothing until the numbered bottle has less than a mark left.

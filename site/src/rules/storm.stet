@@ -28,7 +28,7 @@ pub fn Bottle.levels(self) -> Levels { Levels { bottle: @holds, spare: @spare?.h
 
 // A level of 0 frees the spare.
 pub fn Bottle.with_levels(self, levels: Levels, loss: Loss?) -> Bottle {
-  require (levels.spare == 0 or @spare is not none) and (loss is none or levels.sum() == 0)
+  require (levels.spare == 0 or @spare is not none) and (loss is none or levels.combined() == 0)
   claim result.levels() == levels and result.loss == loss
   claim result.spare?.letter == if levels.spare == 0 { none } else { @spare?.letter }
 
@@ -73,7 +73,7 @@ pub type Storm {
     every earlier in 0..later { @readings[earlier].time < @readings[later].time }
   }
   claim @readings.count(reading => reading.bottle is not none) <= @crate.count
-  claim every reading in @readings { reading.held() <= @crate.size }
+  claim every reading in @readings { reading.bottle_holds() <= @crate.size }
   // Each filled spare is one of the crate's, isn't overfull, and belongs to just one bottle.
   claim every reading in @readings { reading.spare_fits(@crate) }
   // allow(slow-guard): Each reading is typed by hand, so there are few.
@@ -86,7 +86,7 @@ pub Storm is Json { skipped_until as "postponed_until" }
 
 pub fn Storm.new(crate: Crate) -> Storm { Storm { crate } }
 
-pub fn Reading.held(self) -> Milliliters { @bottle?.holds else 0 }
+pub fn Reading.bottle_holds(self) -> Milliliters { @bottle?.holds else 0 }
 pub fn Reading.spare(self) -> Spare? { @bottle?.spare }
 pub fn Reading.letter(self) -> Letter? { @spare()?.letter }
 
@@ -133,8 +133,7 @@ pub spec fn Storm.levels(self, number: Int) -> Levels {
   @filled()[number - 1].bottle?.levels() else empty
 }
 
-// What the bottle and its spare hold between them.
-pub spec fn Storm.level(self, number: Int) -> Int { @levels(number).sum() }
+pub spec fn Storm.combined(self, number: Int) -> Int { @levels(number).combined() }
 pub spec fn Storm.letter(self, number: Int) -> Letter? { @filled()[number - 1].letter() }
 pub spec fn Storm.loss(self, number: Int) -> Loss? { @filled()[number - 1].bottle?.loss }
 
@@ -293,7 +292,7 @@ pub fn Storm.correct(edit self, seen: Reading, reading: Reading) {
   spec keeps_spare = reading.spare() is some(spare)
     and spare.letter == seen.letter()
     and spare.holds <= old @crate.size
-  claim if reading.time == seen.time and reading.held() <= @crate.size {
+  claim if reading.time == seen.time and reading.bottle_holds() <= @crate.size {
     every logged in old @readings {
       if logged == seen and (seen.bottle is none) == (reading.bottle is none) {
         succeeds == (reading.spare() is none or keeps_spare)
@@ -307,7 +306,10 @@ pub fn Storm.correct(edit self, seen: Reading, reading: Reading) {
   if @readings.get(at + 1) is some(next) and reading.time >= next.time { fail Refusal.out_of_order }
   if (reading.bottle is none) != (@readings[at].bottle is none) { fail Refusal.would_renumber }
   if reading.letter() is some(letter) and letter != seen.letter() { fail Refusal.would_renumber }
-  if reading.held() > @crate.size or not reading.spare_fits(@crate) { fail Refusal.overfilled }
+  if reading.bottle_holds() > @crate.size or not reading.spare_fits(@crate) {
+    fail Refusal.overfilled
+  }
+
   @readings[at] = reading
 }
 
@@ -352,7 +354,7 @@ pub fn Storm.change_bottle(edit self, number: Int, change: fn(edit Bottle)) {
 pub fn Storm.set_levels(edit self, number: Int, levels: Levels, loss: Loss?) {
   proved require 1 <= number <= @filled().size and levels.fit(@crate)
   proved require levels.spare == 0 or @letter(number) is not none
-  proved require loss is none or levels.sum() == 0
+  proved require loss is none or levels.combined() == 0
   claim succeeds and @differs_only_in_levels(old self) and @filled().size == old @filled().size
   claim every other in 1..=@filled().size {
     @levels(other) == (if other == number { levels } else { (old self).levels(other) })
@@ -367,7 +369,7 @@ pub fn Storm.change_crate(edit self, crate: Crate, now: Time) {
   claim @readings == old @readings and @crate == if fails { old @crate } else { crate }
   claim succeeds
     == (@bottles_used() <= crate.count and every reading in @readings {
-      reading.held() <= crate.size
+      reading.bottle_holds() <= crate.size
         and if reading.spare() is some(spare) {
           spare.letter < crate.spares and spare.holds <= crate.size
         }
@@ -380,7 +382,8 @@ pub fn Storm.change_crate(edit self, crate: Crate, now: Time) {
     @calls_began == old @calls_began
   }
 
-  if crate.count < @bottles_used() or @readings.any(reading => reading.held() > crate.size) {
+  if crate.count < @bottles_used()
+      or @readings.any(reading => reading.bottle_holds() > crate.size) {
     fail Refusal.crate_too_small
   }
 

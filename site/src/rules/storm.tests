@@ -54,7 +54,7 @@ test "only the latest bottle can be removed, so that the others keep their numbe
 test "a bottle is found by its number" {
   var storm = storm_of([(0, 5, 1000), (5, 6, none), (10, 7, 1000)])
   storm.change_bottle(2, bottle => bottle.holds = 250)
-  expect storm.readings.map(reading => reading.held()) == [1000, 0, 250]
+  expect storm.readings.map(reading => reading.bottle_holds()) == [1000, 0, 250]
 }
 
 test "the crate can change, so long as the log fits it" {

@@ -13,7 +13,7 @@ pub view CorrectionDialog(name: Str, reading: Reading, on.close) {
   var opened_with = reading
   var moment: Moment? = Moment.from_seconds(reading.time)
   var depth = Draft.of(reading.depth)
-  var holds: Milliliters? = reading.held()
+  var holds: Milliliters? = reading.bottle_holds()
   var in_spare: Milliliters? = reading.spare()?.holds else 0
   var is_left_out = reading.bottle?.is_left_out else false
   var problem = ""
@@ -36,7 +36,7 @@ pub view CorrectionDialog(name: Str, reading: Reading, on.close) {
 
     levels = Levels { bottle: @holds else return, spare: @in_spare else return }
     seen = @opened_with
-    loss = if levels.sum() == 0 { seen.bottle?.loss } else { none }
+    loss = if levels.combined() == 0 { seen.bottle?.loss } else { none }
     bottle =
       seen.bottle.map(it => Bottle { ..it.with_levels(levels, loss), is_left_out: @is_left_out })
     corrected = Reading { time: seconds, depth: @depth.value() else return, bottle }

@@ -30,7 +30,7 @@ fn rows_of(notes: Notes) -> List<Row> {
     number: samples.first_where(sample => sample.time == reading.time)?.number,
     depth: "{words.depth(reading.depth)} {notes.units.depth}",
     flow: "{words.flow(notes.rating.flow_at(reading.depth))} {notes.units.flow}",
-    holds: if reading.bottle is none { "" } else { words.ml(reading.held()) },
+    holds: if reading.bottle is none { "" } else { words.ml(reading.bottle_holds()) },
     remarks: remarks(notes, samples, reading),
   })
 }

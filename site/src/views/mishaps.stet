@@ -34,11 +34,11 @@ fn outcome(round: Round, step: Step, number: Int, found: Levels) -> Text {
   }
 
   shrunk = round.with_shortage(found)
-  (measurable, total) = (found.measurable(step.marks), words.ml(shrunk.recipe.total))
-  shrinks = if measurable == found.sum() {
+  (in_marks, total) = (found.in_whole_marks(step.marks), words.ml(shrunk.recipe.total))
+  shrinks = if in_marks == found.combined() {
     "The mixture shrinks to {total}"
   } else {
-    "That's {words.ml(measurable)} in whole marks. The mixture shrinks to {total}"
+    "That's {words.ml(in_marks)} in whole marks. The mixture shrinks to {total}"
   }
 
   if found == empty {

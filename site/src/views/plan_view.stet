@@ -76,14 +76,14 @@ view Shortage(notes: Notes, plan: Plan) {
   :bottle(number) = scarcest.vessel else return
   gain = notes.gain_by_leaving_out()
   with_spare = scarcest.spare.map(it => " with spare {words.letter(it.letter)}") else ""
-  measurable = scarcest.measurable(notes.marks)
-  in_marks = if measurable < scarcest.holds {
-    ", which is {words.ml(measurable)} in whole marks"
+  in_marks = scarcest.in_whole_marks(notes.marks)
+  which_is = if in_marks < scarcest.combined {
+    ", which is {words.ml(in_marks)} in whole marks"
   } else {
     ""
   }
 
-  effect = if measurable == 0 {
+  effect = if in_marks == 0 {
     "nothing can be mixed unless you choose finer marks or leave it out"
   } else {
     "every pour shrinks to keep the shares true"
@@ -92,11 +92,11 @@ view Shortage(notes: Notes, plan: Plan) {
   <div class="alert warning shortage">
     <p>
       "Bottle {number} stands for {words.percent(scarcest.runoff, plan.runoff())} of the flow and "
-      "holds only {words.ml(scarcest.holds)}{with_spare}{in_marks}, so {effect}."
+      "holds only {words.ml(scarcest.combined)}{with_spare}{which_is}, so {effect}."
     </p>
 
     // Several may have less than a mark, and then there's no gain until the last is left out.
-    if gain is not none or measurable == 0 {
+    if gain is not none or in_marks == 0 {
       <p>
         if gain is some(larger) {
           "With its neighbors standing in, you could mix {words.ml(larger.total)}. "

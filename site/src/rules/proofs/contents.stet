@@ -21,8 +21,8 @@ spec fn is_after_shortage(planned: [Step], before: Recipe, steps: [Step], after:
     and planned.size - before.sources.size < start < planned.size
     and steps[..start] == planned[..start]
     and jug.vessel is :jug
-    and jug.holds > 0
-    and is_nearest(jug.holds, before.total * jug.runoff, runoff_of(before.sources), before.marks)
+    and jug.combined > 0
+    and is_nearest(jug.combined, before.total * jug.runoff, runoff_of(before.sources), before.marks)
     and jug.runoff + bottled_runoff(planned[start..]) == runoff_of(before.sources)
     and every at in start..planned.size {
       stands_for(steps[at + 1].source, planned[at].source, before.marks)
@@ -164,7 +164,7 @@ proof fn thinned_share_is_true(
   bottles_thin_nothing(planned, at, start)
   bottles_thin_nothing(steps, at, start + 1)
   had = still_in_jug(planned, at)
-  (held, kept) = (jug.source.holds, jug.amount)
+  (held, kept) = (jug.source.combined, jug.amount)
   prove still_in_jug(steps, at) == had.times(kept, held)
   prove after.pours[..1].sum(pour => pour) == kept
     and runoff_of(after.sources[..1]) == jug.source.runoff

@@ -18,7 +18,7 @@ proof fn one_bottle_is_left(
   require every at, step in steps {
     if step.is_from(number) {
       after.levels(number) == left_after(mishap, step, at, taken)
-        and after.loss(number) == loss_after(mishap, step, after.level(number))
+        and after.loss(number) == loss_after(mishap, step, after.combined(number))
     }
   }
 

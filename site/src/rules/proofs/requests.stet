@@ -46,7 +46,7 @@ spec fn place_of(samples: [Sample], time: Int) -> Int {
 }
 
 spec fn is_of(sample: Sample, reading: Reading) -> Bool {
-  sample.time == reading.time and sample.bottle.holds == reading.held()
+  sample.time == reading.time and sample.bottle.holds == reading.bottle_holds()
 }
 
 spec fn are_the_usable_bottles(samples: [Sample], storm: Storm) -> Bool {

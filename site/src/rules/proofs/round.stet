@@ -33,35 +33,37 @@ proof fn shortage_sets_the_size(before: Recipe, at: Size, after: Recipe) {
 
   require after.marks == marks
   require jug.vessel is :jug and jug.runoff == runoff_of(before.sources[..at])
-  require jug.holds == before.pours[..at].sum(pour => pour)
+  require jug.combined == before.pours[..at].sum(pour => pour)
   require short.vessel is not :jug
-  require short.runoff == if short.holds == 0 { 0 } else { step.source.runoff }
+  require short.runoff == if short.combined == 0 { 0 } else { step.source.runoff }
   require after.sources[2..] == before.sources[at + 1..]
   require shrinks_only_as_needed(
     after,
-    before.total - (if short.holds == 0 { step.amount } else { 0 }),
+    before.total - (if short.combined == 0 { step.amount } else { 0 }),
   )
 
-  claim short.measurable(marks) >= step.amount
+  claim short.in_whole_marks(marks) >= step.amount
     or shrinks_to_fit(before, step, short.levels(), after.total)
 
-  claim jug.holds == 0 or (short.holds > 0 and short.measurable(marks) == 0) or after.total > 0
+  claim jug.combined == 0
+    or (short.combined > 0 and short.in_whole_marks(marks) == 0)
+    or after.total > 0
 
   (whole, remaining) = (runoff_of(before.sources), runoff_of(after.sources))
   (runoff, larger) = (step.source.runoff, after.total + marks)
   prove whole == jug.runoff + runoff + runoff_of(before.sources[at + 1..])
   prove remaining == jug.runoff + short.runoff + runoff_of(after.sources[2..])
-  prove is_nearest(jug.holds, before.total * jug.runoff, whole, marks)
+  prove is_nearest(jug.combined, before.total * jug.runoff, whole, marks)
   prove runoff_of(before.sources[..at + 1]) == jug.runoff + runoff
-  prove jug.holds + step.amount <= before.total
-  wanted = before.total - (if short.holds == 0 { step.amount } else { 0 })
+  prove jug.combined + step.amount <= before.total
+  wanted = before.total - (if short.combined == 0 { step.amount } else { 0 })
   marks_are_apart(after.total, wanted, marks)
 
   // Any vessel with a whole mark in it has its share of a mixture of one mark.
-  if jug.holds > 0 and (short.holds == 0 or short.measurable(marks) > 0) {
+  if jug.combined > 0 and (short.combined == 0 or short.in_whole_marks(marks) > 0) {
     prove remaining > 0
     prove every source in before.sources[at + 1..] {
-      source.runoff == 0 or source.measurable(marks) > 0
+      source.runoff == 0 or source.in_whole_marks(marks) > 0
     }
 
     prove every source in after.sources { source.has_its_share(marks, remaining, marks) } by {
@@ -69,17 +71,18 @@ proof fn shortage_sets_the_size(before: Recipe, at: Size, after: Recipe) {
     }
   }
 
-  if short.measurable(marks) >= step.amount { return }
+  if short.in_whole_marks(marks) >= step.amount { return }
   prove whole > 0 and -marks * whole < step.amount * whole - before.total * runoff < marks * whole
 
   // The empty bottle stood for all of the runoff.
   if remaining == 0 {
-    prove after.total == 0 and short.holds == 0 and runoff == whole
+    prove after.total == 0 and short.combined == 0 and runoff == whole
     return
   }
 
-  marks_are_apart(short.measurable(marks), step.amount, marks)
-  prove after.total <= wanted and after.total * short.runoff <= short.measurable(marks) * remaining
+  marks_are_apart(short.in_whole_marks(marks), step.amount, marks)
+  prove after.total <= wanted
+    and after.total * short.runoff <= short.in_whole_marks(marks) * remaining
 
   // If the mixture could grow by a mark with no share larger than it was before, then the jug and
   // the later bottles would have enough, so it must be the short bottle that doesn't.
@@ -93,12 +96,12 @@ proof fn shortage_sets_the_size(before: Recipe, at: Size, after: Recipe) {
 
     prove larger <= wanted
     prove not short.has_its_share(larger, remaining, marks)
-  } else if short.holds == 0 {
+  } else if short.combined == 0 {
     prove before.total * remaining == before.total * whole - before.total * runoff
     cancel_factor(wanted, larger + marks, whole)
     marks_are_apart(larger, wanted, marks)
   } else {
-    prove remaining == whole and short.measurable(marks) * whole < before.total * runoff
+    prove remaining == whole and short.in_whole_marks(marks) * whole < before.total * runoff
     prove after.total < before.total
   }
 }
@@ -111,7 +114,7 @@ proof fn cancel_factor(smaller: Int, larger: Int, factor: Int) {
 proof fn one_mark_is_enough(source: Source, whole: Int, marks: Marks) {
   require whole > 0
     and source.runoff <= whole
-    and (source.runoff == 0 or source.measurable(marks) > 0)
+    and (source.runoff == 0 or source.in_whole_marks(marks) > 0)
   claim source.has_its_share(marks, whole, marks)
 }
 
