@@ -8,9 +8,10 @@ import ./rules/missing { missing_from }
 import ./rules/outing { Notes }
 import ./rules/periods { runoff_during }
 import ./rules/plan { Plan }
-import ./rules/round { Round, drawn, drawn_from_spare }
+import ./rules/round { Round }
 import ./rules/samples { Sample, samples_of }
 import ./rules/spare { Letter }
+import ./rules/step { drawn, drawn_from_spare }
 import ./rules/storm { Reading }
 import ./rules/surplus { surpluses }
 import ./words

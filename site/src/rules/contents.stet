@@ -2,7 +2,8 @@
 // this out, so there are only definitions and proofs here.
 import ./marks { Marks }
 import ./recipe { Recipe, Source, is_nearest, runoff_of }
-import ./round { Round, Step }
+import ./round { Round }
+import ./step { Step }
 
 part proofs/contents
 

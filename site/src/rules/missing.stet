@@ -2,8 +2,9 @@
 import ./measures { Runoff, Time }
 import ./periods { Period, divide, flowed, runoff_during }
 import ./plan { Plan }
-import ./round { Round, Step, drawn }
+import ./round { Round }
 import ./samples { Absence, Sample, samples_of }
+import ./step { Step, drawn }
 import ./storm { Storm }
 
 // `period` and `runoff` are what the bottle would have stood for, with every filled bottle usable.

@@ -7,11 +7,9 @@ import ./measures { Milliliters, Units }
 import ./plan { Plan }
 import ./rating { Rating }
 import ./recipe { Vessel }
-import ./round {
-  Round, Step, bottle_has_one_step, drawn, drawn_from_spare, is_one_recount_on, is_one_step_on,
-  is_within_log, shrinks_to_fit, steps_draw_on,
-}
+import ./round { Round, is_one_recount_on, is_one_step_on, shrinks_to_fit, steps_draw_on }
 import ./spare { Levels, empty }
+import ./step { Step, bottle_has_one_step, drawn, drawn_from_spare, is_within_log }
 import ./storm { Loss, Storm }
 
 part proofs/outing

@@ -5,8 +5,9 @@ import ./fixtures { doubling_rating, storm_of }
 import ./marks { Marks }
 import ./measures { Hundredths, Milliliters }
 import ./outing { Notes, Outing }
-import ./round { Round, Step }
+import ./round { Round }
 import ./spare { Levels }
+import ./step { Step }
 import ./storm { Storm }
 
 // `pairs` has what's in each bottle and its spare, and `parts` how much of each is in the jug. The

@@ -1,5 +1,6 @@
 // Draws the jug, with a layer for each bottle that has been poured.
-import ../rules/round { Round, Step }
+import ../rules/round { Round }
+import ../rules/step { Step }
 import ../words
 
 // Where the water lies in the drawing.

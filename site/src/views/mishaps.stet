@@ -3,8 +3,9 @@ import widgets/dialog
 import ../notebook
 import ../rules/crate { Crate }
 import ../rules/measures { Milliliters }
-import ../rules/round { Act, Round, Step }
+import ../rules/round { Act, Round }
 import ../rules/spare { Levels, empty }
+import ../rules/step { Step }
 import ../words
 
 fn amounts(step: Step, number: Int, pour: Levels) -> Text {

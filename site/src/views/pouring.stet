@@ -1,7 +1,8 @@
 // Leads the technician through the pours, one at a time.
 import ../notebook
-import ../rules/round { Round, Step }
+import ../rules/round { Round }
 import ../rules/spare { Letter }
+import ../rules/step { Step }
 import ../rules/storm { Storm }
 import ../words
 import ./amount { Amount }
