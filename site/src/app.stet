@@ -21,6 +21,7 @@ with Chime = Speaker {}
 claim before Outing.clear_storm() { dialog.confirm returned true }
 claim before notebook.leave_practice() { dialog.confirm returned true }
 claim before Outing.discard_jug() { dialog.confirm returned true }
+claim before Outing.discard_half_pour() { dialog.confirm returned true }
 claim before Storm.remove() { dialog.confirm returned true }
 
 // A pour or a shortage is forgotten only after a yes, since its water is then counted on again.

@@ -2,17 +2,16 @@
 import json { Json }
 import ./contents { has_the_bottles_of, has_true_shares, shares_outlast_shortages }
 import ./crate { Crate }
+import ./leftovers { has_leftovers, log_shortage }
 import ./marks { Marks }
 import ./measures { Milliliters, Units }
 import ./plan { Plan }
 import ./rating { Rating }
-import ./recipe { Vessel }
 import ./round { Round, is_one_recount_on, is_one_step_on, shrinks_to_fit, steps_draw_on }
-import ./spare { Levels, empty }
-import ./step { Step, bottle_has_one_step, drawn, drawn_from_spare, is_within_log }
-import ./storm { Loss, Storm }
-
-part proofs/outing
+import ./spare { Levels }
+import ./spill { gains_no_water, is_after_half_pour, is_after_spill, log_half_pour, log_spill }
+import ./step { Step, bottle_has_one_step, drawn, is_within_log }
+import ./storm { Storm }
 
 pub type MixtureSize = Int where 50 <= it <= 100_000, "Enter from 50 to 100,000\u{a0}mL."
 
@@ -200,7 +199,7 @@ pub fn Outing.report_shortage(edit self, step: Step, found: Levels) {
   claim if is_short and old @round() is some(before) and before.in_jug() == 0 {
     succeeds
       and @round() is none
-      and before.with_shortage(found).leaves(old @notes.storm, @notes.storm)
+      and has_leftovers(before.with_shortage(found), old @notes.storm, @notes.storm)
   }
 
   round = @round() else return
@@ -214,177 +213,78 @@ pub fn Outing.report_shortage(edit self, step: Step, found: Levels) {
   if round.cannot_keep(found) { return }
   shrunk = round.with_shortage(found)
   if round.in_jug() == 0 {
-    @abandon(shrunk, :shortage(step.source.vessel))
+    @rounds.clear()
+    log_shortage(edit @notes.storm, shrunk, step.source.vessel)
   } else {
     @rounds.push(shrunk)
   }
 }
 
-// Water that went down the drain is never counted on again. Only measuring a pair again can show
-// that it had more than the log said.
-spec fn counts_on_no_spilled_water(
-  round: Round,
-  before: Storm,
-  after: Storm,
-  in_spare: Milliliters?,
-  number: Int,
-) -> Bool {
-  if in_spare is some(found) and round.next_step() is some(step) and step.is_from(number) {
-    return after.combined(number) + step.split().bottle <= step.levels().bottle + found
-  }
-
-  own = round.steps().first_where(step => step.is_from(number))
-  uncounted = if own is some(step) {
-    step.source.combined - step.source.backed_by_log(step.marks)
-  } else {
-    0
-  }
-
-  after.combined(number) + drawn(round.steps_taken(), number)
-    <= (own?.found?.combined() else (before.combined(number) + uncounted))
-}
-
-// Goes back to the plan, with just what's left in each bottle. If the pair in hand is half poured,
-// `in_spare` is what its spare was found to hold.
-pub fn Outing.discard_jug(edit self, seen: Round, in_spare: Milliliters? = none) {
-  spec is_discarded = old @round() == seen
-    and if in_spare is some(found) { seen.could_be_half_poured(found, old @notes.storm.crate) }
+// Goes back to the plan, with just what's left in each bottle.
+pub fn Outing.discard_jug(edit self, seen: Round) {
+  spec before = old @notes.storm
   claim succeeds
-  claim identical(@notes, Notes { ..old @notes, storm: @notes.storm })
-  claim if is_discarded {
-    @round() is none and seen.spill_leaves(old @notes.storm, @notes.storm, in_spare)
+  claim if old @round() == seen {
+    @round() is none
+      and identical(@notes, Notes { ..old @notes, storm: @notes.storm })
+      and is_after_spill(seen, before, @notes.storm)
   } else {
     identical(self, old self)
   }
 
-  claim if is_discarded {
-    every number in 1..=@notes.storm.filled().size {
-      counts_on_no_spilled_water(seen, old @notes.storm, @notes.storm, in_spare, number)
-    }
+  claim old @round() != seen or every number in 1..=@notes.storm.filled().size {
+    gains_no_water(seen, before, @notes.storm, number)
   }
 
-  // The spill is remembered, along with which bottles it used up and which had been dropped.
-  claim if is_discarded {
-    @notes.storm.had_spill and every step in seen.steps() {
-      if step.source.vessel is :bottle(number) and @notes.storm.combined(number) == 0 {
-        @notes.storm.loss(number) == if step.amount > 0 { Loss.used_up } else { Loss.dropped }
-      }
-    }
-  }
-
-  // A bottle that wasn't in this mixture keeps the reason that it had.
-  claim every number in 1..=@notes.storm.filled().size {
-    @notes.storm.loss(number) == (old @notes.storm).loss(number)
-      or any step in seen.steps() { step.is_from(number) }
-  }
-
-  if not @can_discard(seen, in_spare) { return }
-  @abandon(seen, :spill(in_spare))
-  @notes.storm.note_spill()
-}
-
-fn Outing.can_discard(self, seen: Round, in_spare: Milliliters?) -> Bool {
-  if @round() != seen { return false }
-  found = in_spare else return true
-  seen.could_be_half_poured(found, @notes.storm.crate)
-}
-
-pub fn Outing.notes_after_spill(self, seen: Round, in_spare: Milliliters?) -> Notes {
-  var after = copy self
-  if @can_discard(seen, in_spare) { after.abandon(seen, :spill(in_spare)) }
-  after.notes
-}
-
-// Why a round is given up. A shortage ends one only while the jug is empty.
-type Mishap = spill(in_spare: Milliliters?) | shortage(in_hand: Vessel)
-
-// What the log is to have for the bottle and spare of the step at `at`, when `taken` steps have
-// been taken. Less than a mark can't be poured, so a spill that leaves only that has used the
-// bottle up.
-fn left_after(mishap: Mishap, step: Step, at: Int, taken: Int) -> Levels {
-  left = if at < taken and step.amount > 0 {
-    step.remainder()
-  } else if at == taken and mishap is :spill(some(in_spare)) {
-    Levels { ..step.remainder(), spare: in_spare }
-  } else {
-    return step.levels()
-  }
-
-  if mishap is :spill(_) and left.in_whole_marks(step.marks) == 0 { empty } else { left }
-}
-
-// This is none if the bottle isn't empty, or is simply lost.
-fn loss_after(mishap: Mishap, step: Step, left: Int) -> Loss? {
-  if left > 0 or mishap == :shortage(step.source.vessel) { return none }
-  if step.levels().combined() == 0 { return :dropped }
-  if mishap is :spill(_) { :used_up } else { none }
-}
-
-fn Outing.abandon(edit self, round: Round, mishap: Mishap) {
-  proved require round.draws_on(@notes.storm)
-  proved require if mishap is :spill(some(found)) {
-    round.could_be_half_poured(found, @notes.storm.crate)
-  }
-
-  claim succeeds and @rounds.is_empty()
-  claim if mishap is :spill(in_spare) {
-    round.spill_leaves(old @notes.storm, @notes.storm, in_spare)
-      and every number in 1..=@notes.storm.filled().size {
-        counts_on_no_spilled_water(round, old @notes.storm, @notes.storm, in_spare, number)
-      }
-  } else {
-    round.leaves(old @notes.storm, @notes.storm)
-  }
-
-  claim identical(@notes, Notes { ..old @notes, storm: @notes.storm })
-  claim every step in round.steps() {
-    if step.source.vessel is :bottle(number) {
-      @notes.storm.loss(number) == loss_after(mishap, step, @notes.storm.combined(number))
-        and (@notes.storm.combined(number) > 0
-          or (step.amount > 0) == (step.levels().combined() > 0))
-    }
-  }
-
-  claim every number in 1..=@notes.storm.filled().size {
-    @notes.storm.loss(number) == (old @notes.storm).loss(number)
-      or any step in round.steps() { step.is_from(number) }
-  }
-
-  spec (before, steps) = (@notes.storm, round.steps())
-  proof steps_draw_on(round, before)
+  if @round() != seen { return }
   @rounds.clear()
-  taken = round.steps_taken().size
-  for at, step in round.steps() {
-    invariant @notes.storm.differs_only_in_levels(before)
-      and @notes.storm.filled().size == before.filled().size
-    invariant every i in 0..at {
-      if steps[i].source.vessel is :bottle(done) {
-        @notes.storm.levels(done) == left_after(mishap, steps[i], i, taken)
-          and @notes.storm.loss(done) == loss_after(mishap, steps[i], @notes.storm.combined(done))
+  log_spill(edit @notes.storm, seen)
+}
+
+// The bottle in hand was already in the jug when its spare was found to hold only `in_spare`. That
+// can't be unmixed, so the jug is thrown away.
+pub fn Outing.discard_half_pour(edit self, seen: Round, in_spare: Milliliters) {
+  spec before = old @notes.storm
+  spec is_discarded = old @round() == seen and seen.could_be_half_poured(in_spare, before.crate)
+  claim succeeds
+  claim if is_discarded {
+    @round() is none
+      and identical(@notes, Notes { ..old @notes, storm: @notes.storm })
+      and is_after_half_pour(seen, in_spare, before, @notes.storm)
+  } else {
+    identical(self, old self)
+  }
+
+  // The spare may have had more than the log said, but no other bottle gains any water.
+  claim if is_discarded and seen.next_step() is some(step) {
+    every number in 1..=@notes.storm.filled().size {
+      if step.is_from(number) {
+        @notes.storm.combined(number) + step.split().bottle <= step.levels().bottle + in_spare
+      } else {
+        gains_no_water(seen, before, @notes.storm, number)
       }
     }
-
-    invariant every other in 1..=before.filled().size {
-      (@notes.storm.levels(other) == before.levels(other)
-          and @notes.storm.loss(other) == before.loss(other))
-        or any i in 0..at { steps[i].is_from(other) }
-    }
-
-    :bottle(number) = step.source.vessel else continue
-    left = left_after(mishap, step, at, taken)
-    @notes.storm.set_levels(number, left, loss_after(mishap, step, left.combined()))
   }
 
-  prove every number in 1..=before.filled().size {
-    if mishap is :spill(in_spare) {
-      round.spill_leaves_bottle(before, @notes.storm, in_spare, number)
-        and counts_on_no_spilled_water(round, before, @notes.storm, in_spare, number)
-    } else {
-      round.leaves_bottle(before, @notes.storm, number)
-    }
-  } by {
-    one_bottle_is_left(round, mishap, before, @notes.storm, number)
+  if @round() != seen or not seen.could_be_half_poured(in_spare, @notes.storm.crate) { return }
+  @rounds.clear()
+  log_half_pour(edit @notes.storm, seen, in_spare)
+}
+
+// These two say what she'd be left with, before she's asked whether to discard the jug.
+pub fn Outing.notes_after_spill(self, seen: Round) -> Notes {
+  var notes = copy @notes
+  if @round() == seen { log_spill(edit notes.storm, seen) }
+  notes
+}
+
+pub fn Outing.notes_after_half_pour(self, seen: Round, in_spare: Milliliters) -> Notes {
+  var notes = copy @notes
+  if @round() == seen and seen.could_be_half_poured(in_spare, notes.storm.crate) {
+    log_half_pour(edit notes.storm, seen, in_spare)
   }
+
+  notes
 }
 
 // Keeps the site, its table and the crate for the next storm.

@@ -185,18 +185,18 @@ test "a half-poured pair leaves its bottle less its amount, and its spare as it 
   (bottle, spare, left) = each((750, 300, (0, 300)), (755, 9, (0, 0)), (999, 10, (9, 10)))
   var outing = at_a_pair(marks: 10)
   outing.report_shortage(outing.step(), Levels { bottle, spare: 1000 })
-  outing.discard_jug(outing.shown(), in_spare: spare)
+  outing.discard_half_pour(outing.shown(), spare)
   expect outing.pairs() == [(870, 0), left, (1000, 1000)] and outing.notes.storm.had_spill
 }
 
 test "a half-poured pair is ignored if its spare is overfull, or another tab has moved on" {
   var outing = at_a_pair()
   (before, seen) = (outing, outing.shown())
-  outing.discard_jug(seen, in_spare: 1001)
+  outing.discard_half_pour(seen, 1001)
   expect outing == before
   outing.finish_step(outing.step())
   moved_on = outing
-  outing.discard_jug(seen, in_spare: 300)
+  outing.discard_half_pour(seen, 300)
   expect outing == moved_on
 }
 

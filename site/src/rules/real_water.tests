@@ -113,7 +113,7 @@ fn play_at(edit outing: Outing, edit bench: Bench, step: Step, event: Event) {
       bench.pairs[number - 1] = (bench.pairs[number - 1].0 - split.bottle, spare)
       bench.poured.push(number)
       bench.spill(step.marks)
-      outing.discard_jug(shown(outing), in_spare: spare)
+      outing.discard_half_pour(shown(outing), spare)
     }
     :spill_jug => spill_jug(edit outing, edit bench)
   }

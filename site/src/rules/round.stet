@@ -5,9 +5,7 @@ import ./marks { Marks, marks_add_up, marks_are_apart }
 import ./measures { Milliliters }
 import ./recipe { Recipe, Source, follows_the_flow, is_nearest, runoff_of, shrinks_only_as_needed }
 import ./spare { Levels, Spare, empty }
-import ./step {
-  Step, already_in_jug, drawn, drawn_from_spare, has_no_bottle_twice, is_within_log, moving,
-}
+import ./step { Step, already_in_jug, has_no_bottle_twice, is_within_log, moving }
 import ./storm { Storm }
 
 part recounts, shortages, proofs/round, proofs/shortages
@@ -176,63 +174,9 @@ pub spec fn Round.draws_on(self, storm: Storm) -> Bool {
     and every source in @recipe.sources { is_within_log(source, storm, @recipe.marks) }
 }
 
-// What the bottle and its spare were last known to hold, before any pour.
-spec fn Round.known(self, storm: Storm, number: Int) -> Levels {
-  @steps().first_where(step => step.is_from(number))?.levels() else storm.levels(number)
-}
-
-// Each bottle and each spare has what it was last known to hold, less what has been poured from it.
-pub spec fn Round.leaves(self, before: Storm, after: Storm) -> Bool {
-  after.differs_only_in_levels(before)
-    and after.filled().size == before.filled().size
-    and every number in 1..=before.filled().size { @leaves_bottle(before, after, number) }
-}
-
-pub spec fn Round.leaves_bottle(self, before: Storm, after: Storm, number: Int) -> Bool {
-  known = @known(before, number)
-  after.combined(number) == known.combined() - drawn(@steps_taken(), number)
-    and after.levels(number).spare == known.spare - drawn_from_spare(@steps_taken(), number)
-}
-
 // Says whether the bottle in hand could have been mixed into other water, before its spare was
 // found to hold `in_spare`. If the jug had nothing else, it could just be poured back.
 pub fn Round.could_be_half_poured(self, in_spare: Milliliters, crate: Crate) -> Bool {
   step = @next_step() else return false
   step.takes_from_both() and @in_jug() > 0 and in_spare <= crate.size
-}
-
-// A spill leaves the same, with two differences. With `in_spare`, the bottle in hand has been
-// poured too, and its spare has that. And a bottle that was poured from is used up if there's no
-// whole mark in it or its spare, and both then hold 0.
-pub spec fn Round.spill_leaves(self, before: Storm, after: Storm, in_spare: Milliliters?) -> Bool {
-  after.differs_only_in_levels(before)
-    and after.filled().size == before.filled().size
-    and every number in 1..=before.filled().size {
-      @spill_leaves_bottle(before, after, in_spare, number)
-    }
-}
-
-pub spec fn Round.spill_leaves_bottle(
-  self,
-  before: Storm,
-  after: Storm,
-  in_spare: Milliliters?,
-  number: Int,
-) -> Bool {
-  known = @known(before, number)
-  from_spare = drawn_from_spare(@steps_taken(), number)
-  (from_bottle, spare) = if in_spare is some(found)
-      and @next_step() is some(step)
-      and step.is_from(number) {
-    (step.split().bottle, found)
-  } else {
-    (drawn(@steps_taken(), number) - from_spare, known.spare - from_spare)
-  }
-
-  bottle = known.bottle - from_bottle
-  if from_bottle + from_spare > 0 and bottle < @recipe.marks and spare < @recipe.marks {
-    after.combined(number) == 0 and after.loss(number) == :used_up
-  } else {
-    after.levels(number).bottle == bottle and after.levels(number).spare == spare
-  }
 }

@@ -3,6 +3,7 @@ import widgets/dialog
 import ../notebook
 import ../rules/crate { Crate }
 import ../rules/measures { Milliliters }
+import ../rules/outing { Notes }
 import ../rules/round { Act, Round }
 import ../rules/spare { Levels, empty }
 import ../rules/step { Step }
@@ -148,7 +149,7 @@ view HalfPoured(round: Round, number: Int, in_spare: Milliliters?) {
       <button
         type="button"
         disabled={not (in_spare is some(found) and round.could_be_half_poured(found, crate))}
-        on.click={await offer_clean_jug(round, in_spare: in_spare)}
+        on.click={if in_spare is some(found) { await offer_to_discard_half_pour(round, found) }}
       >
         "Bottle {number} is already in the jug"
       </button>
@@ -189,27 +190,37 @@ pub fn offer_to_go_back(take seen: Round) {
   notebook.change(it => it.go_back(seen))
 }
 
-// If the pair in hand is half poured, `in_spare` is what its spare was found to hold.
-pub fn offer_clean_jug(take seen: Round, in_spare: Milliliters? = none) {
-  after = notebook.current.notes_after_spill(seen, in_spare)
+// `after` has what she'd be left with.
+fn confirm_clean_jug(take after: Notes, take preface: Text = "") -> Bool {
   or_more = after.gain_by_leaving_out()
     .map(gain => { ", or {words.ml(gain.total)} without bottle {gain.number}" })
 
-  needless = if in_spare is some(found) and found >= (seen.next_step()?.split().spare else 0) {
+  detail = preface
+    + "What's in the jug is thrown away, and neighbors stand in for any bottle that's now empty. "
+    + "What's left would make {words.ml(after.plan().recipe.total)}{or_more else ""}."
+  await dialog.confirm(
+    "Start again with a clean jug?",
+    detail: detail,
+    accept: "Start again",
+    is_destructive: true,
+  )
+}
+
+pub fn offer_clean_jug(take seen: Round) {
+  if await confirm_clean_jug(notebook.current.notes_after_spill(seen)) {
+    notebook.change(it => it.discard_jug(seen))
+  }
+}
+
+fn offer_to_discard_half_pour(take seen: Round, in_spare: Milliliters) {
+  after = notebook.current.notes_after_half_pour(seen, in_spare)
+  needless = if in_spare >= (seen.next_step()?.split().spare else 0) {
     "The spare has enough for its pour, so you could cancel and carry on. "
   } else {
     ""
   }
 
-  detail = needless
-    + "What's in the jug is thrown away, and neighbors stand in for any bottle that's now empty. "
-    + "What's left would make {words.ml(after.plan().recipe.total)}{or_more else ""}."
-  if await dialog.confirm(
-    "Start again with a clean jug?",
-    detail: detail,
-    accept: "Start again",
-    is_destructive: true,
-  ) {
-    notebook.change(it => it.discard_jug(seen, in_spare: in_spare))
+  if await confirm_clean_jug(after, preface: needless) {
+    notebook.change(it => it.discard_half_pour(seen, in_spare))
   }
 }
