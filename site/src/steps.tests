@@ -123,6 +123,22 @@ pub fn at_the_bench_with_spares() -> BrowserTab {
   tab
 }
 
+// Bottle 1 has been poured, and the step is 750 mL from bottle 2 and 750 mL from spare B.
+pub fn at_the_first_pair() -> BrowserTab {
+  tab = at_the_bench_with_spares()
+  tab.click("Start pouring")
+  _ = pour(tab)
+  tab
+}
+
+// The pours are 60, 750 and 690 mL.
+pub fn pouring_by_tens() -> BrowserTab {
+  tab = at_the_bench()
+  choose_marks(tab, 10)
+  tab.click("Start pouring")
+  tab
+}
+
 pub fn correct(tab: BrowserTab, number: Int, holds: Str) {
   tab.click("Correct bottle {number}")
   tab.type("It holds (mL)", holds)

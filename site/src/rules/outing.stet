@@ -204,19 +204,15 @@ pub fn Outing.report_shortage(edit self, step: Step, found: Levels) {
 
   round = @round() else return
   if round.next_step() != step or not step.could_hold(found, @notes.storm.crate) { return }
-  if not step.needs_more_than(found) {
-    if step.source.spare is none or found == step.levels() { return }
-    @rounds[@rounds.size - 1].recount(found)
-    return
-  }
-
-  if round.cannot_keep(found) { return }
-  shrunk = round.with_shortage(found)
-  if round.in_jug() == 0 {
-    @rounds.clear()
-    log_shortage(edit @notes.storm, shrunk, step.source.vessel)
-  } else {
-    @rounds.push(shrunk)
+  match round.finding(step, found) {
+    :no_change | :cannot_keep => {}
+    :new_split => @rounds[@rounds.size - 1].recount(found)
+    :smaller_mixture => @rounds.push(round.with_shortage(found))
+    :fresh_plan => {
+      shrunk = round.with_shortage(found)
+      @rounds.clear()
+      log_shortage(edit @notes.storm, shrunk, step.source.vessel)
+    }
   }
 }
 

@@ -1,6 +1,24 @@
 // A bottle that's found short, and the smaller round that then takes this one's place.
 part of round
 
+// What comes of measuring the bottle in hand, and any spare.
+pub type Finding =
+  | no_change        // There's enough, and it's a lone bottle or a pair that has what was known.
+  | new_split        // A pair has enough between them, at other levels.
+  | fresh_plan       // It's short, and the jug is empty.
+  | cannot_keep      // It's short, with some water but no whole mark.
+  | smaller_mixture  // It's short, and the mixture shrinks to fit it.
+
+// `step` is the one in hand.
+pub fn Round.finding(self, step: Step, found: Levels) -> Finding {
+  if not step.needs_more_than(found) {
+    return if step.source.spare is none or found == step.levels() { :no_change } else { :new_split }
+  }
+
+  if @in_jug() == 0 { return :fresh_plan }
+  if @cannot_keep(found) { :cannot_keep } else { :smaller_mixture }
+}
+
 // This round takes up where `before` was abandoned, at a bottle that was short. Its jug stands for
 // all that had been poured, and every other vessel stands for what it did, unless it's empty.
 pub spec fn Round.continues(self, before: Round) -> Bool {
@@ -96,7 +114,7 @@ pub fn Round.with_shortage(self, found: Levels) -> Round {
 
 // The bottle in hand has some water, but not a whole mark. Keeping it would have her pour off the
 // whole jug, and end with nothing.
-pub fn Round.cannot_keep(self, found: Levels) -> Bool {
+fn Round.cannot_keep(self, found: Levels) -> Bool {
   @in_jug() > 0 and found.combined() > 0 and found.in_whole_marks(@recipe.marks) == 0
 }
 

@@ -8,7 +8,8 @@ import ../words
 import ./amount { Amount }
 import ./crate_view { CrateView, Level, SpareLevel, logged_levels, logged_spares }
 import ./jug { Jug }
-import ./mishaps { ShortageDialog, offer_clean_jug, offer_to_go_back }
+import ./mishaps { offer_clean_jug, offer_to_go_back }
+import ./shortage_dialog { ShortageDialog }
 
 fn level(holds: Int, pour: Int, is_taken: Bool) -> Level {
   if pour == 0 {
