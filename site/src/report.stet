@@ -176,7 +176,7 @@ pub fn remarks(notes: Notes, samples: [Sample], reading: Reading) -> Text {
   }
 
   if bottle.spare is some(spare) {
-    found.push("Spare {words.letter(spare.letter)} holds {words.ml(spare.holds)}.")
+    found.push("{words.spare_name(spare.letter)} holds {words.ml(spare.holds)}.")
   }
 
   if samples[at].absence() is some(reason) { found.push("{words.absence(reason)}.") }

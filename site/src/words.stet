@@ -14,10 +14,12 @@ pub fn flow(value: Thousandths) -> Text { value.text().without_trailing_zeros().
 pub fn ml(amount: Int) -> Text { "{amount.with_commas()}\u{a0}mL" }
 
 pub fn letter(spare: Letter) -> Text { "ABCDEF"[spare..spare + 1] }
+pub fn spare_name(spare: Letter) -> Text { "Spare {letter(spare)}" }
+pub fn spare_in_sentence(spare: Letter) -> Text { "spare {letter(spare)}" }
 
 // Names a numbered bottle, or the spare that's given.
 pub fn name(number: Int, spare: Letter?) -> Text {
-  spare.map(it => "Spare {letter(it)}") else "Bottle {number}"
+  spare.map(it => spare_name(it)) else "Bottle {number}"
 }
 
 pub fn bottles(numbers: [Int]) -> Text {

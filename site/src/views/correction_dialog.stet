@@ -71,7 +71,7 @@ pub view CorrectionDialog(name: Str, reading: Reading, on.close) {
           </small>
         </label>
         if @opened_with.letter() is some(letter) {
-          label = "Spare {words.letter(letter)} holds (mL)"
+          label = "{words.spare_name(letter)} holds (mL)"
           <label>
             {label}
             <input aria-label={label} inputmode="numeric" required value={edit @in_spare}/>

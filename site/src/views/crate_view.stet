@@ -47,7 +47,7 @@ pub view CrateView(levels: [Level], spares: [SpareLevel], size: Int, current: In
     for i, level in levels key i {
       number = i + 1
       <li class="tone-{number % 5}" aria-current={number == current}>
-        <BottleDrawing kind="Bottle" tag="{number}" level={level} size={size}/>
+        <BottleDrawing name="Bottle {number}" tag="{number}" level={level} size={size}/>
         <span class.long={level.caption.size > 5}>{level.caption}</span>
       </li>
     }
@@ -59,7 +59,7 @@ pub view CrateView(levels: [Level], spares: [SpareLevel], size: Int, current: In
           class="tone-{(spare.number else 0) % 5}"
           aria-current={current is not none and spare.number == current}
         >
-          <BottleDrawing kind="Spare" tag={words.letter(letter)} level={spare.level} size={size}/>
+          <BottleDrawing name={words.spare_name(letter)} tag={words.letter(letter)} level={spare.level} size={size}/>
           <small>{spare.number.map(number => "for {number}") else "empty"}</small>
           <span>{spare.level.caption}</span>
         </li>
@@ -68,11 +68,11 @@ pub view CrateView(levels: [Level], spares: [SpareLevel], size: Int, current: In
   }
 }
 
-view BottleDrawing(kind: Str, tag: Str, level: Level, size: Int) {
+view BottleDrawing(name: Str, tag: Str, level: Level, size: Int) {
   height = full_height * F64(level.holds) / F64(size)
   pour_height = full_height * F64(level.pour) / F64(size)
 
-  <svg viewBox="0 0 36 70" role="img" aria-label="{kind} {tag} holds {words.ml(level.holds)}">
+  <svg viewBox="0 0 36 70" role="img" aria-label="{name} holds {words.ml(level.holds)}">
     <path class="glass" d="M12 8v3c0 3-9 3-9 9v44q0 4 4 4h22q4 0 4-4V20c0-6-9-6-9-9V8z"/>
     <rect class="rest" x="5" width="26" rx="2.5" y={floor - height} height={height}/>
     <rect class="water" x="5" width="26" rx="2.5" y={floor - height} height={pour_height}/>

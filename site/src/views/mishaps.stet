@@ -11,7 +11,7 @@ import ../words
 pub fn amounts(step: Step, number: Int, pour: Levels) -> Text {
   from_bottle = "{words.ml(pour.bottle)} from bottle {number}"
   spare = step.source.spare else return from_bottle
-  "{from_bottle} and {words.ml(pour.spare)} from spare {words.letter(spare.letter)}"
+  "{from_bottle} and {words.ml(pour.spare)} from {words.spare_in_sentence(spare.letter)}"
 }
 
 // Back is for a mistaken press. It can't put any water back, so it says what it would forget.

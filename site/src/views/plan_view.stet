@@ -75,7 +75,7 @@ view Shortage(notes: Notes, plan: Plan) {
   scarcest = plan.recipe.scarcest() else return
   :bottle(number) = scarcest.vessel else return
   gain = notes.gain_by_leaving_out()
-  with_spare = scarcest.spare.map(it => " with spare {words.letter(it.letter)}") else ""
+  with_spare = scarcest.spare.map(it => " with {words.spare_in_sentence(it.letter)}") else ""
   in_marks = scarcest.in_whole_marks(notes.marks)
   which_is = if in_marks < scarcest.combined {
     ", which is {words.ml(in_marks)} in whole marks"

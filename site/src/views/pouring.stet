@@ -115,7 +115,7 @@ view Instruction(step: Step) {
 }
 
 view PairInstruction(step: Step, number: Int, letter: Letter) {
-  (pour, left, spare) = (step.split(), step.remainder(), "spare {words.letter(letter)}")
+  (pour, left, spare) = (step.split(), step.remainder(), words.spare_in_sentence(letter))
 
   if step.takes_from_both() {
     <p class="check-both">"Check both levels before adding either to the jug."</p>

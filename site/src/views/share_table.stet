@@ -55,7 +55,7 @@ fn rows_for(sample: Sample, notes: Notes, plan: Plan) -> List<Row> {
 }
 
 fn name(row: Row) -> Text {
-  row.spare.map(letter => "spare {words.letter(letter)}") else "bottle {row.number}"
+  row.spare.map(letter => words.spare_in_sentence(letter)) else "bottle {row.number}"
 }
 
 pub view ShareTable(notes: Notes, plan: Plan) {

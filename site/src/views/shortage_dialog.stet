@@ -72,13 +72,13 @@ view ShortPair(
     reply_to(round, step, number, @found, @crate)
   }
 
-  pair = "bottle {number} and spare {words.letter(letter)}"
+  pair = "bottle {number} and {words.spare_in_sentence(letter)}"
 
   <form on.submit={if @found is some(levels) { on.report(levels) }}>
     <h2>"What do {pair} hold?"</h2>
     <p>"Measure what there is in each, but don't add it to the jug yet."</p>
     <LevelField label="Bottle {number} really holds (mL)" holds={edit @in_bottle}/>
-    <LevelField label="{words.name(number, letter)} really holds (mL)" holds={edit @in_spare}/>
+    <LevelField label="{words.spare_name(letter)} really holds (mL)" holds={edit @in_spare}/>
     <Outcome reply={@reply} subject={pair}/>
     if step.takes_from_both() {
       <HalfPoured round={round} number={number} in_spare={@in_spare}/>

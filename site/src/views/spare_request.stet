@@ -25,7 +25,7 @@ pub view SpareRequest() {
         <p>{advice(asked)}</p>
       </div>
       if asked.choice.letter() is some(letter) {
-        <SpareForm key={letter} name="spare {words.letter(letter)}" on.log={log(asked, value)}/>
+        <SpareForm key={letter} name={words.spare_in_sentence(letter)} on.log={log(asked, value)}/>
       }
     </section>
   }
@@ -48,8 +48,8 @@ view SpareForm(name: Str, on.log: Milliliters) {
 
 fn heading(request: Request) -> Text {
   match request.choice {
-    :empty(letter) => "Fill spare {words.letter(letter)} now"
-    :reused(letter, _) => "Refill spare {words.letter(letter)} now"
+    :empty(letter) => "Fill {words.spare_in_sentence(letter)} now"
+    :reused(letter, _) => "Refill {words.spare_in_sentence(letter)} now"
     :none_free => "No spare can be freed"
   }
 }
@@ -58,9 +58,8 @@ fn advice(request: Request) -> Text {
   need = "Bottle {request.number} may not hold its share of what the lab wants."
   match request.choice {
     :empty(_) => need
-    :reused(letter, from) =>
-      "{need} Spare {words.letter(letter)} was bottle {from}'s, which can do "
-        + "without it. Empty it, rinse it and refill it."
+    :reused(letter, from) => "{need} {words.spare_name(letter)} was bottle {from}'s, which can do "
+      + "without it. Empty it, rinse it and refill it."
     :none_free => "{need} Each spare is still needed by its own bottle."
   }
 }
