@@ -87,8 +87,8 @@ pub table absence(reason: Absence) -> Str {
 
 pub const too_many_decimals = "A depth has two decimals at most."
 
-// A field whose type has a range says only "This isn't valid". So those under Set up take any
-// number, and refuse it in these words.
+// A field whose type has a range says only "This isn't valid", whatever message the type has. So
+// the page tests these ranges itself, and refuses a number in these words.
 pub const depth_range = "Enter a depth from 0 to 10,000."
 pub const flow_range = "Enter a flow from 0 to 1,000,000."
 pub const count_range = "Enter from 3 to 48 bottles."

@@ -1,10 +1,10 @@
 // The crate of bottles, and how they're rationed over a storm whose length nobody knows.
 import json { Json }
 
-pub type BottleCount = Int where 3 <= it <= 48, "Enter from 3 to 48 bottles."
-pub type BottleSize = Int where 50 <= it <= 10_000, "Enter from 50 to 10,000\u{a0}mL."
-pub type WaitMinutes = Int where 1 <= it <= 120, "Enter from 1 to 120 minutes."
-pub type SpareCount = Int where 0 <= it <= 6, "Enter from 0 to 6 spares."
+pub type BottleCount = Int where 3 <= it <= 48
+pub type BottleSize = Int where 50 <= it <= 10_000
+pub type WaitMinutes = Int where 1 <= it <= 120
+pub type SpareCount = Int where 0 <= it <= 6
 
 // `count` is that of the numbered bottles. The spares are extra, and have no place in the
 // timetable.

@@ -5,8 +5,8 @@ import json { Json }
 // nothing ever has to be converted.
 pub type Hundredths = Decimal(2)
 pub type Thousandths = Decimal(3)
-pub type Depth = Hundredths where 0 <= it <= 10_000, "Enter a depth from 0 to 10,000."
-pub type Flow = Thousandths where 0 <= it <= 1_000_000, "Enter a flow from 0 to 1,000,000."
+pub type Depth = Hundredths where 0 <= it <= 10_000
+pub type Flow = Thousandths where 0 <= it <= 1_000_000
 
 pub type Milliliters = Int where 0 <= it <= 100_000, "Enter whole milliliters, up to 100,000."
 

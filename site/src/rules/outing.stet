@@ -13,7 +13,7 @@ import ./spill { gains_no_water, is_after_half_pour, is_after_spill, log_half_po
 import ./step { Step, bottle_has_one_step, drawn, is_within_log }
 import ./storm { Storm }
 
-pub type MixtureSize = Int where 50 <= it <= 100_000, "Enter from 50 to 100,000\u{a0}mL."
+pub type MixtureSize = Int where 50 <= it <= 100_000
 
 pub data Notes {
   units: Units = :metric,

@@ -7,14 +7,45 @@ import ../words
 import ./mixture_fields { MixtureFields }
 import ./number_field { NumberField }
 
+table Setting | label: Str         | range: Str {
+  count       | "Bottles"          | words.count_range
+  spares      | "Spares"           | words.spares_range
+  size        | "Each holds (mL)"  | words.size_range
+  first_wait  | "First wait (min)" | words.wait_range
+}
+
+const setting_rows = [[Setting.count, :spares], [Setting.size, :first_wait]]
+
+fn Setting.number_in(self, crate: Crate) -> Int {
+  match self {
+    :count => crate.count
+    :spares => crate.spares
+    :size => crate.size
+    :first_wait => crate.first_wait
+  }
+}
+
+// This is none if the number is out of range.
+fn Setting.changed_to(self, number: Int, crate: Crate) -> Crate? {
+  match self {
+    :count => Crate { ..crate, count: try BottleCount.of(number) }
+    :spares => Crate { ..crate, spares: try SpareCount.of(number) }
+    :size => Crate { ..crate, size: try BottleSize.of(number) }
+    :first_wait => Crate { ..crate, first_wait: try WaitMinutes.of(number) }
+  }
+}
+
 pub view CrateCard() {
   var problem = ""
   live crate = notebook.notes.storm.crate
 
-  // `typed` is none if its number is out of range.
-  fn change(typed: Crate?, range: Str) {
-    @problem = if typed is none { range } else { "" }
-    changed = typed else return
+  fn change(setting: Setting, number: Int) {
+    changed = setting.changed_to(number, @crate) else {
+      @problem = setting.range
+      return
+    }
+
+    @problem = ""
     now = clock.read()
     notebook.revise(it => it.storm.change_crate(changed, now)) catch Refusal(refusal) {
       @problem = words.refusal(refusal)
@@ -26,42 +57,17 @@ pub view CrateCard() {
       <h2>"The crate"</h2>
       <p>"Number the bottles from 1, and fill them in that order."</p>
     </hgroup>
-    <div class="fields">
-      <NumberField
-        label="Bottles"
-        number={@crate.count}
-        on.change={change(
-          BottleCount.of(value).map(count => Crate { ..@crate, count }),
-          words.count_range,
-        )}
-      />
-      <NumberField
-        label="Spares"
-        number={@crate.spares}
-        on.change={change(
-          SpareCount.of(value).map(spares => Crate { ..@crate, spares }),
-          words.spares_range,
-        )}
-      />
-    </div>
-    <div class="fields">
-      <NumberField
-        label="Each holds (mL)"
-        number={@crate.size}
-        on.change={change(
-          BottleSize.of(value).map(size => Crate { ..@crate, size }),
-          words.size_range,
-        )}
-      />
-      <NumberField
-        label="First wait (min)"
-        number={@crate.first_wait}
-        on.change={change(
-          WaitMinutes.of(value).map(first_wait => Crate { ..@crate, first_wait }),
-          words.wait_range,
-        )}
-      />
-    </div>
+    for i, row in setting_rows key i {
+      <div class="fields">
+        for setting in row {
+          <NumberField
+            label={setting.label}
+            number={setting.number_in(@crate)}
+            on.change={change(setting, value)}
+          />
+        }
+      </div>
+    }
     if not @problem.is_empty() { <p class="alert danger" role="alert">{@problem}</p> }
     <small class="muted">
       "Spares are extra bottles of the same size, lettered from A. You're asked to fill one when a "

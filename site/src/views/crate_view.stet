@@ -59,7 +59,12 @@ pub view CrateView(levels: [Level], spares: [SpareLevel], size: Int, current: In
           class="tone-{(spare.number else 0) % 5}"
           aria-current={current is not none and spare.number == current}
         >
-          <BottleDrawing name={words.spare_name(letter)} tag={words.letter(letter)} level={spare.level} size={size}/>
+          <BottleDrawing
+            name={words.spare_name(letter)}
+            tag={words.letter(letter)}
+            level={spare.level}
+            size={size}
+          />
           <small>{spare.number.map(number => "for {number}") else "empty"}</small>
           <span>{spare.level.caption}</span>
         </li>
