@@ -8,13 +8,10 @@ fn field_of(typing: EventHandle) -> HTMLInputElement? {
   browser.event_of(typing)?.target?.as<HTMLInputElement>()
 }
 
-// A tied field gives just none for an entry that isn't a depth, so this looks at its text.
-pub fn has_extra_decimals(typing: EventHandle) -> Bool {
-  field = field_of(typing) else return false
-  is_too_fine(field.value)
-}
+pub fn text_of(typing: EventHandle) -> Text { field_of(typing)?.value else "" }
 
-fn is_too_fine(typed: Str) -> Bool {
+// Says whether text that didn't read as a depth was refused for its decimals.
+pub fn has_third_decimal(typed: Str) -> Bool {
   text = typed.replace(",", ".")
   (_, some(decimals)) = text.trim().cut_last('.') else return false
   decimals.size > 2 and decimals.bytes[2..].any(byte => byte is '1'..='9')
@@ -22,7 +19,12 @@ fn is_too_fine(typed: Str) -> Bool {
 
 fn stop_form_unless_valid(typing: EventHandle, depth: Draft<Depth>) {
   field = field_of(typing) else return
-  objection = if is_too_fine(depth.text()) { words.too_many_decimals } else { words.depth_range }
+  objection = if has_third_decimal(depth.text()) {
+    words.too_many_decimals
+  } else {
+    words.depth_range
+  }
+
   field.set_custom_validity(if depth.value() is none { objection } else { "" })
 }
 
@@ -51,7 +53,7 @@ pub view DepthField(label: Str, edit depth: Draft<Depth>, on.typing) {
       } else {
         <small>"That's {flow}."</small>
       }
-    } else if is_too_fine(@depth.text()) {
+    } else if has_third_decimal(@depth.text()) {
       <small class="danger" role="alert">{words.too_many_decimals}</small>
     } else {
       <small>"Read it off the gauge."</small>

@@ -3,6 +3,9 @@ import ../steps { answer, at_the_outlet, read }
 
 with test_tabs
 
+expect ["3.125", " 3,125 ", "3.1201"].all(typed => has_third_decimal(typed))
+expect not ["", "3", "3.12", "3.1200", "3.12x"].any(typed => has_third_decimal(typed))
+
 test "a depth with three decimals is refused in words that stay until it's retyped" {
   set_time_limit(120s)
   tab = at_the_outlet()

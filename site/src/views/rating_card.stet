@@ -6,7 +6,7 @@ import ../notebook
 import ../rules/measures { Depth, Flow, Hundredths, Thousandths, Units }
 import ../rules/rating { Contradicts, Point }
 import ../words
-import ./depth_field { has_extra_decimals }
+import ./depth_field { has_third_decimal, text_of }
 import ./paste_dialog { PasteDialog }
 
 data Row { depth: Depth, flow: Flow }
@@ -73,10 +73,11 @@ view PointTable(points: [Point], units: Units) {
 }
 
 view NewPoint(units: Units) {
+  // A tied field gives just none for an entry that isn't a number, so its text is kept beside it.
   var depth: Hundredths? = none
+  var depth_text = ""
   var flow: Thousandths? = none
   var problem = ""
-  var is_too_fine = false
   var rows_added = 0
 
   fn add() {
@@ -97,7 +98,7 @@ view NewPoint(units: Units) {
       return
     }
 
-    (@depth, @flow, @problem) = (none, none, "")
+    (@depth, @depth_text, @flow, @problem) = (none, "", none, "")
     @rows_added += 1
     Window.focus("new-depth")
   }
@@ -112,7 +113,7 @@ view NewPoint(units: Units) {
         autocomplete="off"
         required
         value={edit @depth}
-        on.input={@is_too_fine = @depth is none and has_extra_decimals(event.handle)}
+        on.input={@depth_text = text_of(event.handle)}
       />
     </label>
     <label>
@@ -127,7 +128,7 @@ view NewPoint(units: Units) {
       }
     </button>
   </form>
-  if @is_too_fine {
+  if @depth is none and has_third_decimal(@depth_text) {
     <p class="alert danger" role="alert">{words.too_many_decimals}</p>
   }
   if not @problem.is_empty() { <p class="alert danger" role="alert">{@problem}</p> }
