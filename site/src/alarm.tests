@@ -4,7 +4,6 @@ import ./steps { answer, at_the_outlet, change_crate, end_the_storm, pocket }
 with test_tabs
 
 test "a call shows in the title and on the tab until it's answered, on any screen" {
-  set_time_limit(120s)
   tab = at_the_outlet()
   answer(tab, "5")
   tab.click("Set up")
@@ -18,7 +17,6 @@ test "a call shows in the title and on the tab until it's answered, on any scree
 }
 
 test "after a reload, the page asks for the tap that lets it ring" {
-  set_time_limit(120s)
   tab = at_the_outlet()
   answer(tab, "5")
   tab.reload()
@@ -41,7 +39,6 @@ fn rings_during(steps: fn()) -> Int {
 }
 
 test "a call chimes twice a minute until it's answered, unless that's off" with Chime = Ear {} {
-  set_time_limit(120s)
   tab = at_the_outlet()
   answer(tab, "5")
   expect rings_during(() => pocket(tab, 9m + 50s)) == 0
@@ -53,7 +50,6 @@ test "a call chimes twice a minute until it's answered, unless that's off" with 
 }
 
 test "the call after a missed one chimes too" with Chime = Ear {} {
-  set_time_limit(120s)
   tab = at_the_outlet()
   answer(tab, "5")
   pocket(tab, 19m)
@@ -62,7 +58,6 @@ test "the call after a missed one chimes too" with Chime = Ear {} {
 }
 
 test "a call of any kind chimes in every first wait until it's answered" with Chime = Ear {} {
-  set_time_limit(120s)
   tab = at_the_outlet(bottles: "3")
   change_crate(tab, "First wait (min)", "6")
 

@@ -10,7 +10,6 @@ fn keeps_ml_with_its_number(tab: BrowserTab) -> Bool {
 }
 
 test "every screen fits a small phone, with no line break before mL" {
-  set_time_limit(120s)
   tab = open_tab("/")
   tab.resize(340, 700)
   expect not tab.overflows_horizontally(css("html"))
@@ -29,7 +28,6 @@ test "every screen fits a small phone, with no line break before mL" {
 fn is_boxed(tab: BrowserTab) -> Bool { tab.count(css("[role=tabpanel]:focus-visible")) > 0 }
 
 test "logging a depth with Enter doesn't outline the screen, though tabbing to it does" {
-  set_time_limit(120s)
   tab = at_the_outlet()
   answer(tab, "5")
   expect not is_boxed(tab)
@@ -55,6 +53,7 @@ test "saved pours that don't add up are refused, and the page says so" {
 }
 
 test "pressing things at random breaks nothing" {
+  // Forty steps follow a whole practice, so on a slow machine this could pass 30 seconds.
   set_time_limit(120s)
   tab = open_tab("/")
   play_a_practice(tab)
@@ -80,7 +79,6 @@ fn dates_the_morning(text: Str) -> Bool {
 }
 
 test "every screen of an overnight storm, and its file, gives the date after midnight" {
-  set_time_limit(120s)
   var tab = open_late_at_night()
   paste_table(tab, "0 0\n50 100")
   tab.type("Bottles", "3")

@@ -14,7 +14,6 @@ test "sampling waits for a flow table" {
 }
 
 test "each bottle is counted down and called, further apart as they run low" {
-  set_time_limit(120s)
   tab = at_the_outlet(bottles: "3")
   expect read(tab, ".call h2") == ["Fill bottle 1"]
   answer(tab, "5")
@@ -34,7 +33,6 @@ test "each bottle is counted down and called, further apart as they run low" {
 }
 
 test "calls that pass while the page is closed, or are skipped, use no bottles" {
-  set_time_limit(120s)
   first = at_the_outlet()
   answer(first, "5")
   first.close()
@@ -71,7 +69,6 @@ const two_missed: List<Text> = [
 ]
 
 test "missed calls are counted from when the storm is resumed" {
-  set_time_limit(120s)
   delay = each(0m, 21m)
   tab = at_the_outlet()
   answer(tab, "5")
@@ -86,7 +83,6 @@ test "missed calls are counted from when the storm is resumed" {
 }
 
 test "a shorter wait doesn't make missed calls of the time before it" {
-  set_time_limit(120s)
   tab = at_the_outlet()
   for (minutes, time) in [("60", 35m), ("10", 0m)] {
     change_crate(tab, "First wait (min)", minutes)
@@ -98,7 +94,6 @@ test "a shorter wait doesn't make missed calls of the time before it" {
 }
 
 test "missed calls are counted from when bottles are added to a crate that was used up" {
-  set_time_limit(120s)
   tab = at_the_outlet(bottles: "3")
   for time in [10m, 20m, 90m] {
     answer(tab, "5")

@@ -28,7 +28,6 @@ test "an impossible crate isn't saved" {
 }
 
 test "the lab's volume and up to six spares are saved, and don't affect the timetable" {
-  set_time_limit(120s)
   tab = open_tab("/")
   expect tab.value("Spares") == "0" and tab.value("The lab wants (mL)") == "3000"
   tab.type("The lab wants (mL)", "1000")
@@ -43,7 +42,6 @@ test "the lab's volume and up to six spares are saved, and don't affect the time
 }
 
 test "a number that's out of range is refused with its range, and both ends of that are taken" {
-  set_time_limit(120s)
   tab = open_tab("/")
   for (field, low, high, refusal) in [
     ("Bottles", 3, 48, "Enter from 3 to 48 bottles."),

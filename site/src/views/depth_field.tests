@@ -7,7 +7,6 @@ expect ["3.125", " 3,125 ", "3.1201"].all(typed => has_third_decimal(typed))
 expect not ["", "3", "3.12", "3.1200", "3.12x"].any(typed => has_third_decimal(typed))
 
 test "a depth with three decimals is refused in words that stay until it's retyped" {
-  set_time_limit(120s)
   tab = at_the_outlet()
   answer(tab, "3.125")
   tab.click("Log bottle 1")
@@ -19,7 +18,6 @@ test "a depth with three decimals is refused in words that stay until it's retyp
 }
 
 test "a last depth or a corrected one with three decimals is refused in the same words" {
-  set_time_limit(120s)
   tab = at_the_outlet()
   answer(tab, "5")
   wait(1s)

@@ -6,7 +6,6 @@ import ../steps {
 with test_tabs
 
 test "the log lists every reading, newest first" {
-  set_time_limit(120s)
   tab = after_a_short_storm()
   expect column(tab, ".log", 1) == ["9:40 AM", "9:20 AM", "9:10 AM", "9:00 AM"]
   expect column(tab, ".log", 2) == ["Bottle 3", "Depth only", "Bottle 2", "Bottle 1"]
@@ -17,7 +16,6 @@ test "the log lists every reading, newest first" {
 }
 
 test "a corrected time moves the next call, and has to be possible" {
-  set_time_limit(120s)
   tab = after_a_short_storm()
   tab.click("Correct bottle 3")
   tab.type("Read at", "2027-03-01T09:50")
@@ -36,7 +34,6 @@ test "a corrected time moves the next call, and has to be possible" {
 }
 
 test "only the latest bottle can be removed, and it's then called again" {
-  set_time_limit(120s)
   tab = after_a_short_storm()
   tab.click("Correct bottle 2")
   expect not tab.is_visible("Remove")
@@ -48,7 +45,6 @@ test "only the latest bottle can be removed, and it's then called again" {
 }
 
 test "a correction that was left open doesn't put back what another tab has corrected" {
-  set_time_limit(120s)
   tab = after_a_short_storm()
   other = open_tab("/")
   tab.click("Correct bottle 2")
@@ -60,7 +56,6 @@ test "a correction that was left open doesn't put back what another tab has corr
 }
 
 test "a spare's level is in the log, is corrected beside its bottle's, and frees it at 0" {
-  set_time_limit(120s)
   tab = after_a_short_storm_with_spares()
   expect column(tab, ".log", 6)
     == ["After 2 missed calls. Spare A holds 1,000 mL.", "Spare B holds 1,000 mL."]

@@ -8,7 +8,6 @@ import ../steps {
 with test_tabs
 
 test "after the jug spills, the plan uses only what's left" {
-  set_time_limit(120s)
   tab = at_the_bench()
   tab.type("The lab wants (mL)", "1200")
   tab.click("Start pouring")
@@ -23,7 +22,6 @@ test "after the jug spills, the plan uses only what's left" {
 
 // The first bottle's exact share is 4.4 mL, so the jug has less than that when the second is short.
 test "a milliliter's shortage costs little, and is remembered after the jug spills" {
-  set_time_limit(120s)
   tab = at_the_bench()
   tab.type("The lab wants (mL)", "106")
   tab.click("Start pouring")
@@ -42,7 +40,6 @@ test "a milliliter's shortage costs little, and is remembered after the jug spil
 }
 
 test "a finished jug that spills leaves each bottle less all of its pour" {
-  set_time_limit(120s)
   tab = at_the_bench()
   tab.click("Start pouring")
   for _ in 0..3 { _ = pour(tab) }
@@ -51,7 +48,6 @@ test "a finished jug that spills leaves each bottle less all of its pour" {
 }
 
 test "after any pour, a spill can be reported, and the bottles keep just what wasn't poured" {
-  set_time_limit(120s)
   tab = at_the_bench()
   tab.type("The lab wants (mL)", "1200")
   tab.click("Start pouring")
@@ -73,7 +69,6 @@ test "after any pour, a spill can be reported, and the bottles keep just what wa
 }
 
 test "a bottle that a spill used up isn't called lost, until it's corrected and then emptied" {
-  set_time_limit(120s)
   tab = at_the_bench()
   tab.click("Start pouring")
   for _ in 0..2 { _ = pour(tab) }
@@ -88,7 +83,6 @@ test "a bottle that a spill used up isn't called lost, until it's corrected and 
 }
 
 test "the crate doesn't call a dropped bottle lost" {
-  set_time_limit(120s)
   tab = at_the_bench()
   tab.click("Start pouring")
   _ = pour(tab)
@@ -100,7 +94,6 @@ test "the crate doesn't call a dropped bottle lost" {
 }
 
 test "after a spill and a reload, each of a pair holds what was left in it" {
-  set_time_limit(120s)
   tab = at_the_bench_with_spares()
   tab.click("Start pouring")
   for _ in 0..2 { _ = pour(tab) }
@@ -138,7 +131,6 @@ fn forecast(tab: BrowserTab) -> Text {
 }
 
 test "a bottle that a spill leaves with less than a mark is used up, and doesn't stop the plan" {
-  set_time_limit(120s)
   tab = spill_after_two_pours("755", "3000")
   expect forecast(tab) == "1,840 mL."
   tab.click("Start again")
@@ -153,7 +145,6 @@ test "a bottle that a spill leaves with less than a mark is used up, and doesn't
 }
 
 test "the question before starting again names the bottle that the new plan offers to leave out" {
-  set_time_limit(120s)
   tab = spill_after_two_pours("760", "1500")
   expect forecast(tab) == "20 mL, or 1,500 mL without bottle 2."
   tab.click("Start again")
@@ -166,7 +157,6 @@ const check_both = "Check both levels before adding either to the jug."
 const already_poured = "Bottle 2 is already in the jug"
 
 test "a spare that's short once its bottle is in the jug counts as a spilled jug, after a yes" {
-  set_time_limit(120s)
   tab = at_the_bench_with_spares()
   choose_marks(tab, 10)
   tab.click("Start pouring")
@@ -200,7 +190,6 @@ test "a spare that's short once its bottle is in the jug counts as a spilled jug
 }
 
 test "a bottle that's alone in the jug is poured back, and both are measured" {
-  set_time_limit(120s)
   tab = at_the_outlet(spares: "2")
   answer(tab, "20")
   fill_any_spare(tab)
@@ -222,7 +211,6 @@ test "a bottle that's alone in the jug is poured back, and both are measured" {
 }
 
 test "a half-poured pair needs a possible level for its spare, and she's told if that's enough" {
-  set_time_limit(120s)
   tab = at_the_first_pair()
   tab.click("This bottle is short")
   expect tab.is_disabled(already_poured)
@@ -238,7 +226,6 @@ test "a half-poured pair needs a possible level for its spare, and she's told if
 }
 
 test "after a spill, what's left is planned by the marks" {
-  set_time_limit(120s)
   tab = pouring_by_tens()
   for _ in 0..2 { _ = pour(tab) }
   tab.click("The jug spilled")
@@ -251,7 +238,6 @@ test "after a spill, what's left is planned by the marks" {
 }
 
 test "a half-poured pair with no whole mark left is used up, and its spare is free" {
-  set_time_limit(120s)
   tab = at_the_bench_with_spares()
   choose_marks(tab, 10)
   tab.click("Start pouring")

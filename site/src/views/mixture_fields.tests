@@ -9,7 +9,6 @@ with test_tabs
 fn pours(tab: BrowserTab) -> List<Text> { column(tab, ".shares", 6) }
 
 test "the marks are chosen on the plan, and saved, locked and kept as the lab's volume is" {
-  set_time_limit(120s)
   tab = at_the_bench()
   expect tab.value("Cylinder's marks") == "1"
   for (marks, first, last) in [(5, 65, 685), (2, 62, 688), (1, 63, 687), (10, 60, 690)] {
@@ -28,7 +27,6 @@ test "the marks are chosen on the plan, and saved, locked and kept as the lab's 
 }
 
 test "the lab's volume is taken up to a mark, and stays as it was typed" {
-  set_time_limit(120s)
   tab = at_the_bench()
   tab.type("The lab wants (mL)", "1001")
   tab.press("enter")
@@ -40,7 +38,6 @@ test "the lab's volume is taken up to a mark, and stays as it was typed" {
 }
 
 test "marks that are chosen under Set up decide what she could mix, and each amount of a pair" {
-  set_time_limit(120s)
   tab = at_the_outlet(spares: "2")
   tab.click("Set up")
   choose_marks(tab, 10)
@@ -60,7 +57,6 @@ test "marks that are chosen under Set up decide what she could mix, and each amo
 }
 
 test "a volume that's refused on the plan can be retyped, and one click then starts the pouring" {
-  set_time_limit(120s)
   tab = at_the_bench()
   tab.type("The lab wants (mL)", "12")
   tab.press("enter")

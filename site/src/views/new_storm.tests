@@ -4,7 +4,6 @@ import ../steps { answer, at_the_bench, column }
 with test_tabs
 
 test "a yes to clearing one storm doesn't clear the next, which another tab has begun" {
-  set_time_limit(120s)
   tab = at_the_bench()
   tab.click("Sample")
   tab.click("Start a new storm")

@@ -7,7 +7,6 @@ import ../steps {
 with test_tabs
 
 test "the plan shows each period and pour, and why the mixture shrank" {
-  set_time_limit(120s)
   tab = at_the_bench()
   expect read(tab, ".headline p") == ["1,500 mL", "from 3 bottles, for 72,000 L of runoff"]
   expect column(tab, ".shares", 2)
@@ -28,7 +27,6 @@ test "the plan shows each period and pour, and why the mixture shrank" {
 }
 
 test "a nearly empty bottle can be left out, and put back" {
-  set_time_limit(120s)
   tab = at_the_bench()
   correct(tab, 2, "60")
   expect read(tab, ".amount") == ["120 mL"]
@@ -43,7 +41,6 @@ test "a nearly empty bottle can be left out, and put back" {
 }
 
 test "the page doesn't suggest leaving out a full bottle from the peak" {
-  set_time_limit(120s)
   tab = at_the_bench()
   tab.click("Correct bottle 2")
   tab.type("It holds (mL)", "1000")
@@ -55,7 +52,6 @@ test "the page doesn't suggest leaving out a full bottle from the peak" {
 }
 
 test "a last depth lengthens the last period, and the storm can be resumed" {
-  set_time_limit(120s)
   tab = after_a_short_storm()
   tab.click("Mix")
   expect tab.is_visible("Mixing comes after the storm")
@@ -72,7 +68,6 @@ test "a last depth lengthens the last period, and the storm can be resumed" {
 }
 
 test "a storm of one reading has nothing to mix" {
-  set_time_limit(120s)
   tab = at_the_outlet()
   answer(tab, "5")
   end_the_storm(tab)
@@ -80,7 +75,6 @@ test "a storm of one reading has nothing to mix" {
 }
 
 test "a last depth on the next morning is warned of, before and after, until it's removed" {
-  set_time_limit(120s)
   after_a_short_storm().close()
   wait(23h)
   tab = open_tab("/")
@@ -107,7 +101,6 @@ test "a last depth on the next morning is warned of, before and after, until it'
 }
 
 test "the plan and the record name a gap of 61 minutes, and not one of 60" {
-  set_time_limit(120s)
   tab = at_the_outlet()
   answer(tab, "5")
   for (time, depth) in [(60m, "20"), (61m, "10")] {
@@ -124,7 +117,6 @@ test "the plan and the record name a gap of 61 minutes, and not one of 60" {
 }
 
 test "the plan gives what comes from each spare, and a pair with an empty bottle isn't missing" {
-  set_time_limit(120s)
   tab = at_the_bench_with_spares()
   expect read(tab, ".headline p")
     == ["3,000 mL", "from 3 bottles and 2 spares, for 72,000 L of runoff"]
@@ -144,7 +136,6 @@ test "the plan gives what comes from each spare, and a pair with an empty bottle
 }
 
 test "a bottle and its spare are left out together" {
-  set_time_limit(120s)
   tab = at_the_bench_with_spares()
   leave_out(tab, "spare B")
   expect read(tab, ".amount") == ["2,181 mL"]
@@ -157,7 +148,6 @@ test "a bottle and its spare are left out together" {
 }
 
 test "a level between marks counts for its whole marks, and less than one can be left out" {
-  set_time_limit(120s)
   tab = at_the_bench()
   choose_marks(tab, 10)
   correct(tab, 2, "759")

@@ -7,7 +7,6 @@ import ../steps {
 with test_tabs
 
 test "the pours come one at a time, outlast a reload, and fill the jug exactly" {
-  set_time_limit(120s)
   tab = at_the_bench()
   tab.click("Start pouring")
   expect read(tab, ".headline p")[1].ends_with("About 937 mL will be left.")
@@ -26,7 +25,6 @@ test "the pours come one at a time, outlast a reload, and fill the jug exactly" 
 }
 
 test "a double tap takes one step, and Back leads to the plan" {
-  set_time_limit(120s)
   tab = at_the_bench()
   tab.click("Start pouring")
   wait(1s)
@@ -41,7 +39,6 @@ test "a double tap takes one step, and Back leads to the plan" {
 }
 
 test "a second tab follows the pouring, and can't change what it's based on" {
-  set_time_limit(120s)
   tab = at_the_bench()
   other = open_tab("/")
   tab.click("Start pouring")
@@ -55,7 +52,6 @@ test "a second tab follows the pouring, and can't change what it's based on" {
 }
 
 test "Back doesn't take back a pour that this tab hasn't heard of from another tab" {
-  set_time_limit(120s)
   tab = at_the_bench()
   tab.click("Start pouring")
   _ = pour(tab)
@@ -70,7 +66,6 @@ test "Back doesn't take back a pour that this tab hasn't heard of from another t
 }
 
 test "a double tap on Back doesn't have a bottle poured twice" {
-  set_time_limit(120s)
   tab = at_the_bench()
   tab.click("Start pouring")
   _ = pour(tab)
@@ -81,7 +76,6 @@ test "a double tap on Back doesn't have a bottle poured twice" {
 }
 
 test "Back doesn't count on a bottle's water again without asking if it was poured" {
-  set_time_limit(120s)
   tab = at_the_bench()
   tab.click("Start pouring")
   _ = pour(tab)
@@ -94,7 +88,6 @@ test "Back doesn't count on a bottle's water again without asking if it was pour
 }
 
 test "a pair is poured in one step, which gives both amounts" {
-  set_time_limit(120s)
   tab = at_the_bench_with_spares()
   tab.click("Start pouring")
   expect pour(tab) == "From bottle 1, measure 125 mL"
@@ -116,7 +109,6 @@ test "a pair is poured in one step, which gives both amounts" {
 const saved_before_spares: Str = embed "saved_before_spares.json"
 
 test "a pouring that was saved before there were spares goes on, and goes back, as it did" {
-  set_time_limit(120s)
   tab = open_saved(saved_before_spares)
   expect pour_the_rest(tab) == ["33 mL", "360 mL", "330 mL"]
   for _ in 0..4 { _ = go_back(tab) }
@@ -129,7 +121,6 @@ test "a pouring that was saved before there were spares goes on, and goes back, 
 const saved_before_marks: Str = embed "saved_before_marks.json"
 
 test "a pouring that was saved before there were marks goes on to the milliliter" {
-  set_time_limit(120s)
   tab = open_saved(saved_before_marks)
   expect pour_the_rest(tab) == ["603 mL", "897 mL", "1,000 mL", "375 mL"]
   tab.click("Set up")

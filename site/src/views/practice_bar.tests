@@ -4,7 +4,6 @@ import ../steps { answer, at_the_outlet, column, paste_table, play_a_practice, r
 with test_tabs
 
 test "a practice has its own clock and table, and leaves no trace" {
-  set_time_limit(120s)
   tab = at_the_outlet()
   tab.click("Set up")
   tab.click("Try a practice storm")
@@ -38,7 +37,6 @@ test "the practice storm plays through to a twelve-bottle mixture, and uses both
 }
 
 test "a new storm after a practice is a real one, on the real clock" {
-  set_time_limit(120s)
   tab = open_tab("/")
   play_a_practice(tab)
   tab.click("Sample")

@@ -30,7 +30,6 @@ test "a row that's half filled, negative or contradictory isn't added" {
 }
 
 test "a row that's out of range is refused with its range" {
-  set_time_limit(120s)
   tab = open_tab("/")
   for (depth, flow, refusal) in [
     ("-0.01", "1", "Enter a depth from 0 to 10,000."),
@@ -83,7 +82,6 @@ test "under any other heading, the first column is the depth" {
 }
 
 test "a typed depth with three decimals is refused in words, and a pasted one is rounded" {
-  set_time_limit(120s)
   tab = open_tab("/")
   add_row(tab, "3.125", "1")
   expect tab.texts(role(:alert)) == ["A depth has two decimals at most."]

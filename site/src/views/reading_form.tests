@@ -16,7 +16,6 @@ fn after_bottle_1() -> BrowserTab {
 }
 
 test "a call that comes while a depth is being typed doesn't log a bottle" {
-  set_time_limit(120s)
   tab = at_the_outlet()
   answer(tab, "5")
   tab.type("Water depth (cm)", "7")
@@ -26,7 +25,6 @@ test "a call that comes while a depth is being typed doesn't log a bottle" {
 }
 
 test "a blank depth or an overfull bottle is refused, and a double click logs one bottle" {
-  set_time_limit(120s)
   tab = at_the_outlet()
   tab.click("Log bottle 1")
   tab.type("Water depth (cm)", "120")
@@ -42,7 +40,6 @@ test "a blank depth or an overfull bottle is refused, and a double click logs on
 }
 
 test "a refused depth that's retyped as a bottle comes near is still a depth alone" {
-  set_time_limit(120s)
   tab = after_bottle_1()
   pocket(tab, 5m)
   tab.click("Depth only")
@@ -56,7 +53,6 @@ test "a refused depth that's retyped as a bottle comes near is still a depth alo
 }
 
 test "a tap on Depth only holds if it's just before a bottle comes near" {
-  set_time_limit(120s)
   tab = after_bottle_1()
   pocket(tab, 9m + 20s)
   tab.click("Depth only")
@@ -68,7 +64,6 @@ test "a tap on Depth only holds if it's just before a bottle comes near" {
 }
 
 test "a tap on Depth only doesn't hold if it's more than two minutes before" {
-  set_time_limit(120s)
   (tapped, button) =
     each((5m, "Log bottle 2"), (7m + 25s, "Log bottle 2"), (7m + 35s, "Log the depth"))
   tab = after_bottle_1()
@@ -80,7 +75,6 @@ test "a tap on Depth only doesn't hold if it's more than two minutes before" {
 }
 
 test "a tap on With bottle holds until a depth is called" {
-  set_time_limit(120s)
   (delay, logged, left) = each((19m, "Depth only", "1 of 4"), (5m, "Bottle 4", "0 of 4"))
   tab = at_the_outlet(bottles: "4")
   for time in [10m, 20m, 1m] {
@@ -95,7 +89,6 @@ test "a tap on With bottle holds until a depth is called" {
 }
 
 test "skipping a call turns the form to a depth alone, and keeps what she typed" {
-  set_time_limit(120s)
   tab = after_bottle_1()
   pocket(tab, 10m)
   tab.type("Water depth (cm)", "20")
@@ -107,7 +100,6 @@ test "skipping a call turns the form to a depth alone, and keeps what she typed"
 }
 
 test "text that isn't a depth outlasts a skip, and stops the form" {
-  set_time_limit(120s)
   tab = after_bottle_1()
   pocket(tab, 10m)
   answer(tab, "20000")
@@ -121,7 +113,6 @@ test "text that isn't a depth outlasts a skip, and stops the form" {
 }
 
 test "a depth that was typed for one bottle doesn't log the next, once another tab has logged it" {
-  set_time_limit(120s)
   tab = after_bottle_1()
   pocket(tab, 10m)
   tab.type("Water depth (cm)", "20")
@@ -132,7 +123,6 @@ test "a depth that was typed for one bottle doesn't log the next, once another t
 }
 
 test "a bottle is refused if it was logged in another tab that this one hasn't heard from" {
-  set_time_limit(120s)
   tab = after_bottle_1()
   pocket(tab, 10m)
   with_one = tab.stored(:unsent, "storm-sample")
@@ -210,6 +200,7 @@ fn touch(tab: BrowserTab, edit form: Expected, how: Touch) {
 
 // A run takes several seconds, so these are drawn from a few seeds, and not from parameters.
 test "the form turns with each call, unless she's using it, and logs what it offers" {
+  // One run plays many calls, so on a slow machine it could pass the usual 30 seconds.
   set_time_limit(120s)
   seed = each(0..12)
   var draws = random.new(seed)

@@ -21,7 +21,6 @@ fn mixed_with_second_bottle_at(holds: Str) -> BrowserTab {
 }
 
 test "the record has every step, on the screen and in the file" {
-  set_time_limit(120s)
   tab = mixed_with_second_bottle_at("360")
   tab.click("Set up")
   tab.type("Outlet's name, for the record", "Alder St, east")
@@ -56,7 +55,6 @@ test "the record has every step, on the screen and in the file" {
 }
 
 test "the record owns up to a spilled bottle, and a new storm keeps the table" {
-  set_time_limit(120s)
   tab = mixed_with_second_bottle_at("0")
   expect read(tab, ".amount") == ["600 mL"]
   expect read(tab, ".headline p")[1].starts_with("It stands for only 50.0% of the storm's 72,000 L")
@@ -68,7 +66,6 @@ test "the record owns up to a spilled bottle, and a new storm keeps the table" {
 }
 
 test "Back names each thing that it takes back, from the record to the plan" {
-  set_time_limit(120s)
   tab = mixed_with_second_bottle_at("360")
   expect List.filled_by(5, _ => go_back(tab)) == [
     "Take back the 330 mL from bottle 3?",
@@ -83,7 +80,6 @@ test "Back names each thing that it takes back, from the record to the plan" {
 }
 
 test "the record of a storm that lasted 24 h 40 min doesn't read as 40 minutes" {
-  set_time_limit(120s)
   first = at_the_outlet()
   answer(first, "5")
   first.close()
@@ -98,7 +94,6 @@ test "the record of a storm that lasted 24 h 40 min doesn't read as 40 minutes" 
 }
 
 test "a sample that lacks a tiny bottle stands for over 99.9%, and not for only 100.0%" {
-  set_time_limit(120s)
   tab = at_the_outlet()
   answer(tab, "20")
   for depth in ["0.01", "20"] {
@@ -123,7 +118,6 @@ test "a sample that lacks a tiny bottle stands for over 99.9%, and not for only 
 }
 
 test "the record of a mixture that went as planned has no caveat" {
-  set_time_limit(120s)
   tab = at_the_bench()
   tab.click("Start pouring")
   expect pour_the_rest(tab) == ["63 mL", "750 mL", "687 mL"]
@@ -131,7 +125,6 @@ test "the record of a mixture that went as planned has no caveat" {
 }
 
 test "the record names a lost bottle, and says that its neighbors stand in" {
-  set_time_limit(120s)
   tab = at_the_bench()
   correct(tab, 2, "0")
   tab.click("Start pouring")
@@ -143,7 +136,6 @@ test "the record names a lost bottle, and says that its neighbors stand in" {
 }
 
 test "the record names a bottle that was left out" {
-  set_time_limit(120s)
   tab = at_the_bench()
   leave_out(tab, "bottle 1")
   tab.click("Start pouring")
@@ -155,7 +147,6 @@ test "the record names a bottle that was left out" {
 }
 
 test "the record tells of a spilled jug, and of the bottle that it used up, after a reload" {
-  set_time_limit(120s)
   tab = at_the_bench()
   tab.click("Start pouring")
   for _ in 0..2 { _ = pour(tab) }
@@ -175,7 +166,6 @@ test "the record tells of a spilled jug, and of the bottle that it used up, afte
 const saved_before_spills_were_kept: Str = embed "saved_before_spills_were_kept.json"
 
 test "a storm that was saved before spills were kept opens, and its record names each bottle" {
-  set_time_limit(120s)
   tab = open_saved(saved_before_spills_were_kept)
   expect read(tab, ".amount") == ["846 mL"]
   expect read_record(tab) == [
@@ -187,7 +177,6 @@ test "a storm that was saved before spills were kept opens, and its record names
 }
 
 test "the screen, the print and the file all give what came from each spare" {
-  set_time_limit(120s)
   tab = at_the_bench_with_spares()
   tab.click("Start pouring")
   _ = pour_the_rest(tab)
@@ -215,7 +204,6 @@ test "the screen, the print and the file all give what came from each spare" {
 }
 
 test "the screen, the print and the file all give the marks, and the amounts that fall on them" {
-  set_time_limit(120s)
   tab = at_the_bench_with_spares()
   choose_marks(tab, 10)
   tab.click("Start pouring")
@@ -233,7 +221,6 @@ test "the screen, the print and the file all give the marks, and the amounts tha
 }
 
 test "a pour that's rounded to 0 mL isn't missing, and 1 mL marks aren't mentioned" {
-  set_time_limit(120s)
   (marks, total, second) = each((10, "2,000 mL", "0 mL"), (1, "2,001 mL", "1 mL"))
   tab = at_the_outlet()
   answer(tab, "20")
@@ -260,7 +247,6 @@ fn times_shown(tab: BrowserTab, sentence: Str) -> Int {
 }
 
 test "the screen, the print and the file each warn once of a peak above the table" {
-  set_time_limit(120s)
   (depth, times) = each(("60", 1), ("50", 0))
   tab = at_the_bench()
   choose_marks(tab, 10)
@@ -278,7 +264,6 @@ test "the screen, the print and the file each warn once of a peak above the tabl
 }
 
 test "the screen, the print and the file give the level of a bottle that gave more than was logged" {
-  set_time_limit(120s)
   tab = at_the_bench_with_spares()
   choose_marks(tab, 10)
   tab.click("Start pouring")
@@ -292,7 +277,6 @@ test "the screen, the print and the file give the level of a bottle that gave mo
 }
 
 test "a spare that gave more than was logged is the record's only caveat" {
-  set_time_limit(120s)
   tab = at_the_outlet(spares: "2")
   play_the_short_storm(tab, () => {
     if tab.is_visible("Log spare B") { tab.type("In the spare (mL)", "600") }
@@ -313,7 +297,6 @@ test "a spare that gave more than was logged is the record's only caveat" {
 }
 
 test "the running totals go down where some was poured off, and that's no caveat" {
-  set_time_limit(120s)
   tab = at_the_bench_with_spares()
   choose_marks(tab, 10)
   tab.click("Start pouring")
@@ -331,7 +314,6 @@ test "the running totals go down where some was poured off, and that's no caveat
 }
 
 test "the caveats are a spill, a missing bottle, the peak and a long gap, in that order" {
-  set_time_limit(120s)
   tab = after_a_short_storm()
   correct(tab, 2, "0")
   tab.click("Correct bottle 3")
@@ -355,7 +337,6 @@ test "the caveats are a spill, a missing bottle, the peak and a long gap, in tha
 }
 
 test "other units relabel the record and the file, and change no pour" {
-  set_time_limit(120s)
   tab = at_the_bench()
   choose_marks(tab, 10)
   tab.click("Set up")

@@ -6,7 +6,6 @@ import ../steps {
 with test_tabs
 
 test "the figures and the crate show the storm so far" {
-  set_time_limit(120s)
   tab = after_a_short_storm()
   expect read(tab, ".figures dd") == ["40 min", "72,000 L", "9 of 12", "1:50 PM"]
   levels = [1, 2, 3, 4].map(n => attributes(tab, ".crate li:nth-child({n}) .water", "height"))
@@ -15,7 +14,6 @@ test "the figures and the crate show the storm so far" {
 }
 
 test "the chart gives each bottle the flow in its period" {
-  set_time_limit(120s)
   tab = after_a_short_storm()
 
   // Skipping the next call makes the chart 80 minutes wide, which gives round percentages.
@@ -40,7 +38,6 @@ test "bottles that last until tomorrow evening aren't said to run out this eveni
 }
 
 test "the crate shows each spare, its level and its bottle" {
-  set_time_limit(120s)
   tab = at_the_outlet(spares: "2")
   expect read(tab, ".spares small") == ["empty", "empty"]
   answer(tab, "5")

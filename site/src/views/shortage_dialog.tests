@@ -7,7 +7,6 @@ import ../steps {
 with test_tabs
 
 test "a bottle that's found short midway shrinks the jug and the later pours" {
-  set_time_limit(120s)
   tab = at_the_bench()
   tab.type("The lab wants (mL)", "1200")
   tab.click("Start pouring")
@@ -26,7 +25,6 @@ test "a bottle that's found short midway shrinks the jug and the later pours" {
 }
 
 test "a first bottle that's spilled leads to a fresh plan" {
-  set_time_limit(120s)
   tab = at_the_bench()
   tab.click("Start pouring")
   find_short(tab, "0")
@@ -35,7 +33,6 @@ test "a first bottle that's spilled leads to a fresh plan" {
 }
 
 test "a short bottle shrinks the mixture to a mark, and whole marks are poured off" {
-  set_time_limit(120s)
   (poured, holds, total, rest) =
     each((1, "500", "1,000 mL", "20 mL, 500 mL, 460 mL"), (2, "600", "1,300 mL", "110 mL, 600 mL"))
   tab = pouring_by_tens()
@@ -47,7 +44,6 @@ test "a short bottle shrinks the mixture to a mark, and whole marks are poured o
 }
 
 test "going without a short bottle is offered only if that makes a larger mixture" {
-  set_time_limit(120s)
   tab = at_the_bench()
   tab.click("Start pouring")
 
@@ -71,7 +67,6 @@ test "going without a short bottle is offered only if that makes a larger mixtur
 }
 
 test "going without a bottle is as entering 0, Back takes it back, and Enter keeps the bottle" {
-  set_time_limit(120s)
   tab = at_the_bench()
   tab.click("Start pouring")
   _ = pour(tab)
@@ -101,7 +96,6 @@ test "going without a bottle is as entering 0, Back takes it back, and Enter kee
 }
 
 test "a short pair changes just its split if it has enough, and otherwise shrinks the mixture" {
-  set_time_limit(120s)
   tab = at_the_first_pair()
   find_pair_short(tab, "600", "1000")
   expect read(tab, ".outcome") == [
@@ -124,7 +118,6 @@ test "a short pair changes just its split if it has enough, and otherwise shrink
 }
 
 test "a pair can't be found overfull, and is dropped only if both are empty" {
-  set_time_limit(120s)
   tab = at_the_first_pair()
   find_pair_short(tab, "0", "1001")
   expect read(tab, ".outcome") == ["That's more than a bottle holds."]
@@ -142,7 +135,6 @@ test "a pair can't be found overfull, and is dropped only if both are empty" {
 }
 
 test "a pair is measured again by its whole marks, and with none she can only go without it" {
-  set_time_limit(120s)
   tab = at_the_bench_with_spares()
   choose_marks(tab, 10)
   tab.click("Start pouring")
@@ -180,7 +172,6 @@ test "a pair is measured again by its whole marks, and with none she can only go
 }
 
 test "levels that tell nothing new, or overfill one of a pair, can't be used" {
-  set_time_limit(120s)
   tab = at_the_first_pair()
   for (spare, outcome) in [
     ("1000", "That's enough for its pour, so nothing needs to change."),

@@ -9,7 +9,6 @@ fn asked(tab: BrowserTab) -> Text { read(tab, ".request h3").join("") }
 fn could_mix(tab: BrowserTab) -> Text { read(tab, ".outlook strong")[0] }
 
 test "each spare is asked for in turn, and adds to what she could mix" {
-  set_time_limit(120s)
   tab = at_the_outlet(spares: "2")
   var seen = List<Text>(), advice = List<Text>()
   play_the_short_storm(tab, () => {
@@ -37,7 +36,6 @@ test "each spare is asked for in turn, and adds to what she could mix" {
 }
 
 test "she's told when no spare can be freed, and has nothing to log" {
-  set_time_limit(120s)
   tab = at_the_outlet(spares: "1")
   answer(tab, "10")
   fill_any_spare(tab)
@@ -47,7 +45,6 @@ test "she's told when no spare can be freed, and has nothing to log" {
 }
 
 test "an ignored request outlasts a reload, lapses after a first wait, and holds up no call" {
-  set_time_limit(120s)
   tab = at_the_outlet(spares: "2")
   answer(tab, "5")
   pocket(tab, 9m)
@@ -59,7 +56,6 @@ test "an ignored request outlasts a reload, lapses after a first wait, and holds
 }
 
 test "a depth alone ends a request" {
-  set_time_limit(120s)
   tab = at_the_outlet(spares: "2")
   answer(tab, "5")
   pocket(tab, 5m)
@@ -69,7 +65,6 @@ test "a depth alone ends a request" {
 }
 
 test "a smaller volume asks for fewer spares, and the crate can't lose one that's filled" {
-  set_time_limit(120s)
   tab = at_the_outlet(spares: "2", wanted: "1000")
   var seen = List<Text>()
   play_the_short_storm(tab, () => {
@@ -96,7 +91,6 @@ test "a smaller volume asks for fewer spares, and the crate can't lose one that'
 }
 
 test "an overfull spare is refused, and a second tab sees one that's logged" {
-  set_time_limit(120s)
   tab = at_the_outlet(spares: "2")
   answer(tab, "5")
   other = open_tab("/")
@@ -110,7 +104,6 @@ test "an overfull spare is refused, and a second tab sees one that's logged" {
 }
 
 test "a spare isn't logged for a request that another tab has answered unheard" {
-  set_time_limit(120s)
   tab = at_the_outlet(spares: "2")
   answer(tab, "5")
   asking = tab.stored(:unsent, "storm-sample")
@@ -126,7 +119,6 @@ test "a spare isn't logged for a request that another tab has answered unheard" 
 }
 
 test "with no spares, nothing is said of them while sampling" {
-  set_time_limit(120s)
   tab = at_the_outlet()
   play_the_short_storm(tab, () => { expect not tab.screen().lower_ascii().contains("spare") })
   expect could_mix(tab) == "1,500 mL"
