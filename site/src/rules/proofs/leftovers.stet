@@ -19,10 +19,5 @@ pub proof fn one_step_leaves_it(round: Round, before: Storm, number: Int) {
   claim (is_logged_at(before, number, left) and drawn(round.steps_taken(), number) == 0)
     or any step in steps { step.is_from(number) }
 
-  steps_draw_on(round, before)
   bottle_has_one_step(steps, number, taken)
-  prove round.steps_taken() == steps[..taken]
-  if steps.find_where(step => step.is_from(number)) is some(at) {
-    prove steps.first_where(step => step.is_from(number)) == steps[at]
-  }
 }
