@@ -69,6 +69,7 @@ const two_missed: List<Text> = [
 ]
 
 test "missed calls are counted from when the storm is resumed" {
+  set_time_limit(120s)  // The page ticks through more than an hour, which is slow.
   delay = each(0m, 21m)
   tab = at_the_outlet()
   answer(tab, "5")
@@ -94,6 +95,7 @@ test "a shorter wait doesn't make missed calls of the time before it" {
 }
 
 test "missed calls are counted from when bottles are added to a crate that was used up" {
+  set_time_limit(120s)  // The page ticks through more than an hour, which is slow.
   tab = at_the_outlet(bottles: "3")
   for time in [10m, 20m, 90m] {
     answer(tab, "5")

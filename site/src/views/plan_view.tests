@@ -101,6 +101,7 @@ test "a last depth on the next morning is warned of, before and after, until it'
 }
 
 test "the plan and the record name a gap of 61 minutes, and not one of 60" {
+  set_time_limit(120s)  // The page ticks through more than an hour, which is slow.
   tab = at_the_outlet()
   answer(tab, "5")
   for (time, depth) in [(60m, "20"), (61m, "10")] {

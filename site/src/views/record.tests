@@ -314,6 +314,7 @@ test "the running totals go down where some was poured off, and that's no caveat
 }
 
 test "the caveats are a spill, a missing bottle, the peak and a long gap, in that order" {
+  set_time_limit(120s)  // The page ticks through more than an hour, which is slow.
   tab = after_a_short_storm()
   correct(tab, 2, "0")
   tab.click("Correct bottle 3")
